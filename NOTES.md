@@ -1,0 +1,17 @@
+# Notes
+
+## Open questions
+- SPEC.md doesn't say what a range's ends mean. Both are included, as in SQL's BETWEEN.
+- "Pieces below the minimum size are never split" is read as a rule about the piece that's split.
+  Its halves may be smaller than the minimum.
+- SPEC.md doesn't say when a piece is crowded. Here it is when `crowd_size` queries are already
+  partitioning it or waiting to. Readers don't count, or a steady stream of them could keep a piece
+  from ever being split.
+
+## Rules that must always hold
+1. A query returns exactly the records that a plain scan would, whatever other queries are doing.
+2. Partitioning never loses or duplicates a record.
+3. A piece below the minimum size is never split.
+4. A query that holds a piece's latch to write holds it alone.
+5. Queries that need only pieces that are already separated never wait for one another.
+6. No query waits forever, even if another is canceled or stopped while it has a latch.
