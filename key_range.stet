@@ -1,0 +1,9 @@
+// The keys from `low` to `high`, including both. It's never empty.
+pub data KeyRange { low: Int, high: Int } where low <= high
+
+pub fn KeyRange.has(self, key: Int) -> Bool {
+  claim result == (@low <= key <= @high)
+
+  // `&` takes no branch, and a scan can't predict this test.
+  (@low <= key) & (key <= @high)
+}
