@@ -7,3 +7,6 @@ pub fn KeyRange.has(self, key: Int) -> Bool {
   // `&` takes no branch, and a scan can't predict this test.
   (@low <= key) & (key <= @high)
 }
+
+// Whether the range has keys on both sides of a cut. A *cut* lies just below the key that names it.
+pub fn KeyRange.straddles(self, cut: Int) -> Bool { @low < cut <= @high }

@@ -1,4 +1,6 @@
-// One piece of the array, and the loops that scan it. A piece never changes once it's made.
+// One piece of the array, and the loops that scan it and crack it. A piece never changes.
+
+part partition
 
 import masks
 import ./key_range { KeyRange }

@@ -19,3 +19,32 @@ test "scans are right on each side of a vector block's end" {
   size = each(1..200)
   expect_plain_answers(plain.random_column(size, size, 9), KeyRange { low: -3, high: 4 })
 }
+
+fn expect_holds(piece: Piece, column: [Int], low: Int, high: Int) {
+  expect piece.records == plain.scan(column, low, high)
+  expect piece.keys == piece.records.map(record => column[record])
+  expect piece.keys.min() == piece.span.low and piece.keys.max() == piece.span.high
+}
+
+fn expect_clean_crack(column: [Int], cut: Int) {
+  (lower, upper) = Piece.of_column(column).crack(cut)
+  expect_holds(lower, column, Int.min_value(), cut - 1)
+  expect_holds(upper, column, cut, Int.max_value())
+}
+
+test "a crack puts each record in just one half, with its key" (column: List<Int>, cut: Int) {
+  if column.any(key => key < cut) and column.any(key => key >= cut) {
+    expect_clean_crack(column, cut)
+  }
+}
+
+test "cracks are right on each side of a vector block's end" {
+  size = each(0..200)
+  cut = each(-999, -500, 0, 700, 1000)
+  expect_clean_crack([1000, -1000] + plain.random_column(size, size, 999), cut)
+}
+
+test "the least and greatest Ints can be cracked off" {
+  column = List.filled_by(150, at => [Int.max_value(), 0, Int.min_value()][at % 3])
+  expect_clean_crack(column, each(Int.min_value() + 1, Int.max_value()))
+}
