@@ -1,0 +1,65 @@
+// A reader-writer latch that serves queries in the order that they ask.
+//
+// It keeps only the line of queries, and who holds it follows from that: the first in line does,
+// and so does every reader that has only readers ahead of it. Its methods never wait, so they can
+// run under the index's lock.
+
+import tasks { Notify }
+
+pub type Mode = read | write
+
+// Tells one request from all others. `Notify.new` never repeats a value, on any core.
+pub type Ticket = Notify
+
+data Turn { ticket: Ticket, mode: Mode }
+
+pub type Latch {
+  line: List<Turn>,
+  pub readonly changed: Notify,  // Woken when a waiter should ask again.
+}
+
+pub fn Latch.new() -> Latch { Latch { line: [], changed: Notify.new() } }
+
+pub fn Latch.is_idle(self) -> Bool { @line.is_empty() }
+
+// Joins the line, unless the ticket is in it already, and returns whether it holds the latch.
+pub fn Latch.try_acquire(edit self, ticket: Ticket, mode: Mode) -> Bool {
+  place = @place_of(ticket) else {
+    @line.push(Turn { ticket, mode })
+    @line.size - 1
+  }
+
+  @is_held_by(place)
+}
+
+// Gives up the latch, or a place in its line. It does nothing for a ticket that has neither.
+pub fn Latch.release(edit self, ticket: Ticket) {
+  place = @place_of(ticket) else return
+  @line.remove(place)
+  if not @is_idle() { @changed.wake_all() }
+}
+
+// Ends the latch of a piece that has been split, and sends its waiters to find their new pieces.
+pub fn Latch.dissolve(take self) { @changed.wake_all() }
+
+fn Latch.place_of(self, ticket: Ticket) -> Int? { @line.find_where(turn => turn.ticket == ticket) }
+
+fn Latch.is_held_by(self, place: Int) -> Bool {
+  require 0 <= place < @line.size
+
+  place == 0 or @line[..place + 1].all(turn => turn.mode is :read)
+}
+
+pub proof fn only_readers_share(latch: Latch, one: Int, other: Int) {
+  require 0 <= one < other < latch.line.size
+  claim if latch.is_held_by(one) and latch.is_held_by(other) {
+    latch.line[one].mode is :read and latch.line[other].mode is :read
+  }
+}
+
+pub proof fn readers_wait_only_for_writers(latch: Latch, place: Int) {
+  require 0 <= place < latch.line.size
+  claim if latch.line[place].mode is :read and not latch.is_held_by(place) {
+    any ahead in 0..place { latch.line[ahead].mode is :write }
+  }
+}

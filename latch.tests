@@ -1,0 +1,35 @@
+// Has each ticket ask in turn, and returns which of them hold the latch.
+fn Latch.ask(edit self, tickets: [Ticket], modes: [Mode]) -> List<Bool> {
+  var answers = List<Bool>()
+  for at, mode in modes { answers.push(@try_acquire(tickets[at], mode)) }
+  answers
+}
+
+fn new_tickets() -> List<Ticket> { List.filled_by(4, _ => Ticket.new()) }
+
+test "readers share a latch, and a writer holds it alone" {
+  (first, second) = (each(Mode.all), each(Mode.all))
+  var latch = Latch.new()
+  expect latch.ask(new_tickets(), [first, second]) == [true, first is :read and second is :read]
+}
+
+test "a reader doesn't overtake a writer that's waiting" {
+  var latch = Latch.new()
+  tickets = new_tickets()
+  modes: List<Mode> = [:read, :write, :read, :read]
+  expect latch.ask(tickets, modes) == [true, false, false, false]
+  latch.release(tickets[0])
+  expect latch.ask(tickets[1..], modes[1..]) == [true, false, false]
+  latch.release(tickets[1])
+  expect latch.ask(tickets[2..], modes[2..]) == [true, true]
+}
+
+test "a writer that gives up lets in the readers behind it" {
+  var latch = Latch.new()
+  tickets = new_tickets()
+  expect latch.ask(tickets, [:read, :write, :read]) == [true, false, false]
+  latch.release(tickets[1])
+  expect latch.try_acquire(tickets[2], :read)
+  for ticket in tickets { latch.release(ticket) }
+  expect latch.is_idle()
+}
