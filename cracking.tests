@@ -1,0 +1,82 @@
+import cores
+import ./plain
+
+locked port Column = Index
+
+// With so few keys, records tie and bounds meet often.
+type Key = Int where -9 <= it <= 9
+type SmallSize = Int where 0 <= it <= 8
+
+fn expect_plain_answers(column: [Int], low: Int, high: Int) {
+  expected = plain.scan(column, low, high)
+  expect records(Column, low, high).sorted() == expected
+  expect count(Column, low, high) == expected.size
+}
+
+test "both bounds are included, and a backward range is empty" with Column = new([71, 95, 58, 88]) {
+  expect count(Column, 58, 88) == 3
+  expect records(Column, 88, 95).sorted() == [1, 3]
+  expect count(Column, 95, 58) == 0 and records(Column, 95, 58) == []
+}
+
+test "an empty column has no records" with Column = new([]) {
+  expect_plain_answers([], Int.min_value(), Int.max_value())
+  expect Column.stats().piece_count == 0
+}
+
+test "queries agree with a plain scan" (
+  keys: List<Key>,
+  queries: List<(Key, Key)>,
+  min_piece_size: SmallSize,
+) {
+  column = keys.map(key => Int(key))
+  with Column = new(column, Options { min_piece_size }) {
+    for (low, high) in queries { expect_plain_answers(column, low, high) }
+    expect_plain_answers(column, Int.min_value(), Int.max_value())
+  }
+}
+
+test "keys and bounds may be the least and greatest Ints" {
+  column: List<Int> = [
+    Int.max_value(),
+    0,
+    Int.min_value(),
+    Int.max_value() - 1,
+    Int.min_value() + 1,
+  ]
+  with Column = new(column, Options { min_piece_size: each(0, 3, 9) }) {
+    expect_plain_answers(column, column[each(0..5)], column[each(0..5)])
+  }
+}
+
+test "a piece is split at the minimum size, and not below it" {
+  size = each(7, 8)
+  with Column = new(List.filled_by(size, at => at), Options { min_piece_size: 8 }) {
+    for key in 0..size { expect count(Column, key, key) == 1 }
+    expect Column.stats().piece_count == if size == 8 { 2 } else { 1 }
+  }
+}
+
+test "a query cracks at both bounds, and repeating it cracks nothing" {
+  with Column = new(plain.random_column(1, 5000, 999)) {
+    for _ in 0..2 {
+      _ = count(Column, -300, 300)
+      expect Column.stats().piece_count == 3
+    }
+  }
+}
+
+test "queries on several cores agree with a plain scan" (
+  queries: [(Key, Key); 4],
+  min_piece_size: SmallSize,
+) {
+  column = plain.random_column(2, 20, 9)
+  with Column = new(column, Options { min_piece_size }) {
+    simulate(only: [], () => cores.each(queries.size, core => {
+      (one, other) = queries[core]
+      expect_plain_answers(column, min(one, other), max(one, other))
+    }))
+
+    expect_plain_answers(column, Int.min_value(), Int.max_value())
+  }
+}

@@ -1,0 +1,88 @@
+// The state that queries share: the directory of pieces, and each piece's latch.
+//
+// Every method runs under the port's lock, so none of them scans or partitions a piece. Queries do
+// that between calls.
+
+part of cracking
+
+pub data Options {
+  // A piece with fewer records than this is never split, and is scanned instead.
+  min_piece_size: Size = 512,
+}
+
+pub data Stats { record_count: Size, piece_count: Size }
+
+pub port type Index {
+  options: Options,
+  directory: Directory,
+
+  // The latches that are held or waited for, by their pieces' spans. An idle one isn't stored.
+  latches: Map<KeyRange, Latch> = Map(),
+}
+
+// A query's request for the latch of whichever piece lies across `cut`.
+internal data Request { cut: Int, ticket: Ticket, mode: Mode }
+
+// What lies across a cut.
+internal type Across =
+  | nothing
+  | small(Frozen<Piece>)  // It will never have a writer, so it can be read without asking.
+  | splittable
+
+internal type Admission =
+  | granted(Frozen<Piece>)
+  | wait_for(Notify)
+  | separated  // Another query has split the piece at this cut, so there's nothing left to latch.
+
+pub fn Index.stats(self) -> Stats {
+  Stats { record_count: @directory.record_count, piece_count: @directory.piece_count() }
+}
+
+internal fn Index.across(self, cut: Int) -> Across {
+  piece = @directory.piece_across(cut) else return :nothing
+  if @options.may_split(piece.size()) { :splittable } else { :small(piece) }
+}
+
+// Asks for a latch, and lowers the request's mode to `read` if the piece isn't to be split.
+//
+// A waiter calls this each time that it's woken. The piece is looked up anew, because the one that
+// it was waiting for may have been split.
+internal fn Index.try_latch(edit self, edit request: Request) -> Admission uses tasks {
+  piece = @directory.piece_across(request.cut) else return :separated
+  if not @options.may_split(piece.size()) { request.mode = :read }
+
+  edit latch = @latches.get_or_insert_by(piece.span, Latch.new)
+  if latch.try_acquire(request.ticket, request.mode) {
+    :granted(piece)
+  } else {
+    :wait_for(latch.changed)
+  }
+}
+
+// Gives up a latch, or a place in its line.
+internal fn Index.release(edit self, request: Request) uses tasks {
+  // If a waiter's piece has been split, its place went with the old latch.
+  piece = @directory.piece_across(request.cut) else return
+  edit latch = @latches.get(piece.span) else return
+  latch.release(request.ticket)
+  if latch.is_idle() { @latches.swap_remove(piece.span) }
+}
+
+// Replaces a piece whose latch the caller holds to write, which releases that latch.
+internal fn Index.split(edit self, take lower: Frozen<Piece>, take upper: Frozen<Piece>)
+    uses tasks {
+  span = KeyRange { low: lower.span.low, high: upper.span.high }
+  latch = @latches.swap_remove(span) else panic("a piece is split only under its latch")
+  @directory.split(lower, upper)
+  latch.dissolve()
+}
+
+internal fn Index.count_ending_in(self, range: KeyRange) -> Size {
+  @directory.count_ending_in(range)
+}
+
+internal fn Index.pieces_ending_in(self, range: KeyRange) -> List<Frozen<Piece>> {
+  @directory.pieces_ending_in(range)
+}
+
+fn Options.may_split(self, piece_size: Size) -> Bool { piece_size >= @min_piece_size }

@@ -1,0 +1,69 @@
+// What a query does at its two bounds. It holds one latch at a time, so queries can't deadlock.
+
+part of cracking
+
+// Cracks the pieces that contain the bounds of `range`, and calls `scan` on any that is left
+// unsplit, with the keys to look for there. Returns the rest of the range, if there is any. Every
+// piece is wholly inside that or wholly outside it, and later splits can't change that.
+fn crack_bounds(
+  index: port Index,
+  range: KeyRange,
+  scan: nonblocking fn(Piece, KeyRange),
+) -> KeyRange? fails CancelReason uses tasks {
+  var rest = range
+  if crack_or_scan(index, rest.low, edge => scan(edge, rest)) is some(scanned) {
+    rest = try rest.above(scanned.high)
+  }
+
+  // No key is above the greatest Int, so that bound needs no cut.
+  upper_cut = rest.high.checked_add(1) else return rest
+  if crack_or_scan(index, upper_cut, edge => scan(edge, rest)) is some(scanned) {
+    rest = try rest.below(scanned.low)
+  }
+
+  rest
+}
+
+// Returns the span of the piece that it scanned, or none if the keys are now separated at `cut`.
+fn crack_or_scan(index: port Index, cut: Int, scan: nonblocking fn(Piece)) -> KeyRange?
+    fails CancelReason uses tasks {
+  match index.across(cut) {
+    :nothing => return none
+    :small(edge) => {
+      scan(edge)
+      return edge.span
+    }
+    :splittable => {}
+  }
+
+  var request = Request { cut, ticket: Ticket.new(), mode: :write }
+  edge = try wait_for_latch(index, edit request)
+  match request.mode {
+    :write => {
+      (lower, upper) = edge.crack(cut)
+      index.split(Frozen.of(lower), Frozen.of(upper))
+      none
+    }
+    :read => {
+      scan(edge)
+      index.release(request)
+      edge.span
+    }
+  }
+}
+
+// Returns the piece that it latched, or none if another query made the cut first.
+fn wait_for_latch(index: port Index, edit request: Request) -> Frozen<Piece>? fails CancelReason
+    uses tasks {
+  loop {
+    match index.try_latch(edit request) {
+      :granted(edge) => return edge
+      :separated => return none
+      :wait_for(changed) => if changed.wait() is not :woke
+          and tasks.cancel_reason() is some(reason) {
+        index.release(request)
+        fail reason
+      }
+    }
+  }
+}
