@@ -1,4 +1,5 @@
 import cores
+import sim
 import ./plain
 
 locked port Column = Index
@@ -79,4 +80,77 @@ test "queries on several cores agree with a plain scan" (
 
     expect_plain_answers(column, Int.min_value(), Int.max_value())
   }
+}
+
+// The tests below play a slow query, which keeps a latch while real ones arrive.
+
+// Record `i` has the key `99 - i`.
+fn countdown(options: Options = Options { min_piece_size: 4 }) -> Index {
+  sim.set_max_delay(0ms)
+  new(List.filled_by(100, at => 99 - at), options)
+}
+
+data Hold { request: Request, piece: Frozen<Piece> }
+
+fn hold_latch(cut: Int, mode: Mode) -> Hold {
+  var request = Request { cut, ticket: Ticket.new(), mode }
+  :granted(piece) = Column.try_latch(edit request) else panic("the latch should be free")
+  Hold { request, piece }
+}
+
+fn Hold.finish(self) {
+  match @request.mode {
+    :read => Column.release(@request)
+    :write => {
+      (lower, upper) = @piece.crack(@request.cut)
+      Column.split(Frozen.of(lower), Frozen.of(upper))
+    }
+  }
+}
+
+fn Hold.finish_after(self, delay: Duration) {
+  _ = tasks.sleep(delay)
+  @finish()
+}
+
+// Checks a query whose one cut is at `cut`, and returns how long it waited.
+fn time_count_below(cut: Int) -> Duration {
+  start = Clock.monotonic()
+  expect count(Column, 0, cut - 1) == cut
+  Clock.monotonic() - start
+}
+
+test "a waiter whose piece is split cracks the half that has its bound" with Column = countdown() {
+  writer = hold_latch(50, :write)
+  cut = each(20, 50, 80)
+  (waited, _) = tasks.all(() => time_count_below(cut), () => writer.finish_after(1s))
+  expect waited == 1s
+  expect Column.across(cut) is :nothing
+  expect Column.stats().piece_count == if cut == 50 { 2 } else { 3 }
+}
+
+test "a waiter doesn't split a half that's below the minimum size" with Column = countdown() {
+  writer = hold_latch(3, :write)
+  _ = tasks.all(() => time_count_below(2), () => writer.finish_after(1s))
+  expect Column.stats().piece_count == 2
+}
+
+test "a writer waits for a reader" with Column = countdown() {
+  reader = hold_latch(50, :read)
+  (waited, _) = tasks.all(() => time_count_below(20), () => reader.finish_after(1s))
+  expect waited == 1s
+}
+
+test "a latch holds up only the queries that have a bound in its piece" with Column = countdown() {
+  _ = count(Column, 40, 59)
+  _ = hold_latch(50, :write)
+  expect time_count_below(20) == 0s and time_count_below(80) == 0s
+  expect records(Column, 30, 69).sorted() == List.filled_by(40, at => u32(30 + at))
+}
+
+test "a waiter that runs out of time fails, and leaves the line" with Column = countdown() {
+  reader = hold_latch(50, :read)
+  expect tasks.limit_waits(1s, () => count(Column, 0, 19)) fails :timed_out
+  reader.finish()
+  expect time_count_below(20) == 0s
 }
