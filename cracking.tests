@@ -72,7 +72,7 @@ test "queries on several cores agree with a plain scan" (
   min_piece_size: SmallSize,
 ) {
   column = plain.random_column(2, 20, 9)
-  with Column = new(column, Options { min_piece_size }) {
+  with Column = new(column, Options { min_piece_size, crowd_size: each(1, 2) }) {
     simulate(only: [], () => cores.each(queries.size, core => {
       (one, other) = queries[core]
       expect_plain_answers(column, min(one, other), max(one, other))
@@ -153,4 +153,41 @@ test "a waiter that runs out of time fails, and leaves the line" with Column = c
   expect tasks.limit_waits(1s, () => count(Column, 0, 19)) fails :timed_out
   reader.finish()
   expect time_count_below(20) == 0s
+}
+
+test "queries that find a piece crowded scan it, and leave it for later" {
+  crowd_size = each(1..=3)
+  with Column = countdown(Options { min_piece_size: 4, crowd_size }) {
+    writer = hold_latch(90, :write)
+    column = List.filled_by(100, at => 99 - at)
+    _ = tasks.all(
+      () => tasks.each_index(6, query => {
+        high = 10 + 10 * query
+        if query % 2 == 0 {
+          expect count(Column, 0, high) == high + 1
+        } else {
+          expect records(Column, 0, high).sorted() == plain.scan(column, 0, high)
+        }
+      }),
+      () => writer.finish_after(1s),
+    )
+
+    expect Column.stats()
+      == Stats { record_count: 100, piece_count: 1 + crowd_size, skipped_cracks: 7 - crowd_size }
+
+    // The crowd has gone, so the same queries now make their cuts.
+    for query in 0..6 { _ = count(Column, 0, 10 + 10 * query) }
+    expect Column.stats().piece_count == 8
+  }
+}
+
+test "readers alone don't make a piece crowded" with Column = countdown() {
+  readers = List.filled_by(5, _ => hold_latch(50, :read))
+  _ = tasks.all(
+    () => time_count_below(20),
+    () => {
+      for reader in readers { reader.finish_after(1s) }
+    },
+  )
+  expect Column.across(20) is :nothing
 }

@@ -5,12 +5,22 @@
 
 part of cracking
 
+pub type CrowdSize = Int where it >= 1
+
 pub data Options {
   // A piece with fewer records than this is never split, and is scanned instead.
   min_piece_size: Size = 512,
+
+  // A piece is crowded when this many queries are partitioning it or waiting to. A query that finds
+  // it so leaves that bound uncracked, and scans beside other readers.
+  crowd_size: CrowdSize = 2,
 }
 
-pub data Stats { record_count: Size, piece_count: Size }
+pub data Stats {
+  record_count: Size,
+  piece_count: Size,
+  skipped_cracks: Int,  // How often a query has found a piece too crowded to partition.
+}
 
 pub port type Index {
   options: Options,
@@ -18,6 +28,7 @@ pub port type Index {
 
   // The latches that are held or waited for, by their pieces' spans. An idle one isn't stored.
   latches: Map<KeyRange, Latch> = Map(),
+  skipped_cracks: Int = 0,
 }
 
 // A query's request for the latch of whichever piece lies across `cut`.
@@ -35,7 +46,11 @@ internal type Admission =
   | separated  // Another query has split the piece at this cut, so there's nothing left to latch.
 
 pub fn Index.stats(self) -> Stats {
-  Stats { record_count: @directory.record_count, piece_count: @directory.piece_count() }
+  Stats {
+    record_count: @directory.record_count,
+    piece_count: @directory.piece_count(),
+    skipped_cracks: @skipped_cracks,
+  }
 }
 
 internal fn Index.across(self, cut: Int) -> Across {
@@ -49,9 +64,16 @@ internal fn Index.across(self, cut: Int) -> Across {
 // it was waiting for may have been split.
 internal fn Index.try_latch(edit self, edit request: Request) -> Admission uses tasks {
   piece = @directory.piece_across(request.cut) else return :separated
+  edit latch = @latches.get_or_insert_by(piece.span, Latch.new)
   if not @options.may_split(piece.size()) { request.mode = :read }
 
-  edit latch = @latches.get_or_insert_by(piece.span, Latch.new)
+  // A query that has skipped stays a reader. Otherwise each split would let the crowd line up to
+  // write again, one at a time.
+  if request.mode is :write and @options.is_crowded(latch.writers_ahead_of(request.ticket)) {
+    request.mode = :read
+    @skipped_cracks += 1
+  }
+
   if latch.try_acquire(request.ticket, request.mode) {
     :granted(piece)
   } else {
@@ -86,3 +108,5 @@ internal fn Index.pieces_ending_in(self, range: KeyRange) -> List<Frozen<Piece>>
 }
 
 fn Options.may_split(self, piece_size: Size) -> Bool { piece_size >= @min_piece_size }
+
+fn Options.is_crowded(self, writers: Size) -> Bool { writers >= @crowd_size }

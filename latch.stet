@@ -22,6 +22,12 @@ pub fn Latch.new() -> Latch { Latch { line: [], changed: Notify.new() } }
 
 pub fn Latch.is_idle(self) -> Bool { @line.is_empty() }
 
+// A ticket that isn't in the line yet has the whole line ahead of it.
+pub fn Latch.writers_ahead_of(self, ticket: Ticket) -> Size {
+  place = @place_of(ticket) else @line.size
+  @line[..place].count(turn => turn.mode is :write)
+}
+
 // Joins the line, unless the ticket is in it already, and returns whether it holds the latch.
 pub fn Latch.try_acquire(edit self, ticket: Ticket, mode: Mode) -> Bool {
   place = @place_of(ticket) else {
