@@ -191,3 +191,33 @@ test "readers alone don't make a piece crowded" with Column = countdown() {
   )
   expect Column.across(20) is :nothing
 }
+
+test "a query that's stopped while it has a latch loses nothing, and frees its waiters"
+    with Column = countdown() {
+  sim.allow_panics(1)
+  mode = each(Mode.all)
+  _ = tasks.all(
+    () => {
+      _ = tasks.sleep(1s)
+      tasks.each_index(4, query => { expect time_count_below(20 + 20 * query) == 1s })
+    },
+    () => stop_with_latch(mode, 2s),
+  )
+
+  expect records(Column, 0, 99).sorted() == List.filled_by(100, at => u32(at))
+}
+
+test "a stopped query neither blocks nor crowds one that comes later"
+    with Column = countdown(Options { min_piece_size: 4, crowd_size: 1 }) {
+  sim.allow_panics(1)
+  stop_with_latch(:write, 0s)
+  expect time_count_below(20) == 0s
+  expect Column.stats().piece_count == 2
+}
+
+fn stop_with_latch(mode: Mode, delay: Duration) {
+  tasks.isolated(() => {
+    _ = hold_latch(50, mode)
+    if tasks.sleep(delay) is :woke { panic("stopped on purpose") }
+  }) catch tasks.StopReport(_) {}
+}

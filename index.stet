@@ -65,6 +65,7 @@ internal fn Index.across(self, cut: Int) -> Across {
 internal fn Index.try_latch(edit self, edit request: Request) -> Admission uses tasks {
   piece = @directory.piece_across(request.cut) else return :separated
   edit latch = @latches.get_or_insert_by(piece.span, Latch.new)
+  latch.clear_abandoned()
   if not @options.may_split(piece.size()) { request.mode = :read }
 
   // A query that has skipped stays a reader. Otherwise each split would let the crowd line up to

@@ -11,7 +11,9 @@ pub type Mode = read | write
 // Tells one request from all others. `Notify.new` never repeats a value, on any core.
 pub type Ticket = Notify
 
-data Turn { ticket: Ticket, mode: Mode }
+// A panic or a limit can stop a unit of work, such as a server's request, before it releases its
+// turn. `end_wake` then wakes a waiter, which clears the turn away.
+data Turn { ticket: Ticket, mode: Mode, unit: tasks.UnitId, end_wake: tasks.EndWake }
 
 pub type Latch {
   line: List<Turn>,
@@ -31,7 +33,8 @@ pub fn Latch.writers_ahead_of(self, ticket: Ticket) -> Size {
 // Joins the line, unless the ticket is in it already, and returns whether it holds the latch.
 pub fn Latch.try_acquire(edit self, ticket: Ticket, mode: Mode) -> Bool {
   place = @place_of(ticket) else {
-    @line.push(Turn { ticket, mode })
+    end_wake = @changed.wake_one_at_end()
+    @line.push(Turn { ticket, mode, unit: tasks.current_unit(), end_wake })
     @line.size - 1
   }
 
@@ -41,12 +44,24 @@ pub fn Latch.try_acquire(edit self, ticket: Ticket, mode: Mode) -> Bool {
 // Gives up the latch, or a place in its line. It does nothing for a ticket that has neither.
 pub fn Latch.release(edit self, ticket: Ticket) {
   place = @place_of(ticket) else return
-  @line.remove(place)
+  @line.remove(place).end_wake.cancel()
   if not @is_idle() { @changed.wake_all() }
 }
 
+// Removes the turns of queries that were stopped.
+pub fn Latch.clear_abandoned(edit self) {
+  size_before = @line.size
+  @line.retain(turn => not turn.unit.has_ended())
+  if @line.size < size_before { @changed.wake_all() }
+}
+
 // Ends the latch of a piece that has been split, and sends its waiters to find their new pieces.
-pub fn Latch.dissolve(take self) { @changed.wake_all() }
+pub fn Latch.dissolve(take self) {
+  for turn in @line { turn.end_wake.cancel() }
+
+  // The first in line is the writer that split the piece.
+  if @line.size > 1 { @changed.wake_all() }
+}
 
 fn Latch.place_of(self, ticket: Ticket) -> Int? { @line.find_where(turn => turn.ticket == ticket) }
 
