@@ -67,6 +67,15 @@ test "a query cracks at both bounds, and repeating it cracks nothing" {
   }
 }
 
+test "a large piece is halved before a sliver is cracked off, within the minimum size" {
+  column = plain.random_column(3, 20_000, 9999)
+  (min_piece_size, piece_count) = each((512, 3), (20_000, 2), (20_001, 1))
+  with Column = new(column, Options { min_piece_size }) {
+    expect_plain_answers(column, Int.min_value(), -9990)
+    expect Column.stats().piece_count == piece_count
+  }
+}
+
 test "queries on several cores agree with a plain scan" (
   queries: [(Key, Key); 4],
   min_piece_size: SmallSize,
@@ -101,10 +110,7 @@ fn hold_latch(cut: Int, mode: Mode) -> Hold {
 fn Hold.finish(self) {
   match @request.mode {
     :read => Column.release(@request)
-    :write => {
-      (lower, upper) = @piece.crack(@request.cut)
-      Column.split(Frozen.of(lower), Frozen.of(upper))
-    }
+    :write => split_latched(Column, @piece, @request.cut)
   }
 }
 

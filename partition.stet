@@ -5,6 +5,10 @@ part of piece
 // The number of keys in the widest vector.
 const lanes = 8
 
+// Below this size, a piece is cheap enough to crack wherever a query asks.
+const min_size_to_halve = 16_384
+const sample_size = 15
+
 // A half that's being filled.
 data Half { keys: List<Int>, records: List<RecordNumber> }
 
@@ -26,6 +30,23 @@ pub fn Piece.crack(self, cut: Int) -> (Piece, Piece) {
     lower.into_piece(KeyRange { low: @span.low, high: sides.lower_high }),
     upper.into_piece(KeyRange { low: sides.upper_low, high: @span.high }),
   )
+}
+
+// Returns a cut near the middle of a large piece, if `cut` would only take a sliver off it.
+//
+// Queries that move steadily through the keys, as a histogram's do, would otherwise each partition
+// nearly all that's left, and be slower than a plain scan.
+pub fn Piece.halving_cut(self, cut: Int) -> Int? {
+  require @span.straddles(cut)
+  claim if result is some(middle) { @span.straddles(middle) }
+
+  if @size() < min_size_to_halve { return none }
+  stride = @size() / (sample_size + 1)
+  sample = List.filled_by(sample_size, at => @keys[(at + 1) * stride]).sorted()
+  if sample[0] < cut <= sample[sample_size - 1] { return none }
+
+  // If most records have the least key, the nearest cut to the middle is just above it.
+  max(sample[sample_size / 2], @span.low + 1)
 }
 
 simd fn survey(keys: [Int], cut: Int) -> Survey {

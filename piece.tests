@@ -48,3 +48,16 @@ test "the least and greatest Ints can be cracked off" {
   column = List.filled_by(150, at => [Int.max_value(), 0, Int.min_value()][at % 3])
   expect_clean_crack(column, each(Int.min_value() + 1, Int.max_value()))
 }
+
+test "only a lopsided cut of a large piece calls for halving it" {
+  large = Piece.of_column(List.filled_by(32_000, at => at))
+  expect large.halving_cut(each(5, 31_999)) == 16_000
+  expect large.halving_cut(9000) is none
+  expect Piece.of_column(List.filled_by(1000, at => at)).halving_cut(5) is none
+}
+
+test "a piece that's nearly all one key is halved beside that key" {
+  common = List.filled(20_000, 0)
+  expect Piece.of_column(common + [5, 9]).halving_cut(7) == 1
+  expect Piece.of_column(common + [-5, -9]).halving_cut(-7) == 0
+}

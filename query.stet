@@ -37,11 +37,15 @@ fn crack_or_scan(index: port Index, cut: Int, scan: nonblocking fn(Piece)) -> Ke
   }
 
   var request = Request { cut, ticket: Ticket.new(), mode: :write }
-  edge = try wait_for_latch(index, edit request)
+  var edge = try wait_for_latch(index, edit request)
+  if request.mode is :write and edge.halving_cut(cut) is some(middle) {
+    split_latched(index, edge, middle)
+    edge = try wait_for_latch(index, edit request)
+  }
+
   match request.mode {
     :write => {
-      (lower, upper) = edge.crack(cut)
-      index.split(Frozen.of(lower), Frozen.of(upper))
+      split_latched(index, edge, cut)
       none
     }
     :read => {
@@ -50,6 +54,12 @@ fn crack_or_scan(index: port Index, cut: Int, scan: nonblocking fn(Piece)) -> Ke
       edge.span
     }
   }
+}
+
+// Cracks a piece whose latch the caller holds to write, and releases the latch.
+fn split_latched(index: port Index, latched: Piece, cut: Int) uses tasks {
+  (lower, upper) = latched.crack(cut)
+  index.split(Frozen.of(lower), Frozen.of(upper))
 }
 
 // Returns the piece that it latched, or none if another query made the cut first.
