@@ -1,6 +1,6 @@
 // One piece of the array, and the loops that scan it and crack it. A piece never changes.
 
-part partition
+part partition, proofs/piece
 
 import masks
 import ./key_range { KeyRange }
@@ -43,19 +43,62 @@ pub simd fn Piece.count_in(self, range: KeyRange) -> Size {
 
 // Adds the records whose keys are in `range` to `found`.
 pub simd fn Piece.collect_in(self, range: KeyRange, edit found: List<RecordNumber>) {
+  claim found == old found + @records_in(range.low, range.high)
+
   var start: Size = 0
   while start + 64 <= @size() {
-    block = @keys[start..start + 64]
-    var matches = masks.bitmask_x64(lane => range.has(block[lane]))
-    while matches != 0 {
-      found.push(@records[start + masks.first_set_bit(matches)])
-      matches = masks.clear_first_set_bit(matches)
-    }
+    invariant found == old found + selected(@records, @keys, range.low, range.high, start)
 
+    block = @keys[start..start + 64]
+    matches = masks.bitmask_x64(lane => range.has(block[lane]))
+    push_marked(edit found, @records[start..start + 64], matches)
+    proof marks_select(@records, @keys, range.low, range.high, start, matches, 64)
     start += 64
   }
 
   for at in start..@size() {
+    invariant found == old found + selected(@records, @keys, range.low, range.high, at)
+
     if range.has(@keys[at]) { found.push(@records[at]) }
   }
+}
+
+// Adds those of a block's records whose bits are set in `marks`.
+inline fn push_marked(edit list: List<RecordNumber>, block: [RecordNumber], marks: u64) {
+  require block.size == 64
+  claim list == old list + marked(block, marks, 64)
+
+  var left = marks
+  spec var from = 0
+  while left != 0 {
+    invariant are_bits_from(left, marks, from)
+    invariant list == old list + marked(block, marks, from)
+
+    next = masks.first_set_bit(left)
+    list.push(block[next])
+    left = masks.clear_first_set_bit(left)
+    proof clear_bits_add_nothing(block, marks, from, next)
+    spec from = next + 1
+  }
+
+  proof clear_bits_add_nothing(block, marks, from, 64)
+}
+
+// The records whose keys are from `low` to `high`, and those keys in the same order.
+pub spec fn Piece.records_in(self, low: Int, high: Int) -> [RecordNumber] {
+  selected(@records, @keys, low, high, @keys.size)
+}
+
+pub spec fn Piece.keys_in(self, low: Int, high: Int) -> [Int] {
+  selected(@keys, @keys, low, high, @keys.size)
+}
+
+// A plain scan of the first `end` items, for those whose keys are from `low` to `high`.
+pub spec fn selected<T: Exact>(items: [T], keys: [Int], low: Int, high: Int, end: Int) -> [T] {
+  require items.size == keys.size, 0 <= end <= keys.size
+  claim result.size == keys[..end].count(key => low <= key <= high)
+
+  if end == 0 { return [] }
+  earlier = selected(items, keys, low, high, end - 1)
+  if low <= keys[end - 1] <= high { earlier + [items[end - 1]] } else { earlier }
 }
