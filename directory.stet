@@ -1,5 +1,7 @@
 // The array's table of contents, which has its pieces in order of their keys.
 
+part proofs/directory
+
 import sorted { SortedMap }
 import ./key_range { KeyRange }
 import ./piece { Piece, max_records }
@@ -9,6 +11,20 @@ data Slot { start: Size, piece: Frozen<Piece> }
 
 // Each piece is filed under its greatest key.
 pub type Directory { slots: SortedMap<Int, Slot>, pub readonly record_count: Size }
+  claim @slots.is_valid()
+  claim every entry in @slots.entries() { entry.key == entry.value.piece.span.high }
+
+  // No two pieces overlap.
+  claim every earlier in @slots.entries() {
+    every later in @slots.entries() {
+      if earlier.key < later.key { earlier.key < later.value.piece.span.low }
+    }
+  }
+
+  claim every entry in @slots.entries() {
+    entry.value.start == records_before(@slots.entries(), entry.key)
+  }
+  claim @record_count == @slots.entries().sum(entry => entry.value.piece.keys.size)
 
 pub fn Directory.new(take column: List<Int>) -> Directory {
   require column.size <= max_records
@@ -27,27 +43,79 @@ pub fn Directory.piece_count(self) -> Size { @slots.size }
 
 // Returns the piece that has keys on both sides of `cut`, or none if they're already separated.
 pub fn Directory.piece_across(self, cut: Int) -> Frozen<Piece>? {
-  var slots = @slots.iter().at_least(cut)
-  entry = try slots.next()
-  if entry.value.piece.span.straddles(cut) { entry.value.piece } else { none }
+  claim (result is none) == is_separated_at(@slots.entries(), cut)
+  claim if result is some(across) {
+    across.span.straddles(cut) and identical(@slots.get(across.span.high)?.piece, result)
+  }
+
+  slot = try @first_ending_from(cut)
+  if slot.piece.span.straddles(cut) { slot.piece } else { none }
 }
 
 // Replaces a piece with the halves that cracking it made.
-pub fn Directory.split(edit self, take lower: Frozen<Piece>, take upper: Frozen<Piece>) {
-  start = @slots.get(upper.span.high)?.start else panic("the piece that was cracked is still here")
+pub fn Directory.split(edit self, lower: Frozen<Piece>, upper: Frozen<Piece>) {
+  claim identical(@slots.get(lower.span.high)?.piece, some(lower))
+  claim identical(@slots.get(upper.span.high)?.piece, some(upper))
+  claim every other: Int {
+    other == lower.span.high
+      or other == upper.span.high
+      or identical(@slots.get(other), (old @slots).get(other))
+  }
+
+  Slot { start, piece: whole } =
+    @slots.get(upper.span.high) else panic("the cracked piece is still here")
+  if not whole.has_halves(lower, upper) {
+    panic("the halves take the place of their piece exactly")
+  }
+
+  spec before = @slots.entries()
   _ = @slots.put(upper.span.high, Slot { start: start + lower.size(), piece: upper })
   _ = @slots.put(lower.span.high, Slot { start, piece: lower })
+  prove every cut: Int {
+    records_before(@slots.entries(), cut)
+      == records_before(before, cut)
+        + if lower.span.high < cut <= upper.span.high { lower.keys.size } else { 0 }
+  }
+
+  prove every entry in before {
+    (entry.key < lower.span.high) == (entry.key < upper.span.high)
+  }
+
+  proof same_before(before, lower.span.high, upper.span.high)
 }
 
 // Counts the records of the pieces that end in `range`, without visiting them.
 pub fn Directory.count_ending_in(self, range: KeyRange) -> Size {
-  @start_of(@slots.iter().greater_than(range.high)) - @start_of(@slots.iter().at_least(range.low))
+  spec entries = @slots.entries()
+
+  claim if is_separated_at(entries, range.low) and is_separated_at(entries, range.high + 1) {
+    result == scanned_count(entries, range.low, range.high)
+  }
+
+  proof whole_pieces_add_up(entries, range.low, range.high)
+  end = if range.high.checked_add(1) is some(cut) {
+    @count_ending_below(cut)
+  } else {
+    @record_count
+  }
+
+  end - @count_ending_below(range.low)
 }
 
 pub fn Directory.pieces_ending_in(self, range: KeyRange) -> List<Frozen<Piece>> {
   @slots.iter().at_least(range.low).at_most(range.high).map((_, slot) => slot.piece)
 }
 
-fn Directory.start_of(self, take slots: sorted.Iter<Int, Slot>) -> Size {
-  slots.next()?.value.start else @record_count
+// Counts the records of the pieces that end below `cut`.
+fn Directory.count_ending_below(self, cut: Int) -> Size {
+  claim result == records_before(@slots.entries(), cut)
+
+  @first_ending_from(cut)?.start else @record_count
+}
+
+fn Directory.first_ending_from(self, cut: Int) -> read Slot? {
+  var slots = @slots.iter().at_least(cut)
+  entry = try slots.next()
+  proof same_before(@slots.entries(), cut, entry.key)
+  entry.value
 }

@@ -92,8 +92,7 @@ internal fn Index.release(edit self, request: Request) uses tasks {
 }
 
 // Replaces a piece whose latch the caller holds to write, which releases that latch.
-internal fn Index.split(edit self, take lower: Frozen<Piece>, take upper: Frozen<Piece>)
-    uses tasks {
+internal fn Index.split(edit self, lower: Frozen<Piece>, upper: Frozen<Piece>) uses tasks {
   span = KeyRange { low: lower.span.low, high: upper.span.high }
   latch = @latches.swap_remove(span) else panic("a piece is split only under its latch")
   @directory.split(lower, upper)

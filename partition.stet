@@ -49,6 +49,14 @@ pub fn Piece.crack(self, cut: Int) -> (Piece, Piece) {
   )
 }
 
+// Whether two pieces' spans and sizes are those of this piece's halves.
+pub fn Piece.has_halves(self, lower: Piece, upper: Piece) -> Bool {
+  lower.span.low == @span.low
+    and lower.span.high < upper.span.low
+    and upper.span.high == @span.high
+    and lower.size() + upper.size() == @size()
+}
+
 // Returns a cut near the middle of a large piece, if `cut` would only take a sliver off it.
 //
 // Queries that move steadily through the keys, as a histogram's do, would otherwise each partition
