@@ -63,6 +63,13 @@ internal fn Index.across(self, cut: Int) -> Across {
 // A waiter calls this each time that it's woken. The piece is looked up anew, because the one that
 // it was waiting for may have been split.
 internal fn Index.try_latch(edit self, edit request: Request) -> Admission uses tasks {
+  claim if result is :granted(latched) { latched.span.low < request.cut <= latched.span.high }
+
+  // Nobody gets to write a piece that's below the minimum size.
+  claim if result is :granted(latched) and request.mode is :write {
+    latched.keys.size >= @options.min_piece_size
+  }
+
   piece = @directory.piece_across(request.cut) else return :separated
   edit latch = @latches.get_or_insert_by(piece.span, Latch.new)
   latch.clear_abandoned()

@@ -32,6 +32,15 @@ pub fn Latch.writers_ahead_of(self, ticket: Ticket) -> Size {
 
 // Joins the line, unless the ticket is in it already, and returns whether it holds the latch.
 pub fn Latch.try_acquire(edit self, ticket: Ticket, mode: Mode) -> Bool {
+  claim @place_of(ticket) is some(at) and @line[at].ticket == ticket and result == @is_held_by(at)
+
+  // Nobody jumps the line.
+  claim if (old @line).any(turn => turn.ticket == ticket) {
+    identical(@line, old @line)
+  } else {
+    @line.last() is some(last) and last.mode == mode and identical(@line, old @line + [last])
+  }
+
   place = @place_of(ticket) else {
     end_wake = @changed.wake_one_at_end()
     @line.push(Turn { ticket, mode, unit: tasks.current_unit(), end_wake })
