@@ -139,9 +139,9 @@ simd fn Piece.distribute(self, cut: Int, edit lower: Half, edit upper: Half) {
 
   var start: Size = 0
   while start + 64 <= @size() {
-    invariant start <= @keys.size
+    // Each half has its share of the blocks so far.
     invariant lower.has_selected(self, @span.low, cut - 1, start)
-    invariant upper.has_selected(self, cut, @span.high, start)
+      and upper.has_selected(self, cut, @span.high, start)
 
     keys = @keys[start..start + 64]
     records = @records[start..start + 64]
@@ -156,8 +156,9 @@ simd fn Piece.distribute(self, cut: Int, edit lower: Half, edit upper: Half) {
   }
 
   for at in start..@size() {
+    // The same goes for the records that don't fill a block.
     invariant lower.has_selected(self, @span.low, cut - 1, at)
-    invariant upper.has_selected(self, cut, @span.high, at)
+      and upper.has_selected(self, cut, @span.high, at)
 
     edit half = if @keys[at] < cut { lower } else { upper }
     half.keys.push(@keys[at])

@@ -32,15 +32,5 @@ proof fn whole_pieces_add_up(entries: [Entry], low: Int, high: Int) {
       == records_before(entries, high + 1) - records_before(entries, low)
   }
 
-  if entries.last() is some(last) {
-    whole_pieces_add_up(entries[..entries.size - 1], low, high)
-    all_or_none(last.value.piece, low, high)
-  }
-}
-
-proof fn all_or_none(whole: Piece, low: Int, high: Int) {
-  spec count = whole.keys.count(key => low <= key <= high)
-
-  claim if low <= whole.span.low and whole.span.high <= high { count == whole.keys.size }
-  claim if whole.span.high < low or high < whole.span.low { count == 0 }
+  if entries.last() is some(last) { whole_pieces_add_up(entries[..entries.size - 1], low, high) }
 }
