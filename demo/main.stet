@@ -14,7 +14,8 @@ const max_fee = 20_000
 locked port Students = cracking.Index
 locked port Fees = cracking.Index
 
-fn ask_questions(take rng: random.Rng, questions: Int) {
+fn ask_questions(round: Int, analyst: Int, questions: Int) {
+  var rng = random.stream(round, analyst)
   for _ in 0..questions {
     if rng.chance(0.5) {
       first = rng.below(student_count)
@@ -34,7 +35,7 @@ fn main() {
   with Students = cracking.new(students), Fees = cracking.new(fees) {
     for round, questions in [2, 25, 250, 2500] {
       start = Clock.monotonic()
-      cores.each(analysts, analyst => ask_questions(random.stream(round, analyst), questions))
+      cores.each(analysts, analyst => ask_questions(round, analyst, questions))
       asked = analysts * questions
       micros = (Clock.monotonic() - start).micros() / asked
       pieces = Students.stats().piece_count + Fees.stats().piece_count
