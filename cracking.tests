@@ -227,3 +227,39 @@ fn stop_with_latch(mode: Mode, delay: Duration) {
     if tasks.sleep(delay) is :woke { panic("stopped on purpose") }
   }) catch tasks.StopReport(_) {}
 }
+
+test "whenever waiters give up or a holder is stopped, the other queries finish"
+    with Column = countdown() {
+  sim.allow_panics(1)
+  simulate(only: [], () => {
+    _ = tasks.all(
+      () => {
+        _ = tasks.sleep(1s)
+        cores.each(4, core => {
+          // Some give up at the very moment that the holder is stopped.
+          patience = sim.one_of([0s, 1s, forever])
+          high = 10 + 20 * core
+          found = tasks.limit_waits(patience, () => count(Column, 0, high)) catch reason {
+            expect reason is :timed_out and patience != forever
+            return
+          }
+
+          expect found == high + 1
+        })
+      },
+      () => stop_with_latch(:write, 2s),
+    )
+  })
+
+  expect time_count_below(55) == 0s
+}
+
+test "a waiter may give up just after its piece is split" with Column = countdown() {
+  writer = hold_latch(50, :write)
+  var waiter = Request { cut: each(20, 50), ticket: Ticket.new(), mode: :write }
+  admission = Column.try_latch(edit waiter)
+  expect admission is :wait_for(_)
+  writer.finish()
+  Column.release(waiter)
+  expect time_count_below(20) == 0s
+}
