@@ -15,3 +15,11 @@
 4. A query that holds a piece's latch to write holds it alone.
 5. Queries that need only pieces that are already separated never wait for one another.
 6. No query waits forever, even if another is canceled or stopped while it has a latch.
+
+## Other rules
+- A range whose low bound is above its high bound is empty, and isn't an error.
+- A column can't be changed once it's indexed.
+- A bound that falls between two pieces, or outside all the keys, cracks nothing. No piece is empty.
+- A query that skips a crowded piece still waits for the writers ahead of it before it scans.
+- If a bound would take only a sliver off a piece of 16,384 records or more, the query first splits
+  that piece near its middle. So queries in ascending or descending order get quicker too.
