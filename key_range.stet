@@ -20,3 +20,16 @@ pub fn KeyRange.above(self, key: Int) -> KeyRange? {
 pub fn KeyRange.below(self, key: Int) -> KeyRange? {
   if key > @low { KeyRange { low: @low, high: min(@high, key - 1) } } else { none }
 }
+
+// How far `high` is above `low`. That can be too much for an Int, but never for a u64.
+pub fn KeyRange.width(self) -> u64 { u64(i128(@high) - @low) }
+
+pub fn KeyRange.overlap(self, other: KeyRange) -> KeyRange? {
+  (low, high) = (max(@low, other.low), min(@high, other.high))
+  if low <= high { KeyRange { low, high } } else { none }
+}
+
+// Returns the least range that contains both.
+pub fn KeyRange.hull(self, other: KeyRange) -> KeyRange {
+  KeyRange { low: min(@low, other.low), high: max(@high, other.high) }
+}

@@ -1,0 +1,50 @@
+import ./plain
+
+fn Packed.expect_holds(self, numbers: [Int]) {
+  expect List.filled_by(@size, position => @at(position)) == numbers
+  expect @span.low == numbers.min() and @span.high == numbers.max()
+}
+
+fn Packed.expect_plain_scans(self, numbers: [Int], start: Size, end: Size, range: KeyRange) {
+  expected = plain.scan(numbers[start..end], range.low, range.high).map(found => start + found)
+  var positions = List<Int>(), offsets: List<u64> = [7]
+  @find_each(start, end, range, position => positions.push(position))
+  expect positions == expected and @count_in(start, end, range) == expected.size
+  @add_offsets(start, end, range.low, edit offsets)
+  expect offsets[0] == 7
+  expect offsets[1..] == numbers[start..end].map(number => u64.wrap(number -% range.low))
+}
+
+test "a packed list acts as the plain one does" (first: Int, others: List<Int>, range: KeyRange) {
+  numbers = others + [first]
+  Packed.of(numbers).expect_holds(numbers)
+  Packed.of(numbers).expect_plain_scans(numbers, 0, numbers.size, range)
+}
+
+test "numbers survive on each side of every width's limit, wherever their low bits roll over" {
+  width = (1 << each(0, 8, 16, 32)) - each(0, 1)
+  low = each(Int.min_value(), -3, 250, Int.max_value() - width)
+  numbers = List.filled_by(100, at => low + width * (at * 37 % 100) / 99)
+  list = Packed.of(numbers)
+  list.expect_holds(numbers)
+  list.expect_plain_scans(numbers, 3, 99, KeyRange { low: low + width / 3, high: low + width / 2 })
+  list.expect_plain_scans(numbers, 0, 100, KeyRange { low: low + width, high: Int.max_value() })
+}
+
+test "selecting and joining change widths without changing numbers" {
+  one = plain.random_column(1, 70, each(0, 100, 30_000, 1 << 30, 1 << 50))
+  other = plain.random_column(2, 50, each(0, 100, 30_000, 1 << 30)).map(number => number + 9)
+  both = Packed.join([Packed.of(one), Packed.of(other)], list => list)
+  both.expect_holds(one + other)
+  both.select(List.filled_by(50, at => u16(119 - at))).expect_holds(other.reversed())
+}
+
+test "consecutive numbers act as a list of them does" {
+  first = each(-5, 65_530, (1 << 32) - 300)
+  numbers = List.filled_by(300, at => first + at)
+  list = Packed.counting_from(first, 300)
+  list.expect_holds(numbers)
+  list.expect_plain_scans(numbers, 2, 290, KeyRange { low: first, high: first + 20 })
+  list.select([299, 0, 7]).expect_holds([first + 299, first, first + 7])
+  Packed.join([list, Packed.repeated(1, 2)], part => part).expect_holds(numbers + [1, 1])
+}
