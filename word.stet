@@ -6,6 +6,7 @@ pub trait Word: Plain + Ordered {
   to_int(self) -> Int
   plus(self, other: Self) -> Self
   minus(self, other: Self) -> Self
+  shifted_down(self, bits: Int) -> Self
 }
 
 u8 is Word {
@@ -13,6 +14,7 @@ u8 is Word {
   fn to_int(self) -> Int { Int(self) }
   fn plus(self, other: u8) -> u8 { self +% other }
   fn minus(self, other: u8) -> u8 { self -% other }
+  fn shifted_down(self, bits: Int) -> u8 { self >> bits }
 }
 
 u16 is Word {
@@ -20,6 +22,7 @@ u16 is Word {
   fn to_int(self) -> Int { Int(self) }
   fn plus(self, other: u16) -> u16 { self +% other }
   fn minus(self, other: u16) -> u16 { self -% other }
+  fn shifted_down(self, bits: Int) -> u16 { self >> bits }
 }
 
 u32 is Word {
@@ -27,6 +30,7 @@ u32 is Word {
   fn to_int(self) -> Int { Int(self) }
   fn plus(self, other: u32) -> u32 { self +% other }
   fn minus(self, other: u32) -> u32 { self -% other }
+  fn shifted_down(self, bits: Int) -> u32 { self >> bits }
 }
 
 u64 is Word {
@@ -34,4 +38,5 @@ u64 is Word {
   fn to_int(self) -> Int { Int.wrap(self) }
   fn plus(self, other: u64) -> u64 { self +% other }
   fn minus(self, other: u64) -> u64 { self -% other }
+  fn shifted_down(self, bits: Int) -> u64 { self >> bits }
 }
