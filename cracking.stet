@@ -18,8 +18,9 @@ import ./directory { Directory }
 import ./key_range { KeyRange }
 import ./latch { Latch, Mode, Ticket }
 import ./piece { Piece }
+import ./run
 
-pub type RecordNumber = piece.RecordNumber
+pub type RecordNumber = run.RecordNumber
 
 // Record numbers have 32 bits, so an index holds at most 2^32 records.
 pub data TooManyRecords {}
@@ -31,7 +32,7 @@ TooManyRecords is Shown {
 }
 
 // Returns an index in which record `i` has the key `column[i]`. It sorts nothing.
-pub fn new(take column: List<Int>, options: Options = Options {}) -> Index fails TooManyRecords {
+pub fn new(column: [Int], options: Options = Options {}) -> Index fails TooManyRecords {
   if column.size > piece.max_records { fail TooManyRecords {} }
   Index { options, directory: Directory.new(column) }
 }
@@ -61,8 +62,8 @@ pub fn records(column: port Index, low: Int, high: Int) -> List<RecordNumber> fa
   )
   if rest is some(range) {
     pieces = column.pieces_ending_in(range)
-    found.reserve_exact(pieces.sum(whole => whole.size()))
-    for whole in pieces { found.extend(whole.records) }
+    found.reserve_exact(pieces.sum(whole => whole.size))
+    for whole in pieces { whole.collect_in(range, edit found) }
   }
 
   found

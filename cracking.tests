@@ -1,4 +1,5 @@
 import cores
+import random
 import sim
 import ./plain
 
@@ -37,6 +38,26 @@ test "queries agree with a plain scan" (
   }
 }
 
+// With small batches, a few records are cracked the way that millions are.
+fn new_in_batches(column: [Int], batch_size: piece.BatchSize, options: Options) -> Index {
+  Index { options, directory: Directory.new(column, batch_size) }
+}
+
+test "queries agree with a plain scan, however the keys are spread and batched" (seed: u16) {
+  var rng = random.new(seed)
+  column = plain.uneven_column(1 + rng.below(1500), edit rng)
+  options = Options { min_piece_size: rng.below(100) }
+  with Column = new_in_batches(column, 1 << rng.below(12), options) {
+    for _ in 0..8 {
+      (one, other) = (plain.key_near(column, edit rng), plain.key_near(column, edit rng))
+      expect_plain_answers(column, min(one, other), max(one, other))
+      expect_plain_answers(column, one, one)
+    }
+
+    expect_plain_answers(column, Int.min_value(), Int.max_value())
+  }
+}
+
 test "keys and bounds may be the least and greatest Ints" {
   column: List<Int> = [
     Int.max_value(),
@@ -60,6 +81,16 @@ test "a piece is split at the minimum size, and not below it" {
 
 test "a query cracks at both bounds, and repeating it cracks nothing" {
   with Column = new(plain.random_column(1, 5000, 999)) {
+    _ = count(Column, -300, 300)
+    expect Column.across(-300) is :nothing and Column.across(301) is not :splittable
+    stats = Column.stats()
+    _ = count(Column, -300, 300)
+    expect Column.stats() == stats
+  }
+}
+
+test "a piece of few records is cut only at a query's bounds" {
+  with Column = new(plain.random_column(1, 200, 999), Options { min_piece_size: 8 }) {
     for _ in 0..2 {
       _ = count(Column, -300, 300)
       expect Column.stats().piece_count == 3
@@ -67,9 +98,9 @@ test "a query cracks at both bounds, and repeating it cracks nothing" {
   }
 }
 
-test "a large piece is halved before a sliver is cracked off, within the minimum size" {
+test "a large piece is cut in many places as a sliver is cracked off, within the minimum size" {
   column = plain.random_column(3, 20_000, 9999)
-  (min_piece_size, piece_count) = each((512, 3), (20_000, 2), (20_001, 1))
+  (min_piece_size, piece_count) = each((512, 41), (20_000, 41), (20_001, 1))
   with Column = new(column, Options { min_piece_size }) {
     expect_plain_answers(column, Int.min_value(), -9990)
     expect Column.stats().piece_count == piece_count

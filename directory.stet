@@ -4,35 +4,36 @@ part proofs/directory
 
 import sorted { SortedMap }
 import ./key_range { KeyRange }
-import ./piece { Piece, max_records }
+import ./piece { BatchSize, Piece, max_records }
+import ./plan { max_batch_size }
 
 // `start` is the piece's position in the array, which is how many records have smaller keys.
 data Slot { start: Size, piece: Frozen<Piece> }
 
 // Each piece is filed under its greatest key.
 pub type Directory { slots: SortedMap<Int, Slot>, pub readonly record_count: Size }
-  claim @slots.is_valid()
-  claim every entry in @slots.entries() { entry.key == entry.value.piece.span.high }
+  tested claim @slots.is_valid()
+  tested claim every entry in @slots.entries() { entry.key == entry.value.piece.span.high }
 
   // No two pieces overlap.
-  claim every earlier in @slots.entries() {
+  tested claim every earlier in @slots.entries() {
     every later in @slots.entries() {
       if earlier.key < later.key { earlier.key < later.value.piece.span.low }
     }
   }
 
-  claim every entry in @slots.entries() {
+  tested claim every entry in @slots.entries() {
     entry.value.start == records_before(@slots.entries(), entry.key)
   }
-  claim @record_count == @slots.entries().sum(entry => entry.value.piece.keys.size)
+  tested claim @record_count == @slots.entries().sum(entry => entry.value.piece.size)
 
-pub fn Directory.new(take column: List<Int>) -> Directory {
+pub fn Directory.new(column: [Int], batch_size: BatchSize = max_batch_size) -> Directory {
   require column.size <= max_records
 
   record_count = column.size
   var slots = SortedMap<Int, Slot>.new()
   if record_count > 0 {
-    whole = Frozen.of(Piece.of_column(column))
+    whole = Frozen.of(Piece.of_column(column, batch_size))
     _ = slots.put(whole.span.high, Slot { start: 0, piece: whole })
   }
 
@@ -43,8 +44,8 @@ pub fn Directory.piece_count(self) -> Size { @slots.size }
 
 // Returns the piece that has keys on both sides of `cut`, or none if they're already separated.
 pub fn Directory.piece_across(self, cut: Int) -> Frozen<Piece>? {
-  claim (result is none) == is_separated_at(@slots.entries(), cut)
-  claim if result is some(across) {
+  tested claim (result is none) == is_separated_at(@slots.entries(), cut)
+  tested claim if result is some(across) {
     across.span.straddles(cut) and identical(@slots.get(across.span.high)?.piece, result)
   }
 
@@ -52,43 +53,29 @@ pub fn Directory.piece_across(self, cut: Int) -> Frozen<Piece>? {
   if slot.piece.span.straddles(cut) { slot.piece } else { none }
 }
 
-// Replaces a piece with the halves that cracking it made.
-pub fn Directory.split(edit self, lower: Frozen<Piece>, upper: Frozen<Piece>) {
-  claim identical(@slots.get(lower.span.high)?.piece, some(lower))
-  claim identical(@slots.get(upper.span.high)?.piece, some(upper))
-  claim every other: Int {
-    other == lower.span.high
-      or other == upper.span.high
-      or identical(@slots.get(other), (old @slots).get(other))
+// Replaces a piece with the parts that cracking it made.
+pub fn Directory.split(edit self, cracked: KeyRange, take parts: List<Piece>) {
+  tested claim every part in old parts { @slots.get(part.span.high)?.piece.span == part.span }
+  tested claim every entry in (old @slots).entries() {
+    entry.key == cracked.high or identical(@slots.get(entry.key), some(entry.value))
   }
 
-  Slot { start, piece: whole } =
-    @slots.get(upper.span.high) else panic("the cracked piece is still here")
-  if not whole.has_halves(lower, upper) {
-    panic("the halves take the place of their piece exactly")
-  }
+  slot = @slots.get(cracked.high) else panic("the cracked piece is still here")
+  if not slot.piece.has_parts(parts) { panic("the parts take the place of their piece exactly") }
 
-  spec before = @slots.entries()
-  _ = @slots.put(upper.span.high, Slot { start: start + lower.size(), piece: upper })
-  _ = @slots.put(lower.span.high, Slot { start, piece: lower })
-  prove every cut: Int {
-    records_before(@slots.entries(), cut)
-      == records_before(before, cut)
-        + if lower.span.high < cut <= upper.span.high { lower.keys.size } else { 0 }
+  var start = slot.start
+  for part in take parts {
+    (high, size) = (part.span.high, part.size)
+    _ = @slots.put(high, Slot { start, piece: Frozen.of(part) })
+    start += size
   }
-
-  prove every entry in before {
-    (entry.key < lower.span.high) == (entry.key < upper.span.high)
-  }
-
-  proof same_before(before, lower.span.high, upper.span.high)
 }
 
 // Counts the records of the pieces that end in `range`, without visiting them.
 pub fn Directory.count_ending_in(self, range: KeyRange) -> Size {
   spec entries = @slots.entries()
 
-  claim if is_separated_at(entries, range.low) and is_separated_at(entries, range.high + 1) {
+  tested claim if is_separated_at(entries, range.low) and is_separated_at(entries, range.high + 1) {
     result == scanned_count(entries, range.low, range.high)
   }
 
@@ -108,7 +95,7 @@ pub fn Directory.pieces_ending_in(self, range: KeyRange) -> List<Frozen<Piece>> 
 
 // Counts the records of the pieces that end below `cut`.
 fn Directory.count_ending_below(self, cut: Int) -> Size {
-  claim result == records_before(@slots.entries(), cut)
+  tested claim result == records_before(@slots.entries(), cut)
 
   @first_ending_from(cut)?.start else @record_count
 }

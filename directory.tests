@@ -4,8 +4,7 @@ type Key = Int where -9 <= it <= 9
 
 fn Directory.separate(edit self, cut: Int) {
   across = @piece_across(cut) else return
-  (lower, upper) = across.crack(cut)
-  @split(Frozen.of(lower), Frozen.of(upper))
+  @split(across.span, across.crack(across.plan(cut)))
 }
 
 test "a range whose ends are separated is whole pieces" (keys: List<Key>, ends: List<(Key, Key)>) {
@@ -19,7 +18,7 @@ test "a range whose ends are separated is whole pieces" (keys: List<Key>, ends: 
     }
 
     expected = plain.scan(column, range.low, range.high)
-    expect directory.pieces_ending_in(range).flat_map(each => each.records).sorted() == expected
+    expect directory.pieces_ending_in(range).flat_map(each => each.records()).sorted() == expected
     expect directory.count_ending_in(range) == expected.size
   }
 }

@@ -55,7 +55,7 @@ pub fn Index.stats(self) -> Stats {
 
 internal fn Index.across(self, cut: Int) -> Across {
   piece = @directory.piece_across(cut) else return :nothing
-  if @options.may_split(piece.size()) { :splittable } else { :small(piece) }
+  if @options.may_split(piece.size) { :splittable } else { :small(piece) }
 }
 
 // Asks for a latch, and lowers the request's mode to `read` if the piece isn't to be split.
@@ -63,17 +63,19 @@ internal fn Index.across(self, cut: Int) -> Across {
 // A waiter calls this each time that it's woken. The piece is looked up anew, because the one that
 // it was waiting for may have been split.
 internal fn Index.try_latch(edit self, edit request: Request) -> Admission uses tasks {
-  claim if result is :granted(latched) { latched.span.low < request.cut <= latched.span.high }
+  tested claim if result is :granted(latched) {
+    latched.span.low < request.cut <= latched.span.high
+  }
 
   // Nobody gets to write a piece that's below the minimum size.
-  claim if result is :granted(latched) and request.mode is :write {
-    latched.keys.size >= @options.min_piece_size
+  tested claim if result is :granted(latched) and request.mode is :write {
+    latched.size >= @options.min_piece_size
   }
 
   piece = @directory.piece_across(request.cut) else return :separated
   edit latch = @latches.get_or_insert_by(piece.span, Latch.new)
   latch.clear_abandoned()
-  if not @options.may_split(piece.size()) { request.mode = :read }
+  if not @options.may_split(piece.size) { request.mode = :read }
 
   // A query that has skipped stays a reader. Otherwise each split would let the crowd line up to
   // write again, one at a time.
@@ -99,10 +101,9 @@ internal fn Index.release(edit self, request: Request) uses tasks {
 }
 
 // Replaces a piece whose latch the caller holds to write, which releases that latch.
-internal fn Index.split(edit self, lower: Frozen<Piece>, upper: Frozen<Piece>) uses tasks {
-  span = KeyRange { low: lower.span.low, high: upper.span.high }
+internal fn Index.split(edit self, span: KeyRange, take parts: List<Piece>) uses tasks {
   latch = @latches.swap_remove(span) else panic("a piece is split only under its latch")
-  @directory.split(lower, upper)
+  @directory.split(span, parts)
   latch.dissolve()
 }
 

@@ -33,3 +33,5 @@ pub fn KeyRange.overlap(self, other: KeyRange) -> KeyRange? {
 pub fn KeyRange.hull(self, other: KeyRange) -> KeyRange {
   KeyRange { low: min(@low, other.low), high: max(@high, other.high) }
 }
+
+pub fn KeyRange.covers(self, other: KeyRange) -> Bool { @low <= other.low and other.high <= @high }

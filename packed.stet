@@ -7,12 +7,12 @@ import masks
 import ./key_range { KeyRange }
 import ./word { Word }
 
-// It's never empty.
 pub type Packed {
   pub readonly span: KeyRange,  // From the least number to the greatest.
   pub readonly size: Size,
   words: Words,
-}
+} where size > 0
+  tested claim @words.hold(@size, @span)
 
 type Words =
   | all_equal
@@ -27,7 +27,8 @@ pub simd fn Packed.of(numbers: [Int]) -> Packed {
 
   var low = numbers[0], high = numbers[0]
   for number in numbers { (low, high) = (min(low, number), max(high, number)) }
-  pack(KeyRange { low, high }, numbers, number => number)
+  span = KeyRange { low, high }
+  Packed { span, size: numbers.size, words: pack(span, numbers, number => number) }
 }
 
 pub fn Packed.repeated(number: Int, size: Size) -> Packed {
@@ -75,6 +76,8 @@ pub fn Packed.at(self, position: Size) -> Int {
     :bits64(words) => unpack(words[position], @span.low)
   }
 }
+
+pub fn Packed.numbers(self) -> List<Int> { List.filled_by(@size, position => @at(position)) }
 
 // Returns the numbers at `positions`, in that order.
 pub fn Packed.select(self, positions: [u16]) -> Packed {
@@ -151,21 +154,36 @@ pub simd fn Packed.find_each(self, start: Size, end: Size, range: KeyRange, visi
   }
 }
 
+// Whether there are `size` numbers, whose least and greatest are the ends of `span`.
+spec fn Words.hold(self, size: Int, span: KeyRange) -> Bool {
+  match self {
+    :all_equal => span.low == span.high
+    :consecutive => span.high - span.low + 1 == size
+    :bits8(words) => words.size == size and have_span(words, span)
+    :bits16(words) => words.size == size and have_span(words, span)
+    :bits32(words) => words.size == size and have_span(words, span)
+    :bits64(words) => words.size == size and have_span(words, span)
+  }
+}
+
+spec fn have_span<W: Word>(words: [W], span: KeyRange) -> Bool {
+  numbers = words.map(word => unpack(word, span.low))
+  numbers.min() == span.low and numbers.max() == span.high
+}
+
 // The sum is modular because a 64-bit offset can be too much for an Int.
 inline fn unpack<W: Word>(word: W, least: Int) -> Int {
   least +% word.minus(W.low_bits_of(least)).to_int()
 }
 
-inline fn pack<T>(span: KeyRange, items: [T], number_of: fn(T) -> Int) -> Packed {
-  words: Words = match span.width().bit_width() {
+inline fn pack<T>(span: KeyRange, items: [T], number_of: fn(T) -> Int) -> Words {
+  match span.width().bit_width() {
     0 => :all_equal
     1..=8 => :bits8(items.map(item => u8.wrap(number_of(item))))
     9..=16 => :bits16(items.map(item => u16.wrap(number_of(item))))
     17..=32 => :bits32(items.map(item => u32.wrap(number_of(item))))
     else => :bits64(items.map(item => u64.wrap(number_of(item))))
   }
-
-  Packed { span, size: items.size, words }
 }
 
 // Packs the numbers that are `offsets` above `origin`.
@@ -178,7 +196,8 @@ simd fn pack_offsets<W: Word>(offsets: [W], origin: Int) -> Packed {
   }
 
   span = KeyRange { low: origin +% least.to_int(), high: origin +% greatest.to_int() }
-  pack(span, offsets, offset => origin +% offset.to_int())
+  words = pack(span, offsets, offset => origin +% offset.to_int())
+  Packed { span, size: offsets.size, words }
 }
 
 fn select_words<W: Word>(words: [W], least: Int, positions: [u16]) -> Packed {

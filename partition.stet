@@ -1,207 +1,115 @@
-// Cracks a piece in two passes. The first measures the halves, and the second fills them.
+// Cracks a piece. Cutting in hundreds of places costs little more than cutting in one, so a crack
+// cuts at even steps through the piece's keys as well as at the query's bound.
 
 part of piece
 
-// The number of keys in the widest vector.
-const lanes = 8
+// A piece of one batch is cut into pieces of one to two times this size.
+const fine_size = 256
 
-// Below this size, a piece is cheap enough to crack wherever a query asks.
-const min_size_to_halve = 16_384
-const sample_size = 15
+// With more cells than this, the places that are being written don't fit in the nearest cache.
+const max_cells = 1024
 
-// A half that's being filled.
-data Half { keys: List<Int>, records: List<RecordNumber> }
+// A key is *common* if it turns up this often in a sample.
+const sample_size = 256
+const common_count = 12
 
-// How many keys are below a cut, and the nearest key on each side of it.
-data Survey { lower_size: Int, lower_high: Int, upper_low: Int }
+// Returns a plan that cuts at `cut`, among other places.
+pub fn Piece.plan(self, cut: Int) -> Plan {
+  if @size <= @batch_size { return Plan.new(Grid.over(@span, @size / fine_size), [cut]) }
 
-// Partitions the records into those whose keys are below `cut`, and the rest.
+  // A common key gets a piece to itself, or its records would be moved again by each later crack.
+  var cuts: List<Int> = [cut]
+  for key in @common_keys() {
+    cuts.push(key)
+    if key < @span.high { cuts.push(key + 1) }
+  }
+
+  // A grid has over half the cells that it may have, so a part of average size is a single batch.
+  Plan.new(Grid.over(@span, min(@size * 7 / (3 * @batch_size), max_cells)), cuts)
+}
+
+// Partitions the records into the plan's buckets, and returns those that aren't empty.
 //
-// The halves are new pieces, so a query that's stopped partway loses nothing, and one that has the
-// old piece can go on reading it. Partitioning in place was no faster, once each half had been
-// given a list of its own size.
-pub fn Piece.crack(self, cut: Int) -> (Piece, Piece) {
-  require @span.straddles(cut)
+// They're new pieces, so a query that's stopped partway loses nothing, and one that has the old
+// piece can go on reading it.
+pub fn Piece.crack(self, plan: Plan) -> List<Piece> {
+  require plan.grid.span == @span
 
-  // Each record goes to its own side, with its own key.
-  claim result.0.records == @records_in(@span.low, cut - 1)
-    and result.0.keys == @keys_in(@span.low, cut - 1)
-  claim result.1.records == @records_in(cut, @span.high)
-    and result.1.keys == @keys_in(cut, @span.high)
-  claim result.0.span.high < cut <= result.1.span.low
-  claim result.0.span.low == @span.low and result.1.span.high == @span.high
+  // Each record goes to its own part, with its own key.
+  tested claim every part in result {
+    part.records() == @records_in(part.span.low, part.span.high)
+      and part.keys() == @keys_in(part.span.low, part.span.high)
+  }
+
+  tested claim every part in result { plan.buckets.any(bucket => bucket.covers(part.span)) }
+  tested claim @has_parts(result)
 
   // No record is lost or duplicated.
-  claim is_permutation(result.0.records + result.1.records, @records)
+  tested claim is_permutation(result.flat_map(part => part.records()), @records())
 
-  sides = survey(@keys, cut)
-  var lower = Half.with_room(sides.lower_size), upper = Half.with_room(@size() - sides.lower_size)
-  @distribute(cut, edit lower, edit upper)
-  proof selected_keys(@keys, @span.low, cut - 1, @keys.size)
-  proof selected_keys(@keys, cut, @span.high, @keys.size)
-  proof sides_keep_counts(@records, @keys, @span, cut, @keys.size)
+  var buckets = List.filled(plan.buckets.size, List<Run>())
+  for dealt in take parallel.map(@batches(), batch => deal(@runs[batch.start..batch.end], plan)) {
+    for (bucket, portion) in take dealt { buckets[bucket].push(portion) }
+  }
 
-  lower_span = KeyRange { low: @span.low, high: sides.lower_high }
-  upper_span = KeyRange { low: sides.upper_low, high: @span.high }
-  (
-    Piece { keys: lower.keys, records: lower.records, span: lower_span },
-    Piece { keys: upper.keys, records: upper.records, span: upper_span },
-  )
+  var parts = List<Piece>()
+  for runs in take buckets {
+    if not runs.is_empty() { parts.push(Piece.of_runs(runs, @batch_size)) }
+  }
+
+  parts
 }
 
-// Whether two pieces' spans and sizes are those of this piece's halves.
-pub fn Piece.has_halves(self, lower: Piece, upper: Piece) -> Bool {
-  lower.span.low == @span.low
-    and lower.span.high < upper.span.low
-    and upper.span.high == @span.high
-    and lower.size() + upper.size() == @size()
+// Whether `parts` are in order, and have this piece's span and size between them.
+pub fn Piece.has_parts(self, parts: [Piece]) -> Bool {
+  parts.first()?.span.low == @span.low
+    and parts.last()?.span.high == @span.high
+    and parts.sum(part => part.size) == @size
+    and every at in 1..parts.size { parts[at - 1].span.high < parts[at].span.low }
 }
 
-// Returns a cut near the middle of a large piece, if `cut` would only take a sliver off it.
-//
-// Queries that move steadily through the keys, as a histogram's do, would otherwise each partition
-// nearly all that's left, and be slower than a plain scan.
-pub fn Piece.halving_cut(self, cut: Int) -> Int? {
-  require @span.straddles(cut)
-  claim if result is some(middle) { @span.straddles(middle) }
+// The runs from `start` up to `end`, which are partitioned together.
+data Batch { start: Size, end: Size }
 
-  if @size() < min_size_to_halve { return none }
-  stride = @size() / (sample_size + 1)
-  sample = List.filled_by(sample_size, at => @keys[(at + 1) * stride]).sorted()
-  if sample[0] < cut <= sample[sample_size - 1] { return none }
-
-  // If most records have the least key, the nearest cut to the middle is just above it.
-  max(sample[sample_size / 2], @span.low + 1)
-}
-
-simd fn survey(keys: [Int], cut: Int) -> Survey {
-  claim is_below_or_unset(result.lower_high, keys, cut)
-  claim is_above_or_unset(result.upper_low, keys, cut)
-  claim every key in keys { is_no_nearer(key, cut, result.lower_high, result.upper_low) }
-
-  var sizes = [0; lanes], highs = [Int.min_value(); lanes], lows = [Int.max_value(); lanes]
-  var start: Size = 0
-  while start + lanes <= keys.size {
-    invariant start % lanes == 0 and start <= keys.size
-    invariant every lane in 0..lanes {
-      is_below_or_unset(highs[lane], keys, cut) and is_above_or_unset(lows[lane], keys, cut)
+fn Piece.batches(self) -> List<Batch> {
+  var batches = List<Batch>(), start = 0, size = 0
+  for at, each in @runs {
+    if size + each.size() > @batch_size {
+      batches.push(Batch { start, end: at })
+      (start, size) = (at, 0)
     }
 
-    invariant every at in 0..start {
-      is_no_nearer(keys[at], cut, highs[at % lanes], lows[at % lanes])
+    size += each.size()
+  }
+
+  batches.push(Batch { start, end: @runs.size })
+  batches
+}
+
+// Returns a run for each bucket that gets any of a batch's records.
+fn deal(batch: [Run], plan: Plan) -> List<(Int, Run)> {
+  [whole] = batch else return deal([Run.join(batch)], plan)
+  arranged = plan.arrange(whole.keys)
+  var dealt = List<(Int, Run)>()
+  for number, bucket in plan.buckets {
+    positions = arranged.positions[arranged.starts[number]..arranged.starts[number + 1]]
+    if not positions.is_empty() { dealt.push((number, whole.select(positions, bucket))) }
+  }
+
+  dealt
+}
+
+fn Piece.common_keys(self) -> List<Int> {
+  stride = @size.ceil_div(sample_size)
+  var counts = Map<Int, Int>(), position = 0
+  for each in @runs {
+    while position < each.size() {
+      counts.increment(each.keys.at(position))
+      position += stride
     }
 
-    for lane in 0..lanes {
-      invariant every each in 0..lanes {
-        is_below_or_unset(highs[each], keys, cut) and is_above_or_unset(lows[each], keys, cut)
-      }
-
-      invariant every at in 0..start + lane {
-        is_no_nearer(keys[at], cut, highs[at % lanes], lows[at % lanes])
-      }
-
-      key = keys[start + lane]
-      sizes[lane] += Int(key < cut)
-      highs[lane] = max(highs[lane], if key < cut { key } else { Int.min_value() })
-      lows[lane] = min(lows[lane], if key < cut { Int.max_value() } else { key })
-    }
-
-    start += lanes
+    position -= each.size()
   }
 
-  var lower_size = 0, lower_high = Int.min_value(), upper_low = Int.max_value()
-  for lane in 0..lanes {
-    lower_size += sizes[lane]
-    lower_high = max(lower_high, highs[lane])
-    upper_low = min(upper_low, lows[lane])
-  }
-
-  for at in start..keys.size {
-    invariant is_below_or_unset(lower_high, keys, cut) and is_above_or_unset(upper_low, keys, cut)
-    invariant every seen in 0..at { is_no_nearer(keys[seen], cut, lower_high, upper_low) }
-
-    if keys[at] < cut {
-      lower_size += 1
-      lower_high = max(lower_high, keys[at])
-    } else {
-      upper_low = min(upper_low, keys[at])
-    }
-  }
-
-  Survey { lower_size, lower_high, upper_low }
-}
-
-simd fn Piece.distribute(self, cut: Int, edit lower: Half, edit upper: Half) {
-  proved require lower.has_selected(self, @span.low, cut - 1, 0)
-  proved require upper.has_selected(self, cut, @span.high, 0)
-  claim lower.has_selected(self, @span.low, cut - 1, @keys.size)
-  claim upper.has_selected(self, cut, @span.high, @keys.size)
-
-  var start: Size = 0
-  while start + 64 <= @size() {
-    // Each half has its share of the blocks so far.
-    invariant lower.has_selected(self, @span.low, cut - 1, start)
-      and upper.has_selected(self, cut, @span.high, start)
-
-    keys = @keys[start..start + 64]
-    records = @records[start..start + 64]
-    below = masks.bitmask_x64(lane => keys[lane] < cut)
-    lower.push_marked(keys, records, below)
-    upper.push_marked(keys, records, ~below)
-    proof marks_select(@keys, @keys, @span.low, cut - 1, start, below, 64)
-    proof marks_select(@records, @keys, @span.low, cut - 1, start, below, 64)
-    proof marks_select(@keys, @keys, cut, @span.high, start, ~below, 64)
-    proof marks_select(@records, @keys, cut, @span.high, start, ~below, 64)
-    start += 64
-  }
-
-  for at in start..@size() {
-    // The same goes for the records that don't fill a block.
-    invariant lower.has_selected(self, @span.low, cut - 1, at)
-      and upper.has_selected(self, cut, @span.high, at)
-
-    edit half = if @keys[at] < cut { lower } else { upper }
-    half.keys.push(@keys[at])
-    half.records.push(@records[at])
-  }
-}
-
-fn Half.with_room(size: Size) -> Half {
-  var half = Half { keys: [], records: [] }
-  half.keys.reserve_exact(size)
-  half.records.reserve_exact(size)
-  half
-}
-
-// Adds those of a block's records whose bits are set in `marks`, with their keys.
-inline fn Half.push_marked(edit self, keys: [Int], records: [RecordNumber], marks: u64) {
-  require keys.size == 64, records.size == 64
-  claim @keys == old @keys + marked(keys, marks, 64)
-  claim @records == old @records + marked(records, marks, 64)
-
-  var left = marks
-  spec var from = 0
-  while left != 0 {
-    invariant are_bits_from(left, marks, from)
-    invariant @keys == old @keys + marked(keys, marks, from)
-    invariant @records == old @records + marked(records, marks, from)
-
-    next = masks.first_set_bit(left)
-    @keys.push(keys[next])
-    @records.push(records[next])
-    left = masks.clear_first_set_bit(left)
-    proof clear_bits_add_nothing(keys, marks, from, next)
-    proof clear_bits_add_nothing(records, marks, from, next)
-    spec from = next + 1
-  }
-
-  proof clear_bits_add_nothing(keys, marks, from, 64)
-  proof clear_bits_add_nothing(records, marks, from, 64)
-}
-
-// Whether it has what a plain scan finds among a piece's first `end` records.
-spec fn Half.has_selected(self, whole: Piece, low: Int, high: Int, end: Int) -> Bool {
-  0 <= end <= whole.keys.size
-    and @keys == selected(whole.keys, whole.keys, low, high, end)
-    and @records == selected(whole.records, whole.keys, low, high, end)
+  counts.filter_map((key, count) => if count >= common_count { key } else { none })
 }

@@ -1,104 +1,85 @@
-// One piece of the array, and the loops that scan it and crack it. A piece never changes.
+// One piece of the array, and its scans. A piece never changes.
 
-part partition, proofs/piece
+part partition
 
-import masks
+import parallel
+import ./grid { Grid }
 import ./key_range { KeyRange }
-
-// A record's position in the column that was indexed, counting from 0.
-pub type RecordNumber = u32
+import ./packed { Packed }
+import ./plan { Plan, max_batch_size }
+import ./run { RecordNumber, Run }
 
 pub const max_records = 1 << 32
 
-// Record `records[i]` has the key `keys[i]`. The lists are apart so that a count reads only keys.
+// The most records that are partitioned at once. Tests make it small.
+pub type BatchSize = Int where 1 <= it <= max_batch_size
+
+// It has a run for each batch of the piece that it came from, so the records of one run have
+// numbers that are close together, and pack well.
 pub type Piece {
-  pub readonly keys: List<Int>,
-  pub readonly records: List<RecordNumber>,
+  runs: List<Run>,
   pub readonly span: KeyRange,  // From the least key to the greatest.
-} where keys.size == records.size
-  claim every key in @keys { @span.low <= key <= @span.high }
-  claim @keys.has(@span.low) and @keys.has(@span.high)
+  pub readonly size: Size,
+  batch_size: BatchSize,
+}
+  tested claim @keys().size == @size
+  tested claim every key in @keys() { @span.low <= key <= @span.high }
+  tested claim @keys().has(@span.low) and @keys().has(@span.high)
 
 // Returns a whole column as one piece.
-pub fn Piece.of_column(take keys: List<Int>) -> Piece {
-  require 0 < keys.size <= max_records
-  claim result.keys == old keys
-  claim every at, record in result.records { record == at }
+pub fn Piece.of_column(column: [Int], batch_size: BatchSize = max_batch_size) -> Piece {
+  require 0 < column.size <= max_records
+  tested claim result.keys() == column
+  tested claim every at, record in result.records() { record == at }
 
-  low = keys.min() else panic("the column isn't empty")
-  high = keys.max() else panic("the column isn't empty")
-  records = List.filled_by(keys.size, at => u32(at))
-  Piece { keys, records, span: KeyRange { low, high } }
+  runs = parallel.filled_by(column.size.ceil_div(batch_size), batch => {
+    keys = Packed.of(column.chunk_up_to(batch, batch_size))
+    Run { records: Packed.counting_from(batch * batch_size, keys.size), keys }
+  })
+
+  Piece.of_runs(runs, batch_size)
 }
 
-pub fn Piece.size(self) -> Size { @keys.size }
+fn Piece.of_runs(take runs: List<Run>, batch_size: BatchSize) -> Piece {
+  require runs.size > 0
 
-pub simd fn Piece.count_in(self, range: KeyRange) -> Size {
-  claim result == @keys.count(key => range.low <= key <= range.high)
+  var span = runs[0].keys.span
+  for each in runs { span = span.hull(each.keys.span) }
+  Piece { span, size: runs.sum(each => each.size()), runs, batch_size }
+}
 
-  var count = 0
-  for key in @keys { count += Int(range.has(key)) }
-  count
+pub fn Piece.count_in(self, range: KeyRange) -> Size {
+  tested claim result == @keys().count(key => range.low <= key <= range.high)
+
+  @runs.sum(each => each.keys.count_in(0, each.size(), range))
 }
 
 // Adds the records whose keys are in `range` to `found`.
-pub simd fn Piece.collect_in(self, range: KeyRange, edit found: List<RecordNumber>) {
-  claim found == old found + @records_in(range.low, range.high)
+pub fn Piece.collect_in(self, range: KeyRange, edit found: List<RecordNumber>) {
+  tested claim found == old found + @records_in(range.low, range.high)
 
-  var start: Size = 0
-  while start + 64 <= @size() {
-    invariant found == old found + selected(@records, @keys, range.low, range.high, start)
-
-    block = @keys[start..start + 64]
-    matches = masks.bitmask_x64(lane => range.has(block[lane]))
-    push_marked(edit found, @records[start..start + 64], matches)
-    proof marks_select(@records, @keys, range.low, range.high, start, matches, 64)
-    start += 64
-  }
-
-  for at in start..@size() {
-    invariant found == old found + selected(@records, @keys, range.low, range.high, at)
-
-    if range.has(@keys[at]) { found.push(@records[at]) }
-  }
+  for each in @runs { each.collect_in(0, each.size(), range, edit found) }
 }
 
-// Adds those of a block's records whose bits are set in `marks`.
-inline fn push_marked(edit list: List<RecordNumber>, block: [RecordNumber], marks: u64) {
-  require block.size == 64
-  claim list == old list + marked(block, marks, 64)
+// Record `records()[i]` has the key `keys()[i]`. These two are for claims and tests.
+pub fn Piece.keys(self) -> List<Int> { @runs.flat_map(each => each.keys.numbers()) }
 
-  var left = marks
-  spec var from = 0
-  while left != 0 {
-    invariant are_bits_from(left, marks, from)
-    invariant list == old list + marked(block, marks, from)
-
-    next = masks.first_set_bit(left)
-    list.push(block[next])
-    left = masks.clear_first_set_bit(left)
-    proof clear_bits_add_nothing(block, marks, from, next)
-    spec from = next + 1
-  }
-
-  proof clear_bits_add_nothing(block, marks, from, 64)
+pub fn Piece.records(self) -> List<RecordNumber> {
+  @runs.flat_map(each => each.records.numbers()).map(record => u32(record))
 }
 
 // The records whose keys are from `low` to `high`, and those keys in the same order.
 pub spec fn Piece.records_in(self, low: Int, high: Int) -> [RecordNumber] {
-  selected(@records, @keys, low, high, @keys.size)
+  selected(@records(), @keys(), low, high)
 }
 
 pub spec fn Piece.keys_in(self, low: Int, high: Int) -> [Int] {
-  selected(@keys, @keys, low, high, @keys.size)
+  @keys().filter(key => low <= key <= high)
 }
 
-// A plain scan of the first `end` items, for those whose keys are from `low` to `high`.
-pub spec fn selected<T: Exact>(items: [T], keys: [Int], low: Int, high: Int, end: Int) -> [T] {
-  require items.size == keys.size, 0 <= end <= keys.size
-  claim result.size == keys[..end].count(key => low <= key <= high)
+// A plain scan for the items whose keys are from `low` to `high`.
+spec fn selected<T: Exact>(items: [T], keys: [Int], low: Int, high: Int) -> [T] {
+  require items.size == keys.size
 
-  if end == 0 { return [] }
-  earlier = selected(items, keys, low, high, end - 1)
-  if low <= keys[end - 1] <= high { earlier + [items[end - 1]] } else { earlier }
+  range_list(0, keys.size).filter(at => low <= keys[at] <= high).map(at => items[at])
 }

@@ -1,7 +1,7 @@
 import ./plain
 
 fn expect_plain_answers(column: [Int], range: KeyRange) {
-  piece = Piece.of_column(column)
+  piece = Piece.of_column(column, each(50, max_batch_size))
   expected = plain.scan(column, range.low, range.high)
   var found: List<RecordNumber> = [7]
   piece.collect_in(range, edit found)
@@ -20,19 +20,20 @@ test "scans are right on each side of a vector block's end" {
   expect_plain_answers(plain.random_column(size, size, 9), KeyRange { low: -3, high: 4 })
 }
 
-fn expect_holds(piece: Piece, column: [Int], low: Int, high: Int) {
-  expect piece.records == plain.scan(column, low, high)
-  expect piece.keys == piece.records.map(record => column[record])
-  expect piece.keys.min() == piece.span.low and piece.keys.max() == piece.span.high
+fn expect_clean_crack(column: [Int], cut: Int, batch_size: BatchSize = max_batch_size) {
+  whole = Piece.of_column(column, batch_size)
+  parts = whole.crack(whole.plan(cut))
+  expect parts.sum(part => part.size) == column.size
+  for at, part in parts {
+    if at > 0 { expect parts[at - 1].span.high < part.span.low }
+    expect not part.span.straddles(cut)
+    expect part.records() == plain.scan(column, part.span.low, part.span.high)
+    expect part.keys() == part.records().map(record => column[record])
+    expect part.keys().min() == part.span.low and part.keys().max() == part.span.high
+  }
 }
 
-fn expect_clean_crack(column: [Int], cut: Int) {
-  (lower, upper) = Piece.of_column(column).crack(cut)
-  expect_holds(lower, column, Int.min_value(), cut - 1)
-  expect_holds(upper, column, cut, Int.max_value())
-}
-
-test "a crack puts each record in just one half, with its key" (column: List<Int>, cut: Int) {
+test "a crack puts each record in just one part, with its key" (column: List<Int>, cut: Int) {
   if column.any(key => key < cut) and column.any(key => key >= cut) {
     expect_clean_crack(column, cut)
   }
@@ -49,15 +50,17 @@ test "the least and greatest Ints can be cracked off" {
   expect_clean_crack(column, each(Int.min_value() + 1, Int.max_value()))
 }
 
-test "only a lopsided cut of a large piece calls for halving it" {
-  large = Piece.of_column(List.filled_by(32_000, at => at))
-  expect large.halving_cut(each(5, 31_999)) == 16_000
-  expect large.halving_cut(9000) is none
-  expect Piece.of_column(List.filled_by(1000, at => at)).halving_cut(5) is none
+test "a piece of several batches is cracked cleanly" (others: List<Int>, cut: Int, size: u8) {
+  expect_clean_crack(others + [cut], cut, 1 + size % 8)
 }
 
-test "a piece that's nearly all one key is halved beside that key" {
-  common = List.filled(20_000, 0)
-  expect Piece.of_column(common + [5, 9]).halving_cut(7) == 1
-  expect Piece.of_column(common + [-5, -9]).halving_cut(-7) == 0
+test "a lopsided cut still leaves no large part" {
+  large = Piece.of_column(List.filled_by(4000, at => at))
+  expect large.crack(large.plan(each(5, 3999))).all(part => part.size <= 2 * fine_size)
+}
+
+test "a common key gets a piece to itself" {
+  common = each(0, Int.min_value(), Int.max_value())
+  whole = Piece.of_column(List.filled(300, common) + [5, 9, -5, -9], 100)
+  expect whole.crack(whole.plan(7)).any(part => part.span == KeyRange { low: common, high: common })
 }

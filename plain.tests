@@ -17,3 +17,24 @@ pub fn random_column(seed: Int, size: Size, reach: Size) -> List<Int> {
   var rng = random.new(seed)
   List.filled_by(size, _ => rng.below(2 * reach + 1) - reach)
 }
+
+// Returns keys that are even, nearly in order, often equal, or of every magnitude. Some columns
+// also have a few strays from anywhere among the Ints.
+pub fn uneven_column(size: Size, edit rng: random.Rng) -> List<Int> {
+  (shape, reach, has_strays) = (rng.below(4), 1 << rng.below(50), rng.chance(0.3))
+  List.filled_by(size, at => {
+    stray = (rng.below(1 << 32) - (1 << 31)) * (1 << 32) + rng.below(1 << 32)
+    if has_strays and rng.chance(0.01) { return stray }
+    match shape {
+      0 => rng.below(reach) - reach / 2
+      1 => at * reach + rng.below(3 * reach)
+      2 => if rng.chance(0.6) { rng.below(5) * reach / 5 } else { rng.below(reach) }
+      else => stray >> rng.below(64)
+    }
+  })
+}
+
+// Returns one of the column's keys, or a neighbor of one.
+pub fn key_near(column: [Int], edit rng: random.Rng) -> Int {
+  column[rng.below(column.size)].saturating_add(rng.below(3) - 1)
+}

@@ -37,12 +37,7 @@ fn crack_or_scan(index: port Index, cut: Int, scan: nonblocking fn(Piece)) -> Ke
   }
 
   var request = Request { cut, ticket: Ticket.new(), mode: :write }
-  var edge = try wait_for_latch(index, edit request)
-  if request.mode is :write and edge.halving_cut(cut) is some(middle) {
-    split_latched(index, edge, middle)
-    edge = try wait_for_latch(index, edit request)
-  }
-
+  edge = try wait_for_latch(index, edit request)
   match request.mode {
     :write => {
       split_latched(index, edge, cut)
@@ -58,8 +53,7 @@ fn crack_or_scan(index: port Index, cut: Int, scan: nonblocking fn(Piece)) -> Ke
 
 // Cracks a piece whose latch the caller holds to write, and releases the latch.
 fn split_latched(index: port Index, latched: Piece, cut: Int) uses tasks {
-  (lower, upper) = latched.crack(cut)
-  index.split(Frozen.of(lower), Frozen.of(upper))
+  index.split(latched.span, latched.crack(latched.plan(cut)))
 }
 
 // Returns the piece that it latched, or none if another query made the cut first.

@@ -6,12 +6,12 @@ type Entry = sorted.Entry<Int, Slot>
 
 // How many records are in the pieces that end below `cut`.
 spec fn records_before(entries: [Entry], cut: Int) -> Int {
-  entries.sum(entry => if entry.key < cut { entry.value.piece.keys.size } else { 0 })
+  entries.sum(entry => if entry.key < cut { entry.value.piece.size } else { 0 })
 }
 
 // What a plain scan of every piece would count.
 spec fn scanned_count(entries: [Entry], low: Int, high: Int) -> Int {
-  entries.sum(entry => entry.value.piece.keys.count(key => low <= key <= high))
+  entries.sum(entry => entry.value.piece.keys().count(key => low <= key <= high))
 }
 
 spec fn is_separated_at(entries: [Entry], cut: Int) -> Bool {
