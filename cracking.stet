@@ -19,6 +19,7 @@ import ./key_range { KeyRange }
 import ./latch { Latch, Mode, Ticket }
 import ./piece { Piece }
 import ./run
+import ./section { Section }
 
 pub type RecordNumber = run.RecordNumber
 
@@ -61,9 +62,9 @@ pub fn records(column: port Index, low: Int, high: Int) -> List<RecordNumber> fa
     (edge, range) => edge.collect_in(range, edit found),
   )
   if rest is some(range) {
-    pieces = column.pieces_ending_in(range)
-    found.reserve_exact(pieces.sum(whole => whole.size))
-    for whole in pieces { whole.collect_in(range, edit found) }
+    sections = column.sections_ending_in(range)
+    found.reserve_exact(sections.sum(whole => whole.size()))
+    for whole in sections { whole.collect_in(range, edit found) }
   }
 
   found

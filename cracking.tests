@@ -100,7 +100,7 @@ test "a piece of few records is cut only at a query's bounds" {
 
 test "a large piece is cut in many places as a sliver is cracked off, within the minimum size" {
   column = plain.random_column(3, 20_000, 9999)
-  (min_piece_size, piece_count) = each((512, 41), (20_000, 41), (20_001, 1))
+  (min_piece_size, piece_count) = each((512, 158), (20_000, 6), (20_001, 1))
   with Column = new(column, Options { min_piece_size }) {
     expect_plain_answers(column, Int.min_value(), -9990)
     expect Column.stats().piece_count == piece_count

@@ -1,4 +1,4 @@
-// The array's table of contents, which has its pieces in order of their keys.
+// The array's table of contents, which has its sections in order of their keys.
 
 part proofs/directory
 
@@ -6,26 +6,27 @@ import sorted { SortedMap }
 import ./key_range { KeyRange }
 import ./piece { BatchSize, Piece, max_records }
 import ./plan { max_batch_size }
+import ./section { Section }
 
-// `start` is the piece's position in the array, which is how many records have smaller keys.
-data Slot { start: Size, piece: Frozen<Piece> }
+// `start` is the section's position in the array, which is how many records have smaller keys.
+data Slot { start: Size, section: Section }
 
-// Each piece is filed under its greatest key.
+// Each section is filed under the end of its span.
 pub type Directory { slots: SortedMap<Int, Slot>, pub readonly record_count: Size }
   tested claim @slots.is_valid()
-  tested claim every entry in @slots.entries() { entry.key == entry.value.piece.span.high }
+  tested claim every entry in @slots.entries() { entry.key == entry.value.section.span().high }
 
-  // No two pieces overlap.
+  // No two sections overlap.
   tested claim every earlier in @slots.entries() {
     every later in @slots.entries() {
-      if earlier.key < later.key { earlier.key < later.value.piece.span.low }
+      if earlier.key < later.key { earlier.key < later.value.section.span().low }
     }
   }
 
   tested claim every entry in @slots.entries() {
     entry.value.start == records_before(@slots.entries(), entry.key)
   }
-  tested claim @record_count == @slots.entries().sum(entry => entry.value.piece.size)
+  tested claim @record_count == @slots.entries().sum(entry => entry.value.section.size())
 
 pub fn Directory.new(column: [Int], batch_size: BatchSize = max_batch_size) -> Directory {
   require column.size <= max_records
@@ -34,44 +35,50 @@ pub fn Directory.new(column: [Int], batch_size: BatchSize = max_batch_size) -> D
   var slots = SortedMap<Int, Slot>.new()
   if record_count > 0 {
     whole = Frozen.of(Piece.of_column(column, batch_size))
-    _ = slots.put(whole.span.high, Slot { start: 0, piece: whole })
+    _ = slots.put(whole.span.high, Slot { start: 0, section: :piece(whole) })
   }
 
   Directory { slots, record_count }
 }
 
-pub fn Directory.piece_count(self) -> Size { @slots.size }
+pub fn Directory.piece_count(self) -> Size {
+  @slots.values().sum(slot => slot.section.piece_count())
+}
 
-// Returns the piece that has keys on both sides of `cut`, or none if they're already separated.
-pub fn Directory.piece_across(self, cut: Int) -> Frozen<Piece>? {
+// Returns the section that lies across `cut`, or none if the cut is between sections.
+pub fn Directory.section_across(self, cut: Int) -> Section? {
   tested claim (result is none) == is_separated_at(@slots.entries(), cut)
   tested claim if result is some(across) {
-    across.span.straddles(cut) and identical(@slots.get(across.span.high)?.piece, result)
+    across.span().straddles(cut) and identical(@slots.get(across.span().high)?.section, result)
   }
 
   slot = try @first_ending_from(cut)
-  if slot.piece.span.straddles(cut) { slot.piece } else { none }
+  if slot.section.span().straddles(cut) { slot.section } else { none }
 }
 
 // Replaces a piece with the parts that cracking it made.
-pub fn Directory.split(edit self, cracked: KeyRange, take parts: List<Piece>) {
-  tested claim every part in old parts { @slots.get(part.span.high)?.piece.span == part.span }
+pub fn Directory.split(edit self, cracked: KeyRange, take parts: List<Section>) {
+  tested claim every part in old parts {
+    @slots.get(part.span().high)?.section.span() == part.span()
+  }
+
   tested claim every entry in (old @slots).entries() {
     entry.key == cracked.high or identical(@slots.get(entry.key), some(entry.value))
   }
 
   slot = @slots.get(cracked.high) else panic("the cracked piece is still here")
-  if not slot.piece.has_parts(parts) { panic("the parts take the place of their piece exactly") }
+  :piece(whole) = slot.section else panic("a shelf is never cracked")
+  if not whole.has_parts(parts) { panic("the parts take the place of their piece exactly") }
 
   var start = slot.start
   for part in take parts {
-    (high, size) = (part.span.high, part.size)
-    _ = @slots.put(high, Slot { start, piece: Frozen.of(part) })
+    (high, size) = (part.span().high, part.size())
+    _ = @slots.put(high, Slot { start, section: part })
     start += size
   }
 }
 
-// Counts the records of the pieces that end in `range`, without visiting them.
+// Counts the records of the sections that end in `range`, without visiting them.
 pub fn Directory.count_ending_in(self, range: KeyRange) -> Size {
   spec entries = @slots.entries()
 
@@ -89,11 +96,11 @@ pub fn Directory.count_ending_in(self, range: KeyRange) -> Size {
   end - @count_ending_below(range.low)
 }
 
-pub fn Directory.pieces_ending_in(self, range: KeyRange) -> List<Frozen<Piece>> {
-  @slots.iter().at_least(range.low).at_most(range.high).map((_, slot) => slot.piece)
+pub fn Directory.sections_ending_in(self, range: KeyRange) -> List<Section> {
+  @slots.iter().at_least(range.low).at_most(range.high).map((_, slot) => slot.section)
 }
 
-// Counts the records of the pieces that end below `cut`.
+// Counts the records of the sections that end below `cut`.
 fn Directory.count_ending_below(self, cut: Int) -> Size {
   tested claim result == records_before(@slots.entries(), cut)
 

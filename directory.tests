@@ -3,8 +3,8 @@ import ./plain
 type Key = Int where -9 <= it <= 9
 
 fn Directory.separate(edit self, cut: Int) {
-  across = @piece_across(cut) else return
-  @split(across.span, across.crack(across.plan(cut)))
+  :piece(across) = @section_across(cut) else return
+  @split(across.span, across.crack(across.plan(cut, 0), 0))
 }
 
 test "a range whose ends are separated is whole pieces" (keys: List<Key>, ends: List<(Key, Key)>) {
@@ -14,11 +14,11 @@ test "a range whose ends are separated is whole pieces" (keys: List<Key>, ends: 
     range = KeyRange { low: min(one, other), high: max(one, other) }
     for cut in [range.low, range.high + 1] {
       directory.separate(cut)
-      expect directory.piece_across(cut) is none
+      expect directory.section_across(cut) is none
     }
 
     expected = plain.scan(column, range.low, range.high)
-    expect directory.pieces_ending_in(range).flat_map(each => each.records()).sorted() == expected
+    expect directory.sections_ending_in(range).flat_map(each => each.records()).sorted() == expected
     expect directory.count_ending_in(range) == expected.size
   }
 }
@@ -26,6 +26,6 @@ test "a range whose ends are separated is whole pieces" (keys: List<Key>, ends: 
 test "a cut between two pieces, or outside them all, needs no crack" {
   var directory = Directory.new([10, 50, 20, 60])
   directory.separate(30)
-  expect directory.piece_across(each(-5, 10, 21, 50, 61)) is none
+  expect directory.section_across(each(-5, 10, 21, 50, 61)) is none
   expect directory.piece_count() == 2
 }

@@ -22,6 +22,12 @@ pub fn Grid.cell_of(self, key: Int) -> Size {
   Int(KeyRange { low: @span.low, high: key }.width() >> @shift)
 }
 
+pub fn Grid.offset_in_cell(self, key: Int) -> Int {
+  require @span.has(key)
+
+  Int(KeyRange { low: @span.low, high: key }.width() & ((u64(1) << @shift) - 1))
+}
+
 pub fn Grid.keys_of(self, cell: Size) -> KeyRange {
   require cell < @cell_count()
 

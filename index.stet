@@ -37,13 +37,13 @@ internal data Request { cut: Int, ticket: Ticket, mode: Mode }
 // What lies across a cut.
 internal type Across =
   | nothing
-  | small(Frozen<Piece>)  // It will never have a writer, so it can be read without asking.
+  | small(Section)  // It will never have a writer, so it can be read without asking.
   | splittable
 
 internal type Admission =
   | granted(Frozen<Piece>)
   | wait_for(Notify)
-  | separated  // Another query has split the piece at this cut, so there's nothing left to latch.
+  | needless  // Another query's crack has left this cut between pieces, or on a shelf.
 
 pub fn Index.stats(self) -> Stats {
   Stats {
@@ -53,9 +53,12 @@ pub fn Index.stats(self) -> Stats {
   }
 }
 
+internal fn Index.min_piece_size(self) -> Size { @options.min_piece_size }
+
 internal fn Index.across(self, cut: Int) -> Across {
-  piece = @directory.piece_across(cut) else return :nothing
-  if @options.may_split(piece.size) { :splittable } else { :small(piece) }
+  section = @directory.section_across(cut) else return :nothing
+  if section is :piece(piece) and @options.may_split(piece.size) { return :splittable }
+  :small(section)
 }
 
 // Asks for a latch, and lowers the request's mode to `read` if the piece isn't to be split.
@@ -72,7 +75,7 @@ internal fn Index.try_latch(edit self, edit request: Request) -> Admission uses 
     latched.size >= @options.min_piece_size
   }
 
-  piece = @directory.piece_across(request.cut) else return :separated
+  :piece(piece) = @directory.section_across(request.cut) else return :needless
   edit latch = @latches.get_or_insert_by(piece.span, Latch.new)
   latch.clear_abandoned()
   if not @options.may_split(piece.size) { request.mode = :read }
@@ -94,14 +97,14 @@ internal fn Index.try_latch(edit self, edit request: Request) -> Admission uses 
 // Gives up a latch, or a place in its line.
 internal fn Index.release(edit self, request: Request) uses tasks {
   // If a waiter's piece has been split, its place went with the old latch.
-  piece = @directory.piece_across(request.cut) else return
+  :piece(piece) = @directory.section_across(request.cut) else return
   edit latch = @latches.get(piece.span) else return
   latch.release(request.ticket)
   if latch.is_idle() { @latches.swap_remove(piece.span) }
 }
 
 // Replaces a piece whose latch the caller holds to write, which releases that latch.
-internal fn Index.split(edit self, span: KeyRange, take parts: List<Piece>) uses tasks {
+internal fn Index.split(edit self, span: KeyRange, take parts: List<Section>) uses tasks {
   latch = @latches.swap_remove(span) else panic("a piece is split only under its latch")
   @directory.split(span, parts)
   latch.dissolve()
@@ -111,8 +114,8 @@ internal fn Index.count_ending_in(self, range: KeyRange) -> Size {
   @directory.count_ending_in(range)
 }
 
-internal fn Index.pieces_ending_in(self, range: KeyRange) -> List<Frozen<Piece>> {
-  @directory.pieces_ending_in(range)
+internal fn Index.sections_ending_in(self, range: KeyRange) -> List<Section> {
+  @directory.sections_ending_in(range)
 }
 
 fn Options.may_split(self, piece_size: Size) -> Bool { piece_size >= @min_piece_size }

@@ -83,13 +83,28 @@ pub fn Packed.numbers(self) -> List<Int> { List.filled_by(@size, position => @at
 pub fn Packed.select(self, positions: [u16]) -> Packed {
   require positions.size > 0
 
+  @select_masked(positions, -1, @span.low)
+}
+
+// Returns how far each number at `positions` is above this list's least, modulo `2^bits`.
+pub fn Packed.select_remainders(self, positions: [u16], bits: Int) -> Packed {
+  require positions.size > 0, 0 <= bits < 64
+
+  @select_masked(positions, Int((u64(1) << bits) - 1), 0)
+}
+
+// Returns `origin + ((number - @span.low) & mask)` for each number at `positions`.
+fn Packed.select_masked(self, positions: [u16], mask: Int, origin: Int) -> Packed {
+  require positions.size > 0, (mask == -1 and origin == @span.low) or (mask >= 0 and origin == 0)
+
   match @words {
-    :all_equal => Packed.repeated(@span.low, positions.size)
-    :consecutive => pack_offsets(positions, @span.low)
-    :bits8(words) => select_words(words, @span.low, positions)
-    :bits16(words) => select_words(words, @span.low, positions)
-    :bits32(words) => select_words(words, @span.low, positions)
-    :bits64(words) => select_words(words, @span.low, positions)
+    :all_equal => Packed.repeated(origin, positions.size)
+    :consecutive if mask == -1 => pack_offsets(positions, origin)
+    :consecutive => pack_offsets(positions.map(position => position & u16.wrap(mask)), origin)
+    :bits8(words) => pack_offsets(gather(words, @span.low, positions, mask), origin)
+    :bits16(words) => pack_offsets(gather(words, @span.low, positions, mask), origin)
+    :bits32(words) => pack_offsets(gather(words, @span.low, positions, mask), origin)
+    :bits64(words) => pack_offsets(gather(words, @span.low, positions, mask), origin)
   }
 }
 
@@ -200,11 +215,9 @@ simd fn pack_offsets<W: Word>(offsets: [W], origin: Int) -> Packed {
   Packed { span, size: offsets.size, words }
 }
 
-fn select_words<W: Word>(words: [W], least: Int, positions: [u16]) -> Packed {
-  require positions.size > 0
-
-  first = W.low_bits_of(least)
-  pack_offsets(positions.map(position => words[position].minus(first)), least)
+fn gather<W: Word>(words: [W], least: Int, positions: [u16], mask: Int) -> List<W> {
+  (first, kept) = (W.low_bits_of(least), W.low_bits_of(mask))
+  positions.map(position => words[position].minus(first).masked(kept))
 }
 
 simd fn joined_words<W: Word, T>(

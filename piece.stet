@@ -8,6 +8,8 @@ import ./key_range { KeyRange }
 import ./packed { Packed }
 import ./plan { Plan, max_batch_size }
 import ./run { RecordNumber, Run }
+import ./section { Section }
+import ./shelf { Shelf }
 
 pub const max_records = 1 << 32
 
@@ -78,7 +80,7 @@ pub spec fn Piece.keys_in(self, low: Int, high: Int) -> [Int] {
 }
 
 // A plain scan for the items whose keys are from `low` to `high`.
-spec fn selected<T: Exact>(items: [T], keys: [Int], low: Int, high: Int) -> [T] {
+pub spec fn selected<T: Exact>(items: [T], keys: [Int], low: Int, high: Int) -> [T] {
   require items.size == keys.size
 
   range_list(0, keys.size).filter(at => low <= keys[at] <= high).map(at => items[at])

@@ -22,14 +22,18 @@ test "scans are right on each side of a vector block's end" {
 
 fn expect_clean_crack(column: [Int], cut: Int, batch_size: BatchSize = max_batch_size) {
   whole = Piece.of_column(column, batch_size)
-  parts = whole.crack(whole.plan(cut))
-  expect parts.sum(part => part.size) == column.size
+  min_size = each(0, 32)
+  parts = whole.crack(whole.plan(cut, min_size), min_size)
+  expect parts.sum(part => part.size()) == column.size
   for at, part in parts {
-    if at > 0 { expect parts[at - 1].span.high < part.span.low }
-    expect not part.span.straddles(cut)
-    expect part.records() == plain.scan(column, part.span.low, part.span.high)
+    KeyRange { low, high } = part.span()
+    if at > 0 { expect parts[at - 1].span().high < low }
+    expect part.records().sorted() == plain.scan(column, low, high)
     expect part.keys() == part.records().map(record => column[record])
-    expect part.keys().min() == part.span.low and part.keys().max() == part.span.high
+    if part is :piece(_) {
+      expect not (low < cut <= high) and part.records().is_sorted()
+      expect part.keys().min() == low and part.keys().max() == high
+    }
   }
 }
 
@@ -56,11 +60,27 @@ test "a piece of several batches is cracked cleanly" (others: List<Int>, cut: In
 
 test "a lopsided cut still leaves no large part" {
   large = Piece.of_column(List.filled_by(4000, at => at))
-  expect large.crack(large.plan(each(5, 3999))).all(part => part.size <= 2 * fine_size)
+  expect large.crack(large.plan(each(5, 3999), 0), 0).all(part => part.size() <= 512)
 }
 
 test "a common key gets a piece to itself" {
   common = each(0, Int.min_value(), Int.max_value())
   whole = Piece.of_column(List.filled(300, common) + [5, 9, -5, -9], 100)
-  expect whole.crack(whole.plan(7)).any(part => part.span == KeyRange { low: common, high: common })
+  expect whole.crack(whole.plan(7, 0), 0)
+    .any(part => part.span() == KeyRange { low: common, high: common })
+}
+
+test "small parts share a shelf on each side of the cut, and scan as a plain list does" {
+  reach = each(9, 999, 1 << 40, 1 << 54)
+  column = plain.random_column(1, 300, reach)
+  whole = Piece.of_column(column)
+  parts = whole.crack(whole.plan(2, 64), 64)
+  expect parts.size <= 2 and parts.all(part => part is :shelf(_))
+
+  low = column[each(0..4)] + each(0, 1)
+  range = KeyRange { low, high: low + each(0, reach / 20, reach) }
+  var found = List<RecordNumber>()
+  for part in parts { part.collect_in(range, edit found) }
+  expect found.sorted() == plain.scan(column, range.low, range.high)
+  expect parts.sum(part => part.count_in(range)) == found.size
 }

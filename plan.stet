@@ -25,6 +25,11 @@ pub type Plan {
 // Bucket `b` has the keys at `positions[starts[b]..starts[b + 1]]`, which are in ascending order.
 pub data Arrangement { positions: List<u16>, starts: List<u32> }
 
+// Returns the positions of the buckets from `first` up to `end`.
+pub fn Arrangement.positions_in(self, first: Size, end: Size) -> [u16] {
+  @positions[@starts[first]..@starts[end]]
+}
+
 // Cuts between the grid's cells, and also at each of `wanted_cuts` that's inside its span.
 pub fn Plan.new(grid: Grid, wanted_cuts: [Int]) -> Plan {
   var cuts = wanted_cuts

@@ -4,11 +4,11 @@ part of cracking
 
 // Cracks the pieces that contain the bounds of `range`, and calls `scan` on any that is left
 // unsplit, with the keys to look for there. Returns the rest of the range, if there is any. Every
-// piece is wholly inside that or wholly outside it, and later splits can't change that.
+// section is wholly inside that or wholly outside it, and later splits can't change that.
 fn crack_bounds(
   index: port Index,
   range: KeyRange,
-  scan: nonblocking fn(Piece, KeyRange),
+  scan: nonblocking fn(Section, KeyRange),
 ) -> KeyRange? fails CancelReason uses tasks {
   var rest = range
   if crack_or_scan(index, rest.low, edge => scan(edge, rest)) is some(scanned) {
@@ -24,45 +24,46 @@ fn crack_bounds(
   rest
 }
 
-// Returns the span of the piece that it scanned, or none if the keys are now separated at `cut`.
-fn crack_or_scan(index: port Index, cut: Int, scan: nonblocking fn(Piece)) -> KeyRange?
+// Returns the span of the section that it scanned, or none if the keys are now separated at `cut`.
+fn crack_or_scan(index: port Index, cut: Int, scan: nonblocking fn(Section)) -> KeyRange?
     fails CancelReason uses tasks {
-  match index.across(cut) {
-    :nothing => return none
-    :small(edge) => {
-      scan(edge)
-      return edge.span
+  loop {
+    match index.across(cut) {
+      :nothing => return none
+      :small(edge) => {
+        scan(edge)
+        return edge.span()
+      }
+      :splittable => {}
     }
-    :splittable => {}
-  }
 
-  var request = Request { cut, ticket: Ticket.new(), mode: :write }
-  edge = try wait_for_latch(index, edit request)
-  match request.mode {
-    :write => {
-      split_latched(index, edge, cut)
-      none
-    }
-    :read => {
-      scan(edge)
-      index.release(request)
-      edge.span
+    // A crack may leave the cut on a shelf, so after any query's crack this looks again.
+    var request = Request { cut, ticket: Ticket.new(), mode: :write }
+    edge = wait_for_latch(index, edit request) else continue
+    match request.mode {
+      :write => split_latched(index, edge, cut)
+      :read => {
+        scan(:piece(edge))
+        index.release(request)
+        return edge.span
+      }
     }
   }
 }
 
 // Cracks a piece whose latch the caller holds to write, and releases the latch.
 fn split_latched(index: port Index, latched: Piece, cut: Int) uses tasks {
-  index.split(latched.span, latched.crack(latched.plan(cut)))
+  min_size = index.min_piece_size()
+  index.split(latched.span, latched.crack(latched.plan(cut, min_size), min_size))
 }
 
-// Returns the piece that it latched, or none if another query made the cut first.
+// Returns the piece that it latched, or none if another query's crack has made that needless.
 fn wait_for_latch(index: port Index, edit request: Request) -> Frozen<Piece>? fails CancelReason
     uses tasks {
   loop {
     match index.try_latch(edit request) {
       :granted(edge) => return edge
-      :separated => return none
+      :needless => return none
       :wait_for(changed) => if changed.wait() is not :woke
           and tasks.cancel_reason() is some(reason) {
         index.release(request)

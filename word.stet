@@ -6,6 +6,7 @@ pub trait Word: Plain + Ordered {
   to_int(self) -> Int
   plus(self, other: Self) -> Self
   minus(self, other: Self) -> Self
+  masked(self, mask: Self) -> Self
   shifted_down(self, bits: Int) -> Self
 }
 
@@ -14,6 +15,7 @@ u8 is Word {
   fn to_int(self) -> Int { Int(self) }
   fn plus(self, other: u8) -> u8 { self +% other }
   fn minus(self, other: u8) -> u8 { self -% other }
+  fn masked(self, mask: u8) -> u8 { self & mask }
   fn shifted_down(self, bits: Int) -> u8 { self >> bits }
 }
 
@@ -22,6 +24,7 @@ u16 is Word {
   fn to_int(self) -> Int { Int(self) }
   fn plus(self, other: u16) -> u16 { self +% other }
   fn minus(self, other: u16) -> u16 { self -% other }
+  fn masked(self, mask: u16) -> u16 { self & mask }
   fn shifted_down(self, bits: Int) -> u16 { self >> bits }
 }
 
@@ -30,6 +33,7 @@ u32 is Word {
   fn to_int(self) -> Int { Int(self) }
   fn plus(self, other: u32) -> u32 { self +% other }
   fn minus(self, other: u32) -> u32 { self -% other }
+  fn masked(self, mask: u32) -> u32 { self & mask }
   fn shifted_down(self, bits: Int) -> u32 { self >> bits }
 }
 
@@ -38,5 +42,6 @@ u64 is Word {
   fn to_int(self) -> Int { Int.wrap(self) }
   fn plus(self, other: u64) -> u64 { self +% other }
   fn minus(self, other: u64) -> u64 { self -% other }
+  fn masked(self, mask: u64) -> u64 { self & mask }
   fn shifted_down(self, bits: Int) -> u64 { self >> bits }
 }

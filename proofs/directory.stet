@@ -6,17 +6,17 @@ type Entry = sorted.Entry<Int, Slot>
 
 // How many records are in the pieces that end below `cut`.
 spec fn records_before(entries: [Entry], cut: Int) -> Int {
-  entries.sum(entry => if entry.key < cut { entry.value.piece.size } else { 0 })
+  entries.sum(entry => if entry.key < cut { entry.value.section.size() } else { 0 })
 }
 
 // What a plain scan of every piece would count.
 spec fn scanned_count(entries: [Entry], low: Int, high: Int) -> Int {
-  entries.sum(entry => entry.value.piece.keys().count(key => low <= key <= high))
+  entries.sum(entry => entry.value.section.keys().count(key => low <= key <= high))
 }
 
 spec fn is_separated_at(entries: [Entry], cut: Int) -> Bool {
   every entry in entries {
-    not (entry.value.piece.span.low < cut <= entry.value.piece.span.high)
+    not (entry.value.section.span().low < cut <= entry.value.section.span().high)
   }
 }
 
@@ -26,7 +26,7 @@ proof fn same_before(entries: [Entry], one: Int, other: Int) {
 }
 
 proof fn whole_pieces_add_up(entries: [Entry], low: Int, high: Int) {
-  require low <= high, every entry in entries { entry.key == entry.value.piece.span.high }
+  require low <= high, every entry in entries { entry.key == entry.value.section.span().high }
   claim if is_separated_at(entries, low) and is_separated_at(entries, high + 1) {
     scanned_count(entries, low, high)
       == records_before(entries, high + 1) - records_before(entries, low)
