@@ -17,9 +17,10 @@ import tasks { CancelReason, Notify }
 import ./directory { Directory }
 import ./key_range { KeyRange }
 import ./latch { Latch, Mode, Ticket }
-import ./piece { Piece }
+import ./piece { Crack, Dealt, Piece }
 import ./run
 import ./section { Section }
+import ./teamwork { Share, Teamwork }
 
 pub type RecordNumber = run.RecordNumber
 
@@ -42,6 +43,7 @@ pub fn new(column: [Int], options: Options = Options {}) -> Index fails TooManyR
 // is the greater. It fails only if its task is canceled or out of time when it has to wait.
 pub fn count(column: port Index, low: Int, high: Int) -> Size fails CancelReason uses tasks {
   if low > high { return 0 }
+  if column.count_if_settled(KeyRange { low, high }) is some(settled) { return settled }
 
   var total = 0
   rest =
@@ -56,6 +58,7 @@ pub fn records(column: port Index, low: Int, high: Int) -> List<RecordNumber> fa
   if low > high { return [] }
 
   var found = List<RecordNumber>()
+  if column.count_if_settled(KeyRange { low, high }) is some(size) { found.reserve_exact(size) }
   rest = crack_bounds(
     column,
     KeyRange { low, high },

@@ -66,7 +66,7 @@ test "keys and bounds may be the least and greatest Ints" {
     Int.max_value() - 1,
     Int.min_value() + 1,
   ]
-  with Column = new(column, Options { min_piece_size: each(0, 3, 9) }) {
+  with Column = new(column, Options { min_piece_size: each(0, 3, 9, 9999) }) {
     expect_plain_answers(column, column[each(0..5)], column[each(0..5)])
   }
 }
@@ -112,7 +112,8 @@ test "queries on several cores agree with a plain scan" (
   min_piece_size: SmallSize,
 ) {
   column = plain.random_column(2, 20, 9)
-  with Column = new(column, Options { min_piece_size, crowd_size: each(1, 2) }) {
+  with Column =
+      new_in_batches(column, each(3, 20), Options { min_piece_size, crowd_size: each(1, 2) }) {
     simulate(only: [], () => cores.each(queries.size, core => {
       (one, other) = queries[core]
       expect_plain_answers(column, min(one, other), max(one, other))
@@ -127,7 +128,7 @@ test "queries on several cores agree with a plain scan" (
 // Record `i` has the key `99 - i`.
 fn countdown(options: Options = Options { min_piece_size: 4 }) -> Index {
   sim.set_max_delay(0ms)
-  new(List.filled_by(100, at => 99 - at), options)
+  new_in_batches(List.filled_by(100, at => 99 - at), each(10, 100), options)
 }
 
 data Hold { request: Request, piece: Frozen<Piece> }
@@ -293,4 +294,73 @@ test "a waiter may give up just after its piece is split" with Column = countdow
   writer.finish()
   Column.release(waiter)
   expect time_count_below(20) == 0s
+}
+
+// Record `i` has the key `99 - i`, and the first crack has ten batches.
+fn countdown_in_batches() -> Index {
+  sim.set_max_delay(0ms)
+  new_in_batches(List.filled_by(100, at => 99 - at), 10, Options { min_piece_size: 4 })
+}
+
+fn Hold.begin_crack(self, cut: Int) -> Frozen<Crack> {
+  crack = Frozen.of(Crack.new(@piece, cut, Column.min_piece_size()))
+  Column.begin_crack(crack)
+  crack
+}
+
+// Plays a helper that takes a share and then leaves the line.
+fn take_share() -> Share {
+  var request = Request { cut: 70, ticket: Ticket.new(), mode: :write }
+  :help_with(share) = Column.try_latch(edit request) else panic("there should be work to share")
+  Column.release(request)
+  share
+}
+
+// Returns how many batches were left for the writer to deal.
+fn finish_crack(crack: Crack) -> Size {
+  span = crack.whole.span
+  var batches = 0
+  while Column.writers_share(span) is some(share) {
+    Column.hand_in(share, share.deal())
+    batches += share.end - share.first
+  }
+
+  Column.split(span, crack.finish(Column.end_crack(span)))
+  expect Column.across(crack.cut) is :nothing
+  expect records(Column, 0, 99).sorted() == List.filled_by(100, at => u32(at))
+  batches
+}
+
+test "a waiter deals the batches of the crack that it's waiting for"
+    with Column = countdown_in_batches() {
+  writer = hold_latch(50, :write)
+  _ = tasks.all(
+    () => { expect time_count_below(20) == 2s },
+    () => {
+      _ = tasks.sleep(1s)
+      crack = writer.begin_crack(50)
+      _ = tasks.sleep(1s)
+      expect finish_crack(crack) == 0
+    },
+  )
+}
+
+test "a writer finishes without a slow helper, whose batch then changes nothing"
+    with Column = countdown_in_batches() {
+  crack = hold_latch(50, :write).begin_crack(50)
+  share = take_share()
+  expect finish_crack(crack) == 10
+  Column.hand_in(share, share.deal())
+  expect count(Column, 0, 99) == 100 and Column.stats().piece_count == 2
+}
+
+test "a batch of an abandoned crack isn't used by the next one"
+    with Column = countdown_in_batches() {
+  writer = hold_latch(50, :write)
+  _ = writer.begin_crack(95)
+  share = take_share()
+  crack = writer.begin_crack(50)
+  _ = take_share()
+  Column.hand_in(share, share.deal())
+  expect finish_crack(crack) == 10
 }

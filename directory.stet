@@ -96,8 +96,27 @@ pub fn Directory.count_ending_in(self, range: KeyRange) -> Size {
   end - @count_ending_below(range.low)
 }
 
+// Counts the records in `range`, unless that would mean scanning a piece of `size_limit` or more.
+pub fn Directory.count_by_small_scans(self, range: KeyRange, size_limit: Size) -> Size? {
+  tested claim if result is some(count) {
+    count == scanned_count(@slots.entries(), range.low, range.high)
+  }
+
+  start = try @position_of(range.low, size_limit)
+  cut = range.high.checked_add(1) else return @record_count - start
+  (try @position_of(cut, size_limit)) - start
+}
+
 pub fn Directory.sections_ending_in(self, range: KeyRange) -> List<Section> {
   @slots.iter().at_least(range.low).at_most(range.high).map((_, slot) => slot.section)
+}
+
+// Counts the records whose keys are below `cut`, within the same limit.
+fn Directory.position_of(self, cut: Int, size_limit: Size) -> Size? {
+  slot = @first_ending_from(cut) else return @record_count
+  below = slot.section.span().below(cut) else return slot.start
+  if slot.section is :piece(piece) and piece.size >= size_limit { return none }
+  slot.start + slot.section.count_in(below)
 }
 
 // Counts the records of the sections that end below `cut`.

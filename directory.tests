@@ -1,10 +1,11 @@
+import ./piece { Crack }
 import ./plain
 
 type Key = Int where -9 <= it <= 9
 
 fn Directory.separate(edit self, cut: Int) {
   :piece(across) = @section_across(cut) else return
-  @split(across.span, across.crack(across.plan(cut, 0), 0))
+  @split(across.span, Crack.new(across, cut, 0).finish([]))
 }
 
 test "a range whose ends are separated is whole pieces" (keys: List<Key>, ends: List<(Key, Key)>) {
@@ -28,4 +29,12 @@ test "a cut between two pieces, or outside them all, needs no crack" {
   directory.separate(30)
   expect directory.section_across(each(-5, 10, 21, 50, 61)) is none
   expect directory.piece_count() == 2
+}
+
+test "a count scans pieces only below its limit" {
+  var directory = Directory.new([10, 50, 20, 60, 70])
+  directory.separate(30)
+  expect directory.count_by_small_scans(KeyRange { low: 15, high: 70 }, 3) == 4
+  expect directory.count_by_small_scans(KeyRange { low: 15, high: 69 }, 3) is none
+  expect directory.count_by_small_scans(KeyRange { low: 15, high: 69 }, 4) == 3
 }

@@ -1,9 +1,12 @@
 // The state that queries share: the directory of pieces, and each piece's latch.
 //
-// Every method runs under the port's lock, so none of them scans or partitions a piece. Queries do
-// that between calls.
+// Every method runs under the port's lock, so none of them partitions a piece, or scans any but a
+// very small one. Queries do that between calls.
 
 part of cracking
+
+// Scanning this many keys takes about as long as handing their piece to the query would.
+const max_scan_under_lock = 2048
 
 pub type CrowdSize = Int where it >= 1
 
@@ -28,6 +31,9 @@ pub port type Index {
 
   // The latches that are held or waited for, by their pieces' spans. An idle one isn't stored.
   latches: Map<KeyRange, Latch> = Map(),
+
+  // The large cracks that are under way, by their pieces' spans.
+  cracks: Map<KeyRange, Teamwork> = Map(),
   skipped_cracks: Int = 0,
 }
 
@@ -43,7 +49,8 @@ internal type Across =
 internal type Admission =
   | granted(Frozen<Piece>)
   | wait_for(Notify)
-  | needless  // Another query's crack has left this cut between pieces, or on a shelf.
+  | help_with(Share)  // The query keeps its place in line, and asks again afterward.
+  | needless          // Another query's crack has left this cut between pieces, or on a shelf.
 
 pub fn Index.stats(self) -> Stats {
   Stats {
@@ -59,6 +66,12 @@ internal fn Index.across(self, cut: Int) -> Across {
   section = @directory.section_across(cut) else return :nothing
   if section is :piece(piece) and @options.may_split(piece.size) { return :splittable }
   :small(section)
+}
+
+// Counts a range at once if no piece at its bounds can be split, as is soon true of most ranges.
+internal fn Index.count_if_settled(self, range: KeyRange) -> Size? {
+  if @options.min_piece_size > max_scan_under_lock { return none }
+  @directory.count_by_small_scans(range, @options.min_piece_size)
 }
 
 // Asks for a latch, and lowers the request's mode to `read` if the piece isn't to be split.
@@ -89,6 +102,9 @@ internal fn Index.try_latch(edit self, edit request: Request) -> Admission uses 
 
   if latch.try_acquire(request.ticket, request.mode) {
     :granted(piece)
+  } else if edit @cracks.get(piece.span) is some(work)
+      and work.take_share(is_alone: false) is some(share) {
+    :help_with(share)
   } else {
     :wait_for(latch.changed)
   }
@@ -101,6 +117,31 @@ internal fn Index.release(edit self, request: Request) uses tasks {
   edit latch = @latches.get(piece.span) else return
   latch.release(request.ticket)
   if latch.is_idle() { @latches.swap_remove(piece.span) }
+}
+
+// Invites a piece's waiters to help crack it. The caller holds its latch to write, as it does for
+// the next two methods.
+internal fn Index.begin_crack(edit self, take crack: Frozen<Crack>) uses tasks {
+  span = crack.whole.span
+  @cracks[span] = Teamwork.new(crack)
+  @held_latch(span).changed.wake_all()
+}
+
+// Returns none once every batch has been handed in.
+internal fn Index.writers_share(edit self, span: KeyRange) -> Share? {
+  is_alone = @held_latch(span).has_one_query()
+  edit work = @cracks.get(span) else panic("the writer has begun its crack")
+  work.take_share(is_alone) else work.unfinished_share()
+}
+
+internal fn Index.end_crack(edit self, span: KeyRange) -> List<Dealt> {
+  work = @cracks.swap_remove(span) else panic("the writer has begun its crack")
+  work.into_dealt()
+}
+
+// It does nothing if the writer has finished without these batches.
+internal fn Index.hand_in(edit self, share: Share, take batches: List<Dealt>) {
+  if edit @cracks.get(share.crack.whole.span) is some(work) { work.hand_in(share, batches) }
 }
 
 // Replaces a piece whose latch the caller holds to write, which releases that latch.
@@ -116,6 +157,10 @@ internal fn Index.count_ending_in(self, range: KeyRange) -> Size {
 
 internal fn Index.sections_ending_in(self, range: KeyRange) -> List<Section> {
   @directory.sections_ending_in(range)
+}
+
+fn Index.held_latch(self, span: KeyRange) -> read Latch {
+  @latches.get(span) else panic("a piece is cracked only under its latch")
 }
 
 fn Options.may_split(self, piece_size: Size) -> Bool { piece_size >= @min_piece_size }

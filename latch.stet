@@ -24,6 +24,8 @@ pub fn Latch.new() -> Latch { Latch { line: [], changed: Notify.new() } }
 
 pub fn Latch.is_idle(self) -> Bool { @line.is_empty() }
 
+pub fn Latch.has_one_query(self) -> Bool { @line.size == 1 }
+
 // A ticket that isn't in the line yet has the whole line ahead of it.
 pub fn Latch.writers_ahead_of(self, ticket: Ticket) -> Size {
   place = @place_of(ticket) else @line.size

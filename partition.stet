@@ -10,10 +10,99 @@ const max_cells = 1024
 const sample_size = 256
 const common_count = 12
 
+// One crack of one piece. A large piece's batches are first *dealt* into buckets, in any order and
+// on any core, and `finish` then makes the parts.
+pub type Crack {
+  pub readonly whole: Frozen<Piece>,
+  pub readonly cut: Int,
+  min_piece_size: Size,
+  plan: Plan,
+  batches: List<Batch>,  // There are none if the piece is small enough to crack all at once.
+}
+
+// The runs from `start` up to `end`, which are dealt together.
+data Batch { start: Size, end: Size }
+
+// A run for each bucket that got any of a batch's records, with that bucket's number.
+pub type Dealt { portions: List<(Int, Run)> }
+
+pub fn Crack.new(take whole: Frozen<Piece>, cut: Int, min_piece_size: Size) -> Crack {
+  plan = whole.plan(cut, min_piece_size)
+  batches = if whole.is_one_batch() { List<Batch>() } else { whole.batches() }
+  Crack { whole, cut, min_piece_size, plan, batches }
+}
+
+pub fn Crack.batch_count(self) -> Size { @batches.size }
+
+// Deals the batches from `first` up to `end`, on any cores that are idle.
+pub fn Crack.deal(self, first: Size, end: Size) -> List<Dealt> {
+  parallel.map(@batches[first..end], batch => deal_runs(@whole.runs[batch.start..batch.end], @plan))
+}
+
+// Returns the piece's parts, given all of its batches as they were dealt.
+//
+// The parts are new, so a query that's stopped partway loses nothing, and one that has the old
+// piece can go on reading it.
+pub fn Crack.finish(self, take dealt: List<Dealt>) -> List<Section> {
+  spec has_every_batch = identical(old dealt, @deal(0, @batch_count()))
+
+  tested claim if has_every_batch { @whole.has_parts(result) }
+
+  // Each record goes to its own bucket, with its own key.
+  tested claim if has_every_batch {
+    every part in result {
+      every bucket in @plan.buckets { @whole.agrees_with(part, bucket) }
+    }
+  }
+
+  // No piece is left lying across the cut.
+  tested claim if has_every_batch {
+    every part in result {
+      if part is :piece(piece) { not piece.span.straddles(@cut) }
+    }
+  }
+
+  // No record is lost or duplicated.
+  tested claim if has_every_batch {
+    is_permutation(result.flat_map(part => part.records()), @whole.records())
+  }
+
+  if @batches.is_empty() { return @crack_at_once() }
+
+  var buckets = List.filled(@plan.buckets.size, List<Run>())
+  for batch in take dealt {
+    for (bucket, portion) in take batch.portions { buckets[bucket].push(portion) }
+  }
+
+  var parts = List<Section>()
+  for runs in take buckets {
+    if not runs.is_empty() { parts.push(@part_of(runs)) }
+  }
+
+  parts
+}
+
+// Whether a part has just the records and keys that this piece does, where it overlaps `bucket`.
+spec fn Piece.agrees_with(self, part: Section, bucket: KeyRange) -> Bool {
+  KeyRange { low, high } = bucket.overlap(part.span()) else return true
+  selected(part.records(), part.keys(), low, high) == @records_in(low, high)
+    and selected(part.keys(), part.keys(), low, high) == @keys_in(low, high)
+}
+
+// Whether `parts` are in order, and have this piece's span and size between them.
+pub fn Piece.has_parts(self, parts: [Section]) -> Bool {
+  parts.first()?.span().low == @span.low
+    and parts.last()?.span().high == @span.high
+    and parts.sum(part => part.size()) == @size
+    and every at in 1..parts.size { parts[at - 1].span().high < parts[at].span().low }
+}
+
+fn Piece.is_one_batch(self) -> Bool { @size <= @batch_size }
+
 // Returns a plan that cuts at `cut`, among other places.
-pub fn Piece.plan(self, cut: Int, min_piece_size: Size) -> Plan {
+fn Piece.plan(self, cut: Int, min_piece_size: Size) -> Plan {
   cells = min(@size / cell_size(min_piece_size), max_cells)
-  if @size <= @batch_size { return Plan.new(Grid.over(@span, cells), [cut]) }
+  if @is_one_batch() { return Plan.new(Grid.over(@span, cells), [cut]) }
 
   // A common key gets a piece to itself, or its records would be moved again by each later crack.
   var cuts: List<Int> = [cut]
@@ -26,55 +115,6 @@ pub fn Piece.plan(self, cut: Int, min_piece_size: Size) -> Plan {
   Plan.new(Grid.over(@span, min(@size * 7 / (3 * @batch_size), cells)), cuts)
 }
 
-// Partitions the records into the plan's buckets, and returns those that aren't empty.
-//
-// They're new pieces, so a query that's stopped partway loses nothing, and one that has the old
-// piece can go on reading it.
-pub fn Piece.crack(self, plan: Plan, min_piece_size: Size) -> List<Section> {
-  require plan.grid.span == @span
-
-  // Each record goes to its own part, with its own key.
-  tested claim every part in result {
-    every bucket in plan.buckets {
-      if bucket.overlap(part.span()) is some(KeyRange { low, high }) {
-        selected(part.records(), part.keys(), low, high) == @records_in(low, high)
-          and selected(part.keys(), part.keys(), low, high) == @keys_in(low, high)
-      }
-    }
-  }
-
-  tested claim every part in result {
-    every cut in plan.cuts { not part.span().straddles(cut) }
-  }
-
-  tested claim @has_parts(result)
-
-  // No record is lost or duplicated.
-  tested claim is_permutation(result.flat_map(part => part.records()), @records())
-
-  if @size <= @batch_size { return @crack_batch(Run.join(@runs), plan, min_piece_size) }
-
-  var buckets = List.filled(plan.buckets.size, List<Run>())
-  for dealt in take parallel.map(@batches(), batch => deal(@runs[batch.start..batch.end], plan)) {
-    for (bucket, portion) in take dealt { buckets[bucket].push(portion) }
-  }
-
-  var parts = List<Section>()
-  for runs in take buckets {
-    if not runs.is_empty() { parts.push(@part_of(runs)) }
-  }
-
-  parts
-}
-
-// Whether `parts` are in order, and have this piece's span and size between them.
-pub fn Piece.has_parts(self, parts: [Section]) -> Bool {
-  parts.first()?.span().low == @span.low
-    and parts.last()?.span().high == @span.high
-    and parts.sum(part => part.size()) == @size
-    and every at in 1..parts.size { parts[at - 1].span().high < parts[at].span().low }
-}
-
 // Returns the least that a crack's cells should hold on average. They may hold twice as many.
 fn cell_size(min_piece_size: Size) -> Size {
   // Cells well below the minimum size can share a shelf. If the minimum is too low for that, each
@@ -82,23 +122,24 @@ fn cell_size(min_piece_size: Size) -> Size {
   if min_piece_size >= 32 { max(min_piece_size / 8, 8) } else { 256 }
 }
 
-// Cracks a piece whose records are all in `whole`, and shelves the buckets that are small enough.
-fn Piece.crack_batch(self, whole: Run, plan: Plan, min_piece_size: Size) -> List<Section> {
-  arranged = plan.arrange(whole.keys)
+// Cracks a piece of one batch, and shelves the buckets that are small enough.
+fn Crack.crack_at_once(self) -> List<Section> {
+  whole = Run.join(@whole.runs)
+  arranged = @plan.arrange(whole.keys)
   var parts = List<Section>(), first: Size = 0
-  while first < plan.buckets.size {
+  while first < @plan.buckets.size {
     var end = first + 1
     positions = arranged.positions_in(first, end)
-    if positions.size >= max(min_piece_size, 1) {
-      parts.push(@part_of([whole.select(positions, plan.buckets[first])]))
+    if positions.size >= max(@min_piece_size, 1) {
+      parts.push(@part_of([whole.select(positions, @plan.buckets[first])]))
     } else if positions.size > 0 {
-      while end < plan.buckets.size
-          and arranged.positions_in(end, end + 1).size < min_piece_size
-          and not plan.cuts.has(plan.buckets[end].low) {
+      while end < @plan.buckets.size
+          and arranged.positions_in(end, end + 1).size < @min_piece_size
+          and not @plan.cuts.has(@plan.buckets[end].low) {
         end += 1
       }
 
-      parts.push(:shelf(Frozen.of(Shelf.of(whole, plan, arranged, first, end))))
+      parts.push(:shelf(Frozen.of(Shelf.of(whole, @plan, arranged, first, end))))
     }
 
     first = end
@@ -107,12 +148,9 @@ fn Piece.crack_batch(self, whole: Run, plan: Plan, min_piece_size: Size) -> List
   parts
 }
 
-fn Piece.part_of(self, take runs: List<Run>) -> Section {
-  :piece(Frozen.of(Piece.of_runs(runs, @batch_size)))
+fn Crack.part_of(self, take runs: List<Run>) -> Section {
+  :piece(Frozen.of(Piece.of_runs(runs, @whole.batch_size)))
 }
-
-// The runs from `start` up to `end`, which are partitioned together.
-data Batch { start: Size, end: Size }
 
 fn Piece.batches(self) -> List<Batch> {
   var batches = List<Batch>(), start = 0, size = 0
@@ -129,17 +167,16 @@ fn Piece.batches(self) -> List<Batch> {
   batches
 }
 
-// Returns a run for each bucket that gets any of a batch's records.
-fn deal(batch: [Run], plan: Plan) -> List<(Int, Run)> {
-  [whole] = batch else return deal([Run.join(batch)], plan)
+fn deal_runs(batch: [Run], plan: Plan) -> Dealt {
+  [whole] = batch else return deal_runs([Run.join(batch)], plan)
   arranged = plan.arrange(whole.keys)
-  var dealt = List<(Int, Run)>()
+  var portions = List<(Int, Run)>()
   for number, bucket in plan.buckets {
     positions = arranged.positions_in(number, number + 1)
-    if not positions.is_empty() { dealt.push((number, whole.select(positions, bucket))) }
+    if not positions.is_empty() { portions.push((number, whole.select(positions, bucket))) }
   }
 
-  dealt
+  Dealt { portions }
 }
 
 fn Piece.common_keys(self) -> List<Int> {

@@ -20,10 +20,15 @@ test "scans are right on each side of a vector block's end" {
   expect_plain_answers(plain.random_column(size, size, 9), KeyRange { low: -3, high: 4 })
 }
 
+fn Piece.crack(self, cut: Int, min_piece_size: Size) -> List<Section> {
+  crack = Crack.new(Frozen.of(self), cut, min_piece_size)
+  crack.finish(crack.deal(0, crack.batch_count()))
+}
+
 fn expect_clean_crack(column: [Int], cut: Int, batch_size: BatchSize = max_batch_size) {
   whole = Piece.of_column(column, batch_size)
   min_size = each(0, 32)
-  parts = whole.crack(whole.plan(cut, min_size), min_size)
+  parts = whole.crack(cut, min_size)
   expect parts.sum(part => part.size()) == column.size
   for at, part in parts {
     KeyRange { low, high } = part.span()
@@ -60,21 +65,20 @@ test "a piece of several batches is cracked cleanly" (others: List<Int>, cut: In
 
 test "a lopsided cut still leaves no large part" {
   large = Piece.of_column(List.filled_by(4000, at => at))
-  expect large.crack(large.plan(each(5, 3999), 0), 0).all(part => part.size() <= 512)
+  expect large.crack(each(5, 3999), 0).all(part => part.size() <= 512)
 }
 
 test "a common key gets a piece to itself" {
   common = each(0, Int.min_value(), Int.max_value())
   whole = Piece.of_column(List.filled(300, common) + [5, 9, -5, -9], 100)
-  expect whole.crack(whole.plan(7, 0), 0)
-    .any(part => part.span() == KeyRange { low: common, high: common })
+  expect whole.crack(7, 0).any(part => part.span() == KeyRange { low: common, high: common })
 }
 
 test "small parts share a shelf on each side of the cut, and scan as a plain list does" {
   reach = each(9, 999, 1 << 40, 1 << 54)
   column = plain.random_column(1, 300, reach)
   whole = Piece.of_column(column)
-  parts = whole.crack(whole.plan(2, 64), 64)
+  parts = whole.crack(2, 64)
   expect parts.size <= 2 and parts.all(part => part is :shelf(_))
 
   low = column[each(0..4)] + each(0, 1)

@@ -52,9 +52,16 @@ fn crack_or_scan(index: port Index, cut: Int, scan: nonblocking fn(Section)) -> 
 }
 
 // Cracks a piece whose latch the caller holds to write, and releases the latch.
-fn split_latched(index: port Index, latched: Piece, cut: Int) uses tasks {
-  min_size = index.min_piece_size()
-  index.split(latched.span, latched.crack(latched.plan(cut, min_size), min_size))
+fn split_latched(index: port Index, latched: Frozen<Piece>, cut: Int) uses tasks {
+  crack = Frozen.of(Crack.new(latched, cut, index.min_piece_size()))
+  var dealt = List<Dealt>()
+  if crack.batch_count() > 0 {
+    index.begin_crack(crack)
+    while index.writers_share(latched.span) is some(share) { index.hand_in(share, share.deal()) }
+    dealt = index.end_crack(latched.span)
+  }
+
+  index.split(latched.span, crack.finish(dealt))
 }
 
 // Returns the piece that it latched, or none if another query's crack has made that needless.
@@ -64,11 +71,13 @@ fn wait_for_latch(index: port Index, edit request: Request) -> Frozen<Piece>? fa
     match index.try_latch(edit request) {
       :granted(edge) => return edge
       :needless => return none
-      :wait_for(changed) => if changed.wait() is not :woke
-          and tasks.cancel_reason() is some(reason) {
-        index.release(request)
-        fail reason
-      }
+      :help_with(share) => index.hand_in(share, share.deal())
+      :wait_for(changed) => if changed.wait() is :woke { continue }
+    }
+
+    if tasks.cancel_reason() is some(reason) {
+      index.release(request)
+      fail reason
     }
   }
 }

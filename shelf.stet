@@ -56,11 +56,12 @@ pub fn Shelf.piece_count(self) -> Size {
 pub fn Shelf.count_in(self, range: KeyRange) -> Size {
   wanted = @span.overlap(range) else return 0
   end = if wanted.high < @span.high { @count_below(wanted.high + 1) } else { @size() }
-  end - @count_below(wanted.low)
+  start = if wanted.low > @span.low { @count_below(wanted.low) } else { 0 }
+  end - start
 }
 
 // It scans only the piece that `cut` falls in.
-pub fn Shelf.count_below(self, cut: Int) -> Size {
+fn Shelf.count_below(self, cut: Int) -> Size {
   require @span.has(cut)
 
   Cell { start, end, offset } = @cell_with(cut)

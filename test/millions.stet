@@ -63,4 +63,9 @@ fn main() {
     options = cracking.Options { min_piece_size: seed * 10, crowd_size: 1 + seed % 3 }
     Trial { record_count: 50_000, key_count: 2000, queries: 20, options }.run(seed)
   }
+
+  // These have several batches, so waiters help with the first crack.
+  for seed in 0..60 {
+    Trial { record_count: 600_000, key_count: 9000, queries: 5, options: usual }.run(seed)
+  }
 }
