@@ -3,6 +3,8 @@
 // Numbers that are less than 2^16 apart differ in their low 16 bits, and so on for each width. So
 // only those bits are kept, and the span supplies the rest.
 
+part word_loops
+
 import masks
 import ./key_range { KeyRange }
 import ./word { Word }
@@ -25,10 +27,17 @@ type Words =
 pub simd fn Packed.of(numbers: [Int]) -> Packed {
   require numbers.size > 0
 
-  var low = numbers[0], high = numbers[0]
-  for number in numbers { (low, high) = (min(low, number), max(high, number)) }
+  (low, high) = extremes(numbers, number => number)
   span = KeyRange { low, high }
-  Packed { span, size: numbers.size, words: pack(span, numbers, number => number) }
+  words: Words = match span.width().bit_width() {
+    0 => :all_equal
+    1..=8 => :bits8(numbers.map(number => u8.wrap(number)))
+    9..=16 => :bits16(numbers.map(number => u16.wrap(number)))
+    17..=32 => :bits32(numbers.map(number => u32.wrap(number)))
+    else => :bits64(numbers.map(number => u64.wrap(number)))
+  }
+
+  Packed { span, size: numbers.size, words }
 }
 
 pub fn Packed.repeated(number: Int, size: Size) -> Packed {
@@ -79,44 +88,28 @@ pub fn Packed.at(self, position: Size) -> Int {
 
 pub fn Packed.numbers(self) -> List<Int> { List.filled_by(@size, position => @at(position)) }
 
-// Returns the numbers at `positions`, in that order.
-pub fn Packed.select(self, positions: [u16]) -> Packed {
+// Returns the numbers at `positions`, in that order. The caller knows them to be in `range`.
+pub fn Packed.select(self, positions: [u16], range: KeyRange) -> Packed {
   require positions.size > 0
 
-  @select_masked(positions, -1, @span.low)
+  limits = @span.overlap(range) else panic("the selected numbers are in the range")
+  (words, span) = @select_words(positions, 0, ~0, limits)
+  Packed { span, size: positions.size, words }
 }
 
 // Returns how far each number at `positions` is above this list's least, modulo `2^bits`.
 pub fn Packed.select_remainders(self, positions: [u16], bits: Int) -> Packed {
   require positions.size > 0, 0 <= bits < 64
 
-  @select_masked(positions, Int((u64(1) << bits) - 1), 0)
-}
-
-// Returns `origin + ((number - @span.low) & mask)` for each number at `positions`.
-fn Packed.select_masked(self, positions: [u16], mask: Int, origin: Int) -> Packed {
-  require positions.size > 0, (mask == -1 and origin == @span.low) or (mask >= 0 and origin == 0)
-
-  match @words {
-    :all_equal => Packed.repeated(origin, positions.size)
-    :consecutive if mask == -1 => pack_offsets(positions, origin)
-    :consecutive => pack_offsets(positions.map(position => position & u16.wrap(mask)), origin)
-    :bits8(words) => pack_offsets(gather(words, @span.low, positions, mask), origin)
-    :bits16(words) => pack_offsets(gather(words, @span.low, positions, mask), origin)
-    :bits32(words) => pack_offsets(gather(words, @span.low, positions, mask), origin)
-    :bits64(words) => pack_offsets(gather(words, @span.low, positions, mask), origin)
-  }
+  mask = (u64(1) << bits) - 1
+  limits = KeyRange { low: 0, high: Int(min(mask, @span.width())) }
+  (words, span) = @select_words(positions, @span.low, Int(mask), limits)
+  Packed { span, size: positions.size, words }
 }
 
 // For each number from position `start` up to `end`, adds the low bits of `number - origin` to
 // `out`.
-pub simd fn Packed.add_offsets<W: Word>(
-  self,
-  start: Size,
-  end: Size,
-  origin: Int,
-  edit out: List<W>,
-) {
+pub fn Packed.add_offsets<W: Word>(self, start: Size, end: Size, origin: Int, edit out: List<W>) {
   require start <= end <= @size
 
   base = W.low_bits_of(@span.low).minus(W.low_bits_of(origin))
@@ -132,41 +125,38 @@ pub simd fn Packed.add_offsets<W: Word>(
   }
 }
 
+// Starts fetching the first few cache lines of a list that's about to be read.
+pub fn Packed.prefetch(self) {
+  match @words {
+    :all_equal | :consecutive => {}
+    :bits8(words) => prefetch_start(words, 64)
+    :bits16(words) => prefetch_start(words, 32)
+    :bits32(words) => prefetch_start(words, 16)
+    :bits64(words) => prefetch_start(words, 8)
+  }
+}
+
 // Counts the numbers in `range`, from position `start` up to `end`.
 pub simd fn Packed.count_in(self, start: Size, end: Size, range: KeyRange) -> Size {
   require start <= end <= @size
 
-  wanted = @span.overlap(range) else return 0
-  if wanted == @span { return end - start }
-  match @words {
-    :all_equal | :consecutive => {
-      var count = 0
-      for position in start..end { count += Int(wanted.has(@at(position))) }
-      count
-    }
-    :bits8(words) => count_words(words[start..end], wanted)
-    :bits16(words) => count_words(words[start..end], wanted)
-    :bits32(words) => count_words(words[start..end], wanted)
-    :bits64(words) => count_words(words[start..end], wanted)
-  }
+  if range.covers(@span) { return end - start }
+  var count = 0
+  @match_numbers(start, end, range, (_, matches) => { count += matches.count_ones() })
+  count
 }
 
 // Calls `visit` with the position of each number that `count_in` counts, in order.
 pub simd fn Packed.find_each(self, start: Size, end: Size, range: KeyRange, visit: fn(Size)) {
   require start <= end <= @size
 
-  wanted = @span.overlap(range) else return
-  match @words {
-    :all_equal | :consecutive => {
-      for position in start..end {
-        if wanted.has(@at(position)) { visit(position) }
-      }
+  @match_numbers(start, end, range, (first, matches) => {
+    var left = matches
+    while left != 0 {
+      visit(first + masks.first_set_bit(left))
+      left = masks.clear_first_set_bit(left)
     }
-    :bits8(words) => find_words(words[..end], start, wanted, visit)
-    :bits16(words) => find_words(words[..end], start, wanted, visit)
-    :bits32(words) => find_words(words[..end], start, wanted, visit)
-    :bits64(words) => find_words(words[..end], start, wanted, visit)
-  }
+  })
 }
 
 // Whether there are `size` numbers, whose least and greatest are the ends of `span`.
@@ -191,88 +181,74 @@ inline fn unpack<W: Word>(word: W, least: Int) -> Int {
   least +% word.minus(W.low_bits_of(least)).to_int()
 }
 
-inline fn pack<T>(span: KeyRange, items: [T], number_of: fn(T) -> Int) -> Words {
-  match span.width().bit_width() {
+// Like `match_rows`, for the numbers from position `start` up to `end`.
+inline fn Packed.match_numbers(
+  self,
+  start: Size,
+  end: Size,
+  range: KeyRange,
+  visit: fn(Size, u64),
+) {
+  wanted = @span.overlap(range) else return
+  match @words {
+    :all_equal | :consecutive => {
+      for position in start..end { visit(position, u64(wanted.has(@at(position)))) }
+    }
+    :bits8(words) => match_rows(words[..end], start, wanted, visit)
+    :bits16(words) => match_rows(words[..end], start, wanted, visit)
+    :bits32(words) => match_rows(words[..end], start, wanted, visit)
+    :bits64(words) => match_rows(words[..end], start, wanted, visit)
+  }
+}
+
+// Packs `(number - origin) & mask` for each number at `positions`. Those results all have to be in
+// `limits`, which can't be wider than this list's span.
+fn Packed.select_words(
+  self,
+  positions: [u16],
+  origin: Int,
+  mask: Int,
+  limits: KeyRange,
+) -> (Words, KeyRange) {
+  words: Words = match limits.width().bit_width() {
     0 => :all_equal
-    1..=8 => :bits8(items.map(item => u8.wrap(number_of(item))))
-    9..=16 => :bits16(items.map(item => u16.wrap(number_of(item))))
-    17..=32 => :bits32(items.map(item => u32.wrap(number_of(item))))
-    else => :bits64(items.map(item => u64.wrap(number_of(item))))
+    1..=8 => :bits8(@gather<u8>(positions, origin, mask))
+    9..=16 => :bits16(@gather<u16>(positions, origin, mask))
+    17..=32 => :bits32(@gather<u32>(positions, origin, mask))
+    else => :bits64(@gather<u64>(positions, origin, mask))
+  }
+
+  span = match words {
+    :all_equal | :consecutive => limits
+    :bits8(chosen) => span_of(chosen, limits.low)
+    :bits16(chosen) => span_of(chosen, limits.low)
+    :bits32(chosen) => span_of(chosen, limits.low)
+    :bits64(chosen) => span_of(chosen, limits.low)
+  }
+
+  (words, span)
+}
+
+fn Packed.gather<W: Word>(self, positions: [u16], origin: Int, mask: Int) -> List<W> {
+  (zero, kept) = (W.low_bits_of(origin), W.low_bits_of(mask))
+  least = W.low_bits_of(@span.low)
+  match @words {
+    :all_equal => List.filled(positions.size, narrow(least, zero, kept))
+    :consecutive => narrow_positions(positions, zero.minus(least), kept)
+    :bits8(words) => gather(words, positions, zero, kept)
+    :bits16(words) => gather(words, positions, zero, kept)
+    :bits32(words) => gather(words, positions, zero, kept)
+    :bits64(words) => gather(words, positions, zero, kept)
   }
 }
 
-// Packs the numbers that are `offsets` above `origin`.
-simd fn pack_offsets<W: Word>(offsets: [W], origin: Int) -> Packed {
-  require offsets.size > 0
-
-  var least = offsets[0], greatest = offsets[0]
-  for offset in offsets {
-    (least, greatest) = (min(least, offset), max(greatest, offset))
-  }
-
-  span = KeyRange { low: origin +% least.to_int(), high: origin +% greatest.to_int() }
-  words = pack(span, offsets, offset => origin +% offset.to_int())
-  Packed { span, size: offsets.size, words }
-}
-
-fn gather<W: Word>(words: [W], least: Int, positions: [u16], mask: Int) -> List<W> {
-  (first, kept) = (W.low_bits_of(least), W.low_bits_of(mask))
-  positions.map(position => words[position].minus(first).masked(kept))
-}
-
-simd fn joined_words<W: Word, T>(
-  sources: [T],
-  list_of: fn(T) -> read Packed,
-  size: Size,
-) -> List<W> {
+fn joined_words<W: Word, T>(sources: [T], list_of: fn(T) -> read Packed, size: Size) -> List<W> {
   var words = List<W>()
   words.reserve_exact(size)
-  for source in sources {
+  for at, source in sources {
+    if sources.get(at + 4) is some(later) { list_of(later).prefetch() }
     list_of(source).add_offsets(0, list_of(source).size, 0, edit words)
   }
 
   words
-}
-
-// Adds `base` plus each number's distance above `least` to `out`.
-inline fn add_rebased<From: Word, To: Word>(
-  words: [From],
-  least: Int,
-  base: To,
-  edit out: List<To>,
-) {
-  first = From.low_bits_of(least)
-  for word in words {
-    out.push(base.plus(To.low_bits_of(word.minus(first).to_int())))
-  }
-}
-
-// `range` has to be within the span that the word was packed for.
-inline fn is_in<W: Word>(word: W, range: KeyRange) -> Bool {
-  low = W.low_bits_of(range.low)
-  word.minus(low) <= W.low_bits_of(range.high).minus(low)
-}
-
-inline fn count_words<W: Word>(words: [W], range: KeyRange) -> Size {
-  var count = 0
-  for word in words { count += Int(is_in(word, range)) }
-  count
-}
-
-inline fn find_words<W: Word>(words: [W], start: Size, range: KeyRange, visit: fn(Size)) {
-  var next = start
-  while next + 32 <= words.size {
-    block = words[next..next + 32]
-    var matches = u64(masks.bitmask_x32(lane => is_in(block[lane], range)))
-    while matches != 0 {
-      visit(next + masks.first_set_bit(matches))
-      matches = masks.clear_first_set_bit(matches)
-    }
-
-    next += 32
-  }
-
-  for position in next..words.size {
-    if is_in(words[position], range) { visit(position) }
-  }
 }

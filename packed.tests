@@ -36,7 +36,33 @@ test "selecting and joining change widths without changing numbers" {
   other = plain.random_column(2, 50, each(0, 100, 30_000, 1 << 30)).map(number => number + 9)
   both = Packed.join([Packed.of(one), Packed.of(other)], list => list)
   both.expect_holds(one + other)
-  both.select(List.filled_by(50, at => u16(119 - at))).expect_holds(other.reversed())
+  range = each(Packed.of(other).span, both.span)
+  both.select(List.filled_by(50, at => u16(119 - at)), range).expect_holds(other.reversed())
+}
+
+test "every loop is right on each side of a row's end" {
+  size = each(1, lanes - 1, lanes, lanes + 1, 2 * lanes - 1, 2 * lanes, 2 * lanes + 1)
+  numbers = plain.random_column(size, size, each(100, 30_000, 1 << 30, 1 << 50))
+  list = Packed.join([Packed.of(numbers)], part => part)
+  list.expect_holds(numbers)
+  list.expect_plain_scans(numbers, each(0, size / 2, size), size, KeyRange {
+    low: 3,
+    high: 1 << 60,
+  })
+
+  positions = List.filled_by(size, at => u16(at))
+  list.select(positions, list.span).expect_holds(numbers)
+  for bits in [0, 8, 9, 33, 62] {
+    remainders = numbers.map(number => (number - list.span.low) % (1 << bits))
+    list.select_remainders(positions, bits).expect_holds(remainders)
+  }
+}
+
+test "positions aren't taken to be consecutive just because their ends are" {
+  var positions = List.filled_by(lanes, at => u16(at))
+  positions.swap(4, 9)
+  list = Packed.of(List.filled_by(lanes, at => at))
+  list.select(positions, list.span).expect_holds(positions.map(position => Int(position)))
 }
 
 test "consecutive numbers act as a list of them does" {
@@ -45,6 +71,6 @@ test "consecutive numbers act as a list of them does" {
   list = Packed.counting_from(first, 300)
   list.expect_holds(numbers)
   list.expect_plain_scans(numbers, 2, 290, KeyRange { low: first, high: first + 20 })
-  list.select([299, 0, 7]).expect_holds([first + 299, first, first + 7])
+  list.select([299, 0, 7], list.span).expect_holds([first + 299, first, first + 7])
   Packed.join([list, Packed.repeated(1, 2)], part => part).expect_holds(numbers + [1, 1])
 }

@@ -24,7 +24,7 @@ pub type Crack {
 data Batch { start: Size, end: Size }
 
 // A run for each bucket that got any of a batch's records, with that bucket's number.
-pub type Dealt { portions: List<(Int, Run)> }
+pub type Dealt { buckets: List<u16>, portions: List<Run> }
 
 pub fn Crack.new(take whole: Frozen<Piece>, cut: Int, min_piece_size: Size) -> Crack {
   plan = whole.plan(cut, min_piece_size)
@@ -70,8 +70,14 @@ pub fn Crack.finish(self, take dealt: List<Dealt>) -> List<Section> {
   if @batches.is_empty() { return @crack_at_once() }
 
   var buckets = List.filled(@plan.buckets.size, List<Run>())
+  var run_counts = List.filled(buckets.size, 0)
+  for batch in dealt {
+    for bucket in batch.buckets { run_counts[bucket] += 1 }
+  }
+
+  for bucket, count in run_counts { buckets[bucket].reserve_exact(count) }
   for batch in take dealt {
-    for (bucket, portion) in take batch.portions { buckets[bucket].push(portion) }
+    for at, portion in take batch.portions { buckets[batch.buckets[at]].push(portion) }
   }
 
   var parts = List<Section>()
@@ -170,13 +176,17 @@ fn Piece.batches(self) -> List<Batch> {
 fn deal_runs(batch: [Run], plan: Plan) -> Dealt {
   [whole] = batch else return deal_runs([Run.join(batch)], plan)
   arranged = plan.arrange(whole.keys)
-  var portions = List<(Int, Run)>()
+  var buckets = List<u16>(), portions = List<Run>()
+  portions.reserve_exact(plan.buckets.size)
   for number, bucket in plan.buckets {
     positions = arranged.positions_in(number, number + 1)
-    if not positions.is_empty() { portions.push((number, whole.select(positions, bucket))) }
+    if not positions.is_empty() {
+      buckets.push(u16(number))
+      portions.push(whole.select(positions, bucket))
+    }
   }
 
-  Dealt { portions }
+  Dealt { buckets, portions }
 }
 
 fn Piece.common_keys(self) -> List<Int> {

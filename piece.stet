@@ -60,7 +60,10 @@ pub fn Piece.count_in(self, range: KeyRange) -> Size {
 pub fn Piece.collect_in(self, range: KeyRange, edit found: List<RecordNumber>) {
   tested claim found == old found + @records_in(range.low, range.high)
 
-  for each in @runs { each.collect_in(0, each.size(), range, edit found) }
+  for at, each in @runs {
+    if @runs.get(at + 2) is some(later) { later.records.prefetch() }
+    each.collect_in(0, each.size(), range, edit found)
+  }
 }
 
 // Record `records()[i]` has the key `keys()[i]`. These two are for claims and tests.

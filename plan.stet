@@ -1,7 +1,7 @@
 // Says where a crack cuts, and sorts positions into the *buckets* between those cuts.
 
 import masks
-import ./grid { Grid }
+import ./grid { Grid, Shift }
 import ./key_range { KeyRange }
 import ./packed { Packed }
 import ./word { Word }
@@ -13,8 +13,9 @@ pub const max_batch_size = 1 << 16
 // How many keys are unpacked at a time.
 const stretch_size = 2048
 
-// How many bucket numbers fit in a vector.
-const lanes = 16
+// How many keys, and how many of their bucket numbers, the vector loops handle at once.
+const key_lanes = 32
+const home_lanes = 16
 
 pub type Plan {
   pub readonly grid: Grid,
@@ -67,31 +68,46 @@ pub fn Plan.arrange(self, keys: Packed) -> Arrangement {
 // Returns each key's bucket. `reach` contains the keys, and begins where a cell does.
 simd fn Plan.homes_of<W: Word>(self, keys: Packed, reach: KeyRange) -> List<u16> {
   first_bucket = u16(@grid.cell_of(reach.low) + @cuts.count(cut => cut <= reach.low))
-  shift = @grid.shift
+  origin = W.low_bits_of(reach.low)
+  cuts = @cuts.filter(cut => reach.straddles(cut)).map(cut => W.low_bits_of(cut).minus(origin))
   var homes = List<u16>(), offsets = List<W>()
-  homes.reserve_exact(keys.size)
+  homes.reserve_exact(keys.size.round_up(key_lanes))
+  offsets.reserve_exact(min(keys.size.round_up(key_lanes), stretch_size))
   for start in 0..keys.size by stretch_size {
     offsets.clear()
     keys.add_offsets(start, min(start + stretch_size, keys.size), reach.low, edit offsets)
-    for offset in offsets {
-      homes.push(first_bucket + u16(offset.shifted_down(shift).to_int()))
-    }
 
-    for cut in @cuts {
-      if reach.straddles(cut) {
-        move_past(W.low_bits_of(cut).minus(W.low_bits_of(reach.low)), offsets, edit homes[start..])
-      }
+    // The last row is padded, and the padding is dropped below.
+    offsets.grow_to(offsets.size.round_up(key_lanes), W.low_bits_of(0))
+    for next in 0..offsets.size by key_lanes {
+      add_homes(offsets[next..][..key_lanes], @grid.shift, cuts, first_bucket, edit homes)
     }
   }
 
+  homes.truncate(keys.size)
   homes
 }
 
-// Moves each key that's above a cut to the next bucket.
-inline fn move_past<W: Word>(cut: W, offsets: [W], edit homes: [u16]) {
-  require homes.size == offsets.size
+// A key is one bucket further on for each cell, and for each other cut, that's below it.
+inline fn add_homes<W: Word>(
+  offsets: [W],
+  shift: Shift,
+  cuts: [W],
+  first_bucket: u16,
+  edit homes: List<u16>,
+) {
+  require offsets.size == key_lanes
 
-  for at, offset in offsets { homes[at] += u16(offset >= cut) }
+  var row = [W.low_bits_of(0); key_lanes], steps = [W.low_bits_of(0); key_lanes]
+  for lane in 0..key_lanes { row[lane] = offsets[lane] }
+  for lane in 0..key_lanes { steps[lane] = row[lane].shifted_down(shift) }
+  for cut in cuts {
+    for lane in 0..key_lanes {
+      steps[lane] = steps[lane].plus(W.low_bits_of(Int(row[lane] >= cut)))
+    }
+  }
+
+  for lane in 0..key_lanes { homes.push(first_bucket + u16(steps[lane].to_int())) }
 }
 
 // In the next two loops, each update of a bucket's counter has to wait for the one before. So keys
@@ -99,15 +115,15 @@ inline fn move_past<W: Word>(cut: W, offsets: [W], edit homes: [u16]) {
 
 simd fn bucket_starts(homes: [u16], bucket_count: Size) -> List<u32> {
   var sizes = List.filled(bucket_count + 1, u32(0)), start: Size = 0
-  while start + lanes <= homes.size {
-    row = homes[start..start + lanes]
+  while start + home_lanes <= homes.size {
+    row = homes[start..start + home_lanes]
     if is_uniform(row) {
-      sizes[row[0]] += lanes
+      sizes[row[0]] += home_lanes
     } else {
-      for lane in 0..lanes { sizes[row[lane]] += 1 }
+      for lane in 0..home_lanes { sizes[row[lane]] += 1 }
     }
 
-    start += lanes
+    start += home_lanes
   }
 
   for home in homes[start..] { sizes[home] += 1 }
@@ -121,20 +137,20 @@ simd fn positions_by_bucket(homes: [u16], starts: [u32]) -> List<u16> {
   require homes.size <= max_batch_size
 
   var positions = List.filled(homes.size, u16(0)), next = starts.list(), start: Size = 0
-  while start + lanes <= homes.size {
-    row = homes[start..start + lanes]
+  while start + home_lanes <= homes.size {
+    row = homes[start..start + home_lanes]
     if is_uniform(row) {
       first = next[row[0]]
-      next[row[0]] = first + lanes
-      edit places = positions[first..first + lanes]
-      for lane in 0..lanes { places[lane] = u16(start + lane) }
+      next[row[0]] = first + home_lanes
+      edit places = positions[first..first + home_lanes]
+      for lane in 0..home_lanes { places[lane] = u16(start + lane) }
     } else {
-      for lane in 0..lanes {
+      for lane in 0..home_lanes {
         place(u16(start + lane), edit next[row[lane]], edit positions)
       }
     }
 
-    start += lanes
+    start += home_lanes
   }
 
   for at in start..homes.size { place(u16(at), edit next[homes[at]], edit positions) }
@@ -148,7 +164,7 @@ inline fn place(position: u16, edit next: u32, edit positions: [u16]) {
 }
 
 inline fn is_uniform(row: [u16]) -> Bool {
-  require row.size == lanes
+  require row.size == home_lanes
 
   first = row[0]
   masks.bitmask_x16(lane => row[lane] != first) == 0

@@ -21,13 +21,7 @@ pub fn Run.size(self) -> Size { @keys.size }
 pub fn Run.select(self, positions: [u16], bucket: KeyRange) -> Run {
   require positions.size > 0
 
-  keys = if bucket.low == bucket.high {
-    Packed.repeated(bucket.low, positions.size)
-  } else {
-    @keys.select(positions)
-  }
-
-  Run { keys, records: @records.select(positions) }
+  Run { keys: @keys.select(positions, bucket), records: @records.select(positions, @records.span) }
 }
 
 // Adds the records from position `start` up to `end` to `found`.

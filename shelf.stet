@@ -40,7 +40,7 @@ pub fn Shelf.of(whole: Run, plan: Plan, arranged: Arrangement, first: Size, end:
     starts: arranged.starts[first..end + 1].map(start => start - arranged.starts[first]),
     contents: Run {
       keys: whole.keys.select_remainders(positions, plan.grid.shift),
-      records: whole.records.select(positions),
+      records: whole.records.select(positions, whole.records.span),
     },
   }
 }
