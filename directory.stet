@@ -12,7 +12,11 @@ import ./section { Section }
 data Slot { start: Size, section: Section }
 
 // Each section is filed under the end of its span.
-pub type Directory { slots: SortedMap<Int, Slot>, pub readonly record_count: Size }
+pub type Directory {
+  slots: SortedMap<Int, Slot>,
+  pub readonly record_count: Size,
+  pub readonly piece_count: Size,
+}
   tested claim @slots.is_valid()
   tested claim every entry in @slots.entries() { entry.key == entry.value.section.span().high }
 
@@ -38,11 +42,7 @@ pub fn Directory.new(column: [Int], batch_size: BatchSize = max_batch_size) -> D
     _ = slots.put(whole.span.high, Slot { start: 0, section: :piece(whole) })
   }
 
-  Directory { slots, record_count }
-}
-
-pub fn Directory.piece_count(self) -> Size {
-  @slots.values().sum(slot => slot.section.piece_count())
+  Directory { piece_count: slots.size, slots, record_count }
 }
 
 // Returns the section that lies across `cut`, or none if the cut is between sections.
@@ -70,6 +70,7 @@ pub fn Directory.split(edit self, cracked: KeyRange, take parts: List<Section>) 
   :piece(whole) = slot.section else panic("a shelf is never cracked")
   if not whole.has_parts(parts) { panic("the parts take the place of their piece exactly") }
 
+  @piece_count += parts.sum(part => part.piece_count()) - 1
   var start = slot.start
   for part in take parts {
     (high, size) = (part.span().high, part.size())

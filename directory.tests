@@ -28,7 +28,7 @@ test "a cut between two pieces, or outside them all, needs no crack" {
   var directory = Directory.new([10, 50, 20, 60])
   directory.separate(30)
   expect directory.section_across(each(-5, 10, 21, 50, 61)) is none
-  expect directory.piece_count() == 2
+  expect directory.piece_count == 2
 }
 
 test "a count scans pieces only below its limit" {

@@ -55,7 +55,7 @@ internal type Admission =
 pub fn Index.stats(self) -> Stats {
   Stats {
     record_count: @directory.record_count,
-    piece_count: @directory.piece_count(),
+    piece_count: @directory.piece_count,
     skipped_cracks: @skipped_cracks,
   }
 }

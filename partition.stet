@@ -155,6 +155,9 @@ fn Crack.crack_at_once(self) -> List<Section> {
 }
 
 fn Crack.part_of(self, take runs: List<Run>) -> Section {
+  // A part that will be scanned from now on shouldn't be left in many short runs.
+  size = runs.sum(each => each.size())
+  if runs.size > 1 and size < min(@min_piece_size, @whole.batch_size) { runs = [Run.join(runs)] }
   :piece(Frozen.of(Piece.of_runs(runs, @whole.batch_size)))
 }
 
