@@ -17,29 +17,29 @@ pub type Directory {
   pub readonly record_count: Size,
   pub readonly piece_count: Size,
 }
-  tested claim @slots.is_valid()
-  tested claim every entry in @slots.entries() { entry.key == entry.value.section.span().high }
+  claim @slots.is_valid()
+  claim every entry in @slots.entries() { entry.key == entry.value.section.span().high }
 
   // No two sections overlap.
-  tested claim every earlier in @slots.entries() {
+  claim every earlier in @slots.entries() {
     every later in @slots.entries() {
       if earlier.key < later.key { earlier.key < later.value.section.span().low }
     }
   }
 
-  tested claim every entry in @slots.entries() {
+  claim every entry in @slots.entries() {
     entry.value.start == records_before(@slots.entries(), entry.key)
   }
-  tested claim @record_count == @slots.entries().sum(entry => entry.value.section.size())
+  claim @record_count == @slots.entries().sum(entry => entry.value.section.size())
 
 pub fn Directory.new(column: [Int], batch_size: BatchSize = max_batch_size) -> Directory {
   require column.size <= max_records
 
-  record_count = column.size
-  var slots = SortedMap<Int, Slot>.new()
-  if record_count > 0 {
+  var slots = SortedMap<Int, Slot>.new(), record_count: Size = 0
+  if not column.is_empty() {
     whole = Frozen.of(Piece.of_column(column, batch_size))
     _ = slots.put(whole.span.high, Slot { start: 0, section: :piece(whole) })
+    record_count = whole.size
   }
 
   Directory { piece_count: slots.size, slots, record_count }
@@ -47,8 +47,8 @@ pub fn Directory.new(column: [Int], batch_size: BatchSize = max_batch_size) -> D
 
 // Returns the section that lies across `cut`, or none if the cut is between sections.
 pub fn Directory.section_across(self, cut: Int) -> Section? {
-  tested claim (result is none) == is_separated_at(@slots.entries(), cut)
-  tested claim if result is some(across) {
+  claim (result is none) == is_separated_at(@slots.entries(), cut)
+  claim if result is some(across) {
     across.span().straddles(cut) and identical(@slots.get(across.span().high)?.section, result)
   }
 
@@ -57,25 +57,57 @@ pub fn Directory.section_across(self, cut: Int) -> Section? {
 }
 
 // Replaces a piece with the parts that cracking it made.
-pub fn Directory.split(edit self, cracked: KeyRange, take parts: List<Section>) {
-  tested claim every part in old parts {
-    @slots.get(part.span().high)?.section.span() == part.span()
-  }
-
-  tested claim every entry in (old @slots).entries() {
-    entry.key == cracked.high or identical(@slots.get(entry.key), some(entry.value))
+pub fn Directory.split(edit self, cracked: KeyRange, parts: [Section]) {
+  claim every part in parts { identical(@slots.get(part.span().high)?.section, some(part)) }
+  claim every other: Int {
+    parts.any(part => part.span().high == other)
+      or identical(@slots.get(other), (old @slots).get(other))
   }
 
   slot = @slots.get(cracked.high) else panic("the cracked piece is still here")
   :piece(whole) = slot.section else panic("a shelf is never cracked")
   if not whole.has_parts(parts) { panic("the parts take the place of their piece exactly") }
 
+  spec before = @slots.entries()
+  proof all_in_order(parts)
   @piece_count += parts.sum(part => part.piece_count()) - 1
+  _ = @slots.remove(cracked.high)
+  prove every cut: Int {
+    records_before(@slots.entries(), cut)
+      == records_before(before, cut) - if cracked.high < cut { whole.size } else { 0 }
+  }
+
+  proof same_before(@slots.entries(), cracked.high, cracked.high + 1)
   var start = slot.start
-  for part in take parts {
-    (high, size) = (part.span().high, part.size())
-    _ = @slots.put(high, Slot { start, section: part })
-    start += size
+  for at, part in parts {
+    invariant @slots.is_valid() and is_in_order(@slots.entries())
+    invariant start == slot.start + parts[..at].sum(each => each.size())
+    invariant has_gap(@slots.entries(), cracked.high, start, slot.start + whole.size, @record_count)
+    invariant if at < parts.size {
+      every entry in @slots.entries() {
+        entry.key < parts[at].span().low or cracked.high < entry.value.section.span().low
+      }
+    }
+
+    invariant every done in 0..at {
+      identical(@slots.get(parts[done].span().high)?.section, some(parts[done]))
+    }
+
+    invariant every other: Int {
+      other == cracked.high
+        or parts.any(each => each.span().high == other)
+        or identical(@slots.get(other), (old @slots).get(other))
+    }
+
+    spec unfilled = @slots.entries()
+    proof same_before(unfilled, part.span().high, cracked.high + 1)
+    _ = @slots.put(part.span().high, Slot { start, section: part })
+    prove every cut: Int {
+      records_before(@slots.entries(), cut)
+        == records_before(unfilled, cut) + if part.span().high < cut { part.size() } else { 0 }
+    }
+
+    start += part.size()
   }
 }
 
@@ -83,7 +115,13 @@ pub fn Directory.split(edit self, cracked: KeyRange, take parts: List<Section>) 
 pub fn Directory.count_ending_in(self, range: KeyRange) -> Size {
   spec entries = @slots.entries()
 
-  tested claim if is_separated_at(entries, range.low) and is_separated_at(entries, range.high + 1) {
+  claim if is_separated_at(entries, range.low) and is_separated_at(entries, range.high + 1) {
+    result == records_within(entries, range.low, range.high)
+  }
+
+  tested claim if are_valid(entries)
+      and is_separated_at(entries, range.low)
+      and is_separated_at(entries, range.high + 1) {
     result == scanned_count(entries, range.low, range.high)
   }
 
@@ -99,7 +137,7 @@ pub fn Directory.count_ending_in(self, range: KeyRange) -> Size {
 
 // Counts the records in `range`, unless that would mean scanning a piece of `size_limit` or more.
 pub fn Directory.count_by_small_scans(self, range: KeyRange, size_limit: Size) -> Size? {
-  tested claim if result is some(count) {
+  tested claim if are_valid(@slots.entries()) and result is some(count) {
     count == scanned_count(@slots.entries(), range.low, range.high)
   }
 
@@ -122,7 +160,7 @@ fn Directory.position_of(self, cut: Int, size_limit: Size) -> Size? {
 
 // Counts the records of the sections that end below `cut`.
 fn Directory.count_ending_below(self, cut: Int) -> Size {
-  tested claim result == records_before(@slots.entries(), cut)
+  claim result == records_before(@slots.entries(), cut)
 
   @first_ending_from(cut)?.start else @record_count
 }

@@ -79,12 +79,10 @@ internal fn Index.count_if_settled(self, range: KeyRange) -> Size? {
 // A waiter calls this each time that it's woken. The piece is looked up anew, because the one that
 // it was waiting for may have been split.
 internal fn Index.try_latch(edit self, edit request: Request) -> Admission uses tasks {
-  tested claim if result is :granted(latched) {
-    latched.span.low < request.cut <= latched.span.high
-  }
+  claim if result is :granted(latched) { latched.span.low < request.cut <= latched.span.high }
 
   // Nobody gets to write a piece that's below the minimum size.
-  tested claim if result is :granted(latched) and request.mode is :write {
+  claim if result is :granted(latched) and request.mode is :write {
     latched.size >= @options.min_piece_size
   }
 
@@ -145,7 +143,7 @@ internal fn Index.hand_in(edit self, share: Share, take batches: List<Dealt>) {
 }
 
 // Replaces a piece whose latch the caller holds to write, which releases that latch.
-internal fn Index.split(edit self, span: KeyRange, take parts: List<Section>) uses tasks {
+internal fn Index.split(edit self, span: KeyRange, parts: [Section]) uses tasks {
   latch = @latches.swap_remove(span) else panic("a piece is split only under its latch")
   @directory.split(span, parts)
   latch.dissolve()

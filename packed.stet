@@ -14,7 +14,6 @@ pub type Packed {
   pub readonly size: Size,
   words: Words,
 } where size > 0
-  tested claim @words.hold(@size, @span)
 
 type Words =
   | all_equal
@@ -38,12 +37,6 @@ pub simd fn Packed.of(numbers: [Int]) -> Packed {
   }
 
   Packed { span, size: numbers.size, words }
-}
-
-pub fn Packed.repeated(number: Int, size: Size) -> Packed {
-  require size > 0
-
-  Packed { span: KeyRange { low: number, high: number }, size, words: :all_equal }
 }
 
 pub fn Packed.counting_from(first: Int, size: Size) -> Packed {
@@ -159,15 +152,16 @@ pub simd fn Packed.find_each(self, start: Size, end: Size, range: KeyRange, visi
   })
 }
 
-// Whether there are `size` numbers, whose least and greatest are the ends of `span`.
-spec fn Words.hold(self, size: Int, span: KeyRange) -> Bool {
-  match self {
-    :all_equal => span.low == span.high
-    :consecutive => span.high - span.low + 1 == size
-    :bits8(words) => words.size == size and have_span(words, span)
-    :bits16(words) => words.size == size and have_span(words, span)
-    :bits32(words) => words.size == size and have_span(words, span)
-    :bits64(words) => words.size == size and have_span(words, span)
+// Whether it has as many numbers as its size says, and its span runs from the least to the
+// greatest.
+pub spec fn Packed.is_valid(self) -> Bool {
+  match @words {
+    :all_equal => @span.low == @span.high
+    :consecutive => @span.high - @span.low + 1 == @size
+    :bits8(words) => words.size == @size and have_span(words, @span)
+    :bits16(words) => words.size == @size and have_span(words, @span)
+    :bits32(words) => words.size == @size and have_span(words, @span)
+    :bits64(words) => words.size == @size and have_span(words, @span)
   }
 }
 

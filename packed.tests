@@ -72,5 +72,5 @@ test "consecutive numbers act as a list of them does" {
   list.expect_holds(numbers)
   list.expect_plain_scans(numbers, 2, 290, KeyRange { low: first, high: first + 20 })
   list.select([299, 0, 7], list.span).expect_holds([first + 299, first, first + 7])
-  Packed.join([list, Packed.repeated(1, 2)], part => part).expect_holds(numbers + [1, 1])
+  Packed.join([list, Packed.of([1, 1])], part => part).expect_holds(numbers + [1, 1])
 }

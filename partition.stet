@@ -44,26 +44,30 @@ pub fn Crack.deal(self, first: Size, end: Size) -> List<Dealt> {
 // The parts are new, so a query that's stopped partway loses nothing, and one that has the old
 // piece can go on reading it.
 pub fn Crack.finish(self, take dealt: List<Dealt>) -> List<Section> {
-  spec has_every_batch = identical(old dealt, @deal(0, @batch_count()))
+  spec is_ready = @whole.is_valid()
+    and identical(self, Crack.new(@whole, @cut, @min_piece_size))
+    and identical(old dealt, @deal(0, @batch_count()))
 
-  tested claim if has_every_batch { @whole.has_parts(result) }
+  tested claim if is_ready {
+    @whole.has_parts(result) and every part in result { part.is_valid() }
+  }
 
   // Each record goes to its own bucket, with its own key.
-  tested claim if has_every_batch {
+  tested claim if is_ready {
     every part in result {
       every bucket in @plan.buckets { @whole.agrees_with(part, bucket) }
     }
   }
 
   // No piece is left lying across the cut.
-  tested claim if has_every_batch {
+  tested claim if is_ready {
     every part in result {
       if part is :piece(piece) { not piece.span.straddles(@cut) }
     }
   }
 
   // No record is lost or duplicated.
-  tested claim if has_every_batch {
+  tested claim if is_ready {
     is_permutation(result.flat_map(part => part.records()), @whole.records())
   }
 
@@ -177,7 +181,10 @@ fn Piece.batches(self) -> List<Batch> {
 }
 
 fn deal_runs(batch: [Run], plan: Plan) -> Dealt {
-  [whole] = batch else return deal_runs([Run.join(batch)], plan)
+  if batch is [only] { deal_run(only, plan) } else { deal_run(Run.join(batch), plan) }
+}
+
+fn deal_run(whole: Run, plan: Plan) -> Dealt {
   arranged = plan.arrange(whole.keys)
   var buckets = List<u16>(), portions = List<Run>()
   portions.reserve_exact(plan.buckets.size)

@@ -24,14 +24,19 @@ pub type Piece {
   pub readonly size: Size,
   batch_size: BatchSize,
 }
-  tested claim @keys().size == @size
-  tested claim every key in @keys() { @span.low <= key <= @span.high }
-  tested claim @keys().has(@span.low) and @keys().has(@span.high)
+
+// Whether its size is right, and its span runs from its least key to its greatest.
+pub spec fn Piece.is_valid(self) -> Bool {
+  (every each in @runs { each.is_valid() and each.size() <= @batch_size })
+    and @keys().size == @size
+    and @keys().min() == @span.low
+    and @keys().max() == @span.high
+}
 
 // Returns a whole column as one piece.
 pub fn Piece.of_column(column: [Int], batch_size: BatchSize = max_batch_size) -> Piece {
   require 0 < column.size <= max_records
-  tested claim result.keys() == column
+  tested claim result.is_valid() and result.keys() == column
   tested claim every at, record in result.records() { record == at }
 
   runs = parallel.filled_by(column.size.ceil_div(batch_size), batch => {
@@ -51,14 +56,16 @@ fn Piece.of_runs(take runs: List<Run>, batch_size: BatchSize) -> Piece {
 }
 
 pub fn Piece.count_in(self, range: KeyRange) -> Size {
-  tested claim result == @keys().count(key => range.low <= key <= range.high)
+  tested claim if @is_valid() {
+    result == @keys().count(key => range.low <= key <= range.high)
+  }
 
   @runs.sum(each => each.keys.count_in(0, each.size(), range))
 }
 
 // Adds the records whose keys are in `range` to `found`.
 pub fn Piece.collect_in(self, range: KeyRange, edit found: List<RecordNumber>) {
-  tested claim found == old found + @records_in(range.low, range.high)
+  tested claim if @is_valid() { found == old found + @records_in(range.low, range.high) }
 
   for at, each in @runs {
     if @runs.get(at + 2) is some(later) { later.records.prefetch() }

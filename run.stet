@@ -9,6 +9,13 @@ pub type RecordNumber = u32
 // The lists are apart so that a count reads only keys.
 pub data Run { keys: Packed, records: Packed } where keys.size == records.size
 
+pub spec fn Run.is_valid(self) -> Bool {
+  @keys.is_valid()
+    and @records.is_valid()
+    and 0 <= @records.span.low
+    and @records.span.high <= u32.max_value()
+}
+
 pub fn Run.join(runs: [Run]) -> Run {
   require runs.size > 0
 

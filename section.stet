@@ -7,6 +7,13 @@ import ./shelf { Shelf }
 
 pub type Section = piece(Frozen<Piece>) | shelf(Frozen<Shelf>)
 
+pub spec fn Section.is_valid(self) -> Bool {
+  match self {
+    :piece(piece) => piece.is_valid()
+    :shelf(shelf) => shelf.is_valid()
+  }
+}
+
 pub fn Section.span(self) -> KeyRange {
   match self {
     :piece(piece) => piece.span
@@ -29,7 +36,9 @@ pub fn Section.piece_count(self) -> Size {
 }
 
 pub fn Section.count_in(self, range: KeyRange) -> Size {
-  tested claim result == @keys().count(key => range.low <= key <= range.high)
+  tested claim if @is_valid() {
+    result == @keys().count(key => range.low <= key <= range.high)
+  }
 
   match self {
     :piece(piece) => piece.count_in(range)
@@ -39,7 +48,9 @@ pub fn Section.count_in(self, range: KeyRange) -> Size {
 
 // Adds the records whose keys are in `range` to `found`.
 pub fn Section.collect_in(self, range: KeyRange, edit found: List<RecordNumber>) {
-  tested claim found == old found + selected(@records(), @keys(), range.low, range.high)
+  tested claim if @is_valid() {
+    found == old found + selected(@records(), @keys(), range.low, range.high)
+  }
 
   match self {
     :piece(piece) => piece.collect_in(range, edit found)

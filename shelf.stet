@@ -5,7 +5,7 @@
 
 import ./grid { Grid }
 import ./key_range { KeyRange }
-import ./plan { Arrangement, Plan }
+import ./plan { Arrangement, Plan, max_batch_size }
 import ./run { RecordNumber, Run }
 
 pub type Shelf {
@@ -19,12 +19,21 @@ pub type Shelf {
   // Each key is measured from the start of its cell, which makes it narrower.
   contents: Run,
 }
-  tested claim @grid.span.covers(@span)
+
+// Whether its cells are those of its span, and each record's key is in both its cell and that span.
+pub spec fn Shelf.is_valid(self) -> Bool {
+  @size() <= max_batch_size
+    and @contents.is_valid()
+    and @grid.span.covers(@span)
     and @first_cell == @grid.cell_of(@span.low)
     and @starts.size == @grid.cell_of(@span.high) - @first_cell + 2
-  tested claim @starts.first() == 0 and @starts.is_sorted() and @starts.last() == @size()
-  tested claim 0 <= @contents.keys.span.low and @contents.keys.span.high >> @grid.shift == 0
-  tested claim every key in @keys() { @span.low <= key <= @span.high }
+    and @starts.first() == 0
+    and @starts.is_sorted()
+    and @starts.last() == @size()
+    and 0 <= @contents.keys.span.low
+    and @contents.keys.span.high >> @grid.shift == 0
+    and every key in @keys() { @span.low <= key <= @span.high }
+}
 
 // Shelves the buckets from `first` up to `end`, no two of which share a cell. `whole` has all of
 // the piece that the plan is for.
