@@ -125,7 +125,6 @@ pub fn Directory.count_ending_in(self, range: KeyRange) -> Size {
     result == scanned_count(entries, range.low, range.high)
   }
 
-  proof whole_pieces_add_up(entries, range.low, range.high)
   end = if range.high.checked_add(1) is some(cut) {
     @count_ending_below(cut)
   } else {

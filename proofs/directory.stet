@@ -66,13 +66,3 @@ proof fn same_before(entries: [Entry], one: Int, other: Int) {
   require every entry in entries { (entry.key < one) == (entry.key < other) }
   claim records_before(entries, one) == records_before(entries, other)
 }
-
-proof fn whole_pieces_add_up(entries: [Entry], low: Int, high: Int) {
-  require low <= high, every entry in entries { entry.key == entry.value.section.span().high }
-  claim if is_separated_at(entries, low) and is_separated_at(entries, high + 1) {
-    records_within(entries, low, high)
-      == records_before(entries, high + 1) - records_before(entries, low)
-  }
-
-  if entries.last() is some(last) { whole_pieces_add_up(entries[..entries.size - 1], low, high) }
-}
