@@ -8,15 +8,41 @@ const threads = 8
 
 locked port Column = cracking.Index
 
-data Trial { record_count: Size, key_count: Size, queries: Size, options: cracking.Options }
+type Shape = even | nearly_ascending | few_common | every_magnitude
+
+data Trial {
+  record_count: Size,
+  key_count: Size,
+  queries: Size,
+  options: cracking.Options,
+  shape: Shape = :even,
+}
+
 data WrongAnswer { seed: Int, low: Int, high: Int }
 
-// Item `key` of the result is how many of the column's keys are below `key`.
-fn running_counts(column: [Int], key_count: Size) -> List<Int> {
-  var below = List.filled(key_count + 1, 0)
-  for key in column { below[key + 1] += 1 }
-  for key in 0..key_count { below[key + 1] += below[key] }
-  below
+fn Trial.made_up_key(self, record: Int, edit rng: random.Rng) -> Int {
+  key = rng.below(@key_count)
+  match @shape {
+    :even => key
+    :nearly_ascending => if rng.chance(0.001) {
+      key
+    } else {
+      @key_count / @record_count * record + key / 5000
+    }
+    :few_common => if rng.chance(0.6) { @key_count / 5 * rng.below(5) } else { key }
+    :every_magnitude => ((key - @key_count / 2) * 256) >> rng.below(64)
+  }
+}
+
+// Returns bounds that are a short way apart. Where keys are uneven, they start at one of them.
+fn Trial.made_up_range(self, sorted: [Int], edit rng: random.Rng) -> (Int, Int) {
+  if @shape is :even {
+    low = rng.below(@key_count)
+    return (low, min(low + rng.below(1 + @key_count / 500), @key_count - 1))
+  }
+
+  start = rng.below(sorted.size)
+  (sorted[start], sorted[min(start + rng.below(1 << rng.below(16)), sorted.size - 1)])
 }
 
 // The right number of different records, all in range, are exactly those that a scan finds.
@@ -32,23 +58,24 @@ fn is_answered_exactly(column: [Int], low: Int, high: Int, expected: Int) -> Boo
 
 fn Trial.run(self, seed: Int) {
   var rng = random.new(seed)
-  column = List.filled_by(@record_count, _ => rng.below(@key_count))
-  below = running_counts(column, @key_count)
-  last_key = @key_count - 1
+  column = List.filled_by(@record_count, record => @made_up_key(record, edit rng))
+  sorted = column.sorted()
   with Column = cracking.new(column, @options) {
     cores.each(threads, thread => {
       var bounds = random.stream(seed, thread)
       for _ in 0..@queries {
-        low = bounds.below(@key_count)
-        high = min(low + bounds.below(1 + @key_count / 500), last_key)
-        if not is_answered_exactly(column, low, high, below[high + 1] - below[low]) {
+        (low, high) = @made_up_range(sorted, edit bounds)
+        expected =
+          sorted.partition_point(key => key <= high) - sorted.partition_point(key => key < low)
+        if not is_answered_exactly(column, low, high, expected) {
           fail WrongAnswer { seed, low, high }
         }
       }
     })
 
-    if not is_answered_exactly(column, 0, last_key, column.size) {
-      fail WrongAnswer { seed, low: 0, high: last_key }
+    (least, greatest) = (sorted[0], sorted[sorted.size - 1])
+    if not is_answered_exactly(column, least, greatest, column.size) {
+      fail WrongAnswer { seed, low: least, high: greatest }
     }
   }
 }
@@ -57,6 +84,11 @@ fn main() {
   usual = cracking.Options {}
   Trial { record_count: 5_000_000, key_count: 1_000_000, queries: 500, options: usual }.run(0)
   Trial { record_count: 2_000_000, key_count: 40, queries: 20, options: usual }.run(0)
+
+  // Keys that are uneven, and too wide for 32 bits.
+  for shape in Shape.all {
+    Trial { record_count: 2_000_000, key_count: 1 << 56, queries: 40, options: usual, shape }.run(0)
+  }
 
   // Threads collide most while there are few pieces, so this starts afresh many times.
   for seed in 0..300 {
