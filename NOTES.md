@@ -3,7 +3,9 @@
 ## Open questions
 - SPEC.md doesn't say what a range's ends mean. Both are included, as in SQL's BETWEEN.
 - "Pieces below the minimum size are never split" is read as a rule about the piece that's split.
-  Its halves may be smaller than the minimum.
+  Its parts may be smaller than the minimum, and usually are.
+- SPEC.md doesn't say how many parts a partition makes. Here a query cuts a piece at its bound, and
+  also in up to about a thousand other places. Nothing is partitioned until a query asks.
 - SPEC.md doesn't say when a piece is crowded. Here it is when `crowd_size` queries are already
   partitioning it or waiting to. Readers don't count, or a steady stream of them could keep a piece
   from ever being split.
@@ -12,7 +14,8 @@
 1. A query returns exactly the records that a plain scan would, whatever other queries are doing.
 2. Partitioning never loses or duplicates a record.
 3. A piece below the minimum size is never split.
-4. A query that holds a piece's latch to write holds it alone.
+4. A query that holds a piece's latch to write holds it alone. Its waiters may copy records into the
+   new parts for it, but only it replaces the piece.
 5. Queries that need only pieces that are already separated never wait for one another.
 6. No query waits forever, even if another is canceled or stopped while it has a latch.
 
@@ -21,5 +24,6 @@
 - A column can't be changed once it's indexed.
 - A bound that falls between two pieces, or outside all the keys, cracks nothing. No piece is empty.
 - A query that skips a crowded piece still waits for the writers ahead of it before it scans.
-- If a bound would take only a sliver off a piece of 16,384 records or more, the query first splits
-  that piece near its middle. So queries in ascending or descending order get quicker too.
+- A crack also cuts at even steps through the piece's keys, unless the piece has few records. So one
+  query may add hundreds of pieces, and queries in ascending or descending order get quicker too.
+- A query that's waiting behind a crack of over 65,536 records spends its own CPU time helping.

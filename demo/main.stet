@@ -37,7 +37,7 @@ fn main() {
       start = Clock.monotonic()
       cores.each(analysts, analyst => ask_questions(round, analyst, questions))
       asked = analysts * questions
-      micros = (Clock.monotonic() - start).micros() / asked
+      micros = (F64((Clock.monotonic() - start).micros()) / F64(asked)).to_fixed(1)
       pieces = Students.stats().piece_count + Fees.stats().piece_count
       Console.print("{asked} questions took {micros} us each, and left {pieces} pieces")
     }
