@@ -91,9 +91,10 @@ is the time that passed, divided by the number of queries.
 | Counts after 100,000 | 0.6 us | 0.15 us |
 | Record numbers after that | 5 us | 1 us |
 
-An index takes about 2 bytes a record for grades, 5 or 6 for the other three columns, and 12 if keys
-need all 64 bits. It doesn't keep the column. While a piece is being cracked, both it and its parts
-are in memory.
+By its layout, a well-used index takes about 2 bytes a record for grades, 3 for fees, 5 for student
+numbers, 6 for times, and 12 if keys need all 64 bits. It doesn't keep the column. While a piece is
+being cracked, both it and its parts are in memory, so bench/enrollments.stet peaks at about 135 MB
+beyond its column.
 
 ## What's proved
 - The directory's sections never overlap, and the one whose span a bound falls inside is always found.
