@@ -13,11 +13,21 @@ pub fn KeyRange.straddles(self, cut: Int) -> Bool { @low < cut <= @high }
 
 // Returns the part of the range that's above `key`, if there is any.
 pub fn KeyRange.above(self, key: Int) -> KeyRange? {
+  claim (result is none) == (key >= @high)
+  claim if result is some(part) {
+    every other: Int { part.has(other) == (@has(other) and other > key) }
+  }
+
   if key < @high { KeyRange { low: max(@low, key + 1), high: @high } } else { none }
 }
 
 // Returns the part of the range that's below `key`, if there is any.
 pub fn KeyRange.below(self, key: Int) -> KeyRange? {
+  claim (result is none) == (key <= @low)
+  claim if result is some(part) {
+    every other: Int { part.has(other) == (@has(other) and other < key) }
+  }
+
   if key > @low { KeyRange { low: @low, high: min(@high, key - 1) } } else { none }
 }
 
@@ -25,6 +35,10 @@ pub fn KeyRange.below(self, key: Int) -> KeyRange? {
 pub fn KeyRange.width(self) -> u64 { u64(i128(@high) - @low) }
 
 pub fn KeyRange.overlap(self, other: KeyRange) -> KeyRange? {
+  claim every key: Int {
+    (result is some(both) and both.has(key)) == (@has(key) and other.has(key))
+  }
+
   (low, high) = (max(@low, other.low), min(@high, other.high))
   if low <= high { KeyRange { low, high } } else { none }
 }
