@@ -49,3 +49,10 @@ pub fn KeyRange.hull(self, other: KeyRange) -> KeyRange {
 }
 
 pub fn KeyRange.covers(self, other: KeyRange) -> Bool { @low <= other.low and other.high <= @high }
+
+// Whether `span` runs from the least of `numbers` to the greatest.
+pub spec fn is_span_of(span: KeyRange, numbers: [Int]) -> Bool {
+  numbers.has(span.low)
+    and numbers.has(span.high)
+    and every number in numbers { span.low <= number <= span.high }
+}

@@ -3,10 +3,10 @@
 // Numbers that are less than 2^16 apart differ in their low 16 bits, and so on for each width. So
 // only those bits are kept, and the span supplies the rest.
 
-part word_loops
+part word_loops, proofs/packed
 
 import masks
-import ./key_range { KeyRange }
+import ./key_range { KeyRange, is_span_of }
 import ./word { Word }
 
 pub type Packed {

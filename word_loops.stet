@@ -29,32 +29,76 @@ inline fn row_start(position: Size, size: Size) -> Size {
 
 // Returns the least and the greatest of `items`, as `measure` gives them.
 inline fn extremes<T, N: Plain + Ordered>(items: [T], measure: fn(T) -> N) -> (N, N) {
+  spec measures = items.map(item => measure(item))
+
   require items.size > 0
+  claim every each in measures { result.0 <= each <= result.1 }
+  claim measures.has(result.0) and measures.has(result.1)
 
   var least = measure(items[0]), greatest = least
   if items.size < lanes {
-    for item in items { least = min(least, measure(item)) }
-    for item in items { greatest = max(greatest, measure(item)) }
+    for at, item in items {
+      invariant measures.has(least) and every done in 0..at { least <= measures[done] }
+
+      least = min(least, measure(item))
+    }
+
+    for at, item in items {
+      invariant measures.has(greatest) and every done in 0..at { measures[done] <= greatest }
+
+      greatest = max(greatest, measure(item))
+    }
+
     return (least, greatest)
   }
 
   var lows = [least; lanes], highs = [greatest; lanes]
   for next in 0..items.size by lanes {
+    invariant are_among(lows, measures) and are_among(highs, measures)
+    invariant every done in 0..min(next, items.size) { is_between(lows, highs, measures[done]) }
+
+    spec (first, earlier_lows, earlier_highs) = (row_start(next, items.size), lows, highs)
     row = items[row_start(next, items.size)..][..lanes]
     for lane in 0..lanes {
+      invariant every done in 0..lane {
+        lows[done] == min(earlier_lows[done], measures[first + done])
+          and highs[done] == max(earlier_highs[done], measures[first + done])
+      }
+
+      invariant every later in lane..lanes {
+        lows[later] == earlier_lows[later] and highs[later] == earlier_highs[later]
+      }
+
       lows[lane] = min(lows[lane], measure(row[lane]))
       highs[lane] = max(highs[lane], measure(row[lane]))
     }
+
+    proof row_widens(measures, first, earlier_lows, earlier_highs, lows, highs)
   }
 
-  for lane in 0..lanes { least = min(least, lows[lane]) }
-  for lane in 0..lanes { greatest = max(greatest, highs[lane]) }
+  prove every done in 0..items.size { is_between(lows, highs, measures[done]) }
+  for lane in 0..lanes {
+    invariant measures.has(least) and every done in 0..lane { least <= lows[done] }
+
+    least = min(least, lows[lane])
+  }
+
+  for lane in 0..lanes {
+    invariant measures.has(greatest) and every done in 0..lane { highs[done] <= greatest }
+
+    greatest = max(greatest, highs[lane])
+  }
+
+  prove every done in 0..items.size { least <= measures[done] <= greatest }
   (least, greatest)
 }
 
 // Returns the span of some packed numbers, none of which is below `floor`.
 simd fn span_of<W: Word>(words: [W], floor: Int) -> KeyRange {
   require words.size > 0
+  claim if every word in words { unpack(word, floor) >= floor } {
+    is_span_of(result, words.map(word => unpack(word, floor)))
+  }
 
   first = W.low_bits_of(floor)
   (least, greatest) = extremes(words, word => word.minus(first))
@@ -63,26 +107,46 @@ simd fn span_of<W: Word>(words: [W], floor: Int) -> KeyRange {
 
 // Adds `convert` of each item to `out`.
 inline fn add_converted<T, W: Word>(items: [T], convert: fn(T) -> W, edit out: List<W>) {
+  spec converted = items.map(item => convert(item))
+
+  claim out == old out + converted
+
   if items.size < lanes {
-    for item in items { out.push(convert(item)) }
+    for at, item in items {
+      invariant out == old out + converted[..at]
+
+      out.push(convert(item))
+    }
+
     return
   }
 
   size_before = out.size
   for next in 0..items.size by lanes {
+    invariant out == old out + converted[..min(next, items.size)]
+
     start = row_start(next, items.size)
     row = items[start..][..lanes]
     items.prefetch(start + read_ahead)
     items.prefetch(start + read_ahead + lanes / 2)
     out.truncate(size_before + start)
-    for lane in 0..lanes { out.push(convert(row[lane])) }
+    for lane in 0..lanes {
+      invariant out == old out + converted[..start + lane]
+
+      out.push(convert(row[lane]))
+    }
   }
 }
 
 // Adds `base` plus each number's distance above `least` to `out`.
 simd fn add_rebased<From: Word, To: Word>(words: [From], least: Int, base: To, edit out: List<To>) {
-  first = From.low_bits_of(least)
-  add_converted(words, word => base.plus(To.low_bits_of(word.minus(first).to_int())), edit out)
+  claim out == old out + words.map(word => rebased(word, least, base))
+
+  add_converted(words, word => rebased(word, least, base), edit out)
+}
+
+inline fn rebased<From: Word, To: Word>(word: From, least: Int, base: To) -> To {
+  base.plus(To.low_bits_of(word.minus(From.low_bits_of(least)).to_int()))
 }
 
 // Returns `(word - origin) & mask` for the word at each of `positions`. `To` can't be the wider.
@@ -92,6 +156,11 @@ simd fn gather<From: Word, To: Word>(
   origin: To,
   mask: To,
 ) -> List<To> {
+  claim result.size == positions.size
+  claim every at, position in positions {
+    if position < words.size { result[at] == narrow(words[position], origin, mask) }
+  }
+
   if positions.size < lanes {
     return positions.map(position => narrow(words[position], origin, mask))
   }
@@ -99,6 +168,11 @@ simd fn gather<From: Word, To: Word>(
   var gathered = List<To>(), row = [origin; lanes]
   gathered.reserve_exact(positions.size)
   for next in 0..positions.size by lanes {
+    invariant gathered.size == min(next, positions.size)
+    invariant every at, word in gathered {
+      positions[at] < words.size and word == narrow(words[positions[at]], origin, mask)
+    }
+
     start = row_start(next, positions.size)
     wanted = positions[start..][..lanes]
     if are_consecutive(wanted) {
@@ -108,7 +182,12 @@ simd fn gather<From: Word, To: Word>(
       for lane in 0..lanes { row[lane] = To.low_bits_of(words[wanted[lane]].to_int()) }
     }
 
+    prove every lane in 0..lanes {
+      wanted[lane] < words.size and row[lane] == To.low_bits_of(words[wanted[lane]].to_int())
+    }
+
     for lane in 0..lanes { row[lane] = row[lane].minus(origin).masked(mask) }
+    prove every lane in 0..lanes { row[lane] == narrow(words[wanted[lane]], origin, mask) }
     gathered.truncate(start)
     gathered.extend(row)
   }
@@ -123,6 +202,9 @@ inline fn narrow<From: Word, To: Word>(word: From, origin: To, mask: To) -> To {
 // Most rows of positions are, if a column is nearly in order.
 inline fn are_consecutive(row: [u16]) -> Bool {
   require row.size == lanes
+  claim if result {
+    every lane in 0..lanes { row[lane] == row[0] + lane }
+  }
 
   first = row[0]
   Int(first) + lanes - 1 == row[lanes - 1]
@@ -131,6 +213,8 @@ inline fn are_consecutive(row: [u16]) -> Bool {
 
 // Returns `(position - origin) & mask` for each position.
 simd fn narrow_positions<W: Word>(positions: [u16], origin: W, mask: W) -> List<W> {
+  claim result == positions.map(position => narrow(position, origin, mask))
+
   var words = List<W>()
   words.reserve_exact(positions.size)
   add_converted(positions, position => narrow(position, origin, mask), edit words)
