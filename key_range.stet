@@ -56,3 +56,9 @@ pub spec fn is_span_of(span: KeyRange, numbers: [Int]) -> Bool {
     and numbers.has(span.high)
     and every number in numbers { span.low <= number <= span.high }
 }
+
+pub proof fn hull_is_span(span: KeyRange, numbers: [Int], other: KeyRange, others: [Int]) {
+  claim if is_span_of(span, numbers) and is_span_of(other, others) {
+    is_span_of(span.hull(other), numbers + others)
+  }
+}

@@ -6,7 +6,7 @@
 part word_loops, proofs/packed
 
 import masks
-import ./key_range { KeyRange, is_span_of }
+import ./key_range { KeyRange, hull_is_span, is_span_of }
 import ./word { Word }
 
 pub type Packed {
@@ -14,6 +14,9 @@ pub type Packed {
   pub readonly size: Size,
   words: Words,
 } where size > 0
+  claim unpacked(@words, @span.low, @size).size == @size
+  claim @words.pack(unpacked(@words, @span.low, @size), @span)
+  claim is_span_of(@span, unpacked(@words, @span.low, @size))
 
 type Words =
   | all_equal
@@ -23,8 +26,18 @@ type Words =
   | bits32(List<u32>)
   | bits64(List<u64>)
 
+pub spec fn Packed.numbers(self) -> [Int] {
+  opaque
+
+  claim result.size == @size and is_span_of(@span, result)
+  claim @words.pack(result, @span)
+
+  unpacked(@words, @span.low, @size)
+}
+
 pub simd fn Packed.of(numbers: [Int]) -> Packed {
   require numbers.size > 0
+  claim result.numbers() == numbers
 
   (low, high) = extremes(numbers, number => number)
   span = KeyRange { low, high }
@@ -36,25 +49,49 @@ pub simd fn Packed.of(numbers: [Int]) -> Packed {
     else => :bits64(numbers.map(number => u64.wrap(number)))
   }
 
+  proof unpacks(words, numbers, span)
   Packed { span, size: numbers.size, words }
 }
 
 pub fn Packed.counting_from(first: Int, size: Size) -> Packed {
   require size > 0
+  claim result.numbers() == range_list(first, first + size)
 
-  Packed { span: KeyRange { low: first, high: first + (size - 1) }, size, words: :consecutive }
+  span = KeyRange { low: first, high: first + (size - 1) }
+  prove range_list(first, first + size)[0] == span.low
+  prove range_list(first, first + size)[size - 1] == span.high
+  prove every number in range_list(first, first + size) { span.low <= number <= span.high }
+  proof unpacks(:consecutive, range_list(first, first + size), span)
+  Packed { span, size, words: :consecutive }
 }
 
 // Returns the lists that `list_of` finds in `sources`, one after another.
 pub fn Packed.join<T>(sources: [T], list_of: fn(T) -> read Packed) -> Packed {
+  spec joined = sources.flat_map(source => list_of(source).numbers())
+
   require sources.size > 0
+  claim result.numbers() == joined
 
   var span = list_of(sources[0]).span, size = 0
-  for source in sources {
+  for at, source in sources {
+    invariant size == sources[..at].flat_map(each => list_of(each).numbers()).size
+    invariant if at == 0 {
+      span == list_of(sources[0]).span
+    } else {
+      is_span_of(span, sources[..at].flat_map(each => list_of(each).numbers()))
+    }
+
+    proof hull_is_span(
+      span,
+      sources[..at].flat_map(each => list_of(each).numbers()),
+      list_of(source).span,
+      list_of(source).numbers(),
+    )
     span = span.hull(list_of(source).span)
     size += list_of(source).size
   }
 
+  proof width_fits(span)
   words: Words = match span.width().bit_width() {
     0 => :all_equal
     1..=8 => :bits8(joined_words<u8, T>(sources, list_of, size))
@@ -63,11 +100,15 @@ pub fn Packed.join<T>(sources: [T], list_of: fn(T) -> read Packed) -> Packed {
     else => :bits64(joined_words<u64, T>(sources, list_of, size))
   }
 
+  prove is_span_of(span, joined) and size == joined.size
+  prove words.pack(joined, span)
+  proof unpacks(words, joined, span)
   Packed { span, size, words }
 }
 
 pub fn Packed.at(self, position: Size) -> Int {
   require position < @size
+  claim result == @numbers()[position]
 
   match @words {
     :all_equal => @span.low
@@ -79,31 +120,48 @@ pub fn Packed.at(self, position: Size) -> Int {
   }
 }
 
-pub fn Packed.numbers(self) -> List<Int> { List.filled_by(@size, position => @at(position)) }
+pub fn Packed.list(self) -> List<Int> { List.filled_by(@size, position => @at(position)) }
 
 // Returns the numbers at `positions`, in that order. The caller knows them to be in `range`.
 pub fn Packed.select(self, positions: [u16], range: KeyRange) -> Packed {
   require positions.size > 0
+  proved require every position in positions {
+    position < @size and range.low <= @numbers()[position] <= range.high
+  }
+
+  claim result.size == positions.size
+  claim every at, position in positions { result.numbers()[at] == @numbers()[position] }
 
   limits = @span.overlap(range) else panic("the selected numbers are in the range")
-  (words, span) = @select_words(positions, 0, ~0, limits)
-  Packed { span, size: positions.size, words }
+  @select_masked(positions, 0, ~0, limits)
 }
 
 // Returns how far each number at `positions` is above this list's least, modulo `2^bits`.
 pub fn Packed.select_remainders(self, positions: [u16], bits: Int) -> Packed {
   require positions.size > 0, 0 <= bits < 64
+  proved require every position in positions { position < @size }
+  claim result.size == positions.size
+  claim every at, position in positions {
+    result.numbers()[at] == (@numbers()[position] - @span.low) % (1 << bits)
+  }
 
   mask = (u64(1) << bits) - 1
   limits = KeyRange { low: 0, high: Int(min(mask, @span.width())) }
-  (words, span) = @select_words(positions, @span.low, Int(mask), limits)
-  Packed { span, size: positions.size, words }
+  prove every number in @numbers() {
+    masked(number, @span.low, Int(mask)) == (number - @span.low) % (1 << bits)
+      and limits.has(masked(number, @span.low, Int(mask)))
+  } by {
+    mask_gives_remainder(number, @span.low, bits)
+  }
+
+  @select_masked(positions, @span.low, Int(mask), limits)
 }
 
 // For each number from position `start` up to `end`, adds the low bits of `number - origin` to
 // `out`.
 pub fn Packed.add_offsets<W: Word>(self, start: Size, end: Size, origin: Int, edit out: List<W>) {
   require start <= end <= @size
+  claim out == old out + offsets_from<W>(@numbers()[start..end], origin)
 
   base = W.low_bits_of(@span.low).minus(W.low_bits_of(origin))
   match @words {
@@ -132,42 +190,64 @@ pub fn Packed.prefetch(self) {
 // Counts the numbers in `range`, from position `start` up to `end`.
 pub simd fn Packed.count_in(self, start: Size, end: Size, range: KeyRange) -> Size {
   require start <= end <= @size
+  claim result == @numbers()[start..end].count(number => range.low <= number <= range.high)
 
   if range.covers(@span) { return end - start }
-  var count = 0
-  @match_numbers(start, end, range, (_, matches) => { count += matches.count_ones() })
-  count
-}
+  wanted = @span.overlap(range) else return 0
+  proof flags_are_hits(self, range, wanted)
+  spec flags = in_range(@numbers(), range)
+  prove flags[start..end].count(flag => flag)
+    == @numbers()[start..end].count(number => range.low <= number <= range.high)
 
-// Calls `visit` with the position of each number that `count_in` counts, in order.
-pub simd fn Packed.find_each(self, start: Size, end: Size, range: KeyRange, visit: fn(Size)) {
-  require start <= end <= @size
-
-  @match_numbers(start, end, range, (first, matches) => {
-    var left = matches
-    while left != 0 {
-      visit(first + masks.first_set_bit(left))
-      left = masks.clear_first_set_bit(left)
-    }
-  })
-}
-
-// Whether it has as many numbers as its size says, and its span runs from the least to the
-// greatest.
-pub spec fn Packed.is_valid(self) -> Bool {
   match @words {
-    :all_equal => @span.low == @span.high
-    :consecutive => @span.high - @span.low + 1 == @size
-    :bits8(words) => words.size == @size and have_span(words, @span)
-    :bits16(words) => words.size == @size and have_span(words, @span)
-    :bits32(words) => words.size == @size and have_span(words, @span)
-    :bits64(words) => words.size == @size and have_span(words, @span)
+    :all_equal | :consecutive => {
+      var count = 0
+      for position in start..end {
+        invariant count == flags[start..position].count(flag => flag)
+
+        count += Int(wanted.has(@at(position)))
+      }
+
+      count
+    }
+    :bits8(words) => count_hits(words, start, end, wanted)
+    :bits16(words) => count_hits(words, start, end, wanted)
+    :bits32(words) => count_hits(words, start, end, wanted)
+    :bits64(words) => count_hits(words, start, end, wanted)
   }
 }
 
-spec fn have_span<W: Word>(words: [W], span: KeyRange) -> Bool {
-  numbers = words.map(word => unpack(word, span.low))
-  numbers.min() == span.low and numbers.max() == span.high
+// For each number that `count_in` counts, adds the value at the same position to `found`.
+pub simd fn Packed.collect_in(
+  self,
+  start: Size,
+  end: Size,
+  range: KeyRange,
+  values: Packed,
+  edit found: List<u32>,
+) {
+  spec flags = in_range(@numbers(), range)
+
+  require start <= end <= @size, values.size == @size
+  claim found == old found + flagged(values.numbers(), flags, start, end)
+
+  wanted = @span.overlap(range) else {
+    proof nothing_is_flagged(values.numbers(), flags, start, start, end)
+    return
+  }
+
+  proof flags_are_hits(self, range, wanted)
+  match @words {
+    :all_equal | :consecutive => for position in start..end {
+      invariant found == old found + flagged(values.numbers(), flags, start, position)
+
+      if wanted.has(@at(position)) { found.push(u32(values.at(position))) }
+    }
+    :bits8(words) => collect_hits(words, start, end, wanted, values, edit found)
+    :bits16(words) => collect_hits(words, start, end, wanted, values, edit found)
+    :bits32(words) => collect_hits(words, start, end, wanted, values, edit found)
+    :bits64(words) => collect_hits(words, start, end, wanted, values, edit found)
+  }
 }
 
 // The sum is modular because a 64-bit offset can be too much for an Int.
@@ -175,35 +255,21 @@ inline fn unpack<W: Word>(word: W, least: Int) -> Int {
   least +% word.minus(W.low_bits_of(least)).to_int()
 }
 
-// Like `match_rows`, for the numbers from position `start` up to `end`.
-inline fn Packed.match_numbers(
-  self,
-  start: Size,
-  end: Size,
-  range: KeyRange,
-  visit: fn(Size, u64),
-) {
-  wanted = @span.overlap(range) else return
-  match @words {
-    :all_equal | :consecutive => {
-      for position in start..end { visit(position, u64(wanted.has(@at(position)))) }
-    }
-    :bits8(words) => match_rows(words[..end], start, wanted, visit)
-    :bits16(words) => match_rows(words[..end], start, wanted, visit)
-    :bits32(words) => match_rows(words[..end], start, wanted, visit)
-    :bits64(words) => match_rows(words[..end], start, wanted, visit)
-  }
-}
-
-// Packs `(number - origin) & mask` for each number at `positions`. Those results all have to be in
-// `limits`, which can't be wider than this list's span.
-fn Packed.select_words(
+// Packs `(number - origin) & mask` for each number at `positions`.
+fn Packed.select_masked(
   self,
   positions: [u16],
   origin: Int,
   mask: Int,
   limits: KeyRange,
-) -> (Words, KeyRange) {
+) -> Packed {
+  spec selected = positions.map(position => masked(@numbers()[position], origin, mask))
+
+  proved require positions.size > 0, every position in positions { position < @size }
+  proved require limits.width() <= @span.width()
+  proved require every number in selected { limits.low <= number <= limits.high }
+  claim result.numbers() == selected
+
   words: Words = match limits.width().bit_width() {
     0 => :all_equal
     1..=8 => :bits8(@gather<u8>(positions, origin, mask))
@@ -212,6 +278,8 @@ fn Packed.select_words(
     else => :bits64(@gather<u64>(positions, origin, mask))
   }
 
+  prove words.pack(selected, limits) and words is not :consecutive
+  proof unpacks(words, selected, limits)
   span = match words {
     :all_equal | :consecutive => limits
     :bits8(chosen) => span_of(chosen, limits.low)
@@ -220,12 +288,30 @@ fn Packed.select_words(
     :bits64(chosen) => span_of(chosen, limits.low)
   }
 
-  (words, span)
+  prove is_span_of(span, selected)
+  prove words.pack(selected, span)
+  proof unpacks(words, selected, span)
+  Packed { span, size: positions.size, words }
 }
 
 fn Packed.gather<W: Word>(self, positions: [u16], origin: Int, mask: Int) -> List<W> {
+  proved require every position in positions { position < @size }
+  claim result.size == positions.size
+  claim if is_as_wide<W>(@words) {
+    every at, position in positions {
+      result[at] == low_bits<W>(masked(@numbers()[position], origin, mask))
+    }
+  }
+
   (zero, kept) = (W.low_bits_of(origin), W.low_bits_of(mask))
   least = W.low_bits_of(@span.low)
+  prove every position in positions {
+    narrow(low_bits<W>(@numbers()[position]), zero, kept)
+      == low_bits<W>(masked(@numbers()[position], origin, mask))
+  } by {
+    masking_commutes<W>(@numbers()[position], origin, mask)
+  }
+
   match @words {
     :all_equal => List.filled(positions.size, narrow(least, zero, kept))
     :consecutive => narrow_positions(positions, zero.minus(least), kept)
@@ -237,12 +323,37 @@ fn Packed.gather<W: Word>(self, positions: [u16], origin: Int, mask: Int) -> Lis
 }
 
 fn joined_words<W: Word, T>(sources: [T], list_of: fn(T) -> read Packed, size: Size) -> List<W> {
+  claim are_low_bits(result, sources.flat_map(source => list_of(source).numbers()))
+
   var words = List<W>()
   words.reserve_exact(size)
   for at, source in sources {
+    invariant are_low_bits(words, sources[..at].flat_map(each => list_of(each).numbers()))
+
     if sources.get(at + 4) is some(later) { list_of(later).prefetch() }
     list_of(source).add_offsets(0, list_of(source).size, 0, edit words)
   }
 
   words
+}
+
+// The low bits of each number's distance above `origin`.
+pub spec fn offsets_from<W: Word>(numbers: [Int], origin: Int) -> [W] {
+  numbers.map(number => low_bits<W>(number - origin))
+}
+
+pub spec fn low_bits<W: Word>(number: Int) -> W { W.low_bits_of(Int.wrap(number)) }
+
+pub spec fn in_range(numbers: [Int], range: KeyRange) -> [Bool] {
+  numbers.map(number => range.low <= number <= range.high)
+}
+
+// The values from position `start` up to `end` whose flags are set.
+pub spec fn flagged(values: [Int], flags: [Bool], start: Int, end: Int) -> [u32] {
+  require 0 <= start <= end <= flags.size, end <= values.size
+  decreases end - start
+
+  if start == end { return [] }
+  earlier = flagged(values, flags, start, end - 1)
+  if flags[end - 1] { earlier + [u32.wrap(values[end - 1])] } else { earlier }
 }

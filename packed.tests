@@ -1,14 +1,14 @@
 import ./plain
 
 fn Packed.expect_holds(self, numbers: [Int]) {
-  expect @numbers() == numbers
+  expect @list() == numbers
   expect @span.low == numbers.min() and @span.high == numbers.max()
 }
 
 fn Packed.expect_plain_scans(self, numbers: [Int], start: Size, end: Size, range: KeyRange) {
-  expected = plain.scan(numbers[start..end], range.low, range.high).map(found => start + found)
-  var positions = List<Int>(), offsets: List<u64> = [7]
-  @find_each(start, end, range, position => positions.push(position))
+  expected = plain.scan(numbers[start..end], range.low, range.high).map(at => u32(start + at))
+  var positions = List<u32>(), offsets: List<u64> = [7]
+  @collect_in(start, end, range, Packed.counting_from(0, @size), edit positions)
   expect positions == expected and @count_in(start, end, range) == expected.size
   @add_offsets(start, end, range.low, edit offsets)
   expect offsets[0] == 7

@@ -74,10 +74,10 @@ pub fn Piece.collect_in(self, range: KeyRange, edit found: List<RecordNumber>) {
 }
 
 // Record `records()[i]` has the key `keys()[i]`. These two are for claims and tests.
-pub fn Piece.keys(self) -> List<Int> { @runs.flat_map(each => each.keys.numbers()) }
+pub fn Piece.keys(self) -> List<Int> { @runs.flat_map(each => each.keys.list()) }
 
 pub fn Piece.records(self) -> List<RecordNumber> {
-  @runs.flat_map(each => each.records.numbers()).map(record => u32(record))
+  @runs.flat_map(each => each.records.list()).map(record => u32(record))
 }
 
 // The records whose keys are from `low` to `high`, and those keys in the same order.

@@ -10,10 +10,7 @@ pub type RecordNumber = u32
 pub data Run { keys: Packed, records: Packed } where keys.size == records.size
 
 pub spec fn Run.is_valid(self) -> Bool {
-  @keys.is_valid()
-    and @records.is_valid()
-    and 0 <= @records.span.low
-    and @records.span.high <= u32.max_value()
+  0 <= @records.span.low and @records.span.high <= u32.max_value()
 }
 
 pub fn Run.join(runs: [Run]) -> Run {
@@ -47,6 +44,6 @@ pub fn Run.collect_in(
   if range.covers(@keys.span) {
     @collect(start, end, edit found)
   } else {
-    @keys.find_each(start, end, range, position => found.push(u32(@records.at(position))))
+    @keys.collect_in(start, end, range, @records, edit found)
   }
 }

@@ -105,7 +105,7 @@ fn Shelf.collect_between(self, cell: Cell, low: Int, high: Int, edit found: List
 
 // Record `records()[i]` has the key `keys()[i]`. These two are for claims and tests.
 pub fn Shelf.keys(self) -> List<Int> {
-  var keys = @contents.keys.numbers()
+  var keys = @contents.keys.list()
   for at in 0..@starts.size - 1 {
     for edit key in keys[@starts[at]..@starts[at + 1]] {
       key += @grid.keys_of(@first_cell + at).low
@@ -116,5 +116,5 @@ pub fn Shelf.keys(self) -> List<Int> {
 }
 
 pub fn Shelf.records(self) -> List<RecordNumber> {
-  @contents.records.numbers().map(record => u32(record))
+  @contents.records.list().map(record => u32(record))
 }

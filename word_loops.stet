@@ -221,19 +221,102 @@ simd fn narrow_positions<W: Word>(positions: [u16], origin: W, mask: W) -> List<
   words
 }
 
-// Tests the words from position `start` on. For each row, it calls `visit` with a position, and a
-// mask of the numbers from there on that are in `range`. That has to be within the words' span.
-inline fn match_rows<W: Word>(words: [W], start: Size, range: KeyRange, visit: fn(Size, u64)) {
-  low = W.low_bits_of(range.low)
-  width = W.low_bits_of(range.high).minus(low)
-  if words.size < lanes {
-    for position in start..words.size { visit(position, u64(words[position].minus(low) <= width)) }
+// The loops below test the words from position `start` up to `end`. `range` has to be within the
+// words' span.
+
+inline fn count_hits<W: Word>(words: [W], start: Size, end: Size, range: KeyRange) -> Size {
+  spec flags = hits(words, range)
+
+  require start <= end <= words.size
+  claim result == flags[start..end].count(flag => flag)
+
+  var count = 0
+  if end < lanes {
+    for position in start..end {
+      invariant count == flags[start..position].count(flag => flag)
+
+      count += Int(is_hit(words[position], range))
+    }
+
+    return count
+  }
+
+  for next in start..end by lanes {
+    invariant count == flags[start..min(next, end)].count(flag => flag)
+
+    row = row_of_hits(words, next, end, range)
+    proof mask_counts_flags(row, flags, next, min(lanes, end - next))
+    count += row.count_ones()
+  }
+
+  count
+}
+
+inline fn collect_hits<W: Word>(
+  words: [W],
+  start: Size,
+  end: Size,
+  range: KeyRange,
+  values: Packed,
+  edit found: List<u32>,
+) {
+  spec flags = hits(words, range)
+
+  require start <= end <= words.size, values.size == words.size
+  claim found == old found + flagged(values.numbers(), flags, start, end)
+
+  if end < lanes {
+    for position in start..end {
+      invariant found == old found + flagged(values.numbers(), flags, start, position)
+
+      if is_hit(words[position], range) { found.push(u32(values.at(position))) }
+    }
+
     return
   }
 
-  for next in start..words.size by lanes {
-    first = row_start(next, words.size)
-    row = words[first..][..lanes]
-    visit(next, u64(masks.bitmask_x32(lane => row[lane].minus(low) <= width)) >> (next - first))
+  for next in start..end by lanes {
+    invariant found == old found + flagged(values.numbers(), flags, start, min(next, end))
+
+    var left = row_of_hits(words, next, end, range)
+    spec size = min(lanes, end - next)
+    spec var from = 0
+    while left != 0 {
+      invariant 0 <= from <= size
+      invariant every k in 0..64 { has_bit(left, k) == (from <= k < size and flags[next + k]) }
+      invariant found == old found + flagged(values.numbers(), flags, start, next + from)
+
+      lane = masks.first_set_bit(left)
+      prove from <= lane < size and flags[next + lane]
+      prove every at in next + from..next + lane { not has_bit(left, at - next) and not flags[at] }
+      proof nothing_is_flagged(values.numbers(), flags, start, next + from, next + lane)
+      found.push(u32(values.at(next + lane)))
+      left = masks.clear_first_set_bit(left)
+      spec from = lane + 1
+    }
+
+    prove every at in next + from..next + size { not has_bit(left, at - next) and not flags[at] }
+    proof nothing_is_flagged(values.numbers(), flags, start, next + from, next + size)
   }
+}
+
+// Returns a mask of the hits in the row that starts at `next`, and that stops at `end`.
+inline fn row_of_hits<W: Word>(words: [W], next: Size, end: Size, range: KeyRange) -> u64 {
+  require lanes <= end <= words.size, next < end
+  claim is_mask_of(result, hits(words, range), next, min(lanes, end - next))
+
+  first = row_start(next, end)
+  row = words[first..][..lanes]
+  mask = u64(masks.bitmask_x32(lane => is_hit(row[lane], range)))
+  prove every k in 0..64 {
+    has_bit(mask, k) == (k < lanes and hits(words, range)[first + k])
+  }
+
+  proof shift_moves_bits(mask, next - first)
+  mask >> (next - first)
+}
+
+inline fn is_hit<W: Word>(word: W, range: KeyRange) -> Bool {
+  low = W.low_bits_of(range.low)
+  word.minus(low) <= W.low_bits_of(range.high).minus(low)
 }
