@@ -71,3 +71,13 @@ pub proof fn first_cell_starts_the_span(grid: Grid, cell: Int) {
   claim (grid.start_of(cell) >= grid.span.low) == (cell >= 0)
   claim (grid.start_of(cell) == grid.span.low) == (cell == 0)
 }
+
+pub proof fn later_keys_have_later_cells(grid: Grid, one: Int, other: Int) {
+  about grid.cell(one), grid.cell(other)
+  claim if one <= other { grid.cell(one) <= grid.cell(other) }
+}
+
+pub proof fn shift_counts_cells(grid: Grid, cell: Int, key: Int) {
+  require cell >= 0, key >= grid.start_of(cell)
+  claim (key - grid.start_of(cell)) >> grid.shift == grid.cell(key) - cell
+}
