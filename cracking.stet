@@ -18,11 +18,11 @@ import ./directory { Directory }
 import ./key_range { KeyRange }
 import ./latch { Latch, Mode, Ticket }
 import ./piece { Crack, Dealt, Piece }
-import ./run
+import ./record
 import ./section { Section }
 import ./teamwork { Share, Teamwork }
 
-pub type RecordNumber = run.RecordNumber
+pub type RecordNumber = record.RecordNumber
 
 // Record numbers have 32 bits, so an index holds at most 2^32 records.
 pub data TooManyRecords {}

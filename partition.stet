@@ -44,8 +44,7 @@ pub fn Crack.deal(self, first: Size, end: Size) -> List<Dealt> {
 // The parts are new, so a query that's stopped partway loses nothing, and one that has the old
 // piece can go on reading it.
 pub fn Crack.finish(self, take dealt: List<Dealt>) -> List<Section> {
-  spec is_ready = @whole.is_valid()
-    and identical(self, Crack.new(@whole, @cut, @min_piece_size))
+  spec is_ready = identical(self, Crack.new(@whole, @cut, @min_piece_size))
     and identical(old dealt, @deal(0, @batch_count()))
 
   tested claim if is_ready {

@@ -1,13 +1,14 @@
 // One piece of the array, and its scans. A piece never changes.
 
-part partition
+part partition, proofs/piece
 
 import parallel
 import ./grid { Grid }
-import ./key_range { KeyRange }
+import ./key_range { KeyRange, hull_is_span, is_span_of }
 import ./packed { Packed }
 import ./plan { Plan, max_batch_size }
-import ./run { RecordNumber, Run }
+import ./record { Record, RecordNumber, keys_of, numbers_of, records_of, scan }
+import ./run { Run, contents_of }
 import ./section { Section }
 import ./shelf { Shelf }
 
@@ -24,50 +25,82 @@ pub type Piece {
   pub readonly size: Size,
   batch_size: BatchSize,
 }
+  claim @runs.size > 0 and every each in @runs { each.size() <= @batch_size }
+  claim @size == contents_of(@runs).size and is_span_of(@span, keys_of(contents_of(@runs)))
 
-// Whether its size is right, and its span runs from its least key to its greatest.
-pub spec fn Piece.is_valid(self) -> Bool {
-  (every each in @runs { each.is_valid() and each.size() <= @batch_size })
-    and @keys().size == @size
-    and @keys().min() == @span.low
-    and @keys().max() == @span.high
+pub spec fn Piece.contents(self) -> [Record] {
+  opaque
+
+  claim result.size == @size and is_span_of(@span, keys_of(result))
+
+  contents_of(@runs)
 }
 
 // Returns a whole column as one piece.
 pub fn Piece.of_column(column: [Int], batch_size: BatchSize = max_batch_size) -> Piece {
   require 0 < column.size <= max_records
-  tested claim result.is_valid() and result.keys() == column
-  tested claim every at, record in result.records() { record == at }
+  claim result.contents() == records_of(column)
 
-  runs = parallel.filled_by(column.size.ceil_div(batch_size), batch => {
-    keys = Packed.of(column.chunk_up_to(batch, batch_size))
-    Run { records: Packed.counting_from(batch * batch_size, keys.size), keys }
-  })
+  runs = parallel.filled_by(
+    column.size.ceil_div(batch_size),
+    batch => batch_of_column(column, batch, batch_size),
+  )
 
+  proof batches_make_up(runs, records_of(column), batch_size)
   Piece.of_runs(runs, batch_size)
+}
+
+fn batch_of_column(column: [Int], batch: Size, batch_size: BatchSize) -> Run {
+  require batch * batch_size < column.size
+  claim is_batch_of(result, records_of(column), batch, batch_size)
+
+  keys = Packed.of(column.chunk_up_to(batch, batch_size))
+  Run { records: Packed.counting_from(batch * batch_size, keys.size), keys }
 }
 
 fn Piece.of_runs(take runs: List<Run>, batch_size: BatchSize) -> Piece {
   require runs.size > 0
+  proved require every each in runs { each.size() <= batch_size }
+  claim result.contents() == contents_of(runs) and result.batch_size == batch_size
 
   var span = runs[0].keys.span
-  for each in runs { span = span.hull(each.keys.span) }
+  for at, each in runs {
+    invariant if at == 0 {
+      span == runs[0].keys.span
+    } else {
+      is_span_of(span, keys_of(contents_of(runs[..at])))
+    }
+
+    proof hull_is_span(span, keys_of(contents_of(runs[..at])), each.keys.span, each.keys.numbers())
+    prove keys_of(contents_of(runs[..at + 1]))
+      == keys_of(contents_of(runs[..at])) + each.keys.numbers()
+    span = span.hull(each.keys.span)
+  }
+
+  proof sizes_add_up(runs)
   Piece { span, size: runs.sum(each => each.size()), runs, batch_size }
 }
 
 pub fn Piece.count_in(self, range: KeyRange) -> Size {
-  tested claim if @is_valid() {
-    result == @keys().count(key => range.low <= key <= range.high)
+  claim result == scan(@contents(), range.low, range.high).size
+
+  var count = 0
+  for at, each in @runs {
+    invariant count == scan(contents_of(@runs[..at]), range.low, range.high).size
+
+    count += each.count_in(0, each.size(), range)
   }
 
-  @runs.sum(each => each.keys.count_in(0, each.size(), range))
+  count
 }
 
 // Adds the records whose keys are in `range` to `found`.
 pub fn Piece.collect_in(self, range: KeyRange, edit found: List<RecordNumber>) {
-  tested claim if @is_valid() { found == old found + @records_in(range.low, range.high) }
+  claim found == old found + numbers_of(scan(@contents(), range.low, range.high))
 
   for at, each in @runs {
+    invariant found == old found + numbers_of(scan(contents_of(@runs[..at]), range.low, range.high))
+
     if @runs.get(at + 2) is some(later) { later.records.prefetch() }
     each.collect_in(0, each.size(), range, edit found)
   }

@@ -1,21 +1,31 @@
 // Some records and their keys, packed.
 
 import ./key_range { KeyRange }
-import ./packed { Packed }
-
-// A record's position in the column that was indexed, counting from 0.
-pub type RecordNumber = u32
+import ./packed { Packed, flagged, in_range }
+import ./record { Record, RecordNumber, keys_of, numbers_of, scan }
 
 // The lists are apart so that a count reads only keys.
 pub data Run { keys: Packed, records: Packed } where keys.size == records.size
 
-pub spec fn Run.is_valid(self) -> Bool {
-  0 <= @records.span.low and @records.span.high <= u32.max_value()
+pub spec fn Run.contents(self) -> [Record] {
+  opaque
+
+  claim result.size == @keys.size and keys_of(result) == @keys.numbers()
+  claim every at, record in result {
+    record == Record { number: u32.wrap(@records.numbers()[at]), key: @keys.numbers()[at] }
+  }
+
+  range_list(0, @keys.size)
+    .map(at => Record { number: u32.wrap(@records.numbers()[at]), key: @keys.numbers()[at] })
 }
+
+pub spec fn contents_of(runs: [Run]) -> [Record] { runs.flat_map(run => run.contents()) }
 
 pub fn Run.join(runs: [Run]) -> Run {
   require runs.size > 0
+  claim result.contents() == contents_of(runs)
 
+  proof columns_line_up(runs)
   Run { keys: Packed.join(runs, run => run.keys), records: Packed.join(runs, run => run.records) }
 }
 
@@ -24,12 +34,29 @@ pub fn Run.size(self) -> Size { @keys.size }
 // Returns the records at `positions`, whose keys are all in `bucket`.
 pub fn Run.select(self, positions: [u16], bucket: KeyRange) -> Run {
   require positions.size > 0
+  proved require every position in positions {
+    position < @size() and bucket.low <= @keys.numbers()[position] <= bucket.high
+  }
+
+  claim result.contents() == positions.map(position => @contents()[position])
 
   Run { keys: @keys.select(positions, bucket), records: @records.select(positions, @records.span) }
 }
 
+// Counts the records from position `start` up to `end` whose keys are in `range`.
+pub inline fn Run.count_in(self, start: Size, end: Size, range: KeyRange) -> Size {
+  require start <= end <= @size()
+  claim result == scan(@contents()[start..end], range.low, range.high).size
+
+  proof scans_agree(self, start, end, range)
+  @keys.count_in(start, end, range)
+}
+
 // Adds the records from position `start` up to `end` to `found`.
 pub fn Run.collect(self, start: Size, end: Size, edit found: List<RecordNumber>) {
+  require start <= end <= @size()
+  claim found == old found + numbers_of(@contents()[start..end])
+
   @records.add_offsets(start, end, 0, edit found)
 }
 
@@ -41,9 +68,38 @@ pub fn Run.collect_in(
   range: KeyRange,
   edit found: List<RecordNumber>,
 ) {
+  require start <= end <= @size()
+  claim found == old found + numbers_of(scan(@contents()[start..end], range.low, range.high))
+
   if range.covers(@keys.span) {
+    prove scan(@contents()[start..end], range.low, range.high) == @contents()[start..end]
     @collect(start, end, edit found)
   } else {
+    proof scans_agree(self, start, end, range)
     @keys.collect_in(start, end, range, @records, edit found)
   }
+}
+
+proof fn columns_line_up(runs: [Run]) {
+  spec keys = runs.flat_map(run => run.keys.numbers())
+  spec numbers = runs.flat_map(run => run.records.numbers())
+
+  claim keys.size == contents_of(runs).size and numbers.size == keys.size
+  claim every at, record in contents_of(runs) {
+    record == Record { number: u32.wrap(numbers[at]), key: keys[at] }
+  }
+
+  if runs.size > 0 { columns_line_up(runs[..runs.size - 1]) }
+}
+
+proof fn scans_agree(run: Run, start: Int, end: Int, range: KeyRange) {
+  spec found = scan(run.contents()[start..end], range.low, range.high)
+
+  require 0 <= start <= end <= run.size()
+
+  claim found.size == run.keys.numbers()[start..end].count(key => range.low <= key <= range.high)
+  claim numbers_of(found)
+    == flagged(run.records.numbers(), in_range(run.keys.numbers(), range), start, end)
+
+  if start < end { scans_agree(run, start, end - 1, range) }
 }

@@ -2,14 +2,14 @@
 
 import ./key_range { KeyRange }
 import ./piece { Piece, selected }
-import ./run { RecordNumber }
+import ./record { RecordNumber }
 import ./shelf { Shelf }
 
 pub type Section = piece(Frozen<Piece>) | shelf(Frozen<Shelf>)
 
 pub spec fn Section.is_valid(self) -> Bool {
   match self {
-    :piece(piece) => piece.is_valid()
+    :piece(_) => true
     :shelf(shelf) => shelf.is_valid()
   }
 }

@@ -6,7 +6,8 @@
 import ./grid { Grid }
 import ./key_range { KeyRange }
 import ./plan { Arrangement, Plan, max_batch_size }
-import ./run { RecordNumber, Run }
+import ./record { RecordNumber }
+import ./run { Run }
 
 pub type Shelf {
   pub readonly span: KeyRange,
@@ -23,7 +24,6 @@ pub type Shelf {
 // Whether its cells are those of its span, and each record's key is in both its cell and that span.
 pub spec fn Shelf.is_valid(self) -> Bool {
   @size() <= max_batch_size
-    and @contents.is_valid()
     and @grid.span.covers(@span)
     and @first_cell == @grid.cell_of(@span.low)
     and @starts.size == @grid.cell_of(@span.high) - @first_cell + 2
