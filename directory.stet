@@ -119,9 +119,7 @@ pub fn Directory.count_ending_in(self, range: KeyRange) -> Size {
     result == records_within(entries, range.low, range.high)
   }
 
-  tested claim if are_valid(entries)
-      and is_separated_at(entries, range.low)
-      and is_separated_at(entries, range.high + 1) {
+  tested claim if is_separated_at(entries, range.low) and is_separated_at(entries, range.high + 1) {
     result == scanned_count(entries, range.low, range.high)
   }
 
@@ -136,7 +134,7 @@ pub fn Directory.count_ending_in(self, range: KeyRange) -> Size {
 
 // Counts the records in `range`, unless that would mean scanning a piece of `size_limit` or more.
 pub fn Directory.count_by_small_scans(self, range: KeyRange, size_limit: Size) -> Size? {
-  tested claim if are_valid(@slots.entries()) and result is some(count) {
+  tested claim if result is some(count) {
     count == scanned_count(@slots.entries(), range.low, range.high)
   }
 

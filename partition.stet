@@ -47,9 +47,7 @@ pub fn Crack.finish(self, take dealt: List<Dealt>) -> List<Section> {
   spec is_ready = identical(self, Crack.new(@whole, @cut, @min_piece_size))
     and identical(old dealt, @deal(0, @batch_count()))
 
-  tested claim if is_ready {
-    @whole.has_parts(result) and every part in result { part.is_valid() }
-  }
+  tested claim if is_ready { @whole.has_parts(result) }
 
   // Each record goes to its own bucket, with its own key.
   tested claim if is_ready {

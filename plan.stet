@@ -6,6 +6,7 @@ import masks
 import ./grid { Grid, Shift, shift_counts_cells }
 import ./key_range { KeyRange }
 import ./packed { Packed, low_bits }
+import ./record { Record, keys_of, scan }
 import ./word { Word }
 
 // The most keys that are arranged at once. Their positions fit in 16 bits, and they fit in a core's
@@ -302,4 +303,52 @@ inline fn is_uniform(row: [u16]) -> Bool {
 
   first = row[0]
   masks.bitmask_x16(lane => row[lane] != first) == 0
+}
+
+// Each bucket lies in one cell, and is followed by the next key's.
+pub proof fn bucket_has_neighbors(plan: Plan, b: Int) {
+  spec bucket = plan.buckets[b]
+
+  require 0 <= b < plan.buckets.size
+
+  claim plan.grid.span.covers(bucket) and plan.grid.cell(bucket.low) == plan.grid.cell(bucket.high)
+  claim if b == 0 {
+    bucket.low == plan.grid.span.low
+  } else {
+    bucket.low == plan.buckets[b - 1].high + 1
+      and (plan.cuts.has(bucket.low)
+        or plan.grid.cell(bucket.low) == plan.grid.cell(bucket.low - 1) + 1)
+  }
+
+  claim b < plan.buckets.size - 1 or bucket.high == plan.grid.span.high
+
+  prove bucket_of(plan.grid, plan.cuts, bucket.low) == b
+  prove bucket_of(plan.grid, plan.cuts, bucket.high) == b
+  prove 0 <= bucket_of(plan.grid, plan.cuts, plan.grid.span.low) <= b
+  prove b <= bucket_of(plan.grid, plan.cuts, plan.grid.span.high) < plan.buckets.size
+  if b > 0 {
+    prove bucket_of(plan.grid, plan.cuts, plan.buckets[b - 1].high) == b - 1
+    prove plan.buckets[b - 1].high < bucket.low
+    prove bucket_of(plan.grid, plan.cuts, bucket.low - 1) == b - 1
+    passing_a_cut(plan.cuts, bucket.low)
+    prove plan.grid.cell(bucket.low) <= plan.grid.cell(bucket.low - 1) + 1
+  }
+}
+
+pub proof fn has_a_bucket(plan: Plan) {
+  claim plan.buckets.size > 0
+
+  prove 0 <= bucket_of(plan.grid, plan.cuts, plan.grid.span.low) < plan.buckets.size
+}
+
+pub proof fn positions_find_scan(records: [Record], low: Int, high: Int) {
+  claim positions_of(keys_of(records), low, high).map(at => records[at]) == scan(records, low, high)
+
+  if records.size > 0 {
+    spec earlier = records[..records.size - 1]
+    positions_find_scan(earlier, low, high)
+    prove keys_of(records)[..records.size - 1] == keys_of(earlier)
+    prove positions_of(keys_of(earlier), low, high).map(at => records[at])
+      == positions_of(keys_of(earlier), low, high).map(at => earlier[at])
+  }
 }

@@ -29,3 +29,72 @@ pub spec fn is_scan_of(part: [Record], whole: [Record], low: Int, high: Int) -> 
   opaque
   is_permutation(part, scan(whole, low, high))
 }
+
+// Two lists give the same numbers if their records pass their scans at the same positions.
+pub proof fn scans_match(
+  one: [Record],
+  low: Int,
+  high: Int,
+  other: [Record],
+  other_low: Int,
+  other_high: Int,
+) {
+  require one.size == other.size
+  require every at, record in one {
+    record.number == other[at].number
+      and (low <= record.key <= high) == (other_low <= other[at].key <= other_high)
+  }
+
+  claim numbers_of(scan(one, low, high)) == numbers_of(scan(other, other_low, other_high))
+
+  if one.size > 0 {
+    scans_match(one[..one.size - 1], low, high, other[..one.size - 1], other_low, other_high)
+  }
+}
+
+pub proof fn scan_stays_between(records: [Record], start: Int, end: Int, low: Int, high: Int) {
+  require 0 <= start <= end <= records.size
+  require every at, record in records { start <= at < end or not (low <= record.key <= high) }
+  claim scan(records, low, high) == scan(records[start..end], low, high)
+
+  prove records == records[..start] + records[start..end] + records[end..]
+  prove scan(records[..start], low, high).size == 0 and scan(records[end..], low, high).size == 0
+}
+
+pub proof fn scans_add_up(records: [Record], low: Int, middle: Int, high: Int) {
+  require low - 1 <= middle <= high
+  claim scan(records, low, middle).size + scan(records, middle + 1, high).size
+    == scan(records, low, high).size
+}
+
+pub proof fn scan_keeps_counts(records: [Record], low: Int, high: Int, record: Record) {
+  claim scan(records, low, high).count_of(record)
+    == if low <= record.key <= high { records.count_of(record) } else { 0 }
+}
+
+// Scans of two ranges make a scan of both, if no record lies between them.
+pub proof fn scans_join(
+  whole: [Record],
+  one: [Record],
+  low: Int,
+  one_high: Int,
+  other: [Record],
+  other_low: Int,
+  high: Int,
+) {
+  require low - 1 <= one_high < other_low <= high + 1
+  require every record in whole { not (one_high < record.key < other_low) }
+  require is_scan_of(one, whole, low, one_high), is_scan_of(other, whole, other_low, high)
+  claim is_scan_of(one + other, whole, low, high)
+
+  prove every record in one + other + scan(whole, low, high) {
+    (one + other).count_of(record) == scan(whole, low, high).count_of(record)
+  } by {
+    permutation_count_of(one, scan(whole, low, one_high), record)
+    permutation_count_of(other, scan(whole, other_low, high), record)
+    scan_keeps_counts(whole, low, one_high, record)
+    scan_keeps_counts(whole, other_low, high, record)
+    scan_keeps_counts(whole, low, high, record)
+    count_of_positive(whole, record)
+  }
+}

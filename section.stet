@@ -1,16 +1,21 @@
 // What the directory lists: one piece, or a shelf of small ones.
 
 import ./key_range { KeyRange }
-import ./piece { Piece, selected }
-import ./record { RecordNumber }
+import ./piece { Piece }
+import ./record { Record, RecordNumber, numbers_of, scan }
 import ./shelf { Shelf }
 
 pub type Section = piece(Frozen<Piece>) | shelf(Frozen<Shelf>)
 
-pub spec fn Section.is_valid(self) -> Bool {
+pub spec fn Section.contents(self) -> [Record] {
+  opaque
+
+  claim result.size == @size()
+  claim every record in result { @span().low <= record.key <= @span().high }
+
   match self {
-    :piece(_) => true
-    :shelf(shelf) => shelf.is_valid()
+    :piece(piece) => piece.contents()
+    :shelf(shelf) => shelf.contents
   }
 }
 
@@ -36,9 +41,7 @@ pub fn Section.piece_count(self) -> Size {
 }
 
 pub fn Section.count_in(self, range: KeyRange) -> Size {
-  tested claim if @is_valid() {
-    result == @keys().count(key => range.low <= key <= range.high)
-  }
+  claim result == scan(@contents(), range.low, range.high).size
 
   match self {
     :piece(piece) => piece.count_in(range)
@@ -48,9 +51,7 @@ pub fn Section.count_in(self, range: KeyRange) -> Size {
 
 // Adds the records whose keys are in `range` to `found`.
 pub fn Section.collect_in(self, range: KeyRange, edit found: List<RecordNumber>) {
-  tested claim if @is_valid() {
-    found == old found + selected(@records(), @keys(), range.low, range.high)
-  }
+  claim found == old found + numbers_of(scan(@contents(), range.low, range.high))
 
   match self {
     :piece(piece) => piece.collect_in(range, edit found)

@@ -3,10 +3,15 @@
 // They'll never be split or have a writer, so they need no latches, and no lists or directory
 // entries of their own. Each is a cell of the grid that cut them apart.
 
-import ./grid { Grid }
+part proofs/shelf
+
+import ./grid { Grid, offset_is_remainder, offsets_fit }
 import ./key_range { KeyRange }
-import ./plan { Arrangement, Plan, max_batch_size }
-import ./record { RecordNumber }
+import ./plan { Arrangement, Plan, bucket_has_neighbors, positions_find_scan, positions_of }
+import ./record {
+  Record, RecordNumber, is_scan_of, numbers_of, scan, scan_stays_between, scans_add_up, scans_join,
+  scans_match,
+}
 import ./run { Run }
 
 pub type Shelf {
@@ -18,43 +23,62 @@ pub type Shelf {
   starts: List<u32>,
 
   // Each key is measured from the start of its cell, which makes it narrower.
-  contents: Run,
-}
+  stored: Run,
 
-// Whether its cells are those of its span, and each record's key is in both its cell and that span.
-pub spec fn Shelf.is_valid(self) -> Bool {
-  @size() <= max_batch_size
-    and @grid.span.covers(@span)
-    and @first_cell == @grid.cell_of(@span.low)
-    and @starts.size == @grid.cell_of(@span.high) - @first_cell + 2
-    and @starts.first() == 0
-    and @starts.is_sorted()
-    and @starts.last() == @size()
-    and 0 <= @contents.keys.span.low
-    and @contents.keys.span.high >> @grid.shift == 0
-    and every key in @keys() { @span.low <= key <= @span.high }
+  // The same records, with their whole keys.
+  pub readonly contents: ProofOnly<List<Record>>,
+}
+  claim every record in @contents { @span.low <= record.key <= @span.high }
+  claim @grid.span.covers(@span) and @first_cell == @grid.cell(@span.low)
+  claim @starts.size == @grid.cell(@span.high) - @first_cell + 2
+  claim is_by_cells(@contents, @grid, @first_cell, @starts)
+  claim is_measured_from_cells(@stored.contents(), @contents, @grid)
+
+pub spec fn Shelf.has_only_pieces_below(self, size: Int) -> Bool {
+  every at in 1..@starts.size { @starts[at] - @starts[at - 1] < size }
 }
 
 // Shelves the buckets from `first` up to `end`, no two of which share a cell. `whole` has all of
 // the piece that the plan is for.
 pub fn Shelf.of(whole: Run, plan: Plan, arranged: Arrangement, first: Size, end: Size) -> Shelf {
-  require first < end, whole.keys.span == plan.grid.span
+  require first < end <= plan.buckets.size, whole.keys.span == plan.grid.span
+  proved require arranged.follows(plan, whole.keys.numbers())
+  proved require every b in first + 1..end { not plan.cuts.has(plan.buckets[b].low) }
+  claim result.span.low == plan.buckets[first].low, result.span.high == plan.buckets[end - 1].high
+  claim is_scan_of(result.contents, whole.contents(), result.span.low, result.span.high)
+  claim every size: Int {
+    if every b in first..end { arranged.starts[b + 1] - arranged.starts[b] < size } {
+      result.has_only_pieces_below(size)
+    }
+  }
 
+  proof buckets_are_cells(whole, plan, arranged, first, end)
   positions = arranged.positions_in(first, end)
   span = plan.buckets[first].hull(plan.buckets[end - 1])
-  Shelf {
-    span,
-    grid: plan.grid,
-    first_cell: plan.grid.cell_of(span.low),
-    starts: arranged.starts[first..end + 1].map(start => start - arranged.starts[first]),
-    contents: Run {
-      keys: whole.keys.select_remainders(positions, plan.grid.shift),
-      records: whole.records.select(positions, whole.records.span),
-    },
+  starts = arranged.starts[first..end + 1].map(start => start - arranged.starts[first])
+  stored = Run {
+    keys: whole.keys.select_remainders(positions, plan.grid.shift),
+    records: whole.records.select(positions, whole.records.span),
   }
+
+  spec contents = picked(whole, positions)
+  prove every at, record in contents {
+    stored.keys.numbers()[at] == record.key - plan.grid.start_of(plan.grid.cell(record.key))
+  } by {
+    offset_is_remainder(plan.grid, record.key)
+  }
+
+  prove is_measured_from_cells(stored.contents(), contents, plan.grid)
+  prove is_by_cells(contents, plan.grid, plan.grid.cell(span.low), starts)
+  first_cell = plan.grid.cell_of(span.low)
+  Shelf { span, grid: plan.grid, first_cell, starts, stored, contents: proof_only(contents) }
 }
 
-pub fn Shelf.size(self) -> Size { @contents.size() }
+pub fn Shelf.size(self) -> Size {
+  claim result == @contents.size
+
+  @stored.size()
+}
 
 pub fn Shelf.piece_count(self) -> Size {
   var count = 0
@@ -63,7 +87,13 @@ pub fn Shelf.piece_count(self) -> Size {
 }
 
 pub fn Shelf.count_in(self, range: KeyRange) -> Size {
+  claim result == scan(@contents, range.low, range.high).size
+
   wanted = @span.overlap(range) else return 0
+  prove scan(@contents, range.low, range.high) == scan(@contents, wanted.low, wanted.high)
+  prove scan(@contents, @span.low, @span.high) == @contents
+  prove scan(@contents, @span.low, @span.low - 1).size == 0
+  proof scans_add_up(@contents, @span.low, wanted.low - 1, wanted.high)
   end = if wanted.high < @span.high { @count_below(wanted.high + 1) } else { @size() }
   start = if wanted.low > @span.low { @count_below(wanted.low) } else { 0 }
   end - start
@@ -72,21 +102,28 @@ pub fn Shelf.count_in(self, range: KeyRange) -> Size {
 // It scans only the piece that `cut` falls in.
 fn Shelf.count_below(self, cut: Int) -> Size {
   require @span.has(cut)
+  claim result == scan(@contents, @span.low, cut - 1).size
 
-  Cell { start, end, offset } = @cell_with(cut)
-  if offset == 0 { return start }
-  start + @contents.keys.count_in(start, end, KeyRange { low: 0, high: offset - 1 })
+  cell = @cell_with(cut)
+  proof counts_below(self, cell, cut)
+  if cell.offset == 0 { return cell.start }
+  cell.start + @stored.count_in(cell.start, cell.end, KeyRange { low: 0, high: cell.offset - 1 })
 }
 
 // Adds the records whose keys are in `range` to `found`.
 pub fn Shelf.collect_in(self, range: KeyRange, edit found: List<RecordNumber>) {
+  claim found == old found + numbers_of(scan(@contents, range.low, range.high))
+
   wanted = @span.overlap(range) else return
+  prove scan(@contents, range.low, range.high) == scan(@contents, wanted.low, wanted.high)
   (first, last) = (@cell_with(wanted.low), @cell_with(wanted.high))
   if @grid.cell_of(wanted.low) == @grid.cell_of(wanted.high) {
+    proof scans_one_cell(self, wanted, first, last)
     @collect_between(first, first.offset, last.offset, edit found)
   } else {
+    proof scans_several_cells(self, wanted, first, last)
     @collect_between(first, first.offset, Int.max_value(), edit found)
-    @contents.collect(first.end, last.start, edit found)
+    @stored.collect(first.end, last.start, edit found)
     @collect_between(last, 0, last.offset, edit found)
   }
 }
@@ -95,17 +132,20 @@ pub fn Shelf.collect_in(self, range: KeyRange, edit found: List<RecordNumber>) {
 data Cell { start: Size, end: Size, offset: Int }
 
 fn Shelf.cell_with(self, key: Int) -> Cell {
+  proved require @span.has(key)
+  claim @is_cell_with(result, key)
+
   at = @grid.cell_of(key) - @first_cell
   Cell { start: @starts[at], end: @starts[at + 1], offset: @grid.offset_in_cell(key) }
 }
 
 fn Shelf.collect_between(self, cell: Cell, low: Int, high: Int, edit found: List<RecordNumber>) {
-  @contents.collect_in(cell.start, cell.end, KeyRange { low, high }, edit found)
+  @stored.collect_in(cell.start, cell.end, KeyRange { low, high }, edit found)
 }
 
 // Record `records()[i]` has the key `keys()[i]`. These two are for claims and tests.
 pub fn Shelf.keys(self) -> List<Int> {
-  var keys = @contents.keys.list()
+  var keys = @stored.keys.list()
   for at in 0..@starts.size - 1 {
     for edit key in keys[@starts[at]..@starts[at + 1]] {
       key += @grid.keys_of(@first_cell + at).low
@@ -116,5 +156,5 @@ pub fn Shelf.keys(self) -> List<Int> {
 }
 
 pub fn Shelf.records(self) -> List<RecordNumber> {
-  @contents.records.list().map(record => u32(record))
+  @stored.records.list().map(record => u32(record))
 }

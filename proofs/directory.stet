@@ -22,10 +22,6 @@ spec fn scanned_count(entries: [Entry], low: Int, high: Int) -> Int {
   entries.sum(entry => entry.value.section.keys().count(key => low <= key <= high))
 }
 
-spec fn are_valid(entries: [Entry]) -> Bool {
-  every entry in entries { entry.value.section.is_valid() }
-}
-
 spec fn is_separated_at(entries: [Entry], cut: Int) -> Bool {
   every entry in entries {
     not (entry.value.section.span().low < cut <= entry.value.section.span().high)
