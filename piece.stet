@@ -6,10 +6,15 @@ import parallel
 import ./grid { Grid }
 import ./key_range { KeyRange, hull_is_span, is_span_of }
 import ./packed { Packed }
-import ./plan { Plan, max_batch_size }
-import ./record { Record, RecordNumber, keys_of, numbers_of, records_of, scan }
+import ./plan {
+  Arrangement, Plan, bucket_has_neighbors, has_a_bucket, max_batch_size, positions_find_scan,
+  positions_of,
+}
+import ./record { Record, RecordNumber, is_scan_of, keys_of, numbers_of, records_of, scan }
 import ./run { Run, contents_of }
-import ./section { Section }
+import ./section {
+  Section, adding_a_section, all_contents, make_up, passing_no_records, sections_are_a_scan,
+}
 import ./shelf { Shelf }
 
 pub const max_records = 1 << 32
@@ -111,20 +116,4 @@ pub fn Piece.keys(self) -> List<Int> { @runs.flat_map(each => each.keys.list()) 
 
 pub fn Piece.records(self) -> List<RecordNumber> {
   @runs.flat_map(each => each.records.list()).map(record => u32(record))
-}
-
-// The records whose keys are from `low` to `high`, and those keys in the same order.
-pub spec fn Piece.records_in(self, low: Int, high: Int) -> [RecordNumber] {
-  selected(@records(), @keys(), low, high)
-}
-
-pub spec fn Piece.keys_in(self, low: Int, high: Int) -> [Int] {
-  @keys().filter(key => low <= key <= high)
-}
-
-// A plain scan for the items whose keys are from `low` to `high`.
-pub spec fn selected<T: Exact>(items: [T], keys: [Int], low: Int, high: Int) -> [T] {
-  require items.size == keys.size
-
-  range_list(0, keys.size).filter(at => low <= keys[at] <= high).map(at => items[at])
 }

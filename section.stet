@@ -1,8 +1,10 @@
 // What the directory lists: one piece, or a shelf of small ones.
 
+part proofs/section
+
 import ./key_range { KeyRange }
 import ./piece { Piece }
-import ./record { Record, RecordNumber, numbers_of, scan }
+import ./record { Record, RecordNumber, is_scan_of, numbers_of, scan, scans_join }
 import ./shelf { Shelf }
 
 pub type Section = piece(Frozen<Piece>) | shelf(Frozen<Shelf>)
@@ -16,6 +18,41 @@ pub spec fn Section.contents(self) -> [Record] {
   match self {
     :piece(piece) => piece.contents()
     :shelf(shelf) => shelf.contents
+  }
+}
+
+// Whether it has each record of `whole` that's within its span, once, and has no others.
+pub spec fn Section.is_part_of(self, whole: [Record]) -> Bool {
+  is_scan_of(@contents(), whole, @span().low, @span().high)
+}
+
+// Whether `sections` are parts of `whole`, in order, that have all its records from `low` to
+// `high`.
+pub spec fn make_up(sections: [Section], whole: [Record], low: Int, high: Int) -> Bool {
+  opaque
+
+  (every each in sections {
+    each.is_part_of(whole) and low <= each.span().low and each.span().high <= high
+  })
+    and (every later in 0..sections.size {
+      every earlier in 0..later { sections[earlier].span().high < sections[later].span().low }
+    })
+    and every record in scan(whole, low, high) {
+      any each in sections { each.span().low <= record.key <= each.span().high }
+    }
+}
+
+pub spec fn all_contents(sections: [Section]) -> [Record] {
+  sections.flat_map(each => each.contents())
+}
+
+// A shelf's pieces are never latched, so they all have to be too small to split.
+pub spec fn Section.shelves_only_below(self, min_piece_size: Int) -> Bool {
+  opaque
+
+  match self {
+    :piece(_) => true
+    :shelf(shelf) => shelf.has_only_pieces_below(min_piece_size)
   }
 }
 
