@@ -17,10 +17,10 @@ import tasks { CancelReason, Notify }
 import ./directory { Directory }
 import ./key_range { KeyRange }
 import ./latch { Latch, Mode, Ticket }
-import ./piece { Crack, Dealt, Piece }
+import ./piece { Crack, Piece }
 import ./record
 import ./section { Section }
-import ./teamwork { Share, Teamwork }
+import ./teamwork { DealtShare, Share, Teamwork }
 
 pub type RecordNumber = record.RecordNumber
 

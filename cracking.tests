@@ -321,11 +321,11 @@ fn finish_crack(crack: Crack) -> Size {
   span = crack.whole.span
   var batches = 0
   while Column.writers_share(span) is some(share) {
-    Column.hand_in(share, share.deal())
+    Column.hand_in(share.deal())
     batches += share.end - share.first
   }
 
-  Column.split(span, crack.finish(Column.end_crack(span)))
+  Column.split(span, Column.end_crack(span).finish())
   expect Column.across(crack.cut) is :nothing
   expect records(Column, 0, 99).sorted() == List.filled_by(100, at => u32(at))
   batches
@@ -350,7 +350,7 @@ test "a writer finishes without a slow helper, whose batch then changes nothing"
   crack = hold_latch(50, :write).begin_crack(50)
   share = take_share()
   expect finish_crack(crack) == 10
-  Column.hand_in(share, share.deal())
+  Column.hand_in(share.deal())
   expect count(Column, 0, 99) == 100 and Column.stats().piece_count == 2
 }
 
@@ -361,6 +361,6 @@ test "a batch of an abandoned crack isn't used by the next one"
   share = take_share()
   crack = writer.begin_crack(50)
   _ = take_share()
-  Column.hand_in(share, share.deal())
+  Column.hand_in(share.deal())
   expect finish_crack(crack) == 10
 }

@@ -132,14 +132,13 @@ internal fn Index.writers_share(edit self, span: KeyRange) -> Share? {
   work.take_share(is_alone) else work.unfinished_share()
 }
 
-internal fn Index.end_crack(edit self, span: KeyRange) -> List<Dealt> {
-  work = @cracks.swap_remove(span) else panic("the writer has begun its crack")
-  work.into_dealt()
+internal fn Index.end_crack(edit self, span: KeyRange) -> Teamwork {
+  @cracks.swap_remove(span) else panic("the writer has begun its crack")
 }
 
 // It does nothing if the writer has finished without these batches.
-internal fn Index.hand_in(edit self, share: Share, take batches: List<Dealt>) {
-  if edit @cracks.get(share.crack.whole.span) is some(work) { work.hand_in(share, batches) }
+internal fn Index.hand_in(edit self, take share: DealtShare) {
+  if edit @cracks.get(share.crack.whole.span) is some(work) { work.hand_in(share) }
 }
 
 // Replaces a piece whose latch the caller holds to write, which releases that latch.

@@ -54,14 +54,15 @@ fn crack_or_scan(index: port Index, cut: Int, scan: nonblocking fn(Section)) -> 
 // Cracks a piece whose latch the caller holds to write, and releases the latch.
 fn split_latched(index: port Index, latched: Frozen<Piece>, cut: Int) uses tasks {
   crack = Frozen.of(Crack.new(latched, cut, index.min_piece_size()))
-  var dealt = List<Dealt>()
-  if crack.batch_count() > 0 {
+  parts = if crack.batch_count() == 0 {
+    crack.finish([])
+  } else {
     index.begin_crack(crack)
-    while index.writers_share(latched.span) is some(share) { index.hand_in(share, share.deal()) }
-    dealt = index.end_crack(latched.span)
+    while index.writers_share(latched.span) is some(share) { index.hand_in(share.deal()) }
+    index.end_crack(latched.span).finish()
   }
 
-  index.split(latched.span, crack.finish(dealt))
+  index.split(latched.span, parts)
 }
 
 // Returns the piece that it latched, or none if another query's crack has made that needless.
@@ -71,7 +72,7 @@ fn wait_for_latch(index: port Index, edit request: Request) -> Frozen<Piece>? fa
     match index.try_latch(edit request) {
       :granted(edge) => return edge
       :needless => return none
-      :help_with(share) => index.hand_in(share, share.deal())
+      :help_with(share) => index.hand_in(share.deal())
       :wait_for(changed) => if changed.wait() is :woke { continue }
     }
 

@@ -4,6 +4,7 @@
 // been handed in itself, so a helper that's slow or stopped holds nothing up.
 
 import ./piece { Crack, Dealt }
+import ./section { Section }
 
 // A writer's first share is enough to keep a few idle cores busy, if no other query turns up.
 const first_share_alone = 4
@@ -13,11 +14,22 @@ pub type Teamwork {
   dealt: List<Dealt?>,
   taken: Size = 0,  // How many batches have been given out.
 }
+  // Whoever hands in a batch, and however late, it's that batch of this crack.
+  claim @dealt.size == @crack.batch_count()
+  claim every at, slot in @dealt {
+    if slot is some(batch) { @crack.deals(at, batch) }
+  }
 
 // The batches from `first` up to `end`.
 pub data Share { crack: Frozen<Crack>, first: Size, end: Size }
 
-pub fn Share.deal(self) -> List<Dealt> { @crack.deal(@first, @end) }
+// A share's batches, once they've been dealt.
+pub type DealtShare { pub readonly crack: Frozen<Crack>, first: Size, batches: List<Dealt> }
+  claim every at, batch in @batches { @crack.deals(@first + at, batch) }
+
+pub fn Share.deal(self) -> DealtShare {
+  DealtShare { crack: @crack, first: @first, batches: @crack.deal(@first, @end) }
+}
 
 pub fn Teamwork.new(take crack: Frozen<Crack>) -> Teamwork {
   Teamwork { dealt: List<Dealt?>.filled(crack.batch_count(), none), crack }
@@ -36,14 +48,30 @@ pub fn Teamwork.unfinished_share(self) -> Share? {
   Share { crack: @crack, first, end: first + 1 }
 }
 
-pub fn Teamwork.hand_in(edit self, share: Share, take batches: List<Dealt>) {
-  // A share that outlasted a stopped writer may have been dealt for other buckets.
-  if share.crack.cut != @crack.cut { return }
-  for at, batch in take batches { @dealt[share.first + at] = batch }
+pub fn Teamwork.hand_in(edit self, take share: DealtShare) {
+  // A share that outlasted a stopped writer may have been dealt for other buckets. Comparing a
+  // Frozen with itself doesn't look inside it.
+  if share.crack != @crack { return }
+
+  DealtShare { first, batches, .. } = take share
+  for at, batch in take batches {
+    invariant @dealt.size == @crack.batch_count()
+    invariant every place, slot in @dealt {
+      if slot is some(handed_in) { @crack.deals(place, handed_in) }
+    }
+
+    @dealt[first + at] = batch
+  }
 }
 
-pub fn Teamwork.into_dealt(take self) -> List<Dealt> {
+pub fn Teamwork.finish(take self) -> List<Section> {
+  Teamwork { crack, dealt, .. } = take self
   var all = List<Dealt>()
-  for batch in take @dealt { all.push(batch else panic("every batch has been handed in")) }
-  all
+  for at, batch in take dealt {
+    invariant all.size == at and every place, done in all { crack.deals(place, done) }
+
+    all.push(batch else panic("every batch has been handed in"))
+  }
+
+  crack.finish(all)
 }
