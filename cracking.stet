@@ -17,7 +17,7 @@ import tasks { CancelReason, Notify }
 import ./directory { Directory }
 import ./key_range { KeyRange }
 import ./latch { Latch, Mode, Ticket }
-import ./piece { Crack, Piece }
+import ./piece { Crack, Piece, Split }
 import ./record
 import ./section { Section }
 import ./teamwork { DealtShare, Share, Teamwork }

@@ -325,7 +325,7 @@ fn finish_crack(crack: Crack) -> Size {
     batches += share.end - share.first
   }
 
-  Column.split(span, Column.end_crack(span).finish())
+  Column.split(Column.end_crack(span).finish())
   expect Column.across(crack.cut) is :nothing
   expect records(Column, 0, 99).sorted() == List.filled_by(100, at => u32(at))
   batches

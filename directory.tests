@@ -5,7 +5,7 @@ type Key = Int where -9 <= it <= 9
 
 fn Directory.separate(edit self, cut: Int) {
   :piece(across) = @section_across(cut) else return
-  @split(across.span, Crack.new(across, cut, 0).finish([]))
+  @split(Crack.new(across, cut, 0).finish([]))
 }
 
 test "a range whose ends are separated is whole pieces" (keys: List<Key>, ends: List<(Key, Key)>) {
@@ -19,7 +19,9 @@ test "a range whose ends are separated is whole pieces" (keys: List<Key>, ends: 
     }
 
     expected = plain.scan(column, range.low, range.high)
-    expect directory.sections_ending_in(range).flat_map(each => each.records()).sorted() == expected
+    var found = List<u32>()
+    for whole in directory.sections_ending_in(range) { whole.collect_in(whole.span(), edit found) }
+    expect found.sorted() == expected
     expect directory.count_ending_in(range) == expected.size
   }
 }

@@ -142,9 +142,9 @@ internal fn Index.hand_in(edit self, take share: DealtShare) {
 }
 
 // Replaces a piece whose latch the caller holds to write, which releases that latch.
-internal fn Index.split(edit self, span: KeyRange, parts: [Section]) uses tasks {
-  latch = @latches.swap_remove(span) else panic("a piece is split only under its latch")
-  @directory.split(span, parts)
+internal fn Index.split(edit self, split: Split) uses tasks {
+  latch = @latches.swap_remove(split.whole.span) else panic("a piece is split only under its latch")
+  @directory.split(split)
   latch.dissolve()
 }
 

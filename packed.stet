@@ -120,8 +120,6 @@ pub fn Packed.at(self, position: Size) -> Int {
   }
 }
 
-pub fn Packed.list(self) -> List<Int> { List.filled_by(@size, position => @at(position)) }
-
 // Returns the numbers at `positions`, in that order. The caller knows them to be in `range`.
 pub fn Packed.select(self, positions: [u16], range: KeyRange) -> Packed {
   require positions.size > 0

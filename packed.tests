@@ -1,7 +1,7 @@
 import ./plain
 
 fn Packed.expect_holds(self, numbers: [Int]) {
-  expect @list() == numbers
+  expect List.filled_by(@size, position => @at(position)) == numbers
   expect @span.low == numbers.min() and @span.high == numbers.max()
 }
 

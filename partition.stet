@@ -33,6 +33,20 @@ data Batch { start: Size, end: Size }
 // A run for each bucket that got any of a batch's records, with that bucket's number.
 pub type Dealt { buckets: List<u16>, portions: List<Run> }
 
+// A piece, and the parts that are to take its place.
+pub type Split {
+  pub readonly whole: Frozen<Piece>,
+  pub readonly min_piece_size: Size,
+  pub readonly parts: List<Section>,
+}
+  // Each record goes to the part whose span has its key, and keeps that key.
+  claim make_up(@parts, @whole.contents(), @whole.span.low, @whole.span.high)
+  claim @whole.has_parts(@parts)
+
+  // No record is lost or duplicated.
+  claim is_permutation(all_contents(@parts), @whole.contents())
+  claim every part in @parts { part.shelves_only_below(@min_piece_size) }
+
 pub fn Crack.new(take whole: Frozen<Piece>, cut: Int, min_piece_size: Size) -> Crack {
   claim result.whole == whole and result.cut == cut and result.min_piece_size == min_piece_size
 
@@ -61,27 +75,18 @@ pub fn Crack.deal(self, first: Size, end: Size) -> List<Dealt> {
 //
 // The parts are new, so a query that's stopped partway loses nothing, and one that has the old
 // piece can go on reading it.
-pub fn Crack.finish(self, take dealt: List<Dealt>) -> List<Section> {
+pub fn Crack.finish(self, take dealt: List<Dealt>) -> Split {
   proved require dealt.size == @batch_count(), every at, batch in dealt { @deals(at, batch) }
+  claim result.whole == @whole and result.min_piece_size == @min_piece_size
 
-  // Each record goes to the part whose span has its key, and keeps that key.
-  claim make_up(result, @whole.contents(), @whole.span.low, @whole.span.high)
-  tested claim @whole.has_parts(result)
-
-  // No record is lost or duplicated.
-  claim is_permutation(all_contents(result), @whole.contents())
-
-  // No piece is left lying across the cut, and only small ones are shelved.
-  claim every part in result { @may_make(part) }
+  // No piece is left lying across the cut.
+  claim every part in result.parts {
+    if part is :piece(piece) { not piece.span.straddles(@cut) }
+  }
 
   parts = if @batches.is_empty() { @crack_at_once() } else { @parts_of(@runs_by_bucket(dealt)) }
   proof parts_replace_piece(parts, @whole)
-  parts
-}
-
-pub spec fn Crack.may_make(self, part: Section) -> Bool {
-  part.shelves_only_below(@min_piece_size)
-    and not (part is :piece(_) and part.span().straddles(@cut))
+  Split { whole: @whole, min_piece_size: @min_piece_size, parts }
 }
 
 fn Crack.runs_by_bucket(self, take dealt: List<Dealt>) -> List<List<Run>> {
@@ -153,7 +158,7 @@ fn Crack.parts_of(self, take buckets: List<List<Run>>) -> List<Section> {
 }
 
 // Whether `parts` are in order, and have this piece's span and size between them.
-pub fn Piece.has_parts(self, parts: [Section]) -> Bool {
+pub spec fn Piece.has_parts(self, parts: [Section]) -> Bool {
   parts.first()?.span().low == @span.low
     and parts.last()?.span().high == @span.high
     and parts.sum(part => part.size()) == @size

@@ -110,10 +110,3 @@ pub fn Piece.collect_in(self, range: KeyRange, edit found: List<RecordNumber>) {
     each.collect_in(0, each.size(), range, edit found)
   }
 }
-
-// Record `records()[i]` has the key `keys()[i]`. These two are for claims and tests.
-pub fn Piece.keys(self) -> List<Int> { @runs.flat_map(each => each.keys.list()) }
-
-pub fn Piece.records(self) -> List<RecordNumber> {
-  @runs.flat_map(each => each.records.list()).map(record => u32(record))
-}

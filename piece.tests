@@ -22,7 +22,13 @@ test "scans are right on each side of a vector block's end" {
 
 fn Piece.crack(self, cut: Int, min_piece_size: Size) -> List<Section> {
   crack = Crack.new(Frozen.of(self), cut, min_piece_size)
-  crack.finish(crack.deal(0, crack.batch_count()))
+  crack.finish(crack.deal(0, crack.batch_count())).parts
+}
+
+fn Section.records_in(self, range: KeyRange) -> List<RecordNumber> {
+  var found = List<RecordNumber>()
+  @collect_in(range, edit found)
+  found
 }
 
 fn expect_clean_crack(column: [Int], cut: Int, batch_size: BatchSize = max_batch_size) {
@@ -33,11 +39,17 @@ fn expect_clean_crack(column: [Int], cut: Int, batch_size: BatchSize = max_batch
   for at, part in parts {
     KeyRange { low, high } = part.span()
     if at > 0 { expect parts[at - 1].span().high < low }
-    expect part.records().sorted() == plain.scan(column, low, high)
-    expect part.keys() == part.records().map(record => column[record])
+    records = part.records_in(part.span())
+    expect records.sorted() == plain.scan(column, low, high) and part.size() == records.size
+    keys = records.map(record => column[record])
+    for key in Set.of(keys) {
+      expect part.records_in(KeyRange { low: key, high: key })
+        == records.filter(record => column[record] == key)
+    }
+
     if part is :piece(_) {
-      expect not (low < cut <= high) and part.records().is_sorted()
-      expect part.keys().min() == low and part.keys().max() == high
+      expect not (low < cut <= high) and records.is_sorted()
+      expect keys.min() == low and keys.max() == high
     }
   }
 }

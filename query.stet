@@ -54,7 +54,7 @@ fn crack_or_scan(index: port Index, cut: Int, scan: nonblocking fn(Section)) -> 
 // Cracks a piece whose latch the caller holds to write, and releases the latch.
 fn split_latched(index: port Index, latched: Frozen<Piece>, cut: Int) uses tasks {
   crack = Frozen.of(Crack.new(latched, cut, index.min_piece_size()))
-  parts = if crack.batch_count() == 0 {
+  split = if crack.batch_count() == 0 {
     crack.finish([])
   } else {
     index.begin_crack(crack)
@@ -62,7 +62,7 @@ fn split_latched(index: port Index, latched: Frozen<Piece>, cut: Int) uses tasks
     index.end_crack(latched.span).finish()
   }
 
-  index.split(latched.span, parts)
+  index.split(split)
 }
 
 // Returns the piece that it latched, or none if another query's crack has made that needless.

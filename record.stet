@@ -98,3 +98,30 @@ pub proof fn scans_join(
     count_of_positive(whole, record)
   }
 }
+
+pub spec fn count_below(records: [Record], cut: Int) -> Int {
+  opaque
+  records.count(record => record.key < cut)
+}
+
+pub proof fn counts_subtract(records: [Record], low: Int, high: Int) {
+  require low <= high + 1
+  claim count_below(records, high + 1) - count_below(records, low) == scan(records, low, high).size
+}
+
+// Scanning part of a range gives the same records in `part` as in `whole`.
+pub proof fn scan_of_a_scan(
+  part: [Record],
+  whole: [Record],
+  low: Int,
+  high: Int,
+  from: Int,
+  to: Int,
+) {
+  require is_scan_of(part, whole, low, high)
+  claim is_scan_of(scan(part, from, to), whole, max(low, from), min(high, to))
+  claim scan(part, from, to).size == scan(whole, max(low, from), min(high, to)).size
+
+  permutation_filter(part, scan(whole, low, high), record => from <= record.key <= to)
+  permutation_size(scan(part, from, to), scan(whole, max(low, from), min(high, to)))
+}

@@ -95,18 +95,3 @@ pub fn Section.collect_in(self, range: KeyRange, edit found: List<RecordNumber>)
     :shelf(shelf) => shelf.collect_in(range, edit found)
   }
 }
-
-// Record `records()[i]` has the key `keys()[i]`. These two are for claims and tests.
-pub fn Section.keys(self) -> List<Int> {
-  match self {
-    :piece(piece) => piece.keys()
-    :shelf(shelf) => shelf.keys()
-  }
-}
-
-pub fn Section.records(self) -> List<RecordNumber> {
-  match self {
-    :piece(piece) => piece.records()
-    :shelf(shelf) => shelf.records()
-  }
-}

@@ -142,19 +142,3 @@ fn Shelf.cell_with(self, key: Int) -> Cell {
 fn Shelf.collect_between(self, cell: Cell, low: Int, high: Int, edit found: List<RecordNumber>) {
   @stored.collect_in(cell.start, cell.end, KeyRange { low, high }, edit found)
 }
-
-// Record `records()[i]` has the key `keys()[i]`. These two are for claims and tests.
-pub fn Shelf.keys(self) -> List<Int> {
-  var keys = @stored.keys.list()
-  for at in 0..@starts.size - 1 {
-    for edit key in keys[@starts[at]..@starts[at + 1]] {
-      key += @grid.keys_of(@first_cell + at).low
-    }
-  }
-
-  keys
-}
-
-pub fn Shelf.records(self) -> List<RecordNumber> {
-  @stored.records.list().map(record => u32(record))
-}

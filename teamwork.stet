@@ -3,8 +3,7 @@
 // The writer never waits for a helper. Once every batch has been taken, it deals any that haven't
 // been handed in itself, so a helper that's slow or stopped holds nothing up.
 
-import ./piece { Crack, Dealt }
-import ./section { Section }
+import ./piece { Crack, Dealt, Split }
 
 // A writer's first share is enough to keep a few idle cores busy, if no other query turns up.
 const first_share_alone = 4
@@ -64,7 +63,7 @@ pub fn Teamwork.hand_in(edit self, take share: DealtShare) {
   }
 }
 
-pub fn Teamwork.finish(take self) -> List<Section> {
+pub fn Teamwork.finish(take self) -> Split {
   Teamwork { crack, dealt, .. } = take self
   var all = List<Dealt>()
   for at, batch in take dealt {

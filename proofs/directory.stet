@@ -1,32 +1,8 @@
-// What the directory's claims are written in, and the lemmas that they need.
+// The terms and the lemmas that the proofs about the directory need.
 
 part of directory
 
 type Entry = sorted.Entry<Int, Slot>
-
-// How many records are in the sections that end below `cut`.
-spec fn records_before(entries: [Entry], cut: Int) -> Int {
-  entries.sum(entry => if entry.key < cut { entry.value.section.size() } else { 0 })
-}
-
-// How many records are in the sections that lie wholly from `low` to `high`.
-spec fn records_within(entries: [Entry], low: Int, high: Int) -> Int {
-  entries.sum(entry => {
-    span = entry.value.section.span()
-    if low <= span.low and span.high <= high { entry.value.section.size() } else { 0 }
-  })
-}
-
-// What a plain scan of every section would count.
-spec fn scanned_count(entries: [Entry], low: Int, high: Int) -> Int {
-  entries.sum(entry => entry.value.section.keys().count(key => low <= key <= high))
-}
-
-spec fn is_separated_at(entries: [Entry], cut: Int) -> Bool {
-  every entry in entries {
-    not (entry.value.section.span().low < cut <= entry.value.section.span().high)
-  }
-}
 
 // Whether each section is filed under the end of its span, and no two overlap.
 spec fn is_in_order(entries: [Entry]) -> Bool {
@@ -38,27 +14,171 @@ spec fn is_in_order(entries: [Entry]) -> Bool {
     }
 }
 
-// Whether the sections have every position but those from `start` up to `end`, which belong just
-// after the sections that end at `high` or below.
-spec fn has_gap(entries: [Entry], high: Int, start: Int, end: Int, record_count: Int) -> Bool {
-  start == records_before(entries, high + 1)
-    and record_count == entries.sum(entry => entry.value.section.size()) + (end - start)
-    and every entry in entries {
-      entry.value.start
-        == records_before(entries, entry.key) + if high < entry.key { end - start } else { 0 }
+spec fn are_in_order_within(parts: [Section], span: KeyRange) -> Bool {
+  (every part in parts { span.covers(part.span()) }) and every later in 0..parts.size {
+    every earlier in 0..later { parts[earlier].span().high < parts[later].span().low }
+  }
+}
+
+// Whether `slots` has the parts before `end` in place of the section that `before` had at `span`.
+spec fn has_filed(
+  slots: SortedMap<Int, Slot>,
+  before: SortedMap<Int, Slot>,
+  span: KeyRange,
+  first: Int,
+  parts: [Section],
+  end: Int,
+) -> Bool {
+  0 <= end <= parts.size
+    and (every at in 0..end {
+      slots.get(parts[at].span().high) is some(slot)
+        and identical(slot.section, parts[at])
+        and slot.start == first + parts[..at].sum(each => each.size())
+    })
+    and every key: Int {
+      if span.has(key) {
+        slots.get(key) is none or any at in 0..end { parts[at].span().high == key }
+      } else {
+        identical(slots.get(key), before.get(key))
+      }
     }
 }
 
-proof fn all_in_order(parts: [Section]) {
-  require every at in 1..parts.size { parts[at - 1].span().high < parts[at].span().low }
-  claim every later in 0..parts.size {
-    every earlier in 0..later { parts[earlier].span().high < parts[later].span().low }
-  }
+proof fn one_piece_has_all(whole: Frozen<Piece>) {
+  claim Section.piece(whole).is_part_of(whole.contents())
+  claim count_below(whole.contents(), whole.span.low) == 0
+  claim every record in whole.contents() { whole.span.low <= record.key <= whole.span.high }
 
-  if parts.size > 0 { all_in_order(parts[..parts.size - 1]) }
+  prove every record in whole.contents() { whole.span.low <= record.key <= whole.span.high }
+  prove scan(whole.contents(), whole.span.low, whole.span.high) == whole.contents()
 }
 
-proof fn same_before(entries: [Entry], one: Int, other: Int) {
-  require every entry in entries { (entry.key < one) == (entry.key < other) }
-  claim records_before(entries, one) == records_before(entries, other)
+proof fn parts_are_true(split: Split, records: [Record]) {
+  spec (whole, parts, span) = (split.whole, split.parts, split.whole.span)
+
+  require is_scan_of(whole.contents(), records, span.low, span.high)
+
+  claim are_in_order_within(parts, span), make_up(parts, records, span.low, span.high)
+  claim every at, part in parts {
+    part.is_part_of(records)
+      and count_below(records, part.span().low)
+        == count_below(records, span.low) + parts[..at].sum(each => each.size())
+  }
+
+  prove are_in_order_within(parts, span)
+  prove every part in parts { part.is_part_of(records) } by {
+    spec (low, high) = (part.span().low, part.span().high)
+    scan_of_a_scan(whole.contents(), records, span.low, span.high, low, high)
+    permutation_transitive(
+      part.contents(),
+      scan(whole.contents(), low, high),
+      scan(records, low, high),
+    )
+  }
+
+  permutation_has_same_items(whole.contents(), scan(records, span.low, span.high))
+  prove every record in scan(records, span.low, span.high) {
+    scan(whole.contents(), span.low, span.high).has(record)
+  }
+
+  prove make_up(parts, records, span.low, span.high)
+  prove every at, part in parts {
+    count_below(records, part.span().low)
+      == count_below(records, span.low) + parts[..at].sum(each => each.size())
+  } by {
+    dropping_sections(parts, records, span.low, span.high, at)
+    sections_are_a_scan(parts[..at], records, span.low, part.span().low - 1)
+    counts_subtract(records, span.low, part.span().low - 1)
+  }
+}
+
+proof fn keys_stay_covered(
+  before: [Entry],
+  after: [Entry],
+  parts: [Section],
+  span: KeyRange,
+  records: [Record],
+) {
+  require has_every_key(before, records), make_up(parts, records, span.low, span.high)
+  require every entry in before {
+    entry.value.section.span() == span and entry.key == span.high or any kept in after {
+      kept.key == entry.key and kept.value.section.span() == entry.value.section.span()
+    }
+  }
+
+  require every part in parts {
+    any entry in after {
+      entry.key == part.span().high and entry.value.section.span() == part.span()
+    }
+  }
+
+  claim has_every_key(after, records)
+
+  prove every record in records {
+    any entry in after { entry.value.section.span().low <= record.key <= entry.key }
+  } by {
+    if span.low <= record.key <= span.high { prove scan(records, span.low, span.high).has(record) }
+  }
+}
+
+proof fn no_keys_from(directory: Directory, cut: Int) {
+  require every entry in directory.slots.entries() { entry.key < cut }
+  claim count_below(directory.records, cut) == directory.record_count
+
+  prove every record in directory.records { record.key < cut }
+}
+
+proof fn all_keys_are_ints(directory: Directory) {
+  claim count_below(directory.records, Int.max_value() + 1) == directory.record_count
+
+  no_keys_from(directory, Int.max_value() + 1)
+}
+
+proof fn no_keys_between(directory: Directory, cut: Int, low: Int) {
+  require every entry in directory.slots.entries() {
+    entry.key < cut or low <= entry.value.section.span().low
+  }
+
+  claim if cut <= low {
+    count_below(directory.records, cut) == count_below(directory.records, low)
+  }
+
+  prove every record in directory.records { record.key < cut or low <= record.key }
+}
+
+proof fn counts_inside(section: Section, records: [Record], cut: Int) {
+  spec span = section.span()
+
+  require section.is_part_of(records), span.straddles(cut)
+
+  claim count_below(records, cut)
+    == count_below(records, span.low) + scan(section.contents(), span.low, cut - 1).size
+
+  scan_of_a_scan(section.contents(), records, span.low, span.high, span.low, cut - 1)
+  counts_subtract(records, span.low, cut - 1)
+}
+
+proof fn entries_make_up(directory: Directory, range: KeyRange, chosen: [Entry]) {
+  spec (all, sections) = (directory.slots.entries(), chosen.map(entry => entry.value.section))
+
+  require directory.is_separated_at(range.low), directory.is_separated_at(range.high + 1)
+  require every entry in chosen {
+    range.has(entry.key) and any each in all { identical(each, entry) }
+  }
+
+  require every entry in all {
+    not range.has(entry.key) or any each in chosen { identical(each, entry) }
+  }
+
+  require every later in 0..chosen.size {
+    every earlier in 0..later { chosen[earlier].key < chosen[later].key }
+  }
+
+  claim make_up(sections, directory.records, range.low, range.high)
+
+  prove every record in scan(directory.records, range.low, range.high) {
+    any entry in chosen { entry.value.section.span().low <= record.key <= entry.key }
+  } by {
+    prove directory.records.has(record)
+  }
 }

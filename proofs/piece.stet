@@ -157,6 +157,11 @@ proof fn adding_a_batch(
 
 // Making parts.
 
+spec fn Crack.may_make(self, part: Section) -> Bool {
+  part.shelves_only_below(@min_piece_size)
+    and not (part is :piece(_) and part.span().straddles(@cut))
+}
+
 // The greatest key that the buckets before `end` account for.
 spec fn Crack.high_before(self, end: Int) -> Int {
   if 0 < end <= @plan.buckets.size { @plan.buckets[end - 1].high } else { @whole.span.low - 1 }
@@ -226,7 +231,7 @@ proof fn parts_replace_piece(parts: List<Section>, whole: Piece) {
 
   require make_up(parts, whole.contents(), low, high)
 
-  claim is_permutation(all_contents(parts), whole.contents())
+  claim whole.has_parts(parts), is_permutation(all_contents(parts), whole.contents())
 
   sections_are_a_scan(parts, whole.contents(), low, high)
   prove every record in whole.contents() { low <= record.key <= high }
