@@ -1,5 +1,6 @@
 import cores
 import random
+import runtime
 import sim
 import ./plain
 
@@ -142,7 +143,7 @@ fn hold_latch(cut: Int, mode: Mode) -> Hold {
 fn Hold.finish(self) {
   match @request.mode {
     :read => Column.release(@request)
-    :write => split_latched(Column, @piece, @request.cut)
+    :write => split_latched(Column, @piece, @request)
   }
 }
 
@@ -317,7 +318,7 @@ fn take_share() -> Share {
 }
 
 // Returns how many batches were left for the writer to deal.
-fn finish_crack(crack: Crack) -> Size {
+fn Hold.finish_crack(self, crack: Crack) -> Size {
   span = crack.whole.span
   var batches = 0
   while Column.writers_share(span) is some(share) {
@@ -325,7 +326,7 @@ fn finish_crack(crack: Crack) -> Size {
     batches += share.end - share.first
   }
 
-  Column.split(Column.end_crack(span).finish())
+  Column.split(@request.ticket, Column.end_crack(span).finish())
   expect Column.across(crack.cut) is :nothing
   expect records(Column, 0, 99).sorted() == List.filled_by(100, at => u32(at))
   batches
@@ -340,16 +341,17 @@ test "a waiter deals the batches of the crack that it's waiting for"
       _ = tasks.sleep(1s)
       crack = writer.begin_crack(50)
       _ = tasks.sleep(1s)
-      expect finish_crack(crack) == 0
+      expect writer.finish_crack(crack) == 0
     },
   )
 }
 
 test "a writer finishes without a slow helper, whose batch then changes nothing"
     with Column = countdown_in_batches() {
-  crack = hold_latch(50, :write).begin_crack(50)
+  writer = hold_latch(50, :write)
+  crack = writer.begin_crack(50)
   share = take_share()
-  expect finish_crack(crack) == 10
+  expect writer.finish_crack(crack) == 10
   Column.hand_in(share.deal())
   expect count(Column, 0, 99) == 100 and Column.stats().piece_count == 2
 }
@@ -362,5 +364,67 @@ test "a batch of an abandoned crack isn't used by the next one"
   crack = writer.begin_crack(50)
   _ = take_share()
   Column.hand_in(share.deal())
-  expect finish_crack(crack) == 10
+  expect writer.finish_crack(crack) == 10
+}
+
+// The tests below misuse an index as only a bug in a query could. They call it without a port, so
+// that its panic ends just the call.
+
+// Returns the message of the panic that `misuse` has to end with.
+fn refusal_of(misuse: fn()) -> Text {
+  sim.allow_panics(1)
+  tasks.isolated(() => misuse()) catch tasks.StopReport(_) {
+    return runtime.last_stop()?.message else panic("the call was stopped")
+  }
+
+  "it was allowed"
+}
+
+// Has `ahead` join the line for a piece of ten records, and then a query that splits it.
+fn split_after(
+  ahead: [Mode],
+  mode: Mode,
+  min_piece_size: Size,
+  crack_of: fn(Frozen<Piece>) -> Crack,
+) {
+  var index = new(List.filled_by(10, at => at), Options { min_piece_size })
+  var request = Request { cut: 5, ticket: Ticket.new(), mode }
+  for other in ahead {
+    var earlier = Request { cut: 5, ticket: Ticket.new(), mode: other }
+    _ = index.try_latch(edit earlier)
+  }
+
+  _ = index.try_latch(edit request)
+  :piece(whole) = index.directory.section_across(5) else panic("there should be one piece")
+  index.split(request.ticket, crack_of(whole).finish([]))
+}
+
+test "only the holder of the write latch may split a piece" {
+  split_after([], :write, 10, whole => Crack.new(whole, 5, 10))
+  (ahead, mode) = each<(List<Mode>, Mode)>(([], :read), ([:read], :write), ([:write], :write))
+  expect refusal_of(() => split_after(ahead, mode, 10, whole => Crack.new(whole, 5, 10)))
+    == "only a piece's writer splits it"
+}
+
+test "a small piece isn't split, even for a query that asked to write it" {
+  expect refusal_of(() => split_after([], :write, 11, whole => Crack.new(whole, 5, 11)))
+    == "only a piece's writer splits it"
+}
+
+test "a split is refused if it was made for another minimum size" {
+  expect refusal_of(() => split_after([], :write, 4, whole => Crack.new(whole, 5, 10)))
+    == "a crack keeps to the minimum size"
+}
+
+test "a split is refused if it's of another piece that has the same span and size" {
+  other = Frozen.of(Piece.of_column(List.filled_by(10, at => 9 - at)))
+  expect refusal_of(() => split_after([], :write, 4, _ => Crack.new(other, 5, 4)))
+    == "the parts come from the piece that they replace"
+}
+
+test "a range isn't taken as whole sections while a piece lies across either end" {
+  index = new([1, 5, 9])
+  range = each(KeyRange { low: 1, high: 8 }, KeyRange { low: 2, high: 9 })
+  expect refusal_of(() => { _ = index.count_ending_in(range) }) != "it was allowed"
+  expect refusal_of(() => { _ = index.sections_ending_in(range) }) != "it was allowed"
 }

@@ -36,6 +36,34 @@ pub port type Index {
   cracks: Map<KeyRange, Teamwork> = Map(),
   skipped_cracks: Int = 0,
 }
+  // A shelf's pieces are all below the minimum size.
+  claim every key: Int {
+    if @directory.section_ending_at(key) is some(section) {
+      section.shelves_only_below(@options.min_piece_size)
+    }
+  }
+
+  claim every method {
+    @directory.records == old @directory.records and @options == old @options
+  }
+  claim every method except [split] { identical(@directory, old @directory) }
+
+  // A shelf, or a piece below the minimum size, is never split or changed.
+  claim every method {
+    every key: Int {
+      if (old @directory).section_ending_at(key) is some(section)
+          and (section is :shelf(_) or section.size() < @options.min_piece_size) {
+        identical(@directory.section_ending_at(key), some(section))
+      }
+    }
+  }
+
+  // Keys that have been separated stay so.
+  claim every method {
+    every cut: Int {
+      if (old @directory).is_separated_at(cut) { @directory.is_separated_at(cut) }
+    }
+  }
 
 // A query's request for the latch of whichever piece lies across `cut`.
 internal data Request { cut: Int, ticket: Ticket, mode: Mode }
@@ -141,9 +169,14 @@ internal fn Index.hand_in(edit self, take share: DealtShare) {
   if edit @cracks.get(share.crack.whole.span) is some(work) { work.hand_in(share) }
 }
 
-// Replaces a piece whose latch the caller holds to write, which releases that latch.
-internal fn Index.split(edit self, split: Split) uses tasks {
+// Replaces a piece whose latch `writer` holds to write, which releases that latch.
+internal fn Index.split(edit self, writer: Ticket, split: Split) uses tasks {
+  claim (old @latches).get(split.whole.span) is some(latch) and latch.is_written_by(writer)
+
   latch = @latches.swap_remove(split.whole.span) else panic("a piece is split only under its latch")
+  if not latch.is_written_by(writer) { panic("only a piece's writer splits it") }
+  if not @options.may_split(split.whole.size) { panic("a small piece is never split") }
+  if split.min_piece_size != @options.min_piece_size { panic("a crack keeps to the minimum size") }
   @directory.split(split)
   latch.dissolve()
 }

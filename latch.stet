@@ -26,6 +26,17 @@ pub fn Latch.is_idle(self) -> Bool { @line.is_empty() }
 
 pub fn Latch.has_one_query(self) -> Bool { @line.size == 1 }
 
+// Whether `ticket` holds the latch to write, in which case nobody else holds it.
+pub fn Latch.is_written_by(self, ticket: Ticket) -> Bool {
+  claim if result {
+    @place_of(ticket) is some(at)
+      and @line[at].mode is :write
+      and every place in 0..@line.size { @is_held_by(place) == (place == at) }
+  }
+
+  @line.first() is some(turn) and turn.ticket == ticket and turn.mode is :write
+}
+
 // A ticket that isn't in the line yet has the whole line ahead of it.
 pub fn Latch.writers_ahead_of(self, ticket: Ticket) -> Size {
   place = @place_of(ticket) else @line.size

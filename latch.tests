@@ -33,3 +33,12 @@ test "a writer that gives up lets in the readers behind it" {
   for ticket in tickets { latch.release(ticket) }
   expect latch.is_idle()
 }
+
+test "only a writer that's first in line is writing" {
+  (first, second) = (each(Mode.all), each(Mode.all))
+  var latch = Latch.new()
+  tickets = new_tickets()
+  _ = latch.ask(tickets, [first, second])
+  expect tickets.map(ticket => latch.is_written_by(ticket))
+    == [first is :write, false, false, false]
+}

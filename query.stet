@@ -41,7 +41,7 @@ fn crack_or_scan(index: port Index, cut: Int, scan: nonblocking fn(Section)) -> 
     var request = Request { cut, ticket: Ticket.new(), mode: :write }
     edge = wait_for_latch(index, edit request) else continue
     match request.mode {
-      :write => split_latched(index, edge, cut)
+      :write => split_latched(index, edge, request)
       :read => {
         scan(:piece(edge))
         index.release(request)
@@ -52,8 +52,8 @@ fn crack_or_scan(index: port Index, cut: Int, scan: nonblocking fn(Section)) -> 
 }
 
 // Cracks a piece whose latch the caller holds to write, and releases the latch.
-fn split_latched(index: port Index, latched: Frozen<Piece>, cut: Int) uses tasks {
-  crack = Frozen.of(Crack.new(latched, cut, index.min_piece_size()))
+fn split_latched(index: port Index, latched: Frozen<Piece>, request: Request) uses tasks {
+  crack = Frozen.of(Crack.new(latched, request.cut, index.min_piece_size()))
   split = if crack.batch_count() == 0 {
     crack.finish([])
   } else {
@@ -62,7 +62,7 @@ fn split_latched(index: port Index, latched: Frozen<Piece>, cut: Int) uses tasks
     index.end_crack(latched.span).finish()
   }
 
-  index.split(split)
+  index.split(request.ticket, split)
 }
 
 // Returns the piece that it latched, or none if another query's crack has made that needless.
