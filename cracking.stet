@@ -11,15 +11,16 @@
 
 pub module
 
-part index, query
+part answers, index, query, proofs/cracking
 
 import tasks { CancelReason, Notify }
 import ./directory { Directory }
+import ./findings { Findings }
 import ./key_range { KeyRange }
 import ./latch { Latch, Mode, Ticket }
 import ./piece { Crack, Piece, Split }
-import ./record
-import ./section { Section }
+import ./record { Record, is_scan_of, numbers_of, records_of, scan, scan_of_a_scan, scans_join }
+import ./section { Section, all_contents, make_up, sections_are_a_scan }
 import ./teamwork { DealtShare, Share, Teamwork }
 
 pub type RecordNumber = record.RecordNumber
@@ -35,6 +36,11 @@ TooManyRecords is Shown {
 
 // Returns an index in which record `i` has the key `column[i]`. It sorts nothing.
 pub fn new(column: [Int], options: Options = Options {}) -> Index fails TooManyRecords {
+  claim fails == (column.size > 1 << 32)
+  claim if succeeds {
+    result.directory.records == records_of(column) and result.options == options
+  }
+
   if column.size > piece.max_records { fail TooManyRecords {} }
   Index { options, directory: Directory.new(column) }
 }
@@ -42,33 +48,72 @@ pub fn new(column: [Int], options: Options = Options {}) -> Index fails TooManyR
 // Counts the records whose keys are from `low` to `high`, including both. There are none if `low`
 // is the greater. It fails only if its task is canceled or out of time when it has to wait.
 pub fn count(column: port Index, low: Int, high: Int) -> Size fails CancelReason uses tasks {
-  if low > high { return 0 }
-  if column.count_if_settled(KeyRange { low, high }) is some(settled) { return settled }
+  claim every keys: List<Int> {
+    if succeeds and answers_are_true_to(records_of(keys)) {
+      result == keys.count(key => low <= key <= high)
+    }
+  } by {
+    scans_are_plain(keys, low, high)
+  }
 
-  var total = 0
-  rest =
-    crack_bounds(column, KeyRange { low, high }, (edge, range) => { total += edge.count_in(range) })
-  if rest is some(range) { total += column.count_ending_in(range) }
-  total
+  if low > high { return 0 }
+  range = KeyRange { low, high }
+  if ask_for_settled_count(column, range) is some(settled) { return settled }
+
+  var found = Findings.for_count()
+  rest = crack_bounds(column, range, edit found)
+  prove every keys: List<Int> {
+    if answers_are_true_to(records_of(keys)) {
+      found.size + scan_in(records_of(keys), rest).size == scan(records_of(keys), low, high).size
+    }
+  } by {
+    count_is_complete(keys, range, found.records, rest)
+  }
+
+  found.size + if rest is some(between) { ask_for_count(column, between) } else { 0 }
 }
 
 // Returns the numbers of the records that `count` counts, in no particular order.
 pub fn records(column: port Index, low: Int, high: Int) -> List<RecordNumber> fails CancelReason
     uses tasks {
-  if low > high { return [] }
-
-  var found = List<RecordNumber>()
-  if column.count_if_settled(KeyRange { low, high }) is some(size) { found.reserve_exact(size) }
-  rest = crack_bounds(
-    column,
-    KeyRange { low, high },
-    (edge, range) => edge.collect_in(range, edit found),
-  )
-  if rest is some(range) {
-    sections = column.sections_ending_in(range)
-    found.reserve_exact(sections.sum(whole => whole.size()))
-    for whole in sections { whole.collect_in(range, edit found) }
+  claim every keys: List<Int> {
+    if succeeds and answers_are_true_to(records_of(keys)) {
+      is_permutation(result, plain_scan(keys, low, high))
+    }
   }
 
-  found
+  if low > high { return [] }
+  range = KeyRange { low, high }
+  var found = Findings.for_numbers(expected: ask_for_settled_count(column, range) else 0)
+  if crack_bounds(column, range, edit found) is some(rest) {
+    spec at_the_bounds = found.records
+    sections = ask_for_sections(column, rest)
+    found.add_all(sections, rest)
+    prove every keys: List<Int> {
+      if answers_are_true_to(records_of(keys)) {
+        is_accounted_for(records_of(keys), range, found.records, none)
+      }
+    } by {
+      sections_complete_it(records_of(keys), range, at_the_bounds, rest, sections)
+    }
+  }
+
+  prove every keys: List<Int> {
+    if answers_are_true_to(records_of(keys)) {
+      is_permutation(numbers_of(found.records), plain_scan(keys, low, high))
+    }
+  } by {
+    numbers_are_complete(keys, range, found.records)
+  }
+
+  found.into_numbers()
+}
+
+// The positions of the keys from `low` to `high`. They all fit, in a column that `new` accepts.
+spec fn plain_scan(keys: [Int], low: Int, high: Int) -> [RecordNumber] {
+  claim low <= high or result.size == 0
+
+  last = keys.last() else return []
+  earlier = plain_scan(keys[..keys.size - 1], low, high)
+  if low <= last <= high { earlier + [u32.wrap(keys.size - 1)] } else { earlier }
 }

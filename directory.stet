@@ -85,6 +85,8 @@ pub fn Directory.section_across(self, cut: Int) -> Section? {
     across.span().straddles(cut)
       and identical(@section_ending_at(across.span().high), result)
       and across.is_part_of(@records)
+      and @is_separated_at(across.span().low)
+      and @is_separated_at(across.span().high + 1)
   }
 
   slot = try @first_ending_from(cut)

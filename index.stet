@@ -80,7 +80,24 @@ internal type Admission =
   | help_with(Share)  // The query keeps its place in line, and asks again afterward.
   | needless          // Another query's crack has left this cut between pieces, or on a shelf.
 
+// Whether any section in an answer lies across `cut`, and has all of `records` that it should.
+spec fn Across.is_true_to(self, records: [Record], cut: Int) -> Bool {
+  :small(section) = self else return true
+  section.span().low < cut <= section.span().high and section.is_part_of(records)
+}
+
+spec fn Admission.is_true_to(self, records: [Record], cut: Int) -> Bool {
+  :granted(latched) = self else return true
+  latched.span.low < cut <= latched.span.high and Section.piece(latched).is_part_of(records)
+}
+
+spec fn Index.is_separated_around(self, span: KeyRange) -> Bool {
+  @directory.is_separated_at(span.low) and @directory.is_separated_at(span.high + 1)
+}
+
 pub fn Index.stats(self) -> Stats {
+  claim result.record_count == @directory.records.size
+
   Stats {
     record_count: @directory.record_count,
     piece_count: @directory.piece_count,
@@ -91,6 +108,14 @@ pub fn Index.stats(self) -> Stats {
 internal fn Index.min_piece_size(self) -> Size { @options.min_piece_size }
 
 internal fn Index.across(self, cut: Int) -> Across {
+  claim result.is_true_to(@directory.records, cut)
+  claim if result is :nothing { @directory.is_separated_at(cut) }
+  claim if result is :small(section) { @is_separated_around(section.span()) }
+
+  // A query is sent to a latch only if its bound is inside a piece that can be split.
+  claim (result is :splittable)
+    == (@directory.section_across(cut) is :piece(piece) and piece.size >= @options.min_piece_size)
+
   section = @directory.section_across(cut) else return :nothing
   if section is :piece(piece) and @options.may_split(piece.size) { return :splittable }
   :small(section)
@@ -98,6 +123,10 @@ internal fn Index.across(self, cut: Int) -> Across {
 
 // Counts a range at once if no piece at its bounds can be split, as is soon true of most ranges.
 internal fn Index.count_if_settled(self, range: KeyRange) -> Size? {
+  claim if result is some(count) {
+    count == scan(@directory.records, range.low, range.high).size
+  }
+
   if @options.min_piece_size > max_scan_under_lock { return none }
   @directory.count_by_small_scans(range, @options.min_piece_size)
 }
@@ -107,7 +136,8 @@ internal fn Index.count_if_settled(self, range: KeyRange) -> Size? {
 // A waiter calls this each time that it's woken. The piece is looked up anew, because the one that
 // it was waiting for may have been split.
 internal fn Index.try_latch(edit self, edit request: Request) -> Admission uses tasks {
-  claim if result is :granted(latched) { latched.span.low < request.cut <= latched.span.high }
+  claim request.cut == old request.cut and result.is_true_to(@directory.records, request.cut)
+  claim if result is :granted(latched) { @is_separated_around(latched.span) }
 
   // Nobody gets to write a piece that's below the minimum size.
   claim if result is :granted(latched) and request.mode is :write {
@@ -182,10 +212,14 @@ internal fn Index.split(edit self, writer: Ticket, split: Split) uses tasks {
 }
 
 internal fn Index.count_ending_in(self, range: KeyRange) -> Size {
+  claim result == scan(@directory.records, range.low, range.high).size
+
   @directory.count_ending_in(range)
 }
 
 internal fn Index.sections_ending_in(self, range: KeyRange) -> List<Section> {
+  claim make_up(result, @directory.records, range.low, range.high)
+
   @directory.sections_ending_in(range)
 }
 

@@ -2,36 +2,95 @@
 
 part of cracking
 
-// Cracks the pieces that contain the bounds of `range`, and calls `scan` on any that is left
-// unsplit, with the keys to look for there. Returns the rest of the range, if there is any. Every
-// section is wholly inside that or wholly outside it, and later splits can't change that.
-fn crack_bounds(
-  index: port Index,
-  range: KeyRange,
-  scan: nonblocking fn(Section, KeyRange),
-) -> KeyRange? fails CancelReason uses tasks {
+// Cracks the pieces that contain the bounds of `range`, and scans any that is left unsplit. Returns
+// the rest of the range, if there is any. Every section is wholly inside that or wholly outside it,
+// and later splits can't change that.
+fn crack_bounds(index: port Index, range: KeyRange, edit found: Findings) -> KeyRange?
+    fails CancelReason uses tasks {
+  proved require found.records == []
+  claim found.wants_numbers == old found.wants_numbers
+
+  // Each record in the range has been found once, or else is in the rest.
+  claim every keys: List<Int> {
+    if succeeds and answers_are_true_to(records_of(keys)) {
+      is_accounted_for(records_of(keys), range, found.records, result)
+    }
+  }
+
+  claim every keys: List<Int> {
+    if succeeds and answers_are_true_to(records_of(keys)) and result is some(rest) {
+      was_seen_separated_at(rest.low)
+        and (rest.high == Int.max_value() or was_seen_separated_at(rest.high + 1))
+    }
+  }
+
   var rest = range
-  if crack_or_scan(index, rest.low, edge => scan(edge, rest)) is some(scanned) {
+  prove every keys: List<Int> { is_accounted_for(records_of(keys), range, [], range) } by {
+    nothing_found_yet(records_of(keys), range)
+  }
+
+  if crack_or_scan(index, rest.low, rest, edit found) is some(scanned) {
+    prove every keys: List<Int> {
+      if answers_are_true_to(records_of(keys)) {
+        is_accounted_for(records_of(keys), range, found.records, rest.above(scanned.high))
+      }
+    } by {
+      scanning_an_end(records_of(keys), range, [], found.records, rest, scanned)
+    }
+
     rest = try rest.above(scanned.high)
   }
 
   // No key is above the greatest Int, so that bound needs no cut.
   upper_cut = rest.high.checked_add(1) else return rest
-  if crack_or_scan(index, upper_cut, edge => scan(edge, rest)) is some(scanned) {
+  spec earlier = found.records
+  if crack_or_scan(index, upper_cut, rest, edit found) is some(scanned) {
+    prove every keys: List<Int> {
+      if answers_are_true_to(records_of(keys)) {
+        is_accounted_for(records_of(keys), range, found.records, rest.below(scanned.low))
+      }
+    } by {
+      scanning_an_end(records_of(keys), range, earlier, found.records, rest, scanned)
+    }
+
     rest = try rest.below(scanned.low)
   }
 
   rest
 }
 
-// Returns the span of the section that it scanned, or none if the keys are now separated at `cut`.
-fn crack_or_scan(index: port Index, cut: Int, scan: nonblocking fn(Section)) -> KeyRange?
+// Returns the span of the section that it scanned for `range`, or none if the keys are now
+// separated at `cut`.
+fn crack_or_scan(index: port Index, cut: Int, range: KeyRange, edit found: Findings) -> KeyRange?
     fails CancelReason uses tasks {
+  claim found.wants_numbers == old found.wants_numbers
+  claim if succeeds and result is none {
+    found.records == old found.records and was_seen_separated_at(cut)
+  }
+
+  claim if succeeds and result is some(scanned) {
+    was_seen_separated_at(scanned.low) and was_seen_separated_at(scanned.high + 1)
+  }
+
+  claim every keys: List<Int> {
+    if succeeds and answers_are_true_to(records_of(keys)) and result is some(scanned) {
+      scanned.straddles(cut)
+        and adds_scan(old found.records, found.records, records_of(keys), range, scanned)
+    }
+  }
+
+  // A query never waits at a bound that's between pieces, or in one that's too small to split.
+  claim before wait_for_latch(_, _) {
+    last ask_across(_, asked) returned :splittable and asked == cut
+  }
+
   loop {
-    match index.across(cut) {
+    invariant found.records == old found.records and found.wants_numbers == old found.wants_numbers
+
+    match ask_across(index, cut) {
       :nothing => return none
       :small(edge) => {
-        scan(edge)
+        scan_edge(edge, range, edit found)
         return edge.span()
       }
       :splittable => {}
@@ -43,12 +102,26 @@ fn crack_or_scan(index: port Index, cut: Int, scan: nonblocking fn(Section)) -> 
     match request.mode {
       :write => split_latched(index, edge, request)
       :read => {
-        scan(:piece(edge))
+        scan_edge(:piece(edge), range, edit found)
         index.release(request)
         return edge.span
       }
     }
   }
+}
+
+fn scan_edge(edge: Section, range: KeyRange, edit found: Findings) {
+  claim found.wants_numbers == old found.wants_numbers
+  claim every keys: List<Int> {
+    if edge.is_part_of(records_of(keys)) {
+      adds_scan(old found.records, found.records, records_of(keys), range, edge.span())
+    }
+  } by {
+    spec span = edge.span()
+    scan_of_a_scan(edge.contents(), records_of(keys), span.low, span.high, range.low, range.high)
+  }
+
+  found.add(edge, range)
 }
 
 // Cracks a piece whose latch the caller holds to write, and releases the latch.
@@ -68,8 +141,17 @@ fn split_latched(index: port Index, latched: Frozen<Piece>, request: Request) us
 // Returns the piece that it latched, or none if another query's crack has made that needless.
 fn wait_for_latch(index: port Index, edit request: Request) -> Frozen<Piece>? fails CancelReason
     uses tasks {
+  claim request.cut == old request.cut
+  claim if succeeds and result is some(edge) {
+    any ask_for_latch(_, asked) returned :granted(latched) {
+      asked.cut == request.cut and identical(latched, edge)
+    }
+  }
+
   loop {
-    match index.try_latch(edit request) {
+    invariant request.cut == old request.cut
+
+    match ask_for_latch(index, edit request) {
       :granted(edge) => return edge
       :needless => return none
       :help_with(share) => index.hand_in(share.deal())

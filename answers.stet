@@ -1,0 +1,54 @@
+// The questions that a query's result rests on, and what its proof assumes of their answers.
+//
+// A claim can't name a call through a port parameter, so each of them has a function here.
+
+part of cracking
+
+// Whether every answer so far has been true of `records`. Each line is a claim that's proved of
+// Index's method, but a port doesn't pass those claims on to its callers.
+spec fn answers_are_true_to(records: [Record]) -> Bool {
+  (every ask_across(_, cut) returned across { across.is_true_to(records, cut) })
+    and (every ask_for_latch(_, request) returned admission {
+      admission.is_true_to(records, request.cut)
+    })
+    and (every ask_for_settled_count(_, range) returned settled {
+      settled is none or settled == scan(records, range.low, range.high).size
+    })
+    and (every ask_for_count(_, range) returned size {
+      size == scan(records, range.low, range.high).size
+    })
+    and (every ask_for_sections(_, range) returned sections {
+      make_up(sections, records, range.low, range.high)
+    })
+}
+
+fn ask_across(index: port Index, cut: Int) -> Across { index.across(cut) }
+
+// Only the request's mode can change.
+fn ask_for_latch(index: port Index, edit request: Request) -> Admission uses tasks {
+  claim request.cut == old request.cut
+
+  var asked = copy request
+  admission = index.try_latch(edit asked)
+  request.mode = asked.mode
+  admission
+}
+
+fn ask_for_settled_count(index: port Index, range: KeyRange) -> Size? {
+  index.count_if_settled(range)
+}
+
+fn ask_for_count(index: port Index, range: KeyRange) -> Size { index.count_ending_in(range) }
+
+fn ask_for_sections(index: port Index, range: KeyRange) -> List<Section> {
+  index.sections_ending_in(range)
+}
+
+// Whether an answer has shown a gap at `cut`, or a section that begins or ends there.
+spec fn was_seen_separated_at(cut: Int) -> Bool {
+  (any ask_across(_, asked) returned :nothing { asked == cut })
+    or (any ask_across returned :small(section) { borders(section.span(), cut) })
+    or (any ask_for_latch returned :granted(piece) { borders(piece.span, cut) })
+}
+
+spec fn borders(span: KeyRange, cut: Int) -> Bool { cut == span.low or cut == span.high + 1 }

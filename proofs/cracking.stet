@@ -1,0 +1,144 @@
+// The terms and the lemmas that the proofs about whole queries need.
+
+part of cracking
+
+// Whether `found`, with the records in `rest`, are just those in `range`.
+spec fn is_accounted_for(
+  records: [Record],
+  range: KeyRange,
+  found: [Record],
+  rest: KeyRange?,
+) -> Bool {
+  opaque
+  is_scan_of(found + scan_in(records, rest), records, range.low, range.high)
+}
+
+spec fn scan_in(records: [Record], range: KeyRange?) -> [Record] {
+  if range is some(keys) { scan(records, keys.low, keys.high) } else { [] }
+}
+
+// Whether `after` is `before`, followed by the records that are in both `range` and `span`.
+spec fn adds_scan(
+  before: [Record],
+  after: [Record],
+  records: [Record],
+  range: KeyRange,
+  span: KeyRange,
+) -> Bool {
+  opaque
+
+  before.size <= after.size
+    and after[..before.size] == before
+    and is_scan_of(
+      after[before.size..],
+      records,
+      max(span.low, range.low),
+      min(span.high, range.high),
+    )
+}
+
+proof fn nothing_found_yet(records: [Record], range: KeyRange) {
+  claim is_accounted_for(records, range, [], range)
+}
+
+proof fn scanning_an_end(
+  records: [Record],
+  range: KeyRange,
+  before: [Record],
+  after: [Record],
+  rest: KeyRange,
+  span: KeyRange,
+) {
+  require is_accounted_for(records, range, before, rest)
+  require adds_scan(before, after, records, rest, span)
+  claim if span.has(rest.low) {
+    is_accounted_for(records, range, after, rest.above(span.high))
+  }
+
+  claim if span.has(rest.high) {
+    is_accounted_for(records, range, after, rest.below(span.low))
+  }
+
+  spec added = after[before.size..]
+  spec (low, high) = (max(span.low, rest.low), min(span.high, rest.high))
+  prove after == before + added
+  if span.has(rest.low) {
+    spec above = scan_in(records, rest.above(span.high))
+    prove is_scan_of(above, records, high + 1, rest.high)
+    scans_join(records, added, low, high, above, high + 1, rest.high)
+    rest_is_found(records, range, before, rest, added + above)
+    prove before + (added + above) == after + above
+  }
+
+  if span.has(rest.high) {
+    spec below = scan_in(records, rest.below(span.low))
+    prove is_scan_of(below, records, rest.low, low - 1)
+    scans_join(records, below, rest.low, low - 1, added, low, high)
+    prove is_permutation(added + below, below + added)
+    prove is_scan_of(added + below, records, rest.low, rest.high)
+    rest_is_found(records, range, before, rest, added + below)
+    prove before + (added + below) == after + below
+  }
+}
+
+proof fn rest_is_found(
+  records: [Record],
+  range: KeyRange,
+  found: [Record],
+  rest: KeyRange,
+  others: [Record],
+) {
+  require is_accounted_for(records, range, found, rest)
+  require is_scan_of(others, records, rest.low, rest.high)
+  claim is_scan_of(found + others, records, range.low, range.high)
+
+  prove is_permutation(found + others, found + scan(records, rest.low, rest.high))
+}
+
+proof fn count_is_complete(keys: [Int], range: KeyRange, found: [Record], rest: KeyRange?) {
+  spec records = records_of(keys)
+
+  require is_accounted_for(records, range, found, rest)
+
+  claim found.size + scan_in(records, rest).size == scan(records, range.low, range.high).size
+
+  permutation_size(found + scan_in(records, rest), scan(records, range.low, range.high))
+}
+
+proof fn sections_complete_it(
+  records: [Record],
+  range: KeyRange,
+  found: [Record],
+  rest: KeyRange,
+  sections: [Section],
+) {
+  spec others = scan(all_contents(sections), rest.low, rest.high)
+
+  require is_accounted_for(records, range, found, rest),
+    make_up(sections, records, rest.low, rest.high)
+
+  claim is_accounted_for(records, range, found + others, none)
+
+  sections_are_a_scan(sections, records, rest.low, rest.high)
+  scan_of_a_scan(all_contents(sections), records, rest.low, rest.high, rest.low, rest.high)
+  rest_is_found(records, range, found, rest, others)
+}
+
+proof fn numbers_are_complete(keys: [Int], range: KeyRange, found: [Record]) {
+  require is_accounted_for(records_of(keys), range, found, none)
+  claim is_permutation(numbers_of(found), plain_scan(keys, range.low, range.high))
+
+  scans_are_plain(keys, range.low, range.high)
+  permutation_map(found, scan(records_of(keys), range.low, range.high), record => record.number)
+}
+
+proof fn scans_are_plain(keys: [Int], low: Int, high: Int) {
+  claim numbers_of(scan(records_of(keys), low, high)) == plain_scan(keys, low, high)
+  claim scan(records_of(keys), low, high).size == keys.count(key => low <= key <= high)
+
+  if keys.size > 0 {
+    spec earlier = keys[..keys.size - 1]
+    scans_are_plain(earlier, low, high)
+    prove records_of(keys) == records_of(earlier) + [records_of(keys)[keys.size - 1]]
+  }
+}
