@@ -41,7 +41,12 @@ pub fn new(column: [Int], options: Options = Options {}) -> Index fails TooManyR
     result.directory.records == records_of(column) and result.options == options
   }
 
-  if column.size > piece.max_records { fail TooManyRecords {} }
+  new_up_to(piece.max_records, column, options)
+}
+
+// Tests pass a small `limit`, since a column at the real one takes 32 GiB.
+fn new_up_to(limit: Size, column: [Int], options: Options) -> Index fails TooManyRecords {
+  if column.size > limit { fail TooManyRecords {} }
   Index { options, directory: Directory.new(column) }
 }
 

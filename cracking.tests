@@ -27,6 +27,12 @@ test "an empty column has no records" with Column = new([]) {
   expect Column.stats().piece_count == 0
 }
 
+test "a column is accepted at the limit, and refused beyond it" {
+  expect new_up_to(3, [7, 8, 9], Options {}).stats().record_count == 3
+  expect new_up_to(3, [7, 8, 9, 10], Options {}) fails TooManyRecords {}
+  expect "{TooManyRecords {}}" == "an index holds at most 4,294,967,296 records"
+}
+
 test "queries agree with a plain scan" (
   keys: List<Key>,
   queries: List<(Key, Key)>,

@@ -100,3 +100,13 @@ test "small parts share a shelf on each side of the cut, and scan as a plain lis
   expect found.sorted() == plain.scan(column, range.low, range.high)
   expect parts.sum(part => part.count_in(range)) == found.size
 }
+
+test "the greatest record numbers survive a crack" {
+  keys = plain.random_column(1, 100, 999)
+  records = Packed.counting_from(max_records - 100, 100)
+  whole = Piece.of_runs([Run { keys: Packed.of(keys), records }], max_batch_size)
+  range = each(whole.span, KeyRange { low: -500, high: 500 })
+  found = whole.crack(2, each(0, 64)).flat_map(part => part.records_in(range))
+  expect found.sorted()
+    == plain.scan(keys, range.low, range.high).map(at => u32(max_records - 100 + at))
+}
