@@ -19,7 +19,7 @@ import ./findings { Findings }
 import ./key_range { KeyRange }
 import ./latch { Latch, Mode, Ticket }
 import ./piece { Crack, Piece, Split }
-import ./record { Record, is_scan_of, numbers_of, records_of, scan, scan_of_a_scan, scans_join }
+import ./record { Record, is_scan_of, numbers_of, records_of, scan, scan_of_a_scan }
 import ./section { Section, all_contents, make_up, sections_are_a_scan }
 import ./teamwork { DealtShare, Share, Teamwork }
 
@@ -57,8 +57,6 @@ pub fn count(column: port Index, low: Int, high: Int) -> Size fails CancelReason
     if succeeds and answers_are_true_to(records_of(keys)) {
       result == keys.count(key => low <= key <= high)
     }
-  } by {
-    scans_are_plain(keys, low, high)
   }
 
   if low > high { return 0 }
@@ -71,8 +69,6 @@ pub fn count(column: port Index, low: Int, high: Int) -> Size fails CancelReason
     if answers_are_true_to(records_of(keys)) {
       found.size + scan_in(records_of(keys), rest).size == scan(records_of(keys), low, high).size
     }
-  } by {
-    count_is_complete(keys, range, found.records, rest)
   }
 
   found.size + if rest is some(between) { ask_for_count(column, between) } else { 0 }

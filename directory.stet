@@ -128,7 +128,6 @@ pub fn Directory.split(edit self, split: Split) {
   @piece_count += split.parts.sum(part => part.piece_count()) - 1
   replace_slot(edit @slots, cracked, slot.start, split.parts)
   proof keys_stay_covered(before, @slots.entries(), split.parts, cracked, @records)
-  prove every entry in @slots.entries() { entry.value.is_true_to(@records) }
 }
 
 // Files `parts`, which start at position `first`, in place of the section that had all of `span`.
@@ -164,7 +163,6 @@ pub fn Directory.count_ending_in(self, range: KeyRange) -> Size {
   end = if range.high.checked_add(1) is some(cut) {
     @count_ending_below(cut)
   } else {
-    proof all_keys_are_ints(self)
     @record_count
   }
 
@@ -176,7 +174,6 @@ pub fn Directory.count_by_small_scans(self, range: KeyRange, size_limit: Size) -
   claim if result is some(count) { count == scan(@records, range.low, range.high).size }
 
   proof counts_subtract(@records, range.low, range.high)
-  proof all_keys_are_ints(self)
   start = try @position_of(range.low, size_limit)
   cut = range.high.checked_add(1) else return @record_count - start
   (try @position_of(cut, size_limit)) - start
@@ -221,10 +218,7 @@ fn Directory.count_ending_below(self, cut: Int) -> Size {
 
 fn Directory.first_ending_from(self, cut: Int) -> read Slot? {
   var slots = @slots.iter().at_least(cut)
-  entry = slots.next() else {
-    proof no_keys_from(self, cut)
-    return none
-  }
+  entry = slots.next() else return none
 
   proof no_keys_between(self, cut, entry.value.section.span().low)
   entry.value

@@ -46,7 +46,6 @@ pub fn Findings.add_all(edit self, sections: [Section], range: KeyRange) {
 
   @numbers.reserve_exact(sections.sum(section => section.size()))
   for at, section in sections {
-    invariant @wants_numbers == old @wants_numbers
     invariant @records == old @records + scan(all_contents(sections[..at]), range.low, range.high)
 
     @add(section, range)

@@ -86,7 +86,3 @@ pub proof fn offset_is_remainder(grid: Grid, key: Int) {
   require key >= grid.span.low
   claim key - grid.start_of(grid.cell(key)) == (key - grid.span.low) % (1 << grid.shift)
 }
-
-pub proof fn offsets_fit(grid: Grid, cell: Int) {
-  claim grid.start_of(cell + 1) - 1 - grid.start_of(cell) <= Int.max_value()
-}

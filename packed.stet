@@ -6,7 +6,7 @@
 part word_loops, proofs/packed
 
 import masks
-import ./key_range { KeyRange, hull_is_span, is_span_of }
+import ./key_range { KeyRange, is_span_of }
 import ./word { Word }
 
 pub type Packed {
@@ -26,6 +26,7 @@ type Words =
   | bits32(List<u32>)
   | bits64(List<u64>)
 
+// The numbers that it holds, in order.
 pub spec fn Packed.numbers(self) -> [Int] {
   opaque
 
@@ -58,10 +59,6 @@ pub fn Packed.counting_from(first: Int, size: Size) -> Packed {
   claim result.numbers() == range_list(first, first + size)
 
   span = KeyRange { low: first, high: first + (size - 1) }
-  prove range_list(first, first + size)[0] == span.low
-  prove range_list(first, first + size)[size - 1] == span.high
-  prove every number in range_list(first, first + size) { span.low <= number <= span.high }
-  proof unpacks(:consecutive, range_list(first, first + size), span)
   Packed { span, size, words: :consecutive }
 }
 
@@ -81,17 +78,10 @@ pub fn Packed.join<T>(sources: [T], list_of: fn(T) -> read Packed) -> Packed {
       is_span_of(span, sources[..at].flat_map(each => list_of(each).numbers()))
     }
 
-    proof hull_is_span(
-      span,
-      sources[..at].flat_map(each => list_of(each).numbers()),
-      list_of(source).span,
-      list_of(source).numbers(),
-    )
     span = span.hull(list_of(source).span)
     size += list_of(source).size
   }
 
-  proof width_fits(span)
   words: Words = match span.width().bit_width() {
     0 => :all_equal
     1..=8 => :bits8(joined_words<u8, T>(sources, list_of, size))
@@ -100,8 +90,6 @@ pub fn Packed.join<T>(sources: [T], list_of: fn(T) -> read Packed) -> Packed {
     else => :bits64(joined_words<u64, T>(sources, list_of, size))
   }
 
-  prove is_span_of(span, joined) and size == joined.size
-  prove words.pack(joined, span)
   proof unpacks(words, joined, span)
   Packed { span, size, words }
 }
@@ -148,8 +136,6 @@ pub fn Packed.select_remainders(self, positions: [u16], bits: Int) -> Packed {
   prove every number in @numbers() {
     masked(number, @span.low, Int(mask)) == (number - @span.low) % (1 << bits)
       and limits.has(masked(number, @span.low, Int(mask)))
-  } by {
-    mask_gives_remainder(number, @span.low, bits)
   }
 
   @select_masked(positions, @span.low, Int(mask), limits)
@@ -193,19 +179,10 @@ pub simd fn Packed.count_in(self, start: Size, end: Size, range: KeyRange) -> Si
   if range.covers(@span) { return end - start }
   wanted = @span.overlap(range) else return 0
   proof flags_are_hits(self, range, wanted)
-  spec flags = in_range(@numbers(), range)
-  prove flags[start..end].count(flag => flag)
-    == @numbers()[start..end].count(number => range.low <= number <= range.high)
-
   match @words {
     :all_equal | :consecutive => {
       var count = 0
-      for position in start..end {
-        invariant count == flags[start..position].count(flag => flag)
-
-        count += Int(wanted.has(@at(position)))
-      }
-
+      for position in start..end { count += Int(wanted.has(@at(position))) }
       count
     }
     :bits8(words) => count_hits(words, start, end, wanted)
@@ -229,16 +206,10 @@ pub simd fn Packed.collect_in(
   require start <= end <= @size, values.size == @size
   claim found == old found + flagged(values.numbers(), flags, start, end)
 
-  wanted = @span.overlap(range) else {
-    proof nothing_is_flagged(values.numbers(), flags, start, start, end)
-    return
-  }
-
+  wanted = @span.overlap(range) else return
   proof flags_are_hits(self, range, wanted)
   match @words {
     :all_equal | :consecutive => for position in start..end {
-      invariant found == old found + flagged(values.numbers(), flags, start, position)
-
       if wanted.has(@at(position)) { found.push(u32(values.at(position))) }
     }
     :bits8(words) => collect_hits(words, start, end, wanted, values, edit found)
@@ -286,8 +257,6 @@ fn Packed.select_masked(
     :bits64(chosen) => span_of(chosen, limits.low)
   }
 
-  prove is_span_of(span, selected)
-  prove words.pack(selected, span)
   proof unpacks(words, selected, span)
   Packed { span, size: positions.size, words }
 }
@@ -306,8 +275,6 @@ fn Packed.gather<W: Word>(self, positions: [u16], origin: Int, mask: Int) -> Lis
   prove every position in positions {
     narrow(low_bits<W>(@numbers()[position]), zero, kept)
       == low_bits<W>(masked(@numbers()[position], origin, mask))
-  } by {
-    masking_commutes<W>(@numbers()[position], origin, mask)
   }
 
   match @words {
@@ -326,8 +293,6 @@ fn joined_words<W: Word, T>(sources: [T], list_of: fn(T) -> read Packed, size: S
   var words = List<W>()
   words.reserve_exact(size)
   for at, source in sources {
-    invariant are_low_bits(words, sources[..at].flat_map(each => list_of(each).numbers()))
-
     if sources.get(at + 4) is some(later) { list_of(later).prefetch() }
     list_of(source).add_offsets(0, list_of(source).size, 0, edit words)
   }

@@ -106,8 +106,6 @@ fn Crack.runs_by_bucket(self, take dealt: List<Dealt>) -> List<List<Run>> {
   }
 
   for at, batch in take dealt {
-    invariant @has_sorted(buckets, @contents_before(at))
-
     spec (earlier, next) = (buckets, batch)
     batch.add_to(edit buckets)
     proof adding_a_batch(self, at, next, earlier, buckets)
@@ -126,7 +124,6 @@ fn Dealt.add_to(take self, edit buckets: List<List<Run>>) {
   Dealt { buckets: numbers, portions } = take self
   spec all = portions
   for at, portion in take portions {
-    invariant buckets.size == old buckets.size
     invariant every b, runs in buckets {
       runs == (old buckets)[b] + portions_of(b, numbers[..at], all[..at])
     }
@@ -140,11 +137,7 @@ fn Crack.parts_of(self, take buckets: List<List<Run>>) -> List<Section> {
   claim @has_made(result, @plan.buckets.size)
 
   var parts = List<Section>()
-  proof no_parts_yet(self)
   for b, runs in take buckets {
-    invariant @has_made(parts, b)
-
-    proof bucket_has_neighbors(@plan, b)
     if runs.is_empty() {
       proof passing_a_bucket(self, parts, b)
     } else {
@@ -177,8 +170,6 @@ fn Piece.plan(self, cut: Int, min_piece_size: Size) -> Plan {
   // A common key gets a piece to itself, or its records would be moved again by each later crack.
   var cuts: List<Int> = [cut]
   for key in @common_keys() {
-    invariant cuts.first() == cut
-
     cuts.push(key)
     if key < @span.high { cuts.push(key + 1) }
   }
@@ -200,13 +191,10 @@ fn Crack.crack_at_once(self) -> List<Section> {
   claim @has_made(result, @plan.buckets.size)
 
   whole = Run.join(@whole.runs)
-  prove whole.contents() == @whole.contents()
   arranged = @plan.arrange(whole.keys)
   var parts = List<Section>(), first: Size = 0
   proof no_parts_yet(self)
   while first < @plan.buckets.size {
-    invariant @has_made(parts, first)
-
     var end = first + 1
     proof bucket_is_arranged(whole, @plan, arranged, first)
     positions = arranged.positions_in(first, end)
@@ -264,7 +252,6 @@ fn Piece.batches(self) -> List<Batch> {
 
   var batches = List<Batch>(), start = 0, size = 0
   for at, each in @runs {
-    invariant 0 <= start <= at and are_batches_of(batches, self, start)
     invariant size == contents_of(@runs[start..at]).size <= @batch_size
 
     if size + each.size() > @batch_size {
@@ -272,7 +259,6 @@ fn Piece.batches(self) -> List<Batch> {
       (start, size) = (at, 0)
     }
 
-    prove @runs[start..at + 1] == @runs[start..at] + [each]
     size += each.size()
   }
 
@@ -294,8 +280,6 @@ fn deal_run(whole: Run, plan: Plan) -> Dealt {
   var buckets = List<u16>(), portions = List<Run>()
   portions.reserve_exact(plan.buckets.size)
   for number, bucket in plan.buckets {
-    invariant are_dealt(buckets, portions, whole.contents(), plan, number)
-
     proof bucket_is_arranged(whole, plan, arranged, number)
     positions = arranged.positions_in(number, number + 1)
     if not positions.is_empty() {

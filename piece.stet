@@ -8,7 +8,6 @@ import ./key_range { KeyRange, hull_is_span, is_span_of }
 import ./packed { Packed }
 import ./plan {
   Arrangement, Plan, bucket_has_neighbors, has_a_bucket, max_batch_size, positions_find_scan,
-  positions_of,
 }
 import ./record { Record, RecordNumber, is_scan_of, keys_of, numbers_of, records_of, scan }
 import ./run { Run, contents_of }
@@ -77,8 +76,6 @@ fn Piece.of_runs(take runs: List<Run>, batch_size: BatchSize) -> Piece {
     }
 
     proof hull_is_span(span, keys_of(contents_of(runs[..at])), each.keys.span, each.keys.numbers())
-    prove keys_of(contents_of(runs[..at + 1]))
-      == keys_of(contents_of(runs[..at])) + each.keys.numbers()
     span = span.hull(each.keys.span)
   }
 
@@ -90,11 +87,7 @@ pub fn Piece.count_in(self, range: KeyRange) -> Size {
   claim result == scan(@contents(), range.low, range.high).size
 
   var count = 0
-  for at, each in @runs {
-    invariant count == scan(contents_of(@runs[..at]), range.low, range.high).size
-
-    count += each.count_in(0, each.size(), range)
-  }
+  for each in @runs { count += each.count_in(0, each.size(), range) }
 
   count
 }

@@ -208,7 +208,6 @@ simd fn bucket_starts(homes: [u16], bucket_count: Size) -> List<u32> {
 
   var sizes = List.filled(bucket_count + 1, u32(0)), start: Size = 0
   while start + home_lanes <= homes.size {
-    invariant start <= homes.size and sizes.size == bucket_count + 1
     invariant every b, size in sizes { size == rank(homes, b, start) }
 
     row = homes[start..start + home_lanes]
@@ -217,7 +216,6 @@ simd fn bucket_starts(homes: [u16], bucket_count: Size) -> List<u32> {
       sizes[row[0]] += home_lanes
     } else {
       for lane in 0..home_lanes {
-        invariant sizes.size == bucket_count + 1
         invariant every b, size in sizes { size == rank(homes, b, start + lane) }
 
         sizes[row[lane]] += 1
@@ -227,12 +225,7 @@ simd fn bucket_starts(homes: [u16], bucket_count: Size) -> List<u32> {
     start += home_lanes
   }
 
-  for at in start..homes.size {
-    invariant sizes.size == bucket_count + 1
-    invariant every b, size in sizes { size == rank(homes, b, at) }
-
-    sizes[homes[at]] += 1
-  }
+  for at in start..homes.size { sizes[homes[at]] += 1 }
 
   var total: u32 = 0
   for bucket, edit size in sizes {
@@ -253,7 +246,6 @@ simd fn positions_by_bucket(homes: [u16], starts: [u32]) -> List<u16> {
 
   var positions = List.filled(homes.size, u16(0)), next = starts.list(), start: Size = 0
   while start + home_lanes <= homes.size {
-    invariant start <= homes.size and positions.size == homes.size and next.size == starts.size
     invariant are_placed(positions, homes, start) and are_next(next, homes, start)
 
     row = homes[start..start + home_lanes]
@@ -267,7 +259,6 @@ simd fn positions_by_bucket(homes: [u16], starts: [u32]) -> List<u16> {
       proof placing_a_row(unfilled, positions, homes, start, home_lanes)
     } else {
       for lane in 0..home_lanes {
-        invariant positions.size == homes.size and next.size == starts.size
         invariant are_placed(positions, homes, start + lane) and are_next(next, homes, start + lane)
 
         proof placing_one(positions, homes, start + lane)
@@ -279,10 +270,8 @@ simd fn positions_by_bucket(homes: [u16], starts: [u32]) -> List<u16> {
   }
 
   for at in start..homes.size {
-    invariant positions.size == homes.size and next.size == starts.size
     invariant are_placed(positions, homes, at) and are_next(next, homes, at)
 
-    proof placing_one(positions, homes, at)
     place(u16(at), edit next[homes[at]], edit positions)
   }
 
@@ -323,23 +312,13 @@ pub proof fn bucket_has_neighbors(plan: Plan, b: Int) {
   claim b < plan.buckets.size - 1 or bucket.high == plan.grid.span.high
 
   prove bucket_of(plan.grid, plan.cuts, bucket.low) == b
-  prove bucket_of(plan.grid, plan.cuts, bucket.high) == b
-  prove 0 <= bucket_of(plan.grid, plan.cuts, plan.grid.span.low) <= b
-  prove b <= bucket_of(plan.grid, plan.cuts, plan.grid.span.high) < plan.buckets.size
   if b > 0 {
     prove bucket_of(plan.grid, plan.cuts, plan.buckets[b - 1].high) == b - 1
-    prove plan.buckets[b - 1].high < bucket.low
     prove bucket_of(plan.grid, plan.cuts, bucket.low - 1) == b - 1
-    passing_a_cut(plan.cuts, bucket.low)
-    prove plan.grid.cell(bucket.low) <= plan.grid.cell(bucket.low - 1) + 1
   }
 }
 
-pub proof fn has_a_bucket(plan: Plan) {
-  claim plan.buckets.size > 0
-
-  prove 0 <= bucket_of(plan.grid, plan.cuts, plan.grid.span.low) < plan.buckets.size
-}
+pub proof fn has_a_bucket(plan: Plan) { claim plan.buckets.size > 0 }
 
 pub proof fn positions_find_scan(records: [Record], low: Int, high: Int) {
   claim positions_of(keys_of(records), low, high).map(at => records[at]) == scan(records, low, high)
@@ -347,8 +326,5 @@ pub proof fn positions_find_scan(records: [Record], low: Int, high: Int) {
   if records.size > 0 {
     spec earlier = records[..records.size - 1]
     positions_find_scan(earlier, low, high)
-    prove keys_of(records)[..records.size - 1] == keys_of(earlier)
-    prove positions_of(keys_of(earlier), low, high).map(at => records[at])
-      == positions_of(keys_of(earlier), low, high).map(at => earlier[at])
   }
 }

@@ -85,8 +85,6 @@ fn crack_or_scan(index: port Index, cut: Int, range: KeyRange, edit found: Findi
   }
 
   loop {
-    invariant found.records == old found.records and found.wants_numbers == old found.wants_numbers
-
     match ask_across(index, cut) {
       :nothing => return none
       :small(edge) => {
@@ -149,8 +147,6 @@ fn wait_for_latch(index: port Index, edit request: Request) -> Frozen<Piece>? fa
   }
 
   loop {
-    invariant request.cut == old request.cut
-
     match ask_for_latch(index, edit request) {
       :granted(edge) => return edge
       :needless => return none

@@ -1,4 +1,4 @@
-// What the claims are written in: lists of records, and plain scans of them. None of it is built.
+// Record numbers, and what the claims are written in: lists of records, and plain scans of them.
 
 // A record's position in the column that was indexed, counting from 0.
 pub type RecordNumber = u32
@@ -56,20 +56,12 @@ pub proof fn scan_stays_between(records: [Record], start: Int, end: Int, low: In
   require 0 <= start <= end <= records.size
   require every at, record in records { start <= at < end or not (low <= record.key <= high) }
   claim scan(records, low, high) == scan(records[start..end], low, high)
-
-  prove records == records[..start] + records[start..end] + records[end..]
-  prove scan(records[..start], low, high).size == 0 and scan(records[end..], low, high).size == 0
 }
 
 pub proof fn scans_add_up(records: [Record], low: Int, middle: Int, high: Int) {
   require low - 1 <= middle <= high
   claim scan(records, low, middle).size + scan(records, middle + 1, high).size
     == scan(records, low, high).size
-}
-
-pub proof fn scan_keeps_counts(records: [Record], low: Int, high: Int, record: Record) {
-  claim scan(records, low, high).count_of(record)
-    == if low <= record.key <= high { records.count_of(record) } else { 0 }
 }
 
 // Scans of two ranges make a scan of both, if no record lies between them.
@@ -86,17 +78,6 @@ pub proof fn scans_join(
   require every record in whole { not (one_high < record.key < other_low) }
   require is_scan_of(one, whole, low, one_high), is_scan_of(other, whole, other_low, high)
   claim is_scan_of(one + other, whole, low, high)
-
-  prove every record in one + other + scan(whole, low, high) {
-    (one + other).count_of(record) == scan(whole, low, high).count_of(record)
-  } by {
-    permutation_count_of(one, scan(whole, low, one_high), record)
-    permutation_count_of(other, scan(whole, other_low, high), record)
-    scan_keeps_counts(whole, low, one_high, record)
-    scan_keeps_counts(whole, other_low, high, record)
-    scan_keeps_counts(whole, low, high, record)
-    count_of_positive(whole, record)
-  }
 }
 
 pub spec fn count_below(records: [Record], cut: Int) -> Int {
@@ -121,7 +102,4 @@ pub proof fn scan_of_a_scan(
   require is_scan_of(part, whole, low, high)
   claim is_scan_of(scan(part, from, to), whole, max(low, from), min(high, to))
   claim scan(part, from, to).size == scan(whole, max(low, from), min(high, to)).size
-
-  permutation_filter(part, scan(whole, low, high), record => from <= record.key <= to)
-  permutation_size(scan(part, from, to), scan(whole, max(low, from), min(high, to)))
 }

@@ -48,7 +48,6 @@ pub inline fn Run.count_in(self, start: Size, end: Size, range: KeyRange) -> Siz
   require start <= end <= @size()
   claim result == scan(@contents()[start..end], range.low, range.high).size
 
-  proof scans_agree(self, start, end, range)
   @keys.count_in(start, end, range)
 }
 
@@ -72,7 +71,6 @@ pub fn Run.collect_in(
   claim found == old found + numbers_of(scan(@contents()[start..end], range.low, range.high))
 
   if range.covers(@keys.span) {
-    prove scan(@contents()[start..end], range.low, range.high) == @contents()[start..end]
     @collect(start, end, edit found)
   } else {
     proof scans_agree(self, start, end, range)

@@ -5,7 +5,7 @@
 
 part proofs/shelf
 
-import ./grid { Grid, offset_is_remainder, offsets_fit }
+import ./grid { Grid, offset_is_remainder }
 import ./key_range { KeyRange }
 import ./plan { Arrangement, Plan, bucket_has_neighbors, positions_find_scan, positions_of }
 import ./record {
@@ -68,8 +68,6 @@ pub fn Shelf.of(whole: Run, plan: Plan, arranged: Arrangement, first: Size, end:
     offset_is_remainder(plan.grid, record.key)
   }
 
-  prove is_measured_from_cells(stored.contents(), contents, plan.grid)
-  prove is_by_cells(contents, plan.grid, plan.grid.cell(span.low), starts)
   first_cell = plan.grid.cell_of(span.low)
   Shelf { span, grid: plan.grid, first_cell, starts, stored, contents: proof_only(contents) }
 }
@@ -91,8 +89,6 @@ pub fn Shelf.count_in(self, range: KeyRange) -> Size {
 
   wanted = @span.overlap(range) else return 0
   prove scan(@contents, range.low, range.high) == scan(@contents, wanted.low, wanted.high)
-  prove scan(@contents, @span.low, @span.high) == @contents
-  prove scan(@contents, @span.low, @span.low - 1).size == 0
   proof scans_add_up(@contents, @span.low, wanted.low - 1, wanted.high)
   end = if wanted.high < @span.high { @count_below(wanted.high + 1) } else { @size() }
   start = if wanted.low > @span.low { @count_below(wanted.low) } else { 0 }

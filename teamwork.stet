@@ -53,24 +53,12 @@ pub fn Teamwork.hand_in(edit self, take share: DealtShare) {
   if share.crack != @crack { return }
 
   DealtShare { first, batches, .. } = take share
-  for at, batch in take batches {
-    invariant @dealt.size == @crack.batch_count()
-    invariant every place, slot in @dealt {
-      if slot is some(handed_in) { @crack.deals(place, handed_in) }
-    }
-
-    @dealt[first + at] = batch
-  }
+  for at, batch in take batches { @dealt[first + at] = batch }
 }
 
 pub fn Teamwork.finish(take self) -> Split {
   Teamwork { crack, dealt, .. } = take self
   var all = List<Dealt>()
-  for at, batch in take dealt {
-    invariant all.size == at and every place, done in all { crack.deals(place, done) }
-
-    all.push(batch else panic("every batch has been handed in"))
-  }
-
+  for batch in take dealt { all.push(batch else panic("every batch has been handed in")) }
   crack.finish(all)
 }

@@ -57,26 +57,13 @@ inline fn extremes<T, N: Plain + Ordered>(items: [T], measure: fn(T) -> N) -> (N
     invariant are_among(lows, measures) and are_among(highs, measures)
     invariant every done in 0..min(next, items.size) { is_between(lows, highs, measures[done]) }
 
-    spec (first, earlier_lows, earlier_highs) = (row_start(next, items.size), lows, highs)
     row = items[row_start(next, items.size)..][..lanes]
     for lane in 0..lanes {
-      invariant every done in 0..lane {
-        lows[done] == min(earlier_lows[done], measures[first + done])
-          and highs[done] == max(earlier_highs[done], measures[first + done])
-      }
-
-      invariant every later in lane..lanes {
-        lows[later] == earlier_lows[later] and highs[later] == earlier_highs[later]
-      }
-
       lows[lane] = min(lows[lane], measure(row[lane]))
       highs[lane] = max(highs[lane], measure(row[lane]))
     }
-
-    proof row_widens(measures, first, earlier_lows, earlier_highs, lows, highs)
   }
 
-  prove every done in 0..items.size { is_between(lows, highs, measures[done]) }
   for lane in 0..lanes {
     invariant measures.has(least) and every done in 0..lane { least <= lows[done] }
 
@@ -89,7 +76,6 @@ inline fn extremes<T, N: Plain + Ordered>(items: [T], measure: fn(T) -> N) -> (N
     greatest = max(greatest, highs[lane])
   }
 
-  prove every done in 0..items.size { least <= measures[done] <= greatest }
   (least, greatest)
 }
 
@@ -112,19 +98,13 @@ inline fn add_converted<T, W: Word>(items: [T], convert: fn(T) -> W, edit out: L
   claim out == old out + converted
 
   if items.size < lanes {
-    for at, item in items {
-      invariant out == old out + converted[..at]
-
-      out.push(convert(item))
-    }
+    for item in items { out.push(convert(item)) }
 
     return
   }
 
   size_before = out.size
   for next in 0..items.size by lanes {
-    invariant out == old out + converted[..min(next, items.size)]
-
     start = row_start(next, items.size)
     row = items[start..][..lanes]
     items.prefetch(start + read_ahead)
@@ -169,9 +149,6 @@ simd fn gather<From: Word, To: Word>(
   gathered.reserve_exact(positions.size)
   for next in 0..positions.size by lanes {
     invariant gathered.size == min(next, positions.size)
-    invariant every at, word in gathered {
-      positions[at] < words.size and word == narrow(words[positions[at]], origin, mask)
-    }
 
     start = row_start(next, positions.size)
     wanted = positions[start..][..lanes]
@@ -182,12 +159,7 @@ simd fn gather<From: Word, To: Word>(
       for lane in 0..lanes { row[lane] = To.low_bits_of(words[wanted[lane]].to_int()) }
     }
 
-    prove every lane in 0..lanes {
-      wanted[lane] < words.size and row[lane] == To.low_bits_of(words[wanted[lane]].to_int())
-    }
-
     for lane in 0..lanes { row[lane] = row[lane].minus(origin).masked(mask) }
-    prove every lane in 0..lanes { row[lane] == narrow(words[wanted[lane]], origin, mask) }
     gathered.truncate(start)
     gathered.extend(row)
   }
@@ -232,18 +204,12 @@ inline fn count_hits<W: Word>(words: [W], start: Size, end: Size, range: KeyRang
 
   var count = 0
   if end < lanes {
-    for position in start..end {
-      invariant count == flags[start..position].count(flag => flag)
-
-      count += Int(is_hit(words[position], range))
-    }
+    for position in start..end { count += Int(is_hit(words[position], range)) }
 
     return count
   }
 
   for next in start..end by lanes {
-    invariant count == flags[start..min(next, end)].count(flag => flag)
-
     row = row_of_hits(words, next, end, range)
     proof mask_counts_flags(row, flags, next, min(lanes, end - next))
     count += row.count_ones()
@@ -282,20 +248,16 @@ inline fn collect_hits<W: Word>(
     spec size = min(lanes, end - next)
     spec var from = 0
     while left != 0 {
-      invariant 0 <= from <= size
       invariant every k in 0..64 { has_bit(left, k) == (from <= k < size and flags[next + k]) }
       invariant found == old found + flagged(values.numbers(), flags, start, next + from)
 
       lane = masks.first_set_bit(left)
-      prove from <= lane < size and flags[next + lane]
-      prove every at in next + from..next + lane { not has_bit(left, at - next) and not flags[at] }
       proof nothing_is_flagged(values.numbers(), flags, start, next + from, next + lane)
       found.push(u32(values.at(next + lane)))
       left = masks.clear_first_set_bit(left)
       spec from = lane + 1
     }
 
-    prove every at in next + from..next + size { not has_bit(left, at - next) and not flags[at] }
     proof nothing_is_flagged(values.numbers(), flags, start, next + from, next + size)
   }
 }
@@ -308,11 +270,7 @@ inline fn row_of_hits<W: Word>(words: [W], next: Size, end: Size, range: KeyRang
   first = row_start(next, end)
   row = words[first..][..lanes]
   mask = u64(masks.bitmask_x32(lane => is_hit(row[lane], range)))
-  prove every k in 0..64 {
-    has_bit(mask, k) == (k < lanes and hits(words, range)[first + k])
-  }
 
-  proof shift_moves_bits(mask, next - first)
   mask >> (next - first)
 }
 

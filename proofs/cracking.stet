@@ -60,24 +60,14 @@ proof fn scanning_an_end(
   }
 
   spec added = after[before.size..]
-  spec (low, high) = (max(span.low, rest.low), min(span.high, rest.high))
-  prove after == before + added
   if span.has(rest.low) {
     spec above = scan_in(records, rest.above(span.high))
-    prove is_scan_of(above, records, high + 1, rest.high)
-    scans_join(records, added, low, high, above, high + 1, rest.high)
     rest_is_found(records, range, before, rest, added + above)
-    prove before + (added + above) == after + above
   }
 
   if span.has(rest.high) {
     spec below = scan_in(records, rest.below(span.low))
-    prove is_scan_of(below, records, rest.low, low - 1)
-    scans_join(records, below, rest.low, low - 1, added, low, high)
-    prove is_permutation(added + below, below + added)
     prove is_scan_of(added + below, records, rest.low, rest.high)
-    rest_is_found(records, range, before, rest, added + below)
-    prove before + (added + below) == after + below
   }
 }
 
@@ -91,18 +81,6 @@ proof fn rest_is_found(
   require is_accounted_for(records, range, found, rest)
   require is_scan_of(others, records, rest.low, rest.high)
   claim is_scan_of(found + others, records, range.low, range.high)
-
-  prove is_permutation(found + others, found + scan(records, rest.low, rest.high))
-}
-
-proof fn count_is_complete(keys: [Int], range: KeyRange, found: [Record], rest: KeyRange?) {
-  spec records = records_of(keys)
-
-  require is_accounted_for(records, range, found, rest)
-
-  claim found.size + scan_in(records, rest).size == scan(records, range.low, range.high).size
-
-  permutation_size(found + scan_in(records, rest), scan(records, range.low, range.high))
 }
 
 proof fn sections_complete_it(
@@ -120,7 +98,6 @@ proof fn sections_complete_it(
   claim is_accounted_for(records, range, found + others, none)
 
   sections_are_a_scan(sections, records, rest.low, rest.high)
-  scan_of_a_scan(all_contents(sections), records, rest.low, rest.high, rest.low, rest.high)
   rest_is_found(records, range, found, rest, others)
 }
 

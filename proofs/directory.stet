@@ -48,9 +48,6 @@ proof fn one_piece_has_all(whole: Frozen<Piece>) {
   claim Section.piece(whole).is_part_of(whole.contents())
   claim count_below(whole.contents(), whole.span.low) == 0
   claim every record in whole.contents() { whole.span.low <= record.key <= whole.span.high }
-
-  prove every record in whole.contents() { whole.span.low <= record.key <= whole.span.high }
-  prove scan(whole.contents(), whole.span.low, whole.span.high) == whole.contents()
 }
 
 proof fn parts_are_true(split: Split, records: [Record]) {
@@ -76,19 +73,16 @@ proof fn parts_are_true(split: Split, records: [Record]) {
     )
   }
 
-  permutation_has_same_items(whole.contents(), scan(records, span.low, span.high))
   prove every record in scan(records, span.low, span.high) {
     scan(whole.contents(), span.low, span.high).has(record)
   }
 
-  prove make_up(parts, records, span.low, span.high)
   prove every at, part in parts {
     count_below(records, part.span().low)
       == count_below(records, span.low) + parts[..at].sum(each => each.size())
   } by {
     dropping_sections(parts, records, span.low, span.high, at)
     sections_are_a_scan(parts[..at], records, span.low, part.span().low - 1)
-    counts_subtract(records, span.low, part.span().low - 1)
   }
 }
 
@@ -121,19 +115,6 @@ proof fn keys_stay_covered(
   }
 }
 
-proof fn no_keys_from(directory: Directory, cut: Int) {
-  require every entry in directory.slots.entries() { entry.key < cut }
-  claim count_below(directory.records, cut) == directory.record_count
-
-  prove every record in directory.records { record.key < cut }
-}
-
-proof fn all_keys_are_ints(directory: Directory) {
-  claim count_below(directory.records, Int.max_value() + 1) == directory.record_count
-
-  no_keys_from(directory, Int.max_value() + 1)
-}
-
 proof fn no_keys_between(directory: Directory, cut: Int, low: Int) {
   require every entry in directory.slots.entries() {
     entry.key < cut or low <= entry.value.section.span().low
@@ -142,8 +123,6 @@ proof fn no_keys_between(directory: Directory, cut: Int, low: Int) {
   claim if cut <= low {
     count_below(directory.records, cut) == count_below(directory.records, low)
   }
-
-  prove every record in directory.records { record.key < cut or low <= record.key }
 }
 
 proof fn counts_inside(section: Section, records: [Record], cut: Int) {
@@ -175,10 +154,4 @@ proof fn entries_make_up(directory: Directory, range: KeyRange, chosen: [Entry])
   }
 
   claim make_up(sections, directory.records, range.low, range.high)
-
-  prove every record in scan(directory.records, range.low, range.high) {
-    any entry in chosen { entry.value.section.span().low <= record.key <= entry.key }
-  } by {
-    prove directory.records.has(record)
-  }
 }

@@ -13,29 +13,6 @@ spec fn is_between<N: Exact + Ordered>(lows: [N], highs: [N], number: N) -> Bool
   any lane in 0..min(lows.size, highs.size) { lows[lane] <= number <= highs[lane] }
 }
 
-proof fn row_widens<N: Plain + Ordered>(
-  numbers: [N],
-  first: Int,
-  lows: [N],
-  highs: [N],
-  new_lows: [N],
-  new_highs: [N],
-) {
-  require lows.size == lanes, highs.size == lanes, new_lows.size == lanes, new_highs.size == lanes
-  require 0 <= first <= numbers.size - lanes
-  require every lane in 0..lanes {
-    new_lows[lane] == min(lows[lane], numbers[first + lane])
-      and new_highs[lane] == max(highs[lane], numbers[first + lane])
-  }
-
-  require are_among(lows, numbers), are_among(highs, numbers)
-  require every at in 0..first { is_between(lows, highs, numbers[at]) }
-  claim are_among(new_lows, numbers), are_among(new_highs, numbers)
-  claim every at in 0..first + lanes { is_between(new_lows, new_highs, numbers[at]) } by {
-    prove if at >= first { new_lows[at - first] <= numbers[at] <= new_highs[at - first] }
-  }
-}
-
 spec fn unpacked(words: Words, least: Int, size: Int) -> [Int] {
   opaque
 
@@ -72,16 +49,6 @@ proof fn unpacks(words: Words, numbers: [Int], span: KeyRange) {
 
 spec fn masked(number: Int, origin: Int, mask: Int) -> Int { Int.wrap(number - origin) & mask }
 
-proof fn masking_commutes<W: Word>(number: Int, origin: Int, mask: Int) {
-  claim narrow(low_bits<W>(number), W.low_bits_of(origin), W.low_bits_of(mask))
-    == low_bits<W>(masked(number, origin, mask))
-}
-
-proof fn mask_gives_remainder(number: Int, origin: Int, bits: Int) {
-  require 0 <= bits < 64, origin <= number
-  claim masked(number, origin, (1 << bits) - 1) == (number - origin) % (1 << bits)
-}
-
 // Whether `words` keep all the bits that a `W` does.
 spec fn is_as_wide<W: Word>(words: Words) -> Bool {
   match words {
@@ -90,13 +57,6 @@ spec fn is_as_wide<W: Word>(words: Words) -> Bool {
     :bits16(_) => W.low_bits_of(1 << 16) == W.low_bits_of(0)
     :bits32(_) => W.low_bits_of(1 << 32) == W.low_bits_of(0)
   }
-}
-
-proof fn width_fits(span: KeyRange) {
-  spec (width, bits) = (span.high - span.low, span.width().bit_width())
-
-  claim (bits == 0) == (width == 0), (bits <= 8) == (width < 1 << 8)
-  claim (bits <= 16) == (width < 1 << 16), (bits <= 32) == (width < 1 << 32)
 }
 
 // Whether bit `k` of `mask` is the flag at `first + k`, for up to `size` flags.
@@ -114,9 +74,7 @@ spec fn ones_below(mask: u64, end: Int) -> Int {
   if end <= 0 { 0 } else { ones_below(mask, end - 1) + Int(has_bit(mask, end - 1)) }
 }
 
-proof fn ones_are_bits(mask: u64) {
-  claim mask.count_ones() == ones_below(mask, 64) by { unfold ones_below(mask, 64) 65 }
-}
+proof fn ones_are_bits(mask: u64) { claim mask.count_ones() == ones_below(mask, 64) }
 
 proof fn mask_counts_flags(mask: u64, flags: [Bool], first: Int, size: Int) {
   require 0 <= size <= 64, 0 <= first <= flags.size - size, is_mask_of(mask, flags, first, size)
@@ -143,9 +101,4 @@ proof fn flags_are_hits(list: Packed, range: KeyRange, wanted: KeyRange) {
     :bits32(words) => hits(words, wanted)
     :bits64(words) => hits(words, wanted)
   }
-}
-
-proof fn shift_moves_bits(mask: u64, shift: Int) {
-  require 0 <= shift < 64
-  claim every k in 0..64 { has_bit(mask >> shift, k) == has_bit(mask, k + shift) }
 }

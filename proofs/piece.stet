@@ -93,7 +93,6 @@ proof fn bucket_is_arranged(whole: Run, plan: Plan, arranged: Arrangement, b: In
   claim positions.map(position => whole.contents()[position])
     == scan(whole.contents(), bucket.low, bucket.high)
 
-  prove positions == positions_of(whole.keys.numbers(), bucket.low, bucket.high)
   positions_find_scan(whole.contents(), bucket.low, bucket.high)
 }
 
@@ -109,11 +108,6 @@ proof fn dealing_a_portion(
   require are_dealt(numbers, portions, records, plan, b)
   require portion.contents() == scan(records, plan.buckets[b].low, plan.buckets[b].high)
   claim are_dealt(numbers + [u16(b)], portions + [portion], records, plan, b + 1)
-
-  prove every other in 0..plan.buckets.size {
-    portions_of(other, numbers + [u16(b)], portions + [portion])
-      == portions_of(other, numbers, portions) + if other == b { [portion] } else { [] }
-  }
 }
 
 proof fn no_run_outgrows_all(runs: [Run]) {
@@ -139,14 +133,7 @@ proof fn adding_a_batch(
 
   spec batch = crack.batches[at]
   spec records = crack.whole.contents_in(batch)
-  prove batch.start == start_of_batch(crack.batches, at)
-  prove crack.whole.runs[..batch.end]
-    == crack.whole.runs[..batch.start] + crack.whole.runs[batch.start..batch.end]
-  prove crack.contents_before(at + 1) == crack.contents_before(at) + records
   prove are_dealt(dealt.buckets, dealt.portions, records, crack.plan, crack.plan.buckets.size)
-  prove every b, bucket in crack.plan.buckets {
-    contents_of(buckets[b]) == scan(crack.contents_before(at + 1), bucket.low, bucket.high)
-  }
 
   prove every b in 0..buckets.size {
     every each in buckets[b] { each.size() <= crack.whole.batch_size }
@@ -221,8 +208,6 @@ proof fn adding_a_piece(crack: Crack, parts: [Section], b: Int, part: Section) {
 
   claim crack.has_made(parts + [part], b + 1)
 
-  prove is_span_of(part.span(), keys_of(part.contents()))
-  prove every key in keys_of(part.contents()) { bucket.low <= key <= bucket.high }
   adding_a_part(crack, parts, b, b + 1, part)
 }
 
@@ -235,9 +220,6 @@ proof fn parts_replace_piece(parts: List<Section>, whole: Piece) {
 
   sections_are_a_scan(parts, whole.contents(), low, high)
   prove every record in whole.contents() { low <= record.key <= high }
-  prove scan(whole.contents(), low, high) == whole.contents()
   prove any record in whole.contents() { record.key == low }
   prove any record in whole.contents() { record.key == high }
-  prove any part in parts { part.span().low == low }
-  prove any part in parts { part.span().high == high }
 }

@@ -75,15 +75,6 @@ proof fn cutting_keeps_buckets(
   require every b in c + 2..buckets.size { buckets[b] == uncut[b - 1] }
 
   claim are_buckets_of(buckets, grid, [cut] + cuts)
-
-  prove bucket_of(grid, cuts, cut) == c
-  prove every key in grid.span.low..=grid.span.high {
-    bucket_of(grid, [cut] + cuts, key) == bucket_of(grid, cuts, key) + Int(cut <= key)
-  }
-
-  prove every key in grid.span.low..=grid.span.high {
-    if key < cut { bucket_of(grid, cuts, key) <= c } else { bucket_of(grid, cuts, key) >= c }
-  }
 }
 
 proof fn no_bucket_straddles(buckets: [KeyRange], grid: Grid, cuts: [Int], cut: Int) {
@@ -91,9 +82,6 @@ proof fn no_bucket_straddles(buckets: [KeyRange], grid: Grid, cuts: [Int], cut: 
   claim every bucket in buckets { not bucket.straddles(cut) }
 
   passing_a_cut(cuts, cut)
-  if grid.span.straddles(cut) {
-    prove bucket_of(grid, cuts, cut - 1) < bucket_of(grid, cuts, cut)
-  }
 }
 
 // Finding a key's bucket in vectors.
@@ -136,7 +124,6 @@ proof fn offset_gives_home<W: Word>(plan: Plan, reach: KeyRange, key: Int) {
   spec cells = plan.grid.cell(key) - plan.grid.cell(reach.low)
   shift_counts_cells(plan.grid, plan.grid.cell(reach.low), key)
   prove bucket_of(plan.grid, plan.cuts, key) < max_buckets and cells >= 0
-  prove cells_in(offset, plan.grid.shift).to_int() == cells
   cuts_by_offset<W>(plan.cuts, reach, key)
   steps_add_up(offset, plan.grid.shift, cuts)
 }
@@ -205,16 +192,6 @@ spec fn are_placed(positions: [u16], homes: [u16], done: Int) -> Bool {
   }
 }
 
-proof fn ranks_grow(homes: [u16], bucket: Int, one: Int, other: Int) {
-  require 0 <= one <= other <= homes.size
-  claim rank(homes, bucket, one) <= rank(homes, bucket, other)
-}
-
-proof fn starts_grow(homes: [u16], one: Int, other: Int) {
-  require one <= other
-  claim start_of(homes, one) <= start_of(homes, other)
-}
-
 proof fn ranks_in_a_row(homes: [u16], start: Int, end: Int) {
   require 0 <= start < end <= homes.size, every at in start..end { homes[at] == homes[start] }
   claim every b: Int {
@@ -229,12 +206,6 @@ proof fn ranks_in_a_row(homes: [u16], start: Int, end: Int) {
 proof fn slots_differ(homes: [u16], one: Int, other: Int) {
   require 0 <= one < other < homes.size
   claim slot(homes, one) != slot(homes, other)
-
-  ranks_grow(homes, homes[one], one + 1, other)
-  ranks_grow(homes, homes[one], one + 1, homes.size)
-  ranks_grow(homes, homes[other], other + 1, homes.size)
-  if homes[one] < homes[other] { starts_grow(homes, homes[one] + 1, homes[other]) }
-  if homes[other] < homes[one] { starts_grow(homes, homes[other] + 1, homes[one]) }
 }
 
 proof fn placing_one(positions: [u16], homes: [u16], at: Int) {
@@ -284,10 +255,7 @@ proof fn bucket_is_placed(
     start_of(homes, b) + k < positions.size and positions[start_of(homes, b) + k] == at
   }
 
-  if end > 0 {
-    bucket_is_placed(keys, bucket, b, homes, positions, end - 1)
-    prove positions[slot(homes, end - 1)] == end - 1
-  }
+  if end > 0 { bucket_is_placed(keys, bucket, b, homes, positions, end - 1) }
 }
 
 proof fn starts_count_homes(homes: [u16], bucket: Int) {

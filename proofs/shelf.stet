@@ -53,25 +53,17 @@ proof fn buckets_are_cells(whole: Run, plan: Plan, arranged: Arrangement, first:
   spec bucket = plan.buckets[end - 1]
   bucket_has_neighbors(plan, end - 1)
   positions_find_scan(whole.contents(), bucket.low, bucket.high)
-  prove starts[end - 1] <= starts[end] <= arranged.positions.size
   spec last_positions = arranged.positions[starts[end - 1]..starts[end]]
   prove last_positions == positions_of(whole.keys.numbers(), bucket.low, bucket.high)
-  prove every position in last_positions { position < whole.size() }
   spec last = picked(whole, last_positions)
   prove last == scan(whole.contents(), bucket.low, bucket.high)
-  prove is_scan_of(last, whole.contents(), bucket.low, bucket.high)
-  prove every record in last {
-    bucket.low <= record.key <= high and plan.grid.cell(record.key) == plan.grid.cell(high)
-  }
 
   if end - 1 > first {
     buckets_are_cells(whole, plan, arranged, first, end - 1)
     spec earlier_positions = arranged.positions[starts[first]..starts[end - 1]]
     spec earlier = picked(whole, earlier_positions)
-    prove positions == earlier_positions + last_positions
     prove picked(whole, positions) == earlier + last
     scans_join(whole.contents(), earlier, low, bucket.low - 1, last, bucket.low, high)
-    prove every record in earlier { plan.grid.cell(record.key) < plan.grid.cell(high) }
   }
 }
 
@@ -102,7 +94,6 @@ proof fn counts_below(shelf: Shelf, cell: Cell, cut: Int) {
   spec (earlier, inside) = (shelf.contents[..cell.start], shelf.contents[cell.start..cell.end])
   spec stored = shelf.stored.contents()[cell.start..cell.end]
   scan_stays_between(shelf.contents, 0, cell.end, shelf.span.low, cut - 1)
-  prove shelf.contents[..cell.end] == earlier + inside
   prove scan(earlier, shelf.span.low, cut - 1) == earlier
   scans_match(inside, shelf.span.low, cut - 1, stored, 0, cell.offset - 1)
   prove scan(stored, 0, -1).size == 0
@@ -127,20 +118,12 @@ proof fn scans_several_cells(shelf: Shelf, range: KeyRange, first: Cell, last: C
         + numbers_of(shelf.stored.contents()[first.end..last.start])
         + shelf.numbers_in(last, 0, last.offset)
 
-  prove first.end <= last.start by {
-    if last.start < first.end { prove shelf.grid.cell(shelf.contents[last.start].key) < 0 }
-  }
-
   spec middle = shelf.contents[first.end..last.start]
   scan_stays_between(shelf.contents, first.start, last.end, range.low, range.high)
-  prove shelf.contents[first.start..last.end]
-    == shelf.contents[first.start..first.end] + middle + shelf.contents[last.start..last.end]
-  offsets_fit(shelf.grid, shelf.grid.cell(range.low))
   scans_cell(shelf, range, first, range.low, first.offset, Int.max_value())
   scans_cell(shelf, range, last, range.high, 0, last.offset)
   prove every record in middle { range.low <= record.key <= range.high }
   prove scan(middle, range.low, range.high) == middle
-  prove numbers_of(middle) == numbers_of(shelf.stored.contents()[first.end..last.start])
 }
 
 // Scanning the cell of `key` by offsets is the same as scanning it by whole keys.
