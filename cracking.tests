@@ -417,6 +417,16 @@ test "a small piece isn't split, even for a query that asked to write it" {
     == "only a piece's writer splits it"
 }
 
+test "a small piece isn't split, even under a write latch that was never granted" {
+  expect refusal_of(() => {
+    var index = new([1, 5, 9], Options { min_piece_size: 4 })
+    :piece(whole) = index.directory.section_across(5) else panic("there should be one piece")
+    ticket = Ticket.new()
+    _ = index.latches.get_or_insert_by(whole.span, Latch.new).try_acquire(ticket, :write)
+    index.split(ticket, Crack.new(whole, 5, 4).finish([]))
+  }) == "a small piece is never split"
+}
+
 test "a split is refused if it was made for another minimum size" {
   expect refusal_of(() => split_after([], :write, 4, whole => Crack.new(whole, 5, 10)))
     == "a crack keeps to the minimum size"
