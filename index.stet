@@ -137,6 +137,7 @@ internal fn Index.count_if_settled(self, range: KeyRange) -> Size? {
 // it was waiting for may have been split.
 internal fn Index.try_latch(edit self, edit request: Request) -> Admission uses tasks {
   claim request.cut == old request.cut and result.is_true_to(@directory.records, request.cut)
+  claim (result is :needless) == (@directory.section_across(request.cut) is not :piece(_))
   claim if result is :granted(latched) { @is_separated_around(latched.span) }
 
   // Nobody gets to write a piece that's below the minimum size.

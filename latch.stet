@@ -28,10 +28,9 @@ pub fn Latch.has_one_query(self) -> Bool { @line.size == 1 }
 
 // Whether `ticket` holds the latch to write, in which case nobody else holds it.
 pub fn Latch.is_written_by(self, ticket: Ticket) -> Bool {
+  claim result == (@place_of(ticket) is some(at) and @line[at].mode is :write and @is_held_by(at))
   claim if result {
-    @place_of(ticket) is some(at)
-      and @line[at].mode is :write
-      and every place in 0..@line.size { @is_held_by(place) == (place == at) }
+    every place in 0..@line.size { @is_held_by(place) == (@place_of(ticket) == place) }
   }
 
   @line.first() is some(turn) and turn.ticket == ticket and turn.mode is :write
