@@ -97,21 +97,46 @@ being cracked, both it and its parts are in memory, so bench/enrollments.stet pe
 beyond its column.
 
 ## What's proved
-- The directory's sections never overlap, and the one whose span a bound falls inside is always found.
-  A count between two cuts is the total size of the sections between them.
-- No query is granted the latch to write a piece whose recorded size is below the minimum.
-- Only readers share a latch, a reader waits only if a writer is ahead of it, and a query joins the
-  line at its end.
+The proofs are about the code that runs, including its vector loops. They cover calls that return,
+and don't rule out a panic or an endless wait.
 
-Each split checks, as it runs, that its parts have the span and the size of the piece they replace.
+**The index** keeps these true after any sequence of calls, from any threads:
+- It holds each of the column's records exactly once, with its own key, in the one section whose
+  span has that key.
+- Cracking a piece never loses or duplicates a record, whichever queries dealt its batches. It leaves
+  no piece lying across the cut, though a shelf may.
+- Scanning a section, and counting or listing a range in the directory, give just what a plain scan
+  would. Packing changes no number.
+- A shelf's pieces are all below the minimum size, and no query is granted the latch to write a piece
+  that's below it.
+- Keys that have been separated stay so.
+- `new` refuses a column if, and only if, it has more than 2^32 records.
 
-These are stated as claims, but only tested:
-- Cracking a piece never loses or duplicates a record, and puts each in the right part, with its key.
-- A section's span and size are true of the records that it holds.
-- Scanning a section, or counting a range in the directory, gives just what a plain scan would.
+**A query** that succeeds returns just what a plain scan of the column would, for both `count` and
+`records`, if each answer that it gets from the port is true of that column. The index is proved to
+give such answers. The proof stops between the two: that the port and the five short functions in
+answers.stet pass questions and answers on unchanged is only tested. A query asks for a latch only
+after it's told that its bound is inside a piece that can be split.
 
-The rest is only tested too: that a whole query puts those steps together to agree with a plain scan,
-and splits a piece only under the write latch; that waiters recheck; that crowded pieces are skipped;
-that separated pieces are read without waiting; that a slow helper does no harm; and that no query
-waits forever. The tests use generated queries, simulated races, and eight real threads on up to five
-million records.
+**A latch** is shared only by readers. A reader waits only if a writer is ahead of it, and a query
+joins the line at its end.
+
+### Checked at run time
+Only a bug could fail these checks, and it would panic. The proofs above rely on them.
+- Each split checks that its caller holds the piece's latch to write, that the piece isn't below the
+  minimum size, and that its parts were made from that very piece, for the same minimum size. Given
+  that check, it's proved that nothing changes a shelf or a piece below the minimum size.
+- Before it takes a range as whole sections, the directory checks that none lies across either end.
+  A query is proved to ask only about ends that the index has shown it to be separated.
+
+A batch that a helper hands in is compared with the crack that's under way too, and is dropped if it
+was dealt for another.
+
+### Only tested
+- That no query panics or waits forever, and that one fails only if it's canceled or out of time.
+- That waiters recheck, that crowded pieces are skipped, and that a slow helper holds nothing up.
+- That a query scans a piece that can be split only while it holds the latch, and then releases it.
+- Where a crack makes its other cuts, and the counts of pieces and skipped cracks in `stats`.
+
+The tests use generated queries, simulated races, and eight real threads on up to five million
+records. The refusal of too many records is tested with a smaller limit.
