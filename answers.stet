@@ -44,6 +44,22 @@ fn ask_for_sections(index: port Index, range: KeyRange) -> List<Section> {
   index.sections_ending_in(range)
 }
 
+// Whether the latest answer about a bound was that `cut` is inside a piece that can be split.
+spec fn was_just_seen_splittable_at(cut: Int) -> Bool {
+  last ask_across(_, asked) returned :splittable and asked == cut
+}
+
+// Whether the answers, if they're true of any column, have shown that no section lies across either
+// end of `range`.
+spec fn was_seen_separated_around(range: KeyRange) -> Bool {
+  every keys: List<Int> {
+    if answers_are_true_to(records_of(keys)) {
+      was_seen_separated_at(range.low)
+        and (range.high == Int.max_value() or was_seen_separated_at(range.high + 1))
+    }
+  }
+}
+
 // Whether an answer has shown a gap at `cut`, or a section that begins or ends there.
 spec fn was_seen_separated_at(cut: Int) -> Bool {
   (any ask_across(_, asked) returned :nothing { asked == cut })

@@ -59,6 +59,12 @@ pub fn count(column: port Index, low: Int, high: Int) -> Size fails CancelReason
     }
   }
 
+  // It never waits at a bound that's between pieces, or in one that's too small to split.
+  claim before ask_for_latch(_, request) { was_just_seen_splittable_at(request.cut) }
+
+  // It takes a range as whole sections only if they're all wholly inside it.
+  claim before ask_for_count(_, asked) { was_seen_separated_around(asked) }
+
   if low > high { return 0 }
   range = KeyRange { low, high }
   if ask_for_settled_count(column, range) is some(settled) { return settled }
@@ -82,6 +88,12 @@ pub fn records(column: port Index, low: Int, high: Int) -> List<RecordNumber> fa
       is_permutation(result, plain_scan(keys, low, high))
     }
   }
+
+  // It never waits at a bound that's between pieces, or in one that's too small to split.
+  claim before ask_for_latch(_, request) { was_just_seen_splittable_at(request.cut) }
+
+  // It takes a range as whole sections only if they're all wholly inside it.
+  claim before ask_for_sections(_, asked) { was_seen_separated_around(asked) }
 
   if low > high { return [] }
   range = KeyRange { low, high }

@@ -17,12 +17,7 @@ fn crack_bounds(index: port Index, range: KeyRange, edit found: Findings) -> Key
     }
   }
 
-  claim every keys: List<Int> {
-    if succeeds and answers_are_true_to(records_of(keys)) and result is some(rest) {
-      was_seen_separated_at(rest.low)
-        and (rest.high == Int.max_value() or was_seen_separated_at(rest.high + 1))
-    }
-  }
+  claim if succeeds and result is some(rest) { was_seen_separated_around(rest) }
 
   var rest = range
   prove every keys: List<Int> { is_accounted_for(records_of(keys), range, [], range) } by {
@@ -77,11 +72,6 @@ fn crack_or_scan(index: port Index, cut: Int, range: KeyRange, edit found: Findi
       scanned.straddles(cut)
         and adds_scan(old found.records, found.records, records_of(keys), range, scanned)
     }
-  }
-
-  // A query never waits at a bound that's between pieces, or in one that's too small to split.
-  claim before wait_for_latch(_, _) {
-    last ask_across(_, asked) returned :splittable and asked == cut
   }
 
   loop {
