@@ -140,6 +140,16 @@ internal fn Index.try_latch(edit self, edit request: Request) -> Admission uses 
   claim (result is :needless) == (@directory.section_across(request.cut) is not :piece(_))
   claim if result is :granted(latched) { @is_separated_around(latched.span) }
 
+  // A query is given a piece just when it holds that piece's latch. It joins the line in the mode
+  // that its request is left with.
+  claim if @directory.section_across(request.cut) is :piece(piece) {
+    @latches.get(piece.span) is some(latch)
+      and (result is :granted(_)) == latch.is_held_with(request.ticket)
+      and (latch.mode_of(request.ticket) == request.mode
+        or ((old @latches).get(piece.span) is some(earlier)
+          and earlier.mode_of(request.ticket) is not none))
+  }
+
   // Nobody gets to write a piece that's below the minimum size.
   claim if result is :granted(latched) and request.mode is :write {
     latched.size >= @options.min_piece_size

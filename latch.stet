@@ -19,6 +19,42 @@ pub type Latch {
   line: List<Turn>,
   pub readonly changed: Notify,  // Woken when a waiter should ask again.
 }
+  // No ticket is in the line twice.
+  claim every later in 0..@line.size {
+    every earlier in 0..later { @line[earlier].ticket != @line[later].ticket }
+  }
+
+  // Queries that stay in the line keep their order and their modes. So nobody gets ahead of a
+  // holder, which has the latch until it leaves.
+  claim every method {
+    every one: Ticket {
+      if (old self).mode_of(one) is some(before) and @mode_of(one) is some(now) { now == before }
+    }
+  }
+  claim every method {
+    every one: Ticket {
+      every other: Ticket {
+        if (old self).is_ahead(one, other) { not @is_ahead(other, one) }
+      }
+    }
+  }
+  claim every method {
+    every one: Ticket {
+      if (old self).is_held_with(one) and @mode_of(one) is not none { @is_held_with(one) }
+    }
+  }
+
+pub spec fn Latch.mode_of(self, ticket: Ticket) -> Mode? {
+  if @place_of(ticket) is some(at) { @line[at].mode } else { none }
+}
+
+spec fn Latch.is_ahead(self, one: Ticket, other: Ticket) -> Bool {
+  @place_of(one) is some(first) and @place_of(other) is some(second) and first < second
+}
+
+pub spec fn Latch.is_held_with(self, ticket: Ticket) -> Bool {
+  @place_of(ticket) is some(at) and @is_held_by(at)
+}
 
 pub fn Latch.new() -> Latch { Latch { line: [], changed: Notify.new() } }
 
@@ -64,6 +100,9 @@ pub fn Latch.try_acquire(edit self, ticket: Ticket, mode: Mode) -> Bool {
 
 // Gives up the latch, or a place in its line. It does nothing for a ticket that has neither.
 pub fn Latch.release(edit self, ticket: Ticket) {
+  // Only that ticket leaves, and the rest stay in order.
+  claim identical(@line, (old @line).filter(turn => turn.ticket != ticket))
+
   place = @place_of(ticket) else return
   @line.remove(place).end_wake.cancel()
   if not @is_idle() { @changed.wake_all() }
