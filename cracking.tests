@@ -252,6 +252,28 @@ test "a query that's stopped while it has a latch loses nothing, and frees its w
   expect records(Column, 0, 99).sorted() == List.filled_by(100, at => u32(at))
 }
 
+test "a stop frees the next in line, even if it wakes a query that's further back"
+    with Column = countdown() {
+  sim.allow_panics(1)
+  _ = tasks.all(
+    () => {
+      _ = tasks.sleep(1s)
+      var next = Request { cut: 70, ticket: Ticket.new(), mode: :write }
+      :wait_for(changed) = Column.try_latch(edit next) else panic("the latch should be held")
+      _ = tasks.all(
+        () => { expect time_count_below(20) == 2s },
+        () => {
+          // It begins to wait after the query behind it, as it would if it had been helping.
+          _ = tasks.sleep(1s)
+          expect changed.wait(10s) is :woke
+          Column.release(next)
+        },
+      )
+    },
+    () => stop_with_latch(:write, 3s),
+  )
+}
+
 test "a stopped query neither blocks nor crowds one that comes later"
     with Column = countdown(Options { min_piece_size: 4, crowd_size: 1 }) {
   sim.allow_panics(1)
