@@ -1,6 +1,10 @@
 # Notes
 
 ## Open questions
+- SPEC.md doesn't say what happens when a query's limit on CPU time or memory is too tight for a
+  crack. Here the query is stopped, and the next one starts the same crack again, so none may ever
+  be answered, even if a plain scan would fit. The next one could scan instead, but then a single
+  stop would leave a piece slow until some rule let it be cracked again.
 - SPEC.md doesn't say what a range's ends mean. Both are included, as in SQL's BETWEEN.
 - "Pieces below the minimum size are never split" is read as a rule about the piece that's split.
   Its parts may be smaller than the minimum, and usually are.

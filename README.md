@@ -38,6 +38,11 @@ options may be left out, or given as in `cracking.Options { min_piece_size: 64 }
 | `min_piece_size` | 512 | A piece with fewer records is scanned, and never split. |
 | `crowd_size` | 2 | A query that finds this many others cracking a piece, or waiting to, scans it instead. |
 
+A query that's stopped by a limit on CPU time or memory harms no records, but its crack is thrown
+away, and the next query starts it again. The first crack costs several plain scans, and a second
+copy of the index. So if your queries run under tight limits, first ask one without them, with a
+bound among the keys. Otherwise every one of them may be stopped.
+
 In the demo, four analysts query three million made-up enrollments:
 
     stet build demo/main.stet -o tmp/demo && tmp/demo
@@ -49,7 +54,7 @@ In the demo, four analysts query three million made-up enrollments:
 - A **crack** (partition.stet) cuts a piece at the query's bound, and in the same pass at even steps
   through its keys (plan.stet). So two cracks usually take ten million records down to pieces below
   the minimum size. A crack makes new pieces, so a query that's stopped partway, as by a server's CPU
-  limit, loses nothing.
+  limit, leaves the old piece whole.
 - Neighboring pieces below the minimum size share a **shelf** (shelf.stet), where a shift finds each.
 - The **directory** (directory.stet) has the pieces and shelves, or *sections*, in order, with their
   positions. Counting the records between two cuts is a subtraction.
@@ -118,8 +123,9 @@ give such answers. The proof stops between the two: that the port and the five s
 answers.stet pass questions and answers on unchanged is only tested. A query asks for a latch only
 after it's told that its bound is inside a piece that can be split.
 
-**A latch** is shared only by readers. A reader waits only if a writer is ahead of it, and a query
-joins the line at its end.
+**A latch** is shared only by readers, and a reader waits only if a writer is ahead of it. A query
+joins the line at its end, and the line keeps its order, so a holder has the latch until it leaves.
+A release removes nobody else. The index grants a piece just when the query holds its latch.
 
 ### Checked at run time
 Only a bug could fail these checks, and it would panic. The proofs above rely on them.
@@ -135,8 +141,12 @@ was dealt for another.
 ### Only tested
 - That no query panics or waits forever, and that one fails only if it's canceled or out of time.
 - That waiters recheck, that crowded pieces are skipped, and that a slow helper holds nothing up.
-- That a query scans a piece that can be split only while it holds the latch, and then releases it.
+- That a query releases its latch, that only a stopped query is put out of a line, and that a latch
+  is kept for as long as anyone is in its line.
 - Where a crack makes its other cuts, and the counts of pieces and skipped cracks in `stats`.
+
+Nothing checks that a query scans a piece before it releases the latch, and not after. A piece never
+changes, so the answer would be the same.
 
 The tests use generated queries, simulated races, and eight real threads on up to five million
 records. The refusal of too many records is tested with a smaller limit.

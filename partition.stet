@@ -73,7 +73,7 @@ pub fn Crack.deal(self, first: Size, end: Size) -> List<Dealt> {
 
 // Returns the piece's parts, given all of its batches as they were dealt.
 //
-// The parts are new, so a query that's stopped partway loses nothing, and one that has the old
+// The parts are new, so a query that's stopped partway loses no records, and one that has the old
 // piece can go on reading it.
 pub fn Crack.finish(self, take dealt: List<Dealt>) -> Split {
   proved require dealt.size == @batch_count(), every at, batch in dealt { @deals(at, batch) }
