@@ -282,6 +282,20 @@ test "a stopped query neither blocks nor crowds one that comes later"
   expect Column.stats().piece_count == 2
 }
 
+test "a query that's waiting to crack a piece scans it if the crack ahead is stopped"
+    with Column = new(List.filled_by(1000, at => at)) {
+  sim.allow_panics(1)
+  _ = tasks.all(
+    () => {
+      _ = tasks.sleep(1s)
+      expect count(Column, 100, 199) == 100
+    },
+    () => stop_with_latch(:write, 2s),
+  )
+
+  expect Column.stats() == Stats { record_count: 1000, piece_count: 1, skipped_cracks: 1 }
+}
+
 fn stop_with_latch(mode: Mode, delay: Duration) {
   tasks.isolated(() => {
     _ = hold_latch(50, mode)

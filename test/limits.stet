@@ -1,0 +1,110 @@
+// Queries on ten million records, under a real limit on memory that fits a scan but not a crack.
+
+import cracking
+import tasks
+
+const record_count = 10_000_000
+const unknown = 99_999_999_999
+
+locked port Column = cracking.Index
+
+data Unmet { expectation: Text, stats: cracking.Stats }
+
+fn verify(expectation: Str, is_met: Bool) {
+  if not is_met { fail Unmet { expectation, stats: Column.stats() } }
+}
+
+// Returns none if the query is stopped.
+fn limited<Answer: Copy + Owned>(
+  query: concurrent fn() -> Answer fails tasks.CancelReason,
+) -> Answer? {
+  tasks.isolated(
+    limits: tasks.Limits { memory: 16 << 20 },
+    () => some(query()),
+  ) catch tasks.StopReport { reason: :memory, .. } {
+    none
+  }
+}
+
+fn usual_count() -> Size { cracking.count(Column, 10_000, 14_999) }
+
+fn limited_count() -> Size? { limited(() => usual_count()) }
+
+fn stop_a_crack() {
+  verify("a limited crack is stopped", limited_count() is none)
+}
+
+fn is_whole_after(skipped_cracks: Int) -> Bool {
+  Column.stats() == cracking.Stats { record_count, piece_count: 1, skipped_cracks }
+}
+
+fn crack_off_the_upper_half() {
+  found = cracking.count(Column, 1_000_000, Int.max_value())
+  verify("the upper half is counted", found == 5_005_000)
+}
+
+fn each_rest_is_twice_as_long() {
+  for number in 1..=60 {
+    expected: Size? = if number is 1 | 18 | 51 { none } else { 25_000 }
+    verify("count {number} is stopped only if it cracks", limited_count() == expected)
+  }
+
+  verify("57 counts scanned", is_whole_after(57))
+}
+
+fn unlimited_queries_scan_too() {
+  stop_a_crack()
+  for _ in 0..16 { verify("a scan is right", usual_count() == 25_000) }
+  verify("16 counts scanned", is_whole_after(16))
+  verify("a crack is right", usual_count() == 25_000)
+  verify("the 17th cracked", Column.stats().piece_count > 1 and Column.stats().skipped_cracks == 16)
+}
+
+fn a_part_rests_too() {
+  crack_off_the_upper_half()
+  answers = List.filled_by(60, _ => limited_count()).filter_map(answer => answer)
+  verify("57 are answered", answers.size >= 57 and answers.all(answer => answer == 24_975))
+}
+
+fn other_pieces_crack_as_usual() {
+  crack_off_the_upper_half()
+  stop_a_crack()
+  before = Column.stats()
+  verify("a crack is right", cracking.count(Column, 1_500_000, 1_504_999) == 24_975)
+  after = Column.stats()
+  verify("it cracked", after.piece_count > before.piece_count and after.skipped_cracks == 0)
+}
+
+fn a_list_scans_too() {
+  stop_a_crack()
+  found = limited(() => cracking.records(Column, 10_000, 10_000).sorted())
+  verify("a list is right", found == [790_000, 2_790_000, 4_790_000, 6_790_000, 8_790_000])
+  verify("the list scanned", is_whole_after(1))
+}
+
+fn a_stopped_scan_counts() {
+  stop_a_crack()
+  verify("a long list is stopped", limited(() => cracking.records(Column, 1, 1_999_998)) is none)
+  for number in 1..=16 {
+    verify("a count is right", usual_count() == 25_000)
+    verify("only the 16th cracks", (Column.stats().piece_count > 1) == (number == 16))
+  }
+}
+
+fn main() {
+  even = List.filled_by(record_count, record => record * 7919 % 2_000_000)
+  with Column = cracking.new(even) { each_rest_is_twice_as_long() }
+  with Column = cracking.new(even) { unlimited_queries_scan_too() }
+  with Column = cracking.new(even) { a_list_scans_too() }
+  with Column = cracking.new(even) { a_stopped_scan_counts() }
+
+  // The placeholder stretches the span, so the first crack leaves two large parts.
+  with_unknowns = List.filled_by(record_count, record => if record % 1000 == 999 {
+    unknown
+  } else {
+    even[record]
+  })
+
+  with Column = cracking.new(with_unknowns) { a_part_rests_too() }
+  with Column = cracking.new(with_unknowns) { other_pieces_crack_as_usual() }
+}
