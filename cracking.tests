@@ -278,8 +278,10 @@ test "a stopped query neither blocks nor crowds one that comes later"
     with Column = countdown(Options { min_piece_size: 4, crowd_size: 1 }) {
   sim.allow_panics(1)
   stop_with_latch(:write, 0s)
-  expect time_count_below(20) == 0s
-  expect Column.stats().piece_count == 2
+
+  // The first 16 are the piece's rest.
+  for _ in 0..17 { expect time_count_below(20) == 0s }
+  expect Column.stats() == Stats { record_count: 100, piece_count: 2, skipped_cracks: 16 }
 }
 
 test "a query that's waiting to crack a piece scans it if the crack ahead is stopped"

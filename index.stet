@@ -22,14 +22,15 @@ pub data Options {
 pub data Stats {
   record_count: Size,
   piece_count: Size,
-  skipped_cracks: Int,  // How often a query has found a piece too crowded to partition.
+  skipped_cracks: Int,  // How often a query has scanned a piece that was crowded or resting.
 }
 
 pub port type Index {
   options: Options,
   directory: Directory,
 
-  // The latches that are held or waited for, by their pieces' spans. An idle one isn't stored.
+  // The latches that are held or waited for, by their pieces' spans. An idle one is stored only if
+  // its piece has rested.
   latches: Map<KeyRange, Latch> = Map(),
 
   // The large cracks that are under way, by their pieces' spans.
@@ -157,7 +158,9 @@ internal fn Index.try_latch(edit self, edit request: Request) -> Admission uses 
 
   :piece(piece) = @directory.section_across(request.cut) else return :needless
   edit latch = @latches.get_or_insert_by(piece.span, Latch.new)
-  latch.clear_abandoned()
+
+  // Nobody will finish a stopped crack, so its batches are freed, and no waiter helps with them.
+  if latch.clear_abandoned() { @cracks.swap_remove(piece.span) }
   if not @options.may_split(piece.size) { request.mode = :read }
 
   // A query that has skipped stays a reader. Otherwise each split would let the crowd line up to
@@ -168,6 +171,12 @@ internal fn Index.try_latch(edit self, edit request: Request) -> Admission uses 
   }
 
   if latch.try_acquire(request.ticket, request.mode) {
+    // The piece is resting.
+    if request.mode is :write and not latch.is_written_by(request.ticket) {
+      request.mode = :read
+      @skipped_cracks += 1
+    }
+
     :granted(piece)
   } else if edit @cracks.get(piece.span) is some(work)
       and work.take_share(is_alone: false) is some(share) {
@@ -183,7 +192,7 @@ internal fn Index.release(edit self, request: Request) uses tasks {
   :piece(piece) = @directory.section_across(request.cut) else return
   edit latch = @latches.get(piece.span) else return
   latch.release(request.ticket)
-  if latch.is_idle() { @latches.swap_remove(piece.span) }
+  if latch.is_idle() and not latch.has_rested() { @latches.swap_remove(piece.span) }
 }
 
 // Invites a piece's waiters to help crack it. The caller holds its latch to write, as it does for
