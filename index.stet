@@ -59,6 +59,18 @@ pub port type Index {
     }
   }
 
+  // A piece's rest is remembered until it's split, and only a query that asks for a latch changes
+  // one.
+  claim every method except [split, try_latch] {
+    every span, earlier in old @latches {
+      if earlier.has_rested() {
+        @latches.get(span) is some(latch)
+          and latch.rest_length == earlier.rest_length
+          and latch.scans_left == earlier.scans_left
+      }
+    }
+  }
+
   // Keys that have been separated stay so.
   claim every method {
     every cut: Int {
@@ -154,6 +166,13 @@ internal fn Index.try_latch(edit self, edit request: Request) -> Admission uses 
   // Nobody gets to write a piece that's below the minimum size.
   claim if result is :granted(latched) and request.mode is :write {
     latched.size >= @options.min_piece_size
+  }
+
+  // Nor one that's resting.
+  claim if result is :granted(latched) and request.mode is :write {
+    @latches.get(latched.span) is some(latch)
+      and latch.scans_left == 0
+      and latch.is_cracked_with(request.ticket)
   }
 
   :piece(piece) = @directory.section_across(request.cut) else return :needless

@@ -71,6 +71,10 @@ pub type Latch {
     }
   }
 
+  // Only a stopped crack begins a rest, and only a query that's given the latch shortens one.
+  claim every method except [clear_abandoned] { @rest_length == old @rest_length }
+  claim every method except [clear_abandoned, try_acquire] { @scans_left == old @scans_left }
+
 pub spec fn Latch.mode_of(self, ticket: Ticket) -> Mode? {
   if @place_of(ticket) is some(at) { @mode_at(at) } else { none }
 }
@@ -81,6 +85,11 @@ spec fn Latch.is_ahead(self, one: Ticket, other: Ticket) -> Bool {
 
 pub spec fn Latch.is_held_with(self, ticket: Ticket) -> Bool {
   @place_of(ticket) is some(at) and @is_held_by(at)
+}
+
+// Whether `ticket` has been given the latch to write, and hasn't left.
+pub spec fn Latch.is_cracked_with(self, ticket: Ticket) -> Bool {
+  @place_of(ticket) is some(at) and @line[at].is_cracking
 }
 
 pub fn Latch.new() -> Latch { Latch { line: [], changed: Notify.new() } }
@@ -121,6 +130,15 @@ pub fn Latch.try_acquire(edit self, ticket: Ticket, mode: Mode) -> Bool {
     @mode_of(ticket) == if old @scans_left > 0 and result { :read } else { mode }
   }
 
+  // A query that would have cracked a resting piece counts toward the rest once, when it's given
+  // the latch. Once the rest is over, it cracks.
+  spec asked = if (old self).place_of(ticket) is some(at) { (old @line)[at].mode } else { mode }
+  claim if result and asked is :write and old @scans_left > 0 {
+    @scans_left == old @scans_left - 1 and @place_of(ticket) is some(at) and @line[at].mode is :read
+  } else {
+    @scans_left == old @scans_left and @is_cracked_with(ticket) == (result and asked is :write)
+  }
+
   place = @place_of(ticket) else {
     end_wake = @changed.wake_one_at_end()
     @line.push(Turn { ticket, mode, unit: tasks.current_unit(), end_wake })
@@ -153,6 +171,15 @@ pub fn Latch.release(edit self, ticket: Ticket) {
 // Removes the turns of queries that were stopped. Returns whether one of them was cracking, in
 // which case a rest begins.
 pub fn Latch.clear_abandoned(edit self) -> Bool {
+  claim result
+    == ((old @line).any(turn => turn.is_cracking) and not @line.any(turn => turn.is_cracking))
+  claim if result {
+    @rest_length == (if old @rest_length == 0 { 16 } else { 2 * old @rest_length })
+      and @scans_left == @rest_length
+  } else {
+    @rest_length == old @rest_length and @scans_left == old @scans_left
+  }
+
   (size_before, was_being_cracked) = (@line.size, @is_being_cracked())
   spec before = @line
   @line.retain(turn => not turn.unit.has_ended())
@@ -205,6 +232,14 @@ pub proof fn only_readers_share(latch: Latch, one: Int, other: Int) {
   require 0 <= one < other < latch.line.size
   claim if latch.is_held_by(one) and latch.is_held_by(other) {
     latch.mode_at(one) is :read and latch.mode_at(other) is :read
+  }
+}
+
+// The queries that a rest is for all hold the latch together.
+pub proof fn nobody_waits_to_scan(latch: Latch, place: Int) {
+  require 0 <= place < latch.line.size
+  claim if latch.line[..place + 1].count(turn => turn.mode is :write) <= latch.scans_left {
+    latch.is_held_by(place) and latch.mode_at(place) is :read
   }
 }
 
