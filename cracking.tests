@@ -411,6 +411,93 @@ test "a batch of an abandoned crack isn't used by the next one"
   expect writer.finish_crack(crack) == 10
 }
 
+// The tests below stop a crack while other queries are in its piece's line.
+
+// Plays a query that asks to crack the piece, and is slow to ask again.
+fn join_line() -> Request {
+  var request = Request { cut: 70, ticket: Ticket.new(), mode: :write }
+  admission = Column.try_latch(edit request)
+  expect admission is :wait_for(_) | :help_with(_)
+  request
+}
+
+// Stops a crack once `meanwhile` has run, which belongs to the test's own unit of work.
+fn stop_crack_after<Result: Owned>(meanwhile: fn() -> Result) -> Result {
+  sim.allow_panics(1)
+  (result, _) = tasks.all(
+    () => {
+      _ = tasks.sleep(1s)
+      meanwhile()
+    },
+    () => stop_with_latch(:write, 2s),
+  )
+
+  result
+}
+
+// Returns how many counts scan the only piece before one cracks it.
+fn scans_before_crack() -> Int {
+  for scans in 0..100 {
+    expect time_count_below(20) == 0s
+    if Column.stats().piece_count > 1 { return scans }
+  }
+
+  panic("no piece rests forever")
+}
+
+test "of many waiters on several cores, just 16 scan, and the next one cracks"
+    with Column = countdown(Options { min_piece_size: 4, crowd_size: 99 }) {
+  simulate(only: [], () => stop_crack_after(() => cores.each(4, _ => {
+    tasks.each_index(5, _ => { expect count(Column, 0, 19) == 20 })
+  })))
+
+  expect Column.stats() == Stats { record_count: 100, piece_count: 2, skipped_cracks: 16 }
+}
+
+test "a whole rest's queries hold the latch together, whichever of them asks first"
+    with Column = countdown(Options { min_piece_size: 4, crowd_size: 99 }) {
+  var waiters = stop_crack_after(() => List.filled_by(17, _ => join_line()))
+  for at in reverse 0..17 {
+    admission = Column.try_latch(edit waiters[at])
+    expect (admission is :granted(_)) == (at < 16) and (waiters[at].mode is :read) == (at < 16)
+  }
+
+  for waiter in waiters[..16] { Column.release(waiter) }
+  admission = Column.try_latch(edit waiters[16])
+  expect admission is :granted(_) and waiters[16].mode is :write
+}
+
+test "a slow waiter neither blocks nor crowds other scans, and doesn't count if it leaves"
+    with Column = countdown() {
+  waiter = stop_crack_after(() => join_line())
+  for _ in 0..15 { expect time_count_below(20) == 0s }
+  Column.release(waiter)
+  expect scans_before_crack() == 1 and Column.stats().skipped_cracks == 16
+}
+
+test "a query that had skipped a crowded piece doesn't count toward its rest"
+    with Column = countdown(Options { min_piece_size: 4, crowd_size: 1 }) {
+  expect stop_crack_after(() => time_count_below(20)) == 1s
+  expect scans_before_crack() == 16 and Column.stats().skipped_cracks == 17
+}
+
+test "a helper that's stopped begins no rest, even once it's first in line"
+    with Column = countdown_in_batches() {
+  writer = hold_latch(50, :write)
+  _ = writer.begin_crack(50)
+  stop_after_asking(70)
+  Column.release(writer.request)
+  expect scans_before_crack() == 0
+}
+
+test "nobody is asked to help with a crack that was stopped" with Column = countdown_in_batches() {
+  stop_holder(50, :begun)
+  for _ in 0..16 { _ = hold_latch(50, :write) }
+  var next = Request { cut: 70, ticket: Ticket.new(), mode: :write }
+  admission = Column.try_latch(edit next)
+  expect admission is :wait_for(_)
+}
+
 // The tests below stop queries at every stage, and compare the index with a model of its rests.
 
 // With so few records, a crack cuts only at the query's bound.

@@ -1,5 +1,6 @@
 // Queries on ten million records, under a real limit on memory that fits a scan but not a crack.
 
+import cores
 import cracking
 import tasks
 
@@ -91,12 +92,22 @@ fn a_stopped_scan_counts() {
   }
 }
 
+// A query that skips a crowded piece doesn't count toward its rest, so fewer may be stopped.
+fn threads_share_each_rest() {
+  answers = cores
+    .map([15; 4], queries => List.filled_by(queries, _ => limited_count()))
+    .flat_map(some_answers => some_answers.filter_map(answer => answer))
+  verify("57 are answered", answers.size >= 57 and answers.all(answer => answer == 25_000))
+  verify("each of them scanned", is_whole_after(answers.size))
+}
+
 fn main() {
   even = List.filled_by(record_count, record => record * 7919 % 2_000_000)
   with Column = cracking.new(even) { each_rest_is_twice_as_long() }
   with Column = cracking.new(even) { unlimited_queries_scan_too() }
   with Column = cracking.new(even) { a_list_scans_too() }
   with Column = cracking.new(even) { a_stopped_scan_counts() }
+  with Column = cracking.new(even) { threads_share_each_rest() }
 
   // The placeholder stretches the span, so the first crack leaves two large parts.
   with_unknowns = List.filled_by(record_count, record => if record % 1000 == 999 {
