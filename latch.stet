@@ -233,6 +233,11 @@ pub proof fn only_readers_share(latch: Latch, one: Int, other: Int) {
   claim if latch.is_held_by(one) and latch.is_held_by(other) {
     latch.mode_at(one) is :read and latch.mode_at(other) is :read
   }
+
+  // Outside a rest, they both asked to read.
+  claim if latch.is_held_by(one) and latch.is_held_by(other) and latch.scans_left == 0 {
+    latch.line[one].mode is :read and latch.line[other].mode is :read
+  }
 }
 
 // The queries that a rest is for all hold the latch together.
