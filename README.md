@@ -38,14 +38,33 @@ options may be left out, or given as in `cracking.Options { min_piece_size: 64 }
 | `min_piece_size` | 512 | A piece with fewer records is scanned, and never split. |
 | `crowd_size` | 2 | A query that finds this many others cracking a piece, or waiting to, scans it instead. |
 
-A query that's stopped by a limit on CPU time or memory harms no records, but its crack is thrown
-away, and the next query starts it again. The first crack costs several plain scans, and a second
-copy of the index. So if your queries run under tight limits, first ask one without them, with a
-bound among the keys. Otherwise every one of them may be stopped.
-
 In the demo, four analysts query three million made-up enrollments:
 
     stet build demo/main.stet -o tmp/demo && tmp/demo
+
+### Under a limit on CPU time or memory
+The first crack costs several plain scans, and a second copy of the index, so a limit may fit a scan
+and not a crack. If a query is stopped after it's given a piece to crack, and before that crack is
+done, no records are harmed, and the piece **rests**:
+- The next 16 queries that would have cracked it scan it instead, whatever their own limits. That
+  includes any that were already waiting to. They don't wait for one another.
+- Then queries crack it as usual. If its crack is stopped again, it rests for 32 queries, then for
+  64, doubling each time.
+- A count or a list counts once toward the rest, even if both of its bounds are in the piece, or
+  it's stopped during its scan. Each such scan adds one to `skipped_cracks`.
+- Other pieces crack as usual, and once the piece is cracked, its parts start afresh.
+- A query that's canceled or stopped while it only waits, helps or scans doesn't begin a rest, or
+  make one longer.
+
+A tight limit can still stop these queries:
+- **One that cracks.** That's the first to have a bound in a piece that's too large for its limit,
+  and the first after each rest: the 1st, 18th, 51st, 116th and so on, for each such piece.
+- **One that helps.** A query that's waiting behind a large crack does some of its work, at its own
+  expense. So a limit on CPU time that stops a crack often stops the queries that were waiting too.
+- **One whose scan or answer doesn't fit,** such as a list of millions of records. The first query
+  after a stopped crack also frees that crack's memory, which can take as long as a scan.
+
+A stopped query can be asked again at once, and will scan any piece that's resting.
 
 ## How it works
 - A **piece** (piece.stet) has the records of one span of keys, in no order. `new` makes a single
@@ -60,7 +79,8 @@ In the demo, four analysts query three million made-up enrollments:
   positions. Counting the records between two cuts is a subtraction.
 - Each piece that can be split has its own reader-writer **latch** (latch.stet), which serves queries
   in order. A query (query.stet) takes it to write if it will crack the piece, and to read if it will
-  scan it. When a piece splits, its waiters look up their bounds again.
+  scan it. When a piece splits, its waiters look up their bounds again. The latch also keeps the
+  piece's rest, during which it serves writers as readers.
 - Queries that wait for a large crack do some of its work (teamwork.stet). `new`, and a large crack
   that nobody is waiting for, use any cores that are idle.
 - Only the pieces at a query's bounds are latched, one at a time. Those between are read as they
@@ -127,6 +147,12 @@ after it's told that its bound is inside a piece that can be split.
 joins the line at its end, and the line keeps its order, so a holder has the latch until it leaves.
 A release removes nobody else. The index grants a piece just when the query holds its latch.
 
+**A rest** begins just when a query that was given the latch to write is put out of its line. The
+latch's first is for 16 queries, and each later one for twice as many. Those that ask to write are
+served in order as readers, who all hold the latch together, and each is counted once, when it's
+given the latch. Nobody is given a resting piece to crack, and once the rest is over, a writer is
+served as a writer again. Noticing the stop is only tested.
+
 ### Checked at run time
 Only a bug could fail these checks, and it would panic. The proofs above rely on them.
 - Each split checks that its caller holds the piece's latch to write, that the piece isn't below the
@@ -143,10 +169,14 @@ was dealt for another.
 - That waiters recheck, that crowded pieces are skipped, and that a slow helper holds nothing up.
 - That a query releases its latch, that only a stopped query is put out of a line, and that a latch
   is kept for as long as anyone is in its line.
+- That the index notices a stopped crack and drops its batches, that a rest lasts from one query to
+  the next, that a query asks only once for a piece that has both its bounds, and that a rest
+  affects neither other pieces nor the piece's parts.
 - Where a crack makes its other cuts, and the counts of pieces and skipped cracks in `stats`.
 
 Nothing checks that a query scans a piece before it releases the latch, and not after. A piece never
 changes, so the answer would be the same.
 
-The tests use generated queries, simulated races, and eight real threads on up to five million
-records. The refusal of too many records is tested with a smaller limit.
+The tests use generated queries and stops, simulated races, eight real threads on up to five million
+records, and a real memory limit on ten million. The refusal of too many records is tested with a
+smaller limit.

@@ -22,7 +22,7 @@ pub data Options {
 pub data Stats {
   record_count: Size,
   piece_count: Size,
-  skipped_cracks: Int,  // How often a query has scanned a piece that was crowded or resting.
+  skipped_cracks: Int,  // How often a query has found a piece crowded, or scanned it as it rested.
 }
 
 pub port type Index {
