@@ -1,11 +1,16 @@
 # Notes
 
 ## Open questions
-None.
+- **Does the memory of a dropped record have to be given back, if it came with the column?** The
+  ticket says that memory follows the records and not their history, and also that an update cracks
+  nothing and fits in 16 MB. It's read as: memory depends on the column and on how today's records
+  differ from it, however many changes led there. An added record's memory is freed when it's
+  dropped. One of the column's keeps its place in its piece, and takes a few more bytes once it's
+  moved or dropped. So an index that has lost most of its column is larger than a new one would be.
 
 ## Rules that must always hold
-1. A query returns exactly the records that a plain scan would, whatever other queries are doing,
-   and whether or not its pieces are resting.
+1. A query returns exactly the records that a plain scan would have at one moment during it, between
+   whole updates, whatever other queries are doing, and whether or not its pieces are resting.
 2. Partitioning never loses or duplicates a record.
 3. A piece below the minimum size is never split.
 4. A query that holds a piece's latch to write holds it alone. Its waiters may copy records into the
@@ -14,12 +19,22 @@ None.
 6. No query waits forever, even if another is canceled or stopped while it has a latch.
 7. A stopped crack never keeps later queries from being answered. Its piece rests, and they scan it.
 8. No piece rests forever. With enough queries that are allowed to finish, it's cracked.
+9. An accepted update takes effect at one moment during its call. It's never lost or applied twice,
+   whatever is cracked or stopped around it.
+10. An update that's refused, or fails because it's canceled, leaves no trace and uses up no numbers.
+    One that's stopped has happened whole or not at all. None of them holds anyone up afterward.
+11. A record's number never changes, and is never given to another record.
+12. A steady stream of updates can't keep a query from finishing, nor the reverse.
+13. An update cracks nothing, undoes no cracking, and doesn't begin, shorten or end a rest.
 
 ## Other rules
 - The minimum size is about the piece that's split. Its parts may be smaller, and usually are.
 - Only writers make a crowd, or a steady stream of readers could keep a piece from ever being split.
 - A range whose low bound is above its high bound is empty, and isn't an error.
-- A column can't be changed once it's indexed.
+- The pieces are those of the column as it was indexed. A piece's size and span count its records
+  that have since been moved or dropped, and none that were added or moved in. So an index that
+  began empty has no pieces, and one that has become empty keeps those that it had.
+- An empty update succeeds at once, even in a task that's canceled.
 - A bound that falls between two pieces, or outside all the keys, cracks nothing. No piece is empty.
 - A query that skips a crowded piece still waits for the writers ahead of it before it scans.
 - Nothing is partitioned until a query asks.
