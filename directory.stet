@@ -93,6 +93,12 @@ pub fn Directory.section_across(self, cut: Int) -> Section? {
   if slot.section.span().straddles(cut) { slot.section } else { none }
 }
 
+// Returns the section whose span has `key`, if there is one.
+pub fn Directory.section_with(self, key: Int) -> Section? {
+  slot = try @first_ending_from(key)
+  if slot.section.span().has(key) { slot.section } else { none }
+}
+
 // Replaces a piece with the parts that cracking it made.
 pub fn Directory.split(edit self, split: Split) {
   spec parts = split.parts

@@ -1,3 +1,4 @@
+import random
 import ./piece { Crack }
 import ./plain
 
@@ -39,4 +40,28 @@ test "a count scans pieces only below its limit" {
   expect directory.count_by_small_scans(KeyRange { low: 15, high: 70 }, 3) == 4
   expect directory.count_by_small_scans(KeyRange { low: 15, high: 69 }, 3) is none
   expect directory.count_by_small_scans(KeyRange { low: 15, high: 69 }, 4) == 3
+}
+
+fn Directory.has(self, record: Record) -> Bool {
+  @section_with(record.key) is some(section) and section.has(record)
+}
+
+test "a record is found by its number and key, and by no others, however it's cracked" (seed: u16) {
+  var rng = random.new(seed)
+  column = plain.uneven_column(1 + rng.below(300), edit rng)
+  min_piece_size = rng.below(100)
+  var directory = Directory.new(column, 1 << rng.below(10))
+  for _ in 0..4 {
+    for number, key in column {
+      expect directory.has(Record { number: u32(number), key })
+      other = plain.key_near(column, edit rng)
+      expect directory.has(Record { number: u32(number), key: other }) == (other == key)
+      expect not directory.has(Record { number: u32(column.size), key })
+    }
+
+    cut = plain.key_near(column, edit rng)
+    :piece(across) = directory.section_across(cut) else continue
+    crack = Crack.new(across, cut, min_piece_size)
+    directory.split(crack.finish(crack.deal(0, crack.batch_count())))
+  }
 }

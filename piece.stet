@@ -83,6 +83,12 @@ fn Piece.of_runs(take runs: List<Run>, batch_size: BatchSize) -> Piece {
   Piece { span, size: runs.sum(each => each.size()), runs, batch_size }
 }
 
+// A crack keeps records in order of their numbers, so this needs no scan.
+pub fn Piece.has(self, record: Record) -> Bool {
+  at = @runs.partition_point(each => each.number_at(each.size() - 1) < record.number)
+  @runs.get(at) is some(nearest) and nearest.has_in_order(record)
+}
+
 pub fn Piece.count_in(self, range: KeyRange) -> Size {
   claim result == scan(@contents(), range.low, range.high).size
 

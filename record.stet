@@ -3,7 +3,7 @@
 // A record's position in the column that was indexed, counting from 0.
 pub type RecordNumber = u32
 
-pub spec data Record { number: RecordNumber, key: Int }
+pub data Record { number: RecordNumber, key: Int }
 
 // Record `i` has the key `column[i]`.
 pub spec fn records_of(column: [Int]) -> [Record] {

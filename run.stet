@@ -31,6 +31,38 @@ pub fn Run.join(runs: [Run]) -> Run {
 
 pub fn Run.size(self) -> Size { @keys.size }
 
+pub fn Run.number_at(self, position: Size) -> RecordNumber {
+  require position < @size()
+
+  u32(@records.at(position))
+}
+
+// Returns where `record` is, from position `start` up to `end`, by looking at each in turn.
+pub fn Run.find(self, start: Size, end: Size, record: Record) -> Size? {
+  require start <= end <= @size()
+
+  for position in start..end {
+    if @number_at(position) == record.number and @keys.at(position) == record.key {
+      return position
+    }
+  }
+
+  none
+}
+
+// Whether it has `record`, given that its records are in order of their numbers.
+pub fn Run.has_in_order(self, record: Record) -> Bool {
+  var start: Size = 0, end = @size()
+  while start < end {
+    middle = start + (end - start) / 2
+    number = @number_at(middle)
+    if number == record.number { return @keys.at(middle) == record.key }
+    if number < record.number { start = middle + 1 } else { end = middle }
+  }
+
+  false
+}
+
 // Returns the records at `positions`, whose keys are all in `bucket`.
 pub fn Run.select(self, positions: [u16], bucket: KeyRange) -> Run {
   require positions.size > 0

@@ -77,6 +77,13 @@ pub fn Section.piece_count(self) -> Size {
   }
 }
 
+pub fn Section.has(self, record: Record) -> Bool {
+  match self {
+    :piece(piece) => piece.has(record)
+    :shelf(shelf) => shelf.has(record)
+  }
+}
+
 pub fn Section.count_in(self, range: KeyRange) -> Size {
   claim result == scan(@contents(), range.low, range.high).size
 

@@ -84,6 +84,13 @@ pub fn Shelf.piece_count(self) -> Size {
   count
 }
 
+// It scans only the piece that the record would be in.
+pub fn Shelf.has(self, record: Record) -> Bool {
+  if not @span.has(record.key) { return false }
+  cell = @cell_with(record.key)
+  @stored.find(cell.start, cell.end, Record { ..record, key: cell.offset }) is not none
+}
+
 pub fn Shelf.count_in(self, range: KeyRange) -> Size {
   claim result == scan(@contents, range.low, range.high).size
 
