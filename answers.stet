@@ -44,6 +44,10 @@ fn ask_for_sections(index: port Index, range: KeyRange) -> List<Section> {
   index.sections_ending_in(range)
 }
 
+fn ask_for_section_with(index: port Index, key: Int) -> Section? { index.section_with(key) }
+
+fn ask_for_delta(index: port Index) -> Delta { index.current_delta() }
+
 // Whether the latest answer about a bound was that `cut` is inside a piece that can be split.
 spec fn was_just_seen_splittable_at(cut: Int) -> Bool {
   last ask_across(_, asked) returned :splittable and asked == cut

@@ -1,19 +1,22 @@
 // An index on a column of numbers, which its own range queries build. Each query partitions the
-// pieces that contain its two bounds, so later ones touch less. Any number of cores can ask at
-// once.
+// pieces that contain its two bounds, so later ones touch less. Any number of cores can ask, and
+// update it, at once.
 //
 //     locked port Grades = cracking.Index
 //
 //     with Grades = cracking.new([71, 95, 58, 88]) {
 //       passed = cracking.count(Grades, 60, 100)    // 3
 //       honors = cracking.records(Grades, 85, 100)  // 1 and 3, in any order
+//       added = cracking.update(Grades, [:add(90), :move(2, 58, 85), :drop(1, 95)])  // [4]
 //     }
 
 pub module
 
 part answers, index, query, proofs/cracking
 
+import semaphore { Semaphore }
 import tasks { CancelReason, Notify }
+import ./delta { Delta }
 import ./directory { Directory }
 import ./findings { Findings }
 import ./key_range { KeyRange }
@@ -24,6 +27,9 @@ import ./section { Section, all_contents, make_up, sections_are_a_scan }
 import ./teamwork { DealtShare, Share, Teamwork }
 
 pub type RecordNumber = record.RecordNumber
+pub type Change = delta.Change
+pub type Refusal = delta.Refusal
+pub type RefusalReason = delta.RefusalReason
 
 // Record numbers have 32 bits, so an index holds at most 2^32 records.
 pub data TooManyRecords {}
@@ -47,7 +53,7 @@ pub fn new(column: [Int], options: Options = Options {}) -> Index fails TooManyR
 // Tests pass a small `limit`, since a column at the real one takes 32 GiB.
 fn new_up_to(limit: Size, column: [Int], options: Options) -> Index fails TooManyRecords {
   if column.size > limit { fail TooManyRecords {} }
-  Index { options, directory: Directory.new(column) }
+  Index { options, directory: Directory.new(column), delta: Delta.new(column.size) }
 }
 
 // Counts the records whose keys are from `low` to `high`, including both. There are none if `low`
@@ -77,7 +83,8 @@ pub fn count(column: port Index, low: Int, high: Int) -> Size fails CancelReason
     }
   }
 
-  found.size + if rest is some(between) { ask_for_count(column, between) } else { 0 }
+  in_column = found.size + if rest is some(between) { ask_for_count(column, between) } else { 0 }
+  in_column + ask_for_delta(column).growth_in(range)
 }
 
 // Returns the numbers of the records that `count` counts, in no particular order.
@@ -119,7 +126,38 @@ pub fn records(column: port Index, low: Int, high: Int) -> List<RecordNumber> fa
     numbers_are_complete(keys, range, found.records)
   }
 
-  found.into_numbers()
+  var numbers = found.into_numbers()
+  ask_for_delta(column).bring_up_to_date(range, edit numbers)
+  numbers
+}
+
+// Makes all of the changes, in order and at one moment, and returns the numbers of the records that
+// they add. If it fails it has changed nothing. That's when a change is refused, or when its task
+// is canceled or runs out of time before its turn comes.
+pub fn update(column: port Index, changes: [Change]) -> List<RecordNumber>
+    fails Refusal | CancelReason uses tasks {
+  if changes.is_empty() { return [] }
+
+  // No update alters the column, so it can be searched before this one's turn.
+  in_column = changes.map(change => change.target() is some(target) and column_has(column, target))
+  semaphore.with_permit_from(
+    request => column.handle_turn(request),
+    () => update_in_turn(column, changes, in_column),
+  )
+}
+
+fn column_has(index: port Index, record: Record) -> Bool {
+  ask_for_section_with(index, record.key) is some(section) and section.has(record)
+}
+
+// The new delta is made outside the port's lock. So queries go on meanwhile, and a stop before the
+// commit leaves nothing to undo.
+fn update_in_turn(index: port Index, changes: [Change], in_column: [Bool]) -> List<RecordNumber>
+    fails Refusal {
+  before = ask_for_delta(index)
+  (after, numbers) = before.after(changes, in_column)
+  index.commit(before, after)
+  numbers
 }
 
 // The positions of the keys from `low` to `high`. They all fit, in a column that `new` accepts.

@@ -47,7 +47,7 @@ test "queries agree with a plain scan" (
 
 // With small batches, a few records are cracked the way that millions are.
 fn new_in_batches(column: [Int], batch_size: piece.BatchSize, options: Options) -> Index {
-  Index { options, directory: Directory.new(column, batch_size) }
+  Index { options, directory: Directory.new(column, batch_size), delta: Delta.new(column.size) }
 }
 
 test "queries agree with a plain scan, however the keys are spread and batched" (seed: u16) {
@@ -696,4 +696,141 @@ test "a range isn't taken as whole sections while a piece lies across either end
   range = each(KeyRange { low: 1, high: 8 }, KeyRange { low: 2, high: 9 })
   expect refusal_of(() => { _ = index.count_ending_in(range) }) != "it was allowed"
   expect refusal_of(() => { _ = index.sections_ending_in(range) }) != "it was allowed"
+}
+
+// The tests below update an index.
+
+fn sorted_records(low: Int, high: Int) -> List<RecordNumber> { records(Column, low, high).sorted() }
+
+fn no_such_record_at(position: Size) -> Refusal { Refusal { position, reason: :no_such_record } }
+
+test "an update adds, moves and drops records" with Column = new([71, 95, 58, 88]) {
+  expect update(Column, [:add(90), :move(2, 58, 85), :drop(1, 95)]) == [4]
+  expect sorted_records(85, 100) == [2, 3, 4] and count(Column, 0, 70) == 0
+  expect Column.stats().record_count == 4
+  expect update(Column, []) == [] and update(Column, [:add(95)]) == [5]
+}
+
+test "a refused update changes nothing, and uses up no numbers"
+    with Column = new([71, 95, 58, 88]) {
+  expect update(Column, [:add(60), :move(0, 71, 72), :drop(0, 71)]) fails Refusal {
+    position: 2,
+    reason: :no_such_record,
+  }
+
+  expect count(Column, 60, 60) == 0 and records(Column, 71, 71) == [0]
+  expect update(Column, [:add(60)]) == [4]
+  expect update(Column, [:drop(9, 60)]) fails Refusal { position: 0, reason: :no_such_record }
+}
+
+test "an index may begin and become empty, and any key is allowed" with Column = new([]) {
+  (least, greatest) = (Int.min_value(), Int.max_value())
+  expect update(Column, [:add(least), :add(greatest), :add(5), :move(2, 5, 6), :drop(0, least)])
+    == [0, 1, 2]
+  expect sorted_records(least, greatest) == [1, 2]
+  expect update(Column, [:drop(1, greatest), :drop(2, 6)]) == []
+  expect records(Column, least, greatest) == [] and Column.stats().record_count == 0
+  expect update(Column, [:drop(2, 6)]) fails Refusal { position: 0, reason: :no_such_record }
+  expect update(Column, [:add(6)]) == [3]
+}
+
+test "an update that needs a number beyond 2^32 - 1 is refused whole"
+    with Column = Index {
+      options: Options {},
+      directory: Directory.new([7]),
+      delta: Delta.new((1 << 32) - 1),
+    } {
+  expect update(Column, [:drop(0, 7), :add(7), :add(7)]) fails Refusal {
+    position: 2,
+    reason: :out_of_numbers,
+  }
+
+  expect update(Column, [:add(7)]) == [4_294_967_295]
+  expect sorted_records(7, 7) == [0, 4_294_967_295]
+}
+
+// Record `i` has the key `keys[i]`, unless it has been dropped.
+data Roll { keys: List<Int?> }
+
+fn Roll.of(column: [Int]) -> Roll { Roll { keys: column.map(key => some(key)) } }
+
+fn Roll.update(edit self, changes: [Change]) -> List<RecordNumber> fails Refusal {
+  var keys = copy @keys, numbers = List<RecordNumber>()
+  for position, change in changes {
+    if change is :move(number, key, _) | :drop(number, key) {
+      if number >= keys.size or keys[number] != key { fail no_such_record_at(position) }
+    }
+
+    match change {
+      :add(key) => {
+        numbers.push(u32(keys.size))
+        keys.push(key)
+      }
+      :move(number, _, key) => keys[number] = key
+      :drop(number, _) => keys[number] = none
+    }
+  }
+
+  @keys = keys
+  numbers
+}
+
+// Most of them are allowed, and many name a record that an earlier one did.
+fn Roll.made_up_changes(self, column: [Int], edit rng: random.Rng) -> List<Change> {
+  var draft = copy self, changes = List<Change>()
+  for _ in 0..rng.below(1 << rng.below(7)) {
+    number = rng.below(draft.keys.size + 1)
+    (key, other) = (plain.key_near(column, edit rng), plain.key_near(column, edit rng))
+    present = if number < draft.keys.size and rng.chance(0.9) {
+      draft.keys[number] else other
+    } else {
+      other
+    }
+
+    change: Change = match rng.below(4) {
+      0 => :add(key)
+      1 => :drop(u32(number), present)
+      2 => :move(u32(number), present, column.get(number) else present)
+      else => :move(u32(number), present, key)
+    }
+
+    if draft.outcome_of([change]) is :accepted(_) or rng.chance(0.1) { changes.push(change) }
+  }
+
+  changes
+}
+
+type Outcome = accepted(List<RecordNumber>) | refused(Refusal)
+
+fn Roll.outcome_of(edit self, changes: [Change]) -> Outcome {
+  :accepted(@update(changes) catch refusal { return :refused(refusal) })
+}
+
+fn outcome_of(changes: [Change]) -> Outcome {
+  :accepted(update(Column, changes) catch Refusal(refusal) { return :refused(refusal) })
+}
+
+fn Roll.expect_answers(self, low: Int, high: Int) {
+  expected = plain.scan_existing(@keys, low, high)
+  expect count(Column, low, high) == expected.size and sorted_records(low, high) == expected
+}
+
+test "updates and queries agree with a plain list, and updates leave the pieces alone" (seed: u16) {
+  var rng = random.new(seed)
+  column = plain.uneven_column(1 + rng.below(1 << rng.below(10)), edit rng)
+  var roll = Roll.of(column)
+  options = Options { min_piece_size: if rng.chance(0.1) { 9999 } else { rng.below(100) } }
+  with Column = new_in_batches(column, 1 << rng.below(10), options) {
+    for _ in 0..20 {
+      (changes, before) = (roll.made_up_changes(column, edit rng), Column.stats())
+      expect outcome_of(changes) == roll.outcome_of(changes)
+      record_count = roll.keys.count(key => key is not none)
+      expect Column.stats() == Stats { ..before, record_count }
+
+      (one, other) = (plain.key_near(column, edit rng), plain.key_near(column, edit rng))
+      roll.expect_answers(min(one, other), max(one, other))
+    }
+
+    roll.expect_answers(Int.min_value(), Int.max_value())
+  }
 }

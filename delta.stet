@@ -30,7 +30,7 @@ Refusal is Shown {
 }
 
 // Returns the record that has to exist for the change to be made.
-pub fn Change.target(self) -> Record? {
+internal fn Change.target(self) -> Record? {
   match self {
     :add(_) => none
     :move(number, key, _) | :drop(number, key) => Record { number, key }

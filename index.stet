@@ -1,4 +1,5 @@
-// The state that queries share: the directory of pieces, and each piece's latch.
+// The state that queries share: the directory of pieces, each piece's latch, and what updates have
+// changed.
 //
 // Every method runs under the port's lock, so none of them partitions a piece, or scans any but a
 // very small one. Queries do that between calls.
@@ -28,6 +29,10 @@ pub data Stats {
 pub port type Index {
   options: Options,
   directory: Directory,
+  delta: Delta,
+
+  // Updates take turns, in the order that they ask. The first one makes this.
+  update_turns: Semaphore? = none,
 
   // The latches that are held or waited for, by their pieces' spans. An idle one is stored only if
   // its piece has rested.
@@ -112,7 +117,7 @@ pub fn Index.stats(self) -> Stats {
   claim result.record_count == @directory.records.size
 
   Stats {
-    record_count: @directory.record_count,
+    record_count: @directory.record_count + @delta.growth(),
     piece_count: @directory.piece_count,
     skipped_cracks: @skipped_cracks,
   }
@@ -141,7 +146,8 @@ internal fn Index.count_if_settled(self, range: KeyRange) -> Size? {
   }
 
   if @options.min_piece_size > max_scan_under_lock { return none }
-  @directory.count_by_small_scans(range, @options.min_piece_size)
+  in_column = try @directory.count_by_small_scans(range, @options.min_piece_size)
+  in_column + @delta.growth_in(range)
 }
 
 // Asks for a latch, and lowers the request's mode to `read` if the piece isn't to be split.
@@ -260,6 +266,27 @@ internal fn Index.sections_ending_in(self, range: KeyRange) -> List<Section> {
   claim make_up(result, @directory.records, range.low, range.high)
 
   @directory.sections_ending_in(range)
+}
+
+internal fn Index.section_with(self, key: Int) -> Section? { @directory.section_with(key) }
+
+internal fn Index.current_delta(self) -> Delta { @delta }
+
+internal fn Index.handle_turn(edit self, request: semaphore.Request) -> semaphore.Response
+    uses tasks {
+  if edit @update_turns is some(turns) { return turns.handle(request) }
+  var turns = Semaphore.new(1)
+  response = turns.handle(request)
+  @update_turns = turns
+  response
+}
+
+// This is the moment at which an update takes effect. The caller has had the turn since it read
+// `before`.
+internal fn Index.commit(edit self, before: Delta, take after: Delta) {
+  // Comparing a Frozen with itself doesn't look inside it.
+  if before != @delta { panic("an update starts from the one before it") }
+  @delta = after
 }
 
 fn Index.held_latch(self, span: KeyRange) -> read Latch {

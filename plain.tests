@@ -12,6 +12,16 @@ pub fn scan(column: [Int], low: Int, high: Int) -> List<u32> {
   found
 }
 
+// The same, where record `i` has been dropped if `keys[i]` is none.
+pub fn scan_existing(keys: [Int?], low: Int, high: Int) -> List<u32> {
+  var found = List<u32>()
+  for record, slot in keys {
+    if slot is some(key) and low <= key and key <= high { found.push(u32(record)) }
+  }
+
+  found
+}
+
 // Returns keys from -`reach` to `reach`.
 pub fn random_column(seed: Int, size: Size, reach: Size) -> List<Int> {
   var rng = random.new(seed)

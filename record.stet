@@ -1,6 +1,6 @@
 // Record numbers, and what the claims are written in: lists of records, and plain scans of them.
 
-// A record's position in the column that was indexed, counting from 0.
+// A record's position in the column that was indexed, counting from 0. Added records follow on.
 pub type RecordNumber = u32
 
 pub data Record { number: RecordNumber, key: Int }
