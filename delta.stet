@@ -3,10 +3,14 @@
 // An update changes only this, and never a piece. So cracks and updates don't have to know about
 // one another, and a query is answered for the moment at which it reads the delta.
 
+import bitset { BitSet }
 import ./key_range { KeyRange }
 import ./piece { max_records }
 import ./record { Record, RecordNumber }
 import ./record_set { RecordSet }
+
+// A bit for every record number is quicker to test than a Set, but too much for a short list.
+const max_bits_per_result = 256
 
 pub type Change =
   | add(key: Int)
@@ -117,10 +121,19 @@ pub fn Delta.growth_in(self, range: KeyRange) -> Int {
 pub fn Delta.bring_up_to_date(self, range: KeyRange, edit found: List<RecordNumber>) {
   var gone = List<RecordNumber>()
   @removed.collect_in(range, edit gone)
-  if not gone.is_empty() {
+  if not gone.is_empty() { leave_out(gone, @next_number, edit found) }
+  found.reserve_exact(@added.count_in(range))
+  @added.collect_in(range, edit found)
+}
+
+// All of the numbers are below `end`.
+fn leave_out(gone: [RecordNumber], end: Size, edit found: List<RecordNumber>) {
+  if found.size >= end / max_bits_per_result {
+    var unwanted = BitSet.new()
+    for number in gone { unwanted.add(number) }
+    found.retain(number => not unwanted.has(number))
+  } else {
     unwanted = Set.of(gone)
     found.retain(number => not unwanted.has(number))
   }
-
-  @added.collect_in(range, edit found)
 }

@@ -47,6 +47,12 @@ test "the last record number is 2^32 - 1, and dropping a record doesn't free its
   expect delta.update([:move(4_294_967_295, 2, 3)]) == []
 }
 
+test "records are left out of a list, whether it has few of the numbers or most" {
+  var found: List<RecordNumber> = [9, 2, 70, 0, 64]
+  leave_out([64, 2], each(71, 1 << 32), edit found)
+  expect found == [9, 70, 0]
+}
+
 test "a record leaves no trail as it moves, and nothing once it's back" {
   var delta = Delta.new(4)
   for key in 71..99 {

@@ -70,7 +70,7 @@ pub fn RecordSet.plus(self, record: Record) -> RecordSet {
   match self {
     :empty => leaf_of(run_of_one(record))
     :leaf(run) => {
-      grown = Run.join([run.value, run_of_one(record)])
+      grown = Run.join([copy run.value, run_of_one(record)])
       if grown.size() <= max_leaf_size { leaf_of(grown) } else { halves_of(grown) }
     }
     :fork(fork) if is_before(record, fork.pivot) => {
