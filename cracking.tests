@@ -1,3 +1,4 @@
+import concurrency_check
 import cores
 import random
 import runtime
@@ -833,4 +834,209 @@ test "updates and queries agree with a plain list, and updates leave the pieces 
 
     roll.expect_answers(Int.min_value(), Int.max_value())
   }
+}
+
+// The tests below overlap updates with cracks, queries and one another.
+
+test "an update during a crack doesn't wait for it, and outlasts it" {
+  sim.set_max_delay(0ms)
+  with Column = new_in_batches(List.filled_by(1000, at => at), each(100, 1000), Options {}) {
+    writer = hold_latch(500, :write)
+    _ = tasks.all(
+      () => {
+        expect tasks.limit_waits(1ms, () => update(Column, [:move(5, 5, 500)])) == []
+      },
+      () => writer.finish_after(1s),
+    )
+
+    expect Column.stats().piece_count > 1
+    expect sorted_records(500, 500) == [5, 500] and count(Column, 5, 5) == 0
+  }
+}
+
+test "a query that's waiting at one bound sees all of an update that crosses the other"
+    with Column = countdown() {
+  _ = count(Column, 50, 99)
+  writer = hold_latch(90, :write)
+  _ = tasks.all(
+    () => {
+      (size, listed) = tasks.all(() => count(Column, 20, 69), () => sorted_records(20, 69))
+      expect size == 50 and listed == List.filled_by(50, at => u32(30 + at))
+    },
+    () => {
+      _ = tasks.sleep(1s)
+      _ = update(Column, [:move(79, 20, 69), :move(30, 69, 20), :move(78, 21, 68)])
+      writer.finish()
+    },
+  )
+}
+
+test "of eight cores that move one record, just one succeeds" with Column = new([71, 95, 58, 88]) {
+  outcomes = simulate(only: [], () => cores.map([1, 2, 3, 4, 5, 6, 7, 8], key => outcome_of([
+    :move(0, 71, key),
+  ])))
+
+  winner = outcomes.find(:accepted([])) else panic("one move should succeed")
+  expect outcomes.count(outcome => outcome == :refused(no_such_record_at(0))) == 7
+  expect records(Column, 1, 8) == [0] and records(Column, winner + 1, winner + 1) == [0]
+}
+
+// With so few numbers and keys, calls often name the same record.
+type FewKey = Int where 0 <= it <= 2
+type FewChange = add(FewKey) | move(FewKey, FewKey, FewKey) | drop(FewKey, FewKey)
+type Call = update(FewChange, FewChange?) | count(FewKey, FewKey) | list(FewKey, FewKey) | stats
+type Answer = updated(Outcome) | counted(Size) | listed(List<RecordNumber>)
+
+fn FewChange.change(self) -> Change {
+  match self {
+    :add(key) => :add(key)
+    :move(number, from, to) => :move(u32(number), from, to)
+    :drop(number, key) => :drop(u32(number), key)
+  }
+}
+
+fn changes_of(first: FewChange, second: FewChange?) -> List<Change> {
+  if second is some(next) { [first.change(), next.change()] } else { [first.change()] }
+}
+
+fn answer_to(call: Call) -> Answer {
+  match call {
+    :update(first, second) => :updated(outcome_of(changes_of(first, second)))
+    :count(low, high) => :counted(count(Column, low, high))
+    :list(low, high) => :listed(sorted_records(low, high))
+    :stats => :counted(Column.stats().record_count)
+  } catch _ {
+    panic("nothing cancels these calls")
+  }
+}
+
+fn Roll.answer_to(edit self, call: Call) -> Answer {
+  match call {
+    :update(first, second) => :updated(@outcome_of(changes_of(first, second)))
+    :count(low, high) => :counted(plain.scan_existing(@keys, low, high).size)
+    :list(low, high) => :listed(plain.scan_existing(@keys, low, high))
+    :stats => :counted(@keys.count(key => key is not none))
+  }
+}
+
+test "calls on several cores have the answers that they would in some order" (
+  callers: [[Call; 3]; 3],
+) {
+  column: List<Int> = [0, 1, 2, 1, 0, 2]
+  with Column = new_in_batches(column, 2, Options { min_piece_size: 0 }) {
+    made = simulate(only: [], () => cores.map(callers, calls => calls.map(call => {
+      concurrency_check.call(call, concurrency_check.Timing {}, each => answer_to(each))
+    })))
+
+    last =
+      concurrency_check.call(Call.list(0, 2), concurrency_check.Timing {}, each => answer_to(each))
+    violation = concurrency_check.find_violation(
+      Roll.of(column),
+      concurrency_check.merge(made + [[last]]),
+      (edit roll, call) => call.result == roll.answer_to(call.request),
+    )
+
+    expect violation is none
+  }
+}
+
+// Plays an update that has the turn for `delay`, and then adds the key 7 unless it's to be stopped.
+fn slow_update(delay: Duration, is_stopped: Bool) {
+  if is_stopped { sim.allow_panics(1) }
+  tasks.isolated(
+    () => semaphore.with_permit_from(
+      request => Column.handle_turn(request),
+      () => {
+        _ = tasks.sleep(delay)
+        if is_stopped { panic("stopped on purpose") }
+        _ = update_in_turn(Column, [:add(7)], [false])
+      },
+    )
+  ) catch tasks.StopReport(_) {}
+}
+
+test "a slow or stopped update holds up no query, and later updates go in order"
+    with Column = countdown() {
+  is_stopped = each(false, true)
+  _ = tasks.all(
+    () => tasks.each_index(3, at => {
+      _ = tasks.sleep(1s * (at + 1))
+      expect time_count_below(20) == 0s
+      expect update(Column, [:add(50)]) == [u32(101 + at - Int(is_stopped))]
+    }),
+    () => slow_update(9s, is_stopped),
+  )
+
+  expect count(Column, 7, 7) == 2 - Int(is_stopped) and count(Column, 50, 50) == 4
+}
+
+test "an update that runs out of time or is canceled hasn't happened, and leaves the line"
+    with Column = countdown() {
+  _ = tasks.all(
+    () => {
+      _ = tasks.sleep(1s)
+      expect tasks.limit_waits(1s, () => update(Column, [:add(50), :drop(0, 99)])) fails :timed_out
+      expect tasks.cancel_when(
+        () => update(Column, [:add(50)]),
+        () => { _ = tasks.sleep(1s) },
+      ) fails :by_sibling
+    },
+    () => slow_update(9s, is_stopped: false),
+  )
+
+  expect count(Column, 50, 50) == 1 and records(Column, 99, 99) == [0]
+  expect tasks.limit_waits(1ms, () => update(Column, [:add(50)])) == [101]
+}
+
+test "an update has happened just if it succeeded, whenever others give up or are stopped"
+    with Column = countdown() {
+  (added, _) = simulate(
+    only: [],
+    () => tasks.all(
+      () => {
+        _ = tasks.sleep(1s)
+        cores.map([200, 201, 202, 203], key => {
+          // Some give up at the very moment that the turn is free.
+          patience = sim.one_of([0s, 1s, forever])
+          tasks.limit_waits(patience, () => update(Column, [
+            :add(key),
+          ])) catch CancelReason(reason) {
+            expect reason is :timed_out and patience != forever
+            List<RecordNumber>()
+          }
+        })
+      },
+      () => slow_update(2s, is_stopped: true),
+    ),
+  )
+
+  for at, numbers in added { expect records(Column, 200 + at, 200 + at) == numbers }
+  expect update(Column, [:add(0)]) == [u32(100 + added.sum(numbers => numbers.size))]
+}
+
+test "an empty update succeeds even if its task is canceled" with Column = countdown() {
+  tasks.limit_waits(1s, () => {
+    _ = tasks.sleep(2s)
+    expect update(Column, []) == []
+    expect update(Column, [:add(5)]) fails :timed_out
+  })
+
+  expect Column.stats().record_count == 100
+}
+
+test "updates don't begin, shorten or end a rest" with Column = countdown() {
+  is_resting = each(false, true)
+  if is_resting { stop_holder(50, :given) }
+  slow_update(0s, is_stopped: true)
+  for key in 50..70 { _ = update(Column, [:move(49, key, key + 1)]) }
+  expect Column.stats() == Stats { record_count: 100, piece_count: 1, skipped_cracks: 0 }
+  expect scans_before_crack() == if is_resting { 16 } else { 0 }
+}
+
+test "an update can't be committed over one that it hasn't seen" {
+  expect refusal_of(() => {
+    var index = new([1, 5, 9])
+    before = index.current_delta()
+    for key in [1, 2] { index.commit(before, before.after([:add(key)], [false]).0) }
+  }) == "an update starts from the one before it"
 }
