@@ -1,4 +1,5 @@
-// Queries on ten million records, under a real limit on memory that fits a scan but not a crack.
+// Queries and updates on ten million records, under a real limit on memory that fits a scan but not
+// a crack.
 
 import cores
 import cracking
@@ -17,7 +18,7 @@ fn verify(expectation: Str, is_met: Bool) {
 
 // Returns none if the query is stopped.
 fn limited<Answer: Copy + Owned>(
-  query: concurrent fn() -> Answer fails tasks.CancelReason,
+  query: concurrent fn() -> Answer fails tasks.CancelReason | cracking.Refusal,
 ) -> Answer? {
   tasks.isolated(
     limits: tasks.Limits { memory: 16 << 20 },
@@ -101,6 +102,64 @@ fn threads_share_each_rest() {
   verify("each of them scanned", is_whole_after(answers.size))
 }
 
+fn usual_update() -> List<cracking.RecordNumber> {
+  cracking.update(Column, [
+    :drop(790_000, 10_000),
+    :move(0, 0, 14_999),
+    :move(1, 7919, 10_000),
+    :add(12_000),
+  ])
+}
+
+fn an_update_keeps_the_pieces() {
+  verify("a crack is right", usual_count() == 25_000)
+  before = Column.stats()
+  verify("an update fits", limited(() => usual_update()) == [10_000_000])
+  verify("the pieces are as they were", Column.stats() == before)
+  verify("a count sees the update", usual_count() == 25_002)
+  found = cracking.records(Column, 10_000, 10_000).sorted()
+  verify("so does a list", found == [1, 2_790_000, 4_790_000, 6_790_000, 8_790_000])
+}
+
+fn an_update_leaves_a_rest_alone() {
+  stop_a_crack()
+  verify("an update fits", limited(() => usual_update()) == [10_000_000])
+  for _ in 0..16 { verify("a scan is right", usual_count() == 25_002) }
+  verify("16 counts scanned", is_whole_after(16))
+  verify("a crack is right", usual_count() == 25_002)
+  verify("the 17th cracked", Column.stats().piece_count > 1)
+}
+
+// The limit counts what the updates leave in the index, so it would stop one that kept growing.
+fn history_takes_no_memory() {
+  last = limited(() => {
+    for key in 0..1_000_000 {
+      added = cracking.update(Column, [:move(0, -key, -key - 1), :add(key)])
+      _ = cracking.update(Column, [:drop(added[0], key)])
+    }
+
+    cracking.records(Column, Int.min_value(), -1)
+  })
+
+  verify("a million moves, adds and drops fit", last == [0])
+}
+
+// Each update is larger than the last, so the limit stops them at different points.
+fn a_stopped_update_is_all_or_nothing() {
+  var total = 0, stops = 0
+  for size in [10_000, 100_000, 1_000_000, 2_000_000, 10] {
+    changes = List.filled_by(size, at => cracking.Change.add(-1 - at * 7919 % size * (1 << 40)))
+    answer = limited(() => cracking.update(Column, changes)[0])
+    added = cracking.count(Column, Int.min_value(), -1) - total
+    verify("it's whole, or was stopped", added == size or (added == 0 and answer is none))
+    verify("no numbers were lost", answer is none or answer == u32(record_count + total))
+    total += added
+    stops += Int(answer is none)
+  }
+
+  verify("only the largest are stopped", stops is 1 | 2)
+}
+
 fn main() {
   even = List.filled_by(record_count, record => record * 7919 % 2_000_000)
   with Column = cracking.new(even) { each_rest_is_twice_as_long() }
@@ -108,6 +167,10 @@ fn main() {
   with Column = cracking.new(even) { a_list_scans_too() }
   with Column = cracking.new(even) { a_stopped_scan_counts() }
   with Column = cracking.new(even) { threads_share_each_rest() }
+  with Column = cracking.new(even) { an_update_keeps_the_pieces() }
+  with Column = cracking.new(even) { an_update_leaves_a_rest_alone() }
+  with Column = cracking.new(even) { history_takes_no_memory() }
+  with Column = cracking.new(even) { a_stopped_update_is_all_or_nothing() }
 
   // The placeholder stretches the span, so the first crack leaves two large parts.
   with_unknowns = List.filled_by(record_count, record => if record % 1000 == 999 {
