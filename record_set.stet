@@ -5,7 +5,7 @@
 
 import ./key_range { KeyRange }
 import ./packed { Packed }
-import ./record { Record, RecordNumber }
+import ./record { Record, RecordNumber, numbers_of, scan }
 import ./run { Run }
 
 // A leaf is scanned by each count that ends in it, and packed again by each change.
@@ -16,6 +16,22 @@ pub type RecordSet = empty | leaf(Frozen<Run>) | fork(Frozen<Fork>)
 
 // The records on the left are before `pivot`, and those on the right aren't.
 pub type Fork { left: RecordSet, pivot: Record, right: RecordSet, size: Size, height: Size }
+  claim @size == @left.contents().size + @right.contents().size
+  claim @left.contents().size > 0 and @right.contents().size > 0
+  claim are_divided(@left, @pivot, @right)
+
+pub spec fn RecordSet.contents(self) -> [Record] {
+  match self {
+    :empty => []
+    :leaf(run) => run.contents()
+    :fork(fork) => fork.left.contents() + fork.right.contents()
+  }
+}
+
+spec fn are_divided(left: RecordSet, pivot: Record, right: RecordSet) -> Bool {
+  (every record in left.contents() { is_before(record, pivot) })
+    and every record in right.contents() { not is_before(record, pivot) }
+}
 
 // The number breaks ties, so that any number of records can have one key.
 fn is_before(record: Record, other: Record) -> Bool {
@@ -23,6 +39,8 @@ fn is_before(record: Record, other: Record) -> Bool {
 }
 
 pub fn RecordSet.size(self) -> Size {
+  claim result == @contents().size
+
   match self {
     :empty => 0
     :leaf(run) => run.size()
@@ -31,6 +49,8 @@ pub fn RecordSet.size(self) -> Size {
 }
 
 pub fn RecordSet.has(self, record: Record) -> Bool {
+  claim result == @contents().has(record)
+
   match self {
     :empty => false
     :leaf(run) => run.find(0, run.size(), record) is not none
@@ -40,11 +60,15 @@ pub fn RecordSet.has(self, record: Record) -> Bool {
 }
 
 pub fn RecordSet.count_in(self, range: KeyRange) -> Size {
+  claim result == scan(@contents(), range.low, range.high).size
+
   end = if range.high.checked_add(1) is some(cut) { @count_below(cut) } else { @size() }
   end - @count_below(range.low)
 }
 
 fn RecordSet.count_below(self, cut: Int) -> Size {
+  claim result == @contents().count(record => record.key < cut)
+
   match self {
     :empty => 0
     :leaf(run) => run.count_in(0, run.size(), run.keys.span.below(cut) else return 0)
@@ -55,6 +79,8 @@ fn RecordSet.count_below(self, cut: Int) -> Size {
 
 // Adds the records whose keys are in `range` to `found`.
 pub fn RecordSet.collect_in(self, range: KeyRange, edit found: List<RecordNumber>) {
+  claim found == old found + numbers_of(scan(@contents(), range.low, range.high))
+
   match self {
     :empty => {}
     :leaf(run) => run.collect_in(0, run.size(), range, edit found)
@@ -67,6 +93,8 @@ pub fn RecordSet.collect_in(self, range: KeyRange, edit found: List<RecordNumber
 
 // Returns the set with `record` too, which mustn't be in it yet.
 pub fn RecordSet.plus(self, record: Record) -> RecordSet {
+  claim is_permutation(result.contents(), @contents() + [record])
+
   match self {
     :empty => leaf_of(run_of_one(record))
     :leaf(run) => {
@@ -82,11 +110,16 @@ pub fn RecordSet.plus(self, record: Record) -> RecordSet {
 
 // Returns the set without `record`, or none if it isn't in the set.
 pub fn RecordSet.minus(self, record: Record) -> RecordSet? {
+  claim (result is none) == not @contents().has(record)
+  claim if result is some(rest) { is_permutation(rest.contents() + [record], @contents()) }
+
   match self {
     :empty => none
     :leaf(run) => {
       gap = try run.find(0, run.size(), record)
-      leaf_from(run, List.filled_by(run.size() - 1, at => u16(at + Int(at >= gap))))
+      rest = leaf_from(run, List.filled_by(run.size() - 1, at => u16(at + Int(at >= gap))))
+      prove rest.contents() == run.contents().without(gap)
+      rest
     }
     :fork(fork) if is_before(record, fork.pivot) => {
       balanced(try fork.left.minus(record), fork.pivot, fork.right)
@@ -101,6 +134,9 @@ fn RecordSet.height(self) -> Size {
 
 // Joins two sets, and rotates them if one is too much the taller.
 fn balanced(take left: RecordSet, pivot: Record, take right: RecordSet) -> RecordSet {
+  proved require are_divided(left, pivot, right)
+  claim result.contents() == left.contents() + right.contents()
+
   if left is :fork(tall) and tall.height > right.height() + 1 {
     if tall.right is :fork(inner) and inner.height > tall.left.height() {
       lower = joined(tall.left, tall.pivot, inner.left)
@@ -125,6 +161,9 @@ fn balanced(take left: RecordSet, pivot: Record, take right: RecordSet) -> Recor
 // Small leaves are merged, so that a set that has shrunk doesn't keep the nodes that it once
 // needed.
 fn joined(take left: RecordSet, pivot: Record, take right: RecordSet) -> RecordSet {
+  proved require are_divided(left, pivot, right)
+  claim result.contents() == left.contents() + right.contents()
+
   if left is :empty { return right }
   if right is :empty { return left }
   size = left.size() + right.size()
@@ -142,23 +181,47 @@ fn joined(take left: RecordSet, pivot: Record, take right: RecordSet) -> RecordS
 }
 
 fn halves_of(run: Run) -> RecordSet {
+  claim is_permutation(result.contents(), run.contents())
+
   records =
     List.filled_by(run.size(), at => Record { number: run.number_at(at), key: run.keys.at(at) })
   pivot = records.sorted_by(record => (record.key, record.number))[records.size / 2]
   var lower = List<u16>(), upper = List<u16>()
+  prove records == run.contents()
   for at, record in records {
+    invariant are_positions_of(lower, records, records[..at].filter(each => is_before(each, pivot)))
+    invariant are_positions_of(
+      upper,
+      records,
+      records[..at].filter(each => not is_before(each, pivot)),
+    )
+
     if is_before(record, pivot) { lower.push(u16(at)) } else { upper.push(u16(at)) }
   }
 
-  joined(leaf_from(run, lower), pivot, leaf_from(run, upper))
+  (left, right) = (leaf_from(run, lower), leaf_from(run, upper))
+  prove left.contents() == records.filter(each => is_before(each, pivot))
+  prove right.contents() == records.filter(each => not is_before(each, pivot))
+  joined(left, pivot, right)
 }
 
 fn leaf_from(run: Run, positions: [u16]) -> RecordSet {
+  proved require every position in positions { position < run.size() }
+  claim result.contents() == positions.map(position => run.contents()[position])
+
   if positions.is_empty() { :empty } else { leaf_of(run.select(positions, run.keys.span)) }
 }
 
 fn leaf_of(take run: Run) -> RecordSet { :leaf(Frozen.of(run)) }
 
 fn run_of_one(record: Record) -> Run {
+  claim result.contents() == [record]
+
   Run { keys: Packed.of([record.key]), records: Packed.of([Int(record.number)]) }
+}
+
+spec fn are_positions_of(positions: [u16], records: [Record], chosen: [Record]) -> Bool {
+  positions.size == chosen.size and every at, position in positions {
+    position < records.size and records[position] == chosen[at]
+  }
 }

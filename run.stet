@@ -33,6 +33,7 @@ pub fn Run.size(self) -> Size { @keys.size }
 
 pub fn Run.number_at(self, position: Size) -> RecordNumber {
   require position < @size()
+  claim result == @contents()[position].number
 
   u32(@records.at(position))
 }
@@ -40,6 +41,11 @@ pub fn Run.number_at(self, position: Size) -> RecordNumber {
 // Returns where `record` is, from position `start` up to `end`, by looking at each in turn.
 pub fn Run.find(self, start: Size, end: Size, record: Record) -> Size? {
   require start <= end <= @size()
+  claim if result is some(position) {
+    start <= position < end and @contents()[position] == record
+  } else {
+    every position in start..end { @contents()[position] != record }
+  }
 
   for position in start..end {
     if @number_at(position) == record.number and @keys.at(position) == record.key {
