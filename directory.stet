@@ -95,6 +95,12 @@ pub fn Directory.section_across(self, cut: Int) -> Section? {
 
 // Returns the section whose span has `key`, if there is one.
 pub fn Directory.section_with(self, key: Int) -> Section? {
+  claim if result is some(section) {
+    section.span().has(key) and section.is_part_of(@records)
+  } else {
+    every record in @records { record.key != key }
+  }
+
   slot = try @first_ending_from(key)
   if slot.section.span().has(key) { slot.section } else { none }
 }

@@ -24,6 +24,33 @@ pub spec fn keys_of(records: [Record]) -> [Int] { records.map(record => record.k
 
 pub spec fn numbers_of(records: [Record]) -> [RecordNumber] { records.map(record => record.number) }
 
+pub spec fn is_in_number_order(records: [Record]) -> Bool {
+  opaque
+
+  every later in 0..records.size {
+    every earlier in 0..later { records[earlier].number < records[later].number }
+  }
+}
+
+pub proof fn column_is_in_order(column: [Int]) {
+  require column.size <= 1 << 32
+  claim is_in_number_order(records_of(column))
+}
+
+pub proof fn scan_keeps_order(records: [Record], low: Int, high: Int) {
+  require is_in_number_order(records)
+  claim is_in_number_order(scan(records, low, high))
+}
+
+pub proof fn joined_in_order(one: [Record], other: [Record]) {
+  require is_in_number_order(one + other)
+  claim is_in_number_order(one) and is_in_number_order(other)
+  claim if one.last() is some(last) {
+    (every each in one { each.number <= last.number })
+      and every each in other { last.number < each.number }
+  }
+}
+
 // Whether `part` has just the records of `whole` that a scan finds, each once, in any order.
 pub spec fn is_scan_of(part: [Record], whole: [Record], low: Int, high: Int) -> Bool {
   opaque

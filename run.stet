@@ -2,10 +2,11 @@
 
 import ./key_range { KeyRange }
 import ./packed { Packed, flagged, in_range }
-import ./record { Record, RecordNumber, keys_of, numbers_of, scan }
+import ./record { Record, RecordNumber, is_in_number_order, keys_of, numbers_of, scan }
 
 // The lists are apart so that a count reads only keys.
-pub data Run { keys: Packed, records: Packed } where keys.size == records.size
+pub data Run { keys: Packed, records: Packed }
+  where keys.size == records.size and 0 <= records.span.low and records.span.high <= u32.max_value()
 
 pub spec fn Run.contents(self) -> [Record] {
   opaque
@@ -56,10 +57,15 @@ pub fn Run.find(self, start: Size, end: Size, record: Record) -> Size? {
   none
 }
 
-// Whether it has `record`, given that its records are in order of their numbers.
+// Whether it has `record`, by a binary search.
 pub fn Run.has_in_order(self, record: Record) -> Bool {
+  proved require is_in_number_order(@contents())
+  claim result == @contents().has(record)
+
   var start: Size = 0, end = @size()
   while start < end {
+    invariant every at, each in @contents() { start <= at < end or each.number != record.number }
+
     middle = start + (end - start) / 2
     number = @number_at(middle)
     if number == record.number { return @keys.at(middle) == record.key }

@@ -78,6 +78,8 @@ pub fn Section.piece_count(self) -> Size {
 }
 
 pub fn Section.has(self, record: Record) -> Bool {
+  claim result == @contents().has(record)
+
   match self {
     :piece(piece) => piece.has(record)
     :shelf(shelf) => shelf.has(record)

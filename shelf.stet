@@ -86,6 +86,8 @@ pub fn Shelf.piece_count(self) -> Size {
 
 // It scans only the piece that the record would be in.
 pub fn Shelf.has(self, record: Record) -> Bool {
+  claim result == @contents.has(record)
+
   if not @span.has(record.key) { return false }
   cell = @cell_with(record.key)
   @stored.find(cell.start, cell.end, Record { ..record, key: cell.offset }) is not none

@@ -20,6 +20,31 @@ proof fn sizes_add_up(runs: [Run]) {
   claim runs.sum(each => each.size()) == contents_of(runs).size
 }
 
+// A record can only be in the first run that doesn't end before its number.
+proof fn only_one_run_can_have(runs: [Run], at: Int, record: Record) {
+  require is_in_number_order(contents_of(runs)), 0 <= at <= runs.size
+  require at == 0 or last_number_of(runs[at - 1]) < record.number
+  require at == runs.size or last_number_of(runs[at]) >= record.number
+  claim contents_of(runs).has(record) == (at < runs.size and runs[at].contents().has(record))
+  claim at == runs.size or is_in_number_order(runs[at].contents())
+
+  spec (earlier, later) = (contents_of(runs[..at]), contents_of(runs[at..]))
+  joined_in_order(earlier, later)
+  if at > 0 {
+    prove earlier == contents_of(runs[..at - 1]) + runs[at - 1].contents()
+    prove earlier[earlier.size - 1].number < record.number
+    prove not earlier.has(record)
+  }
+
+  if at < runs.size {
+    prove later == runs[at].contents() + contents_of(runs[at + 1..])
+    joined_in_order(runs[at].contents(), contents_of(runs[at + 1..]))
+    prove not contents_of(runs[at + 1..]).has(record)
+  }
+}
+
+spec fn last_number_of(run: Run) -> Int { run.contents()[run.contents().size - 1].number }
+
 // Dealing batches.
 
 spec fn Piece.contents_in(self, batch: Batch) -> [Record] {
