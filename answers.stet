@@ -1,18 +1,19 @@
-// The questions that a query's result rests on, and what its proof assumes of their answers.
+// The questions that a query's or an update's result rests on, and what its proof assumes of their
+// answers.
 //
 // A claim can't name a call through a port parameter, so each of them has a function here.
 
 part of cracking
 
-// Whether every answer so far has been true of `records`. Each line is a claim that's proved of
-// Index's method, but a port doesn't pass those claims on to its callers.
+// Whether every answer so far about the column has been true of its `records`. Each line is a claim
+// that's proved of Index's method, but a port doesn't pass those claims on to its callers.
 spec fn answers_are_true_to(records: [Record]) -> Bool {
   (every ask_across(_, cut) returned across { across.is_true_to(records, cut) })
     and (every ask_for_latch(_, request) returned admission {
       admission.is_true_to(records, request.cut)
     })
-    and (every ask_for_settled_count(_, range) returned settled {
-      settled is none or settled == scan(records, range.low, range.high).size
+    and (every ask_for_section_with(_, key) returned section {
+      is_section_with(section, records, key)
     })
     and (every ask_for_count(_, range) returned size {
       size == scan(records, range.low, range.high).size
@@ -20,6 +21,30 @@ spec fn answers_are_true_to(records: [Record]) -> Bool {
     and (every ask_for_sections(_, range) returned sections {
       make_up(sections, records, range.low, range.high)
     })
+}
+
+// Whether those that depend on updates have also been true of `roll`.
+spec fn answers_are_true_at(records: [Record], roll: [Int?]) -> Bool {
+  answers_are_true_to(records)
+    and (every ask_for_delta returned latest { latest.is_between(records, roll) })
+    and (every ask_for_settled_count(_, range) returned settled {
+      settled is none or settled == plain_count(roll, range.low, range.high)
+    })
+}
+
+// Whether at most one answer has depended on updates, so that none can have come between two.
+spec fn has_seen_one_moment() -> Bool {
+  ask_for_delta.calls.size <= 1
+    and ask_for_settled_count.calls.size <= 1
+    and not (ask_for_delta called and ask_for_settled_count returned some(_))
+}
+
+// Whether each commit has been of a delta that leads to `after`, in place of one that led to
+// `before`.
+spec fn has_committed(records: [Record], before: [Int?], after: [Int?]) -> Bool {
+  every ask_to_commit(_, replaced, latest) returned _ {
+    replaced.is_between(records, before) and latest.is_between(records, after)
+  }
 }
 
 fn ask_across(index: port Index, cut: Int) -> Across { index.across(cut) }
@@ -47,6 +72,8 @@ fn ask_for_sections(index: port Index, range: KeyRange) -> List<Section> {
 fn ask_for_section_with(index: port Index, key: Int) -> Section? { index.section_with(key) }
 
 fn ask_for_delta(index: port Index) -> Delta { index.current_delta() }
+
+fn ask_to_commit(index: port Index, before: Delta, after: Delta) { index.commit(before, after) }
 
 // Whether the latest answer about a bound was that `cut` is inside a piece that can be split.
 spec fn was_just_seen_splittable_at(cut: Int) -> Bool {

@@ -16,13 +16,14 @@ part answers, index, query, proofs/cracking
 
 import semaphore { Semaphore }
 import tasks { CancelReason, Notify }
-import ./delta { Delta }
+import ./delta { Delta, lists_balance, tells_targets }
 import ./directory { Directory }
 import ./findings { Findings }
 import ./key_range { KeyRange }
 import ./latch { Latch, Mode, Ticket }
 import ./piece { Crack, Piece, Split }
 import ./record { Record, is_scan_of, numbers_of, records_of, scan, scan_of_a_scan }
+import ./roll { after_changes, allows, are_new_numbers, plain_count, plain_scan, refuses, roll_of }
 import ./section { Section, all_contents, make_up, sections_are_a_scan }
 import ./teamwork { DealtShare, Share, Teamwork }
 
@@ -44,7 +45,9 @@ TooManyRecords is Shown {
 pub fn new(column: [Int], options: Options = Options {}) -> Index fails TooManyRecords {
   claim fails == (column.size > 1 << 32)
   claim if succeeds {
-    result.directory.records == records_of(column) and result.options == options
+    result.directory.records == records_of(column)
+      and result.options == options
+      and result.delta.is_between(records_of(column), roll_of(column))
   }
 
   new_up_to(piece.max_records, column, options)
@@ -56,14 +59,19 @@ fn new_up_to(limit: Size, column: [Int], options: Options) -> Index fails TooMan
   Index { options, directory: Directory.new(column), delta: Delta.new(column.size) }
 }
 
-// Counts the records whose keys are from `low` to `high`, including both. There are none if `low`
-// is the greater. It fails only if its task is canceled or out of time when it has to wait.
+// Counts the records whose keys are from `low` to `high`, including both, at one moment during the
+// call. There are none if `low` is the greater. It fails only if its task is canceled or out of
+// time when it has to wait.
 pub fn count(column: port Index, low: Int, high: Int) -> Size fails CancelReason uses tasks {
   claim every keys: List<Int> {
-    if succeeds and answers_are_true_to(records_of(keys)) {
-      result == keys.count(key => low <= key <= high)
+    every roll: List<Int?> {
+      if succeeds and answers_are_true_at(records_of(keys), roll) {
+        result == plain_count(roll, low, high)
+      }
     }
   }
+
+  claim has_seen_one_moment()
 
   // It never waits at a bound that's between pieces, or in one that's too small to split.
   claim before ask_for_latch(_, request) { was_just_seen_splittable_at(request.cut) }
@@ -91,10 +99,14 @@ pub fn count(column: port Index, low: Int, high: Int) -> Size fails CancelReason
 pub fn records(column: port Index, low: Int, high: Int) -> List<RecordNumber> fails CancelReason
     uses tasks {
   claim every keys: List<Int> {
-    if succeeds and answers_are_true_to(records_of(keys)) {
-      is_permutation(result, plain_scan(keys, low, high))
+    every roll: List<Int?> {
+      if succeeds and answers_are_true_at(records_of(keys), roll) {
+        is_permutation(result, plain_scan(roll, low, high))
+      }
     }
   }
+
+  claim has_seen_one_moment()
 
   // It never waits at a bound that's between pieces, or in one that's too small to split.
   claim before ask_for_latch(_, request) { was_just_seen_splittable_at(request.cut) }
@@ -104,7 +116,7 @@ pub fn records(column: port Index, low: Int, high: Int) -> List<RecordNumber> fa
 
   if low > high { return [] }
   range = KeyRange { low, high }
-  var found = Findings.for_numbers(expected: ask_for_settled_count(column, range) else 0)
+  var found = Findings.for_numbers(expected: column.count_if_settled(range) else 0)
   if crack_bounds(column, range, edit found) is some(rest) {
     spec at_the_bounds = found.records
     sections = ask_for_sections(column, rest)
@@ -118,16 +130,22 @@ pub fn records(column: port Index, low: Int, high: Int) -> List<RecordNumber> fa
     }
   }
 
+  latest = ask_for_delta(column)
   prove every keys: List<Int> {
-    if answers_are_true_to(records_of(keys)) {
-      is_permutation(numbers_of(found.records), plain_scan(keys, low, high))
+    every roll: List<Int?> {
+      if answers_are_true_at(records_of(keys), roll) {
+        is_permutation(
+          latest.brought_up_to_date(numbers_of(found.records), low, high),
+          plain_scan(roll, low, high),
+        )
+      }
     }
   } by {
-    numbers_are_complete(keys, range, found.records)
+    numbers_are_complete(latest, records_of(keys), roll, range, found.records)
   }
 
   var numbers = found.into_numbers()
-  ask_for_delta(column).bring_up_to_date(range, edit numbers)
+  latest.bring_up_to_date(range, edit numbers)
   numbers
 }
 
@@ -136,17 +154,64 @@ pub fn records(column: port Index, low: Int, high: Int) -> List<RecordNumber> fa
 // is canceled or runs out of time before its turn comes.
 pub fn update(column: port Index, changes: [Change]) -> List<RecordNumber>
     fails Refusal | CancelReason uses tasks {
+  claim every keys: List<Int> {
+    every roll: List<Int?> {
+      if succeeds and answers_are_true_at(records_of(keys), roll) {
+        allows(roll, changes)
+          and are_new_numbers(result, roll, after_changes(roll, changes))
+          and has_committed(records_of(keys), roll, after_changes(roll, changes))
+      }
+    }
+  }
+
+  claim every keys: List<Int> {
+    every roll: List<Int?> {
+      if fails Refusal(refusal) and answers_are_true_at(records_of(keys), roll) {
+        refuses(roll, changes, refusal)
+      }
+    }
+  }
+
+  claim has_seen_one_moment()
+
+  // It takes effect in one step, which it takes just if it succeeds.
+  claim ask_to_commit.calls.size == Int(succeeds and changes.size > 0)
+
   if changes.is_empty() { return [] }
 
   // No update alters the column, so it can be searched before this one's turn.
-  in_column = changes.map(change => change.target() is some(target) and column_has(column, target))
+  in_column = find_targets(column, changes)
   semaphore.with_permit_from(
     request => column.handle_turn(request),
     () => update_in_turn(column, changes, in_column),
   )
 }
 
+// Returns whether the column has each change's target.
+fn find_targets(index: port Index, changes: [Change]) -> List<Bool> {
+  claim every keys: List<Int> {
+    if answers_are_true_to(records_of(keys)) { tells_targets(result, changes, records_of(keys)) }
+  }
+
+  var found = List<Bool>()
+  for at, change in changes {
+    invariant every keys: List<Int> {
+      if answers_are_true_to(records_of(keys)) {
+        tells_targets(found, changes[..at], records_of(keys))
+      }
+    }
+
+    found.push(change.target() is some(target) and column_has(index, target))
+  }
+
+  found
+}
+
 fn column_has(index: port Index, record: Record) -> Bool {
+  claim every keys: List<Int> {
+    if answers_are_true_to(records_of(keys)) { result == records_of(keys).has(record) }
+  }
+
   ask_for_section_with(index, record.key) is some(section) and section.has(record)
 }
 
@@ -154,17 +219,18 @@ fn column_has(index: port Index, record: Record) -> Bool {
 // commit leaves nothing to undo.
 fn update_in_turn(index: port Index, changes: [Change], in_column: [Bool]) -> List<RecordNumber>
     fails Refusal {
+  claim every keys: List<Int> {
+    every roll: List<Int?> {
+      if fails Refusal(refusal)
+          and answers_are_true_at(records_of(keys), roll)
+          and tells_targets(in_column, changes, records_of(keys)) {
+        refuses(roll, changes, refusal)
+      }
+    }
+  }
+
   before = ask_for_delta(index)
   (after, numbers) = before.after(changes, in_column)
-  index.commit(before, after)
+  ask_to_commit(index, before, after)
   numbers
-}
-
-// The positions of the keys from `low` to `high`. They all fit, in a column that `new` accepts.
-spec fn plain_scan(keys: [Int], low: Int, high: Int) -> [RecordNumber] {
-  claim low <= high or result.size == 0
-
-  last = keys.last() else return []
-  earlier = plain_scan(keys[..keys.size - 1], low, high)
-  if low <= last <= high { earlier + [u32.wrap(keys.size - 1)] } else { earlier }
 }

@@ -3,11 +3,20 @@
 // An update changes only this, and never a piece. So cracks and updates don't have to know about
 // one another, and a query is answered for the moment at which it reads the delta.
 
+part proofs/delta
+
 import bitset { BitSet }
 import ./key_range { KeyRange }
 import ./piece { max_records }
-import ./record { Record, RecordNumber }
+import ./record {
+  Record, RecordNumber, column_is_in_order, is_in_number_order, is_scan_of, joined_in_order,
+  numbers_of, records_of, scan,
+}
 import ./record_set { RecordSet }
+import ./roll {
+  after_change, after_changes, allows, are_new_numbers, is_on, plain_count, plain_scan,
+  reason_to_refuse, refuses, roll_of,
+}
 
 // A bit for every record number is quicker to test than a Set, but too much for a short list.
 const max_bits_per_result = 256
@@ -48,8 +57,39 @@ pub type Delta {
   next_number: Size,
 }
 
+// Whether it has just the differences between a column's records and those on `roll`, each once.
+pub spec fn Delta.is_between(self, column: [Record], roll: [Int?]) -> Bool {
+  opaque
+
+  claim if result { column.size <= roll.size <= 1 << 32 }
+
+  is_in_number_order(column)
+    and roll.size == @next_number
+    and column.size <= @next_number <= 1 << 32
+    and every record: Record {
+      @removed.contents().count_of(record) == Int(column.has(record) and not is_on(roll, record))
+        and @added.contents().count_of(record)
+          == Int(is_on(roll, record) and not column.has(record))
+    }
+}
+
+// Whether `in_column` says, for each change that has a target, if `column` has it.
+pub spec fn tells_targets(in_column: [Bool], changes: [Change], column: [Record]) -> Bool {
+  in_column.size == changes.size
+    and every at, change in changes { tells_target(in_column[at], change, column) }
+}
+
+spec fn tells_target(is_in_column: Bool, change: Change, column: [Record]) -> Bool {
+  if change.target() is some(target) { is_in_column == column.has(target) } else { true }
+}
+
 pub fn Delta.new(column_size: Size) -> Delta {
   require column_size <= max_records
+  claim every keys: List<Int> {
+    if keys.size == column_size { result.is_between(records_of(keys), roll_of(keys)) }
+  } by {
+    if keys.size == column_size { column_is_in_order(keys) }
+  }
 
   Delta { next_number: column_size }
 }
@@ -59,9 +99,31 @@ pub fn Delta.new(column_size: Size) -> Delta {
 pub fn Delta.after(self, changes: [Change], in_column: [Bool]) -> (Delta, List<RecordNumber>)
     fails Refusal {
   require in_column.size == changes.size
+  claim every column: [Record] {
+    every roll: List<Int?> {
+      if @is_between(column, roll) and tells_targets(in_column, changes, column) {
+        if succeeds {
+          allows(roll, changes)
+            and result.0.is_between(column, after_changes(roll, changes))
+            and are_new_numbers(result.1, roll, after_changes(roll, changes))
+        } else {
+          fails Refusal(refusal) and refuses(roll, changes, refusal)
+        }
+      }
+    }
+  }
 
   var draft = copy self
   for position, change in changes {
+    invariant every column: [Record] {
+      every roll: List<Int?> {
+        if @is_between(column, roll) and tells_targets(in_column, changes, column) {
+          allows(roll, changes[..position])
+            and draft.is_between(column, after_changes(roll, changes[..position]))
+        }
+      }
+    }
+
     if draft.apply(change, in_column[position]) is some(reason) {
       fail Refusal { position, reason }
     }
@@ -70,8 +132,17 @@ pub fn Delta.after(self, changes: [Change], in_column: [Bool]) -> (Delta, List<R
   (draft, List.filled_by(draft.next_number - @next_number, at => u32(@next_number + at)))
 }
 
-// Returns why the change can't be made, if it can't.
+// Makes the change, or returns why it can't be made.
 fn Delta.apply(edit self, change: Change, is_in_column: Bool) -> RefusalReason? {
+  claim every column: [Record] {
+    every roll: List<Int?> {
+      if (old self).is_between(column, roll) and tells_target(is_in_column, change, column) {
+        result == reason_to_refuse(roll, change)
+          and (result is not none or @is_between(column, after_change(roll, change)))
+      }
+    }
+  }
+
   if change.target() is some(target) and not @remove(target, is_in_column) {
     return :no_such_record
   }
@@ -79,8 +150,8 @@ fn Delta.apply(edit self, change: Change, is_in_column: Bool) -> RefusalReason? 
   match change {
     :add(key) => {
       if @next_number == max_records { return :out_of_numbers }
-      @insert(Record { number: u32(@next_number), key })
       @next_number += 1
+      @insert(Record { number: u32(@next_number - 1), key })
     }
     :move(number, _, key) => @insert(Record { number, key })
     :drop(_, _) => {}
@@ -91,6 +162,16 @@ fn Delta.apply(edit self, change: Change, is_in_column: Bool) -> RefusalReason? 
 
 // Returns false if the record doesn't exist now.
 fn Delta.remove(edit self, record: Record, is_in_column: Bool) -> Bool {
+  claim @next_number == old @next_number
+  claim every column: [Record] {
+    every roll: List<Int?> {
+      if (old self).is_between(column, roll) and is_in_column == column.has(record) {
+        result == is_on(roll, record)
+          and (not result or @is_between(column, roll.with_item_at(record.number, none)))
+      }
+    }
+  }
+
   if is_in_column {
     if @removed.has(record) { return false }
     @removed = @removed.plus(record)
@@ -103,6 +184,16 @@ fn Delta.remove(edit self, record: Record, is_in_column: Bool) -> Bool {
 
 // A record that's back at its first key leaves nothing behind.
 fn Delta.insert(edit self, record: Record) {
+  claim every column: [Record] {
+    every roll: List<Int?> {
+      if (old self).is_between(column, roll)
+          and record.number < roll.size
+          and roll[record.number] is none {
+        @is_between(column, roll.with_item_at(record.number, some(record.key)))
+      }
+    }
+  }
+
   if @removed.minus(record) is some(fewer) {
     @removed = fewer
   } else {
@@ -111,14 +202,37 @@ fn Delta.insert(edit self, record: Record) {
 }
 
 // How many more records there are than the column has. It may be negative.
-pub fn Delta.growth(self) -> Int { @added.size() - @removed.size() }
+pub fn Delta.growth(self) -> Int {
+  claim every column: [Record] {
+    every roll: List<Int?> {
+      if @is_between(column, roll) { column.size + result == roll.count(slot => slot is not none) }
+    }
+  } by {
+    if @is_between(column, roll) { counts_balance(self, column, roll, 0, 0) }
+  }
+
+  @added.size() - @removed.size()
+}
 
 pub fn Delta.growth_in(self, range: KeyRange) -> Int {
+  claim every column: [Record] {
+    every roll: List<Int?> {
+      if @is_between(column, roll) {
+        scan(column, range.low, range.high).size + result
+          == plain_count(roll, range.low, range.high)
+      }
+    }
+  } by {
+    if @is_between(column, roll) { counts_balance(self, column, roll, range.low, range.high) }
+  }
+
   @added.count_in(range) - @removed.count_in(range)
 }
 
 // Turns the column's records in `range` into today's.
 pub fn Delta.bring_up_to_date(self, range: KeyRange, edit found: List<RecordNumber>) {
+  claim found == @brought_up_to_date(old found, range.low, range.high)
+
   var gone = List<RecordNumber>()
   @removed.collect_in(range, edit gone)
   if not gone.is_empty() { leave_out(gone, @next_number, edit found) }
@@ -128,6 +242,8 @@ pub fn Delta.bring_up_to_date(self, range: KeyRange, edit found: List<RecordNumb
 
 // All of the numbers are below `end`.
 fn leave_out(gone: [RecordNumber], end: Size, edit found: List<RecordNumber>) {
+  claim found == left_out(old found, gone)
+
   if found.size >= end / max_bits_per_result {
     var unwanted = BitSet.new()
     for number in gone { unwanted.add(number) }

@@ -7,7 +7,8 @@ import ./key_range { KeyRange }
 import ./piece { BatchSize, Piece, Split, max_records }
 import ./plan { max_batch_size }
 import ./record {
-  Record, count_below, counts_subtract, is_scan_of, records_of, scan, scan_of_a_scan,
+  Record, column_is_in_order, count_below, counts_subtract, is_scan_of, records_of, scan,
+  scan_of_a_scan,
 }
 import ./section { Section, dropping_sections, make_up, sections_are_a_scan }
 
@@ -33,6 +34,9 @@ pub type Directory {
 
   // Each section has just the column's records that are in its span, once each and with their keys.
   claim every entry in @slots.entries() { entry.value.is_true_to(@records) }
+
+  // Each piece has its records in order of their numbers.
+  claim every entry in @slots.entries() { entry.value.section.is_searchable() }
 
   // No record is left out.
   claim has_every_key(@slots.entries(), @records)
@@ -66,6 +70,7 @@ pub fn Directory.new(column: [Int], batch_size: BatchSize = max_batch_size) -> D
   if not column.is_empty() {
     whole = Frozen.of(Piece.of_column(column, batch_size))
     proof one_piece_has_all(whole)
+    proof column_is_in_order(column)
     _ = slots.put(whole.span.high, Slot { start: 0, section: :piece(whole) })
     record_count = whole.size
   }
@@ -96,7 +101,7 @@ pub fn Directory.section_across(self, cut: Int) -> Section? {
 // Returns the section whose span has `key`, if there is one.
 pub fn Directory.section_with(self, key: Int) -> Section? {
   claim if result is some(section) {
-    section.span().has(key) and section.is_part_of(@records)
+    section.span().has(key) and section.is_part_of(@records) and section.is_searchable()
   } else {
     every record in @records { record.key != key }
   }

@@ -54,6 +54,9 @@ pub port type Index {
   }
   claim every method except [split] { identical(@directory, old @directory) }
 
+  // No crack, rest or release can lose an update.
+  claim every method except [commit] { identical(@delta, old @delta) }
+
   // A shelf, or a piece below the minimum size, is never split or changed.
   claim every method {
     every key: Int {
@@ -109,12 +112,26 @@ spec fn Admission.is_true_to(self, records: [Record], cut: Int) -> Bool {
   latched.span.low < cut <= latched.span.high and Section.piece(latched).is_part_of(records)
 }
 
+spec fn is_section_with(answer: Section?, records: [Record], key: Int) -> Bool {
+  if answer is some(section) {
+    section.span().low <= key <= section.span().high
+      and section.is_part_of(records)
+      and section.is_searchable()
+  } else {
+    every record in records { record.key != key }
+  }
+}
+
 spec fn Index.is_separated_around(self, span: KeyRange) -> Bool {
   @directory.is_separated_at(span.low) and @directory.is_separated_at(span.high + 1)
 }
 
 pub fn Index.stats(self) -> Stats {
-  claim result.record_count == @directory.records.size
+  claim every roll: List<Int?> {
+    if @delta.is_between(@directory.records, roll) {
+      result.record_count == roll.count(slot => slot is not none)
+    }
+  }
 
   Stats {
     record_count: @directory.record_count + @delta.growth(),
@@ -141,8 +158,10 @@ internal fn Index.across(self, cut: Int) -> Across {
 
 // Counts a range at once if no piece at its bounds can be split, as is soon true of most ranges.
 internal fn Index.count_if_settled(self, range: KeyRange) -> Size? {
-  claim if result is some(count) {
-    count == scan(@directory.records, range.low, range.high).size
+  claim every roll: List<Int?> {
+    if result is some(count) and @delta.is_between(@directory.records, roll) {
+      count == plain_count(roll, range.low, range.high)
+    }
   }
 
   if @options.min_piece_size > max_scan_under_lock { return none }
@@ -268,12 +287,22 @@ internal fn Index.sections_ending_in(self, range: KeyRange) -> List<Section> {
   @directory.sections_ending_in(range)
 }
 
-internal fn Index.section_with(self, key: Int) -> Section? { @directory.section_with(key) }
+internal fn Index.section_with(self, key: Int) -> Section? {
+  claim is_section_with(result, @directory.records, key)
 
-internal fn Index.current_delta(self) -> Delta { @delta }
+  @directory.section_with(key)
+}
+
+internal fn Index.current_delta(self) -> Delta {
+  claim identical(result, @delta)
+
+  @delta
+}
 
 internal fn Index.handle_turn(edit self, request: semaphore.Request) -> semaphore.Response
     uses tasks {
+  claim identical(self, Index { ..old self, update_turns: @update_turns })
+
   if edit @update_turns is some(turns) { return turns.handle(request) }
   var turns = Semaphore.new(1)
   response = turns.handle(request)
@@ -284,6 +313,11 @@ internal fn Index.handle_turn(edit self, request: semaphore.Request) -> semaphor
 // This is the moment at which an update takes effect. The caller has had the turn since it read
 // `before`.
 internal fn Index.commit(edit self, before: Delta, take after: Delta) {
+  claim identical(before, old @delta) and identical(@delta, after)
+
+  // It changes no piece, latch, rest or crack.
+  claim identical(self, Index { ..old self, delta: @delta })
+
   // Comparing a Frozen with itself doesn't look inside it.
   if before != @delta { panic("an update starts from the one before it") }
   @delta = after

@@ -46,6 +46,9 @@ pub type Split {
   // No record is lost or duplicated.
   claim is_permutation(all_contents(@parts), @whole.contents())
   claim every part in @parts { part.shelves_only_below(@min_piece_size) }
+  claim if is_in_number_order(@whole.contents()) {
+    every part in @parts { part.is_searchable() }
+  }
 
 pub fn Crack.new(take whole: Frozen<Piece>, cut: Int, min_piece_size: Size) -> Crack {
   claim result.whole == whole and result.cut == cut and result.min_piece_size == min_piece_size
@@ -141,7 +144,6 @@ fn Crack.parts_of(self, take buckets: List<List<Run>>) -> List<Section> {
     if runs.is_empty() {
       proof passing_a_bucket(self, parts, b)
     } else {
-      proof scan_keeps_order(@whole.contents(), @plan.buckets[b].low, @plan.buckets[b].high)
       part = @part_of(runs)
       proof adding_a_piece(self, parts, b, part)
       parts.push(part)
@@ -200,7 +202,6 @@ fn Crack.crack_at_once(self) -> List<Section> {
     proof bucket_is_arranged(whole, @plan, arranged, first)
     positions = arranged.positions_in(first, end)
     if positions.size >= max(@min_piece_size, 1) {
-      proof scan_keeps_order(@whole.contents(), @plan.buckets[first].low, @plan.buckets[first].high)
       part = @part_of([whole.select(positions, @plan.buckets[first])])
       proof adding_a_piece(self, parts, first, part)
       parts.push(part)
@@ -240,7 +241,6 @@ fn Crack.end_of_shelf(self, arranged: Arrangement, first: Size) -> Size {
 
 fn Crack.part_of(self, take runs: List<Run>) -> Section {
   proved require every each in runs { each.size() <= @whole.batch_size }
-  proved require is_in_number_order(contents_of(runs))
   claim result is :piece(_) and result.contents() == contents_of(runs)
 
   // A part that will be scanned from now on shouldn't be left in many short runs.

@@ -10,8 +10,8 @@ import ./plan {
   Arrangement, Plan, bucket_has_neighbors, has_a_bucket, max_batch_size, positions_find_scan,
 }
 import ./record {
-  Record, RecordNumber, column_is_in_order, is_in_number_order, is_scan_of, joined_in_order,
-  keys_of, numbers_of, records_of, scan, scan_keeps_order,
+  Record, RecordNumber, is_in_number_order, is_scan_of, joined_in_order, keys_of, numbers_of,
+  records_of, scan, scan_keeps_order,
 }
 import ./run { Run, contents_of }
 import ./section {
@@ -34,13 +34,11 @@ pub type Piece {
 }
   claim @runs.size > 0 and every each in @runs { each.size() <= @batch_size }
   claim @size == contents_of(@runs).size and is_span_of(@span, keys_of(contents_of(@runs)))
-  claim is_in_number_order(contents_of(@runs))
 
 pub spec fn Piece.contents(self) -> [Record] {
   opaque
 
   claim result.size == @size and is_span_of(@span, keys_of(result))
-  claim is_in_number_order(result)
 
   contents_of(@runs)
 }
@@ -56,7 +54,6 @@ pub fn Piece.of_column(column: [Int], batch_size: BatchSize = max_batch_size) ->
   )
 
   proof batches_make_up(runs, records_of(column), batch_size)
-  proof column_is_in_order(column)
   Piece.of_runs(runs, batch_size)
 }
 
@@ -71,7 +68,6 @@ fn batch_of_column(column: [Int], batch: Size, batch_size: BatchSize) -> Run {
 fn Piece.of_runs(take runs: List<Run>, batch_size: BatchSize) -> Piece {
   require runs.size > 0
   proved require every each in runs { each.size() <= batch_size }
-  proved require is_in_number_order(contents_of(runs))
   claim result.contents() == contents_of(runs) and result.batch_size == batch_size
 
   var span = runs[0].keys.span
@@ -92,10 +88,13 @@ fn Piece.of_runs(take runs: List<Run>, batch_size: BatchSize) -> Piece {
 
 // A crack keeps records in order of their numbers, so this needs no scan.
 pub fn Piece.has(self, record: Record) -> Bool {
-  claim result == @contents().has(record)
+  claim if is_in_number_order(@contents()) { result == @contents().has(record) }
 
   at = @runs.partition_point(each => each.number_at(each.size() - 1) < record.number)
-  proof only_one_run_can_have(@runs, at, record)
+  prove if is_in_number_order(@contents()) { is_only_run_for(@runs, at, record) } by {
+    only_one_run_can_have(@runs, at, record)
+  }
+
   @runs.get(at) is some(nearest) and nearest.has_in_order(record)
 }
 

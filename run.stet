@@ -57,14 +57,15 @@ pub fn Run.find(self, start: Size, end: Size, record: Record) -> Size? {
   none
 }
 
-// Whether it has `record`, by a binary search.
+// Whether it has `record`, given that its records are in order of their numbers.
 pub fn Run.has_in_order(self, record: Record) -> Bool {
-  proved require is_in_number_order(@contents())
-  claim result == @contents().has(record)
+  claim if is_in_number_order(@contents()) { result == @contents().has(record) }
 
   var start: Size = 0, end = @size()
   while start < end {
-    invariant every at, each in @contents() { start <= at < end or each.number != record.number }
+    invariant if is_in_number_order(@contents()) {
+      every at, each in @contents() { start <= at < end or each.number != record.number }
+    }
 
     middle = start + (end - start) / 2
     number = @number_at(middle)

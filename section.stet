@@ -4,7 +4,9 @@ part proofs/section
 
 import ./key_range { KeyRange }
 import ./piece { Piece }
-import ./record { Record, RecordNumber, is_scan_of, numbers_of, scan, scans_join }
+import ./record {
+  Record, RecordNumber, is_in_number_order, is_scan_of, numbers_of, scan, scans_join,
+}
 import ./shelf { Shelf }
 
 pub type Section = piece(Frozen<Piece>) | shelf(Frozen<Shelf>)
@@ -56,6 +58,16 @@ pub spec fn Section.shelves_only_below(self, min_piece_size: Int) -> Bool {
   }
 }
 
+// A piece is searched by number, and a shelf by key.
+pub spec fn Section.is_searchable(self) -> Bool {
+  opaque
+
+  match self {
+    :piece(piece) => is_in_number_order(piece.contents())
+    :shelf(_) => true
+  }
+}
+
 pub fn Section.span(self) -> KeyRange {
   match self {
     :piece(piece) => piece.span
@@ -78,7 +90,7 @@ pub fn Section.piece_count(self) -> Size {
 }
 
 pub fn Section.has(self, record: Record) -> Bool {
-  claim result == @contents().has(record)
+  claim if @is_searchable() { result == @contents().has(record) }
 
   match self {
     :piece(piece) => piece.has(record)

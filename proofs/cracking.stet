@@ -101,21 +101,18 @@ proof fn sections_complete_it(
   rest_is_found(records, range, found, rest, others)
 }
 
-proof fn numbers_are_complete(keys: [Int], range: KeyRange, found: [Record]) {
-  require is_accounted_for(records_of(keys), range, found, none)
-  claim is_permutation(numbers_of(found), plain_scan(keys, range.low, range.high))
+proof fn numbers_are_complete(
+  latest: Delta,
+  records: [Record],
+  roll: [Int?],
+  range: KeyRange,
+  found: [Record],
+) {
+  require is_accounted_for(records, range, found, none), latest.is_between(records, roll)
+  claim is_permutation(
+    latest.brought_up_to_date(numbers_of(found), range.low, range.high),
+    plain_scan(roll, range.low, range.high),
+  )
 
-  scans_are_plain(keys, range.low, range.high)
-  permutation_map(found, scan(records_of(keys), range.low, range.high), record => record.number)
-}
-
-proof fn scans_are_plain(keys: [Int], low: Int, high: Int) {
-  claim numbers_of(scan(records_of(keys), low, high)) == plain_scan(keys, low, high)
-  claim scan(records_of(keys), low, high).size == keys.count(key => low <= key <= high)
-
-  if keys.size > 0 {
-    spec earlier = keys[..keys.size - 1]
-    scans_are_plain(earlier, low, high)
-    prove records_of(keys) == records_of(earlier) + [records_of(keys)[keys.size - 1]]
-  }
+  lists_balance(latest, records, roll, found, range.low, range.high)
 }

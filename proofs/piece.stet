@@ -25,8 +25,7 @@ proof fn only_one_run_can_have(runs: [Run], at: Int, record: Record) {
   require is_in_number_order(contents_of(runs)), 0 <= at <= runs.size
   require at == 0 or last_number_of(runs[at - 1]) < record.number
   require at == runs.size or last_number_of(runs[at]) >= record.number
-  claim contents_of(runs).has(record) == (at < runs.size and runs[at].contents().has(record))
-  claim at == runs.size or is_in_number_order(runs[at].contents())
+  claim is_only_run_for(runs, at, record)
 
   spec (earlier, later) = (contents_of(runs[..at]), contents_of(runs[at..]))
   joined_in_order(earlier, later)
@@ -40,6 +39,15 @@ proof fn only_one_run_can_have(runs: [Run], at: Int, record: Record) {
     prove later == runs[at].contents() + contents_of(runs[at + 1..])
     joined_in_order(runs[at].contents(), contents_of(runs[at + 1..]))
     prove not contents_of(runs[at + 1..]).has(record)
+  }
+}
+
+spec fn is_only_run_for(runs: [Run], at: Int, record: Record) -> Bool {
+  if runs.get(at) is some(run) {
+    is_in_number_order(run.contents())
+      and contents_of(runs).has(record) == run.contents().has(record)
+  } else {
+    not contents_of(runs).has(record)
   }
 }
 
@@ -172,6 +180,7 @@ proof fn adding_a_batch(
 spec fn Crack.may_make(self, part: Section) -> Bool {
   part.shelves_only_below(@min_piece_size)
     and not (part is :piece(_) and part.span().straddles(@cut))
+    and (part.is_searchable() or not is_in_number_order(@whole.contents()))
 }
 
 // The greatest key that the buckets before `end` account for.
@@ -232,6 +241,10 @@ proof fn adding_a_piece(crack: Crack, parts: [Section], b: Int, part: Section) {
   require part.contents() == scan(crack.whole.contents(), bucket.low, bucket.high)
 
   claim crack.has_made(parts + [part], b + 1)
+
+  if is_in_number_order(crack.whole.contents()) {
+    scan_keeps_order(crack.whole.contents(), bucket.low, bucket.high)
+  }
 
   adding_a_part(crack, parts, b, b + 1, part)
 }

@@ -1,0 +1,162 @@
+// The terms and the lemmas that the proofs about deltas need.
+
+part of delta
+
+// The records on a roll, in order of their numbers.
+spec fn existing(roll: [Int?]) -> [Record] {
+  last = roll.last() else return []
+  earlier = existing(roll[..roll.size - 1])
+  if last is some(key) {
+    earlier + [Record { number: u32.wrap(roll.size - 1), key }]
+  } else {
+    earlier
+  }
+}
+
+proof fn existing_are_on_the_roll(roll: [Int?], record: Record) {
+  require roll.size <= 1 << 32
+  claim existing(roll).count_of(record) == Int(is_on(roll, record))
+
+  if roll.size > 0 { existing_are_on_the_roll(roll[..roll.size - 1], record) }
+}
+
+proof fn scans_are_plain(roll: [Int?], low: Int, high: Int) {
+  claim numbers_of(scan(existing(roll), low, high)) == plain_scan(roll, low, high)
+  claim scan(existing(roll), low, high).size == plain_count(roll, low, high)
+  claim existing(roll).size == roll.count(slot => slot is not none)
+
+  if roll.size > 0 { scans_are_plain(roll[..roll.size - 1], low, high) }
+}
+
+proof fn none_is_repeated(column: [Record], record: Record) {
+  require is_in_number_order(column)
+  claim column.count_of(record) == Int(column.has(record))
+
+  if column.size > 0 {
+    joined_in_order(column[..column.size - 1], column[column.size - 1..])
+    none_is_repeated(column[..column.size - 1], record)
+  }
+}
+
+proof fn records_balance(delta: Delta, column: [Record], roll: [Int?]) {
+  require delta.is_between(column, roll)
+  claim is_permutation(existing(roll) + delta.removed.contents(), column + delta.added.contents())
+
+  prove every record: Record {
+    (existing(roll) + delta.removed.contents()).count_of(record)
+      == (column + delta.added.contents()).count_of(record)
+  } by {
+    existing_are_on_the_roll(roll, record)
+    none_is_repeated(column, record)
+  }
+}
+
+proof fn counts_balance(delta: Delta, column: [Record], roll: [Int?], low: Int, high: Int) {
+  spec (added, removed) = (delta.added.contents(), delta.removed.contents())
+
+  require delta.is_between(column, roll)
+
+  claim plain_count(roll, low, high) + scan(removed, low, high).size
+    == scan(column, low, high).size + scan(added, low, high).size
+  claim roll.count(slot => slot is not none) + removed.size == column.size + added.size
+
+  records_balance(delta, column, roll)
+  scans_are_plain(roll, low, high)
+  permutation_filter(existing(roll) + removed, column + added, record => low <= record.key <= high)
+}
+
+spec fn left_out(numbers: [RecordNumber], gone: [RecordNumber]) -> [RecordNumber] {
+  numbers.filter(number => not gone.has(number))
+}
+
+pub spec fn Delta.brought_up_to_date(
+  self,
+  found: [RecordNumber],
+  low: Int,
+  high: Int,
+) -> [RecordNumber] {
+  opaque
+
+  left_out(found, numbers_of(scan(@removed.contents(), low, high)))
+    + numbers_of(scan(@added.contents(), low, high))
+}
+
+pub proof fn lists_balance(
+  delta: Delta,
+  column: [Record],
+  roll: [Int?],
+  found: [Record],
+  low: Int,
+  high: Int,
+) {
+  spec gone = scan(delta.removed.contents(), low, high)
+  spec added = scan(delta.added.contents(), low, high)
+
+  require delta.is_between(column, roll), is_scan_of(found, column, low, high)
+
+  claim is_permutation(
+    delta.brought_up_to_date(numbers_of(found), low, high),
+    plain_scan(roll, low, high),
+  )
+
+  spec kept = found.filter(record => not gone.has(record))
+  prove every record in gone { column.has(record) }
+  prove every record in found { column.has(record) }
+  prove every record in found { numbers_of(gone).has(record.number) == gone.has(record) } by {
+    number_tells_record(column, gone, record)
+  }
+
+  prove left_out(numbers_of(found), numbers_of(gone)) == numbers_of(kept)
+  prove every record: Record {
+    (kept + added).count_of(record) == scan(existing(roll), low, high).count_of(record)
+  } by {
+    each_is_listed_once(delta, column, roll, found, low, high, record)
+  }
+
+  permutation_map(kept + added, scan(existing(roll), low, high), record => record.number)
+  scans_are_plain(roll, low, high)
+}
+
+proof fn each_is_listed_once(
+  delta: Delta,
+  column: [Record],
+  roll: [Int?],
+  found: [Record],
+  low: Int,
+  high: Int,
+  record: Record,
+) {
+  spec gone = scan(delta.removed.contents(), low, high)
+  spec added = scan(delta.added.contents(), low, high)
+  spec kept = found.filter(each => not gone.has(each))
+
+  require delta.is_between(column, roll), is_scan_of(found, column, low, high)
+
+  claim (kept + added).count_of(record) == scan(existing(roll), low, high).count_of(record)
+
+  spec is_wanted = low <= record.key <= high
+  existing_are_on_the_roll(roll, record)
+  none_is_repeated(column, record)
+  scan_counts(column, low, high, record)
+  scan_counts(existing(roll), low, high, record)
+  scan_counts(delta.added.contents(), low, high, record)
+  scan_counts(delta.removed.contents(), low, high, record)
+  permutation_count_of(found, scan(column, low, high), record)
+  count_of_positive(gone, record)
+  prove found.count_of(record) == Int(is_wanted and column.has(record))
+  prove gone.count_of(record) == Int(is_wanted and column.has(record) and not is_on(roll, record))
+  prove added.count_of(record) == Int(is_wanted and is_on(roll, record) and not column.has(record))
+  prove kept.count_of(record) == if gone.has(record) { 0 } else { found.count_of(record) }
+}
+
+proof fn scan_counts(records: [Record], low: Int, high: Int, record: Record) {
+  claim scan(records, low, high).count_of(record)
+    == if low <= record.key <= high { records.count_of(record) } else { 0 }
+}
+
+proof fn number_tells_record(column: [Record], some_of_it: [Record], record: Record) {
+  require is_in_number_order(column),
+    column.has(record),
+    every each in some_of_it { column.has(each) }
+  claim numbers_of(some_of_it).has(record.number) == some_of_it.has(record)
+}
