@@ -194,13 +194,7 @@ fn find_targets(index: port Index, changes: [Change]) -> List<Bool> {
   }
 
   var found = List<Bool>()
-  for at, change in changes {
-    invariant every keys: List<Int> {
-      if answers_are_true_to(records_of(keys)) {
-        tells_targets(found, changes[..at], records_of(keys))
-      }
-    }
-
+  for change in changes {
     found.push(change.target() is some(target) and column_has(index, target))
   }
 

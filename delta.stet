@@ -9,8 +9,7 @@ import bitset { BitSet }
 import ./key_range { KeyRange }
 import ./piece { max_records }
 import ./record {
-  Record, RecordNumber, column_is_in_order, is_in_number_order, is_scan_of, joined_in_order,
-  numbers_of, records_of, scan,
+  Record, RecordNumber, is_in_number_order, is_scan_of, numbers_of, records_of, scan,
 }
 import ./record_set { RecordSet }
 import ./roll {
@@ -87,8 +86,6 @@ pub fn Delta.new(column_size: Size) -> Delta {
   require column_size <= max_records
   claim every keys: List<Int> {
     if keys.size == column_size { result.is_between(records_of(keys), roll_of(keys)) }
-  } by {
-    if keys.size == column_size { column_is_in_order(keys) }
   }
 
   Delta { next_number: column_size }

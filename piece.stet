@@ -10,8 +10,8 @@ import ./plan {
   Arrangement, Plan, bucket_has_neighbors, has_a_bucket, max_batch_size, positions_find_scan,
 }
 import ./record {
-  Record, RecordNumber, is_in_number_order, is_scan_of, joined_in_order, keys_of, numbers_of,
-  records_of, scan, scan_keeps_order,
+  Record, RecordNumber, is_in_number_order, is_scan_of, keys_of, numbers_of, records_of, scan,
+  scan_keeps_order,
 }
 import ./run { Run, contents_of }
 import ./section {

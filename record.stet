@@ -42,15 +42,6 @@ pub proof fn scan_keeps_order(records: [Record], low: Int, high: Int) {
   claim is_in_number_order(scan(records, low, high))
 }
 
-pub proof fn joined_in_order(one: [Record], other: [Record]) {
-  require is_in_number_order(one + other)
-  claim is_in_number_order(one) and is_in_number_order(other)
-  claim if one.last() is some(last) {
-    (every each in one { each.number <= last.number })
-      and every each in other { last.number < each.number }
-  }
-}
-
 // Whether `part` has just the records of `whole` that a scan finds, each once, in any order.
 pub spec fn is_scan_of(part: [Record], whole: [Record], low: Int, high: Int) -> Bool {
   opaque

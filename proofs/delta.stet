@@ -32,10 +32,7 @@ proof fn none_is_repeated(column: [Record], record: Record) {
   require is_in_number_order(column)
   claim column.count_of(record) == Int(column.has(record))
 
-  if column.size > 0 {
-    joined_in_order(column[..column.size - 1], column[column.size - 1..])
-    none_is_repeated(column[..column.size - 1], record)
-  }
+  if column.size > 0 { none_is_repeated(column[..column.size - 1], record) }
 }
 
 proof fn records_balance(delta: Delta, column: [Record], roll: [Int?]) {
@@ -62,7 +59,6 @@ proof fn counts_balance(delta: Delta, column: [Record], roll: [Int?], low: Int, 
 
   records_balance(delta, column, roll)
   scans_are_plain(roll, low, high)
-  permutation_filter(existing(roll) + removed, column + added, record => low <= record.key <= high)
 }
 
 spec fn left_out(numbers: [RecordNumber], gone: [RecordNumber]) -> [RecordNumber] {
@@ -138,15 +134,9 @@ proof fn each_is_listed_once(
   existing_are_on_the_roll(roll, record)
   none_is_repeated(column, record)
   scan_counts(column, low, high, record)
-  scan_counts(existing(roll), low, high, record)
-  scan_counts(delta.added.contents(), low, high, record)
-  scan_counts(delta.removed.contents(), low, high, record)
-  permutation_count_of(found, scan(column, low, high), record)
   count_of_positive(gone, record)
-  prove found.count_of(record) == Int(is_wanted and column.has(record))
   prove gone.count_of(record) == Int(is_wanted and column.has(record) and not is_on(roll, record))
   prove added.count_of(record) == Int(is_wanted and is_on(roll, record) and not column.has(record))
-  prove kept.count_of(record) == if gone.has(record) { 0 } else { found.count_of(record) }
 }
 
 proof fn scan_counts(records: [Record], low: Int, high: Int, record: Record) {

@@ -28,17 +28,12 @@ proof fn only_one_run_can_have(runs: [Run], at: Int, record: Record) {
   claim is_only_run_for(runs, at, record)
 
   spec (earlier, later) = (contents_of(runs[..at]), contents_of(runs[at..]))
-  joined_in_order(earlier, later)
   if at > 0 {
     prove earlier == contents_of(runs[..at - 1]) + runs[at - 1].contents()
-    prove earlier[earlier.size - 1].number < record.number
-    prove not earlier.has(record)
   }
 
   if at < runs.size {
     prove later == runs[at].contents() + contents_of(runs[at + 1..])
-    joined_in_order(runs[at].contents(), contents_of(runs[at + 1..]))
-    prove not contents_of(runs[at + 1..]).has(record)
   }
 }
 
