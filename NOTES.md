@@ -6,7 +6,11 @@
   nothing and fits in 16 MB. It's read as: memory depends on the column and on how today's records
   differ from it, however many changes led there. An added record's memory is freed when it's
   dropped. One of the column's keeps its place in its piece, and takes a few more bytes once it's
-  moved or dropped. So an index that has lost most of its column is larger than a new one would be.
+  moved or dropped. So an index that has lost most of its column is far larger than a new one would
+  be (README.md has figures). Giving that back would mean updates rewriting pieces.
+- **Do updates change a piece's size, for the minimum?** They don't: a piece still holds the
+  column's records that have been moved or dropped, and scanning it costs as much as before. So a
+  piece may be split though fewer than the minimum of its records still exist.
 
 ## Rules that must always hold
 1. A query returns exactly the records that a plain scan would have at one moment during it, between
@@ -21,8 +25,9 @@
 8. No piece rests forever. With enough queries that are allowed to finish, it's cracked.
 9. An accepted update takes effect at one moment during its call. It's never lost or applied twice,
    whatever is cracked or stopped around it.
-10. An update that's refused, or fails because it's canceled, leaves no trace and uses up no numbers.
-    One that's stopped has happened whole or not at all. None of them holds anyone up afterward.
+10. An update that's refused, or fails because it's canceled, leaves no trace and uses up no
+    numbers. One that's stopped has happened whole or not at all. None of them holds anyone up
+    afterward.
 11. A record's number never changes, and is never given to another record.
 12. A steady stream of updates can't keep a query from finishing, nor the reverse.
 13. An update cracks nothing, undoes no cracking, and doesn't begin, shorten or end a rest.

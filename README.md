@@ -1,10 +1,11 @@
 # cracking
 An index that its queries build. Give it a column of whole numbers, and ask range questions from as
 many threads as you like. Each query partitions, or *cracks*, the pieces of the array that contain
-its two bounds, so the array sorts itself where people look, and later queries touch less.
+its two bounds, so the array sorts itself where people look, and later queries touch less. Records
+can be added, moved and dropped meanwhile, and no cracking is lost.
 
 ## Using it
-Add the package with `stet add PATH/TO/THIS/FOLDER campus/cracking`. Queries sometimes wait for one
+Add the package with `stet add PATH/TO/THIS/FOLDER campus/cracking`. Calls sometimes wait for one
 another, so its entry in your package.stet needs the line `may use tasks` below it.
 
 ```stet
@@ -19,6 +20,11 @@ fn main() {
     counts = cores.map([50, 70, 90], low => cracking.count(Grades, low, 100))
     Console.print("{counts}")  // [4, 3, 1]
     Console.print("{cracking.records(Grades, 88, 95).sorted()}")  // [1, 3]
+
+    // Add a record with the key 90, move record 2 from 58 to 85, and drop record 1, which has 95.
+    added = cracking.update(Grades, [:add(90), :move(2, 58, 85), :drop(1, 95)])
+    Console.print("{added}")  // [4]
+    Console.print("{cracking.records(Grades, 85, 100).sorted()}")  // [2, 3, 4]
   }
 }
 ```
@@ -28,7 +34,8 @@ fn main() {
 | `cracking.new(column, options)` | Makes an index in which record `i` has the key `column[i]`. It fails beyond 2^32 records. |
 | `cracking.count(Port, low, high)` | Counts the records whose keys are from `low` to `high`, including both. |
 | `cracking.records(Port, low, high)` | Returns those records' numbers, in no particular order. |
-| `Port.stats()` | Counts the records, the pieces, and the cracks that were skipped. |
+| `cracking.update(Port, changes)` | Makes all of the changes or none, and returns the added records' numbers, in order. |
+| `Port.stats()` | Counts the records that exist now, the pieces, and the cracks that were skipped. |
 
 A query fails only if its task is canceled or runs out of time while it waits for a latch. The
 options may be left out, or given as in `cracking.Options { min_piece_size: 64 }`.
@@ -41,6 +48,27 @@ options may be left out, or given as in `cracking.Options { min_piece_size: 64 }
 In the demo, four analysts query three million made-up enrollments:
 
     stet build demo/main.stet -o tmp/demo && tmp/demo
+
+### Updates
+An update is a list of `cracking.Change`s. They apply in order, so one may move or drop a record
+that an earlier one added or moved.
+
+| Change | What it does |
+|-|-|
+| `:add(key)` | Adds a record. It gets the next number, starting from the column's length. Numbers never change, and are never reused. |
+| `:move(record, from, to)` | Gives a record whose key is now `from` the key `to`, which may be the same. |
+| `:drop(record, key)` | Drops a record whose key is now `key`. |
+
+If a change can't be made, the call fails with a `cracking.Refusal`. That has the first bad change's
+`position`, from 0, and a `reason`: `:no_such_record` if no record has that number and that key, or
+`:out_of_numbers` if it would need a number beyond 2^32 − 1. The call also fails, with a
+`tasks.CancelReason`, if its task is canceled or runs out of time before its turn. Either way it has
+changed nothing, and used up no numbers. One that's stopped by a limit has happened whole or not at
+all, and holds nobody up.
+
+Each update takes effect at one moment during its call, and each query answers for one moment during
+its own. Updates take turns with one another, but queries go on while one is worked out, and it
+never waits for a crack. It cracks nothing, and leaves pieces and rests as they are.
 
 ### Under a limit on CPU time or memory
 The first crack costs several plain scans, and a second copy of the index, so a limit may fit a scan
@@ -72,26 +100,35 @@ A stopped query can be asked again at once, and will scan any piece that's resti
   narrowly as its span allows (packed.stet).
 - A **crack** (partition.stet) cuts a piece at the query's bound, and in the same pass at even steps
   through its keys (plan.stet). So two cracks usually take ten million records down to pieces below
-  the minimum size. A crack makes new pieces, so a query that's stopped partway, as by a server's CPU
-  limit, leaves the old piece whole.
-- Neighboring pieces below the minimum size share a **shelf** (shelf.stet), where a shift finds each.
+  the minimum size. A crack makes new pieces, so a query that's stopped partway, as by a server's
+  CPU limit, leaves the old piece whole.
+- Neighboring pieces below the minimum size share a **shelf** (shelf.stet), where a shift finds
+  each.
 - The **directory** (directory.stet) has the pieces and shelves, or *sections*, in order, with their
   positions. Counting the records between two cuts is a subtraction.
-- Each piece that can be split has its own reader-writer **latch** (latch.stet), which serves queries
-  in order. A query (query.stet) takes it to write if it will crack the piece, and to read if it will
-  scan it. When a piece splits, its waiters look up their bounds again. The latch also keeps the
-  piece's rest, during which it serves writers as readers.
+- Each piece that can be split has its own reader-writer **latch** (latch.stet), which serves
+  queries in order. A query (query.stet) takes it to write if it will crack the piece, and to read
+  if it will scan it. When a piece splits, its waiters look up their bounds again. The latch also
+  keeps the piece's rest, during which it serves writers as readers.
 - Queries that wait for a large crack do some of its work (teamwork.stet). `new`, and a large crack
   that nobody is waiting for, use any cores that are idle.
 - Only the pieces at a query's bounds are latched, one at a time. Those between are read as they
   stand, and so is one that's too small ever to have a writer.
-- The port's lock (index.stet) is held to find pieces, to record latches and splits, and to count in
-  pieces that are too small to split, if the minimum size is at most 2,048. Lookups and those counts
-  share it. Cracking, and all other scanning, happen outside it.
+- The pieces always hold the column as it was indexed. Updates go in the **delta** (delta.stet),
+  which has the column's records that are gone, and today's records that the column lacks. Each of
+  those sets is a balanced tree of runs (record_set.stet), whose versions share their nodes.
+- An update finds the records that it names by key, and then by number, since a piece keeps its
+  records in that order. In its turn it makes a new delta, and swaps that in. A query reads the
+  delta once, and corrects the column's answer by it.
+- The port's lock (index.stet) is held to find pieces, to record latches, splits, turns and new
+  deltas, and to count in the delta and in pieces that are too small to split, if the minimum size
+  is at most 2,048. Lookups and those counts share it. Cracking, making a delta, and all other
+  scanning happen outside it.
 
 ## Speed
-These are rough times on a shared four-core Xeon, where they drift by a quarter. To measure your own,
-build one of the programs in bench/, as in `stet build bench/main.stet -o tmp/bench && tmp/bench`.
+These are rough times on a shared four-core Xeon, where they drift by a quarter. To measure your
+own, build one of the programs in bench/, as in `stet build bench/main.stet -o tmp/bench &&
+tmp/bench`.
 
 bench/enrollments.stet makes an index on ten million records, and asks it 20,000 mixed questions.
 For fees and grades, most of the time goes to writing out the record numbers of common keys.
@@ -103,8 +140,8 @@ For fees and grades, most of the time goes to writing out the record numbers of 
 | Fees | 300 ms | 100 ms |
 | Grades | 140 ms | 50 ms |
 
-bench/main.stet has ten million random keys, and each query matches about 10,000 records. Each figure
-is the time that passed, divided by the number of queries.
+bench/main.stet has ten million random keys, and each query matches about 10,000 records. Each
+figure is the time that passed, divided by the number of queries.
 
 | Queries | 1 thread | 4 threads |
 |-|-:|-:|
@@ -121,27 +158,75 @@ numbers, 6 for times, and 12 if keys need all 64 bits. It doesn't keep the colum
 being cracked, both it and its parts are in memory, so bench/enrollments.stet peaks at about 135 MB
 beyond its column.
 
+### The cost of updates
+bench/updates.stet has ten million random keys. Its changes are adds, moves and drops in equal
+shares, unless the row says otherwise. It runs on one thread, where a plain scan takes about 6 ms.
+
+| | 100 distinct keys | 2 million |
+|-|-:|-:|
+| 10,000 changes on an uncracked index, singly or in one update | 17 ms | 18 ms |
+| The same on a well-used index | 27 ms | 22 ms |
+| A million changes, singly | 3 s | 3.5 s |
+| A million adds above the greatest key, singly | 0.9 s | 1 s |
+| A count of any width, on a well-used index with no changes | 0.03 us | 0.4 us |
+| The same after the million changes | 0.4 us | 1.6 us |
+| The same after the million adds | 0.4 us | 0.8 us |
+| A list of 100,000 or 10,000 records, with no changes | 23 us | 6 us |
+| The same after the million changes | 250 us | 90 us |
+
+A thousand counts on a new index take about 60 ms, with or without a regrade before every tenth.
+
+Updates from several threads wait for one another's turns, so 10,000 single adds from four threads
+take 100 ms. Each turn also waits for its thread to be given a core, so put changes in one update if
+busy threads outnumber the cores. On four cores, those adds took 0.6 s with four threads updating
+and four counting, and 27 s with eight of each.
+
+Memory depends on how today's records differ from the column, and not on how they came to:
+
+| A record that | Takes about |
+|-|-|
+| Was added, however often it has moved | 10 bytes, and none once it's dropped |
+| Is the column's, and has moved, however often | 25 bytes more, and none once it's back at its first key |
+| Is the column's, and was dropped | 10 bytes more, since it also keeps its place in its piece |
+
+So dropping all ten million of a column's records takes an index from 40 MB to about 120 MB. To get
+that back, make a new index. An update of a few changes needs less than 1 MB while it runs.
+
 ## What's proved
 The proofs are about the code that runs, including its vector loops. They cover calls that return,
 and don't rule out a panic or an endless wait.
 
 **The index** keeps these true after any sequence of calls, from any threads:
-- It holds each of the column's records exactly once, with its own key, in the one section whose
-  span has that key.
-- Cracking a piece never loses or duplicates a record, whichever queries dealt its batches. It leaves
-  no piece lying across the cut, though a shelf may.
+- Its sections hold each of the column's records exactly once, with the key that it was indexed
+  with, in the one section whose span has that key. A search finds a record there just if the column
+  has it.
+- Cracking a piece never loses or duplicates a record, whichever queries dealt its batches. It
+  leaves no piece lying across the cut, though a shelf may.
 - Scanning a section, and counting or listing a range in the directory, give just what a plain scan
   would. Packing changes no number.
-- A shelf's pieces are all below the minimum size, and no query is granted the latch to write a piece
-  that's below it.
+- A shelf's pieces are all below the minimum size, and no query is granted the latch to write a
+  piece that's below it.
 - Keys that have been separated stay so.
+- Only an update's last step, its *commit*, changes the delta. Neither that nor taking a turn
+  changes a piece, a latch or a rest.
 - `new` refuses a column if, and only if, it has more than 2^32 records.
 
-**A query** that succeeds returns just what a plain scan of the column would, for both `count` and
-`records`, if each answer that it gets from the port is true of that column. The index is proved to
-give such answers. The proof stops between the two: that the port and the five short functions in
-answers.stet pass questions and answers on unchanged is only tested. A query asks for a latch only
-after it's told that its bound is inside a piece that can be split.
+Today's records are described by a plain list of their keys (roll.stet). A new index's delta is true
+to the column's list.
+
+**A query** that succeeds returns just what a plain scan of that list would, for both `count` and
+`records`, if each answer that it gets from the port is true of the column and the list. At most one
+of the answers that it relies on depends on updates, so it can't see part of one. A query asks for a
+latch only after it's told that its bound is inside a piece that can be split.
+
+**An update,** given such answers, succeeds only if each change is allowed once those before it are
+made. It then returns the next numbers in order, and commits a delta that's true to the list with
+those changes. A refusal gives the first change that isn't allowed, and the right reason. An update
+that has any changes commits once if it succeeds, and not at all if it fails.
+
+The index is proved to give such answers, and `stats` to count today's records, so long as its delta
+is true to the list. The proof stops between the index and its callers: that the port and the eight
+short functions in answers.stet pass questions, answers and commits on unchanged is only tested.
 
 **A latch** is shared only by readers, and a reader waits only if a writer is ahead of it. A query
 joins the line at its end, and the line keeps its order, so a holder has the latch until it leaves.
@@ -160,12 +245,18 @@ Only a bug could fail these checks, and it would panic. The proofs above rely on
   that check, it's proved that nothing changes a shelf or a piece below the minimum size.
 - Before it takes a range as whole sections, the directory checks that none lies across either end.
   A query is proved to ask only about ends that the index has shown it to be separated.
+- Each commit checks that the delta it replaces is the one that its update started from, so no
+  update overwrites another.
 
 A batch that a helper hands in is compared with the crack that's under way too, and is dropped if it
 was dealt for another.
 
 ### Only tested
 - That no query panics or waits forever, and that one fails only if it's canceled or out of time.
+- That updates take turns in order, that one that's stopped or canceled gives up its turn, that one
+  fails only if it's refused, canceled or out of time, and that updates and queries can't starve one
+  another.
+- That the delta's trees stay balanced and small. The times and sizes above are measured.
 - That waiters recheck, that crowded pieces are skipped, and that a slow helper holds nothing up.
 - That a query releases its latch, that only a stopped query is put out of a line, and that a latch
   is kept for as long as anyone is in its line.
@@ -177,6 +268,6 @@ was dealt for another.
 Nothing checks that a query scans a piece before it releases the latch, and not after. A piece never
 changes, so the answer would be the same.
 
-The tests use generated queries and stops, simulated races, eight real threads on up to five million
-records, and a real memory limit on ten million. The refusal of too many records is tested with a
-smaller limit.
+The tests use generated queries, updates and stops, simulated races, eight real threads on up to
+five million records, and real limits on ten million. The refusal of too many records is tested with
+a smaller limit, and running out of numbers with an index that starts near the last one.
