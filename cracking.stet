@@ -213,12 +213,18 @@ fn column_has(index: port Index, record: Record) -> Bool {
 // commit leaves nothing to undo.
 fn update_in_turn(index: port Index, changes: [Change], in_column: [Bool]) -> List<RecordNumber>
     fails Refusal {
+  claim ask_to_commit.calls.size == Int(succeeds)
   claim every keys: List<Int> {
     every roll: List<Int?> {
-      if fails Refusal(refusal)
-          and answers_are_true_at(records_of(keys), roll)
+      if answers_are_true_at(records_of(keys), roll)
           and tells_targets(in_column, changes, records_of(keys)) {
-        refuses(roll, changes, refusal)
+        if succeeds {
+          allows(roll, changes)
+            and are_new_numbers(result, roll, after_changes(roll, changes))
+            and has_committed(records_of(keys), roll, after_changes(roll, changes))
+        } else {
+          fails Refusal(refusal) and refuses(roll, changes, refusal)
+        }
       }
     }
   }
