@@ -1,16 +1,7 @@
 # Notes
 
 ## Open questions
-- **Does the memory of a dropped record have to be given back, if it came with the column?** The
-  ticket says that memory follows the records and not their history, and also that an update cracks
-  nothing and fits in 16 MB. It's read as: memory depends on the column and on how today's records
-  differ from it, however many changes led there. An added record's memory is freed when it's
-  dropped. One of the column's keeps its place in its piece, and takes a few more bytes once it's
-  moved or dropped. So an index that has lost most of its column is far larger than a new one would
-  be (README.md has figures). Giving that back would mean updates rewriting pieces.
-- **Do updates change a piece's size, for the minimum?** They don't: a piece still holds the
-  column's records that have been moved or dropped, and scanning it costs as much as before. So a
-  piece may be split though fewer than the minimum of its records still exist.
+There are none.
 
 ## Rules that must always hold
 1. A query returns exactly the records that a plain scan would have at one moment during it, between
@@ -31,6 +22,9 @@
 11. A record's number never changes, and is never given to another record.
 12. A steady stream of updates can't keep a query from finishing, nor the reverse.
 13. An update cracks nothing, undoes no cracking, and doesn't begin, shorten or end a rest.
+14. A tally is a query, so the rules above hold for it too. It returns exactly the counts that a
+    plain scan would, and all of them are for the same moment.
+15. A refused tally leaves the index as it was.
 
 ## Other rules
 - The minimum size is about the piece that's split. Its parts may be smaller, and usually are.
@@ -39,6 +33,10 @@
 - The pieces are those of the column as it was indexed. A piece's size and span count its records
   that have since been moved or dropped, and none that were added or moved in. So an index that
   began empty has no pieces, and one that has become empty keeps those that it had.
+- A piece's moved and dropped records count toward the minimum size too. So it may be split though
+  fewer than the minimum of its records still exist.
+- One of the column's records that's moved or dropped needn't give its memory back. Memory depends
+  on the column and on how today's records differ from it, however many changes led there.
 - An empty update succeeds at once, even in a task that's canceled.
 - A bound that falls between two pieces, or outside all the keys, cracks nothing. No piece is empty.
 - A query that skips a crowded piece still waits for the writers ahead of it before it scans.
@@ -48,3 +46,9 @@
 - A query that's waiting behind a crack of over 65,536 records spends its own CPU time helping.
 - A query counts toward a rest when it's given the piece to scan. One that's canceled or stopped
   before then doesn't count, and nor does one that had already skipped the piece as crowded.
+- A tally's edges are checked before anything else, so bad ones are refused even in a task that's
+  canceled.
+- A tally cracks at its edges from the lowest up. One that fails or is stopped partway keeps the
+  cracks that it has finished.
+- A tally that finds a piece crowded or resting scans it for all of its edges there. That's one
+  skipped crack, and at most one query toward the rest.
