@@ -74,26 +74,48 @@ fn crack_or_scan(index: port Index, cut: Int, range: KeyRange, edit found: Findi
     }
   }
 
+  unsplit = try crack_at(index, cut)
+  scan_edge(unsplit.section, range, edit found)
+  unsplit.release(index)
+  unsplit.section.span()
+}
+
+// A section that a query has to scan, since it's too small to split, or is crowded or resting.
+// `request` holds its latch to read, if it needs one.
+data Unsplit { section: Section, request: Request? }
+
+fn Unsplit.release(self, index: port Index) uses tasks {
+  if @request is some(request) { index.release(request) }
+}
+
+// Returns none once the keys are separated at `cut`. Otherwise the caller scans the section that
+// still lies across it, and then releases that.
+fn crack_at(index: port Index, cut: Int) -> Unsplit? fails CancelReason uses tasks {
+  claim if succeeds and result is none { was_seen_separated_at(cut) }
+  claim if succeeds and result is some(unsplit) {
+    was_seen_separated_at(unsplit.section.span().low)
+      and was_seen_separated_at(unsplit.section.span().high + 1)
+  }
+
+  claim every keys: List<Int> {
+    if succeeds and answers_are_true_to(records_of(keys)) and result is some(unsplit) {
+      unsplit.section.span().straddles(cut) and unsplit.section.is_part_of(records_of(keys))
+    }
+  }
+
   loop {
     match ask_across(index, cut) {
       :nothing => return none
-      :small(edge) => {
-        scan_edge(edge, range, edit found)
-        return edge.span()
-      }
+      :small(section) => return Unsplit { section, request: none }
       :splittable => {}
     }
 
     // A crack may leave the cut on a shelf, so after any query's crack this looks again.
     var request = Request { cut, ticket: Ticket.new(), mode: :write }
-    edge = wait_for_latch(index, edit request) else continue
+    latched = wait_for_latch(index, edit request) else continue
     match request.mode {
-      :write => split_latched(index, edge, request)
-      :read => {
-        scan_edge(:piece(edge), range, edit found)
-        index.release(request)
-        return edge.span
-      }
+      :write => split_latched(index, latched, request)
+      :read => return Unsplit { section: :piece(latched), request }
     }
   }
 }
