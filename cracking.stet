@@ -7,6 +7,7 @@
 //     with Grades = cracking.new([71, 95, 58, 88]) {
 //       passed = cracking.count(Grades, 60, 100)    // 3
 //       honors = cracking.records(Grades, 85, 100)  // 1 and 3, in any order
+//       bands = cracking.tally(Grades, [60, 90])    // [1, 2, 1]
 //       added = cracking.update(Grades, [:add(90), :move(2, 58, 85), :drop(1, 95)])  // [4]
 //     }
 
@@ -19,7 +20,7 @@ import tasks { CancelReason, Notify }
 import ./delta { Delta, lists_balance, tells_targets }
 import ./directory { Directory }
 import ./findings { Findings }
-import ./key_range { KeyRange }
+import ./key_range { KeyRange, all_keys }
 import ./latch { Latch, Mode, Ticket }
 import ./piece { Crack, Piece, Split }
 import ./record { Record, is_scan_of, numbers_of, records_of, scan, scan_of_a_scan }
@@ -39,6 +40,14 @@ TooManyRecords is Shown {
   fn text(self) -> Text {
     "an index holds at most {piece.max_records.with_commas()} records"
   }
+}
+
+// A tally's refusal. `position` is that of the first edge that isn't greater than the one before
+// it, counting from 0.
+pub data EdgeOutOfOrder { position: Size }
+
+EdgeOutOfOrder is Shown {
+  fn text(self) -> Text { "edge {@position} isn't greater than the one before it" }
 }
 
 // Returns an index in which record `i` has the key `column[i]`. It sorts nothing.
@@ -147,6 +156,20 @@ pub fn records(column: port Index, low: Int, high: Int) -> List<RecordNumber> fa
   var numbers = found.into_numbers()
   latest.bring_up_to_date(range, edit numbers)
   numbers
+}
+
+// Counts the records in each band of keys, all at one moment during the call. The first band is
+// below the first edge. Each other one runs from an edge up to the next, leaving that out, and the
+// last has no end. It's refused unless the edges rise, and otherwise fails only as `count` does.
+pub fn tally(column: port Index, edges: [Int]) -> List<Size> fails EdgeOutOfOrder | CancelReason
+    uses tasks {
+  for position in 1..edges.size {
+    if edges[position] <= edges[position - 1] { fail EdgeOutOfOrder { position } }
+  }
+
+  in_column = crack_edges(column, edges)
+  column_size = ask_for_count(column, all_keys)
+  ask_for_delta(column).tally(edges, in_column, column_size)
 }
 
 // Makes all of the changes, in order and at one moment, and returns the numbers of the records that

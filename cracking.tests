@@ -811,6 +811,8 @@ fn outcome_of(changes: [Change]) -> Outcome {
   :accepted(update(Column, changes) catch Refusal(refusal) { return :refused(refusal) })
 }
 
+fn Roll.tally(self, edges: [Int]) -> List<Int> { plain.tally(@keys.filter_map(key => key), edges) }
+
 fn Roll.expect_answers(self, low: Int, high: Int) {
   expected = plain.scan_existing(@keys, low, high)
   expect count(Column, low, high) == expected.size and sorted_records(low, high) == expected
@@ -830,6 +832,8 @@ test "updates and queries agree with a plain list, and updates leave the pieces 
 
       (one, other) = (plain.key_near(column, edit rng), plain.key_near(column, edit rng))
       roll.expect_answers(min(one, other), max(one, other))
+      edges = plain.edges_near(column, 4, edit rng)
+      expect tally(Column, edges) == roll.tally(edges)
     }
 
     roll.expect_answers(Int.min_value(), Int.max_value())
@@ -1039,4 +1043,70 @@ test "an update can't be committed over one that it hasn't seen" {
     before = index.current_delta()
     for key in [1, 2] { index.commit(before, before.after([:add(key)], [false]).0) }
   }) == "an update starts from the one before it"
+}
+
+// The tests below tally an index.
+
+test "a tally counts the records in each band" with Column = new([71, 95, 58, 88]) {
+  expect tally(Column, [60, 70, 80, 90]) == [1, 0, 1, 1, 1]
+}
+
+test "a key that's on an edge is in the band above it" with Column = new([59, 60, 60, 69, 70]) {
+  expect tally(Column, [60, 70]) == [1, 3, 1]
+  expect tally(Column, [60, 61]) == [1, 2, 2]
+  expect tally(Column, []) == [5]
+}
+
+test "edges may be the least and greatest Ints" {
+  (least, greatest) = (Int.min_value(), Int.max_value())
+  options = each(Options {}, Options { min_piece_size: 0 })
+  with Column = new([least, -1, 0, greatest], options) {
+    expect tally(Column, [least, 0, greatest]) == [0, 2, 1, 1]
+  }
+}
+
+test "each band of an empty column counts 0" with Column = new([]) {
+  expect tally(Column, [1, 2]) == [0, 0, 0] and tally(Column, []) == [0]
+}
+
+test "a tally is refused at its first edge that doesn't rise, and cracks nothing"
+    with Column = new(List.filled_by(1000, at => at)) {
+  expect tally(Column, [100, 200, 200, 150]) fails EdgeOutOfOrder { position: 2 }
+  expect tally(Column, [5, 4]) fails EdgeOutOfOrder { position: 1 }
+  expect Column.stats() == Stats { record_count: 1000, piece_count: 1, skipped_cracks: 0 }
+  expect tally(Column, [100, 200]) == [100, 100, 800] and Column.stats().piece_count > 1
+  expect "{EdgeOutOfOrder { position: 2 }}" == "edge 2 isn't greater than the one before it"
+}
+
+test "a tally sees an update that has returned" with Column = new([71, 95, 58, 88]) {
+  _ = update(Column, [:add(90), :move(2, 58, 85), :drop(1, 95)])
+  expect tally(Column, [60, 70, 80, 90]) == [0, 0, 1, 2, 1]
+}
+
+test "tallies agree with a plain scan, whatever the keys and edges" (
+  column: List<Int>,
+  others: List<Int>,
+  min_piece_size: SmallSize,
+) {
+  edges = Set.of(others + column.first_items(3)).keys().sorted()
+  with Column = new(column, Options { min_piece_size }) {
+    expect tally(Column, edges) == plain.tally(column, edges)
+  }
+}
+
+test "tallies agree with a plain scan, and crack just as counts at their edges do" (seed: u16) {
+  var rng = random.new(seed)
+  column = plain.uneven_column(1 + rng.below(1500), edit rng)
+  options = Options { min_piece_size: rng.below(1 << rng.below(12)) }
+  index = new_in_batches(column, 1 << rng.below(12), options)
+  tallies = List.filled_by(3, _ => plain.edges_near(column, 1 << rng.below(8), edit rng))
+  after_tallies = with Column = copy index {
+    for edges in tallies { expect tally(Column, edges) == plain.tally(column, edges) }
+    Column.stats()
+  }
+
+  with Column = index {
+    for edge in tallies.flat_map(edges => edges) { _ = count(Column, edge, Int.max_value()) }
+    expect Column.stats() == after_tallies
+  }
 }

@@ -226,6 +226,24 @@ pub fn Delta.growth_in(self, range: KeyRange) -> Int {
   @added.count_in(range) - @removed.count_in(range)
 }
 
+// Counts today's records in each band. `in_column` says how many of the column's are below each
+// edge.
+pub fn Delta.tally(self, edges: [Int], in_column: [Size], column_size: Size) -> List<Size> {
+  require in_column.size == edges.size
+
+  var counts = List<Size>(), start = 0
+  for at, edge in edges {
+    end = in_column[at] + @growth_below(edge)
+    counts.push(end - start)
+    start = end
+  }
+
+  counts.push(column_size + @growth() - start)
+  counts
+}
+
+fn Delta.growth_below(self, cut: Int) -> Int { @added.count_below(cut) - @removed.count_below(cut) }
+
 // Turns the column's records in `range` into today's.
 pub fn Delta.bring_up_to_date(self, range: KeyRange, edit found: List<RecordNumber>) {
   claim found == @brought_up_to_date(old found, range.low, range.high)

@@ -1,6 +1,8 @@
 // The keys from `low` to `high`, including both. It's never empty.
 pub data KeyRange { low: Int, high: Int } where low <= high
 
+pub const all_keys = KeyRange { low: Int.min_value(), high: Int.max_value() }
+
 pub fn KeyRange.has(self, key: Int) -> Bool {
   claim result == (@low <= key <= @high)
 

@@ -22,6 +22,13 @@ pub fn scan_existing(keys: [Int?], low: Int, high: Int) -> List<u32> {
   found
 }
 
+// Counts the keys below the first edge, and then those from each edge up to the next.
+pub fn tally(keys: [Int], edges: [Int]) -> List<Int> {
+  List.filled_by(edges.size + 1, band => keys.count(key => {
+    (band == 0 or edges[band - 1] <= key) and (band == edges.size or key < edges[band])
+  }))
+}
+
 // Returns keys from -`reach` to `reach`.
 pub fn random_column(seed: Int, size: Size, reach: Size) -> List<Int> {
   var rng = random.new(seed)
@@ -47,4 +54,9 @@ pub fn uneven_column(size: Size, edit rng: random.Rng) -> List<Int> {
 // Returns one of the column's keys, or a neighbor of one.
 pub fn key_near(column: [Int], edit rng: random.Rng) -> Int {
   column[rng.below(column.size)].saturating_add(rng.below(3) - 1)
+}
+
+// Returns up to `most` rising edges, each of which is one of the column's keys or beside one.
+pub fn edges_near(column: [Int], most: Size, edit rng: random.Rng) -> List<Int> {
+  Set.of(List.filled_by(rng.below(most + 1), _ => key_near(column, edit rng))).keys().sorted()
 }

@@ -1,4 +1,5 @@
-// What a query does at its two bounds. It holds one latch at a time, so queries can't deadlock.
+// What a query does at its bounds or edges. It holds one latch at a time, so queries can't
+// deadlock.
 
 part of cracking
 
@@ -78,6 +79,33 @@ fn crack_or_scan(index: port Index, cut: Int, range: KeyRange, edit found: Findi
   scan_edge(unsplit.section, range, edit found)
   unsplit.release(index)
   unsplit.section.span()
+}
+
+// Cracks the pieces that contain a tally's edges, and returns how many of the column's records are
+// below each edge.
+fn crack_edges(index: port Index, edges: [Int]) -> List<Size> fails CancelReason uses tasks {
+  var below = List<Size>()
+  while below.size < edges.size {
+    remaining = edges[below.size..]
+    if crack_at(index, remaining[0]) is some(unsplit) {
+      // One scan serves every edge in the section, or a single tally could use up a piece's rest.
+      span = unsplit.section.span()
+      inside = remaining[..remaining.partition_point(edge => edge <= span.high)]
+      scanned = unsplit.section.count_below_each(inside)
+      unsplit.release(index)
+      start = count_sections_below(index, span.low)
+      below.append(scanned.map(size => start + size))
+    } else {
+      below.push(count_sections_below(index, remaining[0]))
+    }
+  }
+
+  below
+}
+
+// The keys have to be separated at `cut`.
+fn count_sections_below(index: port Index, cut: Int) -> Size {
+  ask_for_count(index, all_keys.below(cut) else return 0)
 }
 
 // A section that a query has to scan, since it's too small to split, or is crowded or resting.

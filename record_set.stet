@@ -66,7 +66,7 @@ pub fn RecordSet.count_in(self, range: KeyRange) -> Size {
   end - @count_below(range.low)
 }
 
-fn RecordSet.count_below(self, cut: Int) -> Size {
+pub fn RecordSet.count_below(self, cut: Int) -> Size {
   claim result == @contents().count(record => record.key < cut)
 
   match self {

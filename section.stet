@@ -107,6 +107,11 @@ pub fn Section.count_in(self, range: KeyRange) -> Size {
   }
 }
 
+// Counts the records whose keys are below each of `cuts`, which rise.
+pub fn Section.count_below_each(self, cuts: [Int]) -> List<Size> {
+  cuts.map(cut => @count_in(@span().below(cut) else return 0))
+}
+
 // Adds the records whose keys are in `range` to `found`.
 pub fn Section.collect_in(self, range: KeyRange, edit found: List<RecordNumber>) {
   claim found == old found + numbers_of(scan(@contents(), range.low, range.high))
