@@ -515,6 +515,7 @@ type Stage = given | begun | dealt
 type Step =
   | count(ModelKey, ModelKey)
   | list(ModelKey, ModelKey)
+  | tally([ModelKey; 4])
   | stopped(ModelCut, Stage)
   | stopped_behind_reader(ModelCut)
   | timed_out_behind_reader(ModelCut)
@@ -541,9 +542,9 @@ fn Model.try_scan(edit self, at: Int) -> Bool {
   true
 }
 
-fn Model.query(edit self, low: Int, high: Int) {
+fn Model.query(edit self, cuts: [Int]) {
   var scanned: Int? = none
-  for cut in [low, high + 1] {
+  for cut in cuts {
     at = @piece_to_crack(cut) else continue
     if scanned == at { continue }
     if @try_scan(at) {
@@ -584,14 +585,19 @@ fn stop_after_asking(cut: Int) {
 fn Model.take_step(edit self, step: Step) {
   match step {
     :count(one, other) => {
-      @query(min(one, other), max(one, other))
+      @query([min(one, other), max(one, other) + 1])
       expect count(Column, min(one, other), max(one, other)) == (one - other).abs() + 1
     }
     :list(one, other) => {
       (low, high) = (min(one, other), max(one, other))
-      @query(low, high)
+      @query([low, high + 1])
       expect records(Column, low, high).sorted()
         == List.filled_by(high - low + 1, at => u32(low + at))
+    }
+    :tally(keys) => {
+      edges = Set.of(keys.map(key => Int(key))).keys().sorted()
+      @query(edges)
+      expect tally(Column, edges) == plain.tally(List.filled_by(model_keys, at => at), edges)
     }
     :stopped(cut, stage) => {
       @stop_holder(@piece_to_crack(cut) else return)
@@ -888,8 +894,15 @@ test "of eight cores that move one record, just one succeeds" with Column = new(
 // With so few numbers and keys, calls often name the same record.
 type FewKey = Int where 0 <= it <= 2
 type FewChange = add(FewKey) | move(FewKey, FewKey, FewKey) | drop(FewKey, FewKey)
-type Call = update(FewChange, FewChange?) | count(FewKey, FewKey) | list(FewKey, FewKey) | stats
-type Answer = updated(Outcome) | counted(Size) | listed(List<RecordNumber>)
+
+type Call =
+  | update(FewChange, FewChange?)
+  | count(FewKey, FewKey)
+  | list(FewKey, FewKey)
+  | tally
+  | stats
+
+type Answer = updated(Outcome) | counted(Size) | listed(List<RecordNumber>) | tallied(List<Int>)
 
 fn FewChange.change(self) -> Change {
   match self {
@@ -908,6 +921,7 @@ fn answer_to(call: Call) -> Answer {
     :update(first, second) => :updated(outcome_of(changes_of(first, second)))
     :count(low, high) => :counted(count(Column, low, high))
     :list(low, high) => :listed(sorted_records(low, high))
+    :tally => :tallied(tally(Column, [1, 2]).map(size => Int(size)))
     :stats => :counted(Column.stats().record_count)
   } catch _ {
     panic("nothing cancels these calls")
@@ -919,6 +933,7 @@ fn Roll.answer_to(edit self, call: Call) -> Answer {
     :update(first, second) => :updated(@outcome_of(changes_of(first, second)))
     :count(low, high) => :counted(plain.scan_existing(@keys, low, high).size)
     :list(low, high) => :listed(plain.scan_existing(@keys, low, high))
+    :tally => :tallied(@tally([1, 2]))
     :stats => :counted(@keys.count(key => key is not none))
   }
 }
@@ -1109,4 +1124,56 @@ test "tallies agree with a plain scan, and crack just as counts at their edges d
     for edge in tallies.flat_map(edges => edges) { _ = count(Column, edge, Int.max_value()) }
     expect Column.stats() == after_tallies
   }
+}
+
+test "a tally that's waiting at one edge sees all of an update that crosses the others"
+    with Column = countdown() {
+  _ = count(Column, 50, 99)
+  writer = hold_latch(90, :write)
+  _ = tasks.all(
+    () => { expect tally(Column, [10, 20, 70]) == [9, 10, 49, 33] },
+    () => {
+      _ = tasks.sleep(1s)
+      _ = update(Column, [:move(94, 5, 80), :move(69, 30, 70), :add(99)])
+      writer.finish()
+    },
+  )
+}
+
+test "a tally that finds a piece crowded skips it once, for all of its edges there"
+    with Column = countdown(Options { min_piece_size: 4, crowd_size: 1 }) {
+  writer = hold_latch(50, :write)
+  _ = tasks.all(
+    () => {
+      expect tally(Column, [10, 20, 30, 70]) == [10, 10, 10, 40, 30]
+    },
+    () => writer.finish_after(1s),
+  )
+
+  // Only the edge at 70 is in the other half, which isn't crowded.
+  expect Column.stats() == Stats { record_count: 100, piece_count: 3, skipped_cracks: 1 }
+  expect time_count_below(20) == 0s
+}
+
+test "a tally counts once toward a rest, and a refused one doesn't count"
+    with Column = countdown() {
+  stop_holder(50, :given)
+  expect tally(Column, [30, 60, 60]) fails EdgeOutOfOrder { position: 2 }
+  expect tally(Column, List.filled_by(99, at => at + 1)) == List.filled(100, 1)
+  expect scans_before_crack() == 15
+}
+
+test "a tally that's out of time fails only if it has to wait, and leaves the line"
+    with Column = countdown() {
+  _ = count(Column, 50, 99)
+  reader = hold_latch(90, :read)
+  tasks.limit_waits(1s, () => {
+    expect tally(Column, [20, 70]) fails :timed_out
+    expect Column.across(20) is :nothing
+    expect tally(Column, [10, 50]) == [10, 40, 50]
+    expect tally(Column, [70, 20]) fails EdgeOutOfOrder { position: 1 }
+  })
+
+  reader.finish()
+  expect time_count_below(70) == 0s
 }

@@ -55,6 +55,7 @@ fn no_query_sees_half_a_swap() {
     } else {
       repeat_until_all_finish(6, 20_000, step => {
         verify("half are in the lower half", cracking.count(Column, 0, 499_999) == 500_000)
+        verify("a tally is whole", cracking.tally(Column, [2, 999_998]) == [2, 999_996, 2])
         if step % 1000 == 0 {
           verify("each is listed once", has_each_record_once(cracking.records(Column, 0, 999_999)))
         }
