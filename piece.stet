@@ -21,6 +21,9 @@ import ./shelf { Shelf }
 
 pub const max_records = 1 << 32
 
+// This many vector scans take about as long as one pass that looks up each key among the cuts.
+const max_separate_scans = 64
+
 // The most records that are partitioned at once. Tests make it small.
 pub type BatchSize = Int where 1 <= it <= max_batch_size
 
@@ -105,6 +108,34 @@ pub fn Piece.count_in(self, range: KeyRange) -> Size {
   for each in @runs { count += each.count_in(0, each.size(), range) }
 
   count
+}
+
+// Counts the records whose keys are below each of `cuts`, which rise.
+pub fn Piece.count_below_each(self, cuts: [Int]) -> List<Size> {
+  if cuts.size <= max_separate_scans { @scan_for_each(cuts) } else { @scan_once_for(cuts) }
+}
+
+// It finishes with one run before the next, so that only the first cut's scan waits for memory.
+fn Piece.scan_for_each(self, cuts: [Int]) -> List<Size> {
+  var counts = List<Size>.filled(cuts.size, 0)
+  for each in @runs {
+    for at, cut in cuts { counts[at] += each.count_below(cut) }
+  }
+
+  counts
+}
+
+fn Piece.scan_once_for(self, cuts: [Int]) -> List<Size> {
+  var bands = List<Size>.filled(cuts.size + 1, 0)
+  for each in @runs { each.add_to_bands(cuts, edit bands) }
+
+  var counts = List<Size>(), total = 0
+  for band in 0..cuts.size {
+    total += bands[band]
+    counts.push(total)
+  }
+
+  counts
 }
 
 // Adds the records whose keys are in `range` to `found`.

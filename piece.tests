@@ -1,3 +1,4 @@
+import random
 import ./plain
 
 fn expect_plain_answers(column: [Int], range: KeyRange) {
@@ -18,6 +19,14 @@ test "scanning a piece agrees with a plain scan" (first: Int, others: List<Int>,
 test "scans are right on each side of a vector block's end" {
   size = each(1..200)
   expect_plain_answers(plain.random_column(size, size, 9), KeyRange { low: -3, high: 4 })
+}
+
+test "counts below few cuts or many agree with a plain scan" (seed: u16) {
+  var rng = random.new(seed)
+  column = plain.uneven_column(1 + rng.below(400), edit rng)
+  cuts = plain.edges_near(column, 3 * max_separate_scans, edit rng)
+  piece = Piece.of_column(column, 1 << rng.below(10))
+  expect piece.count_below_each(cuts) == cuts.map(cut => column.count(key => key < cut))
 }
 
 fn Piece.crack(self, cut: Int, min_piece_size: Size) -> List<Section> {

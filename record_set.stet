@@ -71,7 +71,7 @@ pub fn RecordSet.count_below(self, cut: Int) -> Size {
 
   match self {
     :empty => 0
-    :leaf(run) => run.count_in(0, run.size(), run.keys.span.below(cut) else return 0)
+    :leaf(run) => run.count_below(cut)
     :fork(fork) if cut <= fork.pivot.key => fork.left.count_below(cut)
     :fork(fork) => fork.left.size() + fork.right.count_below(cut)
   }

@@ -96,6 +96,21 @@ pub inline fn Run.count_in(self, start: Size, end: Size, range: KeyRange) -> Siz
   @keys.count_in(start, end, range)
 }
 
+pub fn Run.count_below(self, cut: Int) -> Size {
+  claim result == @contents().count(record => record.key < cut)
+
+  @count_in(0, @size(), @keys.span.below(cut) else return 0)
+}
+
+// Counts each record in its key's band, whose number is how many of `cuts` are at or below that
+// key.
+pub fn Run.add_to_bands(self, cuts: [Int], edit bands: List<Size>) {
+  for position in 0..@size() {
+    key = @keys.at(position)
+    bands[cuts.partition_point(cut => cut <= key)] += 1
+  }
+}
+
 // Adds the records from position `start` up to `end` to `found`.
 pub fn Run.collect(self, start: Size, end: Size, edit found: List<RecordNumber>) {
   require start <= end <= @size()

@@ -109,7 +109,10 @@ pub fn Section.count_in(self, range: KeyRange) -> Size {
 
 // Counts the records whose keys are below each of `cuts`, which rise.
 pub fn Section.count_below_each(self, cuts: [Int]) -> List<Size> {
-  cuts.map(cut => @count_in(@span().below(cut) else return 0))
+  match self {
+    :piece(piece) => piece.count_below_each(cuts)
+    :shelf(shelf) => cuts.map(cut => shelf.count_in(shelf.span.below(cut) else return 0))
+  }
 }
 
 // Adds the records whose keys are in `range` to `found`.

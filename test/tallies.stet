@@ -38,6 +38,12 @@ fn a_repeated_tally_takes_under_a_millisecond() {
   verify("the first made every crack", Column.stats() == before)
 }
 
+// A scan for each edge would take over half an hour.
+fn many_edges_share_one_scan() {
+  tasks.isolated(limits: tasks.Limits { cpu: :total(60s) }, () => verify_even_bands(key_count))
+  verify("nothing was cracked", Column.stats().piece_count == 1)
+}
+
 fn main() {
   column = List.filled_by(record_count, record => record * 7919 % key_count)
   for _ in 0..10 {
@@ -46,4 +52,7 @@ fn main() {
 
   with Column = cracking.new(column) { a_repeated_tally_takes_under_a_millisecond() }
   with Column = cracking.new(column) { cores.each(4, _ => verify_even_bands(key_count)) }
+
+  never_split = cracking.Options { min_piece_size: record_count + 1 }
+  with Column = cracking.new(column, never_split) { many_edges_share_one_scan() }
 }
