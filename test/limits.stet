@@ -18,7 +18,7 @@ fn verify(expectation: Str, is_met: Bool) {
 
 // Returns none if the query is stopped.
 fn limited<Answer: Copy + Owned>(
-  query: concurrent fn() -> Answer fails tasks.CancelReason | cracking.Refusal | cracking.EdgeOutOfOrder,
+  query: concurrent fn() -> Answer fails tasks.CancelReason | cracking.Refusal,
 ) -> Answer? {
   tasks.isolated(
     limits: tasks.Limits { memory: 16 << 20 },
@@ -102,17 +102,6 @@ fn threads_share_each_rest() {
   verify("each of them scanned", is_whole_after(answers.size))
 }
 
-fn a_tally_counts_once_toward_a_rest() {
-  edges = List.filled_by(99, at => 20_000 * (at + 1))
-  for number in 1..=19 {
-    counts = limited(() => cracking.tally(Column, edges))
-    verify("tally {number} is stopped only if it cracks", (counts is none) == (number is 1 | 18))
-    verify("a tally is right", counts is none or counts == List.filled(100, 100_000))
-  }
-
-  verify("17 tallies scanned", is_whole_after(17))
-}
-
 fn usual_update() -> List<cracking.RecordNumber> {
   cracking.update(Column, [
     :drop(790_000, 10_000),
@@ -178,7 +167,6 @@ fn main() {
   with Column = cracking.new(even) { a_list_scans_too() }
   with Column = cracking.new(even) { a_stopped_scan_counts() }
   with Column = cracking.new(even) { threads_share_each_rest() }
-  with Column = cracking.new(even) { a_tally_counts_once_toward_a_rest() }
   with Column = cracking.new(even) { an_update_keeps_the_pieces() }
   with Column = cracking.new(even) { an_update_leaves_a_rest_alone() }
   with Column = cracking.new(even) { history_takes_no_memory() }
