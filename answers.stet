@@ -91,6 +91,10 @@ spec fn was_seen_separated_around(range: KeyRange) -> Bool {
   }
 }
 
+spec fn was_seen_separated_above(key: Int) -> Bool {
+  key == Int.max_value() or was_seen_separated_at(key + 1)
+}
+
 // Whether an answer has shown a gap at `cut`, or a section that begins or ends there.
 spec fn was_seen_separated_at(cut: Int) -> Bool {
   (any ask_across(_, asked) returned :nothing { asked == cut })

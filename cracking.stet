@@ -18,13 +18,18 @@ part answers, index, query, proofs/cracking
 import semaphore { Semaphore }
 import tasks { CancelReason, Notify }
 import ./delta { Delta, lists_balance, tells_targets }
-import ./directory { Directory }
+import ./directory { Directory, counts_inside }
 import ./findings { Findings }
 import ./key_range { KeyRange, all_keys }
 import ./latch { Latch, Mode, Ticket }
 import ./piece { Crack, Piece, Split }
-import ./record { Record, is_scan_of, numbers_of, records_of, scan, scan_of_a_scan }
-import ./roll { after_changes, allows, are_new_numbers, plain_count, plain_scan, refuses, roll_of }
+import ./record {
+  Record, are_counts_below, are_rising, count_below, is_scan_of, numbers_of, records_of, scan,
+  scan_of_a_scan,
+}
+import ./roll {
+  after_changes, allows, are_new_numbers, is_plain_tally, plain_count, plain_scan, refuses, roll_of,
+}
 import ./section { Section, all_contents, make_up, sections_are_a_scan }
 import ./teamwork { DealtShare, Share, Teamwork }
 
@@ -163,7 +168,43 @@ pub fn records(column: port Index, low: Int, high: Int) -> List<RecordNumber> fa
 // last has no end. It's refused unless the edges rise, and otherwise fails only as `count` does.
 pub fn tally(column: port Index, edges: [Int]) -> List<Size> fails EdgeOutOfOrder | CancelReason
     uses tasks {
+  claim every keys: List<Int> {
+    every roll: List<Int?> {
+      if succeeds and answers_are_true_at(records_of(keys), roll) {
+        is_plain_tally(result, roll, edges)
+      }
+    }
+  }
+
+  // No record is missed or counted twice.
+  claim every keys: List<Int> {
+    every roll: List<Int?> {
+      if succeeds and answers_are_true_at(records_of(keys), roll) {
+        result.sum() == roll.count(slot => slot is not none)
+      }
+    }
+  }
+
+  claim has_seen_one_moment()
+  claim (fails EdgeOutOfOrder(_)) == not are_rising(edges)
+  claim if fails EdgeOutOfOrder(refusal) {
+    spec at = refusal.position
+    0 < at < edges.size and are_rising(edges[..at]) and edges[at] <= edges[at - 1]
+  }
+
+  // A refused tally asks for no latch, without which nothing is cracked or counts toward a rest.
+  claim before ask_for_latch(_, request) {
+    are_rising(edges) and was_just_seen_splittable_at(request.cut)
+  }
+
+  // It takes a range as whole sections only if they're all wholly inside it.
+  claim before ask_for_count(_, asked) {
+    asked.low == Int.min_value() and was_seen_separated_above(asked.high)
+  }
+
   for position in 1..edges.size {
+    invariant are_rising(edges[..min(position, edges.size)])
+
     if edges[position] <= edges[position - 1] { fail EdgeOutOfOrder { position } }
   }
 

@@ -9,12 +9,13 @@ import bitset { BitSet }
 import ./key_range { KeyRange }
 import ./piece { max_records }
 import ./record {
-  Record, RecordNumber, is_in_number_order, is_scan_of, numbers_of, records_of, scan,
+  Record, RecordNumber, are_counts_below, are_rising, bands_subtract, count_below, count_in_band,
+  is_in_band, is_in_number_order, is_scan_of, numbers_of, records_of, scan,
 }
 import ./record_set { RecordSet }
 import ./roll {
-  after_change, after_changes, allows, are_new_numbers, is_on, plain_count, plain_scan,
-  reason_to_refuse, refuses, roll_of,
+  after_change, after_changes, allows, are_new_numbers, is_on, is_plain_tally, plain_count,
+  plain_scan, reason_to_refuse, refuses, roll_of,
 }
 
 // A bit for every record number is quicker to test than a Set, but too much for a short list.
@@ -230,9 +231,29 @@ pub fn Delta.growth_in(self, range: KeyRange) -> Int {
 // edge.
 pub fn Delta.tally(self, edges: [Int], in_column: [Size], column_size: Size) -> List<Size> {
   require in_column.size == edges.size
+  proved require are_rising(edges)
+  claim every column: [Record] {
+    every roll: List<Int?> {
+      if @is_between(column, roll)
+          and are_counts_below(in_column, column, edges)
+          and column_size == column.size {
+        is_plain_tally(result, roll, edges) and result.sum() == roll.count(slot => slot is not none)
+      }
+    }
+  } by {
+    if @is_between(column, roll) and are_counts_below(in_column, column, edges) {
+      bands_balance(self, column, roll, edges, in_column)
+    }
+  }
 
   var counts = List<Size>(), start = 0
   for at, edge in edges {
+    invariant counts.size == at and counts.sum() == start
+    invariant start == @start_of_band(edges, in_column, column_size, at)
+    invariant every band, size in counts {
+      size == @size_of_band(edges, in_column, column_size, band)
+    }
+
     end = in_column[at] + @growth_below(edge)
     counts.push(end - start)
     start = end

@@ -10,8 +10,8 @@ import ./plan {
   Arrangement, Plan, bucket_has_neighbors, has_a_bucket, max_batch_size, positions_find_scan,
 }
 import ./record {
-  Record, RecordNumber, is_in_number_order, is_scan_of, keys_of, numbers_of, records_of, scan,
-  scan_keeps_order,
+  Record, RecordNumber, are_counts_below, are_rising, bands_subtract, count_below, count_in_band,
+  is_in_number_order, is_scan_of, keys_of, numbers_of, records_of, scan, scan_keeps_order,
 }
 import ./run { Run, contents_of }
 import ./section {
@@ -112,13 +112,20 @@ pub fn Piece.count_in(self, range: KeyRange) -> Size {
 
 // Counts the records whose keys are below each of `cuts`, which rise.
 pub fn Piece.count_below_each(self, cuts: [Int]) -> List<Size> {
+  proved require are_rising(cuts)
+  claim are_counts_below(result, @contents(), cuts)
+
   if cuts.size <= max_separate_scans { @scan_for_each(cuts) } else { @scan_once_for(cuts) }
 }
 
 // It finishes with one run before the next, so that only the first cut's scan waits for memory.
 fn Piece.scan_for_each(self, cuts: [Int]) -> List<Size> {
+  claim are_counts_below(result, @contents(), cuts)
+
   var counts = List<Size>.filled(cuts.size, 0)
-  for each in @runs {
+  for done, each in @runs {
+    invariant are_counts_below(counts, contents_of(@runs[..done]), cuts)
+
     for at, cut in cuts { counts[at] += each.count_below(cut) }
   }
 
@@ -126,11 +133,24 @@ fn Piece.scan_for_each(self, cuts: [Int]) -> List<Size> {
 }
 
 fn Piece.scan_once_for(self, cuts: [Int]) -> List<Size> {
+  proved require are_rising(cuts)
+  claim are_counts_below(result, @contents(), cuts)
+
   var bands = List<Size>.filled(cuts.size + 1, 0)
-  for each in @runs { each.add_to_bands(cuts, edit bands) }
+  for done, each in @runs {
+    invariant bands.size == cuts.size + 1 and every band, size in bands {
+      size == count_in_band(contents_of(@runs[..done]), cuts, band)
+    }
+
+    each.add_to_bands(cuts, edit bands)
+  }
 
   var counts = List<Size>(), total = 0
   for band in 0..cuts.size {
+    invariant are_counts_below(counts, @contents(), cuts[..band])
+    invariant total == (counts.last() else 0)
+
+    proof bands_subtract(@contents(), cuts, band)
     total += bands[band]
     counts.push(total)
   }

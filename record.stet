@@ -103,6 +103,34 @@ pub spec fn count_below(records: [Record], cut: Int) -> Int {
   records.count(record => record.key < cut)
 }
 
+pub spec fn are_counts_below(counts: [Size], records: [Record], cuts: [Int]) -> Bool {
+  counts.size == cuts.size and every at, cut in cuts { counts[at] == count_below(records, cut) }
+}
+
+pub spec fn are_rising(cuts: [Int]) -> Bool {
+  every later in 0..cuts.size {
+    every earlier in 0..later { cuts[earlier] < cuts[later] }
+  }
+}
+
+// Band 0 is below the first cut, and each cut begins the next band.
+pub spec fn is_in_band(key: Int, cuts: [Int], band: Int) -> Bool {
+  0 <= band <= cuts.size
+    and (band == 0 or cuts[band - 1] <= key)
+    and (band == cuts.size or key < cuts[band])
+}
+
+pub spec fn count_in_band(records: [Record], cuts: [Int], band: Int) -> Int {
+  records.count(record => is_in_band(record.key, cuts, band))
+}
+
+pub proof fn bands_subtract(records: [Record], cuts: [Int], band: Int) {
+  require are_rising(cuts), 0 <= band <= cuts.size
+  claim count_in_band(records, cuts, band)
+    == (if band < cuts.size { count_below(records, cuts[band]) } else { records.size })
+      - (if band > 0 { count_below(records, cuts[band - 1]) } else { 0 })
+}
+
 pub proof fn counts_subtract(records: [Record], low: Int, high: Int) {
   require low <= high + 1
   claim count_below(records, high + 1) - count_below(records, low) == scan(records, low, high).size

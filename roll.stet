@@ -2,7 +2,7 @@
 // the key `roll[i]`, or none if it has been dropped.
 
 import ./delta { Change, Refusal, RefusalReason }
-import ./record { Record, RecordNumber }
+import ./record { Record, RecordNumber, is_in_band }
 
 pub spec fn roll_of(column: [Int]) -> [Int?] { column.map(key => some(key)) }
 
@@ -25,6 +25,12 @@ pub spec fn plain_scan(roll: [Int?], low: Int, high: Int) -> [RecordNumber] {
 
 pub spec fn plain_count(roll: [Int?], low: Int, high: Int) -> Int {
   roll.count(slot => slot is some(key) and low <= key <= high)
+}
+
+pub spec fn is_plain_tally(counts: [Size], roll: [Int?], edges: [Int]) -> Bool {
+  counts.size == edges.size + 1 and every band, size in counts {
+    size == roll.count(slot => slot is some(key) and is_in_band(key, edges, band))
+  }
 }
 
 pub spec fn reason_to_refuse(roll: [Int?], change: Change) -> RefusalReason? {

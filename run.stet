@@ -2,7 +2,9 @@
 
 import ./key_range { KeyRange }
 import ./packed { Packed, flagged, in_range }
-import ./record { Record, RecordNumber, is_in_number_order, keys_of, numbers_of, scan }
+import ./record {
+  Record, RecordNumber, are_rising, count_in_band, is_in_number_order, keys_of, numbers_of, scan,
+}
 
 // The lists are apart so that a count reads only keys.
 pub data Run { keys: Packed, records: Packed }
@@ -105,7 +107,17 @@ pub fn Run.count_below(self, cut: Int) -> Size {
 // Counts each record in its key's band, whose number is how many of `cuts` are at or below that
 // key.
 pub fn Run.add_to_bands(self, cuts: [Int], edit bands: List<Size>) {
+  proved require are_rising(cuts), bands.size == cuts.size + 1
+  claim bands.size == old bands.size
+  claim every band, size in bands {
+    size == (old bands)[band] + count_in_band(@contents(), cuts, band)
+  }
+
   for position in 0..@size() {
+    invariant bands.size == old bands.size and every band, size in bands {
+      size == (old bands)[band] + count_in_band(@contents()[..position], cuts, band)
+    }
+
     key = @keys.at(position)
     bands[cuts.partition_point(cut => cut <= key)] += 1
   }

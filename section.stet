@@ -5,7 +5,8 @@ part proofs/section
 import ./key_range { KeyRange }
 import ./piece { Piece }
 import ./record {
-  Record, RecordNumber, is_in_number_order, is_scan_of, numbers_of, scan, scans_join,
+  Record, RecordNumber, are_counts_below, are_rising, is_in_number_order, is_scan_of, numbers_of,
+  scan, scans_join,
 }
 import ./shelf { Shelf }
 
@@ -109,9 +110,12 @@ pub fn Section.count_in(self, range: KeyRange) -> Size {
 
 // Counts the records whose keys are below each of `cuts`, which rise.
 pub fn Section.count_below_each(self, cuts: [Int]) -> List<Size> {
+  proved require are_rising(cuts)
+  claim are_counts_below(result, @contents(), cuts)
+
   match self {
     :piece(piece) => piece.count_below_each(cuts)
-    :shelf(shelf) => cuts.map(cut => shelf.count_in(shelf.span.below(cut) else return 0))
+    :shelf(shelf) => shelf.count_below_each(cuts)
   }
 }
 

@@ -9,8 +9,8 @@ import ./grid { Grid, offset_is_remainder }
 import ./key_range { KeyRange }
 import ./plan { Arrangement, Plan, bucket_has_neighbors, positions_find_scan, positions_of }
 import ./record {
-  Record, RecordNumber, is_scan_of, numbers_of, scan, scan_stays_between, scans_add_up, scans_join,
-  scans_match,
+  Record, RecordNumber, are_counts_below, count_below, is_scan_of, numbers_of, scan,
+  scan_stays_between, scans_add_up, scans_join, scans_match,
 }
 import ./run { Run }
 
@@ -102,6 +102,16 @@ pub fn Shelf.count_in(self, range: KeyRange) -> Size {
   end = if wanted.high < @span.high { @count_below(wanted.high + 1) } else { @size() }
   start = if wanted.low > @span.low { @count_below(wanted.low) } else { 0 }
   end - start
+}
+
+pub fn Shelf.count_below_each(self, cuts: [Int]) -> List<Size> {
+  claim are_counts_below(result, @contents, cuts)
+
+  prove every cut in cuts {
+    count_below(@contents, cut) == scan(@contents, @span.low, cut - 1).size
+  }
+
+  cuts.map(cut => @count_in(@span.below(cut) else return 0))
 }
 
 // It scans only the piece that `cut` falls in.

@@ -116,3 +116,25 @@ proof fn numbers_are_complete(
 
   lists_balance(latest, records, roll, found, range.low, range.high)
 }
+
+// Counts in a section become counts in the whole column by adding the records before it.
+proof fn counts_carry_on(
+  records: [Record],
+  section: Section,
+  cuts: [Int],
+  scanned: [Size],
+  below: [Size],
+) {
+  spec span = section.span()
+
+  require section.is_part_of(records), every cut in cuts { span.straddles(cut) }
+  require are_counts_below(scanned, section.contents(), cuts), below.size == cuts.size
+  require every at, size in scanned { below[at] == count_below(records, span.low) + size }
+
+  claim are_counts_below(below, records, cuts)
+
+  prove every at, cut in cuts { below[at] == count_below(records, cut) } by {
+    counts_inside(section, records, cut)
+    prove count_below(section.contents(), cut) == scan(section.contents(), span.low, cut - 1).size
+  }
+}

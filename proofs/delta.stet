@@ -61,6 +61,58 @@ proof fn counts_balance(delta: Delta, column: [Record], roll: [Int?], low: Int, 
   scans_are_plain(roll, low, high)
 }
 
+// How many of today's records are in the bands before `band`.
+spec fn Delta.start_of_band(
+  self,
+  edges: [Int],
+  in_column: [Size],
+  column_size: Int,
+  band: Int,
+) -> Int {
+  (added, removed) = (@added.contents(), @removed.contents())
+  if band <= 0 { return 0 }
+  if band > min(edges.size, in_column.size) { return column_size + added.size - removed.size }
+  in_column[band - 1] + count_below(added, edges[band - 1]) - count_below(removed, edges[band - 1])
+}
+
+spec fn Delta.size_of_band(
+  self,
+  edges: [Int],
+  in_column: [Size],
+  column_size: Int,
+  band: Int,
+) -> Int {
+  @start_of_band(edges, in_column, column_size, band + 1)
+    - @start_of_band(edges, in_column, column_size, band)
+}
+
+proof fn bands_are_plain(roll: [Int?], edges: [Int], band: Int) {
+  claim count_in_band(existing(roll), edges, band)
+    == roll.count(slot => slot is some(key) and is_in_band(key, edges, band))
+
+  if roll.size > 0 { bands_are_plain(roll[..roll.size - 1], edges, band) }
+}
+
+proof fn bands_balance(
+  delta: Delta,
+  column: [Record],
+  roll: [Int?],
+  edges: [Int],
+  in_column: [Size],
+) {
+  require delta.is_between(column, roll),
+    are_rising(edges),
+    are_counts_below(in_column, column, edges)
+  claim every band in 0..edges.size + 1 {
+    delta.size_of_band(edges, in_column, column.size, band)
+      == roll.count(slot => slot is some(key) and is_in_band(key, edges, band))
+  } by {
+    records_balance(delta, column, roll)
+    bands_are_plain(roll, edges, band)
+    bands_subtract(existing(roll), edges, band)
+  }
+}
+
 spec fn left_out(numbers: [RecordNumber], gone: [RecordNumber]) -> [RecordNumber] {
   numbers.filter(number => not gone.has(number))
 }

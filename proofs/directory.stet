@@ -125,7 +125,7 @@ proof fn no_keys_between(directory: Directory, cut: Int, low: Int) {
   }
 }
 
-proof fn counts_inside(section: Section, records: [Record], cut: Int) {
+pub proof fn counts_inside(section: Section, records: [Record], cut: Int) {
   spec span = section.span()
 
   require section.is_part_of(records), span.straddles(cut)
