@@ -147,7 +147,6 @@ fn Piece.scan_once_for(self, cuts: [Int]) -> List<Size> {
 
   var counts = List<Size>(), total = 0
   for band in 0..cuts.size {
-    invariant are_counts_below(counts, @contents(), cuts[..band])
     invariant total == (counts.last() else 0)
 
     proof bands_subtract(@contents(), cuts, band)

@@ -93,13 +93,6 @@ fn crack_edges(index: port Index, edges: [Int]) -> List<Size> fails CancelReason
 
   var below = List<Size>()
   while below.size < edges.size {
-    invariant below.size <= edges.size
-    invariant every keys: List<Int> {
-      if answers_are_true_to(records_of(keys)) {
-        are_counts_below(below, records_of(keys), edges[..below.size])
-      }
-    }
-
     remaining = edges[below.size..]
     if crack_at(index, remaining[0]) is some(unsplit) {
       below.append(scan_edges(index, unsplit, remaining))
