@@ -21,6 +21,9 @@ fn main() {
     Console.print("{counts}")  // [4, 3, 1]
     Console.print("{cracking.records(Grades, 88, 95).sorted()}")  // [1, 3]
 
+    // How many earned an F, a D, a C, a B and an A.
+    Console.print("{cracking.tally(Grades, [60, 70, 80, 90])}")  // [1, 0, 1, 1, 1]
+
     // Add a record with the key 90, move record 2 from 58 to 85, and drop record 1, which has 95.
     added = cracking.update(Grades, [:add(90), :move(2, 58, 85), :drop(1, 95)])
     Console.print("{added}")  // [4]
@@ -34,11 +37,13 @@ fn main() {
 | `cracking.new(column, options)` | Makes an index in which record `i` has the key `column[i]`. It fails beyond 2^32 records. |
 | `cracking.count(Port, low, high)` | Counts the records whose keys are from `low` to `high`, including both. |
 | `cracking.records(Port, low, high)` | Returns those records' numbers, in no particular order. |
+| `cracking.tally(Port, edges)` | Counts the records in each band of keys that the edges mark off. |
 | `cracking.update(Port, changes)` | Makes all of the changes or none, and returns the added records' numbers, in order. |
 | `Port.stats()` | Counts the records that exist now, the pieces, and the cracks that were skipped. |
 
-A query fails only if its task is canceled or runs out of time while it waits for a latch. The
-options may be left out, or given as in `cracking.Options { min_piece_size: 64 }`.
+Counts, lists and tallies are all *queries*. Unless it's a tally that's refused, a query fails only
+if its task is canceled or runs out of time while it waits for a latch. The options may be left out,
+or given as in `cracking.Options { min_piece_size: 64 }`.
 
 | Option | Default | Meaning |
 |-|-|-|
@@ -48,6 +53,18 @@ options may be left out, or given as in `cracking.Options { min_piece_size: 64 }
 In the demo, four analysts query three million made-up enrollments:
 
     stet build demo/main.stet -o tmp/demo && tmp/demo
+
+### Tallies
+A tally's edges are any Ints, in rising order, and it returns one more count than there are edges.
+The first is of the keys below the first edge. Each other one is of the keys from an edge up to the
+next, leaving the next out, and the last has every key from the last edge upward. So in the example,
+a 90 is an A and an 89 is a B. With no edges, there's a single count of all the records.
+
+If an edge isn't greater than the one before it, the call fails with a `cracking.EdgeOutOfOrder`,
+and leaves the index as it was. That has the first such edge's `position`, from 0.
+
+A tally cracks at its edges as a count does at its bounds. All of its counts are for one moment, so
+they add up to the number of records, whatever updates are going on.
 
 ### Updates
 An update is a list of `cracking.Change`s. They apply in order, so one may move or drop a record
@@ -78,8 +95,8 @@ done, no records are harmed, and the piece **rests**:
   includes any that were already waiting to. They don't wait for one another.
 - Then queries crack it as usual. If its crack is stopped again, it rests for 32 queries, then for
   64, doubling each time.
-- A count or a list counts once toward the rest, even if both of its bounds are in the piece, or
-  it's stopped during its scan. Each such scan adds one to `skipped_cracks`.
+- A query counts once toward the rest, however many of its bounds or edges are in the piece, and
+  even if it's stopped during its scan. Each such scan adds one to `skipped_cracks`.
 - Other pieces crack as usual, and once the piece is cracked, its parts start afresh.
 - A query that's canceled or stopped while it only waits, helps or scans doesn't begin a rest, or
   make one longer.
@@ -89,8 +106,9 @@ A tight limit can still stop these queries:
   and the first after each rest: the 1st, 18th, 51st, 116th and so on, for each such piece.
 - **One that helps.** A query that's waiting behind a large crack does some of its work, at its own
   expense. So a limit on CPU time that stops a crack often stops the queries that were waiting too.
-- **One whose scan or answer doesn't fit,** such as a list of millions of records. The first query
-  after a stopped crack also frees that crack's memory, which can take as long as a scan.
+- **One whose scan or answer doesn't fit,** such as a list of millions of records. A tally with
+  dozens of edges in a resting piece takes more CPU time to scan it than a crack would. The first
+  query after a stopped crack also frees that crack's memory, which can take as long as a scan.
 
 A stopped query can be asked again at once, and will scan any piece that's resting.
 
@@ -114,6 +132,8 @@ A stopped query can be asked again at once, and will scan any piece that's resti
   that nobody is waiting for, use any cores that are idle.
 - Only the pieces at a query's bounds are latched, one at a time. Those between are read as they
   stand, and so is one that's too small ever to have a writer.
+- A tally finds how many of the column's records are below each edge, and subtracts. It scans a
+  piece that it leaves unsplit for all of its edges there at once.
 - The pieces always hold the column as it was indexed. Updates go in the **delta** (delta.stet),
   which has the column's records that are gone, and today's records that the column lacks. Each of
   those sets is a balanced tree of runs (record_set.stet), whose versions share their nodes.
@@ -157,6 +177,18 @@ By its layout, a well-used index takes about 2 bytes a record for grades, 3 for 
 numbers, 6 for times, and 12 if keys need all 64 bits. It doesn't keep the column. While a piece is
 being cracked, both it and its parts are in memory, so bench/enrollments.stet peaks at about 135 MB
 beyond its column.
+
+### The cost of tallies
+bench/tallies.stet has ten million random keys, which here are below two million.
+
+| A tally | Takes |
+|-|-:|
+| With 100 edges, on a new index | 70 ms |
+| The same on a well-used index | 40 us |
+| The same after a million moves | 140 us |
+| With 10 edges in a piece of all the records, which is resting, crowded or below the minimum | 14 ms |
+| The same with 100 edges | 120 ms |
+| The same with 100,000 | 0.6 s |
 
 ### The cost of updates
 bench/updates.stet has ten million random keys. Its changes are adds, moves and drops in equal
@@ -214,10 +246,16 @@ and don't rule out a panic or an endless wait.
 Today's records are described by a plain list of their keys (roll.stet). A new index's delta is true
 to the column's list.
 
-**A query** that succeeds returns just what a plain scan of that list would, for both `count` and
-`records`, if each answer that it gets from the port is true of the column and the list. At most one
-of the answers that it relies on depends on updates, so it can't see part of one. A query asks for a
-latch only after it's told that its bound is inside a piece that can be split.
+**A call of `count` or `records`** that succeeds returns just what a plain scan of that list would,
+if each answer that it gets from the port is true of the column and the list. At most one of the
+answers that it relies on depends on updates, so it can't see part of one. It asks for a latch only
+after it's told that its bound is inside a piece that can be split.
+
+**A tally** that succeeds, given such answers, returns just what a plain scan of the list would for
+each band, and its counts add up to the number of records. It too relies on at most one answer that
+depends on updates, and asks for a latch only at a piece that can be split. It's refused if, and
+only if, an edge doesn't rise, and the refusal gives the first such edge. A refused tally asks for
+no latch. That it leaves the index alone in every other way is only tested.
 
 **An update,** given such answers, succeeds only if each change is allowed once those before it are
 made. It then returns the next numbers in order, and commits a delta that's true to the list with
@@ -244,7 +282,8 @@ Only a bug could fail these checks, and it would panic. The proofs above rely on
   minimum size, and that its parts were made from that very piece, for the same minimum size. Given
   that check, it's proved that nothing changes a shelf or a piece below the minimum size.
 - Before it takes a range as whole sections, the directory checks that none lies across either end.
-  A query is proved to ask only about ends that the index has shown it to be separated.
+  A query is proved to ask only about ends that the index has shown it to be separated, or that
+  are the least or the greatest Int.
 - Each commit checks that the delta it replaces is the one that its update started from, so no
   update overwrites another.
 
@@ -252,7 +291,9 @@ A batch that a helper hands in is compared with the crack that's under way too, 
 was dealt for another.
 
 ### Only tested
-- That no query panics or waits forever, and that one fails only if it's canceled or out of time.
+- That no query panics or waits forever, and that one fails only if it's refused, canceled or out of
+  time.
+- That a tally cracks at its edges just as counts would.
 - That updates take turns in order, that one that's stopped or canceled gives up its turn, that one
   fails only if it's refused, canceled or out of time, and that updates and queries can't starve one
   another.
@@ -261,8 +302,8 @@ was dealt for another.
 - That a query releases its latch, that only a stopped query is put out of a line, and that a latch
   is kept for as long as anyone is in its line.
 - That the index notices a stopped crack and drops its batches, that a rest lasts from one query to
-  the next, that a query asks only once for a piece that has both its bounds, and that a rest
-  affects neither other pieces nor the piece's parts.
+  the next, that a query asks only once for a piece that has several of its bounds or edges, and
+  that a rest affects neither other pieces nor the piece's parts.
 - Where a crack makes its other cuts, and the counts of pieces and skipped cracks in `stats`.
 
 Nothing checks that a query scans a piece before it releases the latch, and not after. A piece never
