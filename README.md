@@ -243,28 +243,24 @@ and don't rule out a panic or an endless wait.
   changes a piece, a latch or a rest.
 - `new` refuses a column if, and only if, it has more than 2^32 records.
 
-Today's records are described by a plain list of their keys (roll.stet). A new index's delta is true
-to the column's list.
+**Queries and updates** are compared with a plain list of today's keys (roll.stet), which begins as
+the column. The proof has two halves. The index is proved to answer truly about the column, and,
+while its delta matches the list, about today's records, including their number in `stats`. A new
+index's delta does match. Then, given true answers from the index:
+- A `count` or `records` that succeeds returns just what a plain scan of the list would.
+- So does a tally, for each band, and its counts add up to the number of records. It's refused if,
+  and only if, an edge doesn't rise. The refusal gives the first such edge, and asks for no latch.
+- A query relies on at most one answer that depends on updates, so it can't see part of an update.
+- A query asks for a latch only at a piece that it's been told can be split.
+- An update succeeds only if each change is allowed once those before it are made. It then returns
+  the next numbers in order, and commits a delta that matches the list with those changes. A refusal
+  gives the first change that isn't allowed, and the right reason.
+- An update that has any changes commits once if it succeeds, and not at all if it fails.
 
-**A call of `count` or `records`** that succeeds returns just what a plain scan of that list would,
-if each answer that it gets from the port is true of the column and the list. At most one of the
-answers that it relies on depends on updates, so it can't see part of one. It asks for a latch only
-after it's told that its bound is inside a piece that can be split.
-
-**A tally** that succeeds, given such answers, returns just what a plain scan of the list would for
-each band, and its counts add up to the number of records. It too relies on at most one answer that
-depends on updates, and asks for a latch only at a piece that can be split. It's refused if, and
-only if, an edge doesn't rise, and the refusal gives the first such edge. A refused tally asks for
-no latch. That it leaves the index alone in every other way is only tested.
-
-**An update,** given such answers, succeeds only if each change is allowed once those before it are
-made. It then returns the next numbers in order, and commits a delta that's true to the list with
-those changes. A refusal gives the first change that isn't allowed, and the right reason. An update
-that has any changes commits once if it succeeds, and not at all if it fails.
-
-The index is proved to give such answers, and `stats` to count today's records, so long as its delta
-is true to the list. The proof stops between the index and its callers: that the port and the eight
-short functions in answers.stet pass questions, answers and commits on unchanged is only tested.
+The join between the halves is only tested. That's the port and the eight short functions in
+answers.stet, which have to pass questions, answers and commits on unchanged. It's also only tested
+that nothing latches or commits except through those functions, that a query never commits, and that
+a refused tally leaves the index alone in every other way.
 
 **A latch** is shared only by readers, and a reader waits only if a writer is ahead of it. A query
 joins the line at its end, and the line keeps its order, so a holder has the latch until it leaves.
@@ -282,8 +278,8 @@ Only a bug could fail these checks, and it would panic. The proofs above rely on
   minimum size, and that its parts were made from that very piece, for the same minimum size. Given
   that check, it's proved that nothing changes a shelf or a piece below the minimum size.
 - Before it takes a range as whole sections, the directory checks that none lies across either end.
-  A query is proved to ask only about ends that the index has shown it to be separated, or that
-  are the least or the greatest Int.
+  A query is proved to ask only after the index has told it so, unless the end is the least or the
+  greatest Int.
 - Each commit checks that the delta it replaces is the one that its update started from, so no
   update overwrites another.
 
@@ -294,9 +290,10 @@ was dealt for another.
 - That no query panics or waits forever, and that one fails only if it's refused, canceled or out of
   time.
 - That a tally cracks at its edges just as counts would.
-- That updates take turns in order, that one that's stopped or canceled gives up its turn, that one
-  fails only if it's refused, canceled or out of time, and that updates and queries can't starve one
-  another.
+- That an update that's stopped or canceled gives up its turn, and that one fails only if it's
+  refused, canceled or out of time.
+- That updates with no deadline take turns in order, and that updates and queries on threads of
+  their own can't starve one another. Both can fail in other cases, which REVIEWS.md gives.
 - That the delta's trees stay balanced and small. The times and sizes above are measured.
 - That waiters recheck, that crowded pieces are skipped, and that a slow helper holds nothing up.
 - That a query releases its latch, that only a stopped query is put out of a line, and that a latch
