@@ -70,3 +70,82 @@ README.md names the first three of these.
    count on the usual column of ten million, a tally with 1,000 evenly spaced edges was stopped twice
    by a 16 MB limit, and answered the third time. README.md's list of what a limit can stop leaves
    this out.
+
+## 2027-01-08, again, of fa800cc
+The code is as it was above. No query gave a wrong answer, and nothing panicked or hung for good.
+There are four more bugs, and the first can duplicate a record.
+
+### What was tried
+This looked where the last review didn't, again from a separate program on four cores.
+- A real HTTP server with its default limits, on 10 to 100 million records, with 64 clients counting
+  and adding, and others hanging up partway.
+- Calls inside `backoff.retry`, and from the cleanups of stopped work, which were then stopped too.
+- Up to 80,000 tasks asking a new index at once, with and without deadlines or crowding.
+- How long other threads wait during a crack, and after a stopped one.
+- Lists after mass drops, moves at large minimum sizes, a tally with two million edges, rising and
+  falling questions on skewed keys, and two copies of one new index.
+- Cracks in `tasks.isolated` at 13 limits on the process's memory. None ended the process.
+
+*The usual column* is as above, with ten million records unless it says otherwise.
+
+### Bugs
+**1. An update that has taken effect is reported as having had none, so it's applied again.** Index
+`[71, 95, 58, 88]`, and run this, where `Mail.send` returns false twice and then true:
+
+```stet
+backoff.retry(() => {
+  added = cracking.update(Grades, [:add(90)]) catch _ { fail error.other("refused") }
+  if not Mail.send() { fail error.unavailable("busy") }
+  added
+})
+```
+
+There should be one record with the key 90. `retry` repeats an attempt only if nothing was done, and
+NOTES.md's rule 9 says that an update is never applied twice. Instead it returned `[6]` with no
+warning, and `records(90, 90)` gave `[4, 5, 6]`. With `tasks.mark_side_effect()` after the update, it
+gives up with `:outcome_unknown` and leaves just `[4]`. std's `shared_state.change` records that for
+its callers, and README.md doesn't say that this package's callers have to.
+
+A stop is misreported too. On the usual column, in `tasks.isolated` with a 16 MB limit, make the
+update `[:add(90)]` and then ask `count(90, 90)`. The count is stopped and the record is there, but
+the `StopReport` has `had_side_effect: false`. A server's `write` route did tell its client "it may
+have been done".
+
+**2. After a stopped crack, one busy thread can hold up other threads' queries.** This is like the
+last review's first bug, but there are no updates. On the usual column, in `cores.each(3, …)`:
+
+| Thread | At | Does |
+|-|-:|-|
+| 0 | 0 ms | `count(10_000, 14_999)` in `tasks.isolated`, which a 40 MB limit stops |
+| 1, in one task of `tasks.all` | 10 ms | The same count, with no limit |
+| 1, in the other | 20 ms | `count(-10, -1)` over and over for 5 s, with no `yield_now` |
+| 2 | 300 ms | The first count, 20 times, with no limit |
+
+Thread 2 has a core to itself, so none of its counts should take longer than a crack. NOTES.md's rule
+7 says that a stopped crack never keeps later queries from being answered. Its 16th took 4.7 s, until
+thread 1's loop ended, in three runs of three. With a `yield_now` in that loop it took 23 ms.
+
+**3. A list takes memory for the records that have left its range, even if it's empty.** On the usual
+column, drop the five million records whose keys are below 1,000,000, and ask `count(0, 999_999)`,
+which cracks there and gives 0. Then `records(0, 999_999)` should be a cheap `[]`, but:
+- Each empty answer holds 20 MB for as long as it's kept. Keeping 100 raised resident memory by
+  1,961 MB, against 0 for an index that was made from just the remaining records.
+- Under a 16 MB limit, 60 of 60 were stopped, though there's nothing to crack and nothing to return.
+  README.md's example of an answer that doesn't fit is "a list of millions of records".
+- Each takes about 50 ms, however often it's asked. README.md's plain scan takes 7 ms.
+
+**4. A crack in `tasks.isolated` briefly holds up every other thread.** On the usual column of 100
+million, thread 0 asks `count(10_000, 15_000)` there, with no limits. Meanwhile thread 1 repeats
+`[:add(1)]`, or else `count(-10, -1)`, with `stats()` after each. README.md says that an update
+"never waits for a crack", and that cracking happens outside the lock. Thread 1's slowest round took
+53 to 85 ms in four runs, against under 0.2 ms when the count isn't isolated. With ten million
+records it took 5 to 19 ms.
+
+### For the owner to decide
+1. **In a server with the default limits, a large index may never get quicker.** README.md says that
+   a tight limit can stop a crack, but Stet's defaults of 250 ms and 256 MB are enough. With one
+   client on the usual column of 30 million, counts 1, 18 and 51 got a 500, and there was still one
+   piece after 60. With 64 clients that size was cracked, but 50 million wasn't in five runs of five.
+   Their 1,120 counts took 11 s, against 0.3 s on ten million, and 4 or 5 got a 507. README.md has no
+   time for a crack in a unit of work, as a request's is. In `tasks.isolated`, the first on ten
+   million took 100 ms, against 37 ms outside it.
