@@ -1,5 +1,7 @@
+import backoff
 import concurrency_check
 import cores
+import error
 import random
 import runtime
 import sim
@@ -1058,6 +1060,35 @@ test "an update can't be committed over one that it hasn't seen" {
     before = index.current_delta()
     for key in [1, 2] { index.commit(before, before.after([:add(key)], [false]).0) }
   }) == "an update starts from the one before it"
+}
+
+// The tests below ask whether a call counts as a side effect.
+
+// Retries an attempt that makes the update, ignores any refusal, and then fails as unavailable the
+// first two times. Returns how many attempts there were, and whether the last one succeeded.
+fn retry_update(changes: [Change]) -> (Int, Bool) {
+  var attempts = 0
+  backoff.retry(() => {
+    attempts += 1
+    _ = count(Column, 60, 90) catch _ { panic("nothing cancels the count") }
+    _ = outcome_of(changes) catch _ { panic("nothing cancels the update") }
+    if attempts <= 2 { fail error.unavailable("busy") }
+  }) catch _ {
+    return (attempts, false)
+  }
+
+  (attempts, true)
+}
+
+test "the standard retry doesn't repeat an update that took effect"
+    with Column = new([71, 95, 58, 88]) {
+  expect retry_update([:add(90)]) == (1, false) and records(Column, 90, 90) == [4]
+}
+
+test "the standard retry repeats an update that's empty or refused"
+    with Column = new([71, 95, 58, 88]) {
+  changes = each<List<Change>>([], [:add(90), :drop(0, 5)])
+  expect retry_update(changes) == (3, true) and records(Column, 90, 90) == []
 }
 
 // The tests below tally an index.

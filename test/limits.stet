@@ -160,6 +160,20 @@ fn a_stopped_update_is_all_or_nothing() {
   verify("only the largest are stopped", stops is 1 | 2)
 }
 
+// The count is stopped, since it cracks.
+fn a_stop_reports_the_update_before_it(adds: Size) {
+  report: tasks.StopReport? = tasks.isolated(limits: tasks.Limits { memory: 16 << 20 }, () => {
+    _ = cracking.update(Column, List.filled(adds, cracking.Change.add(90)))
+    _ = cracking.count(Column, 90, 90)
+    none
+  }) catch tasks.StopReport(stop) {
+    stop
+  }
+
+  verify("just an add is a side effect", report?.had_side_effect == (adds > 0))
+  verify("the add is there", Column.stats().record_count == record_count + adds)
+}
+
 fn main() {
   even = List.filled_by(record_count, record => record * 7919 % 2_000_000)
   with Column = cracking.new(even) { each_rest_is_twice_as_long() }
@@ -171,6 +185,9 @@ fn main() {
   with Column = cracking.new(even) { an_update_leaves_a_rest_alone() }
   with Column = cracking.new(even) { history_takes_no_memory() }
   with Column = cracking.new(even) { a_stopped_update_is_all_or_nothing() }
+  for adds in [0, 1] {
+    with Column = cracking.new(even) { a_stop_reports_the_update_before_it(adds) }
+  }
 
   // The placeholder stretches the span, so the first crack leaves two large parts.
   with_unknowns = List.filled_by(record_count, record => if record % 1000 == 999 {
