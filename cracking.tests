@@ -1091,6 +1091,46 @@ test "the standard retry repeats an update that's empty or refused"
   expect retry_update(changes) == (3, true) and records(Column, 90, 90) == []
 }
 
+// Stops `work` as it ends, and returns whether the report says that it had a side effect.
+fn has_side_effect(work: concurrent fn()) -> Bool {
+  sim.allow_panics(1)
+  tasks.isolated(() => {
+    work()
+    panic("stopped on purpose")
+  }) catch tasks.StopReport(report) {
+    report.had_side_effect
+  }
+}
+
+test "a call has a side effect just if it's an update that takes effect" (
+  earlier: [Call; 2],
+  call: Call,
+  is_late: Bool,
+) {
+  column: List<Int> = [0, 1, 2, 1, 0, 2]
+  var roll = Roll.of(column)
+  with Column = new_in_batches(column, 2, Options { min_piece_size: 0 }) {
+    for each in earlier { expect answer_to(each) == roll.answer_to(each) }
+    takes_effect = not is_late and roll.answer_to(call) is :updated(:accepted(_))
+    expect takes_effect == has_side_effect(() => tasks.limit_waits(1s, () => {
+      if is_late { _ = tasks.sleep(2s) }
+      if call is :update(first, second) {
+        _ = update(Column, changes_of(first, second)) catch _ { return }
+      } else {
+        _ = answer_to(call)
+      }
+    }))
+  }
+}
+
+test "an update that's stopped just after its commit has had a side effect"
+    with Column = new([71, 95, 58, 88]) {
+  expect has_side_effect(() => {
+    before = Column.current_delta()
+    Column.commit(before, (before.after([:add(90)], [false]) catch _ { return }).0)
+  })
+}
+
 // The tests below tally an index.
 
 test "a tally counts the records in each band" with Column = new([71, 95, 58, 88]) {
