@@ -25,6 +25,7 @@ There are none.
 14. A tally is a query, so the rules above hold for it too. It returns exactly the counts that a
     plain scan would, and all of them are for the same moment.
 15. A refused tally leaves the index as it was.
+16. An update that has taken effect is never reported as having had none.
 
 ## Other rules
 - The minimum size is about the piece that's split. Its parts may be smaller, and usually are.
@@ -37,6 +38,7 @@ There are none.
   fewer than the minimum of its records still exist.
 - One of the column's records that's moved or dropped needn't give its memory back. Memory depends
   on the column and on how today's records differ from it, however many changes led there.
+- An accepted update is a side effect even if its changes cancel out, as a move to the same key does.
 - An empty update succeeds at once, even in a task that's canceled.
 - A bound that falls between two pieces, or outside all the keys, cracks nothing. No piece is empty.
 - A query that skips a crowded piece still waits for the writers ahead of it before it scans.

@@ -83,6 +83,10 @@ If a change can't be made, the call fails with a `cracking.Refusal`. That has th
 changed nothing, and used up no numbers. One that's stopped by a limit has happened whole or not at
 all, and holds nobody up.
 
+An update that takes effect counts as a *side effect* from that moment, even if it's stopped before
+it returns. So `backoff.retry` doesn't repeat the attempt that made it, and a `tasks.StopReport` has
+`had_side_effect` set. Queries don't count, and nor do updates that are empty, refused or canceled.
+
 Each update takes effect at one moment during its call, and each query answers for one moment during
 its own. Updates take turns with one another, but queries go on while one is worked out, and it
 never waits for a crack. It cracks nothing, and leaves pieces and rests as they are.
@@ -294,6 +298,7 @@ was dealt for another.
   refused, canceled or out of time.
 - That updates with no deadline take turns in order, and that updates and queries on threads of
   their own can't starve one another. Both can fail in other cases, which REVIEWS.md gives.
+- That a call counts as a side effect just if it's an update that takes effect.
 - That the delta's trees stay balanced and small. The times and sizes above are measured.
 - That waiters recheck, that crowded pieces are skipped, and that a slow helper holds nothing up.
 - That a query releases its latch, that only a stopped query is put out of a line, and that a latch

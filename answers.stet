@@ -73,7 +73,9 @@ fn ask_for_section_with(index: port Index, key: Int) -> Section? { index.section
 
 fn ask_for_delta(index: port Index) -> Delta { index.current_delta() }
 
-fn ask_to_commit(index: port Index, before: Delta, after: Delta) { index.commit(before, after) }
+fn ask_to_commit(index: port Index, before: Delta, after: Delta) uses tasks {
+  index.commit(before, after)
+}
 
 // Whether the latest answer about a bound was that `cut` is inside a piece that can be split.
 spec fn was_just_seen_splittable_at(cut: Int) -> Bool {

@@ -216,6 +216,8 @@ pub fn tally(column: port Index, edges: [Int]) -> List<Size> fails EdgeOutOfOrde
 // Makes all of the changes, in order and at one moment, and returns the numbers of the records that
 // they add. If it fails it has changed nothing. That's when a change is refused, or when its task
 // is canceled or runs out of time before its turn comes.
+//
+// One that takes effect is recorded as a side effect, so `backoff.retry` doesn't repeat it.
 pub fn update(column: port Index, changes: [Change]) -> List<RecordNumber>
     fails Refusal | CancelReason uses tasks {
   claim every keys: List<Int> {
@@ -276,7 +278,7 @@ fn column_has(index: port Index, record: Record) -> Bool {
 // The new delta is made outside the port's lock. So queries go on meanwhile, and a stop before the
 // commit leaves nothing to undo.
 fn update_in_turn(index: port Index, changes: [Change], in_column: [Bool]) -> List<RecordNumber>
-    fails Refusal {
+    fails Refusal uses tasks {
   claim ask_to_commit.calls.size == Int(succeeds)
   claim every keys: List<Int> {
     every roll: List<Int?> {

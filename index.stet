@@ -312,7 +312,7 @@ internal fn Index.handle_turn(edit self, request: semaphore.Request) -> semaphor
 
 // This is the moment at which an update takes effect. The caller has had the turn since it read
 // `before`.
-internal fn Index.commit(edit self, before: Delta, take after: Delta) {
+internal fn Index.commit(edit self, before: Delta, take after: Delta) uses tasks {
   claim identical(before, old @delta) and identical(@delta, after)
 
   // It changes no piece, latch, rest or crack.
@@ -321,6 +321,9 @@ internal fn Index.commit(edit self, before: Delta, take after: Delta) {
   // Comparing a Frozen with itself doesn't look inside it.
   if before != @delta { panic("an update starts from the one before it") }
   @delta = after
+
+  // No limit can interrupt this method, so an update is never stopped between these two steps.
+  tasks.mark_side_effect()
 }
 
 fn Index.held_latch(self, span: KeyRange) -> read Latch {
