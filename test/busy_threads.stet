@@ -1,0 +1,103 @@
+// Real threads call an index while others are too busy to run the tasks that are waiting for it.
+
+import cores
+import cracking { Change, RecordNumber }
+import tasks
+
+const record_count = 10_000_000
+
+// A busy thread gives up after this long, so that a test that fails still ends.
+const busy_time = 5s
+
+locked port Column = cracking.Index
+
+// Counts the threads that have done their share.
+locked port Progress = Finishers { add, count }
+
+type Finishers { total: Int = 0 }
+
+fn Finishers.add(edit self) { @total += 1 }
+
+fn Finishers.count(self) -> Int { @total }
+
+data Unmet { expectation: Text }
+
+fn verify(expectation: Str, is_met: Bool) {
+  if not is_met { fail Unmet { expectation } }
+}
+
+fn within_a_second<Answer: Owned, E>(what: Str, call: fn() -> Answer fails E) -> Answer {
+  start = Clock.monotonic()
+  answer = call()
+  elapsed = Clock.monotonic() - start
+  verify("{what} took {elapsed}, and should take well under a second", elapsed < 1s)
+  answer
+}
+
+// Counts over and over, without yielding, until `threads` others have finished.
+fn count_until_finished(threads: Int, low: Int, high: Int) {
+  start = Clock.monotonic()
+  while Progress.count() < threads and Clock.monotonic() - start < busy_time {
+    _ = cracking.count(Column, low, high)
+  }
+}
+
+fn wait_until_finished(threads: Int) {
+  while Progress.count() < threads and tasks.sleep(1ms) is :woke {}
+}
+
+fn after<Answer: Owned, E>(delay: Duration, call: fn() -> Answer fails E) -> Answer {
+  _ = tasks.sleep(delay)
+  call()
+}
+
+fn add_all(size: Size) -> List<RecordNumber> {
+  cracking.update(Column, List.filled_by(size, at => Change.add(at * 7919)))
+}
+
+fn an_add_passes_one_on_a_busy_thread() {
+  with Column = cracking.new([71, 95, 58, 88]), Progress = Finishers {} {
+    cores.each(3, thread => match thread {
+      0 => {
+        _ = add_all(100_000)
+        within_a_second("the add behind a large update", () => wait_until_finished(1))
+      }
+      1 => {
+        _ = tasks.all(
+          () => after(10ms, () => cracking.update(Column, [:add(1)])),
+          () => after(20ms, () => count_until_finished(1, 60, 100)),
+        )
+      }
+      else => {
+        _ = after(30ms, () => cracking.update(Column, [:add(2)]))
+        Progress.add()
+      }
+    })
+
+    numbers = cracking.records(Column, Int.min_value(), Int.max_value()).sorted()
+    verify("each number was given once", numbers == List.filled_by(100_006, at => u32(at)))
+  }
+}
+
+fn adds_keep_up_when_threads_outnumber_cores(column: [Int]) {
+  with Column = cracking.new(column), Progress = Finishers {} {
+    _ = cracking.count(Column, 10_000, 14_999)
+    cores.each(16, thread => if thread < 8 {
+      within_a_second("250 adds", () => {
+        for key in 0..250 { _ = cracking.update(Column, [:add(key)]) }
+      })
+
+      Progress.add()
+    } else {
+      count_until_finished(8, 10_000, 14_999)
+    })
+
+    verify("each add was made", Column.stats().record_count == record_count + 2000)
+  }
+}
+
+fn main() {
+  column = List.filled_by(record_count, record => record * 7919 % 2_000_000)
+  an_add_passes_one_on_a_busy_thread()
+  adds_keep_up_when_threads_outnumber_cores(column)
+}
