@@ -2,6 +2,7 @@
 
 import cores
 import cracking { Change, RecordNumber }
+import random
 import tasks
 
 const record_count = 10_000_000
@@ -96,8 +97,82 @@ fn adds_keep_up_when_threads_outnumber_cores(column: [Int]) {
   }
 }
 
+// Thread 0 makes `slow_call`. Behind it, tasks on thread 1 make `waiting_calls`, and then that
+// thread gets busy. Thread 2 makes `free_calls`, which have to finish while it still is.
+fn verify_free_thread_finishes<E: Copy>(
+  seed: Int,
+  slow_call: concurrent fn() fails E,
+  waiting_call: concurrent fn(edit random.Rng) fails E,
+  free_calls: concurrent fn(edit random.Rng) fails E,
+) {
+  with Progress = Finishers {} {
+    cores.each(3, thread => {
+      var rng = random.stream(seed, thread)
+      match thread {
+        0 => slow_call()
+        1 => {
+          waiters = 1 << rng.below(11)
+          _ = tasks.sleep(2ms)
+          tasks.each_index(waiters + 1, task => if task < waiters {
+            var own = random.stream(seed, 3 + task)
+            waiting_call(edit own)
+          } else {
+            after(1ms, () => count_until_finished(1, -10, -1))
+            verify("a free thread doesn't wait for a busy one, seed {seed}", Progress.count() == 1)
+          })
+        }
+        else => {
+          after(1ms * (5 + rng.below(30)), () => free_calls(edit rng))
+          Progress.add()
+        }
+      }
+    })
+  }
+}
+
+// Most are small, and some have a deadline.
+fn make_any_update(edit rng: random.Rng, large_share: F64) {
+  size = if rng.chance(large_share) { 2000 } else { 1 }
+  _ = tasks.limit_waits(if rng.chance(0.5) { 10m } else { forever }, () => add_all(size))
+}
+
+fn no_update_waits_for_a_busy_thread(seed: Int) {
+  with Column = cracking.new([71, 95, 58, 88]) {
+    verify_free_thread_finishes(
+      seed,
+      () => { _ = add_all(20_000) },
+      (edit rng) => make_any_update(edit rng, large_share: 0.01),
+      (edit rng) => {
+        for _ in 0..10 { make_any_update(edit rng, large_share: 0.5) }
+      },
+    )
+  }
+}
+
+// Two threads make updates of `stream_size` without a pause, until a third has made five of its
+// own.
+fn a_stream_starves_no_update(stream_size: Size, size: Size) {
+  with Column = cracking.new([]), Progress = Finishers {} {
+    cores.each(3, thread => if thread < 2 {
+      start = Clock.monotonic()
+      while Progress.count() == 0 and Clock.monotonic() - start < 2 * busy_time {
+        _ = add_all(stream_size)
+      }
+
+      verify("a stream of {stream_size} lets {size} through", Progress.count() == 1)
+    } else {
+      for _ in 0..5 { _ = after(5ms, () => add_all(size)) }
+      Progress.add()
+    })
+  }
+}
+
 fn main() {
   column = List.filled_by(record_count, record => record * 7919 % 2_000_000)
   an_add_passes_one_on_a_busy_thread()
   adds_keep_up_when_threads_outnumber_cores(column)
+  for seed in 0..12 { no_update_waits_for_a_busy_thread(seed) }
+  for stream_size in [1, 100, 10_000] {
+    for size in [1, 10_000] { a_stream_starves_no_update(stream_size, size) }
+  }
 }
