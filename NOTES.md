@@ -26,6 +26,9 @@ There are none.
     plain scan would, and all of them are for the same moment.
 15. A refused tally leaves the index as it was.
 16. An update that has taken effect is never reported as having had none.
+17. A call that's only waiting, on a thread that's busy with something else, doesn't hold up calls on
+    other threads, beyond the 10 ms that it may take to tell that thread from a free one.
+18. A steady stream of other calls never starves one whose own thread is free.
 
 ## Other rules
 - The minimum size is about the piece that's split. Its parts may be smaller, and usually are.

@@ -91,6 +91,11 @@ Each update takes effect at one moment during its call, and each query answers f
 its own. Updates take turns with one another, but queries go on while one is worked out, and it
 never waits for a crack. It cracks nothing, and leaves pieces and rests as they are.
 
+A turn goes to whichever update asks while it's free, so one that's waiting on a busy thread is
+passed over. But once 1,024 changes have passed the update that has waited longest, the others give
+way to it, and so does any larger update. If it hasn't come in 10 ms, they go on without it until
+its thread runs it again.
+
 ### Under a limit on CPU time or memory
 The first crack costs several plain scans, and a second copy of the index, so a limit may fit a scan
 and not a crack. If a query is stopped after it's given a piece to crack, and before that crack is
@@ -142,7 +147,7 @@ A stopped query can be asked again at once, and will scan any piece that's resti
   which has the column's records that are gone, and today's records that the column lacks. Each of
   those sets is a balanced tree of runs (record_set.stet), whose versions share their nodes.
 - An update finds the records that it names by key, and then by number, since a piece keeps its
-  records in that order. In its turn it makes a new delta, and swaps that in. A query reads the
+  records in that order. In its turn (turns.stet) it makes a new delta, and swaps that in. A query reads the
   delta once, and corrects the column's answer by it.
 - The port's lock (index.stet) is held to find pieces, to record latches, splits, turns and new
   deltas, and to count in the delta and in pieces that are too small to split, if the minimum size
@@ -213,9 +218,8 @@ shares, unless the row says otherwise. It runs on one thread, where a plain scan
 A thousand counts on a new index take about 60 ms, with or without a regrade before every tenth.
 
 Updates from several threads wait for one another's turns, so 10,000 single adds from four threads
-take 100 ms. Each turn also waits for its thread to be given a core, so put changes in one update if
-busy threads outnumber the cores. On four cores, those adds took 0.6 s with four threads updating
-and four counting, and 27 s with eight of each.
+take 50 ms. On four cores, they take 0.3 s with four threads updating and four counting, 0.4 s with
+eight of each, and 0.8 s with sixteen.
 
 Memory depends on how today's records differ from the column, and not on how they came to:
 
@@ -296,8 +300,8 @@ was dealt for another.
 - That a tally cracks at its edges just as counts would.
 - That an update that's stopped or canceled gives up its turn, and that one fails only if it's
   refused, canceled or out of time.
-- That updates with no deadline take turns in order, and that updates and queries on threads of
-  their own can't starve one another. Both can fail in other cases, which REVIEWS.md gives.
+- That an update on a busy thread holds up no others, and that no stream of calls starves one whose
+  thread is free.
 - That a call counts as a side effect just if it's an update that takes effect.
 - That the delta's trees stay balanced and small. The times and sizes above are measured.
 - That waiters recheck, that crowded pieces are skipped, and that a slow helper holds nothing up.

@@ -15,7 +15,6 @@ pub module
 
 part answers, index, query, proofs/cracking
 
-import semaphore { Semaphore }
 import tasks { CancelReason, Notify }
 import ./delta { Delta, lists_balance, tells_targets }
 import ./directory { Directory, counts_inside }
@@ -32,6 +31,7 @@ import ./roll {
 }
 import ./section { Section, all_contents, make_up, sections_are_a_scan }
 import ./teamwork { DealtShare, Share, Teamwork }
+import ./turns { Bid, Turns, Verdict }
 
 pub type RecordNumber = record.RecordNumber
 pub type Change = delta.Change
@@ -247,10 +247,34 @@ pub fn update(column: port Index, changes: [Change]) -> List<RecordNumber>
 
   // No update alters the column, so it can be searched before this one's turn.
   in_column = find_targets(column, changes)
-  semaphore.with_permit_from(
-    request => column.handle_turn(request),
-    () => update_in_turn(column, changes, in_column),
-  )
+  wait_for_turn(column, changes.size)
+  numbers = update_in_turn(column, changes, in_column) catch refusal {
+    column.end_turn()
+    fail refusal
+  }
+
+  column.end_turn()
+  numbers
+}
+
+// The caller doesn't wait again until it has ended its turn, or a busy thread could keep it.
+fn wait_for_turn(index: port Index, change_count: Size) fails CancelReason uses tasks {
+  var bid = Bid { change_count }
+  loop {
+    if tasks.cancel_reason() is some(reason) {
+      if bid.arrival is some(arrival) { index.pass_over(arrival) }
+      fail reason
+    }
+
+    match index.try_turn(edit bid) {
+      :granted => return
+      :wait_for(ended) => _ = ended.wait()
+      :give_way_to(first) => {
+        has_come = first.served.wait_until(turns.patience, () => not index.is_next(first.arrival))
+        if not has_come and not tasks.is_canceled() { index.pass_over(first.arrival) }
+      }
+    }
+  }
 }
 
 // Returns whether the column has each change's target.

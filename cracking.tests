@@ -964,16 +964,13 @@ test "calls on several cores have the answers that they would in some order" (
 // Plays an update that has the turn for `delay`, and then adds the key 7 unless it's to be stopped.
 fn slow_update(delay: Duration, is_stopped: Bool) {
   if is_stopped { sim.allow_panics(1) }
-  tasks.isolated(
-    () => semaphore.with_permit_from(
-      request => Column.handle_turn(request),
-      () => {
-        _ = tasks.sleep(delay)
-        if is_stopped { panic("stopped on purpose") }
-        _ = update_in_turn(Column, [:add(7)], [false])
-      },
-    )
-  ) catch tasks.StopReport(_) {}
+  tasks.isolated(() => {
+    wait_for_turn(Column, 1)
+    _ = tasks.sleep(delay)
+    if is_stopped { panic("stopped on purpose") }
+    _ = update_in_turn(Column, [:add(7)], [false])
+    Column.end_turn()
+  }) catch tasks.StopReport(_) {}
 }
 
 test "a slow or stopped update holds up no query, and later updates go in order"
@@ -1033,6 +1030,111 @@ test "an update has happened just if it succeeded, whenever others give up or ar
 
   for at, numbers in added { expect records(Column, 200 + at, 200 + at) == numbers }
   expect update(Column, [:add(0)]) == [u32(100 + added.sum(numbers => numbers.size))]
+}
+
+// Plays updates that ask for the turn while another has it, and then don't ask again by themselves.
+fn slow_waiters(size: Size) -> List<Bid> {
+  wait_for_turn(Column, 1)
+  var bids = List.filled(size, Bid { change_count: 1 })
+  for edit bid in bids {
+    verdict = Column.try_turn(edit bid)
+    expect verdict is :wait_for(_)
+  }
+
+  Column.end_turn()
+  bids
+}
+
+// Makes an update of `size` adds, and returns how long it waited.
+fn time_adds(size: Size) -> Duration {
+  start = Clock.monotonic()
+  expect update(Column, List.filled(size, Change.add(50))).size == size
+  Clock.monotonic() - start
+}
+
+test "updates pass a slow waiter with 1,024 changes, and then give way just once"
+    with Column = countdown() {
+  _ = slow_waiters(each(1, 50))
+  expect [1000, 23, 1, 1, 2000].map(size => time_adds(size)) == [0s, 0s, 0s, 10ms, 0s]
+}
+
+test "an update that gives way goes as soon as the waiter has had its turn"
+    with Column = countdown() {
+  var bids = slow_waiters(1)
+  _ = tasks.all(
+    () => {
+      _ = tasks.sleep(3ms)
+      verdict = Column.try_turn(edit bids[0])
+      expect verdict is :granted
+      Column.end_turn()
+    },
+    () => { expect time_adds(2000) == 3ms },
+  )
+}
+
+test "small updates don't make a large one give way for longer" with Column = countdown() {
+  _ = slow_waiters(1)
+  _ = tasks.all(
+    () => { expect time_adds(2000) == 10ms },
+    () => {
+      for _ in 0..9 { expect tasks.sleep(3ms) is :woke and time_adds(1) == 0s }
+    },
+  )
+}
+
+test "a waiter that was passed over is next again once it asks, ahead of later ones"
+    with Column = countdown() {
+  var bids = slow_waiters(2)
+  expect time_adds(2000) == 10ms
+  wait_for_turn(Column, 1)
+  for at in each([0, 1], [1, 0]) { _ = Column.try_turn(edit bids[at]) }
+  Column.end_turn()
+  var large = Bid { change_count: 2000 }
+  verdict = Column.try_turn(edit large)
+  expect verdict is :give_way_to(first) and first.arrival == bids[0].arrival
+}
+
+test "nobody gives way to a waiter that has given up or been stopped" with Column = countdown() {
+  wait_for_turn(Column, 1)
+  if each(false, true) {
+    expect tasks.limit_waits(1s, () => update(Column, [:add(50)])) fails :timed_out
+  } else {
+    tasks.isolated(() => {
+      var bid = Bid { change_count: 1 }
+      _ = Column.try_turn(edit bid)
+    })
+  }
+
+  Column.end_turn()
+  expect time_adds(2000) == 0s
+}
+
+test "an update that runs out of time as it gives way leaves the waiter its place"
+    with Column = countdown() {
+  _ = slow_waiters(1)
+  expect tasks.limit_waits(
+    1ms,
+    () => update(Column, List.filled(2000, Change.add(50))),
+  ) fails :timed_out
+  expect time_adds(2000) == 10ms and Column.stats().record_count == 2100
+}
+
+// It's dropped by the stop of the work that has the turn.
+unique type Farewell { key: Int } cleanup add_key(key)
+
+fn add_key(key: Int) {
+  _ = update(Column, [:add(key)]) catch _ { return }
+}
+
+test "a stopped update's own cleanup can have the next turn" with Column = countdown() {
+  sim.allow_panics(1)
+  tasks.isolated(() => {
+    farewell = Farewell { key: 200 }
+    wait_for_turn(Column, 1)
+    panic("stopped before adding {farewell.key}")
+  }) catch tasks.StopReport(_) {}
+
+  expect records(Column, 200, 200) == [100]
 }
 
 test "an empty update succeeds even if its task is canceled" with Column = countdown() {

@@ -30,9 +30,7 @@ pub port type Index {
   options: Options,
   directory: Directory,
   delta: Delta,
-
-  // Updates take turns, in the order that they ask. The first one makes this.
-  update_turns: Semaphore? = none,
+  update_turns: Turns = Turns.new(),
 
   // The latches that are held or waited for, by their pieces' spans. An idle one is stored only if
   // its piece has rested.
@@ -299,15 +297,28 @@ internal fn Index.current_delta(self) -> Delta {
   @delta
 }
 
-internal fn Index.handle_turn(edit self, request: semaphore.Request) -> semaphore.Response
-    uses tasks {
+internal fn Index.try_turn(edit self, edit bid: Bid) -> Verdict uses tasks {
   claim identical(self, Index { ..old self, update_turns: @update_turns })
 
-  if edit @update_turns is some(turns) { return turns.handle(request) }
-  var turns = Semaphore.new(1)
-  response = turns.handle(request)
-  @update_turns = turns
-  response
+  @update_turns.clear_abandoned()
+  @update_turns.try_take(edit bid)
+}
+
+internal fn Index.end_turn(edit self) uses tasks {
+  claim identical(self, Index { ..old self, update_turns: @update_turns })
+
+  @update_turns.end_turn()
+}
+
+internal fn Index.is_next(self, arrival: Int) -> Bool { @update_turns.is_next(arrival) }
+
+// It's for a waiter that's slow, or that's giving up. The latter may be the only one that a stop
+// has woken.
+internal fn Index.pass_over(edit self, arrival: Int) uses tasks {
+  claim identical(self, Index { ..old self, update_turns: @update_turns })
+
+  @update_turns.clear_abandoned()
+  @update_turns.pass_over(arrival)
 }
 
 // This is the moment at which an update takes effect. The caller has had the turn since it read
