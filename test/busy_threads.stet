@@ -7,8 +7,9 @@ import tasks
 
 const record_count = 10_000_000
 
-// A busy thread gives up after this long, so that a test that fails still ends.
-const busy_time = 5s
+// A busy thread gives up after this long, so that a test that fails still ends. Scripts are built
+// without optimizing and run side by side, so a few scans and a crack can take seconds.
+const busy_time = 20s
 
 locked port Column = cracking.Index
 
@@ -97,6 +98,46 @@ fn adds_keep_up_when_threads_outnumber_cores(column: [Int]) {
   }
 }
 
+fn verify_usual_count() {
+  verify("a count is right", cracking.count(Column, 10_000, 14_999) == 25_000)
+}
+
+// The limit stops the crack, unless the machine is so busy that another thread gets the piece
+// first.
+fn count_under_limit(memory: Int) {
+  tasks.isolated(limits: tasks.Limits { memory }, () => {
+    _ = cracking.count(Column, 10_000, 14_999)
+  }) catch tasks.StopReport { reason: :memory, .. } {}
+}
+
+fn counts_pass_one_on_a_busy_thread(column: [Int]) {
+  with Column = cracking.new(column), Progress = Finishers {} {
+    cores.each(3, thread => match thread {
+      0 => count_under_limit(40 << 20)
+      1 => {
+        _ = tasks.all(
+          () => after(10ms, () => verify_usual_count()),
+          () => after(20ms, () => count_while_free_thread_works("the counts")),
+        )
+      }
+      else => {
+        after(300ms, () => {
+          for _ in 0..20 { verify_usual_count() }
+        })
+
+        Progress.add()
+      }
+    })
+
+    verify("the piece was cracked", Column.stats().piece_count > 1)
+  }
+}
+
+fn count_while_free_thread_works(what: Str) {
+  count_until_finished(1, -10, -1)
+  verify("{what} of a free thread don't wait for a busy one", Progress.count() == 1)
+}
+
 // Thread 0 makes `slow_call`. Behind it, tasks on thread 1 make `waiting_calls`, and then that
 // thread gets busy. Thread 2 makes `free_calls`, which have to finish while it still is.
 fn verify_free_thread_finishes<E: Copy>(
@@ -117,8 +158,7 @@ fn verify_free_thread_finishes<E: Copy>(
             var own = random.stream(seed, 3 + task)
             waiting_call(edit own)
           } else {
-            after(1ms, () => count_until_finished(1, -10, -1))
-            verify("a free thread doesn't wait for a busy one, seed {seed}", Progress.count() == 1)
+            after(1ms, () => count_while_free_thread_works("with seed {seed}, the calls"))
           })
         }
         else => {
@@ -155,7 +195,7 @@ fn a_stream_starves_no_update(stream_size: Size, size: Size) {
   with Column = cracking.new([]), Progress = Finishers {} {
     cores.each(3, thread => if thread < 2 {
       start = Clock.monotonic()
-      while Progress.count() == 0 and Clock.monotonic() - start < 2 * busy_time {
+      while Progress.count() == 0 and Clock.monotonic() - start < busy_time {
         _ = add_all(stream_size)
       }
 
@@ -171,6 +211,7 @@ fn main() {
   column = List.filled_by(record_count, record => record * 7919 % 2_000_000)
   an_add_passes_one_on_a_busy_thread()
   adds_keep_up_when_threads_outnumber_cores(column)
+  counts_pass_one_on_a_busy_thread(column)
   for seed in 0..12 { no_update_waits_for_a_busy_thread(seed) }
   for stream_size in [1, 100, 10_000] {
     for size in [1, 10_000] { a_stream_starves_no_update(stream_size, size) }
