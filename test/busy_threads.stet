@@ -189,6 +189,30 @@ fn no_update_waits_for_a_busy_thread(seed: Int) {
   }
 }
 
+// Each key below two million belongs to one record.
+fn make_any_query(edit rng: random.Rng) {
+  low = 1 + rng.below(1_000_000)
+  verify("a query is right", match rng.below(3) {
+    0 => cracking.count(Column, low, low + 99) == 100
+    1 => cracking.records(Column, low, low + 99).size == 100
+    else => cracking.tally(Column, [low, low + 100]) == [low, 100, 1_999_900 - low]
+  })
+}
+
+// The waiters may be writers, or readers that have skipped a crowd.
+fn no_query_waits_for_a_busy_thread(column: [Int], seed: Int) {
+  with Column = cracking.new(column, cracking.Options { crowd_size: [1, 2, 99][seed % 3] }) {
+    verify_free_thread_finishes(
+      seed,
+      () => count_under_limit(8 << 20),
+      (edit rng) => make_any_query(edit rng),
+      (edit rng) => {
+        while Column.stats().piece_count == 1 { make_any_query(edit rng) }
+      },
+    )
+  }
+}
+
 // Two threads make updates of `stream_size` without a pause, until a third has made five of its
 // own.
 fn a_stream_starves_no_update(stream_size: Size, size: Size) {
@@ -213,6 +237,7 @@ fn main() {
   adds_keep_up_when_threads_outnumber_cores(column)
   counts_pass_one_on_a_busy_thread(column)
   for seed in 0..12 { no_update_waits_for_a_busy_thread(seed) }
+  for seed in 0..12 { no_query_waits_for_a_busy_thread(column[..2_000_000], seed) }
   for stream_size in [1, 100, 10_000] {
     for size in [1, 10_000] { a_stream_starves_no_update(stream_size, size) }
   }
