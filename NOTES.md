@@ -27,7 +27,7 @@ There are none.
 15. A refused tally leaves the index as it was.
 16. An update that has taken effect is never reported as having had none.
 17. A call that's only waiting, on a thread that's busy with something else, doesn't hold up calls on
-    other threads, beyond the 10 ms that it may take to tell that thread from a free one.
+    other threads. An update may give way to it for 10 ms, to tell that thread from a free one.
 18. A steady stream of other calls never starves one whose own thread is free.
 
 ## Other rules
@@ -44,11 +44,14 @@ There are none.
 - An accepted update is a side effect even if its changes cancel out, as a move to the same key does.
 - An empty update succeeds at once, even in a task that's canceled.
 - A bound that falls between two pieces, or outside all the keys, cracks nothing. No piece is empty.
-- A query that skips a crowded piece still waits for the writers ahead of it before it scans.
+- A query that skips a crowded piece still waits for the writers ahead of it before it scans. But
+  while a piece rests, or the first in its line has yet to take the latch and nobody is cracking it,
+  waiting writers make no crowd and nobody waits for them.
 - Nothing is partitioned until a query asks.
 - A crack also cuts at even steps through the piece's keys, unless the piece has few records. So it
   may make about a thousand parts, and queries in ascending or descending order get quicker too.
 - A query that's waiting behind a crack of over 65,536 records spends its own CPU time helping.
+- A rest's scans go to the first queries that ask, whether or not they were waiting.
 - A query counts toward a rest when it's given the piece to scan. One that's canceled or stopped
   before then doesn't count, and nor does one that had already skipped the piece as crowded.
 - A tally's edges are checked before anything else, so bad ones are refused even in a task that's

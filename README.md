@@ -101,7 +101,7 @@ The first crack costs several plain scans, and a second copy of the index, so a 
 and not a crack. If a query is stopped after it's given a piece to crack, and before that crack is
 done, no records are harmed, and the piece **rests**:
 - The next 16 queries that would have cracked it scan it instead, whatever their own limits. That
-  includes any that were already waiting to. They don't wait for one another.
+  includes any that were already waiting to, if their threads run them in time. They don't wait for one another.
 - Then queries crack it as usual. If its crack is stopped again, it rests for 32 queries, then for
   64, doubling each time.
 - A query counts once toward the rest, however many of its bounds or edges are in the piece, and
@@ -133,9 +133,9 @@ A stopped query can be asked again at once, and will scan any piece that's resti
   each.
 - The **directory** (directory.stet) has the pieces and shelves, or *sections*, in order, with their
   positions. Counting the records between two cuts is a subtraction.
-- Each piece that can be split has its own reader-writer **latch** (latch.stet), which serves
-  queries in order. A query (query.stet) takes it to write if it will crack the piece, and to read
-  if it will scan it. When a piece splits, its waiters look up their bounds again. The latch also
+- Each piece that can be split has its own reader-writer **latch** (latch.stet). A query
+  (query.stet) takes it to write if it will crack the piece, and to read if it will scan it. It's
+  never handed to a waiter, whose thread may be busy, so whoever asks first gets a free one. When a piece splits, its waiters look up their bounds again. The latch also
   keeps the piece's rest, during which it serves writers as readers.
 - Queries that wait for a large crack do some of its work (teamwork.stet). `new`, and a large crack
   that nobody is waiting for, use any cores that are idle.
@@ -270,15 +270,20 @@ answers.stet, which have to pass questions, answers and commits on unchanged. It
 that nothing latches or commits except through those functions, that a query never commits, and that
 a refused tally leaves the index alone in every other way.
 
-**A latch** is shared only by readers, and a reader waits only if a writer is ahead of it. A query
-joins the line at its end, and the line keeps its order, so a holder has the latch until it leaves.
-A release removes nobody else. The index grants a piece just when the query holds its latch.
+**A latch** is shared only by readers. A query comes to hold it only by asking, and has it until it
+leaves. A query is told to wait only while another holds the latch, and a reader only if there's a
+writer in the line. A release removes nobody else. The index grants a piece just when the query holds
+its latch.
 
 **A rest** begins just when a query that was given the latch to write is put out of its line. The
 latch's first is for 16 queries, and each later one for twice as many. Those that ask to write are
-served in order as readers, who all hold the latch together, and each is counted once, when it's
-given the latch. Nobody is given a resting piece to crack, and once the rest is over, a writer is
-served as a writer again. Noticing the stop is only tested.
+given the latch at once as readers, and each is counted once. Nobody is given a resting piece to
+crack, and once the rest is over, a writer is served as a writer again. Noticing the stop is only
+tested.
+
+**A turn** to update is given only while no other update has it. An update is told to wait for a
+turn to end only if one is under way. A free turn is refused only for an update that asked earlier,
+which is passed by at most 1,024 changes for as long as it's next. The 10 ms are only tested.
 
 ### Checked at run time
 Only a bug could fail these checks, and it would panic. The proofs above rely on them.
@@ -300,7 +305,7 @@ was dealt for another.
 - That a tally cracks at its edges just as counts would.
 - That an update that's stopped or canceled gives up its turn, and that one fails only if it's
   refused, canceled or out of time.
-- That an update on a busy thread holds up no others, and that no stream of calls starves one whose
+- That a call that's waiting on a busy thread holds up no others, and that no stream of calls starves one whose
   thread is free.
 - That a call counts as a side effect just if it's an update that takes effect.
 - That the delta's trees stay balanced and small. The times and sizes above are measured.

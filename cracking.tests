@@ -417,8 +417,8 @@ test "a batch of an abandoned crack isn't used by the next one"
 // The tests below stop a crack while other queries are in its piece's line.
 
 // Plays a query that asks to crack the piece, and is slow to ask again.
-fn join_line() -> Request {
-  var request = Request { cut: 70, ticket: Ticket.new(), mode: :write }
+fn join_line(cut: Int = 70) -> Request {
+  var request = Request { cut, ticket: Ticket.new(), mode: :write }
   admission = Column.try_latch(edit request)
   expect admission is :wait_for(_) | :help_with(_)
   request
@@ -460,7 +460,8 @@ test "of many waiters on several cores, just 16 scan, and the next one cracks"
 test "a whole rest's queries hold the latch together, whichever of them asks first"
     with Column = countdown(Options { min_piece_size: 4, crowd_size: 99 }) {
   var waiters = stop_crack_after(() => List.filled_by(17, _ => join_line()))
-  for at in reverse 0..17 {
+  if each(false, true) { waiters.reverse() }
+  for at in 0..17 {
     admission = Column.try_latch(edit waiters[at])
     expect (admission is :granted(_)) == (at < 16) and (waiters[at].mode is :read) == (at < 16)
   }
@@ -468,6 +469,28 @@ test "a whole rest's queries hold the latch together, whichever of them asks fir
   for waiter in waiters[..16] { Column.release(waiter) }
   admission = Column.try_latch(edit waiters[16])
   expect admission is :granted(_) and waiters[16].mode is :write
+}
+
+test "slow waiters neither shorten a rest nor delay the crack that ends it"
+    with Column = countdown(Options { min_piece_size: 4, crowd_size: each(1, 2, 99) }) {
+  size = each(1, 3, 20)
+  var waiters = stop_crack_after(() => List.filled_by(size, _ => join_line()))
+  expect scans_before_crack() == 16
+  admission = Column.try_latch(edit waiters[0])
+  expect admission is :granted(part) and part.size == 80
+}
+
+test "readers that pass a slow writer bring on no more, so the piece is still cracked"
+    with Column = countdown(Options { min_piece_size: 4, crowd_size: 1 }) {
+  reader = hold_latch(50, :read)
+  var writer = join_line(), skipper = join_line()
+  reader.finish()
+  passing = Column.try_latch(edit skipper)
+  expect passing is :granted(_) and skipper.mode is :read
+  expect join_line().mode is :write
+  Column.release(skipper)
+  admission = Column.try_latch(edit writer)
+  expect admission is :granted(_) and writer.mode is :write
 }
 
 test "a slow waiter neither blocks nor crowds other scans, and doesn't count if it leaves"
@@ -521,6 +544,7 @@ type Step =
   | stopped(ModelCut, Stage)
   | stopped_behind_reader(ModelCut)
   | timed_out_behind_reader(ModelCut)
+  | slow_behind_reader(ModelCut)
 
 // Each step is repeated, or few runs would get to the end of a rest.
 type Repeats = Int where 1 <= it <= 40
@@ -616,6 +640,13 @@ fn Model.take_step(edit self, step: Step) {
       reader = hold_latch(cut, :read)
       found: Size? = tasks.limit_waits(1s, () => some(count(Column, 0, cut - 1))) catch _ { none }
       expect found == if is_resting { some(cut) } else { none }
+      reader.finish()
+    }
+    // It never asks again, and nobody else should notice.
+    :slow_behind_reader(cut) => {
+      if @pieces[@piece_to_crack(cut) else return].scans_left > 0 { return }
+      reader = hold_latch(cut, :read)
+      _ = join_line(cut)
       reader.finish()
     }
   }
@@ -1131,7 +1162,7 @@ test "a stopped update's own cleanup can have the next turn" with Column = count
   tasks.isolated(() => {
     farewell = Farewell { key: 200 }
     wait_for_turn(Column, 1)
-    panic("stopped before adding {farewell.key}")
+    if farewell.key > 0 { panic("stopped on purpose") }
   }) catch tasks.StopReport(_) {}
 
   expect records(Column, 200, 200) == [100]

@@ -195,7 +195,7 @@ internal fn Index.try_latch(edit self, edit request: Request) -> Admission uses 
   claim if result is :granted(latched) and request.mode is :write {
     @latches.get(latched.span) is some(latch)
       and latch.scans_left == 0
-      and latch.is_cracked_with(request.ticket)
+      and latch.is_written_by(request.ticket)
   }
 
   :piece(piece) = @directory.section_across(request.cut) else return :needless
@@ -207,7 +207,7 @@ internal fn Index.try_latch(edit self, edit request: Request) -> Admission uses 
 
   // A query that has skipped stays a reader. Otherwise each split would let the crowd line up to
   // write again, one at a time.
-  if request.mode is :write and @options.is_crowded(latch.writers_ahead_of(request.ticket)) {
+  if request.mode is :write and @options.is_crowded(latch.crowd_for(request.ticket)) {
     request.mode = :read
     @skipped_cracks += 1
   }

@@ -1,13 +1,10 @@
-// A reader-writer latch that serves queries in the order that they ask.
+// A reader-writer latch that keeps a line of the queries that hold it or are waiting for it.
 //
-// It keeps the line of queries, and who holds it follows from that: the first in line does, and so
-// does every reader that has only readers ahead of it. Its methods never wait, so they can run
-// under the index's lock.
+// A query is given the latch only as it asks, and never while it waits, since its thread may be too
+// busy to use it. Its methods never wait, so they can run under the index's lock.
 //
 // If a writer is stopped while it's cracking, the piece *rests*: the next few queries that ask to
 // write are served as readers. Otherwise a limit that's too tight for a crack would stop them all.
-
-part proofs/latch
 
 import tasks { Notify }
 
@@ -25,23 +22,26 @@ data Turn {
   mode: Mode,
   unit: tasks.UnitId,
   end_wake: tasks.EndWake,
-  is_cracking: Bool = false,  // Whether it has been told that it holds the latch to write.
+  is_holding: Bool = false,  // Whether it has been told that it holds the latch.
 }
+
+fn Turn.is_cracking(self) -> Bool { @is_holding and @mode is :write }
 
 pub type Latch {
   line: List<Turn>,
   pub readonly changed: Notify,       // Woken when a waiter should ask again.
   pub readonly rest_length: Int = 0,  // That of the latest rest, or 0 if there has been none.
 
-  // How many of the turns that ask to write will read instead, from the head of the line. Each is
-  // counted off only when it's given the latch, since it may leave before then.
+  // How many more queries that ask to write will be given the latch to read instead.
   pub readonly scans_left: Int = 0,
 }
   claim 0 <= @scans_left <= @rest_length
 
-  // A query cracks only at the head of the line, and never while the piece rests.
+  // Only readers share the latch, and nobody cracks while the piece rests.
   claim every at, turn in @line {
-    if turn.is_cracking { at == 0 and turn.mode is :write and @scans_left == 0 }
+    if turn.is_cracking() {
+      @scans_left == 0 and every place, other in @line { other.is_holding == (place == at) }
+    }
   }
 
   // No ticket is in the line twice.
@@ -50,11 +50,11 @@ pub type Latch {
   }
 
   // Queries that stay in the line keep their order, and their modes unless a rest makes them
-  // readers. So nobody gets ahead of a holder, which has the latch until it leaves.
+  // readers. A holder has the latch until it leaves.
   claim every method {
     every one: Ticket {
       if (old self).mode_of(one) is some(before) and @mode_of(one) is some(now) {
-        now == before or (now is :read and @scans_left > 0)
+        now == before or (now is :read and old @scans_left > 0)
       }
     }
   }
@@ -71,12 +71,19 @@ pub type Latch {
     }
   }
 
+  // Nobody comes to hold the latch without asking.
+  claim every method except [try_acquire] {
+    every one: Ticket {
+      if @is_held_with(one) { (old self).is_held_with(one) }
+    }
+  }
+
   // Only a stopped crack begins a rest, and only a query that's given the latch shortens one.
   claim every method except [clear_abandoned] { @rest_length == old @rest_length }
   claim every method except [clear_abandoned, try_acquire] { @scans_left == old @scans_left }
 
 pub spec fn Latch.mode_of(self, ticket: Ticket) -> Mode? {
-  if @place_of(ticket) is some(at) { @mode_at(at) } else { none }
+  if @place_of(ticket) is some(at) { @line[at].mode } else { none }
 }
 
 spec fn Latch.is_ahead(self, one: Ticket, other: Ticket) -> Bool {
@@ -84,12 +91,7 @@ spec fn Latch.is_ahead(self, one: Ticket, other: Ticket) -> Bool {
 }
 
 pub spec fn Latch.is_held_with(self, ticket: Ticket) -> Bool {
-  @place_of(ticket) is some(at) and @is_held_by(at)
-}
-
-// Whether `ticket` has been given the latch to write, and hasn't left.
-pub spec fn Latch.is_cracked_with(self, ticket: Ticket) -> Bool {
-  @place_of(ticket) is some(at) and @line[at].is_cracking
+  @place_of(ticket) is some(at) and @line[at].is_holding
 }
 
 pub fn Latch.new() -> Latch { Latch { line: [], changed: Notify.new() } }
@@ -102,41 +104,43 @@ pub fn Latch.has_one_query(self) -> Bool { @line.size == 1 }
 
 // Whether `ticket` holds the latch to write, in which case nobody else holds it.
 pub fn Latch.is_written_by(self, ticket: Ticket) -> Bool {
-  claim result == (@place_of(ticket) is some(at) and @mode_at(at) is :write and @is_held_by(at))
+  claim result == (@is_held_with(ticket) and @mode_of(ticket) is :write)
   claim if result {
-    every place in 0..@line.size { @is_held_by(place) == (@place_of(ticket) == place) }
+    @scans_left == 0 and every turn in @line { turn.is_holding == (turn.ticket == ticket) }
   }
 
-  @line.first() is some(turn) and turn.ticket == ticket and @mode_at(0) is :write
+  @place_of(ticket) is some(at) and @line[at].is_cracking()
 }
 
-// A ticket that isn't in the line yet has the whole line ahead of it.
-pub fn Latch.writers_ahead_of(self, ticket: Ticket) -> Size {
-  @writers_before(@place_of(ticket) else @line.size)
+// Counts the writers that a query would join the line behind. One that has joined it has no crowd.
+pub fn Latch.crowd_for(self, ticket: Ticket) -> Size {
+  if @place_of(ticket) is none { @writers_before(@line.size) } else { 0 }
 }
 
 // Joins the line, unless the ticket is in it already, and returns whether it holds the latch. If
 // the piece is resting, it holds it to read, whichever `mode` it asked for.
 pub fn Latch.try_acquire(edit self, ticket: Ticket, mode: Mode) -> Bool {
-  claim @place_of(ticket) is some(at) and @line[at].ticket == ticket and result == @is_held_by(at)
+  spec asked = (old self).mode_of(ticket) else mode
 
-  // Nobody jumps the line.
+  claim @mode_of(ticket) is not none and result == @is_held_with(ticket)
+
+  // It joins at the end, and nobody else's turn changes.
   claim @line.size == old @line.size + Int((old self).mode_of(ticket) is none)
   claim every at, turn in old @line {
     @line[at].ticket == turn.ticket and (turn.ticket == ticket or identical(@line[at], turn))
   }
 
-  claim if (old self).mode_of(ticket) is none {
-    @mode_of(ticket) == if old @scans_left > 0 and result { :read } else { mode }
-  }
+  // Queries that are only waiting never keep one waiting. Nobody waits during a rest, and a reader
+  // waits only if there's a writer.
+  claim result or ((old @line).any(turn => turn.is_holding) and old @scans_left == 0)
+  claim result or asked is :write or (old @line).any(turn => turn.mode is :write)
 
   // A query that would have cracked a resting piece counts toward the rest once, when it's given
   // the latch. Once the rest is over, it cracks.
-  spec asked = if (old self).place_of(ticket) is some(at) { (old @line)[at].mode } else { mode }
-  claim if result and asked is :write and old @scans_left > 0 {
-    @scans_left == old @scans_left - 1 and @place_of(ticket) is some(at) and @line[at].mode is :read
+  claim if asked is :write and old @scans_left > 0 {
+    @scans_left == old @scans_left - 1 and @mode_of(ticket) is :read
   } else {
-    @scans_left == old @scans_left and @is_cracked_with(ticket) == (result and asked is :write)
+    @scans_left == old @scans_left and @mode_of(ticket) == asked
   }
 
   place = @place_of(ticket) else {
@@ -145,16 +149,17 @@ pub fn Latch.try_acquire(edit self, ticket: Ticket, mode: Mode) -> Bool {
     @line.size - 1
   }
 
-  if not @is_held_by(place) { return false }
-  if @line[place].mode is :write {
-    if @scans_left > 0 {
-      @scans_left -= 1
-      @line[place].mode = :read
-    } else {
-      @line[place].is_cracking = true
-    }
+  if @line[place].is_holding { return true }
+  if @line[place].mode is :read {
+    if @is_being_cracked() or @writers_before(place) > 0 { return false }
+  } else if @scans_left > 0 {
+    @scans_left -= 1
+    @line[place].mode = :read
+  } else if @line.any(turn => turn.is_holding) {
+    return false
   }
 
+  @line[place].is_holding = true
   true
 }
 
@@ -171,8 +176,7 @@ pub fn Latch.release(edit self, ticket: Ticket) {
 // Removes the turns of queries that were stopped. Returns whether one of them was cracking, in
 // which case a rest begins.
 pub fn Latch.clear_abandoned(edit self) -> Bool {
-  claim result
-    == ((old @line).any(turn => turn.is_cracking) and not @line.any(turn => turn.is_cracking))
+  claim result == ((old self).is_being_cracked() and not @is_being_cracked())
   claim if result {
     @rest_length == (if old @rest_length == 0 { 16 } else { 2 * old @rest_length })
       and @scans_left == @rest_length
@@ -181,14 +185,7 @@ pub fn Latch.clear_abandoned(edit self) -> Bool {
   }
 
   (size_before, was_being_cracked) = (@line.size, @is_being_cracked())
-  spec before = @line
   @line.retain(turn => not turn.unit.has_ended())
-  prove every at, turn in @line {
-    writers_up_to(@line, turn.ticket) <= writers_up_to(before, turn.ticket)
-  } by {
-    leaving_adds_no_writer(before, @line, at)
-  }
-
   if @line.size < size_before { @changed.wake_all() }
   if not was_being_cracked or @is_being_cracked() { return false }
 
@@ -201,58 +198,22 @@ pub fn Latch.clear_abandoned(edit self) -> Bool {
 pub fn Latch.dissolve(take self) {
   for turn in @line { turn.end_wake.cancel() }
 
-  // The first in line is the writer that split the piece.
+  // One of them is the writer that split the piece.
   if @line.size > 1 { @changed.wake_all() }
 }
 
 fn Latch.place_of(self, ticket: Ticket) -> Int? { @line.find_where(turn => turn.ticket == ticket) }
 
-fn Latch.is_being_cracked(self) -> Bool { @line.first() is some(turn) and turn.is_cracking }
+fn Latch.is_being_cracked(self) -> Bool { @line.any(turn => turn.is_cracking()) }
 
-// Counts the writers ahead of `place`, apart from those that a rest makes readers.
+// Counts the writers ahead of `place` that are about to crack the piece. None is during a rest.
+//
+// Nor do they count while the first in line has yet to take the latch, and nobody has cracked in
+// its place. Readers may then pass them. But they make no crowd either, so new queries stay
+// writers, the readers run out, and one of the writers cracks the piece.
 fn Latch.writers_before(self, place: Int) -> Size {
   require 0 <= place <= @line.size
 
-  max(@line[..place].count(turn => turn.mode is :write) - @scans_left, 0)
-}
-
-fn Latch.mode_at(self, place: Int) -> Mode {
-  require 0 <= place < @line.size
-
-  if @writers_before(place + 1) == 0 { :read } else { @line[place].mode }
-}
-
-fn Latch.is_held_by(self, place: Int) -> Bool {
-  require 0 <= place < @line.size
-
-  place == 0 or @writers_before(place + 1) == 0
-}
-
-pub proof fn only_readers_share(latch: Latch, one: Int, other: Int) {
-  require 0 <= one < other < latch.line.size
-  claim if latch.is_held_by(one) and latch.is_held_by(other) {
-    latch.mode_at(one) is :read and latch.mode_at(other) is :read
-  }
-
-  // Outside a rest, they both asked to read.
-  claim if latch.is_held_by(one) and latch.is_held_by(other) and latch.scans_left == 0 {
-    latch.line[one].mode is :read and latch.line[other].mode is :read
-  }
-}
-
-// The queries that a rest is for all hold the latch together.
-pub proof fn nobody_waits_to_scan(latch: Latch, place: Int) {
-  require 0 <= place < latch.line.size
-  claim if latch.line[..place + 1].count(turn => turn.mode is :write) <= latch.scans_left {
-    latch.is_held_by(place) and latch.mode_at(place) is :read
-  }
-}
-
-pub proof fn readers_wait_only_for_writers(latch: Latch, place: Int) {
-  require 0 <= place < latch.line.size
-  claim if latch.mode_at(place) is :read and not latch.is_held_by(place) {
-    any ahead in 0..place { latch.mode_at(ahead) is :write }
-  }
-
-  if place > 0 { readers_wait_only_for_writers(latch, place - 1) }
+  is_moving = (@line.first() is some(first) and first.is_holding) or @is_being_cracked()
+  if is_moving and @scans_left == 0 { @line[..place].count(turn => turn.mode is :write) } else { 0 }
 }

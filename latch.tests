@@ -13,7 +13,7 @@ test "readers share a latch, and a writer holds it alone" {
   expect latch.ask(new_tickets(), [first, second]) == [true, first is :read and second is :read]
 }
 
-test "a reader doesn't overtake a writer that's waiting" {
+test "a reader doesn't overtake a writer that's waiting for the first in line" {
   var latch = Latch.new()
   tickets = new_tickets()
   modes: List<Mode> = [:read, :write, :read, :read]
@@ -22,6 +22,17 @@ test "a reader doesn't overtake a writer that's waiting" {
   expect latch.ask(tickets[1..], modes[1..]) == [true, false, false]
   latch.release(tickets[1])
   expect latch.ask(tickets[2..], modes[2..]) == [true, true]
+}
+
+test "a free latch goes to whoever asks first, however many are waiting" {
+  modes: List<Mode> = [:write, each(Mode.all), each(Mode.all), each(Mode.all)]
+  var latch = Latch.new()
+  tickets = new_tickets()
+  expect latch.ask(tickets, modes[..3]) == [true, false, false]
+  latch.release(tickets[0])
+  first = each(1..4)
+  expect latch.try_acquire(tickets[first], modes[first])
+  expect latch.is_written_by(tickets[first]) == (modes[first] is :write)
 }
 
 test "a writer that gives up lets in the readers behind it" {
