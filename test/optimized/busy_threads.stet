@@ -7,9 +7,8 @@ import tasks
 
 const record_count = 10_000_000
 
-// A busy thread gives up after this long, so that a test that fails still ends. Scripts are built
-// without optimizing and run side by side, so a few scans and a crack can take seconds.
-const busy_time = 20s
+// A busy thread gives up after this long, so that a test that fails still ends.
+const busy_time = 10s
 
 locked port Column = cracking.Index
 
@@ -122,7 +121,7 @@ fn counts_pass_one_on_a_busy_thread(column: [Int]) {
       }
       else => {
         after(300ms, () => {
-          for _ in 0..20 { verify_usual_count() }
+          for _ in 0..20 { within_a_second("a count", () => verify_usual_count()) }
         })
 
         Progress.add()
@@ -236,8 +235,8 @@ fn main() {
   an_add_passes_one_on_a_busy_thread()
   adds_keep_up_when_threads_outnumber_cores(column)
   counts_pass_one_on_a_busy_thread(column)
-  for seed in 0..12 { no_update_waits_for_a_busy_thread(seed) }
-  for seed in 0..12 { no_query_waits_for_a_busy_thread(column[..2_000_000], seed) }
+  for seed in 0..30 { no_update_waits_for_a_busy_thread(seed) }
+  for seed in 0..30 { no_query_waits_for_a_busy_thread(column[..2_000_000], seed) }
   for stream_size in [1, 100, 10_000] {
     for size in [1, 10_000] { a_stream_starves_no_update(stream_size, size) }
   }
