@@ -109,7 +109,8 @@ pub fn count(column: port Index, low: Int, high: Int) -> Size fails CancelReason
   in_column + ask_for_delta(column).growth_in(range)
 }
 
-// Returns the numbers of the records that `count` counts, in no particular order.
+// Returns the numbers of the records that `count` counts, in no particular order. Cracks aside, it
+// needs the memory of its answer and a few megabytes more.
 pub fn records(column: port Index, low: Int, high: Int) -> List<RecordNumber> fails CancelReason
     uses tasks {
   claim every keys: List<Int> {
@@ -130,7 +131,9 @@ pub fn records(column: port Index, low: Int, high: Int) -> List<RecordNumber> fa
 
   if low > high { return [] }
   range = KeyRange { low, high }
-  var found = Findings.for_numbers(expected: column.count_if_settled(range) else 0)
+  latest = ask_for_delta(column)
+  expected = column.count_column_if_settled(range).map(size => size + latest.growth_in(range))
+  var found = Findings.for_numbers(latest, expected else 0)
   if crack_bounds(column, range, edit found) is some(rest) {
     spec at_the_bounds = found.records
     sections = ask_for_sections(column, rest)
@@ -144,22 +147,18 @@ pub fn records(column: port Index, low: Int, high: Int) -> List<RecordNumber> fa
     }
   }
 
-  latest = ask_for_delta(column)
   prove every keys: List<Int> {
     every roll: List<Int?> {
       if answers_are_true_at(records_of(keys), roll) {
-        is_permutation(
-          latest.brought_up_to_date(numbers_of(found.records), low, high),
-          plain_scan(roll, low, high),
-        )
+        is_permutation(found.numbers + latest.added_in(range), plain_scan(roll, low, high))
       }
     }
   } by {
-    numbers_are_complete(latest, records_of(keys), roll, range, found.records)
+    numbers_are_complete(latest, records_of(keys), roll, range, found.records, found.numbers)
   }
 
   var numbers = found.into_numbers()
-  latest.bring_up_to_date(range, edit numbers)
+  latest.collect_added(range, edit numbers)
   numbers
 }
 

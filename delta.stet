@@ -5,7 +5,6 @@
 
 part proofs/delta
 
-import bitset { BitSet }
 import ./key_range { KeyRange }
 import ./piece { max_records }
 import ./record {
@@ -17,9 +16,18 @@ import ./roll {
   after_change, after_changes, allows, are_new_numbers, is_on, is_plain_tally, plain_count,
   plain_scan, reason_to_refuse, refuses, roll_of,
 }
+import ./section { Section, all_contents }
+import ./sieve { Sieve, Window }
 
-// A bit for every record number is quicker to test than a Set, but too much for a short list.
-const max_bits_per_result = 256
+// Putting a number in a Set takes as long as clearing this many bits.
+const bits_per_set_entry = 4096
+
+// These keep a sieve to a few megabytes. A column that's longer than one window is sifted for each.
+const max_set_size = 30_000
+const max_window_size = 1 << 25
+
+// Tests make it small.
+pub type WindowSize = Int where 1 <= it <= max_window_size
 
 pub type Change =
   | add(key: Int)
@@ -55,6 +63,7 @@ pub type Delta {
   removed: RecordSet = :empty,  // The column has these, and they don't exist now.
   added: RecordSet = :empty,    // These exist now, and the column doesn't have them.
   next_number: Size,
+  column_size: Size,
 }
 
 // Whether it has just the differences between a column's records and those on `roll`, each once.
@@ -89,7 +98,7 @@ pub fn Delta.new(column_size: Size) -> Delta {
     if keys.size == column_size { result.is_between(records_of(keys), roll_of(keys)) }
   }
 
-  Delta { next_number: column_size }
+  Delta { next_number: column_size, column_size }
 }
 
 // Returns the delta that an update leads to, and the numbers of the records that it adds.
@@ -265,27 +274,47 @@ pub fn Delta.tally(self, edges: [Int], in_column: [Size], column_size: Size) -> 
 
 fn Delta.growth_below(self, cut: Int) -> Int { @added.count_below(cut) - @removed.count_below(cut) }
 
-// Turns the column's records in `range` into today's.
-pub fn Delta.bring_up_to_date(self, range: KeyRange, edit found: List<RecordNumber>) {
-  claim found == @brought_up_to_date(old found, range.low, range.high)
+// Adds the records in `range` that `sections` have, and that haven't been moved or dropped. The
+// sections are all that the column has there.
+pub fn Delta.collect_remaining(
+  self,
+  sections: [Section],
+  range: KeyRange,
+  edit found: List<RecordNumber>,
+  window_size: WindowSize = max_window_size,
+) {
+  claim is_permutation(found, old found + @left_in(all_contents(sections), range))
 
-  var gone = List<RecordNumber>()
-  @removed.collect_in(range, edit gone)
-  if not gone.is_empty() { leave_out(gone, @next_number, edit found) }
-  found.reserve_exact(@added.count_in(range))
-  @added.collect_in(range, edit found)
+  gone_count = @removed.count_in(range)
+  if sections.all(section => range.covers(section.span())) {
+    found.reserve_exact(sections.sum(section => section.size()) - gone_count)
+  }
+
+  if gone_count == 0 {
+    for section in sections { section.collect_in(range, edit found) }
+  } else if gone_count <= min(@column_size / bits_per_set_entry, max_set_size) {
+    sift_all(sections, range, Sieve.of_few(@removed, range), edit found)
+  } else {
+    for first in 0..@column_size by window_size {
+      width = min(window_size, @column_size - first)
+      last = if first + width < @column_size { u32(first + width - 1) } else { u32.max_value() }
+      sieve = Sieve.of_many(@removed, range, Window { first: u32(first), last }, width)
+      sift_all(sections, range, sieve, edit found)
+    }
+  }
 }
 
-// All of the numbers are below `end`.
-fn leave_out(gone: [RecordNumber], end: Size, edit found: List<RecordNumber>) {
-  claim found == left_out(old found, gone)
+fn sift_all(sections: [Section], range: KeyRange, sieve: Sieve, edit found: List<RecordNumber>) {
+  claim found
+    == old found + sieve.sifted(numbers_of(scan(all_contents(sections), range.low, range.high)))
 
-  if found.size >= end / max_bits_per_result {
-    var unwanted = BitSet.new()
-    for number in gone { unwanted.add(number) }
-    found.retain(number => not unwanted.has(number))
-  } else {
-    unwanted = Set.of(gone)
-    found.retain(number => not unwanted.has(number))
-  }
+  for section in sections { section.sift(range, sieve, edit found) }
+}
+
+// Adds the records in `range` that the column doesn't have.
+pub fn Delta.collect_added(self, range: KeyRange, edit found: List<RecordNumber>) {
+  claim found == old found + @added_in(range)
+
+  found.reserve_exact(@added.count_in(range))
+  @added.collect_in(range, edit found)
 }

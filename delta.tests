@@ -1,3 +1,7 @@
+import random
+import ./piece { Piece }
+import ./plain
+
 const column: List<Int> = [71, 95, 58, 88]
 
 fn Delta.update(edit self, changes: [Change]) -> List<RecordNumber> {
@@ -13,8 +17,9 @@ test "a change may move or drop what an earlier one added or moved" {
   var delta = Delta.new(4)
   expect delta.update([:add(5), :move(4, 5, 6), :move(0, 71, 7), :add(8), :drop(0, 7)]) == [4, 5]
   everything = KeyRange { low: 0, high: 100 }
-  var found: List<RecordNumber> = [0, 1, 2, 3]
-  delta.bring_up_to_date(everything, edit found)
+  var found = List<RecordNumber>()
+  delta.collect_remaining([:piece(Frozen.of(Piece.of_column(column)))], everything, edit found)
+  delta.collect_added(everything, edit found)
   expect found.sorted() == [1, 2, 3, 4, 5] and delta.growth() == 1
   expect delta.growth_in(KeyRange { low: 6, high: 8 }) == 2
   expect delta.growth_in(KeyRange { low: 71, high: 71 }) == -1
@@ -47,10 +52,24 @@ test "the last record number is 2^32 - 1, and dropping a record doesn't free its
   expect delta.update([:move(4_294_967_295, 2, 3)]) == []
 }
 
-test "records are left out of a list, whether it has few of the numbers or most" {
-  var found: List<RecordNumber> = [9, 2, 70, 0, 64]
-  leave_out([64, 2], each(71, 1 << 32), edit found)
-  expect found == [9, 70, 0]
+test "records are left out of a list, whether it has few of the numbers or most" (seed: u16) {
+  var rng = random.new(seed)
+  keys = plain.uneven_column(1 + rng.below(600), edit rng)
+  left: List<Int?> = keys.map(key => if rng.chance(0.5) { key } else { none })
+  var drops = List<Change>()
+  for number, key in keys {
+    if left[number] is none { drops.push(:drop(u32(number), key)) }
+  }
+
+  (delta, _) = Delta.new(each(keys.size, 1 << 32)).after(drops, List.filled(drops.size, true))
+  (one, other) = (plain.key_near(keys, edit rng), plain.key_near(keys, edit rng))
+  range = KeyRange { low: min(one, other), high: max(one, other) }
+  whole = Frozen.of(Piece.of_column(keys, 1 << rng.below(11)))
+  crack = piece.Crack.new(whole, plain.key_near(keys, edit rng), 64)
+  sections = crack.finish(crack.deal(0, crack.batch_count())).parts
+  var found = List<RecordNumber>()
+  delta.collect_remaining(sections, range, edit found, window_size: 1 + rng.below(2 * keys.size))
+  expect found.sorted() == plain.scan_existing(left, range.low, range.high)
 }
 
 test "a record leaves no trail as it moves, and nothing once it's back" {

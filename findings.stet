@@ -1,59 +1,64 @@
 // What a query has found so far.
 
+import ./delta { Delta, more_remain, none_remain_yet }
 import ./key_range { KeyRange }
-import ./record { Record, RecordNumber, numbers_of, scan }
+import ./record { Record, RecordNumber, scan }
 import ./section { Section, all_contents }
 
-// A count keeps only the `size`, and a query for records keeps only their `numbers`.
+// `records` are the column's. A count keeps only their `size`. A list has the `latest` delta, and
+// keeps only the `numbers` of those that are still there, so the others never take up memory.
 pub type Findings {
-  pub readonly wants_numbers: Bool,
+  pub readonly latest: Delta?,
   pub readonly size: Size = 0,
-  numbers: List<RecordNumber> = [],
+  pub readonly numbers: List<RecordNumber> = [],
   pub readonly records: ProofOnly<List<Record>> = proof_only([]),
 }
-  claim if @wants_numbers { @numbers == numbers_of(@records) } else { @size == @records.size }
-  claim every method { @wants_numbers == old @wants_numbers }
+  claim if @latest is some(delta) {
+    delta.are_remaining(@numbers, @records)
+  } else {
+    @size == @records.size
+  }
+
+  claim every method { identical(@latest, old @latest) }
 
 pub fn Findings.for_count() -> Findings {
-  claim result.records == [] and not result.wants_numbers
+  claim result.records == [] and result.latest is none
 
-  Findings { wants_numbers: false }
+  Findings { latest: none }
 }
 
-pub fn Findings.for_numbers(expected: Size) -> Findings {
-  claim result.records == [] and result.wants_numbers
+pub fn Findings.for_numbers(take latest: Delta, expected: Size) -> Findings {
+  claim result.records == [] and identical(result.latest, some(latest))
 
   var numbers = List<RecordNumber>()
   numbers.reserve_exact(expected)
-  Findings { wants_numbers: true, numbers }
+  proof none_remain_yet(latest)
+  Findings { latest, numbers }
 }
 
 // Adds those of a section's records that are in `range`.
 pub fn Findings.add(edit self, section: Section, range: KeyRange) {
   claim @records == old @records + scan(section.contents(), range.low, range.high)
 
-  if @wants_numbers {
-    section.collect_in(range, edit @numbers)
-  } else {
-    @size += section.count_in(range)
-  }
-
-  @records = proof_only(@records + scan(section.contents(), range.low, range.high))
+  @add_all([section], range.overlap(section.span()) else return)
 }
 
+// The sections have all of the column's records that are in `range`.
 pub fn Findings.add_all(edit self, sections: [Section], range: KeyRange) {
   claim @records == old @records + scan(all_contents(sections), range.low, range.high)
 
-  @numbers.reserve_exact(sections.sum(section => section.size()))
-  for at, section in sections {
-    invariant @records == old @records + scan(all_contents(sections[..at]), range.low, range.high)
-
-    @add(section, range)
+  if @latest is some(delta) {
+    delta.collect_remaining(sections, range, edit @numbers)
+    proof more_remain(delta, old @numbers, @numbers, @records, all_contents(sections), range)
+  } else {
+    @size += sections.sum(section => section.count_in(range))
   }
+
+  @records = proof_only(@records + scan(all_contents(sections), range.low, range.high))
 }
 
 pub fn Findings.into_numbers(take self) -> List<RecordNumber> {
-  claim if @wants_numbers { result == numbers_of(@records) }
+  claim result == @numbers
 
   @numbers
 }

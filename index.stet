@@ -162,9 +162,13 @@ internal fn Index.count_if_settled(self, range: KeyRange) -> Size? {
     }
   }
 
+  (try @count_column_if_settled(range)) + @delta.growth_in(range)
+}
+
+// The same for the column as it was indexed.
+internal fn Index.count_column_if_settled(self, range: KeyRange) -> Size? {
   if @options.min_piece_size > max_scan_under_lock { return none }
-  in_column = try @directory.count_by_small_scans(range, @options.min_piece_size)
-  in_column + @delta.growth_in(range)
+  @directory.count_by_small_scans(range, @options.min_piece_size)
 }
 
 // Asks for a latch, and lowers the request's mode to `read` if the piece isn't to be split.

@@ -11,13 +11,15 @@ import ./plan {
 }
 import ./record {
   Record, RecordNumber, are_counts_below, are_rising, bands_subtract, count_below, count_in_band,
-  is_in_number_order, is_scan_of, keys_of, numbers_of, records_of, scan, scan_keeps_order,
+  is_in_number_order, is_scan_of, keys_of, make_room, numbers_of, records_of, scan,
+  scan_keeps_order,
 }
 import ./run { Run, contents_of }
 import ./section {
   Section, adding_a_section, all_contents, make_up, passing_no_records, sections_are_a_scan,
 }
 import ./shelf { Shelf }
+import ./sieve { Sieve }
 
 pub const max_records = 1 << 32
 
@@ -165,6 +167,25 @@ pub fn Piece.collect_in(self, range: KeyRange, edit found: List<RecordNumber>) {
     invariant found == old found + numbers_of(scan(contents_of(@runs[..at]), range.low, range.high))
 
     if @runs.get(at + 2) is some(later) { later.records.prefetch() }
+    if not range.covers(@span) { make_room(edit found, each.size()) }
     each.collect_in(0, each.size(), range, edit found)
+  }
+}
+
+// Adds just those that pass `sieve`. It holds only one run's others at a time.
+pub fn Piece.sift(self, range: KeyRange, sieve: Sieve, edit found: List<RecordNumber>) {
+  claim found == old found + sieve.sifted(numbers_of(scan(@contents(), range.low, range.high)))
+
+  var batch = List<RecordNumber>()
+  for at, each in @runs {
+    invariant found
+      == old found + sieve.sifted(numbers_of(scan(contents_of(@runs[..at]), range.low, range.high)))
+
+    if sieve.stops_all_in(each.records.span) { continue }
+    if @runs.get(at + 2) is some(later) { later.records.prefetch() }
+    batch.clear()
+    each.collect_in(0, each.size(), range, edit batch)
+    if not range.covers(@span) { make_room(edit found, batch.size) }
+    sieve.sift(batch, edit found)
   }
 }

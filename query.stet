@@ -9,7 +9,7 @@ part of cracking
 fn crack_bounds(index: port Index, range: KeyRange, edit found: Findings) -> KeyRange?
     fails CancelReason uses tasks {
   proved require found.records == []
-  claim found.wants_numbers == old found.wants_numbers
+  claim identical(found.latest, old found.latest)
 
   // Each record in the range has been found once, or else is in the rest.
   claim every keys: List<Int> {
@@ -59,7 +59,7 @@ fn crack_bounds(index: port Index, range: KeyRange, edit found: Findings) -> Key
 // separated at `cut`.
 fn crack_or_scan(index: port Index, cut: Int, range: KeyRange, edit found: Findings) -> KeyRange?
     fails CancelReason uses tasks {
-  claim found.wants_numbers == old found.wants_numbers
+  claim identical(found.latest, old found.latest)
   claim if succeeds and result is none {
     found.records == old found.records and was_seen_separated_at(cut)
   }
@@ -186,7 +186,7 @@ fn crack_at(index: port Index, cut: Int) -> Unsplit? fails CancelReason uses tas
 }
 
 fn scan_edge(edge: Section, range: KeyRange, edit found: Findings) {
-  claim found.wants_numbers == old found.wants_numbers
+  claim identical(found.latest, old found.latest)
   claim every keys: List<Int> {
     if edge.is_part_of(records_of(keys)) {
       adds_scan(old found.records, found.records, records_of(keys), range, edge.span())

@@ -3,10 +3,12 @@
 // A change makes new nodes along one path, and shares the rest. So a copy of the set costs next to
 // nothing, and later changes to the original don't affect it.
 
+import bitset { BitSet }
 import ./key_range { KeyRange }
 import ./packed { Packed }
 import ./record { Record, RecordNumber, numbers_of, scan }
 import ./run { Run }
+import ./sieve { Window }
 
 // A leaf is scanned by each count that ends in it, and packed again by each change.
 const max_leaf_size = 256
@@ -88,6 +90,30 @@ pub fn RecordSet.collect_in(self, range: KeyRange, edit found: List<RecordNumber
       if range.low <= fork.pivot.key { fork.left.collect_in(range, edit found) }
       if range.high >= fork.pivot.key { fork.right.collect_in(range, edit found) }
     }
+  }
+}
+
+// Sets a bit for each of those records whose number is in `window`, counting from its start.
+pub fn RecordSet.mark_in(self, range: KeyRange, window: Window, edit bits: BitSet) {
+  claim every number: RecordNumber {
+    if window.has(number) {
+      bits.has(Int(number) - window.first)
+        == ((old bits).has(Int(number) - window.first)
+          or numbers_of(scan(@contents(), range.low, range.high)).has(number))
+    }
+  }
+
+  if self is :fork(fork) {
+    if range.low <= fork.pivot.key { fork.left.mark_in(range, window, edit bits) }
+    if range.high >= fork.pivot.key { fork.right.mark_in(range, window, edit bits) }
+    return
+  }
+
+  var numbers = List<RecordNumber>()
+  numbers.reserve_exact(@size())
+  @collect_in(range, edit numbers)
+  for number in numbers {
+    if window.has(number) { bits.add(Int(number) - window.first) }
   }
 }
 

@@ -5,10 +5,11 @@ part proofs/section
 import ./key_range { KeyRange }
 import ./piece { Piece }
 import ./record {
-  Record, RecordNumber, are_counts_below, are_rising, is_in_number_order, is_scan_of, numbers_of,
-  scan, scans_join,
+  Record, RecordNumber, are_counts_below, are_rising, is_in_number_order, is_scan_of, make_room,
+  numbers_of, scan, scans_join,
 }
 import ./shelf { Shelf }
+import ./sieve { Sieve }
 
 pub type Section = piece(Frozen<Piece>) | shelf(Frozen<Shelf>)
 
@@ -125,6 +126,26 @@ pub fn Section.collect_in(self, range: KeyRange, edit found: List<RecordNumber>)
 
   match self {
     :piece(piece) => piece.collect_in(range, edit found)
-    :shelf(shelf) => shelf.collect_in(range, edit found)
+    :shelf(shelf) => {
+      if not range.covers(shelf.span) { make_room(edit found, shelf.size()) }
+      shelf.collect_in(range, edit found)
+    }
+  }
+}
+
+// Adds just those that pass `sieve`.
+pub fn Section.sift(self, range: KeyRange, sieve: Sieve, edit found: List<RecordNumber>) {
+  claim found == old found + sieve.sifted(numbers_of(scan(@contents(), range.low, range.high)))
+
+  match self {
+    :piece(piece) => piece.sift(range, sieve, edit found)
+    :shelf(shelf) => {
+      // A shelf has no more records than one run may.
+      var batch = List<RecordNumber>()
+      batch.reserve_exact(shelf.count_in(range))
+      shelf.collect_in(range, edit batch)
+      if not range.covers(shelf.span) { make_room(edit found, batch.size) }
+      sieve.sift(batch, edit found)
+    }
   }
 }

@@ -107,14 +107,13 @@ proof fn numbers_are_complete(
   roll: [Int?],
   range: KeyRange,
   found: [Record],
+  numbers: [RecordNumber],
 ) {
   require is_accounted_for(records, range, found, none), latest.is_between(records, roll)
-  claim is_permutation(
-    latest.brought_up_to_date(numbers_of(found), range.low, range.high),
-    plain_scan(roll, range.low, range.high),
-  )
+  require latest.are_remaining(numbers, found)
+  claim is_permutation(numbers + latest.added_in(range), plain_scan(roll, range.low, range.high))
 
-  lists_balance(latest, records, roll, found, range.low, range.high)
+  lists_balance(latest, records, roll, found, numbers, range)
 }
 
 // Counts in a section become counts in the whole column by adding the records before it.

@@ -117,16 +117,59 @@ spec fn left_out(numbers: [RecordNumber], gone: [RecordNumber]) -> [RecordNumber
   numbers.filter(number => not gone.has(number))
 }
 
-pub spec fn Delta.brought_up_to_date(
-  self,
-  found: [RecordNumber],
-  low: Int,
-  high: Int,
-) -> [RecordNumber] {
+// The numbers of those of `records` that are in `range`, without any that's been removed from it.
+pub spec fn Delta.left_in(self, records: [Record], range: KeyRange) -> [RecordNumber] {
+  left_out(
+    numbers_of(scan(records, range.low, range.high)),
+    numbers_of(scan(@removed.contents(), range.low, range.high)),
+  )
+}
+
+pub spec fn Delta.added_in(self, range: KeyRange) -> [RecordNumber] {
+  numbers_of(scan(@added.contents(), range.low, range.high))
+}
+
+// Whether `numbers` are those of the records in `found` that haven't been removed, given that a
+// number tells which record is meant.
+pub spec fn Delta.are_remaining(self, numbers: [RecordNumber], found: [Record]) -> Bool {
   opaque
 
-  left_out(found, numbers_of(scan(@removed.contents(), low, high)))
-    + numbers_of(scan(@added.contents(), low, high))
+  if numbers_tell_records(found, @removed.contents()) {
+    is_permutation(numbers, numbers_of(found.filter(record => not @removed.contents().has(record))))
+  }
+}
+
+spec fn numbers_tell_records(records: [Record], others: [Record]) -> Bool {
+  every record in records {
+    every other in others { record.number != other.number or record == other }
+  }
+}
+
+pub proof fn none_remain_yet(delta: Delta) { claim delta.are_remaining([], []) }
+
+pub proof fn more_remain(
+  delta: Delta,
+  before: [RecordNumber],
+  after: [RecordNumber],
+  found: [Record],
+  more: [Record],
+  range: KeyRange,
+) {
+  spec scanned = scan(more, range.low, range.high)
+
+  require delta.are_remaining(before, found)
+  require is_permutation(after, before + delta.left_in(more, range))
+
+  claim delta.are_remaining(after, found + scanned)
+
+  spec removed = delta.removed.contents()
+  spec gone = numbers_of(scan(removed, range.low, range.high))
+  if numbers_tell_records(found + scanned, removed) {
+    prove numbers_tell_records(found, removed)
+    prove every record in scanned { gone.has(record.number) == removed.has(record) }
+    prove delta.left_in(more, range)
+      == numbers_of(scanned.filter(record => not removed.has(record)))
+  }
 }
 
 pub proof fn lists_balance(
@@ -134,27 +177,22 @@ pub proof fn lists_balance(
   column: [Record],
   roll: [Int?],
   found: [Record],
-  low: Int,
-  high: Int,
+  numbers: [RecordNumber],
+  range: KeyRange,
 ) {
-  spec gone = scan(delta.removed.contents(), low, high)
-  spec added = scan(delta.added.contents(), low, high)
+  spec (low, high) = (range.low, range.high)
 
   require delta.is_between(column, roll), is_scan_of(found, column, low, high)
+  require delta.are_remaining(numbers, found)
 
-  claim is_permutation(
-    delta.brought_up_to_date(numbers_of(found), low, high),
-    plain_scan(roll, low, high),
-  )
+  claim is_permutation(numbers + delta.added_in(range), plain_scan(roll, low, high))
 
-  spec kept = found.filter(record => not gone.has(record))
-  prove every record in gone { column.has(record) }
+  spec removed = delta.removed.contents()
+  spec added = scan(delta.added.contents(), low, high)
+  spec kept = found.filter(record => not removed.has(record))
+  prove every record in removed { column.has(record) }
   prove every record in found { column.has(record) }
-  prove every record in found { numbers_of(gone).has(record.number) == gone.has(record) } by {
-    number_tells_record(column, gone, record)
-  }
-
-  prove left_out(numbers_of(found), numbers_of(gone)) == numbers_of(kept)
+  prove numbers_tell_records(found, removed)
   prove every record: Record {
     (kept + added).count_of(record) == scan(existing(roll), low, high).count_of(record)
   } by {
@@ -174,7 +212,7 @@ proof fn each_is_listed_once(
   high: Int,
   record: Record,
 ) {
-  spec gone = scan(delta.removed.contents(), low, high)
+  spec gone = delta.removed.contents()
   spec added = scan(delta.added.contents(), low, high)
   spec kept = found.filter(each => not gone.has(each))
 
@@ -187,18 +225,11 @@ proof fn each_is_listed_once(
   none_is_repeated(column, record)
   scan_counts(column, low, high, record)
   count_of_positive(gone, record)
-  prove gone.count_of(record) == Int(is_wanted and column.has(record) and not is_on(roll, record))
+  prove gone.count_of(record) == Int(column.has(record) and not is_on(roll, record))
   prove added.count_of(record) == Int(is_wanted and is_on(roll, record) and not column.has(record))
 }
 
 proof fn scan_counts(records: [Record], low: Int, high: Int, record: Record) {
   claim scan(records, low, high).count_of(record)
     == if low <= record.key <= high { records.count_of(record) } else { 0 }
-}
-
-proof fn number_tells_record(column: [Record], some_of_it: [Record], record: Record) {
-  require is_in_number_order(column),
-    column.has(record),
-    every each in some_of_it { column.has(each) }
-  claim numbers_of(some_of_it).has(record.number) == some_of_it.has(record)
 }
