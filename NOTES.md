@@ -29,6 +29,8 @@ There are none.
 17. A call that's only waiting, on a thread that's busy with something else, doesn't hold up calls on
     other threads. An update may give way to it for 10 ms, to tell that thread from a free one.
 18. A steady stream of other calls never starves one whose own thread is free.
+19. Cracks aside, a list needs only its answer's memory and a few megabytes more, however many
+    records have left its range. An answer holds memory in proportion to its length.
 
 ## Other rules
 - The minimum size is about the piece that's split. Its parts may be smaller, and usually are.

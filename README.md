@@ -50,6 +50,10 @@ or given as in `cracking.Options { min_piece_size: 64 }`.
 | `min_piece_size` | 512 | A piece with fewer records is scanned, and never split. |
 | `crowd_size` | 2 | A query that finds this many others cracking a piece, or waiting to, scans it instead. |
 
+Cracks aside, a list needs only its answer's memory and at most about 6 MB more, and an answer that's
+kept holds memory in proportion to its length. A list does take time for the column's records that
+have left its range.
+
 In the demo, four analysts query three million made-up enrollments:
 
     stet build demo/main.stet -o tmp/demo && tmp/demo
@@ -148,7 +152,8 @@ A stopped query can be asked again at once, and will scan any piece that's resti
   those sets is a balanced tree of runs (record_set.stet), whose versions share their nodes.
 - An update finds the records that it names by key, and then by number, since a piece keeps its
   records in that order. In its turn (turns.stet) it makes a new delta, and swaps that in. A query reads the
-  delta once, and corrects the column's answer by it.
+  delta once, and corrects the column's answer by it. A list does that as it goes, passing one run at
+  a time through a **sieve** (sieve.stet) of the numbers that are gone.
 - The port's lock (index.stet) is held to find pieces, to record latches, splits, turns and new
   deltas, and to count in the delta and in pieces that are too small to split, if the minimum size
   is at most 2,048. Lookups and those counts share it. Cracking, making a delta, and all other

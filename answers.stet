@@ -18,9 +18,7 @@ spec fn answers_are_true_to(records: [Record]) -> Bool {
     and (every ask_for_count(_, range) returned size {
       size == scan(records, range.low, range.high).size
     })
-    and (every ask_for_sections(_, range) returned sections {
-      make_up(sections, records, range.low, range.high)
-    })
+    and (every ask_for_stretch(_, range) returned stretch { stretch.is_true_to(records, range) })
 }
 
 // Whether those that depend on updates have also been true of `roll`.
@@ -65,9 +63,7 @@ fn ask_for_settled_count(index: port Index, range: KeyRange) -> Size? {
 
 fn ask_for_count(index: port Index, range: KeyRange) -> Size { index.count_ending_in(range) }
 
-fn ask_for_sections(index: port Index, range: KeyRange) -> List<Section> {
-  index.sections_ending_in(range)
-}
+fn ask_for_stretch(index: port Index, range: KeyRange) -> Stretch { index.first_stretch_of(range) }
 
 fn ask_for_section_with(index: port Index, key: Int) -> Section? { index.section_with(key) }
 
@@ -102,6 +98,7 @@ spec fn was_seen_separated_at(cut: Int) -> Bool {
   (any ask_across(_, asked) returned :nothing { asked == cut })
     or (any ask_across returned :small(section) { borders(section.span(), cut) })
     or (any ask_for_latch returned :granted(piece) { borders(piece.span, cut) })
+    or (any ask_for_stretch returned stretch { borders(stretch.span, cut) })
 }
 
 spec fn borders(span: KeyRange, cut: Int) -> Bool { cut == span.low or cut == span.high + 1 }

@@ -127,24 +127,42 @@ pub fn records(column: port Index, low: Int, high: Int) -> List<RecordNumber> fa
   claim before ask_for_latch(_, request) { was_just_seen_splittable_at(request.cut) }
 
   // It takes a range as whole sections only if they're all wholly inside it.
-  claim before ask_for_sections(_, asked) { was_seen_separated_around(asked) }
+  claim before ask_for_stretch(_, asked) { was_seen_separated_around(asked) }
+  claim before ask_for_count(_, asked) { was_seen_separated_around(asked) }
 
   if low > high { return [] }
   range = KeyRange { low, high }
   latest = ask_for_delta(column)
-  expected = column.count_column_if_settled(range).map(size => size + latest.growth_in(range))
-  var found = Findings.for_numbers(latest, expected else 0)
-  if crack_bounds(column, range, edit found) is some(rest) {
-    spec at_the_bounds = found.records
-    sections = ask_for_sections(column, rest)
-    found.add_all(sections, rest)
+  var found = Findings.for_numbers(latest)
+  settled = column.count_column_if_settled(range)
+  if settled is some(in_column) { found.reserve_for(range, in_column) }
+
+  var rest = crack_bounds(column, range, edit found)
+  if settled is none and rest is some(between) {
+    found.reserve_for(between, ask_for_count(column, between))
+  }
+
+  while rest is some(unread) {
+    invariant identical(found.latest, some(latest))
+    invariant if rest is some(keys) { was_seen_separated_around(keys) }
+    invariant every keys: List<Int> {
+      if answers_are_true_to(records_of(keys)) {
+        is_accounted_for(records_of(keys), range, found.records, rest)
+      }
+    }
+
+    spec earlier = found.records
+    stretch = ask_for_stretch(column, unread)
+    found.add_all(stretch.sections, stretch.span)
     prove every keys: List<Int> {
       if answers_are_true_to(records_of(keys)) {
-        is_accounted_for(records_of(keys), range, found.records, none)
+        is_accounted_for(records_of(keys), range, found.records, unread.above(stretch.span.high))
       }
     } by {
-      sections_complete_it(records_of(keys), range, at_the_bounds, rest, sections)
+      reading_a_stretch(records_of(keys), range, earlier, unread, stretch)
     }
+
+    rest = unread.above(stretch.span.high)
   }
 
   prove every keys: List<Int> {

@@ -81,6 +81,17 @@ test "keys and bounds may be the least and greatest Ints" {
   }
 }
 
+test "a list takes in any number of pieces, a stretch at a time" {
+  column = List.filled_by(200, at => at * 7 % 200)
+  with Column = new(column, Options { min_piece_size: 0 }) {
+    _ = tally(Column, column.sorted())
+    size = each(63, 64, 65, 128, 129, 195)
+    expect Column.first_stretch_of(KeyRange { low: 5, high: 4 + size }).sections.size
+      == min(size, 64)
+    expect_plain_answers(column, 5, 4 + size)
+  }
+}
+
 test "a piece is split at the minimum size, and not below it" {
   size = each(7, 8)
   with Column = new(List.filled_by(size, at => at), Options { min_piece_size: 8 }) {
@@ -735,7 +746,7 @@ test "a range isn't taken as whole sections while a piece lies across either end
   index = new([1, 5, 9])
   range = each(KeyRange { low: 1, high: 8 }, KeyRange { low: 2, high: 9 })
   expect refusal_of(() => { _ = index.count_ending_in(range) }) != "it was allowed"
-  expect refusal_of(() => { _ = index.sections_ending_in(range) }) != "it was allowed"
+  expect refusal_of(() => { _ = index.first_stretch_of(range) }) != "it was allowed"
 }
 
 // The tests below update an index.

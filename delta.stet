@@ -19,8 +19,10 @@ import ./roll {
 import ./section { Section, all_contents }
 import ./sieve { Sieve, Window }
 
-// Putting a number in a Set takes as long as clearing this many bits.
-const bits_per_set_entry = 4096
+// Keeping a number in a Set takes as long as clearing this many bits for the whole column, or as
+// long as this many records lose by being looked up among those.
+const bits_per_set_entry = 16_384
+const records_per_set_entry = 48
 
 // These keep a sieve to a few megabytes. A column that's longer than one window is sifted for each.
 const max_set_size = 30_000
@@ -274,8 +276,7 @@ pub fn Delta.tally(self, edges: [Int], in_column: [Size], column_size: Size) -> 
 
 fn Delta.growth_below(self, cut: Int) -> Int { @added.count_below(cut) - @removed.count_below(cut) }
 
-// Adds the records in `range` that `sections` have, and that haven't been moved or dropped. The
-// sections are all that the column has there.
+// Adds the records in `range` that `sections` have, and that haven't been moved or dropped.
 pub fn Delta.collect_remaining(
   self,
   sections: [Section],
@@ -286,13 +287,9 @@ pub fn Delta.collect_remaining(
   claim is_permutation(found, old found + @left_in(all_contents(sections), range))
 
   gone_count = @removed.count_in(range)
-  if sections.all(section => range.covers(section.span())) {
-    found.reserve_exact(sections.sum(section => section.size()) - gone_count)
-  }
-
   if gone_count == 0 {
     for section in sections { section.collect_in(range, edit found) }
-  } else if gone_count <= min(@column_size / bits_per_set_entry, max_set_size) {
+  } else if gone_count <= @most_for_a_set(sections) {
     sift_all(sections, range, Sieve.of_few(@removed, range), edit found)
   } else {
     for first in 0..@column_size by window_size {
@@ -302,6 +299,11 @@ pub fn Delta.collect_remaining(
       sift_all(sections, range, sieve, edit found)
     }
   }
+}
+
+fn Delta.most_for_a_set(self, sections: [Section]) -> Size {
+  size = sections.sum(section => section.size())
+  min(@column_size / bits_per_set_entry + size / records_per_set_entry, max_set_size)
 }
 
 fn sift_all(sections: [Section], range: KeyRange, sieve: Sieve, edit found: List<RecordNumber>) {

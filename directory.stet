@@ -196,6 +196,18 @@ pub fn Directory.count_by_small_scans(self, range: KeyRange, size_limit: Size) -
   (try @position_of(cut, size_limit)) - start
 }
 
+// Returns the part of `range` that its first `section_count` sections take up, or else all of it.
+pub fn Directory.start_of(self, range: KeyRange, section_count: Size) -> KeyRange {
+  claim result.low == range.low and result.high <= range.high
+  claim result.high == range.high or @is_separated_at(result.high + 1)
+
+  for at, entry in @slots.iter().at_least(range.low).at_most(range.high) {
+    if at + 1 == section_count { return KeyRange { low: range.low, high: entry.key } }
+  }
+
+  range
+}
+
 // Returns the sections of a range whose ends are both between sections.
 pub fn Directory.sections_ending_in(self, range: KeyRange) -> List<Section> {
   require @separates(range)

@@ -27,13 +27,18 @@ pub fn Findings.for_count() -> Findings {
   Findings { latest: none }
 }
 
-pub fn Findings.for_numbers(take latest: Delta, expected: Size) -> Findings {
+pub fn Findings.for_numbers(take latest: Delta) -> Findings {
   claim result.records == [] and identical(result.latest, some(latest))
 
-  var numbers = List<RecordNumber>()
-  numbers.reserve_exact(expected)
   proof none_remain_yet(latest)
-  Findings { latest, numbers }
+  Findings { latest }
+}
+
+// Makes just enough room for today's records in `range`, where the column has `in_column`.
+pub fn Findings.reserve_for(edit self, range: KeyRange, in_column: Size) {
+  claim @records == old @records
+
+  if @latest is some(delta) { @numbers.reserve_exact(in_column + delta.growth_in(range)) }
 }
 
 // Adds those of a section's records that are in `range`.
@@ -43,7 +48,6 @@ pub fn Findings.add(edit self, section: Section, range: KeyRange) {
   @add_all([section], range.overlap(section.span()) else return)
 }
 
-// The sections have all of the column's records that are in `range`.
 pub fn Findings.add_all(edit self, sections: [Section], range: KeyRange) {
   claim @records == old @records + scan(all_contents(sections), range.low, range.high)
 

@@ -9,6 +9,9 @@ part of cracking
 // Scanning this many keys takes about as long as handing their piece to the query would.
 const max_scan_under_lock = 2048
 
+// A list is given this many sections at a time, since a range may have millions.
+const max_stretch_size = 64
+
 pub type CrowdSize = Int where it >= 1
 
 pub data Options {
@@ -98,6 +101,15 @@ internal type Admission =
   | wait_for(Notify)
   | help_with(Share)  // The query keeps its place in line, and asks again afterward.
   | needless          // Another query's crack has left this cut between pieces, or on a shelf.
+
+// The first few sections of a range, and the part of it that they take up.
+internal data Stretch { span: KeyRange, sections: List<Section> }
+
+spec fn Stretch.is_true_to(self, records: [Record], range: KeyRange) -> Bool {
+  @span.low == range.low
+    and @span.high <= range.high
+    and make_up(@sections, records, @span.low, @span.high)
+}
 
 // Whether any section in an answer lies across `cut`, and has all of `records` that it should.
 spec fn Across.is_true_to(self, records: [Record], cut: Int) -> Bool {
@@ -283,10 +295,11 @@ internal fn Index.count_ending_in(self, range: KeyRange) -> Size {
   @directory.count_ending_in(range)
 }
 
-internal fn Index.sections_ending_in(self, range: KeyRange) -> List<Section> {
-  claim make_up(result, @directory.records, range.low, range.high)
+internal fn Index.first_stretch_of(self, range: KeyRange) -> Stretch {
+  claim result.is_true_to(@directory.records, range) and @is_separated_around(result.span)
 
-  @directory.sections_ending_in(range)
+  span = @directory.start_of(range, max_stretch_size)
+  Stretch { span, sections: @directory.sections_ending_in(span) }
 }
 
 internal fn Index.section_with(self, key: Int) -> Section? {

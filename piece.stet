@@ -183,9 +183,8 @@ pub fn Piece.sift(self, range: KeyRange, sieve: Sieve, edit found: List<RecordNu
 
     if sieve.stops_all_in(each.records.span) { continue }
     if @runs.get(at + 2) is some(later) { later.records.prefetch() }
-    batch.clear()
     each.collect_in(0, each.size(), range, edit batch)
     if not range.covers(@span) { make_room(edit found, batch.size) }
-    sieve.sift(batch, edit found)
+    sieve.sift(edit batch, edit found)
   }
 }

@@ -145,7 +145,7 @@ pub fn Section.sift(self, range: KeyRange, sieve: Sieve, edit found: List<Record
       batch.reserve_exact(shelf.count_in(range))
       shelf.collect_in(range, edit batch)
       if not range.covers(shelf.span) { make_room(edit found, batch.size) }
-      sieve.sift(batch, edit found)
+      sieve.sift(edit batch, edit found)
     }
   }
 }

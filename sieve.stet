@@ -85,29 +85,27 @@ pub fn Sieve.of_many(removed: RecordSet, range: KeyRange, window: Window, width:
   if window == all_numbers { :many(bits) } else { :windowed(window, bits) }
 }
 
-// Adds those of `numbers` that pass to `found`.
-pub fn Sieve.sift(self, numbers: [RecordNumber], edit found: List<RecordNumber>) {
-  claim found == old found + @sifted(numbers)
+// Adds those of `numbers` that pass to `found`, and uses `numbers` up.
+pub fn Sieve.sift(self, edit numbers: List<RecordNumber>, edit found: List<RecordNumber>) {
+  claim found == old found + @sifted(old numbers) and numbers.is_empty()
 
+  // `retain` takes no branch, which is quicker unless nearly all of them pass.
   match self {
-    :few(gone) => add_where(numbers, number => not gone.has(number), edit found)
-    :many(bits) => add_where(numbers, number => not bits.has(number), edit found)
-    :windowed(window, bits) => add_where(
-      numbers,
-      number => window.has(number) and not bits.has(Int(number) - window.first),
-      edit found,
-    )
+    :few(gone) => for number in numbers {
+      if not gone.has(number) { found.push(number) }
+    }
+    :many(bits) => {
+      numbers.retain(number => not bits.has(number))
+      found.extend(numbers)
+    }
+    :windowed(window, bits) => {
+      numbers.retain(number => window.has(number))
+      numbers.retain(number => not bits.has(Int(number) - window.first))
+      found.extend(numbers)
+    }
   }
-}
 
-inline fn add_where(
-  numbers: [RecordNumber],
-  passes: fn(RecordNumber) -> Bool,
-  edit found: List<RecordNumber>,
-) {
-  for number in numbers {
-    if passes(number) { found.push(number) }
-  }
+  numbers.clear()
 }
 
 // Whether it's plain from their `span` that no numbers would pass.

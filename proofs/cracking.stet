@@ -83,22 +83,22 @@ proof fn rest_is_found(
   claim is_scan_of(found + others, records, range.low, range.high)
 }
 
-proof fn sections_complete_it(
+proof fn reading_a_stretch(
   records: [Record],
   range: KeyRange,
   found: [Record],
   rest: KeyRange,
-  sections: [Section],
+  stretch: Stretch,
 ) {
-  spec others = scan(all_contents(sections), rest.low, rest.high)
+  spec span = stretch.span
+  spec after = found + scan(all_contents(stretch.sections), span.low, span.high)
 
-  require is_accounted_for(records, range, found, rest),
-    make_up(sections, records, rest.low, rest.high)
+  require is_accounted_for(records, range, found, rest), stretch.is_true_to(records, rest)
 
-  claim is_accounted_for(records, range, found + others, none)
+  claim is_accounted_for(records, range, after, rest.above(span.high))
 
-  sections_are_a_scan(sections, records, rest.low, rest.high)
-  rest_is_found(records, range, found, rest, others)
+  sections_are_a_scan(stretch.sections, records, span.low, span.high)
+  scanning_an_end(records, range, found, after, rest, span)
 }
 
 proof fn numbers_are_complete(
