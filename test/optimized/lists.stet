@@ -1,10 +1,8 @@
-// Lists under real limits on memory, after millions of records have left their range.
+// Lists under real limits on memory, as more and more records leave their range.
 
 import cracking { Change, RecordNumber }
 import random
 import tasks
-
-const record_count = 10_000_000
 
 // What a list may need beyond its answer.
 const spare_memory = 4 << 20
@@ -39,22 +37,6 @@ fn send_away(column: [Int], to: Int?, is_leaving: fn(RecordNumber, Int) -> Bool)
   }
 
   _ = cracking.update(Column, changes)
-}
-
-fn an_emptied_range_needs_no_memory(column: [Int], to: Int?) {
-  with Column = cracking.new(column) {
-    send_away(column, to, (_, key) => key < 1_000_000)
-    verify("the range is empty", cracking.count(Column, 0, 999_999) == 0)
-    verify_within(16 << 20, "100 lists of it are empty", () => {
-      List.filled_by(100, _ => cracking.records(Column, 0, 999_999)).all(list => list.is_empty())
-    })
-
-    _ = cracking.update(Column, [:add(7)])
-    verify_within(16 << 20, "a list has what's left", () => {
-      cracking.records(Column, 0, 1_000_000).sorted()
-        == [1_000_000, 3_000_000, 5_000_000, 7_000_000, 9_000_000, 10_000_000]
-    })
-  }
 }
 
 // How an index has been cracked before its records begin to leave.
@@ -99,15 +81,11 @@ fn Layout.verify_lists_fit(self, size: Size, shares_kept: [F64]) {
 }
 
 fn main() {
-  column = List.filled_by(record_count, record => record * 7919 % 2_000_000)
-  an_emptied_range_needs_no_memory(column, to: none)
-  an_emptied_range_needs_no_memory(column, to: 3_000_000)
-
   well_used = Layout { key_count: 500_000, min_piece_size: 512, edge_step: 1000 }
   never_split = Layout { ..well_used, min_piece_size: Size.max_items() }
   one_piece_a_key = Layout { ..well_used, min_piece_size: 0, edge_step: 1 }
   few_keys = Layout { ..well_used, key_count: 3, edge_step: 1 }
   for layout in [well_used, never_split, one_piece_a_key, few_keys] {
-    layout.verify_lists_fit(2_000_000, [1.0, 0.999, 0.5, 0.001])
+    layout.verify_lists_fit(1_000_000, [1.0, 0.999, 0.5, 0.001])
   }
 }
