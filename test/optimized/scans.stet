@@ -1,0 +1,52 @@
+// Times tallies that scan one large piece, as they do while it rests.
+
+import cracking
+
+locked port Column = cracking.Index
+
+const never_split = cracking.Options { min_piece_size: Size.max_items() }
+
+data Unmet { expectation: Text }
+
+fn verify(expectation: Str, is_met: Bool) {
+  if not is_met { fail Unmet { expectation } }
+}
+
+fn time_tally(edges: [Int]) -> Duration {
+  start = Clock.monotonic()
+  _ = cracking.tally(Column, edges)
+  Clock.monotonic() - start
+}
+
+// Other programs share the machine, so it compares the best of up to 20 tries, taken in turn.
+fn verify_cost(what: Str, fewer: [Int], more: [Int], percent: Int) {
+  var less_time = forever, more_time = forever
+  for tries in 1..=20 {
+    less_time = min(less_time, time_tally(fewer))
+    more_time = min(more_time, time_tally(more))
+    if tries > 1 and more_time <= less_time * percent / 100 + 20us { return }
+  }
+
+  fail Unmet {
+    expectation: "{what}: {fewer.size} edges took {less_time}, and {more.size} took {more_time}",
+  }
+}
+
+fn even_edges(size: Size) -> List<Int> {
+  List.filled_by(size, at => (at + 1) * 2_000_000 / (size + 1))
+}
+
+fn percentiles_cost_at_most_twice_64_edges() {
+  column = List.filled_by(20_000_000, record => record * 7919 % 2_000_000)
+  with Column = cracking.new(column, never_split) {
+    verify(
+      "100 bands are equal",
+      cracking.tally(Column, even_edges(99)) == List.filled(100, 200_000),
+    )
+    for size in [99, 100] {
+      verify_cost("usual keys", even_edges(64), even_edges(size), 200)
+    }
+  }
+}
+
+fn main() { percentiles_cost_at_most_twice_64_edges() }
