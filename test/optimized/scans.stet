@@ -1,6 +1,7 @@
 // Times tallies that scan one large piece, as they do while it rests.
 
 import cracking
+import random
 
 locked port Column = cracking.Index
 
@@ -49,4 +50,39 @@ fn percentiles_cost_at_most_twice_64_edges() {
   }
 }
 
-fn main() { percentiles_cost_at_most_twice_64_edges() }
+type Shape = strided | scattered | ascending | mostly_equal | every_magnitude
+
+// The keys are from 0 up to `2^bits`.
+fn made_up_column(shape: Shape, bits: Int) -> List<Int> {
+  var rng = random.new(bits)
+  size = 1 << 16
+  List.filled_by(size, at => match shape {
+    :strided => ((at * 7919 % size) << bits) / size
+    :scattered => rng.below(1 << bits)
+    :ascending => (at << bits) / size
+    :mostly_equal => if rng.chance(0.9) { 1 } else { rng.below(1 << bits) }
+    :every_magnitude => rng.below(1 << bits) >> rng.below(bits)
+  })
+}
+
+// The edges are drawn from the keys, as percentiles would be.
+fn no_edge_costs_much_more(shape: Shape, bits: Int) {
+  column = made_up_column(shape, bits)
+  var keys = Set.of(column).keys()
+  var rng = random.new(1)
+  rng.shuffle(edit keys)
+  what = "{shape} keys of {bits} bits"
+  with Column = cracking.new(column, never_split) {
+    verify_cost(what, keys[..64].sorted(), keys[..100].sorted(), 200)
+    for size in 8..min(keys.size, 1100) {
+      verify_cost(what, keys[..size].sorted(), keys[..size + 1].sorted(), 130)
+    }
+  }
+}
+
+fn main() {
+  percentiles_cost_at_most_twice_64_edges()
+  for shape in Shape.all {
+    for bits in [8, 16, 32, 40] { no_edge_costs_much_more(shape, bits) }
+  }
+}
