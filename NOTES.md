@@ -60,5 +60,7 @@ There are none.
   canceled.
 - A tally cracks at its edges from the lowest up. One that fails or is stopped partway keeps the
   cracks that it has finished.
+- One more edge never makes a tally's scan cost much more, and 100 edges take at most twice as long
+  as 64 that are spread the same way.
 - A tally that finds a piece crowded or resting scans it for all of its edges there. That's one
   skipped crack, and at most one query toward the rest.

@@ -146,7 +146,8 @@ A stopped query can be asked again at once, and will scan any piece that's resti
 - Only the pieces at a query's bounds are latched, one at a time. Those between are read as they
   stand, and so is one that's too small ever to have a writer.
 - A tally finds how many of the column's records are below each edge, and subtracts. It scans a
-  piece that it leaves unsplit for all of its edges there at once.
+  piece that it leaves unsplit for all of its edges there at once. That's a vector scan for each edge
+  if they're few, a search for each key if they're many, and some of each in between.
 - The pieces always hold the column as it was indexed. Updates go in the **delta** (delta.stet),
   which has the column's records that are gone, and today's records that the column lacks. Each of
   those sets is a balanced tree of runs (record_set.stet), whose versions share their nodes.
@@ -201,8 +202,10 @@ bench/tallies.stet has ten million random keys, which here are below two million
 | The same on a well-used index | 40 us |
 | The same after a million moves | 140 us |
 | With 10 edges in a piece of all the records, which is resting, crowded or below the minimum | 14 ms |
-| The same with 100 edges | 120 ms |
-| The same with 100,000 | 0.6 s |
+| The same with 64 edges | 45 ms |
+| The same with 100 | 65 ms |
+| The same with 1,000 | 70 ms |
+| The same with 100,000 | 0.2 s |
 
 ### The cost of updates
 bench/updates.stet has ten million random keys. Its changes are adds, moves and drops in equal

@@ -108,6 +108,17 @@ pub fn Packed.at(self, position: Size) -> Int {
   }
 }
 
+// How many bytes it keeps for each number.
+pub fn Packed.word_size(self) -> Size {
+  match @words {
+    :all_equal | :consecutive => 0
+    :bits8(_) => 1
+    :bits16(_) => 2
+    :bits32(_) => 4
+    :bits64(_) => 8
+  }
+}
+
 // Returns the numbers at `positions`, in that order. The caller knows them to be in `range`.
 pub fn Packed.select(self, positions: [u16], range: KeyRange) -> Packed {
   require positions.size > 0

@@ -23,9 +23,6 @@ import ./sieve { Sieve }
 
 pub const max_records = 1 << 32
 
-// This many vector scans take about as long as one pass that looks up each key among the cuts.
-const max_separate_scans = 64
-
 // The most records that are partitioned at once. Tests make it small.
 pub type BatchSize = Int where 1 <= it <= max_batch_size
 
@@ -114,27 +111,6 @@ pub fn Piece.count_in(self, range: KeyRange) -> Size {
 
 // Counts the records whose keys are below each of `cuts`, which rise.
 pub fn Piece.count_below_each(self, cuts: [Int]) -> List<Size> {
-  proved require are_rising(cuts)
-  claim are_counts_below(result, @contents(), cuts)
-
-  if cuts.size <= max_separate_scans { @scan_for_each(cuts) } else { @scan_once_for(cuts) }
-}
-
-// It finishes with one run before the next, so that only the first cut's scan waits for memory.
-fn Piece.scan_for_each(self, cuts: [Int]) -> List<Size> {
-  claim are_counts_below(result, @contents(), cuts)
-
-  var counts = List<Size>.filled(cuts.size, 0)
-  for done, each in @runs {
-    invariant are_counts_below(counts, contents_of(@runs[..done]), cuts)
-
-    for at, cut in cuts { counts[at] += each.count_below(cut) }
-  }
-
-  counts
-}
-
-fn Piece.scan_once_for(self, cuts: [Int]) -> List<Size> {
   proved require are_rising(cuts)
   claim are_counts_below(result, @contents(), cuts)
 

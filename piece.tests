@@ -23,10 +23,18 @@ test "scans are right on each side of a vector block's end" {
 
 test "counts below few cuts or many agree with a plain scan" (seed: u16) {
   var rng = random.new(seed)
-  column = plain.uneven_column(1 + rng.below(400), edit rng)
-  cuts = plain.edges_near(column, 3 * max_separate_scans, edit rng)
+  column = plain.uneven_column(1 + rng.below(1000), edit rng)
+  cuts = plain.edges_near(column, 1 << rng.below(11), edit rng)
   piece = Piece.of_column(column, 1 << rng.below(10))
   expect piece.count_below_each(cuts) == cuts.map(cut => column.count(key => key < cut))
+}
+
+test "counts below cuts are right as the keys change over from being scanned to being searched" {
+  (reach, size) = each((30_000, 300), (1 << 30, 150), (1 << 40, 76))
+  column = plain.random_column(1, 1000, reach)
+  cuts = Set.of(column).keys()[..size * each(1..=3) / 2].sorted()
+  expect Piece.of_column(column).count_below_each(cuts)
+    == cuts.map(cut => column.count(key => key < cut))
 }
 
 fn Piece.crack(self, cut: Int, min_piece_size: Size) -> List<Section> {

@@ -3,8 +3,17 @@
 import ./key_range { KeyRange }
 import ./packed { Packed, flagged, in_range }
 import ./record {
-  Record, RecordNumber, are_rising, count_in_band, is_in_number_order, keys_of, numbers_of, scan,
+  Record, RecordNumber, are_rising, bands_subtract, count_below, count_in_band, is_in_band,
+  is_in_number_order, keys_of, numbers_of, scan,
 }
+
+// Scanning for each cut reads a key's bytes once for each. Searching the cuts for that key takes as
+// long as reading about this many, or up to twice as many on some processors.
+const max_bytes_for_scans = 400
+const min_bytes_for_search = 2 * max_bytes_for_scans
+
+// How many keys are searched for at once.
+const search_lanes = 32
 
 // The lists are apart so that a count reads only keys.
 pub data Run { keys: Packed, records: Packed }
@@ -113,14 +122,101 @@ pub fn Run.add_to_bands(self, cuts: [Int], edit bands: List<Size>) {
     size == (old bands)[band] + count_in_band(@contents(), cuts, band)
   }
 
-  for position in 0..@size() {
-    invariant bands.size == old bands.size and every band, size in bands {
-      size == (old bands)[band] + count_in_band(@contents()[..position], cuts, band)
+  // The cuts from `first` up to `end` are the only ones that have keys on both sides.
+  first = cuts.partition_point(cut => cut <= @keys.span.low)
+  end = cuts.partition_point(cut => cut <= @keys.span.high)
+  searched = @size_to_search(end - first)
+  @search_for_bands(searched, cuts, edit bands)
+  if searched == @size() { return }
+
+  spec (before, rest) = (bands, @contents()[searched..])
+  var below = 0
+  for band in first..end {
+    invariant below == if band == 0 { 0 } else { count_below(rest, cuts[band - 1]) }
+    invariant bands.size == before.size and every at, size in bands {
+      size == before[at] + if at < band { count_in_band(rest, cuts, at) } else { 0 }
     }
 
-    key = @keys.at(position)
-    bands[cuts.partition_point(cut => cut <= key)] += 1
+    next = @count_in(searched, @size(), KeyRange { low: @keys.span.low, high: cuts[band] - 1 })
+    proof bands_subtract(rest, cuts, band)
+    bands[band] += next - below
+    below = next
   }
+
+  proof bands_subtract(rest, cuts, end)
+  bands[end] += @size() - searched - below
+}
+
+// A vector scan for each cut is quicker for a few of them, and a search for each key is quicker for
+// many. In between, the keys change over a few at a time, so one more cut never costs much more.
+fn Run.size_to_search(self, cut_count: Size) -> Size {
+  claim result <= @size()
+
+  bytes = cut_count * @keys.word_size()
+  if bytes <= max_bytes_for_scans { return 0 }
+  if bytes >= min_bytes_for_search { return @size() }
+  share = @size() * (bytes - max_bytes_for_scans) / (min_bytes_for_search - max_bytes_for_scans)
+
+  // The scans start there, and are a third slower if their rows cross cache lines.
+  share - share % search_lanes
+}
+
+// Does as `add_to_bands` for the records before position `end`.
+fn Run.search_for_bands(self, end: Size, cuts: [Int], edit bands: List<Size>) {
+  proved require end <= @size(), are_rising(cuts), bands.size == cuts.size + 1
+  claim bands.size == old bands.size
+  claim every band, size in bands {
+    size == (old bands)[band] + count_in_band(@contents()[..end], cuts, band)
+  }
+
+  var keys = [0; search_lanes]
+  for start in 0..end by search_lanes {
+    invariant bands.size == old bands.size and every band, size in bands {
+      size == (old bands)[band] + count_in_band(@contents()[..min(start, end)], cuts, band)
+    }
+
+    width = min(search_lanes, end - start)
+    for lane in 0..width { keys[lane] = @keys.at(start + lane) }
+    found = bands_of(keys, cuts)
+    for lane in 0..width {
+      invariant bands.size == old bands.size and every band, size in bands {
+        size == (old bands)[band] + count_in_band(@contents()[..start + lane], cuts, band)
+      }
+
+      bands[found[lane]] += 1
+    }
+  }
+}
+
+// Each step of a binary search has to wait for the one before, so this makes several side by side.
+inline fn bands_of(keys: [Int; search_lanes], cuts: [Int]) -> [Size; search_lanes] {
+  proved require are_rising(cuts)
+  claim every lane, key in keys { is_in_band(key, cuts, result[lane]) }
+
+  var bands: [Size; search_lanes] = [0; search_lanes], left = cuts.size
+  while left > 0 {
+    invariant every lane, key in keys { is_within(key, cuts, bands[lane], left) }
+
+    half = left / 2
+    for lane in 0..search_lanes {
+      invariant every at, key in keys {
+        is_within(key, cuts, bands[at], if at < lane { half } else { left })
+      }
+
+      bands[lane] += if cuts[bands[lane] + half] <= keys[lane] { left - half } else { 0 }
+    }
+
+    left = half
+  }
+
+  bands
+}
+
+// Whether the key's band is from `first` to `first + more`.
+spec fn is_within(key: Int, cuts: [Int], first: Int, more: Int) -> Bool {
+  0 <= first <= first + more <= cuts.size
+    and (first == 0 or cuts[first - 1] <= key)
+    and (first + more == cuts.size or key < cuts[first + more])
 }
 
 // Adds the records from position `start` up to `end` to `found`.

@@ -40,7 +40,7 @@ fn time_column(key_count: Size) {
 
   // A piece that's resting or crowded is scanned as this one is.
   with Column = cracking.new(column, cracking.Options { min_piece_size: record_count + 1 }) {
-    for edge_count in [1, 10, 100, 1000, 100_000].filter(edges => edges <= key_count) {
+    for edge_count in [1, 10, 64, 65, 100, 1000, 100_000].filter(edges => edges <= key_count) {
       time_tallies(
         "{edge_count.with_noun("edge", "edges")}, in one piece",
         2,

@@ -19,17 +19,15 @@ fn time_tally(edges: [Int]) -> Duration {
   Clock.monotonic() - start
 }
 
-// Other programs share the machine, so it compares the best of up to 20 tries, taken in turn.
+// The machine's speed drifts, so it compares two tallies that are made together, up to 20 times.
 fn verify_cost(what: Str, fewer: [Int], more: [Int], percent: Int) {
-  var less_time = forever, more_time = forever
   for tries in 1..=20 {
-    less_time = min(less_time, time_tally(fewer))
-    more_time = min(more_time, time_tally(more))
-    if tries > 1 and more_time <= less_time * percent / 100 + 20us { return }
-  }
-
-  fail Unmet {
-    expectation: "{what}: {fewer.size} edges took {less_time}, and {more.size} took {more_time}",
+    (less_time, more_time) = (time_tally(fewer), time_tally(more))
+    if more_time <= less_time * percent / 100 + 5us { return }
+    verify(
+      "{what}: {fewer.size} edges took {less_time}, and {more.size} took {more_time}",
+      tries < 20,
+    )
   }
 }
 
@@ -55,7 +53,7 @@ type Shape = strided | scattered | ascending | mostly_equal | every_magnitude
 // The keys are from 0 up to `2^bits`.
 fn made_up_column(shape: Shape, bits: Int) -> List<Int> {
   var rng = random.new(bits)
-  size = 1 << 16
+  size = 1 << 15
   List.filled_by(size, at => match shape {
     :strided => ((at * 7919 % size) << bits) / size
     :scattered => rng.below(1 << bits)
