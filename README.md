@@ -118,12 +118,21 @@ A tight limit can still stop these queries:
 - **One that cracks.** That's the first to have a bound in a piece that's too large for its limit,
   and the first after each rest: the 1st, 18th, 51st, 116th and so on, for each such piece.
 - **One that helps.** A query that's waiting behind a large crack does some of its work, at its own
-  expense. So a limit on CPU time that stops a crack often stops the queries that were waiting too.
+  expense. So it can be stopped along with that crack, as often happens under a limit on CPU time.
+- **A tally whose cracks add up.** Each may fit the limit though all of them together don't. It keeps
+  those that it finished, so asking again gets further.
 - **One whose scan or answer doesn't fit,** such as a list of millions of records. A tally with
   dozens of edges in a resting piece takes more CPU time to scan it than a crack would. The first
   query after a stopped crack also frees that crack's memory, which can take as long as a scan.
 
 A stopped query can be asked again at once, and will scan any piece that's resting.
+
+A very large index has two more limits:
+- A huge crack in `tasks.isolated` can pause other threads' calls for tens of milliseconds. On 100
+  million records, that was 50 to 85 ms.
+- Under a server's default limits, of 250 ms and 256 MB, fifty million records may never be cracked,
+  and queries then go on scanning. One count with no limit, before serving, cured that on a column of
+  evenly spread keys.
 
 ## How it works
 - A **piece** (piece.stet) has the records of one span of keys, in no order. `new` makes a single
