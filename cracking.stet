@@ -172,7 +172,8 @@ pub fn records(column: port Index, low: Int, high: Int) -> List<RecordNumber> fa
       }
     }
   } by {
-    numbers_are_complete(latest, records_of(keys), roll, range, found.records, found.numbers)
+    prove is_scan_of(found.records, records_of(keys), low, high)
+    lists_balance(latest, records_of(keys), roll, found.records, found.numbers, range)
   }
 
   var numbers = found.into_numbers()

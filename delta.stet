@@ -288,22 +288,63 @@ pub fn Delta.collect_remaining(
 
   gone_count = @removed.count_in(range)
   if gone_count == 0 {
-    for section in sections { section.collect_in(range, edit found) }
+    collect_all(sections, range, edit found)
+    prove @left_in(all_contents(sections), range)
+      == numbers_of(scan(all_contents(sections), range.low, range.high))
   } else if gone_count <= @most_for_a_set(sections) {
     sift_all(sections, range, Sieve.of_few(@removed, range), edit found)
   } else {
-    for first in 0..@column_size by window_size {
-      width = min(window_size, @column_size - first)
-      last = if first + width < @column_size { u32(first + width - 1) } else { u32.max_value() }
-      sieve = Sieve.of_many(@removed, range, Window { first: u32(first), last }, width)
-      sift_all(sections, range, sieve, edit found)
+    @sift_by_windows(sections, range, window_size, edit found)
+  }
+}
+
+fn Delta.sift_by_windows(
+  self,
+  sections: [Section],
+  range: KeyRange,
+  window_size: WindowSize,
+  edit found: List<RecordNumber>,
+) {
+  spec left = @left_in(all_contents(sections), range)
+
+  claim is_permutation(found, old found + left)
+
+  var first: RecordNumber = 0
+  loop {
+    invariant every number: RecordNumber {
+      found.count_of(number)
+        == (old found).count_of(number) + if number < first { left.count_of(number) } else { 0 }
     }
+
+    width = min(window_size, @column_size - first)
+    is_last = first + width == @column_size
+    window = Window { first, last: if is_last { u32.max_value() } else { u32(first + width - 1) } }
+    sieve = Sieve.of_many(@removed, range, window, width)
+    sift_all(sections, range, sieve, edit found)
+    prove every number: RecordNumber {
+      sieve.sifted(numbers_of(scan(all_contents(sections), range.low, range.high))).count_of(number)
+        == if window.has(number) { left.count_of(number) } else { 0 }
+    }
+
+    if is_last { return }
+    first = window.last + 1
   }
 }
 
 fn Delta.most_for_a_set(self, sections: [Section]) -> Size {
   size = sections.sum(section => section.size())
   min(@column_size / bits_per_set_entry + size / records_per_set_entry, max_set_size)
+}
+
+fn collect_all(sections: [Section], range: KeyRange, edit found: List<RecordNumber>) {
+  claim found == old found + numbers_of(scan(all_contents(sections), range.low, range.high))
+
+  for at, section in sections {
+    invariant found
+      == old found + numbers_of(scan(all_contents(sections[..at]), range.low, range.high))
+
+    section.collect_in(range, edit found)
+  }
 }
 
 fn sift_all(sections: [Section], range: KeyRange, sieve: Sieve, edit found: List<RecordNumber>) {

@@ -45,7 +45,15 @@ pub fn Findings.reserve_for(edit self, range: KeyRange, in_column: Size) {
 pub fn Findings.add(edit self, section: Section, range: KeyRange) {
   claim @records == old @records + scan(section.contents(), range.low, range.high)
 
-  @add_all([section], range.overlap(section.span()) else return)
+  wanted = range.overlap(section.span()) else {
+    prove scan(section.contents(), range.low, range.high) == []
+    return
+  }
+
+  prove all_contents([section]) == section.contents()
+  prove scan(section.contents(), range.low, range.high)
+    == scan(section.contents(), wanted.low, wanted.high)
+  @add_all([section], wanted)
 }
 
 pub fn Findings.add_all(edit self, sections: [Section], range: KeyRange) {
@@ -61,8 +69,4 @@ pub fn Findings.add_all(edit self, sections: [Section], range: KeyRange) {
   @records = proof_only(@records + scan(all_contents(sections), range.low, range.high))
 }
 
-pub fn Findings.into_numbers(take self) -> List<RecordNumber> {
-  claim result == @numbers
-
-  @numbers
-}
+pub fn Findings.into_numbers(take self) -> List<RecordNumber> { @numbers }

@@ -19,7 +19,7 @@ import ./section {
   Section, adding_a_section, all_contents, make_up, passing_no_records, sections_are_a_scan,
 }
 import ./shelf { Shelf }
-import ./sieve { Sieve }
+import ./sieve { Sieve, sifting_both }
 
 pub const max_records = 1 << 32
 
@@ -154,10 +154,18 @@ pub fn Piece.sift(self, range: KeyRange, sieve: Sieve, edit found: List<RecordNu
 
   var batch = List<RecordNumber>()
   for at, each in @runs {
+    invariant batch.is_empty()
     invariant found
       == old found + sieve.sifted(numbers_of(scan(contents_of(@runs[..at]), range.low, range.high)))
 
-    if sieve.stops_all_in(each.records.span) { continue }
+    prove contents_of(@runs[..at + 1]) == contents_of(@runs[..at]) + each.contents()
+    proof sifting_both(sieve, contents_of(@runs[..at]), each.contents(), range)
+    if sieve.stops_all_in(each.records.span) {
+      prove every record in each.contents() { not sieve.passes(record.number) }
+      prove sieve.sifted(numbers_of(scan(each.contents(), range.low, range.high))) == []
+      continue
+    }
+
     if @runs.get(at + 2) is some(later) { later.records.prefetch() }
     each.collect_in(0, each.size(), range, edit batch)
     if not range.covers(@span) { make_room(edit found, batch.size) }

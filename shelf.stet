@@ -116,7 +116,7 @@ pub fn Shelf.count_below_each(self, cuts: [Int]) -> List<Size> {
 
 // It scans only the piece that `cut` falls in.
 fn Shelf.count_below(self, cut: Int) -> Size {
-  require @span.has(cut)
+  proved require @span.has(cut)
   claim result == scan(@contents, @span.low, cut - 1).size
 
   cell = @cell_with(cut)

@@ -2,7 +2,7 @@
 
 import bitset { BitSet }
 import ./key_range { KeyRange }
-import ./record { RecordNumber, numbers_of, scan }
+import ./record { Record, RecordNumber, numbers_of, scan }
 import ./record_set { RecordSet }
 
 // With at least this many bits, and this many for each number that's gone, few others share one.
@@ -101,6 +101,7 @@ pub fn Sieve.sift(self, edit numbers: List<RecordNumber>, edit found: List<Recor
     :windowed(window, bits) => {
       numbers.retain(number => window.has(number))
       numbers.retain(number => not bits.has(Int(number) - window.first))
+      prove numbers == @sifted(old numbers) by { sifting_twice(self, window, bits, old numbers) }
       found.extend(numbers)
     }
   }
@@ -115,4 +116,21 @@ pub fn Sieve.stops_all_in(self, span: KeyRange) -> Bool {
   }
 
   self is :windowed(window, _) and (span.high < window.first or span.low > window.last)
+}
+
+proof fn sifting_twice(sieve: Sieve, window: Window, bits: BitSet, numbers: [RecordNumber]) {
+  require identical(sieve, :windowed(window, bits))
+  claim sieve.sifted(numbers) == numbers
+    .filter(number => window.has(number))
+    .filter(number => not bits.has(Int(number) - window.first))
+
+  if numbers.size > 0 {
+    sifting_twice(sieve, window, bits, numbers[..numbers.size - 1])
+  }
+}
+
+pub proof fn sifting_both(sieve: Sieve, one: [Record], other: [Record], range: KeyRange) {
+  claim sieve.sifted(numbers_of(scan(one + other, range.low, range.high)))
+    == sieve.sifted(numbers_of(scan(one, range.low, range.high)))
+      + sieve.sifted(numbers_of(scan(other, range.low, range.high)))
 }

@@ -101,21 +101,6 @@ proof fn reading_a_stretch(
   scanning_an_end(records, range, found, after, rest, span)
 }
 
-proof fn numbers_are_complete(
-  latest: Delta,
-  records: [Record],
-  roll: [Int?],
-  range: KeyRange,
-  found: [Record],
-  numbers: [RecordNumber],
-) {
-  require is_accounted_for(records, range, found, none), latest.is_between(records, roll)
-  require latest.are_remaining(numbers, found)
-  claim is_permutation(numbers + latest.added_in(range), plain_scan(roll, range.low, range.high))
-
-  lists_balance(latest, records, roll, found, numbers, range)
-}
-
 // Counts in a section become counts in the whole column by adding the records before it.
 proof fn counts_carry_on(
   records: [Record],

@@ -169,6 +169,11 @@ pub proof fn more_remain(
     prove every record in scanned { gone.has(record.number) == removed.has(record) }
     prove delta.left_in(more, range)
       == numbers_of(scanned.filter(record => not removed.has(record)))
+    spec kept = numbers_of(found.filter(record => not removed.has(record)))
+    prove is_permutation(before, kept)
+    prove numbers_of((found + scanned).filter(record => not removed.has(record)))
+      == kept + delta.left_in(more, range)
+    prove is_permutation(after, kept + delta.left_in(more, range))
   }
 }
 
@@ -190,9 +195,12 @@ pub proof fn lists_balance(
   spec removed = delta.removed.contents()
   spec added = scan(delta.added.contents(), low, high)
   spec kept = found.filter(record => not removed.has(record))
-  prove every record in removed { column.has(record) }
-  prove every record in found { column.has(record) }
-  prove numbers_tell_records(found, removed)
+  prove is_permutation(numbers, numbers_of(kept)) by {
+    prove every record in removed { column.has(record) }
+    prove every record in found { column.has(record) }
+    prove numbers_tell_records(found, removed)
+  }
+
   prove every record: Record {
     (kept + added).count_of(record) == scan(existing(roll), low, high).count_of(record)
   } by {
@@ -201,6 +209,8 @@ pub proof fn lists_balance(
 
   permutation_map(kept + added, scan(existing(roll), low, high), record => record.number)
   scans_are_plain(roll, low, high)
+  prove is_permutation(numbers_of(kept + added), plain_scan(roll, low, high))
+  prove numbers_of(kept + added) == numbers_of(kept) + delta.added_in(range)
 }
 
 proof fn each_is_listed_once(
