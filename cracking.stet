@@ -143,7 +143,6 @@ pub fn records(column: port Index, low: Int, high: Int) -> List<RecordNumber> fa
   }
 
   while rest is some(unread) {
-    invariant identical(found.latest, some(latest))
     invariant if rest is some(keys) { was_seen_separated_around(keys) }
     invariant every keys: List<Int> {
       if answers_are_true_to(records_of(keys)) {

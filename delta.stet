@@ -289,8 +289,6 @@ pub fn Delta.collect_remaining(
   gone_count = @removed.count_in(range)
   if gone_count == 0 {
     collect_all(sections, range, edit found)
-    prove @left_in(all_contents(sections), range)
-      == numbers_of(scan(all_contents(sections), range.low, range.high))
   } else if gone_count <= @most_for_a_set(sections) {
     sift_all(sections, range, Sieve.of_few(@removed, range), edit found)
   } else {
@@ -321,11 +319,6 @@ fn Delta.sift_by_windows(
     window = Window { first, last: if is_last { u32.max_value() } else { u32(first + width - 1) } }
     sieve = Sieve.of_many(@removed, range, window, width)
     sift_all(sections, range, sieve, edit found)
-    prove every number: RecordNumber {
-      sieve.sifted(numbers_of(scan(all_contents(sections), range.low, range.high))).count_of(number)
-        == if window.has(number) { left.count_of(number) } else { 0 }
-    }
-
     if is_last { return }
     first = window.last + 1
   }

@@ -1,6 +1,6 @@
 // What a query has found so far.
 
-import ./delta { Delta, more_remain, none_remain_yet }
+import ./delta { Delta, more_remain }
 import ./key_range { KeyRange }
 import ./record { Record, RecordNumber, scan }
 import ./section { Section, all_contents }
@@ -30,7 +30,6 @@ pub fn Findings.for_count() -> Findings {
 pub fn Findings.for_numbers(take latest: Delta) -> Findings {
   claim result.records == [] and identical(result.latest, some(latest))
 
-  proof none_remain_yet(latest)
   Findings { latest }
 }
 
@@ -45,12 +44,7 @@ pub fn Findings.reserve_for(edit self, range: KeyRange, in_column: Size) {
 pub fn Findings.add(edit self, section: Section, range: KeyRange) {
   claim @records == old @records + scan(section.contents(), range.low, range.high)
 
-  wanted = range.overlap(section.span()) else {
-    prove scan(section.contents(), range.low, range.high) == []
-    return
-  }
-
-  prove all_contents([section]) == section.contents()
+  wanted = range.overlap(section.span()) else return
   prove scan(section.contents(), range.low, range.high)
     == scan(section.contents(), wanted.low, wanted.high)
   @add_all([section], wanted)

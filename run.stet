@@ -171,10 +171,6 @@ fn Run.search_for_bands(self, end: Size, cuts: [Int], edit bands: List<Size>) {
 
   var keys = [0; search_lanes]
   for start in 0..end by search_lanes {
-    invariant bands.size == old bands.size and every band, size in bands {
-      size == (old bands)[band] + count_in_band(@contents()[..min(start, end)], cuts, band)
-    }
-
     width = min(search_lanes, end - start)
     for lane in 0..width { keys[lane] = @keys.at(start + lane) }
     found = bands_of(keys, cuts)
@@ -199,10 +195,6 @@ inline fn bands_of(keys: [Int; search_lanes], cuts: [Int]) -> [Size; search_lane
 
     half = left / 2
     for lane in 0..search_lanes {
-      invariant every at, key in keys {
-        is_within(key, cuts, bands[at], if at < lane { half } else { left })
-      }
-
       bands[lane] += if cuts[bands[lane] + half] <= keys[lane] { left - half } else { 0 }
     }
 

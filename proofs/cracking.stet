@@ -98,7 +98,6 @@ proof fn reading_a_stretch(
   claim is_accounted_for(records, range, after, rest.above(span.high))
 
   sections_are_a_scan(stretch.sections, records, span.low, span.high)
-  scanning_an_end(records, range, found, after, rest, span)
 }
 
 // Counts in a section become counts in the whole column by adding the records before it.

@@ -145,8 +145,6 @@ spec fn numbers_tell_records(records: [Record], others: [Record]) -> Bool {
   }
 }
 
-pub proof fn none_remain_yet(delta: Delta) { claim delta.are_remaining([], []) }
-
 pub proof fn more_remain(
   delta: Delta,
   before: [RecordNumber],
@@ -233,13 +231,7 @@ proof fn each_is_listed_once(
   spec is_wanted = low <= record.key <= high
   existing_are_on_the_roll(roll, record)
   none_is_repeated(column, record)
-  scan_counts(column, low, high, record)
   count_of_positive(gone, record)
   prove gone.count_of(record) == Int(column.has(record) and not is_on(roll, record))
   prove added.count_of(record) == Int(is_wanted and is_on(roll, record) and not column.has(record))
-}
-
-proof fn scan_counts(records: [Record], low: Int, high: Int, record: Record) {
-  claim scan(records, low, high).count_of(record)
-    == if low <= record.key <= high { records.count_of(record) } else { 0 }
 }
