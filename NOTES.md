@@ -26,8 +26,8 @@ There are none.
     plain scan would, and all of them are for the same moment.
 15. A refused tally leaves the index as it was.
 16. An update that has taken effect is never reported as having had none.
-17. A call that's only waiting, on a thread that's busy with something else, doesn't hold up calls on
-    other threads. An update may give way to it for 10 ms, to tell that thread from a free one.
+17. A call that's only waiting, on a thread that's busy with something else, doesn't hold up calls
+    on other threads. An update may give way to it for 10 ms, to tell that thread from a free one.
 18. A steady stream of other calls never starves one whose own thread is free.
 19. Cracks aside, a list needs only its answer's memory and a few megabytes more, however many
     records have left its range. An answer holds memory in proportion to its length.
@@ -43,7 +43,8 @@ There are none.
   fewer than the minimum of its records still exist.
 - One of the column's records that's moved or dropped needn't give its memory back. Memory depends
   on the column and on how today's records differ from it, however many changes led there.
-- An accepted update is a side effect even if its changes cancel out, as a move to the same key does.
+- An accepted update is a side effect even if its changes cancel out, as a move to the same key
+  does.
 - An empty update succeeds at once, even in a task that's canceled.
 - A bound that falls between two pieces, or outside all the keys, cracks nothing. No piece is empty.
 - A query that skips a crowded piece still waits for the writers ahead of it before it scans. But

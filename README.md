@@ -50,9 +50,9 @@ or given as in `cracking.Options { min_piece_size: 64 }`.
 | `min_piece_size` | 512 | A piece with fewer records is scanned, and never split. |
 | `crowd_size` | 2 | A query that finds this many others cracking a piece, or waiting to, scans it instead. |
 
-Cracks aside, a list needs only its answer's memory and at most about 6 MB more, and an answer that's
-kept holds memory in proportion to its length. A list does take time for the column's records that
-have left its range.
+Cracks aside, a list needs only its answer's memory and at most about 6 MB more, and an answer
+that's kept holds memory in proportion to its length. A list does take time for the column's records
+that have left its range.
 
 In the demo, four analysts query three million made-up enrollments:
 
@@ -105,7 +105,8 @@ The first crack costs several plain scans, and a second copy of the index, so a 
 and not a crack. If a query is stopped after it's given a piece to crack, and before that crack is
 done, no records are harmed, and the piece **rests**:
 - The next 16 queries that would have cracked it scan it instead, whatever their own limits. That
-  includes any that were already waiting to, if their threads run them in time. They don't wait for one another.
+  includes any that were already waiting to, if their threads run them in time. They don't wait for
+  one another.
 - Then queries crack it as usual. If its crack is stopped again, it rests for 32 queries, then for
   64, doubling each time.
 - A query counts once toward the rest, however many of its bounds or edges are in the piece, and
@@ -119,8 +120,8 @@ A tight limit can still stop these queries:
   and the first after each rest: the 1st, 18th, 51st, 116th and so on, for each such piece.
 - **One that helps.** A query that's waiting behind a large crack does some of its work, at its own
   expense. So it can be stopped along with that crack, as often happens under a limit on CPU time.
-- **A tally whose cracks add up.** Each may fit the limit though all of them together don't. It keeps
-  those that it finished, so asking again gets further.
+- **A tally whose cracks add up.** Each may fit the limit though all of them together don't. It
+  keeps those that it finished, so asking again gets further.
 - **One whose scan or answer doesn't fit,** such as a list of millions of records. A tally with
   dozens of edges in a resting piece takes more CPU time to scan it than a crack would. The first
   query after a stopped crack also frees that crack's memory, which can take as long as a scan.
@@ -131,8 +132,8 @@ A very large index has two more limits:
 - A huge crack in `tasks.isolated` can pause other threads' calls for tens of milliseconds. On 100
   million records, that was 50 to 85 ms.
 - Under a server's default limits, of 250 ms and 256 MB, fifty million records may never be cracked,
-  and queries then go on scanning. One count with no limit, before serving, cured that on a column of
-  evenly spread keys.
+  and queries then go on scanning. One count with no limit, before serving, cured that on a column
+  of evenly spread keys.
 
 ## How it works
 - A **piece** (piece.stet) has the records of one span of keys, in no order. `new` makes a single
@@ -148,22 +149,23 @@ A very large index has two more limits:
   positions. Counting the records between two cuts is a subtraction.
 - Each piece that can be split has its own reader-writer **latch** (latch.stet). A query
   (query.stet) takes it to write if it will crack the piece, and to read if it will scan it. It's
-  never handed to a waiter, whose thread may be busy, so whoever asks first gets a free one. When a piece splits, its waiters look up their bounds again. The latch also
-  keeps the piece's rest, during which it serves writers as readers.
+  never handed to a waiter, whose thread may be busy, so whoever asks first gets a free one. When a
+  piece splits, its waiters look up their bounds again. The latch also keeps the piece's rest,
+  during which it serves writers as readers.
 - Queries that wait for a large crack do some of its work (teamwork.stet). `new`, and a large crack
   that nobody is waiting for, use any cores that are idle.
 - Only the pieces at a query's bounds are latched, one at a time. Those between are read as they
   stand, and so is one that's too small ever to have a writer.
 - A tally finds how many of the column's records are below each edge, and subtracts. It scans a
-  piece that it leaves unsplit for all of its edges there at once. That's a vector scan for each edge
-  if they're few, a search for each key if they're many, and some of each in between.
+  piece that it leaves unsplit for all of its edges there at once. That's a vector scan for each
+  edge if they're few, a search for each key if they're many, and some of each in between.
 - The pieces always hold the column as it was indexed. Updates go in the **delta** (delta.stet),
   which has the column's records that are gone, and today's records that the column lacks. Each of
   those sets is a balanced tree of runs (record_set.stet), whose versions share their nodes.
 - An update finds the records that it names by key, and then by number, since a piece keeps its
-  records in that order. In its turn (turns.stet) it makes a new delta, and swaps that in. A query reads the
-  delta once, and corrects the column's answer by it. A list does that as it goes, passing one run at
-  a time through a **sieve** (sieve.stet) of the numbers that are gone.
+  records in that order. In its turn (turns.stet) it makes a new delta, and swaps that in. A query
+  reads the delta once, and corrects the column's answer by it. A list does that as it goes, passing
+  one run at a time through a **sieve** (sieve.stet) of the numbers that are gone.
 - The port's lock (index.stet) is held to find pieces, to record latches, splits, turns and new
   deltas, and to count in the delta and in pieces that are too small to split, if the minimum size
   is at most 2,048. Lookups and those counts share it. Cracking, making a delta, and all other
@@ -230,12 +232,12 @@ shares, unless the row says otherwise. It runs on one thread, where a plain scan
 | The same after the million changes | 0.4 us | 1.6 us |
 | The same after the million adds | 0.4 us | 0.8 us |
 | A list of 100,000 or 10,000 records, with no changes | 23 us | 6 us |
-| The same after the million changes | 250 us | 90 us |
+| The same after the million changes | 250 us | 55 us |
 
 A thousand counts on a new index take about 60 ms, with or without a regrade before every tenth.
 
 Updates from several threads wait for one another's turns, so 10,000 single adds from four threads
-take 50 ms. On four cores, they take 0.3 s with four threads updating and four counting, 0.4 s with
+take 30 ms. On four cores, they take 0.15 s with four threads updating and four counting, 0.3 s with
 eight of each, and 0.8 s with sixteen.
 
 Memory depends on how today's records differ from the column, and not on how they came to:
@@ -289,8 +291,8 @@ a refused tally leaves the index alone in every other way.
 
 **A latch** is shared only by readers. A query comes to hold it only by asking, and has it until it
 leaves. A query is told to wait only while another holds the latch, and a reader only if there's a
-writer in the line. A release removes nobody else. The index grants a piece just when the query holds
-its latch.
+writer in the line. A release removes nobody else. The index grants a piece just when the query
+holds its latch.
 
 **A rest** begins just when a query that was given the latch to write is put out of its line. The
 latch's first is for 16 queries, and each later one for twice as many. Those that ask to write are
@@ -300,7 +302,8 @@ tested.
 
 **A turn** to update is given only while no other update has it. An update is told to wait for a
 turn to end only if one is under way. A free turn is refused only for an update that asked earlier,
-which is passed by at most 1,024 changes for as long as it's next. The 10 ms are only tested.
+which is passed by at most 1,024 changes for as long as it's next. Noticing a stopped update, and
+the 10 ms, are only tested.
 
 ### Checked at run time
 Only a bug could fail these checks, and it would panic. The proofs above rely on them.
@@ -322,9 +325,10 @@ was dealt for another.
 - That a tally cracks at its edges just as counts would.
 - That an update that's stopped or canceled gives up its turn, and that one fails only if it's
   refused, canceled or out of time.
-- That a call that's waiting on a busy thread holds up no others, and that no stream of calls starves one whose
-  thread is free.
+- That a call that's waiting on a busy thread holds up no others, and that no stream of calls
+  starves one whose thread is free.
 - That a call counts as a side effect just if it's an update that takes effect.
+- How much memory a list needs, and that one more edge never makes a tally's scan much slower.
 - That the delta's trees stay balanced and small. The times and sizes above are measured.
 - That waiters recheck, that crowded pieces are skipped, and that a slow helper holds nothing up.
 - That a query releases its latch, that only a stopped query is put out of a line, and that a latch
@@ -340,3 +344,5 @@ changes, so the answer would be the same.
 The tests use generated queries, updates and stops, simulated races, eight real threads on up to
 five million records, and real limits on ten million. The refusal of too many records is tested with
 a smaller limit, and running out of numbers with an index that starts near the last one.
+test/optimized.sh has the tests of timing and of lists' memory. slow/lists.stet takes longer, and is
+run by hand.

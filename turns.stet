@@ -35,7 +35,7 @@ pub type Turns {
   changes_past: Size = 0,  // Those of the later updates that have passed `next`.
   arrivals: Int = 0,
 }
-  claim @changes_past <= max_changes_past
+  claim @changes_past <= 1024
 
 pub fn Turns.new() -> Turns { Turns {} }
 
