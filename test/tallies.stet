@@ -38,23 +38,6 @@ fn a_repeated_tally_takes_under_a_millisecond() {
   verify("the first made every crack", Column.stats() == before)
 }
 
-// The limit on memory fits a scan, but not a crack.
-fn a_tally_counts_once_toward_a_rest() {
-  for number in 1..=19 {
-    was_stopped = tasks.isolated(limits: tasks.Limits { memory: 16 << 20 }, () => {
-      verify_even_bands(100)
-      false
-    }) catch tasks.StopReport { reason: :memory, .. } {
-      true
-    }
-
-    verify("tally {number} is stopped only if it cracks", was_stopped == (number is 1 | 18))
-  }
-
-  expected = cracking.Stats { record_count, piece_count: 1, skipped_cracks: 17 }
-  verify("17 tallies scanned", Column.stats() == expected)
-}
-
 // A scan for each edge would take over half an hour.
 fn many_edges_share_one_scan() {
   tasks.isolated(limits: tasks.Limits { cpu: :total(60s) }, () => verify_even_bands(key_count))
@@ -68,7 +51,6 @@ fn main() {
   }
 
   with Column = cracking.new(column) { a_repeated_tally_takes_under_a_millisecond() }
-  with Column = cracking.new(column) { a_tally_counts_once_toward_a_rest() }
   with Column = cracking.new(column) { cores.each(4, _ => verify_even_bands(key_count)) }
 
   never_split = cracking.Options { min_piece_size: record_count + 1 }

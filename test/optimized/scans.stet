@@ -1,7 +1,8 @@
-// Times tallies that scan one large piece, as they do while it rests.
+// Tests and times tallies that scan one large piece, as they do while it rests.
 
 import cracking
 import random
+import tasks
 
 locked port Column = cracking.Index
 
@@ -48,6 +49,24 @@ fn percentiles_cost_at_most_twice_64_edges() {
   }
 }
 
+// The limit on memory fits a scan, but not a crack.
+fn a_tally_counts_once_toward_a_rest() {
+  for number in 1..=19 {
+    was_stopped = tasks.isolated(limits: tasks.Limits { memory: 16 << 20 }, () => {
+      counts = cracking.tally(Column, even_edges(99))
+      verify("100 bands are equal", counts == List.filled(100, 100_000))
+      false
+    }) catch tasks.StopReport { reason: :memory, .. } {
+      true
+    }
+
+    verify("tally {number} is stopped only if it cracks", was_stopped == (number is 1 | 18))
+  }
+
+  expected = cracking.Stats { record_count: 10_000_000, piece_count: 1, skipped_cracks: 17 }
+  verify("17 tallies scanned", Column.stats() == expected)
+}
+
 type Shape = strided | scattered | ascending | mostly_equal | every_magnitude
 
 // The keys are from 0 up to `2^bits`.
@@ -79,6 +98,8 @@ fn no_edge_costs_much_more(shape: Shape, bits: Int) {
 }
 
 fn main() {
+  column = List.filled_by(10_000_000, record => record * 7919 % 2_000_000)
+  with Column = cracking.new(column) { a_tally_counts_once_toward_a_rest() }
   percentiles_cost_at_most_twice_64_edges()
   for shape in Shape.all {
     for bits in [8, 16, 32, 40] { no_edge_costs_much_more(shape, bits) }
