@@ -13,6 +13,9 @@ locked port Column = Index
 type Key = Int where -9 <= it <= 9
 type SmallSize = Int where 0 <= it <= 8
 
+// Record `i` has the key `i`.
+fn ascending(size: Size) -> List<Int> { List.filled_by(size, at => at) }
+
 fn expect_plain_answers(column: [Int], low: Int, high: Int) {
   expected = plain.scan(column, low, high)
   expect records(Column, low, high).sorted() == expected
@@ -34,6 +37,22 @@ test "a column is accepted at the limit, and refused beyond it" {
   expect new_up_to(3, [7, 8, 9], Options {}).stats().record_count == 3
   expect new_up_to(3, [7, 8, 9, 10], Options {}) fails TooManyRecords {}
   expect "{TooManyRecords {}}" == "an index holds at most 4,294,967,296 records"
+}
+
+locked port Other = Index
+
+test "two indexes in one program keep their own records and numbers"
+    with Column = new([71, 95, 58, 88]), Other = new([300, 100, 200]) {
+  expect update(Column, [:add(90), :drop(1, 95)]) == [4] and update(Other, [:add(90)]) == [3]
+  expect records(Column, 85, 100).sorted() == [3, 4] and records(Other, 85, 100).sorted() == [1, 3]
+}
+
+// Renaming one of these parameters would break the callers that do.
+test "a caller may label each argument" with Column = new(column: [71, 95], options: Options {}) {
+  expect count(column: Column, low: 0, high: 80) == 1
+  expect records(column: Column, low: 0, high: 80) == [0]
+  expect tally(column: Column, edges: [80]) == [1, 1]
+  expect update(column: Column, changes: [:add(5)]) == [2]
 }
 
 test "queries agree with a plain scan" (
@@ -92,9 +111,20 @@ test "a list takes in any number of pieces, a stretch at a time" {
   }
 }
 
+test "a list of many pieces leaves out the records that have gone, and has one that moved" {
+  with Column = new(ascending(200), Options { min_piece_size: 0 }) {
+    _ = tally(Column, ascending(200)[1..])
+    drops = List.filled_by(100, at => Change.drop(u32(2 * at), 2 * at))
+    _ = update(Column, drops + [:move(1, 1, 150)])
+    expect records(Column, 5, 194).sorted() == [1] + List.filled_by(95, at => u32(5 + 2 * at))
+    expect count(Column, 5, 194) == 96
+    expect Column.stats().record_count == 100 and Column.stats().piece_count == 200
+  }
+}
+
 test "a piece is split at the minimum size, and not below it" {
   size = each(7, 8)
-  with Column = new(List.filled_by(size, at => at), Options { min_piece_size: 8 }) {
+  with Column = new(ascending(size), Options { min_piece_size: 8 }) {
     for key in 0..size { expect count(Column, key, key) == 1 }
     expect Column.stats().piece_count == if size == 8 { 2 } else { 1 }
   }
@@ -108,6 +138,13 @@ test "a query cracks at both bounds, and repeating it cracks nothing" {
     _ = count(Column, -300, 300)
     expect Column.stats() == stats
   }
+}
+
+test "a backward range, or a bound outside all the keys, cracks nothing"
+    with Column = new(ascending(1000)) {
+  expect count(Column, -5, 2000) == 1000 and count(Column, 900, 100) == 0
+  expect tally(Column, [0, 1000]) == [0, 1000, 0]
+  expect Column.stats() == Stats { record_count: 1000, piece_count: 1, skipped_cracks: 0 }
 }
 
 test "a piece of few records is cut only at a query's bounds" {
@@ -299,7 +336,7 @@ test "a stopped query neither blocks nor crowds one that comes later"
 }
 
 test "a query that's waiting to crack a piece scans it if the crack ahead is stopped"
-    with Column = new(List.filled_by(1000, at => at)) {
+    with Column = new(ascending(1000)) {
   sim.allow_panics(1)
   _ = tasks.all(
     () => {
@@ -634,7 +671,7 @@ fn Model.take_step(edit self, step: Step) {
     :tally(keys) => {
       edges = Set.of(keys.map(key => Int(key))).keys().sorted()
       @query(edges)
-      expect tally(Column, edges) == plain.tally(List.filled_by(model_keys, at => at), edges)
+      expect tally(Column, edges) == plain.tally(ascending(model_keys), edges)
     }
     :stopped(cut, stage) => {
       @stop_holder(@piece_to_crack(cut) else return)
@@ -664,7 +701,7 @@ fn Model.take_step(edit self, step: Step) {
 }
 
 test "whichever queries are stopped, pieces rest and are cracked as in the model" (steps: Steps) {
-  column = List.filled_by(model_keys, at => at)
+  column = ascending(model_keys)
   with Column = new_in_batches(column, 3, Options { min_piece_size: model_min_piece_size }) {
     var model = Model { pieces: [ModelPiece { low: 0, high: model_keys - 1 }] }
     for (step, repeats) in steps {
@@ -697,7 +734,7 @@ fn split_after(
   min_piece_size: Size,
   crack_of: fn(Frozen<Piece>) -> Crack,
 ) {
-  var index = new(List.filled_by(10, at => at), Options { min_piece_size })
+  var index = new(ascending(10), Options { min_piece_size })
   var request = Request { cut: 5, ticket: Ticket.new(), mode }
   for other in ahead {
     var earlier = Request { cut: 5, ticket: Ticket.new(), mode: other }
@@ -783,6 +820,21 @@ test "an index may begin and become empty, and any key is allowed" with Column =
   expect records(Column, least, greatest) == [] and Column.stats().record_count == 0
   expect update(Column, [:drop(2, 6)]) fails Refusal { position: 0, reason: :no_such_record }
   expect update(Column, [:add(6)]) == [3]
+}
+
+test "an index whose records have all been dropped keeps its piece, and still cracks it"
+    with Column = new(ascending(1000)) {
+  _ = update(Column, List.filled_by(1000, at => Change.drop(u32(at), at)))
+  expect Column.stats().record_count == 0 and Column.stats().piece_count == 1
+  expect count(Column, 100, 199) == 0 and Column.stats().piece_count > 1
+  expect tally(Column, [500]) == [0, 0]
+}
+
+test "an index that began empty has no pieces, however many records are added"
+    with Column = new([]) {
+  _ = update(Column, List.filled_by(1000, at => Change.add(at)))
+  expect count(Column, 100, 199) == 100 and tally(Column, [250]) == [250, 750]
+  expect Column.stats() == Stats { record_count: 1000, piece_count: 0, skipped_cracks: 0 }
 }
 
 test "an update that needs a number beyond 2^32 - 1 is refused whole"
@@ -894,7 +946,7 @@ test "updates and queries agree with a plain list, and updates leave the pieces 
 
 test "an update during a crack doesn't wait for it, and outlasts it" {
   sim.set_max_delay(0ms)
-  with Column = new_in_batches(List.filled_by(1000, at => at), each(100, 1000), Options {}) {
+  with Column = new_in_batches(ascending(1000), each(100, 1000), Options {}) {
     writer = hold_latch(500, :write)
     _ = tasks.all(
       () => {
@@ -1189,6 +1241,17 @@ test "an empty update succeeds even if its task is canceled" with Column = count
   expect Column.stats().record_count == 100
 }
 
+test "a task that's out of time can still query and crack, but can't update"
+    with Column = new(ascending(1000)) {
+  tasks.limit_waits(1s, () => {
+    _ = tasks.sleep(2s)
+    expect count(Column, 100, 199) == 100 and sorted_records(5, 7) == [5, 6, 7]
+    expect update(Column, [:add(5)]) fails :timed_out
+  })
+
+  expect Column.stats().record_count == 1000 and Column.stats().piece_count > 1
+}
+
 test "updates don't begin, shorten or end a rest" with Column = countdown() {
   is_resting = each(false, true)
   if is_resting { stop_holder(50, :given) }
@@ -1227,6 +1290,18 @@ fn retry_update(changes: [Change]) -> (Int, Bool) {
 test "the standard retry doesn't repeat an update that took effect"
     with Column = new([71, 95, 58, 88]) {
   expect retry_update([:add(90)]) == (1, false) and records(Column, 90, 90) == [4]
+}
+
+test "the standard retry doesn't repeat an update whose changes cancel out"
+    with Column = new([71, 95, 58, 88]) {
+  var answers = List<Outcome>()
+  expect backoff.retry(() => {
+    answers.push(outcome_of([:add(90), :drop(4, 90)]) catch _ { panic("nothing cancels it") })
+    fail error.unavailable("busy")
+  }) fails _
+
+  expect answers == [:accepted([4])]
+  expect Column.stats().record_count == 4 and update(Column, [:add(90)]) == [5]
 }
 
 test "the standard retry repeats an update that's empty or refused"
@@ -1300,7 +1375,7 @@ test "each band of an empty column counts 0" with Column = new([]) {
 }
 
 test "a tally is refused at its first edge that doesn't rise, and cracks nothing"
-    with Column = new(List.filled_by(1000, at => at)) {
+    with Column = new(ascending(1000)) {
   expect tally(Column, [100, 200, 200, 150]) fails EdgeOutOfOrder { position: 2 }
   expect tally(Column, [5, 4]) fails EdgeOutOfOrder { position: 1 }
   expect Column.stats() == Stats { record_count: 1000, piece_count: 1, skipped_cracks: 0 }
