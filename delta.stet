@@ -288,9 +288,9 @@ pub fn Delta.collect_remaining(
 
   gone_count = @removed.count_in(range)
   if gone_count == 0 {
-    collect_all(sections, range, edit found)
+    Sieve.open.collect(sections, range, edit found)
   } else if gone_count <= @most_for_a_set(sections) {
-    sift_all(sections, range, Sieve.of_few(@removed, range), edit found)
+    Sieve.of_few(@removed, range).collect(sections, range, edit found)
   } else {
     @sift_by_windows(sections, range, window_size, edit found)
   }
@@ -317,8 +317,7 @@ fn Delta.sift_by_windows(
     width = min(window_size, @column_size - first)
     is_last = first + width == @column_size
     window = Window { first, last: if is_last { u32.max_value() } else { u32(first + width - 1) } }
-    sieve = Sieve.of_many(@removed, range, window, width)
-    sift_all(sections, range, sieve, edit found)
+    Sieve.of_many(@removed, range, window, width).collect(sections, range, edit found)
     if is_last { return }
     first = window.last + 1
   }
@@ -327,24 +326,6 @@ fn Delta.sift_by_windows(
 fn Delta.most_for_a_set(self, sections: [Section]) -> Size {
   size = sections.sum(section => section.size())
   min(@column_size / bits_per_set_entry + size / records_per_set_entry, max_set_size)
-}
-
-fn collect_all(sections: [Section], range: KeyRange, edit found: List<RecordNumber>) {
-  claim found == old found + numbers_of(scan(all_contents(sections), range.low, range.high))
-
-  for at, section in sections {
-    invariant found
-      == old found + numbers_of(scan(all_contents(sections[..at]), range.low, range.high))
-
-    section.collect_in(range, edit found)
-  }
-}
-
-fn sift_all(sections: [Section], range: KeyRange, sieve: Sieve, edit found: List<RecordNumber>) {
-  claim found
-    == old found + sieve.sifted(numbers_of(scan(all_contents(sections), range.low, range.high)))
-
-  for section in sections { section.sift(range, sieve, edit found) }
 }
 
 // Adds the records in `range` that the column doesn't have.

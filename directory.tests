@@ -1,6 +1,7 @@
 import random
 import ./piece { Crack }
 import ./plain
+import ./sieve { Sieve }
 
 type Key = Int where -9 <= it <= 9
 
@@ -21,7 +22,10 @@ test "a range whose ends are separated is whole pieces" (keys: List<Key>, ends: 
 
     expected = plain.scan(column, range.low, range.high)
     var found = List<u32>()
-    for whole in directory.sections_ending_in(range) { whole.collect_in(whole.span(), edit found) }
+    for whole in directory.sections_ending_in(range) {
+      Sieve.open.collect([whole], whole.span(), edit found)
+    }
+
     expect found.sorted() == expected
     expect directory.count_ending_in(range) == expected.size
   }

@@ -11,15 +11,13 @@ import ./plan {
 }
 import ./record {
   Record, RecordNumber, are_counts_below, are_rising, bands_subtract, count_below, count_in_band,
-  is_in_number_order, is_scan_of, keys_of, make_room, numbers_of, records_of, scan,
-  scan_keeps_order,
+  is_in_number_order, is_scan_of, keys_of, numbers_of, records_of, scan, scan_keeps_order,
 }
 import ./run { Run, contents_of }
 import ./section {
   Section, adding_a_section, all_contents, make_up, passing_no_records, sections_are_a_scan,
 }
 import ./shelf { Shelf }
-import ./sieve { Sieve, sifting_both }
 
 pub const max_records = 1 << 32
 
@@ -29,7 +27,7 @@ pub type BatchSize = Int where 1 <= it <= max_batch_size
 // It has a run for each batch of the piece that it came from, so the records of one run have
 // numbers that are close together, and pack well.
 pub type Piece {
-  runs: List<Run>,
+  pub readonly runs: List<Run>,
   pub readonly span: KeyRange,  // From the least key to the greatest.
   pub readonly size: Size,
   batch_size: BatchSize,
@@ -133,42 +131,4 @@ pub fn Piece.count_below_each(self, cuts: [Int]) -> List<Size> {
   }
 
   counts
-}
-
-// Adds the records whose keys are in `range` to `found`.
-pub fn Piece.collect_in(self, range: KeyRange, edit found: List<RecordNumber>) {
-  claim found == old found + numbers_of(scan(@contents(), range.low, range.high))
-
-  for at, each in @runs {
-    invariant found == old found + numbers_of(scan(contents_of(@runs[..at]), range.low, range.high))
-
-    if @runs.get(at + 2) is some(later) { later.records.prefetch() }
-    if not range.covers(@span) { make_room(edit found, each.size()) }
-    each.collect_in(0, each.size(), range, edit found)
-  }
-}
-
-// Adds just those that pass `sieve`. It holds only one run's others at a time.
-pub fn Piece.sift(self, range: KeyRange, sieve: Sieve, edit found: List<RecordNumber>) {
-  claim found == old found + sieve.sifted(numbers_of(scan(@contents(), range.low, range.high)))
-
-  var batch = List<RecordNumber>()
-  for at, each in @runs {
-    invariant batch.is_empty()
-    invariant found
-      == old found + sieve.sifted(numbers_of(scan(contents_of(@runs[..at]), range.low, range.high)))
-
-    prove contents_of(@runs[..at + 1]) == contents_of(@runs[..at]) + each.contents()
-    proof sifting_both(sieve, contents_of(@runs[..at]), each.contents(), range)
-    if sieve.stops_all_in(each.records.span) {
-      prove every record in each.contents() { not sieve.passes(record.number) }
-      prove sieve.sifted(numbers_of(scan(each.contents(), range.low, range.high))) == []
-      continue
-    }
-
-    if @runs.get(at + 2) is some(later) { later.records.prefetch() }
-    each.collect_in(0, each.size(), range, edit batch)
-    if not range.covers(@span) { make_room(edit found, batch.size) }
-    sieve.sift(edit batch, edit found)
-  }
 }

@@ -1,11 +1,12 @@
 import random
 import ./plain
+import ./sieve { Sieve }
 
 fn expect_plain_answers(column: [Int], range: KeyRange) {
   piece = Piece.of_column(column, each(50, max_batch_size))
   expected = plain.scan(column, range.low, range.high)
   var found: List<RecordNumber> = [7]
-  piece.collect_in(range, edit found)
+  Sieve.open.collect([:piece(Frozen.of(piece))], range, edit found)
   expect found[0] == 7 and found[1..] == expected
   expect piece.count_in(range) == expected.size
 }
@@ -44,7 +45,7 @@ fn Piece.crack(self, cut: Int, min_piece_size: Size) -> List<Section> {
 
 fn Section.records_in(self, range: KeyRange) -> List<RecordNumber> {
   var found = List<RecordNumber>()
-  @collect_in(range, edit found)
+  Sieve.open.collect([self], range, edit found)
   found
 }
 
@@ -113,7 +114,7 @@ test "small parts share a shelf on each side of the cut, and scan as a plain lis
   low = column[each(0..4)] + each(0, 1)
   range = KeyRange { low, high: low + each(0, reach / 20, reach) }
   var found = List<RecordNumber>()
-  for part in parts { part.collect_in(range, edit found) }
+  Sieve.open.collect(parts, range, edit found)
   expect found.sorted() == plain.scan(column, range.low, range.high)
   expect parts.sum(part => part.count_in(range)) == found.size
 }

@@ -5,18 +5,6 @@ pub type RecordNumber = u32
 
 pub data Record { number: RecordNumber, key: Int }
 
-// A list of more record numbers than this grows by this many at a time, which is a megabyte.
-const growth_step = 1 << 18
-
-// Readies a list whose final size isn't known for up to `more` numbers. Left to itself a long one
-// would double, and take far more memory than its answer needs.
-pub fn make_room(edit found: List<RecordNumber>, more: Size) {
-  claim found == old found
-
-  size = found.size + more
-  if size > growth_step { found.reserve_exact(size.round_up(growth_step) - found.size) }
-}
-
 // Record `i` has the key `column[i]`.
 pub spec fn records_of(column: [Int]) -> [Record] {
   opaque

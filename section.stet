@@ -3,13 +3,14 @@
 part proofs/section
 
 import ./key_range { KeyRange }
+import ./packed { Packed }
 import ./piece { Piece }
 import ./record {
-  Record, RecordNumber, are_counts_below, are_rising, is_in_number_order, is_scan_of, make_room,
-  numbers_of, scan, scans_join,
+  Record, RecordNumber, are_counts_below, are_rising, is_in_number_order, is_scan_of, numbers_of,
+  scan, scans_join,
 }
+import ./run { contents_of }
 import ./shelf { Shelf }
-import ./sieve { Sieve }
 
 pub type Section = piece(Frozen<Piece>) | shelf(Frozen<Shelf>)
 
@@ -22,6 +23,26 @@ pub spec fn Section.contents(self) -> [Record] {
   match self {
     :piece(piece) => piece.contents()
     :shelf(shelf) => shelf.contents
+  }
+}
+
+pub spec fn Section.contents_of_run(self, at: Int) -> [Record] {
+  require 0 <= at < @run_count()
+
+  match self {
+    :piece(piece) => piece.runs[at].contents()
+    :shelf(shelf) => shelf.contents
+  }
+}
+
+// The records of the runs before `end`.
+pub spec fn Section.contents_before(self, end: Int) -> [Record] {
+  require 0 <= end <= @run_count()
+  claim if end == @run_count() { result == @contents() }
+
+  match self {
+    :piece(piece) => contents_of(piece.runs[..end])
+    :shelf(shelf) => if end == 0 { [] } else { shelf.contents }
   }
 }
 
@@ -120,32 +141,35 @@ pub fn Section.count_below_each(self, cuts: [Int]) -> List<Size> {
   }
 }
 
-// Adds the records whose keys are in `range` to `found`.
-pub fn Section.collect_in(self, range: KeyRange, edit found: List<RecordNumber>) {
-  claim found == old found + numbers_of(scan(@contents(), range.low, range.high))
-
+// A list reads a section one run at a time. A shelf is stored as a single run.
+pub fn Section.run_count(self) -> Size {
   match self {
-    :piece(piece) => piece.collect_in(range, edit found)
-    :shelf(shelf) => {
-      if not range.covers(shelf.span) { make_room(edit found, shelf.size()) }
-      shelf.collect_in(range, edit found)
-    }
+    :piece(piece) => piece.runs.size
+    :shelf(_) => 1
   }
 }
 
-// Adds just those that pass `sieve`.
-pub fn Section.sift(self, range: KeyRange, sieve: Sieve, edit found: List<RecordNumber>) {
-  claim found == old found + sieve.sifted(numbers_of(scan(@contents(), range.low, range.high)))
+// Returns the numbers of all the records in one run.
+pub fn Section.numbers_of_run(self, at: Size) -> read Packed {
+  require at < @run_count()
+  claim every record in @contents_of_run(at) { result.span.has(record.number) }
 
   match self {
-    :piece(piece) => piece.sift(range, sieve, edit found)
-    :shelf(shelf) => {
-      // A shelf has no more records than one run may.
-      var batch = List<RecordNumber>()
-      batch.reserve_exact(shelf.count_in(range))
-      shelf.collect_in(range, edit batch)
-      if not range.covers(shelf.span) { make_room(edit found, batch.size) }
-      sieve.sift(edit batch, edit found)
+    :piece(piece) => piece.runs[at].records
+    :shelf(shelf) => shelf.record_numbers()
+  }
+}
+
+// Adds the records of one run whose keys are in `range` to `found`.
+pub fn Section.collect_run(self, at: Size, range: KeyRange, edit found: List<RecordNumber>) {
+  require at < @run_count()
+  claim found == old found + numbers_of(scan(@contents_of_run(at), range.low, range.high))
+
+  match self {
+    :piece(piece) => {
+      if piece.runs.get(at + 2) is some(later) { later.records.prefetch() }
+      piece.runs[at].collect_in(0, piece.runs[at].size(), range, edit found)
     }
+    :shelf(shelf) => shelf.collect_in(range, edit found)
   }
 }

@@ -7,6 +7,7 @@ part proofs/shelf
 
 import ./grid { Grid, offset_is_remainder }
 import ./key_range { KeyRange }
+import ./packed { Packed }
 import ./plan { Arrangement, Plan, bucket_has_neighbors, positions_find_scan, positions_of }
 import ./record {
   Record, RecordNumber, are_counts_below, count_below, is_scan_of, numbers_of, scan,
@@ -76,6 +77,12 @@ pub fn Shelf.size(self) -> Size {
   claim result == @contents.size
 
   @stored.size()
+}
+
+pub fn Shelf.record_numbers(self) -> read Packed {
+  claim every record in @contents { result.span.has(record.number) }
+
+  @stored.records
 }
 
 pub fn Shelf.piece_count(self) -> Size {
