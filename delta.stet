@@ -17,19 +17,7 @@ import ./roll {
   plain_scan, reason_to_refuse, refuses, roll_of,
 }
 import ./section { Section, all_contents }
-import ./sieve { Sieve, Window }
-
-// Keeping a number in a Set takes as long as clearing this many bits for the whole column, or as
-// long as this many records lose by being looked up among those.
-const bits_per_set_entry = 16_384
-const records_per_set_entry = 48
-
-// These keep a sieve to a few megabytes. A column that's longer than one window is sifted for each.
-const max_set_size = 30_000
-const max_window_size = 1 << 25
-
-// Tests make it small.
-pub type WindowSize = Int where 1 <= it <= max_window_size
+import ./sieve { Sifter }
 
 pub type Change =
   | add(key: Int)
@@ -282,51 +270,13 @@ pub fn Delta.collect_remaining(
   sections: [Section],
   range: KeyRange,
   edit found: List<RecordNumber>,
-  window_size: WindowSize = max_window_size,
 ) {
   claim is_permutation(found, old found + @left_in(all_contents(sections), range))
 
-  gone_count = @removed.count_in(range)
-  if gone_count == 0 {
-    Sieve.open.collect(sections, range, edit found)
-  } else if gone_count <= @most_for_a_set(sections) {
-    Sieve.of_few(@removed, range).collect(sections, range, edit found)
-  } else {
-    @sift_by_windows(sections, range, window_size, edit found)
-  }
+  @sifter().collect(sections, range, edit found)
 }
 
-fn Delta.sift_by_windows(
-  self,
-  sections: [Section],
-  range: KeyRange,
-  window_size: WindowSize,
-  edit found: List<RecordNumber>,
-) {
-  spec left = @left_in(all_contents(sections), range)
-
-  claim is_permutation(found, old found + left)
-
-  var first: RecordNumber = 0
-  loop {
-    invariant every number: RecordNumber {
-      found.count_of(number)
-        == (old found).count_of(number) + if number < first { left.count_of(number) } else { 0 }
-    }
-
-    width = min(window_size, @column_size - first)
-    is_last = first + width == @column_size
-    window = Window { first, last: if is_last { u32.max_value() } else { u32(first + width - 1) } }
-    Sieve.of_many(@removed, range, window, width).collect(sections, range, edit found)
-    if is_last { return }
-    first = window.last + 1
-  }
-}
-
-fn Delta.most_for_a_set(self, sections: [Section]) -> Size {
-  size = sections.sum(section => section.size())
-  min(@column_size / bits_per_set_entry + size / records_per_set_entry, max_set_size)
-}
+fn Delta.sifter(self) -> Sifter { Sifter { gone: @removed, column_size: @column_size } }
 
 // Adds the records in `range` that the column doesn't have.
 pub fn Delta.collect_added(self, range: KeyRange, edit found: List<RecordNumber>) {

@@ -68,7 +68,8 @@ test "records are left out of a list, whether it has few of the numbers or most"
   crack = piece.Crack.new(whole, plain.key_near(keys, edit rng), 64)
   sections = crack.finish(crack.deal(0, crack.batch_count())).parts
   var found = List<RecordNumber>()
-  delta.collect_remaining(sections, range, edit found, window_size: 1 + rng.below(2 * keys.size))
+  sifter = Sifter { ..delta.sifter(), window_size: 1 + rng.below(2 * keys.size) }
+  sifter.collect(sections, range, edit found)
   expect found.sorted() == plain.scan_existing(left, range.low, range.high)
 }
 

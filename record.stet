@@ -5,6 +5,11 @@ pub type RecordNumber = u32
 
 pub data Record { number: RecordNumber, key: Int }
 
+// The record numbers from `first` to `last`, including both.
+pub data Window { first: RecordNumber, last: RecordNumber }
+
+pub fn Window.has(self, number: RecordNumber) -> Bool { (@first <= number) & (number <= @last) }
+
 // Record `i` has the key `column[i]`.
 pub spec fn records_of(column: [Int]) -> [Record] {
   opaque

@@ -6,9 +6,8 @@
 import bitset { BitSet }
 import ./key_range { KeyRange }
 import ./packed { Packed }
-import ./record { Record, RecordNumber, numbers_of, scan }
+import ./record { Record, RecordNumber, Window, numbers_of, scan }
 import ./run { Run }
-import ./sieve { Window }
 
 // A leaf is scanned by each count that ends in it, and packed again by each change.
 const max_leaf_size = 256

@@ -113,16 +113,9 @@ proof fn bands_balance(
   }
 }
 
-spec fn left_out(numbers: [RecordNumber], gone: [RecordNumber]) -> [RecordNumber] {
-  numbers.filter(number => not gone.has(number))
-}
-
 // The numbers of those of `records` that are in `range`, without any that's been removed from it.
 pub spec fn Delta.left_in(self, records: [Record], range: KeyRange) -> [RecordNumber] {
-  left_out(
-    numbers_of(scan(records, range.low, range.high)),
-    numbers_of(scan(@removed.contents(), range.low, range.high)),
-  )
+  sieve.left_in(records, @removed.contents(), range)
 }
 
 pub spec fn Delta.added_in(self, range: KeyRange) -> [RecordNumber] {

@@ -1,0 +1,24 @@
+// The terms and the lemmas that the proofs about sieves need.
+
+part of sieve
+
+spec fn left_out(numbers: [RecordNumber], gone: [RecordNumber]) -> [RecordNumber] {
+  numbers.filter(number => not gone.has(number))
+}
+
+proof fn sifting_twice(sieve: Sieve, window: Window, bits: BitSet, numbers: [RecordNumber]) {
+  require identical(sieve, :windowed(window, bits))
+  claim sieve.sifted(numbers) == numbers
+    .filter(number => window.has(number))
+    .filter(number => not bits.has(Int(number) - window.first))
+
+  if numbers.size > 0 {
+    sifting_twice(sieve, window, bits, numbers[..numbers.size - 1])
+  }
+}
+
+proof fn sifting_both(sieve: Sieve, one: [Record], other: [Record], range: KeyRange) {
+  claim sieve.sifted(numbers_of(scan(one + other, range.low, range.high)))
+    == sieve.sifted(numbers_of(scan(one, range.low, range.high)))
+      + sieve.sifted(numbers_of(scan(other, range.low, range.high)))
+}
