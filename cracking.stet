@@ -16,9 +16,9 @@ pub module
 part answers, index, query, proofs/cracking
 
 import tasks { CancelReason, Notify }
-import ./delta { Delta, lists_balance, tells_targets }
+import ./delta { Delta, tells_targets }
 import ./directory { Directory, counts_inside }
-import ./findings { Findings }
+import ./findings { Counter, Findings, Listing }
 import ./key_range { KeyRange, all_keys }
 import ./latch { Latch, Mode, Ticket }
 import ./piece { Crack, Piece, Split }
@@ -97,7 +97,7 @@ pub fn count(column: port Index, low: Int, high: Int) -> Size fails CancelReason
   range = KeyRange { low, high }
   if ask_for_settled_count(column, range) is some(settled) { return settled }
 
-  var found = Findings.for_count()
+  var found = Counter.new()
   rest = crack_bounds(column, range, edit found)
   prove every keys: List<Int> {
     if answers_are_true_to(records_of(keys)) {
@@ -132,8 +132,7 @@ pub fn records(column: port Index, low: Int, high: Int) -> List<RecordNumber> fa
 
   if low > high { return [] }
   range = KeyRange { low, high }
-  latest = ask_for_delta(column)
-  var found = Findings.for_numbers(latest)
+  var found = Listing.new(ask_for_delta(column))
   settled = column.count_column_if_settled(range)
   if settled is some(in_column) { found.reserve_for(range, in_column) }
 
@@ -146,16 +145,16 @@ pub fn records(column: port Index, low: Int, high: Int) -> List<RecordNumber> fa
     invariant if rest is some(keys) { was_seen_separated_around(keys) }
     invariant every keys: List<Int> {
       if answers_are_true_to(records_of(keys)) {
-        is_accounted_for(records_of(keys), range, found.records, rest)
+        is_accounted_for(records_of(keys), range, found.records(), rest)
       }
     }
 
-    spec earlier = found.records
+    spec earlier = found.records()
     stretch = ask_for_stretch(column, unread)
     found.add_all(stretch.sections, stretch.span)
     prove every keys: List<Int> {
       if answers_are_true_to(records_of(keys)) {
-        is_accounted_for(records_of(keys), range, found.records, unread.above(stretch.span.high))
+        is_accounted_for(records_of(keys), range, found.records(), unread.above(stretch.span.high))
       }
     } by {
       reading_a_stretch(records_of(keys), range, earlier, unread, stretch)
@@ -164,20 +163,7 @@ pub fn records(column: port Index, low: Int, high: Int) -> List<RecordNumber> fa
     rest = unread.above(stretch.span.high)
   }
 
-  prove every keys: List<Int> {
-    every roll: List<Int?> {
-      if answers_are_true_at(records_of(keys), roll) {
-        is_permutation(found.numbers + latest.added_in(range), plain_scan(roll, low, high))
-      }
-    }
-  } by {
-    prove is_scan_of(found.records, records_of(keys), low, high)
-    lists_balance(latest, records_of(keys), roll, found.records, found.numbers, range)
-  }
-
-  var numbers = found.into_numbers()
-  latest.collect_added(range, edit numbers)
-  numbers
+  found.finish(range)
 }
 
 // Counts the records in each band of keys, all at one moment during the call. The first band is

@@ -6,15 +6,14 @@ part of cracking
 // Cracks the pieces that contain the bounds of `range`, and scans any that is left unsplit. Returns
 // the rest of the range, if there is any. Every section is wholly inside that or wholly outside it,
 // and later splits can't change that.
-fn crack_bounds(index: port Index, range: KeyRange, edit found: Findings) -> KeyRange?
+fn crack_bounds(index: port Index, range: KeyRange, edit found: any Findings) -> KeyRange?
     fails CancelReason uses tasks {
-  proved require found.records == []
-  claim identical(found.latest, old found.latest)
+  proved require found.records() == []
 
   // Each record in the range has been found once, or else is in the rest.
   claim every keys: List<Int> {
     if succeeds and answers_are_true_to(records_of(keys)) {
-      is_accounted_for(records_of(keys), range, found.records, result)
+      is_accounted_for(records_of(keys), range, found.records(), result)
     }
   }
 
@@ -28,10 +27,10 @@ fn crack_bounds(index: port Index, range: KeyRange, edit found: Findings) -> Key
   if crack_or_scan(index, rest.low, rest, edit found) is some(scanned) {
     prove every keys: List<Int> {
       if answers_are_true_to(records_of(keys)) {
-        is_accounted_for(records_of(keys), range, found.records, rest.above(scanned.high))
+        is_accounted_for(records_of(keys), range, found.records(), rest.above(scanned.high))
       }
     } by {
-      scanning_an_end(records_of(keys), range, [], found.records, rest, scanned)
+      scanning_an_end(records_of(keys), range, [], found.records(), rest, scanned)
     }
 
     rest = try rest.above(scanned.high)
@@ -39,14 +38,14 @@ fn crack_bounds(index: port Index, range: KeyRange, edit found: Findings) -> Key
 
   // No key is above the greatest Int, so that bound needs no cut.
   upper_cut = rest.high.checked_add(1) else return rest
-  spec earlier = found.records
+  spec earlier = found.records()
   if crack_or_scan(index, upper_cut, rest, edit found) is some(scanned) {
     prove every keys: List<Int> {
       if answers_are_true_to(records_of(keys)) {
-        is_accounted_for(records_of(keys), range, found.records, rest.below(scanned.low))
+        is_accounted_for(records_of(keys), range, found.records(), rest.below(scanned.low))
       }
     } by {
-      scanning_an_end(records_of(keys), range, earlier, found.records, rest, scanned)
+      scanning_an_end(records_of(keys), range, earlier, found.records(), rest, scanned)
     }
 
     rest = try rest.below(scanned.low)
@@ -57,11 +56,14 @@ fn crack_bounds(index: port Index, range: KeyRange, edit found: Findings) -> Key
 
 // Returns the span of the section that it scanned for `range`, or none if the keys are now
 // separated at `cut`.
-fn crack_or_scan(index: port Index, cut: Int, range: KeyRange, edit found: Findings) -> KeyRange?
-    fails CancelReason uses tasks {
-  claim identical(found.latest, old found.latest)
+fn crack_or_scan(
+  index: port Index,
+  cut: Int,
+  range: KeyRange,
+  edit found: any Findings,
+) -> KeyRange? fails CancelReason uses tasks {
   claim if succeeds and result is none {
-    found.records == old found.records and was_seen_separated_at(cut)
+    found.records() == (old found).records() and was_seen_separated_at(cut)
   }
 
   claim if succeeds and result is some(scanned) {
@@ -71,7 +73,7 @@ fn crack_or_scan(index: port Index, cut: Int, range: KeyRange, edit found: Findi
   claim every keys: List<Int> {
     if succeeds and answers_are_true_to(records_of(keys)) and result is some(scanned) {
       scanned.straddles(cut)
-        and adds_scan(old found.records, found.records, records_of(keys), range, scanned)
+        and adds_scan((old found).records(), found.records(), records_of(keys), range, scanned)
     }
   }
 
@@ -185,11 +187,10 @@ fn crack_at(index: port Index, cut: Int) -> Unsplit? fails CancelReason uses tas
   }
 }
 
-fn scan_edge(edge: Section, range: KeyRange, edit found: Findings) {
-  claim identical(found.latest, old found.latest)
+fn scan_edge(edge: Section, range: KeyRange, edit found: any Findings) {
   claim every keys: List<Int> {
     if edge.is_part_of(records_of(keys)) {
-      adds_scan(old found.records, found.records, records_of(keys), range, edge.span())
+      adds_scan((old found).records(), found.records(), records_of(keys), range, edge.span())
     }
   } by {
     spec span = edge.span()
