@@ -1,7 +1,8 @@
 // The questions that a query's or an update's result rests on, and what its proof assumes of their
 // answers.
 //
-// A claim can't name a call through a port parameter, so each of them has a function here.
+// A claim can't name a call through a port parameter, so each of them has a function here. Calls
+// that no result rests on, such as those that release a latch, go straight to the port.
 
 part of cracking
 

@@ -13,7 +13,7 @@
 
 pub module
 
-part answers, index, query, proofs/cracking
+part answers, index, list, query, proofs/cracking
 
 import tasks { CancelReason, Notify }
 import ./delta { Delta, tells_targets }
@@ -133,36 +133,7 @@ pub fn records(column: port Index, low: Int, high: Int) -> List<RecordNumber> fa
   if low > high { return [] }
   range = KeyRange { low, high }
   var found = Listing.new(ask_for_delta(column))
-  settled = column.count_column_if_settled(range)
-  if settled is some(in_column) { found.reserve_for(range, in_column) }
-
-  var rest = crack_bounds(column, range, edit found)
-  if settled is none and rest is some(between) {
-    found.reserve_for(between, ask_for_count(column, between))
-  }
-
-  while rest is some(unread) {
-    invariant if rest is some(keys) { was_seen_separated_around(keys) }
-    invariant every keys: List<Int> {
-      if answers_are_true_to(records_of(keys)) {
-        is_accounted_for(records_of(keys), range, found.records(), rest)
-      }
-    }
-
-    spec earlier = found.records()
-    stretch = ask_for_stretch(column, unread)
-    found.add_all(stretch.sections, stretch.span)
-    prove every keys: List<Int> {
-      if answers_are_true_to(records_of(keys)) {
-        is_accounted_for(records_of(keys), range, found.records(), unread.above(stretch.span.high))
-      }
-    } by {
-      reading_a_stretch(records_of(keys), range, earlier, unread, stretch)
-    }
-
-    rest = unread.above(stretch.span.high)
-  }
-
+  list_column(column, range, edit found)
   found.finish(range)
 }
 
