@@ -3,6 +3,7 @@
 import cores
 import cracking { Change }
 import random { Rng }
+import /support/harness { usual_column }
 
 const record_count = 10_000_000
 
@@ -109,7 +110,7 @@ fn time_column(key_count: Size) {
 
 // A thousand counts on a new index, with or without a regrade before every tenth.
 fn time_term(label: Str, has_regrades: Bool) {
-  column = List.filled_by(record_count, record => record * 7919 % 2_000_000)
+  column = usual_column(record_count)
   var rng = random.new(4)
   time(label, 1000, () => with Column = cracking.new(column) {
     for query in 0..1000 {

@@ -4,28 +4,12 @@ import cores
 import cracking { Change, RecordNumber }
 import random
 import tasks
+import /support/harness { Column, Finishers, Progress, usual_column, verify }
 
 const record_count = 10_000_000
 
 // A busy thread gives up after this long, so that a test that fails still ends.
 const busy_time = 10s
-
-locked port Column = cracking.Index
-
-// Counts the threads that have done their share.
-locked port Progress = Finishers { add, count }
-
-type Finishers { total: Int = 0 }
-
-fn Finishers.add(edit self) { @total += 1 }
-
-fn Finishers.count(self) -> Int { @total }
-
-data Unmet { expectation: Text }
-
-fn verify(expectation: Str, is_met: Bool) {
-  if not is_met { fail Unmet { expectation } }
-}
 
 fn within_a_second<Answer: Owned, E>(what: Str, call: fn() -> Answer fails E) -> Answer {
   start = Clock.monotonic()
@@ -231,7 +215,7 @@ fn a_stream_starves_no_update(stream_size: Size, size: Size) {
 }
 
 fn main() {
-  column = List.filled_by(record_count, record => record * 7919 % 2_000_000)
+  column = usual_column(record_count)
   an_add_passes_one_on_a_busy_thread()
   adds_keep_up_when_threads_outnumber_cores(column)
   counts_pass_one_on_a_busy_thread(column)

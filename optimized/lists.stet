@@ -1,43 +1,11 @@
 // Lists under real limits on memory, as more and more records leave their range.
 
-import cracking { Change, RecordNumber }
+import cracking { RecordNumber }
 import random
-import tasks
+import /support/harness { Column, send_away, verify, verify_within }
 
 // What a list may need beyond its answer.
 const spare_memory = 4 << 20
-
-locked port Column = cracking.Index
-
-data Unmet { expectation: Text }
-
-fn verify(expectation: Str, is_met: Bool) {
-  if not is_met { fail Unmet { expectation } }
-}
-
-fn verify_within(
-  memory: Int,
-  expectation: Str,
-  test: concurrent fn() -> Bool fails tasks.CancelReason,
-) {
-  is_met = tasks.isolated(limits: tasks.Limits { memory }, () => test()) catch tasks.StopReport(_) {
-    fail Unmet { expectation: "{expectation}, in {memory.with_commas()} bytes" }
-  }
-
-  verify(expectation, is_met)
-}
-
-// Drops the records that `is_leaving` picks, or moves them to the key `to`.
-fn send_away(column: [Int], to: Int?, is_leaving: fn(RecordNumber, Int) -> Bool) {
-  var changes = List<Change>()
-  for at, key in column {
-    record = u32(at)
-    if not is_leaving(record, key) { continue }
-    changes.push(if to is some(other) { :move(record, key, other) } else { :drop(record, key) })
-  }
-
-  _ = cracking.update(Column, changes)
-}
 
 // How an index has been cracked before its records begin to leave.
 data Layout { key_count: Size, min_piece_size: Size, edge_step: Size }

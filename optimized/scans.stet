@@ -3,16 +3,9 @@
 import cracking
 import random
 import tasks
-
-locked port Column = cracking.Index
+import /support/harness { Column, usual_column, usual_key, verify }
 
 const never_split = cracking.Options { min_piece_size: Size.max_items() }
-
-data Unmet { expectation: Text }
-
-fn verify(expectation: Str, is_met: Bool) {
-  if not is_met { fail Unmet { expectation } }
-}
 
 fn time_tally(edges: [Int]) -> Duration {
   start = Clock.monotonic()
@@ -37,7 +30,7 @@ fn even_edges(size: Size) -> List<Int> {
 }
 
 fn percentiles_cost_at_most_twice_64_edges() {
-  column = List.filled_by(20_000_000, record => record * 7919 % 2_000_000)
+  column = usual_column(20_000_000)
   with Column = cracking.new(column, never_split) {
     verify(
       "100 bands are equal",
@@ -74,7 +67,7 @@ fn made_up_column(shape: Shape, bits: Int) -> List<Int> {
   var rng = random.new(bits)
   size = 1 << 15
   List.filled_by(size, at => match shape {
-    :strided => ((at * 7919 % size) << bits) / size
+    :strided => (usual_key(at, size) << bits) / size
     :scattered => rng.below(1 << bits)
     :ascending => (at << bits) / size
     :mostly_equal => if rng.chance(0.9) { 1 } else { rng.below(1 << bits) }
@@ -98,7 +91,7 @@ fn no_edge_costs_much_more(shape: Shape, bits: Int) {
 }
 
 fn main() {
-  column = List.filled_by(10_000_000, record => record * 7919 % 2_000_000)
+  column = usual_column(10_000_000)
   with Column = cracking.new(column) { a_tally_counts_once_toward_a_rest() }
   percentiles_cost_at_most_twice_64_edges()
   for shape in Shape.all {

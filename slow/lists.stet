@@ -1,42 +1,10 @@
 // Lists under real limits on memory, after millions of records have left their range. It takes
 // over a minute, so run it by hand: `stet build slow/lists.stet -o tmp/lists && tmp/lists`.
 
-import cracking { Change, RecordNumber }
-import tasks
+import cracking { RecordNumber }
+import /support/harness { Column, send_away, usual_column, verify, verify_within }
 
 const record_count = 10_000_000
-
-locked port Column = cracking.Index
-
-data Unmet { expectation: Text }
-
-fn verify(expectation: Str, is_met: Bool) {
-  if not is_met { fail Unmet { expectation } }
-}
-
-fn verify_within(
-  memory: Int,
-  expectation: Str,
-  test: concurrent fn() -> Bool fails tasks.CancelReason,
-) {
-  is_met = tasks.isolated(limits: tasks.Limits { memory }, () => test()) catch tasks.StopReport(_) {
-    fail Unmet { expectation: "{expectation}, in {memory.with_commas()} bytes" }
-  }
-
-  verify(expectation, is_met)
-}
-
-// Drops the records that `is_leaving` picks, or moves them to the key `to`.
-fn send_away(column: [Int], to: Int?, is_leaving: fn(RecordNumber, Int) -> Bool) {
-  var changes = List<Change>()
-  for at, key in column {
-    record = u32(at)
-    if not is_leaving(record, key) { continue }
-    changes.push(if to is some(other) { :move(record, key, other) } else { :drop(record, key) })
-  }
-
-  _ = cracking.update(Column, changes)
-}
 
 fn an_emptied_range_needs_no_memory(column: [Int], to: Int?) {
   with Column = cracking.new(column) {
@@ -56,7 +24,7 @@ fn an_emptied_range_needs_no_memory(column: [Int], to: Int?) {
 
 // Its record numbers need two of a sieve's windows.
 fn a_long_column_needs_no_more(min_piece_size: Size) {
-  column = List.filled_by(40_000_000, record => record * 7919 % 2_000_000)
+  column = usual_column(40_000_000)
   with Column = cracking.new(column, cracking.Options { min_piece_size }) {
     _ = cracking.count(Column, 0, 99_999)
     send_away(column, none, (record, key) => key < 100_000 and record % 1001 != 0)
@@ -72,7 +40,7 @@ fn a_long_column_needs_no_more(min_piece_size: Size) {
 }
 
 fn main() {
-  column = List.filled_by(record_count, record => record * 7919 % 2_000_000)
+  column = usual_column(record_count)
   an_emptied_range_needs_no_memory(column, to: none)
   an_emptied_range_needs_no_memory(column, to: 3_000_000)
   for min_piece_size in [512, Size.max_items()] { a_long_column_needs_no_more(min_piece_size) }

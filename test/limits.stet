@@ -4,17 +4,10 @@
 import cores
 import cracking
 import tasks
+import /support/harness { Column, usual_column, usual_key, verify }
 
 const record_count = 10_000_000
 const unknown = 99_999_999_999
-
-locked port Column = cracking.Index
-
-data Unmet { expectation: Text, stats: cracking.Stats }
-
-fn verify(expectation: Str, is_met: Bool) {
-  if not is_met { fail Unmet { expectation, stats: Column.stats() } }
-}
 
 // Returns none if the query is stopped.
 fn limited<Answer: Copy + Owned>(
@@ -148,7 +141,7 @@ fn history_takes_no_memory() {
 fn a_stopped_update_is_all_or_nothing() {
   var total = 0, stops = 0
   for size in [10_000, 100_000, 1_000_000, 2_000_000, 10] {
-    changes = List.filled_by(size, at => cracking.Change.add(-1 - at * 7919 % size * (1 << 40)))
+    changes = List.filled_by(size, at => cracking.Change.add(-1 - usual_key(at, size) * (1 << 40)))
     answer = limited(() => cracking.update(Column, changes)[0])
     added = cracking.count(Column, Int.min_value(), -1) - total
     verify("it's whole, or was stopped", added == size or (added == 0 and answer is none))
@@ -175,7 +168,7 @@ fn a_stop_reports_the_update_before_it(adds: Size) {
 }
 
 fn main() {
-  even = List.filled_by(record_count, record => record * 7919 % 2_000_000)
+  even = usual_column(record_count)
   with Column = cracking.new(even) { each_rest_is_twice_as_long() }
   with Column = cracking.new(even) { unlimited_queries_scan_too() }
   with Column = cracking.new(even) { a_list_scans_too() }

@@ -3,17 +3,10 @@
 import cores
 import cracking
 import tasks
+import /support/harness { Column, usual_column, verify }
 
 const record_count = 10_000_000
 const key_count = 2_000_000
-
-locked port Column = cracking.Index
-
-data Unmet { expectation: Text }
-
-fn verify(expectation: Str, is_met: Bool) {
-  if not is_met { fail Unmet { expectation } }
-}
 
 // Each key belongs to five records.
 fn verify_even_bands(bands: Int) {
@@ -45,7 +38,7 @@ fn many_edges_share_one_scan() {
 }
 
 fn main() {
-  column = List.filled_by(record_count, record => record * 7919 % key_count)
+  column = usual_column(record_count, key_count)
   for _ in 0..10 {
     with Column = cracking.new(column) { four_threads_get_the_same_counts() }
   }

@@ -4,25 +4,9 @@ import cores
 import cracking { RecordNumber, Refusal }
 import random
 import tasks
+import /support/harness { Column, Finishers, Progress, usual_column, verify }
 
 const million = 1_000_000
-
-locked port Column = cracking.Index
-
-// Counts the threads that have done their share.
-locked port Progress = Finishers { add, count }
-
-type Finishers { total: Int = 0 }
-
-fn Finishers.add(edit self) { @total += 1 }
-
-fn Finishers.count(self) -> Int { @total }
-
-data Unmet { expectation: Text }
-
-fn verify(expectation: Str, is_met: Bool) {
-  if not is_met { fail Unmet { expectation } }
-}
 
 // Each thread has to do its share against a steady stream from the others. If one of them fails,
 // the rest are canceled.
@@ -81,7 +65,7 @@ fn one_of_eight_moves_succeeds() {
 // threads' queries crack the column.
 fn each_thread_sees_its_own_updates(seed: Int) {
   (threads, keys_each) = (8, 1000)
-  column = List.filled_by(400_000, record => record * 7919 % (threads * keys_each))
+  column = usual_column(400_000, threads * keys_each)
   with Column = cracking.new(column) {
     cores.each(threads, thread => {
       var rng = random.stream(seed, thread), mine = List<(RecordNumber, Int)>()
@@ -115,7 +99,7 @@ fn change_one_of(edit mine: List<(RecordNumber, Int)>, new_key: Int, edit rng: r
 
 // The limits are some 30 times what's needed. A scan for each change or count would be far over.
 fn updates_and_counts_scan_nothing(key_count: Int) {
-  column = List.filled_by(10 * million, record => record * 7919 % key_count)
+  column = usual_column(10 * million, key_count)
   limits = tasks.Limits { cpu: :total(1s) }
   with Column = cracking.new(column) {
     for first in [0, 1] {
