@@ -183,16 +183,25 @@ test "queries on several cores agree with a plain scan" (
 
 // The tests below play a slow query, which keeps a latch while real ones arrive.
 
-// Record `i` has the key `99 - i`.
-fn countdown(options: Options = Options { min_piece_size: 4 }) -> Index {
+// Record `i` has the key `99 - i`. Unless it's given a batch size, a test runs both with a first
+// crack that has ten batches, and with one that's made all at once.
+fn countdown(
+  crowd_size: CrowdSize = Options {}.crowd_size,
+  batch_size: piece.BatchSize? = none,
+) -> Index {
   sim.set_max_delay(0ms)
-  new_in_batches(List.filled_by(100, at => 99 - at), each(10, 100), options)
+  options = Options { min_piece_size: 4, crowd_size }
+  new_in_batches(ascending(100).reversed(), batch_size else each(10, 100), options)
+}
+
+fn request_at(cut: Int, mode: Mode = :write) -> Request {
+  Request { cut, ticket: Ticket.new(), mode }
 }
 
 data Hold { request: Request, piece: Frozen<Piece> }
 
 fn hold_latch(cut: Int, mode: Mode) -> Hold {
-  var request = Request { cut, ticket: Ticket.new(), mode }
+  var request = request_at(cut, mode)
   :granted(piece) = Column.try_latch(edit request) else panic("the latch should be free")
   Hold { request, piece }
 }
@@ -253,9 +262,9 @@ test "a waiter that runs out of time fails, and leaves the line" with Column = c
 
 test "queries that find a piece crowded scan it, and leave it for later" {
   crowd_size = each(1..=3)
-  with Column = countdown(Options { min_piece_size: 4, crowd_size }) {
+  with Column = countdown(crowd_size) {
     writer = hold_latch(90, :write)
-    column = List.filled_by(100, at => 99 - at)
+    column = ascending(100).reversed()
     _ = tasks.all(
       () => tasks.each_index(6, query => {
         high = 10 + 10 * query
@@ -309,7 +318,7 @@ test "a stop frees the next in line, even if it wakes a query that's further bac
   _ = tasks.all(
     () => {
       _ = tasks.sleep(1s)
-      var next = Request { cut: 70, ticket: Ticket.new(), mode: :write }
+      var next = request_at(70)
       :wait_for(changed) = Column.try_latch(edit next) else panic("the latch should be held")
       _ = tasks.all(
         () => { expect time_count_below(20) == 2s },
@@ -326,7 +335,7 @@ test "a stop frees the next in line, even if it wakes a query that's further bac
 }
 
 test "a stopped query neither blocks nor crowds one that comes later"
-    with Column = countdown(Options { min_piece_size: 4, crowd_size: 1 }) {
+    with Column = countdown(crowd_size: 1) {
   sim.allow_panics(1)
   stop_with_latch(:write, 0s)
 
@@ -384,18 +393,12 @@ test "whenever waiters give up or a holder is stopped, the other queries finish"
 
 test "a waiter may give up just after its piece is split" with Column = countdown() {
   writer = hold_latch(50, :write)
-  var waiter = Request { cut: each(20, 50), ticket: Ticket.new(), mode: :write }
+  var waiter = request_at(each(20, 50))
   admission = Column.try_latch(edit waiter)
   expect admission is :wait_for(_)
   writer.finish()
   Column.release(waiter)
   expect time_count_below(20) == 0s
-}
-
-// Record `i` has the key `99 - i`, and the first crack has ten batches.
-fn countdown_in_batches() -> Index {
-  sim.set_max_delay(0ms)
-  new_in_batches(List.filled_by(100, at => 99 - at), 10, Options { min_piece_size: 4 })
 }
 
 fn Hold.begin_crack(self, cut: Int) -> Frozen<Crack> {
@@ -406,7 +409,7 @@ fn Hold.begin_crack(self, cut: Int) -> Frozen<Crack> {
 
 // Plays a helper that takes a share and then leaves the line.
 fn take_share() -> Share {
-  var request = Request { cut: 70, ticket: Ticket.new(), mode: :write }
+  var request = request_at(70)
   :help_with(share) = Column.try_latch(edit request) else panic("there should be work to share")
   Column.release(request)
   share
@@ -428,7 +431,7 @@ fn Hold.finish_crack(self, crack: Crack) -> Size {
 }
 
 test "a waiter deals the batches of the crack that it's waiting for"
-    with Column = countdown_in_batches() {
+    with Column = countdown(batch_size: 10) {
   writer = hold_latch(50, :write)
   _ = tasks.all(
     () => { expect time_count_below(20) == 2s },
@@ -442,7 +445,7 @@ test "a waiter deals the batches of the crack that it's waiting for"
 }
 
 test "a writer finishes without a slow helper, whose batch then changes nothing"
-    with Column = countdown_in_batches() {
+    with Column = countdown(batch_size: 10) {
   writer = hold_latch(50, :write)
   crack = writer.begin_crack(50)
   share = take_share()
@@ -452,7 +455,7 @@ test "a writer finishes without a slow helper, whose batch then changes nothing"
 }
 
 test "a batch of an abandoned crack isn't used by the next one"
-    with Column = countdown_in_batches() {
+    with Column = countdown(batch_size: 10) {
   writer = hold_latch(50, :write)
   _ = writer.begin_crack(95)
   share = take_share()
@@ -466,7 +469,7 @@ test "a batch of an abandoned crack isn't used by the next one"
 
 // Plays a query that asks to crack the piece, and is slow to ask again.
 fn join_line(cut: Int = 70) -> Request {
-  var request = Request { cut, ticket: Ticket.new(), mode: :write }
+  var request = request_at(cut)
   admission = Column.try_latch(edit request)
   expect admission is :wait_for(_) | :help_with(_)
   request
@@ -497,7 +500,7 @@ fn scans_before_crack() -> Int {
 }
 
 test "of many waiters on several cores, just 16 scan, and the next one cracks"
-    with Column = countdown(Options { min_piece_size: 4, crowd_size: 99 }) {
+    with Column = countdown(crowd_size: 99) {
   simulate(only: [], () => stop_crack_after(() => cores.each(4, _ => {
     tasks.each_index(5, _ => { expect count(Column, 0, 19) == 20 })
   })))
@@ -506,7 +509,7 @@ test "of many waiters on several cores, just 16 scan, and the next one cracks"
 }
 
 test "a whole rest's queries hold the latch together, whichever of them asks first"
-    with Column = countdown(Options { min_piece_size: 4, crowd_size: 99 }) {
+    with Column = countdown(crowd_size: 99) {
   var waiters = stop_crack_after(() => List.filled_by(17, _ => join_line()))
   if each(false, true) { waiters.reverse() }
   for at in 0..17 {
@@ -520,7 +523,7 @@ test "a whole rest's queries hold the latch together, whichever of them asks fir
 }
 
 test "slow waiters neither shorten a rest nor delay the crack that ends it"
-    with Column = countdown(Options { min_piece_size: 4, crowd_size: each(1, 2, 99) }) {
+    with Column = countdown(crowd_size: each(1, 2, 99)) {
   size = each(1, 3, 20)
   var waiters = stop_crack_after(() => List.filled_by(size, _ => join_line()))
   expect scans_before_crack() == 16
@@ -529,7 +532,7 @@ test "slow waiters neither shorten a rest nor delay the crack that ends it"
 }
 
 test "readers that pass a slow writer bring on no more, so the piece is still cracked"
-    with Column = countdown(Options { min_piece_size: 4, crowd_size: 1 }) {
+    with Column = countdown(crowd_size: 1) {
   reader = hold_latch(50, :read)
   var writer = join_line(), skipper = join_line()
   reader.finish()
@@ -550,13 +553,13 @@ test "a slow waiter neither blocks nor crowds other scans, and doesn't count if 
 }
 
 test "a query that had skipped a crowded piece doesn't count toward its rest"
-    with Column = countdown(Options { min_piece_size: 4, crowd_size: 1 }) {
+    with Column = countdown(crowd_size: 1) {
   expect stop_crack_after(() => time_count_below(20)) == 1s
   expect scans_before_crack() == 16 and Column.stats().skipped_cracks == 17
 }
 
 test "a helper that's stopped begins no rest, even once it's first in line"
-    with Column = countdown_in_batches() {
+    with Column = countdown(batch_size: 10) {
   writer = hold_latch(50, :write)
   _ = writer.begin_crack(50)
   stop_after_asking(70)
@@ -564,10 +567,11 @@ test "a helper that's stopped begins no rest, even once it's first in line"
   expect scans_before_crack() == 0
 }
 
-test "nobody is asked to help with a crack that was stopped" with Column = countdown_in_batches() {
+test "nobody is asked to help with a crack that was stopped"
+    with Column = countdown(batch_size: 10) {
   stop_holder(50, :begun)
   for _ in 0..16 { _ = hold_latch(50, :write) }
-  var next = Request { cut: 70, ticket: Ticket.new(), mode: :write }
+  var next = request_at(70)
   admission = Column.try_latch(edit next)
   expect admission is :wait_for(_)
 }
@@ -650,7 +654,7 @@ fn stop_holder(cut: Int, stage: Stage) {
 
 fn stop_after_asking(cut: Int) {
   tasks.isolated(() => {
-    var request = Request { cut, ticket: Ticket.new(), mode: :write }
+    var request = request_at(cut)
     _ = Column.try_latch(edit request)
   })
 }
@@ -717,14 +721,14 @@ test "whichever queries are stopped, pieces rest and are cracked as in the model
 // The tests below misuse an index as only a bug in a query could. They call it without a port, so
 // that its panic ends just the call.
 
-// Returns the message of the panic that `misuse` has to end with.
-fn refusal_of(misuse: fn()) -> Text {
+// Returns none if `misuse` doesn't panic.
+fn panic_message_of(misuse: fn()) -> Text? {
   sim.allow_panics(1)
   tasks.isolated(() => misuse()) catch tasks.StopReport(_) {
-    return runtime.last_stop()?.message else panic("the call was stopped")
+    return some(runtime.last_stop()?.message else panic("the call was stopped"))
   }
 
-  "it was allowed"
+  none
 }
 
 // Has `ahead` join the line for a piece of ten records, and then a query that splits it.
@@ -735,9 +739,9 @@ fn split_after(
   crack_of: fn(Frozen<Piece>) -> Crack,
 ) {
   var index = new(ascending(10), Options { min_piece_size })
-  var request = Request { cut: 5, ticket: Ticket.new(), mode }
+  var request = request_at(5, mode)
   for other in ahead {
-    var earlier = Request { cut: 5, ticket: Ticket.new(), mode: other }
+    var earlier = request_at(5, other)
     _ = index.try_latch(edit earlier)
   }
 
@@ -749,17 +753,17 @@ fn split_after(
 test "only the holder of the write latch may split a piece" {
   split_after([], :write, 10, whole => Crack.new(whole, 5, 10))
   (ahead, mode) = each<(List<Mode>, Mode)>(([], :read), ([:read], :write), ([:write], :write))
-  expect refusal_of(() => split_after(ahead, mode, 10, whole => Crack.new(whole, 5, 10)))
+  expect panic_message_of(() => split_after(ahead, mode, 10, whole => Crack.new(whole, 5, 10)))
     == "only a piece's writer splits it"
 }
 
 test "a small piece isn't split, even for a query that asked to write it" {
-  expect refusal_of(() => split_after([], :write, 11, whole => Crack.new(whole, 5, 11)))
+  expect panic_message_of(() => split_after([], :write, 11, whole => Crack.new(whole, 5, 11)))
     == "only a piece's writer splits it"
 }
 
 test "a small piece isn't split, even under a write latch that was never granted" {
-  expect refusal_of(() => {
+  expect panic_message_of(() => {
     var index = new([1, 5, 9], Options { min_piece_size: 4 })
     :piece(whole) = index.directory.section_across(5) else panic("there should be one piece")
     ticket = Ticket.new()
@@ -769,21 +773,21 @@ test "a small piece isn't split, even under a write latch that was never granted
 }
 
 test "a split is refused if it was made for another minimum size" {
-  expect refusal_of(() => split_after([], :write, 4, whole => Crack.new(whole, 5, 10)))
+  expect panic_message_of(() => split_after([], :write, 4, whole => Crack.new(whole, 5, 10)))
     == "a crack keeps to the minimum size"
 }
 
 test "a split is refused if it's of another piece that has the same span and size" {
   other = Frozen.of(Piece.of_column(List.filled_by(10, at => 9 - at)))
-  expect refusal_of(() => split_after([], :write, 4, _ => Crack.new(other, 5, 4)))
+  expect panic_message_of(() => split_after([], :write, 4, _ => Crack.new(other, 5, 4)))
     == "the parts come from the piece that they replace"
 }
 
 test "a range isn't taken as whole sections while a piece lies across either end" {
   index = new([1, 5, 9])
   range = each(KeyRange { low: 1, high: 8 }, KeyRange { low: 2, high: 9 })
-  expect refusal_of(() => { _ = index.count_ending_in(range) }) != "it was allowed"
-  expect refusal_of(() => { _ = index.first_stretch_of(range) }) != "it was allowed"
+  expect panic_message_of(() => { _ = index.count_ending_in(range) }) is not none
+  expect panic_message_of(() => { _ = index.first_stretch_of(range) }) is not none
 }
 
 // The tests below update an index.
@@ -1262,7 +1266,7 @@ test "updates don't begin, shorten or end a rest" with Column = countdown() {
 }
 
 test "an update can't be committed over one that it hasn't seen" {
-  expect refusal_of(() => {
+  expect panic_message_of(() => {
     var index = new([1, 5, 9])
     before = index.current_delta()
     for key in [1, 2] { index.commit(before, before.after([:add(key)], [false]).0) }
@@ -1431,7 +1435,7 @@ test "a tally that's waiting at one edge sees all of an update that crosses the 
 }
 
 test "a tally that finds a piece crowded skips it once, for all of its edges there"
-    with Column = countdown(Options { min_piece_size: 4, crowd_size: 1 }) {
+    with Column = countdown(crowd_size: 1) {
   writer = hold_latch(50, :write)
   _ = tasks.all(
     () => {
