@@ -13,7 +13,7 @@
 
 pub module
 
-part answers, index, list, query, proofs/cracking
+part answers, index, list, query, update, proofs/cracking
 
 import tasks { CancelReason, Notify }
 import ./delta { Delta, tells_targets }
@@ -222,79 +222,10 @@ pub fn update(column: port Index, changes: [Change]) -> List<RecordNumber>
   // No update alters the column, so it can be searched before this one's turn.
   in_column = find_targets(column, changes)
   wait_for_turn(column, changes.size)
-  numbers = update_in_turn(column, changes, in_column) catch refusal {
-    column.end_turn()
-    fail refusal
-  }
-
+  outcome = update_in_turn(column, changes, in_column)
   column.end_turn()
-  numbers
-}
-
-// The caller doesn't wait again until it has ended its turn, or a busy thread could keep it.
-fn wait_for_turn(index: port Index, change_count: Size) fails CancelReason uses tasks {
-  var bid = Bid { change_count }
-  loop {
-    if tasks.cancel_reason() is some(reason) {
-      if bid.arrival is some(arrival) { index.pass_over(arrival) }
-      fail reason
-    }
-
-    match index.try_turn(edit bid) {
-      :granted => return
-      :wait_for(ended) => _ = ended.wait()
-      :give_way_to(first) => {
-        has_come = first.served.wait_until(turns.patience, () => not index.is_next(first.arrival))
-        if not has_come and not tasks.is_canceled() { index.pass_over(first.arrival) }
-      }
-    }
+  match take outcome {
+    :accepted(numbers) => numbers
+    :refused(refusal) => fail refusal
   }
-}
-
-// Returns whether the column has each change's target.
-fn find_targets(index: port Index, changes: [Change]) -> List<Bool> {
-  claim every keys: List<Int> {
-    if answers_are_true_to(records_of(keys)) { tells_targets(result, changes, records_of(keys)) }
-  }
-
-  var found = List<Bool>()
-  for change in changes {
-    found.push(change.target() is some(target) and column_has(index, target))
-  }
-
-  found
-}
-
-fn column_has(index: port Index, record: Record) -> Bool {
-  claim every keys: List<Int> {
-    if answers_are_true_to(records_of(keys)) { result == records_of(keys).has(record) }
-  }
-
-  ask_for_section_with(index, record.key) is some(section) and section.has(record)
-}
-
-// The new delta is made outside the port's lock. So queries go on meanwhile, and a stop before the
-// commit leaves nothing to undo.
-fn update_in_turn(index: port Index, changes: [Change], in_column: [Bool]) -> List<RecordNumber>
-    fails Refusal uses tasks {
-  claim ask_to_commit.calls.size == Int(succeeds)
-  claim every keys: List<Int> {
-    every roll: List<Int?> {
-      if answers_are_true_at(records_of(keys), roll)
-          and tells_targets(in_column, changes, records_of(keys)) {
-        if succeeds {
-          allows(roll, changes)
-            and are_new_numbers(result, roll, after_changes(roll, changes))
-            and has_committed(records_of(keys), roll, after_changes(roll, changes))
-        } else {
-          fails Refusal(refusal) and refuses(roll, changes, refusal)
-        }
-      }
-    }
-  }
-
-  before = ask_for_delta(index)
-  (after, numbers) = before.after(changes, in_column)
-  ask_to_commit(index, before, after)
-  numbers
 }

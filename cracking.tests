@@ -907,8 +907,6 @@ fn Roll.made_up_changes(self, column: [Int], edit rng: random.Rng) -> List<Chang
   changes
 }
 
-type Outcome = accepted(List<RecordNumber>) | refused(Refusal)
-
 fn Roll.outcome_of(edit self, changes: [Change]) -> Outcome {
   :accepted(@update(changes) catch refusal { return :refused(refusal) })
 }
