@@ -1,8 +1,8 @@
-// The state that queries share: the directory of pieces, each piece's latch, and what updates have
-// changed.
+// The state that calls share. That's the directory of pieces, their latches, the cracks that are
+// under way, what updates have changed, and whose turn it is to update.
 //
-// Every method runs under the port's lock, so none of them partitions a piece, or scans any but a
-// very small one. Queries do that between calls.
+// Every method, here and in admission.stet, runs under the port's lock. So none of them partitions
+// a piece, or scans any but a very small one. Queries do that between calls.
 
 part of cracking
 
@@ -87,20 +87,11 @@ pub port type Index {
     }
   }
 
-// A query's request for the latch of whichever piece lies across `cut`.
-internal data Request { cut: Int, ticket: Ticket, mode: Mode }
-
 // What lies across a cut.
 internal type Across =
   | nothing
   | small(Section)  // It will never have a writer, so it can be read without asking.
   | splittable
-
-internal type Admission =
-  | granted(Frozen<Piece>)
-  | wait_for(Notify)
-  | help_with(Share)  // The query keeps its place in line, and asks again afterward.
-  | needless          // Another query's crack has left this cut between pieces, or on a shelf.
 
 // The first few sections of a range, and the part of it that they take up.
 internal data Stretch { span: KeyRange, sections: List<Section> }
@@ -115,11 +106,6 @@ spec fn Stretch.is_true_to(self, records: [Record], range: KeyRange) -> Bool {
 spec fn Across.is_true_to(self, records: [Record], cut: Int) -> Bool {
   :small(section) = self else return true
   section.span().low < cut <= section.span().high and section.is_part_of(records)
-}
-
-spec fn Admission.is_true_to(self, records: [Record], cut: Int) -> Bool {
-  :granted(latched) = self else return true
-  latched.span.low < cut <= latched.span.high and Section.piece(latched).is_part_of(records)
 }
 
 spec fn is_section_with(answer: Section?, records: [Record], key: Int) -> Bool {
@@ -181,76 +167,6 @@ internal fn Index.count_if_settled(self, range: KeyRange) -> Size? {
 internal fn Index.count_column_if_settled(self, range: KeyRange) -> Size? {
   if @options.min_piece_size > max_scan_under_lock { return none }
   @directory.count_by_small_scans(range, @options.min_piece_size)
-}
-
-// Asks for a latch, and lowers the request's mode to `read` if the piece isn't to be split.
-//
-// A waiter calls this each time that it's woken. The piece is looked up anew, because the one that
-// it was waiting for may have been split.
-internal fn Index.try_latch(edit self, edit request: Request) -> Admission uses tasks {
-  claim request.cut == old request.cut and result.is_true_to(@directory.records, request.cut)
-  claim (result is :needless) == (@directory.section_across(request.cut) is not :piece(_))
-  claim if result is :granted(latched) { @is_separated_around(latched.span) }
-
-  // A query is given a piece just when it holds that piece's latch. It joins the line in the mode
-  // that its request is left with.
-  claim if @directory.section_across(request.cut) is :piece(piece) {
-    @latches.get(piece.span) is some(latch)
-      and (result is :granted(_)) == latch.is_held_with(request.ticket)
-      and (latch.mode_of(request.ticket) == request.mode
-        or ((old @latches).get(piece.span) is some(earlier)
-          and earlier.mode_of(request.ticket) is not none))
-  }
-
-  // Nobody gets to write a piece that's below the minimum size.
-  claim if result is :granted(latched) and request.mode is :write {
-    latched.size >= @options.min_piece_size
-  }
-
-  // Nor one that's resting.
-  claim if result is :granted(latched) and request.mode is :write {
-    @latches.get(latched.span) is some(latch)
-      and latch.scans_left == 0
-      and latch.is_written_by(request.ticket)
-  }
-
-  :piece(piece) = @directory.section_across(request.cut) else return :needless
-  edit latch = @latches.get_or_insert_by(piece.span, Latch.new)
-
-  // Nobody will finish a stopped crack, so its batches are freed, and no waiter helps with them.
-  if latch.clear_abandoned() { @cracks.swap_remove(piece.span) }
-  if not @options.may_split(piece.size) { request.mode = :read }
-
-  // A query that has skipped stays a reader. Otherwise each split would let the crowd line up to
-  // write again, one at a time.
-  if request.mode is :write and @options.is_crowded(latch.crowd_for(request.ticket)) {
-    request.mode = :read
-    @skipped_cracks += 1
-  }
-
-  if latch.try_acquire(request.ticket, request.mode) {
-    // The piece is resting.
-    if request.mode is :write and not latch.is_written_by(request.ticket) {
-      request.mode = :read
-      @skipped_cracks += 1
-    }
-
-    :granted(piece)
-  } else if edit @cracks.get(piece.span) is some(work)
-      and work.take_share(is_alone: false) is some(share) {
-    :help_with(share)
-  } else {
-    :wait_for(latch.changed)
-  }
-}
-
-// Gives up a latch, or a place in its line.
-internal fn Index.release(edit self, request: Request) uses tasks {
-  // If a waiter's piece has been split, its place went with the old latch.
-  :piece(piece) = @directory.section_across(request.cut) else return
-  edit latch = @latches.get(piece.span) else return
-  latch.release(request.ticket)
-  if latch.is_idle() and not latch.has_rested() { @latches.swap_remove(piece.span) }
 }
 
 // Invites a piece's waiters to help crack it. The caller holds its latch to write, as it does for
@@ -359,5 +275,3 @@ fn Index.held_latch(self, span: KeyRange) -> read Latch {
 }
 
 fn Options.may_split(self, piece_size: Size) -> Bool { piece_size >= @min_piece_size }
-
-fn Options.is_crowded(self, writers: Size) -> Bool { writers >= @crowd_size }

@@ -82,7 +82,8 @@ pub type Latch {
   claim every method except [clear_abandoned] { @rest_length == old @rest_length }
   claim every method except [clear_abandoned, try_acquire] { @scans_left == old @scans_left }
 
-pub spec fn Latch.mode_of(self, ticket: Ticket) -> Mode? {
+// Returns none if `ticket` isn't in the line.
+pub fn Latch.mode_of(self, ticket: Ticket) -> Mode? {
   if @place_of(ticket) is some(at) { @line[at].mode } else { none }
 }
 
@@ -97,6 +98,8 @@ pub spec fn Latch.is_held_with(self, ticket: Ticket) -> Bool {
 pub fn Latch.new() -> Latch { Latch { line: [], changed: Notify.new() } }
 
 pub fn Latch.is_idle(self) -> Bool { @line.is_empty() }
+
+pub fn Latch.is_resting(self) -> Bool { @scans_left > 0 }
 
 pub fn Latch.has_rested(self) -> Bool { @rest_length > 0 }
 
@@ -152,7 +155,7 @@ pub fn Latch.try_acquire(edit self, ticket: Ticket, mode: Mode) -> Bool {
   if @line[place].is_holding { return true }
   if @line[place].mode is :read {
     if @is_being_cracked() or @writers_before(place) > 0 { return false }
-  } else if @scans_left > 0 {
+  } else if @is_resting() {
     @scans_left -= 1
     @line[place].mode = :read
   } else if @line.any(turn => turn.is_holding) {
@@ -215,5 +218,9 @@ fn Latch.writers_before(self, place: Int) -> Size {
   require 0 <= place <= @line.size
 
   is_moving = (@line.first() is some(first) and first.is_holding) or @is_being_cracked()
-  if is_moving and @scans_left == 0 { @line[..place].count(turn => turn.mode is :write) } else { 0 }
+  if is_moving and not @is_resting() {
+    @line[..place].count(turn => turn.mode is :write)
+  } else {
+    0
+  }
 }
