@@ -13,7 +13,7 @@
 
 pub module
 
-part admission, answers, index, list, query, update, proofs/cracking
+part admission, answers, index, list, query, tally, update, proofs/cracking
 
 import tasks { CancelReason, Notify }
 import ./delta { Delta, tells_targets }

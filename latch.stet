@@ -168,7 +168,7 @@ pub fn Latch.try_acquire(edit self, ticket: Ticket, mode: Mode) -> Bool {
 
 // Gives up the latch, or a place in its line. It does nothing for a ticket that has neither.
 pub fn Latch.release(edit self, ticket: Ticket) {
-  // Only that ticket leaves, and the rest stay in order.
+  // Only that ticket leaves, and the others stay in order.
   claim identical(@line, (old @line).filter(turn => turn.ticket != ticket))
 
   place = @place_of(ticket) else return

@@ -1,7 +1,7 @@
 // A list of whole numbers that takes only as many bytes for each as their span calls for.
 //
 // Numbers that are less than 2^16 apart differ in their low 16 bits, and so on for each width. So
-// only those bits are kept, and the span supplies the rest.
+// only those bits are kept, and the span supplies the others.
 
 part word_loops, proofs/packed
 

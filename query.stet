@@ -1,57 +1,57 @@
-// What a query does at its bounds or edges. It holds one latch at a time, so queries can't
-// deadlock.
+// What a query does at a cut, which is a bound of a count or a list, or an edge of a tally. It
+// holds one latch at a time, so queries can't deadlock.
 
 part of cracking
 
 // Cracks the pieces that contain the bounds of `range`, and scans any that is left unsplit. Returns
-// the rest of the range, if there is any. Every section is wholly inside that or wholly outside it,
-// and later splits can't change that.
+// the part of the range that's still unread, if there is any. Every section is wholly inside that
+// or wholly outside it, and later splits can't change that.
 fn crack_bounds(index: port Index, range: KeyRange, edit found: any Findings) -> KeyRange?
     fails CancelReason uses tasks {
   proved require found.records() == []
 
-  // Each record in the range has been found once, or else is in the rest.
+  // Each record in the range has been found once, or else is still unread.
   claim every keys: List<Int> {
     if succeeds and answers_are_true_to(records_of(keys)) {
       is_accounted_for(records_of(keys), range, found.records(), result)
     }
   }
 
-  claim if succeeds and result is some(rest) { was_seen_separated_around(rest) }
+  claim if succeeds and result is some(unread) { was_seen_separated_around(unread) }
 
-  var rest = range
+  var unread = range
   prove every keys: List<Int> { is_accounted_for(records_of(keys), range, [], range) } by {
     nothing_found_yet(records_of(keys), range)
   }
 
-  if crack_or_scan(index, rest.low, rest, edit found) is some(scanned) {
+  if crack_or_scan(index, unread.low, unread, edit found) is some(scanned) {
     prove every keys: List<Int> {
       if answers_are_true_to(records_of(keys)) {
-        is_accounted_for(records_of(keys), range, found.records(), rest.above(scanned.high))
+        is_accounted_for(records_of(keys), range, found.records(), unread.above(scanned.high))
       }
     } by {
-      scanning_an_end(records_of(keys), range, [], found.records(), rest, scanned)
+      scanning_an_end(records_of(keys), range, [], found.records(), unread, scanned)
     }
 
-    rest = try rest.above(scanned.high)
+    unread = try unread.above(scanned.high)
   }
 
   // No key is above the greatest Int, so that bound needs no cut.
-  upper_cut = rest.high.checked_add(1) else return rest
+  upper_cut = unread.high.checked_add(1) else return unread
   spec earlier = found.records()
-  if crack_or_scan(index, upper_cut, rest, edit found) is some(scanned) {
+  if crack_or_scan(index, upper_cut, unread, edit found) is some(scanned) {
     prove every keys: List<Int> {
       if answers_are_true_to(records_of(keys)) {
-        is_accounted_for(records_of(keys), range, found.records(), rest.below(scanned.low))
+        is_accounted_for(records_of(keys), range, found.records(), unread.below(scanned.low))
       }
     } by {
-      scanning_an_end(records_of(keys), range, earlier, found.records(), rest, scanned)
+      scanning_an_end(records_of(keys), range, earlier, found.records(), unread, scanned)
     }
 
-    rest = try rest.below(scanned.low)
+    unread = try unread.below(scanned.low)
   }
 
-  rest
+  unread
 }
 
 // Returns the span of the section that it scanned for `range`, or none if the keys are now
@@ -78,73 +78,22 @@ fn crack_or_scan(
   }
 
   unsplit = try crack_at(index, cut)
-  scan_edge(unsplit.section, range, edit found)
+  scan_at_bound(unsplit.section, range, edit found)
   unsplit.release(index)
   unsplit.section.span()
 }
 
-// Cracks the pieces that contain a tally's edges, and returns how many of the column's records are
-// below each edge.
-fn crack_edges(index: port Index, edges: [Int]) -> List<Size> fails CancelReason uses tasks {
-  proved require are_rising(edges)
+fn scan_at_bound(section: Section, range: KeyRange, edit found: any Findings) {
   claim every keys: List<Int> {
-    if succeeds and answers_are_true_to(records_of(keys)) {
-      are_counts_below(result, records_of(keys), edges)
-    }
-  }
-
-  var below = List<Size>()
-  while below.size < edges.size {
-    remaining = edges[below.size..]
-    if crack_at(index, remaining[0]) is some(unsplit) {
-      below.append(scan_edges(index, unsplit, remaining))
-    } else {
-      below.push(count_sections_below(index, remaining[0]))
-    }
-  }
-
-  below
-}
-
-// Does the same for the leading edges that are inside `unsplit`, and releases it. It takes them all
-// at once, or a single tally could use up a piece's rest.
-fn scan_edges(index: port Index, unsplit: Unsplit, edges: [Int]) -> List<Size> uses tasks {
-  proved require edges.size > 0, are_rising(edges)
-  claim result.size <= edges.size
-  claim every keys: List<Int> {
-    if answers_are_true_to(records_of(keys))
-        and unsplit.section.is_part_of(records_of(keys))
-        and unsplit.section.span().straddles(edges[0]) {
-      are_counts_below(result, records_of(keys), edges[..result.size])
-    }
-  }
-
-  span = unsplit.section.span()
-  inside = edges[..edges.partition_point(edge => edge <= span.high)]
-  scanned = unsplit.section.count_below_each(inside)
-  unsplit.release(index)
-  start = count_sections_below(index, span.low)
-  below: List<Size> = scanned.map(size => start + size)
-  prove every keys: List<Int> {
-    if answers_are_true_to(records_of(keys))
-        and unsplit.section.is_part_of(records_of(keys))
-        and span.straddles(edges[0]) {
-      are_counts_below(below, records_of(keys), inside)
+    if section.is_part_of(records_of(keys)) {
+      adds_scan((old found).records(), found.records(), records_of(keys), range, section.span())
     }
   } by {
-    counts_carry_on(records_of(keys), unsplit.section, inside, scanned, below)
+    spec span = section.span()
+    scan_of_a_scan(section.contents(), records_of(keys), span.low, span.high, range.low, range.high)
   }
 
-  below
-}
-
-// The keys have to be separated at `cut`.
-fn count_sections_below(index: port Index, cut: Int) -> Size {
-  claim every keys: List<Int> {
-    if answers_are_true_to(records_of(keys)) { result == count_below(records_of(keys), cut) }
-  }
-
-  ask_for_count(index, all_keys.below(cut) else return 0)
+  found.add(section, range)
 }
 
 // A section that a query has to scan, since it's too small to split, or is crowded or resting.
@@ -187,19 +136,6 @@ fn crack_at(index: port Index, cut: Int) -> Unsplit? fails CancelReason uses tas
   }
 }
 
-fn scan_edge(edge: Section, range: KeyRange, edit found: any Findings) {
-  claim every keys: List<Int> {
-    if edge.is_part_of(records_of(keys)) {
-      adds_scan((old found).records(), found.records(), records_of(keys), range, edge.span())
-    }
-  } by {
-    spec span = edge.span()
-    scan_of_a_scan(edge.contents(), records_of(keys), span.low, span.high, range.low, range.high)
-  }
-
-  found.add(edge, range)
-}
-
 // Cracks a piece whose latch the caller holds to write, and releases the latch.
 fn split_latched(index: port Index, latched: Frozen<Piece>, request: Request) uses tasks {
   crack = Frozen.of(Crack.new(latched, request.cut, index.min_piece_size()))
@@ -218,15 +154,15 @@ fn split_latched(index: port Index, latched: Frozen<Piece>, request: Request) us
 fn wait_for_latch(index: port Index, edit request: Request) -> Frozen<Piece>? fails CancelReason
     uses tasks {
   claim request.cut == old request.cut
-  claim if succeeds and result is some(edge) {
-    any ask_for_latch(_, asked) returned :granted(latched) {
-      asked.cut == request.cut and identical(latched, edge)
+  claim if succeeds and result is some(latched) {
+    any ask_for_latch(_, asked) returned :granted(given) {
+      asked.cut == request.cut and identical(given, latched)
     }
   }
 
   loop {
     match ask_for_latch(index, edit request) {
-      :granted(edge) => return edge
+      :granted(latched) => return latched
       :needless => return none
       :help_with(share) => index.hand_in(share.deal())
       :wait_for(changed) => if changed.wait() is :woke { continue }

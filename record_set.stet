@@ -1,7 +1,7 @@
 // A set of records, in a balanced (AVL) tree that's ordered by key and then by number.
 //
-// A change makes new nodes along one path, and shares the rest. So a copy of the set costs next to
-// nothing, and later changes to the original don't affect it.
+// A change makes new nodes along one path, and shares the others. So a copy of the set costs next
+// to nothing, and later changes to the original don't affect it.
 
 import bitset { BitSet }
 import ./key_range { KeyRange }
@@ -136,15 +136,15 @@ pub fn RecordSet.plus(self, record: Record) -> RecordSet {
 // Returns the set without `record`, or none if it isn't in the set.
 pub fn RecordSet.minus(self, record: Record) -> RecordSet? {
   claim (result is none) == not @contents().has(record)
-  claim if result is some(rest) { is_permutation(rest.contents() + [record], @contents()) }
+  claim if result is some(fewer) { is_permutation(fewer.contents() + [record], @contents()) }
 
   match self {
     :empty => none
     :leaf(run) => {
       gap = try run.find(0, run.size(), record)
-      rest = leaf_from(run, List.filled_by(run.size() - 1, at => u16(at + Int(at >= gap))))
-      prove rest.contents() == run.contents().without(gap)
-      rest
+      fewer = leaf_from(run, List.filled_by(run.size() - 1, at => u16(at + Int(at >= gap))))
+      prove fewer.contents() == run.contents().without(gap)
+      fewer
     }
     :fork(fork) if is_before(record, fork.pivot) => {
       balanced(try fork.left.minus(record), fork.pivot, fork.right)

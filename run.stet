@@ -129,21 +129,21 @@ pub fn Run.add_to_bands(self, cuts: [Int], edit bands: List<Size>) {
   @search_for_bands(searched, cuts, edit bands)
   if searched == @size() { return }
 
-  spec (before, rest) = (bands, @contents()[searched..])
+  spec (before, scanned) = (bands, @contents()[searched..])
   var below = 0
   for band in first..end {
-    invariant below == if band == 0 { 0 } else { count_below(rest, cuts[band - 1]) }
+    invariant below == if band == 0 { 0 } else { count_below(scanned, cuts[band - 1]) }
     invariant bands.size == before.size and every at, size in bands {
-      size == before[at] + if at < band { count_in_band(rest, cuts, at) } else { 0 }
+      size == before[at] + if at < band { count_in_band(scanned, cuts, at) } else { 0 }
     }
 
     next = @count_in(searched, @size(), KeyRange { low: @keys.span.low, high: cuts[band] - 1 })
-    proof bands_subtract(rest, cuts, band)
+    proof bands_subtract(scanned, cuts, band)
     bands[band] += next - below
     below = next
   }
 
-  proof bands_subtract(rest, cuts, end)
+  proof bands_subtract(scanned, cuts, end)
   bands[end] += @size() - searched - below
 }
 

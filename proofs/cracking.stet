@@ -2,15 +2,15 @@
 
 part of cracking
 
-// Whether `found`, with the records in `rest`, are just those in `range`.
+// Whether `found`, with the records in `unread`, are just those in `range`.
 spec fn is_accounted_for(
   records: [Record],
   range: KeyRange,
   found: [Record],
-  rest: KeyRange?,
+  unread: KeyRange?,
 ) -> Bool {
   opaque
-  is_scan_of(found + scan_in(records, rest), records, range.low, range.high)
+  is_scan_of(found + scan_in(records, unread), records, range.low, range.high)
 }
 
 spec fn scan_in(records: [Record], range: KeyRange?) -> [Record] {
@@ -46,40 +46,40 @@ proof fn scanning_an_end(
   range: KeyRange,
   before: [Record],
   after: [Record],
-  rest: KeyRange,
+  unread: KeyRange,
   span: KeyRange,
 ) {
-  require is_accounted_for(records, range, before, rest)
-  require adds_scan(before, after, records, rest, span)
-  claim if span.has(rest.low) {
-    is_accounted_for(records, range, after, rest.above(span.high))
+  require is_accounted_for(records, range, before, unread)
+  require adds_scan(before, after, records, unread, span)
+  claim if span.has(unread.low) {
+    is_accounted_for(records, range, after, unread.above(span.high))
   }
 
-  claim if span.has(rest.high) {
-    is_accounted_for(records, range, after, rest.below(span.low))
+  claim if span.has(unread.high) {
+    is_accounted_for(records, range, after, unread.below(span.low))
   }
 
   spec added = after[before.size..]
-  if span.has(rest.low) {
-    spec above = scan_in(records, rest.above(span.high))
-    rest_is_found(records, range, before, rest, added + above)
+  if span.has(unread.low) {
+    spec above = scan_in(records, unread.above(span.high))
+    unread_is_found(records, range, before, unread, added + above)
   }
 
-  if span.has(rest.high) {
-    spec below = scan_in(records, rest.below(span.low))
-    prove is_scan_of(added + below, records, rest.low, rest.high)
+  if span.has(unread.high) {
+    spec below = scan_in(records, unread.below(span.low))
+    prove is_scan_of(added + below, records, unread.low, unread.high)
   }
 }
 
-proof fn rest_is_found(
+proof fn unread_is_found(
   records: [Record],
   range: KeyRange,
   found: [Record],
-  rest: KeyRange,
+  unread: KeyRange,
   others: [Record],
 ) {
-  require is_accounted_for(records, range, found, rest)
-  require is_scan_of(others, records, rest.low, rest.high)
+  require is_accounted_for(records, range, found, unread)
+  require is_scan_of(others, records, unread.low, unread.high)
   claim is_scan_of(found + others, records, range.low, range.high)
 }
 
@@ -87,15 +87,15 @@ proof fn reading_a_stretch(
   records: [Record],
   range: KeyRange,
   found: [Record],
-  rest: KeyRange,
+  unread: KeyRange,
   stretch: Stretch,
 ) {
   spec span = stretch.span
   spec after = found + scan(all_contents(stretch.sections), span.low, span.high)
 
-  require is_accounted_for(records, range, found, rest), stretch.is_true_to(records, rest)
+  require is_accounted_for(records, range, found, unread), stretch.is_true_to(records, unread)
 
-  claim is_accounted_for(records, range, after, rest.above(span.high))
+  claim is_accounted_for(records, range, after, unread.above(span.high))
 
   sections_are_a_scan(stretch.sections, records, span.low, span.high)
 }

@@ -9,7 +9,7 @@ import /support/harness { Column, Finishers, Progress, usual_column, verify }
 const million = 1_000_000
 
 // Each thread has to do its share against a steady stream from the others. If one of them fails,
-// the rest are canceled.
+// the others are canceled.
 fn repeat_until_all_finish<E>(threads: Int, share: Int, step: fn(Int) fails E) {
   var steps = 0
   while Progress.count() < threads and not tasks.is_canceled() {
