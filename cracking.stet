@@ -98,14 +98,14 @@ pub fn count(column: port Index, low: Int, high: Int) -> Size fails CancelReason
   if ask_for_settled_count(column, range) is some(settled) { return settled }
 
   var found = Counter.new()
-  rest = crack_bounds(column, range, edit found)
+  unread = crack_bounds(column, range, edit found)
   prove every keys: List<Int> {
     if answers_are_true_to(records_of(keys)) {
-      found.size + scan_in(records_of(keys), rest).size == scan(records_of(keys), low, high).size
+      found.size + scan_in(records_of(keys), unread).size == scan(records_of(keys), low, high).size
     }
   }
 
-  in_column = found.size + if rest is some(between) { ask_for_count(column, between) } else { 0 }
+  in_column = found.size + if unread is some(between) { ask_for_count(column, between) } else { 0 }
   in_column + ask_for_delta(column).growth_in(range)
 }
 

@@ -15,9 +15,9 @@ pub type Mode = read | write
 // Tells one request from all others. `Notify.new` never repeats a value, on any core.
 pub type Ticket = Notify
 
-// A panic or a limit can stop a unit of work, such as a server's request, before it releases its
-// turn. `end_wake` then wakes a waiter, which clears the turn away.
-data Turn {
+// One query's place in the line. A panic or a limit can stop its unit of work, such as a server's
+// request, before it leaves. `end_wake` then wakes a waiter, which clears the place away.
+data Place {
   ticket: Ticket,
   mode: Mode,
   unit: tasks.UnitId,
@@ -25,10 +25,10 @@ data Turn {
   is_holding: Bool = false,  // Whether it has been told that it holds the latch.
 }
 
-fn Turn.is_cracking(self) -> Bool { @is_holding and @mode is :write }
+fn Place.is_cracking(self) -> Bool { @is_holding and @mode is :write }
 
 pub type Latch {
-  line: List<Turn>,
+  line: List<Place>,
   pub readonly changed: Notify,       // Woken when a waiter should ask again.
   pub readonly rest_length: Int = 0,  // That of the latest rest, or 0 if there has been none.
 
@@ -38,9 +38,9 @@ pub type Latch {
   claim 0 <= @scans_left <= @rest_length
 
   // Only readers share the latch, and nobody cracks while the piece rests.
-  claim every at, turn in @line {
-    if turn.is_cracking() {
-      @scans_left == 0 and every place, other in @line { other.is_holding == (place == at) }
+  claim every at, place in @line {
+    if place.is_cracking() {
+      @scans_left == 0 and every position, other in @line { other.is_holding == (position == at) }
     }
   }
 
@@ -84,15 +84,15 @@ pub type Latch {
 
 // Returns none if `ticket` isn't in the line.
 pub fn Latch.mode_of(self, ticket: Ticket) -> Mode? {
-  if @place_of(ticket) is some(at) { @line[at].mode } else { none }
+  if @position_of(ticket) is some(at) { @line[at].mode } else { none }
 }
 
 spec fn Latch.is_ahead(self, one: Ticket, other: Ticket) -> Bool {
-  @place_of(one) is some(first) and @place_of(other) is some(second) and first < second
+  @position_of(one) is some(first) and @position_of(other) is some(second) and first < second
 }
 
 pub spec fn Latch.is_held_with(self, ticket: Ticket) -> Bool {
-  @place_of(ticket) is some(at) and @line[at].is_holding
+  @position_of(ticket) is some(at) and @line[at].is_holding
 }
 
 pub fn Latch.new() -> Latch { Latch { line: [], changed: Notify.new() } }
@@ -109,15 +109,15 @@ pub fn Latch.has_one_query(self) -> Bool { @line.size == 1 }
 pub fn Latch.is_written_by(self, ticket: Ticket) -> Bool {
   claim result == (@is_held_with(ticket) and @mode_of(ticket) is :write)
   claim if result {
-    @scans_left == 0 and every turn in @line { turn.is_holding == (turn.ticket == ticket) }
+    @scans_left == 0 and every place in @line { place.is_holding == (place.ticket == ticket) }
   }
 
-  @place_of(ticket) is some(at) and @line[at].is_cracking()
+  @position_of(ticket) is some(at) and @line[at].is_cracking()
 }
 
 // Counts the writers that a query would join the line behind. One that has joined it has no crowd.
 pub fn Latch.crowd_for(self, ticket: Ticket) -> Size {
-  if @place_of(ticket) is none { @writers_before(@line.size) } else { 0 }
+  if @position_of(ticket) is none { @writers_before(@line.size) } else { 0 }
 }
 
 // Joins the line, unless the ticket is in it already, and returns whether it holds the latch. If
@@ -127,16 +127,16 @@ pub fn Latch.try_acquire(edit self, ticket: Ticket, mode: Mode) -> Bool {
 
   claim @mode_of(ticket) is not none and result == @is_held_with(ticket)
 
-  // It joins at the end, and nobody else's turn changes.
+  // It joins at the end, and nobody else's place changes.
   claim @line.size == old @line.size + Int((old self).mode_of(ticket) is none)
-  claim every at, turn in old @line {
-    @line[at].ticket == turn.ticket and (turn.ticket == ticket or identical(@line[at], turn))
+  claim every at, place in old @line {
+    @line[at].ticket == place.ticket and (place.ticket == ticket or identical(@line[at], place))
   }
 
   // Queries that are only waiting never keep one waiting. Nobody waits during a rest, and a reader
   // waits only if there's a writer.
-  claim result or ((old @line).any(turn => turn.is_holding) and old @scans_left == 0)
-  claim result or asked is :write or (old @line).any(turn => turn.mode is :write)
+  claim result or ((old @line).any(place => place.is_holding) and old @scans_left == 0)
+  claim result or asked is :write or (old @line).any(place => place.mode is :write)
 
   // A query that would have cracked a resting piece counts toward the rest once, when it's given
   // the latch. Once the rest is over, it cracks.
@@ -146,37 +146,37 @@ pub fn Latch.try_acquire(edit self, ticket: Ticket, mode: Mode) -> Bool {
     @scans_left == old @scans_left and @mode_of(ticket) == asked
   }
 
-  place = @place_of(ticket) else {
+  position = @position_of(ticket) else {
     end_wake = @changed.wake_one_at_end()
-    @line.push(Turn { ticket, mode, unit: tasks.current_unit(), end_wake })
+    @line.push(Place { ticket, mode, unit: tasks.current_unit(), end_wake })
     @line.size - 1
   }
 
-  if @line[place].is_holding { return true }
-  if @line[place].mode is :read {
-    if @is_being_cracked() or @writers_before(place) > 0 { return false }
+  if @line[position].is_holding { return true }
+  if @line[position].mode is :read {
+    if @is_being_cracked() or @writers_before(position) > 0 { return false }
   } else if @is_resting() {
     @scans_left -= 1
-    @line[place].mode = :read
-  } else if @line.any(turn => turn.is_holding) {
+    @line[position].mode = :read
+  } else if @line.any(place => place.is_holding) {
     return false
   }
 
-  @line[place].is_holding = true
+  @line[position].is_holding = true
   true
 }
 
 // Gives up the latch, or a place in its line. It does nothing for a ticket that has neither.
 pub fn Latch.release(edit self, ticket: Ticket) {
   // Only that ticket leaves, and the others stay in order.
-  claim identical(@line, (old @line).filter(turn => turn.ticket != ticket))
+  claim identical(@line, (old @line).filter(place => place.ticket != ticket))
 
-  place = @place_of(ticket) else return
-  @line.remove(place).end_wake.cancel()
+  position = @position_of(ticket) else return
+  @line.remove(position).end_wake.cancel()
   if not @is_idle() { @changed.wake_all() }
 }
 
-// Removes the turns of queries that were stopped. Returns whether one of them was cracking, in
+// Removes the places of queries that were stopped. Returns whether one of them was cracking, in
 // which case a rest begins.
 pub fn Latch.clear_abandoned(edit self) -> Bool {
   claim result == ((old self).is_being_cracked() and not @is_being_cracked())
@@ -188,7 +188,7 @@ pub fn Latch.clear_abandoned(edit self) -> Bool {
   }
 
   (size_before, was_being_cracked) = (@line.size, @is_being_cracked())
-  @line.retain(turn => not turn.unit.has_ended())
+  @line.retain(place => not place.unit.has_ended())
   if @line.size < size_before { @changed.wake_all() }
   if not was_being_cracked or @is_being_cracked() { return false }
 
@@ -199,27 +199,29 @@ pub fn Latch.clear_abandoned(edit self) -> Bool {
 
 // Ends the latch of a piece that has been split, and sends its waiters to find their new pieces.
 pub fn Latch.dissolve(take self) {
-  for turn in @line { turn.end_wake.cancel() }
+  for place in @line { place.end_wake.cancel() }
 
   // One of them is the writer that split the piece.
   if @line.size > 1 { @changed.wake_all() }
 }
 
-fn Latch.place_of(self, ticket: Ticket) -> Int? { @line.find_where(turn => turn.ticket == ticket) }
+fn Latch.position_of(self, ticket: Ticket) -> Int? {
+  @line.find_where(place => place.ticket == ticket)
+}
 
-fn Latch.is_being_cracked(self) -> Bool { @line.any(turn => turn.is_cracking()) }
+fn Latch.is_being_cracked(self) -> Bool { @line.any(place => place.is_cracking()) }
 
-// Counts the writers ahead of `place` that are about to crack the piece. None is during a rest.
+// Counts the writers ahead of `position` that are about to crack the piece. None is during a rest.
 //
-// Nor do they count while the first in line has yet to take the latch, and nobody has cracked in
-// its place. Readers may then pass them. But they make no crowd either, so new queries stay
-// writers, the readers run out, and one of the writers cracks the piece.
-fn Latch.writers_before(self, place: Int) -> Size {
-  require 0 <= place <= @line.size
+// Nor do they count while the first in line has yet to take the latch, and nobody else is cracking.
+// Readers may then pass them. But they make no crowd either, so new queries stay writers, the
+// readers run out, and one of the writers cracks the piece.
+fn Latch.writers_before(self, position: Int) -> Size {
+  require 0 <= position <= @line.size
 
   is_moving = (@line.first() is some(first) and first.is_holding) or @is_being_cracked()
   if is_moving and not @is_resting() {
-    @line[..place].count(turn => turn.mode is :write)
+    @line[..position].count(place => place.mode is :write)
   } else {
     0
   }

@@ -1,4 +1,4 @@
-// Has each ticket ask in turn, and returns which of them hold the latch.
+// Has each ticket ask, one after another, and returns which of them hold the latch.
 fn Latch.ask(edit self, tickets: [Ticket], modes: [Mode]) -> List<Bool> {
   var answers = List<Bool>()
   for at, mode in modes { answers.push(@try_acquire(tickets[at], mode)) }

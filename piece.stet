@@ -62,7 +62,7 @@ fn batch_of_column(column: [Int], batch: Size, batch_size: BatchSize) -> Run {
   claim is_batch_of(result, records_of(column), batch, batch_size)
 
   keys = Packed.of(column.chunk_up_to(batch, batch_size))
-  Run { records: Packed.counting_from(batch * batch_size, keys.size), keys }
+  Run { record_numbers: Packed.counting_from(batch * batch_size, keys.size), keys }
 }
 
 fn Piece.of_runs(take runs: List<Run>, batch_size: BatchSize) -> Piece {

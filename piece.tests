@@ -122,7 +122,7 @@ test "small parts share a shelf on each side of the cut, and scan as a plain lis
 test "the greatest record numbers survive a crack" {
   keys = plain.random_column(1, 100, 999)
   records = Packed.counting_from(max_records - 100, 100)
-  whole = Piece.of_runs([Run { keys: Packed.of(keys), records }], max_batch_size)
+  whole = Piece.of_runs([Run { keys: Packed.of(keys), record_numbers: records }], max_batch_size)
   range = each(whole.span, KeyRange { low: -500, high: 500 })
   found = whole.crack(2, each(0, 64)).flat_map(part => part.records_in(range))
   expect found.sorted()

@@ -17,7 +17,7 @@ pub const max_batch_size = 1 << 16
 const max_buckets = 1 << 16
 
 // How many keys are unpacked at a time.
-const stretch_size = 2048
+const chunk_size = 2048
 
 // How many keys, and how many of their bucket numbers, the vector loops handle at once.
 const key_lanes = 32
@@ -135,19 +135,19 @@ simd fn Plan.homes_of<W: Word>(self, keys: Packed, reach: KeyRange) -> List<u16>
 
   var homes = List<u16>(), offsets = List<W>()
   homes.reserve_exact(keys.size.round_up(key_lanes))
-  offsets.reserve_exact(min(keys.size.round_up(key_lanes), stretch_size))
-  for start in 0..keys.size by stretch_size {
+  offsets.reserve_exact(min(keys.size.round_up(key_lanes), chunk_size))
+  for start in 0..keys.size by chunk_size {
     invariant homes.size == start or (homes.size >= keys.size and start >= keys.size)
     invariant every at in 0..min(start, keys.size) {
       homes[at] == bucket_of(@grid, @cuts, keys.numbers()[at])
     }
 
     offsets.clear()
-    keys.add_offsets(start, min(start + stretch_size, keys.size), reach.low, edit offsets)
+    keys.add_offsets(start, min(start + chunk_size, keys.size), reach.low, edit offsets)
 
     // The last row is padded, and the padding is dropped below.
     offsets.grow_to(offsets.size.round_up(key_lanes), W.low_bits_of(0))
-    prove every at in start..min(start + stretch_size, keys.size) {
+    prove every at in start..min(start + chunk_size, keys.size) {
       home_by_offset(offsets[at - start], @grid.shift, cuts, first_bucket)
         == bucket_of(@grid, @cuts, keys.numbers()[at])
     }

@@ -28,7 +28,7 @@ test "each bucket gets what a plain scan would give it" (
   expect_plain_arrangement(keys, Packed.of(keys).span.hull(beyond), max_cells, cuts + [first])
 }
 
-test "keys are arranged alike in any order, and on each side of a vector's or a stretch's end" {
+test "keys are arranged alike in any order, and on each side of a vector's or a chunk's end" {
   reach = each(9, 1 << 31, 1 << 40)
   var keys = plain.random_column(1, each(15, 16, 17, 300, 2048, 2049), reach)
   if each(false, true) { keys.sort() }

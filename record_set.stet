@@ -242,7 +242,7 @@ fn leaf_of(take run: Run) -> RecordSet { :leaf(Frozen.of(run)) }
 fn run_of_one(record: Record) -> Run {
   claim result.contents() == [record]
 
-  Run { keys: Packed.of([record.key]), records: Packed.of([Int(record.number)]) }
+  Run { keys: Packed.of([record.key]), record_numbers: Packed.of([Int(record.number)]) }
 }
 
 spec fn are_positions_of(positions: [u16], records: [Record], chosen: [Record]) -> Bool {

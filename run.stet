@@ -16,19 +16,21 @@ const min_bytes_for_search = 2 * max_bytes_for_scans
 const search_lanes = 32
 
 // The lists are apart so that a count reads only keys.
-pub data Run { keys: Packed, records: Packed }
-  where keys.size == records.size and 0 <= records.span.low and records.span.high <= u32.max_value()
+pub data Run { keys: Packed, record_numbers: Packed }
+  where keys.size == record_numbers.size
+    and 0 <= record_numbers.span.low
+    and record_numbers.span.high <= u32.max_value()
 
 pub spec fn Run.contents(self) -> [Record] {
   opaque
 
   claim result.size == @keys.size and keys_of(result) == @keys.numbers()
   claim every at, record in result {
-    record == Record { number: u32.wrap(@records.numbers()[at]), key: @keys.numbers()[at] }
+    record == Record { number: u32.wrap(@record_numbers.numbers()[at]), key: @keys.numbers()[at] }
   }
 
   range_list(0, @keys.size)
-    .map(at => Record { number: u32.wrap(@records.numbers()[at]), key: @keys.numbers()[at] })
+    .map(at => Record { number: u32.wrap(@record_numbers.numbers()[at]), key: @keys.numbers()[at] })
 }
 
 pub spec fn contents_of(runs: [Run]) -> [Record] { runs.flat_map(run => run.contents()) }
@@ -38,7 +40,10 @@ pub fn Run.join(runs: [Run]) -> Run {
   claim result.contents() == contents_of(runs)
 
   proof columns_line_up(runs)
-  Run { keys: Packed.join(runs, run => run.keys), records: Packed.join(runs, run => run.records) }
+  Run {
+    keys: Packed.join(runs, run => run.keys),
+    record_numbers: Packed.join(runs, run => run.record_numbers),
+  }
 }
 
 pub fn Run.size(self) -> Size { @keys.size }
@@ -47,7 +52,7 @@ pub fn Run.number_at(self, position: Size) -> RecordNumber {
   require position < @size()
   claim result == @contents()[position].number
 
-  u32(@records.at(position))
+  u32(@record_numbers.at(position))
 }
 
 // Returns where `record` is, from position `start` up to `end`, by looking at each in turn.
@@ -96,7 +101,10 @@ pub fn Run.select(self, positions: [u16], bucket: KeyRange) -> Run {
 
   claim result.contents() == positions.map(position => @contents()[position])
 
-  Run { keys: @keys.select(positions, bucket), records: @records.select(positions, @records.span) }
+  Run {
+    keys: @keys.select(positions, bucket),
+    record_numbers: @record_numbers.select(positions, @record_numbers.span),
+  }
 }
 
 // Counts the records from position `start` up to `end` whose keys are in `range`.
@@ -216,7 +224,7 @@ pub fn Run.collect(self, start: Size, end: Size, edit found: List<RecordNumber>)
   require start <= end <= @size()
   claim found == old found + numbers_of(@contents()[start..end])
 
-  @records.add_offsets(start, end, 0, edit found)
+  @record_numbers.add_offsets(start, end, 0, edit found)
 }
 
 // Adds just those whose keys are in `range`.
@@ -234,13 +242,13 @@ pub fn Run.collect_in(
     @collect(start, end, edit found)
   } else {
     proof scans_agree(self, start, end, range)
-    @keys.collect_in(start, end, range, @records, edit found)
+    @keys.collect_in(start, end, range, @record_numbers, edit found)
   }
 }
 
 proof fn columns_line_up(runs: [Run]) {
   spec keys = runs.flat_map(run => run.keys.numbers())
-  spec numbers = runs.flat_map(run => run.records.numbers())
+  spec numbers = runs.flat_map(run => run.record_numbers.numbers())
 
   claim keys.size == contents_of(runs).size and numbers.size == keys.size
   claim every at, record in contents_of(runs) {
@@ -257,7 +265,7 @@ proof fn scans_agree(run: Run, start: Int, end: Int, range: KeyRange) {
 
   claim found.size == run.keys.numbers()[start..end].count(key => range.low <= key <= range.high)
   claim numbers_of(found)
-    == flagged(run.records.numbers(), in_range(run.keys.numbers(), range), start, end)
+    == flagged(run.record_numbers.numbers(), in_range(run.keys.numbers(), range), start, end)
 
   if start < end { scans_agree(run, start, end - 1, range) }
 }

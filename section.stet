@@ -155,7 +155,7 @@ pub fn Section.numbers_of_run(self, at: Size) -> read Packed {
   claim every record in @contents_of_run(at) { result.span.has(record.number) }
 
   match self {
-    :piece(piece) => piece.runs[at].records
+    :piece(piece) => piece.runs[at].record_numbers
     :shelf(shelf) => shelf.record_numbers()
   }
 }
@@ -167,7 +167,7 @@ pub fn Section.collect_run(self, at: Size, range: KeyRange, edit found: List<Rec
 
   match self {
     :piece(piece) => {
-      if piece.runs.get(at + 2) is some(later) { later.records.prefetch() }
+      if piece.runs.get(at + 2) is some(later) { later.record_numbers.prefetch() }
       piece.runs[at].collect_in(0, piece.runs[at].size(), range, edit found)
     }
     :shelf(shelf) => shelf.collect_in(range, edit found)

@@ -59,7 +59,7 @@ pub fn Shelf.of(whole: Run, plan: Plan, arranged: Arrangement, first: Size, end:
   starts = arranged.starts[first..end + 1].map(start => start - arranged.starts[first])
   stored = Run {
     keys: whole.keys.select_remainders(positions, plan.grid.shift),
-    records: whole.records.select(positions, whole.records.span),
+    record_numbers: whole.record_numbers.select(positions, whole.record_numbers.span),
   }
 
   spec contents = picked(whole, positions)
@@ -82,7 +82,7 @@ pub fn Shelf.size(self) -> Size {
 pub fn Shelf.record_numbers(self) -> read Packed {
   claim every record in @contents { result.span.has(record.number) }
 
-  @stored.records
+  @stored.record_numbers
 }
 
 pub fn Shelf.piece_count(self) -> Size {

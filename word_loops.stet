@@ -153,8 +153,8 @@ simd fn gather<From: Word, To: Word>(
     start = row_start(next, positions.size)
     wanted = positions[start..][..lanes]
     if are_consecutive(wanted) {
-      stretch = words[wanted[0]..][..lanes]
-      for lane in 0..lanes { row[lane] = To.low_bits_of(stretch[lane].to_int()) }
+      adjacent = words[wanted[0]..][..lanes]
+      for lane in 0..lanes { row[lane] = To.low_bits_of(adjacent[lane].to_int()) }
     } else {
       for lane in 0..lanes { row[lane] = To.low_bits_of(words[wanted[lane]].to_int()) }
     }

@@ -182,7 +182,7 @@ fn main() {
     with Column = cracking.new(even) { a_stop_reports_the_update_before_it(adds) }
   }
 
-  // The placeholder stretches the span, so the first crack leaves two large parts.
+  // The placeholder widens the span, so the first crack leaves two large parts.
   with_unknowns = List.filled_by(record_count, record => if record % 1000 == 999 {
     unknown
   } else {
