@@ -1,7 +1,10 @@
 # Notes
 
 ## Open questions
-There are none.
+May the port parameter of `count`, `records`, `tally` and `update` be renamed from `column` to
+`index`? In `new`, `column` is a list of keys, so the word means two things. But a caller may write
+`cracking.count(column: Grades, …)` or `cracking.new(column: keys)`, and renaming either would stop
+that from building. Callers' programs have to build unchanged, so both names stay for now.
 
 ## Rules that must always hold
 1. A query, whether it's a count, a list or a tally, returns exactly what a plain scan would have at

@@ -10,6 +10,10 @@
 //       bands = cracking.tally(Grades, [60, 90])    // [1, 2, 1]
 //       added = cracking.update(Grades, [:add(90), :move(2, 58, 85), :drop(1, 95)])  // [4]
 //     }
+//
+// This file has the calls and what's claimed of them, and its parts have their steps. In the parts,
+// `index` is the port, and a *column* is always the keys that were indexed. The calls here name the
+// port `column` only because callers may label their arguments, so a new name would break them.
 
 pub module
 
