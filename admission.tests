@@ -120,8 +120,7 @@ test "a query that's stopped while it has a latch loses nothing, and frees its w
   expect records(Column, 0, 99).sorted() == List.filled_by(100, at => u32(at))
 }
 
-test "a stop frees the next in line, even if it wakes a query that's further back"
-    with Column = countdown() {
+test "a stop wakes every waiter, whichever of them began to wait first" with Column = countdown() {
   sim.allow_panics(1)
   _ = tasks.all(
     () => {

@@ -227,7 +227,8 @@ pub fn Directory.separates(self, range: KeyRange) -> Bool {
     and (range.high == Int.max_value() or @section_across(range.high + 1) is none)
 }
 
-// Counts the records whose keys are below `cut`, within the same limit.
+// Counts the records whose keys are below `cut`, unless that would mean scanning a piece of
+// `size_limit` or more.
 fn Directory.position_of(self, cut: Int, size_limit: Size) -> Size? {
   claim if result is some(position) { position == count_below(@records, cut) }
 

@@ -170,7 +170,7 @@ internal fn Index.count_column_if_settled(self, range: KeyRange) -> Size? {
 }
 
 // Invites a piece's waiters to help crack it. The caller holds its latch to write, as it does for
-// the next two methods.
+// `writers_share` and `end_crack`.
 internal fn Index.begin_crack(edit self, take crack: Frozen<Crack>) uses tasks {
   span = crack.whole.span
   @cracks[span] = Teamwork.new(crack)

@@ -45,7 +45,7 @@ test "a writer that gives up lets in the readers behind it" {
   expect latch.is_idle()
 }
 
-test "only a writer that's first in line is writing" {
+test "only a writer that has been given the latch is writing" {
   (first, second) = (each(Mode.all), each(Mode.all))
   var latch = Latch.new()
   tickets = new_tickets()

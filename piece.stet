@@ -10,8 +10,8 @@ import ./plan {
   Arrangement, Plan, bucket_has_neighbors, has_a_bucket, max_batch_size, positions_find_scan,
 }
 import ./record {
-  Record, RecordNumber, are_counts_below, are_rising, bands_subtract, count_below, count_in_band,
-  is_in_number_order, is_scan_of, keys_of, numbers_of, records_of, scan, scan_keeps_order,
+  Record, are_counts_below, are_rising, bands_subtract, count_in_band, is_in_number_order,
+  is_scan_of, keys_of, records_of, scan, scan_keeps_order,
 }
 import ./run { Run, contents_of }
 import ./section {

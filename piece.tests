@@ -1,5 +1,6 @@
 import random
 import ./plain
+import ./record { RecordNumber }
 import ./sieve { Sieve }
 
 fn expect_plain_answers(column: [Int], range: KeyRange) {

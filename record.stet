@@ -1,4 +1,5 @@
-// Record numbers, and what the claims are written in: lists of records, and plain scans of them.
+// Records and their numbers, and what the claims are written in: lists of records, and plain scans
+// of them.
 
 // A record's position in the column that was indexed, counting from 0. Added records follow on.
 pub type RecordNumber = u32

@@ -36,7 +36,8 @@ fn add_key(key: Int) {
 
 // An update that's slow, stopped or canceled holds nobody up afterward.
 
-test "a slow or stopped update holds up no query, and later updates go in order"
+// Turns needn't go in order. These do only because they share a thread, and are woken in order.
+test "a slow or stopped update holds up no query, and the updates behind it take effect"
     with Column = countdown() {
   is_stopped = each(false, true)
   _ = tasks.all(
@@ -51,7 +52,7 @@ test "a slow or stopped update holds up no query, and later updates go in order"
   expect count(Column, 7, 7) == 2 - Int(is_stopped) and count(Column, 50, 50) == 4
 }
 
-test "an update that runs out of time or is canceled hasn't happened, and leaves the line"
+test "an update that runs out of time or is canceled hasn't happened, and holds nobody up"
     with Column = countdown() {
   _ = tasks.all(
     () => {

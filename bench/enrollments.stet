@@ -1,5 +1,5 @@
-// Times the load in TICKET.md: 20,000 mixed questions about each of four columns of ten million
-// enrollments, from making the index to its last answer.
+// Times 20,000 mixed questions about each of four columns of ten million enrollments, from making
+// the index to its last answer.
 
 import cores
 import cracking

@@ -1,4 +1,5 @@
-// Times columns and options that are unlike the ticket's, so that tuning doesn't slow them down.
+// Times columns and options that are unlike those in enrollments.stet, so that tuning for that
+// doesn't slow them down.
 
 import cracking
 import random { Rng }
