@@ -31,6 +31,8 @@ fn list_column(index: port Index, range: KeyRange, edit found: Listing) fails Ca
 // had to grow would be slower, and could end up with twice the memory that it needs.
 fn crack_and_reserve(index: port Index, range: KeyRange, edit found: Listing) -> KeyRange?
     fails CancelReason uses tasks {
+  proved require found.records() == []
+
   // This count doesn't depend on updates, and a wrong one could only waste memory. No proof relies
   // on it, so it needn't go through answers.stet.
   if index.count_column_if_settled(range) is some(size) {
@@ -56,6 +58,7 @@ fn list_first_stretch(index: port Index, between: KeyRange, edit found: Listing)
   }
 
   stretch = ask_for_stretch(index, between)
+  proof reading_a_stretch(found.records(), between, stretch)
   found.add_all(stretch.sections, stretch.span)
   between.above(stretch.span.high)
 }

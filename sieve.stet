@@ -163,6 +163,7 @@ fn Sieve.collect_section(self, section: Section, range: KeyRange, edit found: Li
     invariant unsifted.is_empty()
     invariant found == old found + @sifted_scan(section.contents_before(at), range)
 
+    proof sifting_a_run(self, section, at, range)
     if self is :open {
       if is_at_bound { make_room(edit found, section.numbers_of_run(at).size) }
       section.collect_run(at, range, edit found)

@@ -83,21 +83,21 @@ proof fn unread_is_found(
   claim is_scan_of(found + others, records, range.low, range.high)
 }
 
-proof fn reading_a_stretch(
-  records: [Record],
-  range: KeyRange,
-  found: [Record],
-  unread: KeyRange,
-  stretch: Stretch,
-) {
+proof fn reading_a_stretch(found: [Record], unread: KeyRange, stretch: Stretch) {
   spec span = stretch.span
   spec after = found + scan(all_contents(stretch.sections), span.low, span.high)
 
-  require is_accounted_for(records, range, found, unread), stretch.is_true_to(records, unread)
-
-  claim is_accounted_for(records, range, after, unread.above(span.high))
-
-  sections_are_a_scan(stretch.sections, records, span.low, span.high)
+  claim every records: [Record] {
+    every range: KeyRange {
+      if is_accounted_for(records, range, found, unread) and stretch.is_true_to(records, unread) {
+        is_accounted_for(records, range, after, unread.above(span.high))
+      }
+    }
+  } by {
+    if stretch.is_true_to(records, unread) {
+      sections_are_a_scan(stretch.sections, records, span.low, span.high)
+    }
+  }
 }
 
 // Counts in a section become counts in the whole column by adding the records before it.

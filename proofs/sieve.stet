@@ -22,3 +22,18 @@ proof fn sifting_both(sieve: Sieve, one: [Record], other: [Record], range: KeyRa
     == sieve.sifted(numbers_of(scan(one, range.low, range.high)))
       + sieve.sifted(numbers_of(scan(other, range.low, range.high)))
 }
+
+proof fn sifting_a_run(sieve: Sieve, section: Section, at: Int, range: KeyRange) {
+  spec (earlier, run) = (section.contents_before(at), section.contents_of_run(at))
+
+  require 0 <= at < section.run_count()
+
+  claim sieve.sifted_scan(section.contents_before(at + 1), range)
+    == sieve.sifted_scan(earlier, range) + sieve.sifted_scan(run, range)
+  claim if every record in run { not sieve.passes(record.number) } {
+    sieve.sifted_scan(run, range) == []
+  }
+
+  prove section.contents_before(at + 1) == earlier + run
+  sifting_both(sieve, earlier, run, range)
+}
