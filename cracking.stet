@@ -26,9 +26,7 @@ import ./findings { Counter, Findings, Listing }
 import ./key_range { KeyRange, all_keys }
 import ./latch { Latch, Mode, Ticket }
 import ./piece { Crack, Piece, Split }
-import ./record {
-  Record, are_counts_below, are_rising, count_below, is_scan_of, records_of, scan, scan_of_a_scan,
-}
+import ./record { Record, are_counts_below, are_rising, count_below, is_scan_of, records_of, scan }
 import ./roll {
   after_changes, allows, are_new_numbers, is_plain_tally, plain_count, plain_scan, refuses, roll_of,
 }

@@ -88,9 +88,6 @@ fn scan_at_bound(section: Section, range: KeyRange, edit found: any Findings) {
     if section.is_part_of(records_of(keys)) {
       adds_scan((old found).records(), found.records(), records_of(keys), range, section.span())
     }
-  } by {
-    spec span = section.span()
-    scan_of_a_scan(section.contents(), records_of(keys), span.low, span.high, range.low, range.high)
   }
 
   found.add(section, range)

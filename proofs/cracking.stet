@@ -65,6 +65,7 @@ proof fn scanning_an_end(
     unread_is_found(records, range, before, unread, added + above)
   }
 
+  // The same goes for the upper end.
   if span.has(unread.high) {
     spec below = scan_in(records, unread.below(span.low))
     prove is_scan_of(added + below, records, unread.low, unread.high)

@@ -17,12 +17,6 @@ proof fn sifting_twice(sieve: Sieve, window: Window, bits: BitSet, numbers: [Rec
   }
 }
 
-proof fn sifting_both(sieve: Sieve, one: [Record], other: [Record], range: KeyRange) {
-  claim sieve.sifted(numbers_of(scan(one + other, range.low, range.high)))
-    == sieve.sifted(numbers_of(scan(one, range.low, range.high)))
-      + sieve.sifted(numbers_of(scan(other, range.low, range.high)))
-}
-
 proof fn sifting_a_run(sieve: Sieve, section: Section, at: Int, range: KeyRange) {
   spec (earlier, run) = (section.contents_before(at), section.contents_of_run(at))
 
@@ -33,7 +27,4 @@ proof fn sifting_a_run(sieve: Sieve, section: Section, at: Int, range: KeyRange)
   claim if every record in run { not sieve.passes(record.number) } {
     sieve.sifted_scan(run, range) == []
   }
-
-  prove section.contents_before(at + 1) == earlier + run
-  sifting_both(sieve, earlier, run, range)
 }
