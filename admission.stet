@@ -76,7 +76,7 @@ fn clear_stopped_queries(edit latch: Latch, edit cracks: Map<KeyRange, Teamwork>
 fn Request.approach_to(self, piece: Piece, latch: Latch, options: Options) -> Approach {
   // A query that has skipped stays a reader. Otherwise each split would let the crowd line up to
   // write again, one at a time.
-  if @mode is :read or latch.mode_of(@ticket) is :read { return :scan }
+  if @mode is :read or latch.has_reader(@ticket) { return :scan }
   if not options.may_split(piece.size) { return :scan }
   if latch.is_resting() { return :scan_resting }
   if latch.crowd_for(@ticket) >= options.crowd_size { :scan_crowded } else { :crack }

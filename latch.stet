@@ -82,8 +82,7 @@ pub type Latch {
   claim every method except [clear_abandoned] { @rest_length == old @rest_length }
   claim every method except [clear_abandoned, try_acquire] { @scans_left == old @scans_left }
 
-// Returns none if `ticket` isn't in the line.
-pub fn Latch.mode_of(self, ticket: Ticket) -> Mode? {
+pub spec fn Latch.mode_of(self, ticket: Ticket) -> Mode? {
   if @position_of(ticket) is some(at) { @line[at].mode } else { none }
 }
 
@@ -104,6 +103,13 @@ pub fn Latch.is_resting(self) -> Bool { @scans_left > 0 }
 pub fn Latch.has_rested(self) -> Bool { @rest_length > 0 }
 
 pub fn Latch.has_one_query(self) -> Bool { @line.size == 1 }
+
+// Whether `ticket` is in the line to read, whether it holds the latch or is waiting.
+pub fn Latch.has_reader(self, ticket: Ticket) -> Bool {
+  claim result == (@mode_of(ticket) is :read)
+
+  @position_of(ticket) is some(at) and @line[at].mode is :read
+}
 
 // Whether `ticket` holds the latch to write, in which case nobody else holds it.
 pub fn Latch.is_written_by(self, ticket: Ticket) -> Bool {
