@@ -40,12 +40,10 @@ that from building. Callers' programs have to build unchanged, so both names sta
 - A bound that falls between two pieces, or outside all the keys, cracks nothing. No piece is empty.
 - A crack may make about a thousand parts, so queries in ascending or descending order get quicker
   too. A piece that has few records is cut only at the query's bound.
-- A range whose low bound is above its high bound is empty, and isn't an error.
 - Only writers make a crowd, or a steady stream of readers could keep a piece from ever being split.
 - A query that skips a crowded piece still waits for the writers ahead of it before it scans. But
   while a piece rests, or the first in its line has yet to take the latch and nobody is cracking it,
   waiting writers make no crowd and nobody waits for them.
-- A query that's waiting behind a crack helps with it if the piece has over 65,536 records.
 - A rest's scans go to the first queries that ask, whether or not they were waiting. A query counts
   when it's given the piece to scan. One that's canceled or stopped before then doesn't count, and
   nor does one that had already skipped the piece as crowded.
@@ -55,6 +53,3 @@ that from building. Callers' programs have to build unchanged, so both names sta
   it finds a piece crowded, that's one skipped crack, however many of its edges are there.
 - One more edge never makes a tally's scan cost much more, and 100 edges take at most twice as long
   as 64 that are spread the same way.
-- An accepted update is a side effect even if its changes cancel out, as a move to the same key
-  does.
-- An empty update succeeds at once, even in a task that's canceled.
