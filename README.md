@@ -288,7 +288,7 @@ A change has to pass `stet prove --thorough`, and then `stet test --thorough --s
 | The .tests files | These have examples, generated calls against slow models, and simulated races and stops. The top of cracking.tests says where each rule's are. | `stet test` runs them in seconds. |
 | test/ | These programs need real threads, real limits or millions of records, and are quick enough without optimizing. One script runs this page's example. | `stet test --scripts` runs them side by side. |
 | optimized/ | These programs time the package, need its vector loops or make millions of changes, so they need an optimized build. | test/optimized.sh builds and runs each, as one of the scripts. |
-| slow/ | These programs take over a minute even when they're optimized. | Run them by hand before you finish a change, as in `stet build slow/lists.stet -o tmp/lists && tmp/lists`. |
+| slow/ | These programs can take over a minute even when they're optimized. | Run them by hand before you finish a change, as in `stet build slow/lists.stet -o tmp/lists && tmp/lists`. |
 
 The programs in those three folders share the helpers in support/harness.stet. NOTES.md has the
 rules that must always hold, and a few finer ones that this page leaves out.
