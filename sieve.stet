@@ -4,7 +4,6 @@
 part proofs/sieve
 
 import bitset { BitSet }
-import hint
 import ./key_range { KeyRange }
 import ./record { Record, RecordNumber, Window, numbers_of, scan }
 import ./record_set { RecordSet }
@@ -185,12 +184,11 @@ fn make_room(edit found: List<RecordNumber>, more: Size) {
 }
 
 // Adds those of `numbers` that pass to `found`, and uses `numbers` up.
-fn Sieve.sift(self, edit numbers: List<RecordNumber>, edit found: List<RecordNumber>) {
+//
+// `simd` keeps it from being inlined. In its caller, the loop for a few numbers runs out of
+// registers, and takes half as long again.
+simd fn Sieve.sift(self, edit numbers: List<RecordNumber>, edit found: List<RecordNumber>) {
   claim found == old found + @sifted(old numbers) and numbers.is_empty()
-
-  // Inlined in its caller, the loop for a few numbers runs out of registers, and takes half as long
-  // again.
-  hint.no_inline()
 
   // `retain` takes no branch, which is quicker unless nearly all of them pass.
   match self {
